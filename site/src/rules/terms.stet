@@ -1,0 +1,112 @@
+// The contract's terms, and the bill that follows from the time used.
+import json { Json }
+import ./clock { Rate, Ticks, full_rate }
+
+pub const minutes_per_day = 1440
+const ticks_per_day = minutes_per_day * full_rate
+
+pub type Money = Decimal(2)
+type Hundredths = Decimal(2)
+type Thousandths = Decimal(3)
+
+// These limits are far beyond any voyage, and keep every sum within 64 bits.
+pub type DayRate = Money where 0 <= it <= 1_000_000, "Enter from 0 to 1,000,000 a day."
+pub type Hours = Hundredths where 0 <= it <= 10_000, "Enter from 0 to 10,000 hours."
+pub type Tonnes = Thousandths where 0 <= it <= 1_000_000, "Enter from 0 to 1,000,000 tonnes."
+
+pub type TonnesPerDay = Int
+  where 100 <= it <= 1_000_000, "Enter from 100 to 1,000,000 tonnes a day."
+
+pub table Currency | code: Str {
+  usd              | "USD"
+  sgd              | "SGD"
+  eur              | "EUR"
+}
+
+// What a marked event is. `laytime` says when the clock runs, and the rest say how fast.
+pub table Label   | title: Str         | usual_rate: Rate {
+  laytime         | "Laytime"          | 100
+  work            | "Cargo work"       | 100
+  waiting         | "Waiting"          | 100
+  rain            | "Rain"             | 0
+  ship_breakdown  | "Ship's breakdown" | 0
+  shore_breakdown | "Shore breakdown"  | 50
+  shifting        | "Shifting"         | 0
+  holiday         | "Holiday"          | 0
+  strike          | "Strike"           | 50
+  other           | "Other exception"  | 0
+  no_exception    | "Not excepted"     | 100
+}
+
+// Whether a contract can say how much of this label's time counts.
+pub fn Label.has_clause(self) -> Bool { self is not (:laytime | :no_exception) }
+
+pub data Clause { rate: Rate, reference: Text = "" }
+pub type Basis = hours | cargo
+
+pub data Terms {
+  basis: Basis = :hours,
+  hours: Hours? = none,
+  cargo: Tonnes? = none,
+  cargo_per_day: TonnesPerDay? = none,
+  // The clock starts this long after the phrase that opens laytime.
+  notice: Hours = 0,
+  currency: Currency = :usd,
+  demurrage: DayRate? = none,
+  despatch: DayRate = 0,
+  exceptions_end: Bool = true,
+  clauses: Map<Label, Clause> = Map(),
+}
+
+pub Terms is Json
+
+pub fn Terms.clause(self, label: Label) -> Clause {
+  if label.has_clause() and @clauses.get(label) is some(clause) { return clause }
+  Clause { rate: label.usual_rate }
+}
+
+// Hours are rounded to the nearest minute, since a diary tells the time no more finely.
+pub fn minutes_in(hours: Hours) -> Int { (hours.units * 60 + 50) / 100 }
+
+// The time allowed, or none while the terms don't give it.
+pub fn Terms.allowance(self) -> Ticks? {
+  minutes = match @basis {
+    :hours => minutes_in(try @hours)
+    :cargo => {
+      kilos_per_day = (try @cargo_per_day) * 1000
+      ((try @cargo).units * minutes_per_day + kilos_per_day / 2) / kilos_per_day
+    }
+  }
+
+  Ticks(minutes * full_rate)
+}
+
+// The terms that price a call, once they have all been entered.
+pub data Tariff { allowance: Ticks, demurrage: DayRate, despatch: DayRate }
+
+pub fn Terms.tariff(self) -> Tariff? {
+  Tariff { allowance: try @allowance(), demurrage: try @demurrage, despatch: @despatch }
+}
+
+// What the charterers owe, in cents. It's negative when the owners owe despatch for time saved.
+pub fn Tariff.bill(self, used: Ticks) -> Int {
+  // Time is paid for pro rata, to the nearest cent.
+  spec day_rate = if used > @allowance { @demurrage } else { @despatch }
+  claim (result * 144_000 - (used - @allowance) * day_rate.units).abs() <= 72_000
+
+  // Nobody pays for delay while they're within the allowance, or is rewarded for going over it.
+  claim if used <= @allowance { result <= 0 }
+  claim if used >= @allowance { result >= 0 }
+
+  if used > @allowance { return pro_rata(used - @allowance, @demurrage) }
+  -pro_rata(@allowance - used, @despatch)
+}
+
+fn pro_rata(time: Ticks, day_rate: DayRate) -> Int {
+  (time * day_rate.units + ticks_per_day / 2) / ticks_per_day
+}
+
+pub proof fn more_time_never_costs_less(tariff: Tariff, less: Ticks, more: Ticks) {
+  require less <= more
+  claim tariff.bill(less) <= tariff.bill(more)
+}
