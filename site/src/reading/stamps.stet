@@ -1,0 +1,131 @@
+// Finds the times in a line of a diary, each with the date that's written beside it.
+import time { Date }
+import ./dates
+import ./tokens { Line }
+
+pub const prepositions: List<Text> = [
+  "at", "@", "from", "fm", "to", "till", "until", "since", "between",
+]
+
+pub const range_signs: List<Text> = ["-", "–", "—", "/", "~", "to", "till", "until"]
+const suffixes: List<Text> = ["h", "hr", "hrs", "hours", "lt", "sgt"]
+const units: List<Text> = ["mt", "t", "ton", "tons", "tonnes", "cbm", "bbls", "kg", "bags", "%"]
+const fillers: List<Text> = [",", "(", ")", "|", ":", "t", "at", "@", "on", "from", "-", "–"]
+
+// A time of day in minutes, written in the tokens from `first` up to `end`.
+pub data Stamp { first: Int, end: Int, minutes: Int, date: dates.Written? = none }
+
+// `heading` is a date that starts the line, and so names the day for the lines that follow.
+pub data Stamped { heading: dates.Written?, stamps: List<Stamp> }
+
+pub fn find(line: Line, near: Date) -> Stamped {
+  var found = Stamped { heading: none, stamps: [] }
+  var index = 0, has_words = false, waiting: (Int, dates.Written)? = none
+  while index < line.tokens.size {
+    if dates.date_at(line, index, near) is some(date) {
+      if not has_words and found.stamps.is_empty() { found.heading = date }
+      waiting = (index, date)
+      index = date.end
+    } else if time_at(line, index, not has_words or waiting is not none, found.stamps)
+        is some(time) {
+      stamp = with_date(line, time, waiting.take(), near)
+      index = stamp.end
+      found.stamps.push(stamp)
+    } else {
+      if not is_filler(line, index) { waiting = none }
+      if line.tokens[index].kind == :word and not is_heading_word(line.at(index)) {
+        has_words = true
+      }
+
+      index += 1
+    }
+  }
+
+  found
+}
+
+// Whether a token can stand between a date and its time.
+fn is_filler(line: Line, index: Int) -> Bool {
+  line.has_one_of(index, fillers) or dates.is_weekday(line.at(index))
+}
+
+pub fn is_heading_word(word: Str) -> Bool {
+  word is "date" | "day" | "on" or dates.is_weekday(word)
+}
+
+// A time takes the date just before it, or else one just after it, as in "1700 on 24 Dec".
+fn with_date(line: Line, time: Stamp, before: (Int, dates.Written)?, near: Date) -> Stamp {
+  if before is some((first, date)) { return Stamp { ..time, first, date } }
+  after = if line.at(time.end) is "on" | "," { time.end + 1 } else { time.end }
+  date = dates.date_at(line, after, near) else return time
+  if date.date is none
+      or date.end == after + 3 and line.at(after + 1) == "/" and after == time.end {
+    return time
+  }
+
+  Stamp { ..time, end: date.end, date }
+}
+
+// Four figures could be a weight, and "11.20" a draft. So those are times only where a time is
+// expected, or where something beside them says so.
+fn time_at(line: Line, index: Int, is_expected: Bool, earlier: [Stamp]) -> Stamp? {
+  figures = try figures_at(line, index)
+  end = after_suffixes(line, figures.end)
+  if line.at(index + 1) == ":" and figures.end > index + 1 or end > figures.end {
+    return Stamp { ..figures, end }
+  }
+
+  if is_quantity(line, figures) { return none }
+  ends_range = earlier.last()?.end == index - 1 and line.has_one_of(index - 1, range_signs)
+  starts_range = line.has_one_of(end, range_signs)
+    and figures_at(line, end + 1) is some(second)
+    and not is_quantity(line, second)
+  is_column = line.gap_before(index) is some(gap) and (gap.has('\t') or gap.contains("  "))
+  is_time = is_expected
+    or ends_range
+    or starts_range
+    or is_column
+    or line.has_one_of(index - 1, prepositions)
+  if is_time { figures } else { none }
+}
+
+// 1415, 14:15, 14.15, 14h15, 14:15:00, 2:15 pm or 2pm.
+fn figures_at(line: Line, index: Int) -> Stamp? {
+  if line.number(index, 4, 4) is some(figures) {
+    return stamp_of(index, index + 1, figures / 100, figures % 100)
+  }
+
+  hour = try line.number(index, 1, 2)
+  has_minutes = line.at(index + 1) is ":" | "." | "h" and line.is_joined(index + 2)
+  minute = if has_minutes { try line.number(index + 2, 2, 2) } else { 0 }
+  has_seconds = line.at(index + 3) == ":"
+    and line.is_joined(index + 4)
+    and line.number(index + 4, 2, 2) is not none
+  end = index + if not has_minutes { 1 } else if has_seconds { 5 } else { 3 }
+  if line.at(end) is "am" | "pm" and 1 <= hour <= 12 {
+    return stamp_of(index, end, hour % 12 + if line.at(end) == "pm" { 12 } else { 0 }, minute)
+  }
+
+  if has_minutes { stamp_of(index, end, hour, minute) } else { none }
+}
+
+// 2400 is the end of the day.
+fn stamp_of(first: Int, end: Int, hour: Int, minute: Int) -> Stamp? {
+  minutes = hour * 60 + minute
+  if minute < 60 and minutes <= 24 * 60 { Stamp { first, end, minutes } } else { none }
+}
+
+fn after_suffixes(line: Line, index: Int) -> Int {
+  var end = index
+  while line.has_one_of(end, suffixes) or line.at(end) is "am" | "pm" { end += 1 }
+  end
+}
+
+fn is_quantity(line: Line, figures: Stamp) -> Bool {
+  if line.at(figures.first).size == 4 and line.at(figures.first).starts_with("0") { return false }
+  is_metres = line.at(figures.end) is "m" | "metres" and line.at(figures.end + 2) != "v"
+  has_decimals = line.at(figures.end) is "." | ","
+    and line.is_joined(figures.end + 1)
+    and line.number(figures.end + 1, 1, 3) is not none
+  line.has_one_of(figures.end, units) or is_metres or has_decimals
+}
