@@ -58,11 +58,10 @@ fn with_date(line: Line, time: Stamp, before: (Int, dates.Written)?, near: Date)
   if before is some((first, date)) { return Stamp { ..time, first, date } }
   after = if line.at(time.end) is "on" | "," { time.end + 1 } else { time.end }
   date = dates.date_at(line, after, near) else return time
-  if date.date is none
-      or date.end == after + 3 and line.at(after + 1) == "/" and after == time.end {
-    return time
-  }
 
+  // In "0800 10/12 trucks waiting", the figures aren't a date.
+  could_be_a_fraction = after == time.end and date.end == after + 3 and line.at(after + 1) == "/"
+  if date.date is none or could_be_a_fraction { return time }
   Stamp { ..time, end: date.end, date }
 }
 
@@ -71,22 +70,29 @@ fn with_date(line: Line, time: Stamp, before: (Int, dates.Written)?, near: Date)
 fn time_at(line: Line, index: Int, is_expected: Bool, earlier: [Stamp]) -> Stamp? {
   figures = try figures_at(line, index)
   end = after_suffixes(line, figures.end)
-  if line.at(index + 1) == ":" and figures.end > index + 1 or end > figures.end {
-    return Stamp { ..figures, end }
+  has_colon = figures.end > index + 1 and line.at(index + 1) == ":"
+  if has_colon or end > figures.end { return Stamp { ..figures, end } }
+  if is_quantity(line, figures) { return none }
+  is_column = line.gap_before(index) is some(gap) and (gap.has('\t') or gap.contains("  "))
+  follows_preposition = line.has_one_of(index - 1, prepositions)
+  if is_expected or is_column or follows_preposition or starts_range(line, figures) {
+    return figures
   }
 
-  if is_quantity(line, figures) { return none }
-  ends_range = earlier.last()?.end == index - 1 and line.has_one_of(index - 1, range_signs)
-  starts_range = line.has_one_of(end, range_signs)
-    and figures_at(line, end + 1) is some(second)
+  if follows(line, index, try earlier.last()) { figures } else { none }
+}
+
+fn starts_range(line: Line, figures: Stamp) -> Bool {
+  line.has_one_of(figures.end, range_signs)
+    and figures_at(line, figures.end + 1) is some(second)
     and not is_quantity(line, second)
-  is_column = line.gap_before(index) is some(gap) and (gap.has('\t') or gap.contains("  "))
-  is_time = is_expected
-    or ends_range
-    or starts_range
-    or is_column
-    or line.has_one_of(index - 1, prepositions)
-  if is_time { figures } else { none }
+}
+
+// Whether the figures end a range that an earlier time began, or start the clause after it.
+fn follows(line: Line, index: Int, earlier: Stamp) -> Bool {
+  before = line.at(index - 1)
+  if earlier.end == index - 1 and (range_signs.has(before) or before == "and") { return true }
+  before is ";" | "," | "." and not line.is_joined(index) and line.at(index - 2) != "no"
 }
 
 // 1415, 14:15, 14.15, 14h15, 14:15:00, 2:15 pm or 2pm.
