@@ -1,0 +1,147 @@
+// A mark pairs the phrases that start and end an event, and says how each party reads it.
+import ./clock { Minute, Rate }
+import ./terms { Label, Terms }
+
+pub table Party | title: Str {
+  owners        | "Owners"
+  charterers    | "Charterers"
+}
+
+pub fn Party.other(self) -> Party {
+  if self == :owners { :charterers } else { :owners }
+}
+
+// A mark quotes its phrases, so it outlasts any edit to the diary. A time that the clerk has typed
+// in answer to a query has no phrase, and its words say where it came from.
+pub data Anchor { at: Minute, words: Text, is_typed: Bool = false }
+
+pub type Side = start | end
+
+// `rate` overrides the contract's rate for the label, as when one crane of four is out.
+pub data Reading { label: Label, start: Anchor, end: Anchor? = none, rate: Rate? = none }
+
+pub fn Reading.rate_under(self, terms: Terms) -> Rate { @rate else terms.clause(@label).rate }
+
+// Whether the event has an end, and that's no earlier than its start.
+pub fn Reading.is_whole(self) -> Bool { @end is some(end) and @start.at <= end.at }
+
+// The parties may differ on when laytime runs, but not on which mark says so.
+pub data Dispute { owners: Reading, charterers: Reading, settled_for: Party? = none }
+  where (owners.label == :laytime) == (charterers.label == :laytime)
+
+pub fn Dispute.stated_by(self, party: Party) -> Reading {
+  if party == :owners { @owners } else { @charterers }
+}
+
+pub type Position = agreed(Reading) | disputed(Dispute)
+
+// A comment that's by neither party is the clerk's.
+pub data Comment { by: Party?, text: Text }
+
+pub fn Comment.author(self) -> Str { @by?.title else "Clerk" }
+
+pub data Mark { key id: Int, position: Position, comments: List<Comment> = [] }
+
+// What a party says of the event, even if it has since given way.
+pub fn Mark.stated_by(self, party: Party) -> Reading {
+  match @position {
+    :agreed(reading) => reading
+    :disputed(dispute) => dispute.stated_by(party)
+  }
+}
+
+// The reading that goes into a party's bill.
+pub fn Mark.reading(self, party: Party) -> Reading { @stated_by(@settled_for() else party) }
+
+pub fn Mark.settled_for(self) -> Party? {
+  if @position is :disputed(dispute) { dispute.settled_for } else { none }
+}
+
+pub fn Mark.is_in_dispute(self) -> Bool { @position is :disputed(_) and @settled_for() is none }
+
+pub fn Mark.is_laytime(self) -> Bool { @stated_by(:owners).label == :laytime }
+
+// A mark goes by the name of the exception that's claimed, if only one party claims one.
+pub fn Mark.label(self) -> Label {
+  claimed = @stated_by(:charterers).label
+  if claimed == :no_exception { @stated_by(:owners).label } else { claimed }
+}
+
+pub fn Mark.starts_at(self) -> Minute {
+  min(@stated_by(:owners).start.at, @stated_by(:charterers).start.at)
+}
+
+// Opens the usual dispute, in which the charterers claim a stoppage and the owners deny it.
+pub fn Mark.dispute(edit self, terms: Terms) {
+  :agreed(reading) = @position else return
+  is_stoppage = reading.label != :laytime and reading.rate_under(terms) < clock.full_rate
+  owners = if is_stoppage {
+    Reading { ..reading, label: :no_exception, rate: none }
+  } else {
+    reading
+  }
+
+  @position = :disputed(Dispute { owners, charterers: reading })
+}
+
+// Settles a dispute in a party's favour, or with none, opens it again.
+pub fn Mark.settle(edit self, winner: Party?) {
+  // Neither party's words are lost, so the statement can still give both.
+  claim every party: Party { @stated_by(party) == (old self).stated_by(party) }
+  claim if winner is some(won) {
+    every party: Party { @reading(party) == (old self).stated_by(won) }
+  }
+
+  if edit @position is :disputed(dispute) { dispute.settled_for = winner }
+}
+
+// Takes back a dispute that was opened by mistake, and keeps the reading that names the mark.
+pub fn Mark.withdraw_dispute(edit self) {
+  @position = :agreed(
+    @stated_by(if @stated_by(:charterers).label == @label() { :charterers } else { :owners })
+  )
+}
+
+// Replaces a party's reading, which for an agreed mark is also the other's.
+fn Mark.restate(edit self, party: Party, reading: Reading) {
+  if (reading.label == :laytime) != @is_laytime() { return }
+  @position = match @position {
+    :agreed(_) => :agreed(reading)
+    :disputed(dispute) if party == :owners => :disputed(Dispute { ..dispute, owners: reading })
+    :disputed(dispute) => :disputed(Dispute { ..dispute, charterers: reading })
+  }
+}
+
+pub fn Mark.relabel(edit self, party: Party, label: Label) {
+  @restate(party, Reading { ..@stated_by(party), label, rate: none })
+}
+
+pub fn Mark.set_rate(edit self, party: Party, rate: Rate?) {
+  @restate(party, Reading { ..@stated_by(party), rate })
+}
+
+// Moves one end of a party's reading. An end that neither party had is given to both.
+pub fn Mark.move(edit self, party: Party, side: Side, anchor: Anchor) {
+  if side == :start {
+    return @restate(party, Reading { ..@stated_by(party), start: anchor })
+  }
+
+  for reader in Party.all {
+    reading = @stated_by(reader)
+    if reader == party or reading.end is none {
+      @restate(reader, Reading { ..reading, end: anchor })
+    }
+  }
+}
+
+pub fn Mark.change_anchors(edit self, replacement: fn(Anchor) -> Anchor) {
+  readers: List<Party> = if @position is :agreed(_) { [:owners] } else { [:owners, :charterers] }
+  for party in readers {
+    reading = @stated_by(party)
+    @restate(party, Reading {
+      ..reading,
+      start: replacement(reading.start),
+      end: reading.end.map(end => replacement(end)),
+    })
+  }
+}
