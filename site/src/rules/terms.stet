@@ -6,8 +6,8 @@ pub const minutes_per_day = 1440
 const ticks_per_day = minutes_per_day * full_rate
 
 pub type Money = Decimal(2)
-type Hundredths = Decimal(2)
-type Thousandths = Decimal(3)
+pub type Hundredths = Decimal(2)
+pub type Thousandths = Decimal(3)
 
 // These limits are far beyond any voyage, and keep every sum within 64 bits.
 pub type DayRate = Money where 0 <= it <= 1_000_000, "Enter from 0 to 1,000,000 a day."

@@ -1,0 +1,73 @@
+// Small cases for the tests of pricing, in which a minute's delay costs exactly one dollar.
+import ./clock { Minute, Rate }
+import ./marks { Anchor, Dispute, Mark, Position, Reading }
+import ./reckoning { Case }
+import ./terms { Hours, Label, Terms }
+
+pub fn event(label: Label, from: Minute, to: Minute?) -> Reading {
+  end = to.map(at => Anchor { at, words: "" })
+  Reading { label, start: Anchor { at: from, words: "" }, end }
+}
+
+pub fn agreed(label: Label, from: Minute, to: Minute?) -> Position {
+  :agreed(event(label, from, to))
+}
+
+pub fn differing(owners: Reading, charterers: Reading) -> Position {
+  :disputed(Dispute { owners, charterers })
+}
+
+// The charterers claim a stoppage, and the owners deny it.
+pub fn denied(label: Label, from: Minute, to: Minute) -> Position {
+  differing(event(:no_exception, from, to), event(label, from, to))
+}
+
+pub fn allowing(hours: Hours) -> Terms { Terms { hours, demurrage: 1440 } }
+
+pub fn case_of(terms: Terms, positions: [Position]) -> Case {
+  var marks = List<Mark>()
+  for id, position in positions { marks.push(Mark { id, position }) }
+  Case.of(terms, marks, 1000) else panic("the case has no laytime or no terms")
+}
+
+// These are drawn from a few times, so that their spells often overlap and touch.
+type Step = Int where 0 <= it <= 12
+pub type Share = none_of_it | half | all_of_it
+pub data DrawnSpell { from: Step, steps: Step, share: Share }
+
+pub data Drawn {
+  owners_clock: DrawnSpell,
+  charterers_clock: DrawnSpell?,
+  stoppages: List<(DrawnSpell, DrawnSpell?)> where it.size <= 5,
+  allowed_steps: Step,
+  has_despatch: Bool,
+  exceptions_end: Bool,
+}
+
+fn DrawnSpell.reading(self, label: Label) -> Reading {
+  if label == :laytime { return event(label, @from * 5, 240 - @steps * 5) }
+  rate: Rate = match @share {
+    :none_of_it => 0
+    :half => 50
+    :all_of_it => 100
+  }
+
+  Reading { ..event(label, @from * 20, @from * 20 + @steps * 10), rate }
+}
+
+fn position_of(label: Label, owners: DrawnSpell, charterers: DrawnSpell?) -> Position {
+  other = charterers else return :agreed(owners.reading(label))
+  differing(owners.reading(label), other.reading(label))
+}
+
+pub fn Drawn.case(self) -> Case {
+  var positions: List<Position> = [position_of(:laytime, @owners_clock, @charterers_clock)]
+  for (owners, charterers) in @stoppages { positions.push(position_of(:rain, owners, charterers)) }
+  terms = Terms {
+    ..allowing(Hours.units(@allowed_steps * 25)),
+    despatch: if @has_despatch { 720 } else { 0 },
+    exceptions_end: @exceptions_end,
+  }
+
+  case_of(terms, positions)
+}
