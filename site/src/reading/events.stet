@@ -1,0 +1,109 @@
+// Proposes pairs of phrases. They're only suggestions, and count for nothing until they're marked.
+import ../rules/marks { Anchor, Reading }
+import ../rules/terms { Label }
+import ./cues { Cue }
+import ./diary { Phrase }
+
+// A stoppage that's mentioned this soon after it began is taken to be the same one.
+const echo_minutes = 120
+
+pub fn anchor(phrase: Phrase) -> Anchor { Anchor { at: phrase.at, words: phrase.words } }
+
+// `stopped_work` is set if the opening phrase also stopped the cargo work. Such an event is over
+// when the work resumes, even if the diary doesn't say so.
+data Event { reading: Reading, stopped_work: Bool = false }
+
+// The events that a diary seems to record, in order of their starts. Some may have no end.
+pub fn find(phrases: [Phrase]) -> List<Reading> {
+  var events = List<Event>()
+  for index, phrase in phrases {
+    match phrase.edge {
+      :alone => follow(edit events, phrase, cues_of(phrases, index))
+      :from => if cues.topic(phrase.words) is some(label) and label != :laytime {
+        end = phrases[index..].first_where(
+          other => other.edge == :until and other.line_number == phrase.line_number
+        )
+        reading = Reading { label, start: anchor(phrase), end: end.map(last => anchor(last)) }
+        events.push(Event { reading })
+      }
+      :until => {}
+    }
+  }
+
+  var readings = events.map(event => event.reading)
+  if laytime(phrases) is some(reading) { readings.insert(0, reading) }
+  readings.sorted_by(reading => reading.start.at)
+}
+
+fn cues_of(phrases: [Phrase], index: Int) -> List<Cue> {
+  phrase = phrases[index]
+  if cues.is_bare_ending(phrase.words)
+      and phrases[..index].last_where(other => other.line_number == phrase.line_number)
+        is some(earlier)
+      and cues.topic(earlier.words) is some(label) {
+    return [Cue { label, act: :closes }]
+  }
+
+  cues.find(phrase.words).filter(cue => cue.label != :laytime)
+}
+
+fn follow(edit events: List<Event>, phrase: Phrase, found: [Cue]) {
+  stopped_work = found.has(Cue { label: :work, act: :closes })
+  for cue in found {
+    if cue.act == :closes {
+      if open_event(events, cue.label, phrase) is some(index) {
+        events[index].reading.end = anchor(phrase)
+      }
+    } else if not is_echo(events, cue, phrase) {
+      if cue.label == :work { close_interruptions(edit events, phrase) }
+      events.push(Event {
+        reading: Reading { label: cue.label, start: anchor(phrase) },
+        stopped_work,
+      })
+    }
+  }
+}
+
+fn is_echo(events: [Event], cue: Cue, phrase: Phrase) -> Bool {
+  began = events[open_event(events, cue.label, phrase) else return false].reading.start
+  if began == anchor(phrase) { return true }
+  cue.act == :mentions and (cue.label is :work | :waiting or phrase.at - began.at <= echo_minutes)
+}
+
+fn close_interruptions(edit events: List<Event>, phrase: Phrase) {
+  for edit event in events {
+    if event.stopped_work and event.reading.end is none { event.reading.end = anchor(phrase) }
+  }
+}
+
+// The latest event of this kind that's still going on. Crane 3's repair doesn't end crane 2's
+// fault.
+fn open_event(events: [Event], label: Label, phrase: Phrase) -> Int? {
+  is_breakdown = label is :ship_breakdown | :shore_breakdown
+  number = cues.number_in(phrase.words)
+  events.find_last_where(event => {
+    other = cues.number_in(event.reading.start.words)
+    is_same_gear = not is_breakdown or number is none or other is none or number == other
+    event.reading.end is none and event.reading.label == label and is_same_gear
+  })
+}
+
+// Laytime runs from the first notice of readiness until the hoses are off, or the cargo is done.
+fn laytime(phrases: [Phrase]) -> Reading? {
+  start = try phrases.first_where(phrase => says(phrase, :laytime, :opens))
+  last = phrases.last_where(phrase => {
+    says(phrase, :laytime, :closes) or cues.find(phrase.words).any(cue => cue.label == :work)
+  })
+
+  is_finished = last is some(phrase)
+    and (says(phrase, :laytime, :closes) or phrase.words.lower_ascii().contains("complet"))
+  Reading {
+    label: :laytime,
+    start: anchor(start),
+    end: if is_finished { last.map(end => anchor(end)) } else { none },
+  }
+}
+
+fn says(phrase: Phrase, label: Label, act: cues.Act) -> Bool {
+  cues.find(phrase.words).has(Cue { label, act })
+}

@@ -1,0 +1,80 @@
+import time { Date }
+import ../wording
+
+fn suggested(lines: List<Text>) -> List<Text> {
+  phrases = diary.read("4 Jan\n" + lines.join("\n"), Date { year: 2027, month: 1, day: 8 }).phrases
+  find(phrases).map(event => {
+    end = if event.end is some(last) { wording.time_of_day(last.at) } else { "?" }
+    "{event.label.name} {wording.time_of_day(event.start.at)}-{end}"
+  })
+}
+
+test "a plain call is paired from notice to completion" {
+  expect suggested([
+    "0100 Anchored, NOR tendered",
+    "0200 Anchor aweigh, shifting to berth",
+    "0300 All fast",
+    "0310 NOR accepted",
+    "0400 Commenced discharging",
+    "0900 Completed discharging",
+    "1000 Cargo documents on board",
+  ]) == ["laytime 01:00-09:00", "waiting 01:00-02:00", "shifting 02:00-03:00", "work 04:00-09:00"]
+}
+
+test "a tanker's laytime ends when the hoses are off" {
+  expect suggested([
+    "0100 Notice of readiness tendered",
+    "0800 Completed loading",
+    "0845 Hoses disconnected",
+  ]) == ["laytime 01:00-08:45"]
+}
+
+test "laytime has no end while the work goes on" {
+  expect suggested([
+    "0100 NOR tendered",
+    "0500 Completed loading hold 1",
+    "0530 Commenced loading hold 2",
+  ]) == ["laytime 01:00-?", "work 05:30-?"]
+}
+
+test "rain that stops the work is one event" {
+  expect suggested([
+    "1400 Rain commenced",
+    "1405 Discharging stopped due to rain",
+    "1500 Rain stopped",
+  ]) == ["rain 14:00-15:00"]
+  expect suggested(["1400 Discharging suspended - heavy rain", "1520 Resumed discharging"])
+    == ["rain 14:00-15:20", "work 15:20-?"]
+  expect suggested(["1400 Stopped for rain", "1500 Rain ceased"]) == ["rain 14:00-15:00"]
+}
+
+test "rain that never stops doesn't borrow the end of the next shower" {
+  expect suggested(["0100 Rain started", "0900 Rain started", "0930 Rain stopped"])
+    == ["rain 01:00-?", "rain 09:00-09:30"]
+}
+
+test "each crane's fault ends with its own repair" {
+  expect suggested([
+    "0100 Crane No. 2 broke down",
+    "0200 Crane No. 3 hydraulic failure",
+    "0230 Shore conveyor tripped",
+    "0300 Crane No. 2 repaired",
+    "0400 Shore conveyor back in service",
+  ]) == ["ship_breakdown 01:00-03:00", "ship_breakdown 02:00-?", "shore_breakdown 02:30-04:00"]
+}
+
+test "ranges and prose are paired too" {
+  expect suggested([
+    "0100-0200 Rain",
+    "Strike began at 0300 and ended at 0400",
+    "0500-0600 Meal break",
+  ]) == ["rain 01:00-02:00", "strike 03:00-04:00"]
+}
+
+test "talk about the weather isn't weather" {
+  expect suggested([
+    "0100 Master protests that rain started",
+    "0200 No rain",
+    "0300 Drains cleared",
+  ]).is_empty()
+}
