@@ -20,7 +20,7 @@ pub fn find(phrases: [Phrase]) -> List<Reading> {
     match phrase.edge {
       :alone => follow(edit events, phrase, cues_of(phrases, index))
       :from => if cues.topic(phrase.words) is some(label) and label != :laytime {
-        end = phrases[index..].first_where(
+        end: read Phrase? = phrases[index..].first_where(
           other => other.edge == :until and other.line_number == phrase.line_number
         )
         reading = Reading { label, start: anchor(phrase), end: end.map(last => anchor(last)) }
@@ -91,7 +91,7 @@ fn open_event(events: [Event], label: Label, phrase: Phrase) -> Int? {
 // Laytime runs from the first notice of readiness until the hoses are off, or the cargo is done.
 fn laytime(phrases: [Phrase]) -> Reading? {
   start = try phrases.first_where(phrase => says(phrase, :laytime, :opens))
-  last = phrases.last_where(phrase => {
+  last: read Phrase? = phrases.last_where(phrase => {
     says(phrase, :laytime, :closes) or cues.find(phrase.words).any(cue => cue.label == :work)
   })
 

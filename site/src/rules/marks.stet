@@ -71,6 +71,10 @@ pub fn Mark.starts_at(self) -> Minute {
   min(@stated_by(:owners).start.at, @stated_by(:charterers).start.at)
 }
 
+pub fn Mark.starts_with(self, anchor: Anchor) -> Bool {
+  Party.all.any(party => @stated_by(party).start == anchor)
+}
+
 // Opens the usual dispute, in which the charterers claim a stoppage and the owners deny it.
 pub fn Mark.dispute(edit self, terms: Terms) {
   :agreed(reading) = @position else return

@@ -1,0 +1,75 @@
+// Everything that follows from a call. The page and the statement both show this, so they agree.
+import ../reading/diary { Diary }
+import ./call { Call }
+import ./marks { Mark, Party, Reading }
+import ./pricing { Price }
+import ./queries { Query }
+import ./reckoning { Case, Reckoning }
+import ./verdicts { Verdict }
+
+pub data Issue { mark: Mark, price: Price, verdict: Verdict }
+
+// `issues` has the disputes that are still open, in order of time.
+pub data Figures { case: Case, owners: Reckoning, charterers: Reckoning, issues: List<Issue> }
+
+pub fn Figures.of(self, party: Party) -> read Reckoning {
+  if party == :owners { @owners } else { @charterers }
+}
+
+pub fn Figures.gap(self) -> Int { @owners.bill - @charterers.bill }
+
+// Other files can't make or change one of these, so they can't call a total final by themselves.
+pub type Account {
+  pub readonly call: Call,
+  pub readonly suggestions: List<Reading>,
+  pub readonly queries: List<Query>,
+  pub readonly figures: Figures?,
+  pub readonly is_final: Bool,
+}
+  claim @is_final == @queries.is_empty()
+  claim if @is_final {
+    every mark in @call.marks {
+      every party: Party { mark.reading(party).is_whole() }
+    }
+  }
+  claim if @is_final {
+    every event in @suggestions { event.end is not none }
+  }
+
+// The diary and its events are passed in, since reading them again at every change would be slow.
+pub fn Account.new(call: Call, diary: Diary, events: [Reading]) -> Account {
+  claim identical(result.call, call)
+
+  suggestions = call.suggestions(events)
+  raised = queries.raise(call, diary, suggestions)
+  marks = call.marks.sorted_by(mark => mark.starts_at())
+  case = Case.of(call.terms, marks, diary.phrases.last()?.at else 0)
+  Account {
+    call,
+    suggestions,
+    is_final: raised.is_empty(),
+    queries: raised,
+    figures: case.map(known => figures_of(known)),
+  }
+}
+
+fn figures_of(case: Case) -> Figures {
+  prices = pricing.price(case).prices
+  var issues = List<Issue>()
+  for index, mark in case.marks {
+    if mark.is_in_dispute() {
+      issues.push(Issue {
+        mark,
+        price: prices[index],
+        verdict: verdicts.judge(case, mark, prices[index]),
+      })
+    }
+  }
+
+  Figures {
+    case,
+    owners: case.reckon(case.readings(:owners)),
+    charterers: case.reckon(case.readings(:charterers)),
+    issues,
+  }
+}

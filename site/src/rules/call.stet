@@ -1,0 +1,99 @@
+// One port call: its diary, its terms and its marks. This is all that's saved.
+import json { Json }
+import time { Date }
+import ../reading/diary { Diary }
+import ../reading/events
+import ./marks { Anchor, Mark, Reading }
+import ./terms { Terms }
+
+// `dismissed` has the opening phrases of the suggestions that the clerk has turned down.
+pub data Call {
+  vessel: Text,
+  port: Text,
+  text: Text,
+  pasted_on: Date,
+  terms: Terms = Terms {},
+  marks: List<Mark> = [],
+  dismissed: List<Anchor> = [],
+} where are_distinct(marks)
+
+pub Call is Json { is_saved = true }
+
+// No two marks share an id, and only one says when laytime runs.
+fn are_distinct(marks: [Mark]) -> Bool {
+  Set.of(marks.map(mark => mark.id)).size == marks.size
+    and marks.count(mark => mark.is_laytime()) <= 1
+}
+
+pub fn Call.diary(self) -> Diary { diary.read(@text, @pasted_on) }
+
+pub fn Call.has_laytime(self) -> Bool { @marks.any(mark => mark.is_laytime()) }
+
+// Returns the new mark's id, or none if it would be a second laytime.
+pub fn Call.add_mark(edit self, reading: Reading) -> Int? {
+  if reading.label == :laytime and @has_laytime() { return none }
+  id = (@marks.map(mark => mark.id).max() else 0) + 1
+
+  // allow(slow-guard): a call has dozens of marks at most.
+  @marks.push(Mark { id, position: :agreed(reading) })
+  id
+}
+
+pub fn Call.remove_mark(edit self, id: Int) {
+  // allow(slow-guard): a call has dozens of marks at most.
+  @marks.retain(mark => mark.id != id)
+}
+
+// Does nothing if the mark has gone, as it may have in another tab.
+pub fn Call.change_mark(edit self, id: Int, change: fn(edit Mark)) {
+  index = @marks.find_where(mark => mark.id == id) else return
+  var mark = copy @marks[index]
+  change(edit mark)
+  @marks[index] = mark
+}
+
+// The events that have been found in the diary, less those that are marked or turned down.
+pub fn Call.suggestions(self, found: [Reading]) -> List<Reading> {
+  found.filter(event => {
+    if event.label == :laytime { return not @has_laytime() }
+    rivals = found.count(other => other.start == event.start and other.label != :laytime)
+    marked = @marks.filter(mark => not mark.is_laytime() and mark.starts_with(event.start))
+
+    // A mark that has been relabelled still answers the suggestion that it came from.
+    is_marked = marked.size >= rivals or marked.any(mark => mark.label() == event.label)
+    not is_marked and not @dismissed.has(event.start)
+  })
+}
+
+// Replaces the diary. A mark follows a phrase whose time or wording has been corrected.
+pub fn Call.revise(edit self, text: Str) {
+  before = @diary().phrases.map(events.anchor)
+  @text = text
+  after = @diary().phrases.map(events.anchor)
+  gone = before.filter(anchor => not after.has(anchor))
+  fresh = after.filter(anchor => not before.has(anchor))
+
+  var marks = copy @marks
+  for edit mark in marks {
+    mark.change_anchors(anchor => successor(anchor, gone, fresh) else anchor)
+  }
+
+  @marks = marks
+}
+
+// A correction is only followed if there's no doubt which phrase became which.
+fn successor(anchor: Anchor, gone: [Anchor], fresh: [Anchor]) -> Anchor? {
+  if not gone.has(anchor) { return none }
+  namesakes = gone.filter(other => other.words == anchor.words)
+  retimed = fresh.filter(other => other.words == anchor.words)
+  if retimed.size == namesakes.size { return retimed[try namesakes.find(anchor)] }
+  if reworded(anchor, gone, fresh) is some(found) { return found }
+
+  rest = namesakes.filter(other => reworded(other, gone, fresh) is none)
+  if retimed.size == rest.size { retimed[try rest.find(anchor)] } else { none }
+}
+
+fn reworded(anchor: Anchor, gone: [Anchor], fresh: [Anchor]) -> Anchor? {
+  [only] = fresh.filter(other => other.at == anchor.at) else return none
+  if gone.count(other => other.at == anchor.at) == 1 { only } else { none }
+}

@@ -1,0 +1,69 @@
+import ../wording
+
+const showers = "4 Jan\n0100 NOR tendered\n0200 Rain started\n0300 Rain stopped\n0600 Rain started\n0700 Rain stopped"
+
+fn call_of(text: Str) -> Call {
+  Call { vessel: "Kallang", port: "", text, pasted_on: Date { year: 2027, month: 1, day: 8 } }
+}
+
+fn pending(call: Call) -> List<Reading> { call.suggestions(events.find(call.diary().phrases)) }
+
+fn marked(text: Str) -> Call {
+  var call = call_of(text)
+  for event in pending(call) { _ = call.add_mark(event) }
+  call
+}
+
+fn rain(call: Call) -> List<Text> {
+  call.marks[1..].map(mark => {
+    reading = mark.reading(:charterers)
+    end = reading.end else panic("the rain has an end")
+    "{wording.period(reading.start.at, end.at)} {end.words}"
+  })
+}
+
+test "a suggestion goes once it's marked or turned down, and comes back if its mark is removed" {
+  var call = marked(showers)
+  expect pending(call).is_empty()
+  call.change_mark(2, mark => mark.relabel(:owners, :other))
+  expect pending(call).is_empty()
+  call.remove_mark(2)
+  expect pending(call).size == 1
+  call.dismissed.push(pending(call)[0].start)
+  expect pending(call).is_empty()
+}
+
+test "marking one of a phrase's two events leaves the other" {
+  var call = call_of("4 Jan\n0100 Rain started, crane 2 failed")
+  _ = call.add_mark(pending(call)[0])
+  expect pending(call).map(event => event.label.name) == ["ship_breakdown"]
+}
+
+test "there's only one laytime" {
+  var call = marked(showers)
+  expect call.add_mark(call.marks[0].reading(:owners)) is none and call.marks.size == 3
+}
+
+test "marks follow a corrected time, date or wording" {
+  var call = marked(showers)
+  call.change_mark(2, mark => mark.dispute(Terms {}))
+  call.revise(showers.replace("0300", "0330").replace("0700 Rain stopped", "0700 Rain ceased"))
+  expect rain(call)
+    == ["Mon 4 Jan 02:00 to 03:30 Rain stopped", "Mon 4 Jan 06:00 to 07:00 Rain ceased"]
+  call.revise(call.text.replace("4 Jan", "5 Jan"))
+  expect rain(call)
+    == ["Tue 5 Jan 02:00 to 03:30 Rain stopped", "Tue 5 Jan 06:00 to 07:00 Rain ceased"]
+}
+
+test "a mark doesn't jump to another phrase when its own is deleted" {
+  var call = marked(showers)
+  call.revise(showers.replace("0300 Rain stopped\n", ""))
+  expect rain(call) == rain(marked(showers))
+}
+
+test "a call reads back as it was saved, unless two marks share an id" {
+  call = marked(showers)
+  saved = json.encode(call)
+  expect json.try_decode<Call>(saved) == call
+  expect json.try_decode<Call>(saved.replace(`"id":2`, `"id":1`)) is none
+}
