@@ -1,0 +1,82 @@
+// The diary, with its marks drawn down the margin.
+import icons { Icon }
+import ../layout/margin { Entry, Rail }
+import ../reading/events
+import ../rules/marks { Mark }
+import ../state/desk
+import ../wording
+
+live entries = margin.entries(desk.diary.phrases)
+live rails = margin.rails(@entries, desk.call.marks)
+live lanes = (@rails.map(rail => rail.lane).max() else 0) + 1
+
+pub view DiaryPane() {
+  <section class="diary-pane" aria-label="Diary">
+    <header class="pane-header">
+      <h2>"Port diary"</h2>
+    </header>
+    <div class="sheet">
+      for index, line in desk.diary.preamble key index { <p class="preamble">{line}</p> }
+      for index, line in desk.diary.undated key index {
+        <p class="undated"><span class="badge warning">"No date"</span>{line}</p>
+      }
+      <div class="log" style.--lanes={@lanes}>
+        for entry in @entries {
+          if entry.begins_day {
+            <h3 class="day" style.grid-row={entry.row - 1}>
+              {wording.day_and_year(entry.phrase.at)}
+            </h3>
+          }
+          <EntryRow entry={entry}/>
+        }
+        for rail in @rails key rail.mark.id { <RailLine rail={rail}/> }
+      </div>
+    </div>
+  </section>
+}
+
+view EntryRow(entry: Entry) {
+  live starting = @rails.filter(rail => rail.first_row == entry.row)
+
+  <div class="entry" style.grid-row={entry.row}>
+    <button class="plain phrase">
+      <time>{wording.time_of_day(entry.phrase.at)}</time>
+      " "
+      <span>
+        {entry.phrase.words}
+        match entry.phrase.edge {
+          :from => <small>" (from)"</small>
+          :until => <small>" (until)"</small>
+          :alone => {}
+        }
+      </span>
+    </button>
+    <div class="chips">
+      for rail in @starting key rail.mark.id { <MarkChip mark={rail.mark} is_open={rail.is_open}/> }
+    </div>
+    if entry.phrase.doubt is some(doubt) {
+      <p class="note warning"><Icon name={icons.triangle_alert}/>{doubt.explanation}</p>
+    }
+    for index, note in entry.phrase.notes key index { <p class="note">{note}</p> }
+  </div>
+}
+
+view MarkChip(mark: Mark, is_open: Bool) {
+  <button class="plain tag" data-label={mark.label()} class.disputed={mark.is_in_dispute()}>
+    if mark.is_in_dispute() { <Icon name={icons.scale}/> }
+    {mark.label().title}
+    if is_open { <strong class="no-end">" no end"</strong> }
+  </button>
+}
+
+view RailLine(rail: Rail) {
+  <div
+    class="rail"
+    class.disputed={rail.mark.is_in_dispute()}
+    class.open={rail.is_open}
+    class.single={rail.first_row == rail.last_row}
+    data-label={rail.mark.label()}
+    style.grid-column={rail.lane + 1}
+    style.grid-row="{rail.first_row} / {max(rail.last_row, rail.first_row + 1)}"
+  ></div>
+}
