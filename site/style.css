@@ -30,7 +30,10 @@
 [data-party="charterers"] { --hue: var(--charterers); }
 
 .app { display: flex; flex-direction: column; height: 100dvh; }
-.app > main { flex: 1; min-height: 0; }
+.app > main { display: flex; flex: 1; flex-direction: column; min-height: 0; }
+.halves { flex: none; }
+.halves > * { flex: 1; justify-content: center; }
+.half { flex: 1; min-height: 0; margin: 0; padding: 0; }
 
 .masthead {
   display: flex;

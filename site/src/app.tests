@@ -1,4 +1,5 @@
 import test_tabs { css, open_tab }
+import ./helpers { bills, standing }
 
 with test_tabs
 
@@ -9,4 +10,26 @@ test "the first visit shows the example's diary and its marks" {
   expect tab.texts(css(".phrase"))[..2]
     == ["05:40 Anchored at Eastern Anchorage", "06:00 NOR tendered"]
   expect tab.count(css(".rail.disputed")) == 5 and tab.count(css(".rail.open")) == 1
+}
+
+test "the example's bills are provisional, since its last rain has no end" {
+  tab = open_tab("/")
+  expect bills(tab) == ["32,500.00", "22,000.00", "10,500.00"]
+  expect standing(tab) == "Provisional: 1 query to answer"
+  expect tab.texts(css(".bills dd:not(.amount)")) == [
+    "Demurrage, paid by charterers",
+    "1d 08h 30m over",
+    "Demurrage, paid by charterers",
+    "22h 00m over",
+    "3 of 5 disputes change the bill",
+  ]
+}
+
+test "a phone shows the bill and the diary in turn" {
+  tab = open_tab("/")
+  tab.resize(390, 800)
+  expect tab.is_visible("The bill for delay") and not tab.is_visible("Port diary")
+  expect not tab.overflows_horizontally(css("html"))
+  tab.click("Diary")
+  expect tab.is_visible("Port diary") and not tab.is_visible("The bill for delay")
 }

@@ -1,0 +1,92 @@
+// The sentences that the page and the statement share.
+import ./rules/account { Account, Figures }
+import ./rules/marks { Mark, Reading }
+import ./rules/queries { Query }
+import ./rules/reckoning { Reckoning }
+import ./rules/terms { Terms }
+import ./rules/verdicts { Verdict }
+import ./wording
+
+pub fn title(mark: Mark) -> Text { "{mark.label().title}, {wording.moment(mark.starts_at())}" }
+
+pub fn period(reading: Reading) -> Text {
+  end = reading.end else return "{wording.moment(reading.start.at)}, no end"
+  wording.period(reading.start.at, end.at)
+}
+
+// A reading's label, with how much of its time counts and the clause that says so.
+pub fn treatment(reading: Reading, terms: Terms) -> Text {
+  if reading.label == :laytime { return "Laytime" }
+  reference = terms.clause(reading.label).reference
+  "{reading.label.title}, {reading.rate_under(terms)}% counts{if reference.is_empty() { "" } else { " ({reference})" }}"
+}
+
+pub fn who_pays(bill: Int) -> Str {
+  if bill > 0 {
+    "Demurrage, paid by charterers"
+  } else if bill < 0 {
+    "Despatch, paid by owners"
+  } else {
+    "Nothing to pay"
+  }
+}
+
+pub fn time_balance(reckoning: Reckoning) -> Text {
+  over = reckoning.run.used - reckoning.run.laytime.allowance
+  "{wording.duration(over.abs())} {if over > 0 { "over" } else { "to spare" }}"
+}
+
+pub fn standing(account: Account) -> Text {
+  if account.is_final { return "Final" }
+  "Provisional: {account.queries.size.with_noun("query", "queries")} to answer"
+}
+
+pub fn disputes(figures: Figures) -> Text {
+  total = figures.issues.size
+  if total == 0 { return "Nothing is in dispute" }
+  costly = figures.issues.count(issue => issue.verdict == :changes_bill)
+  "{costly} of {total.with_noun("dispute", "disputes")} {if costly == 1 { "changes" } else { "change" }} the bill"
+}
+
+pub fn verdict_title(verdict: Verdict) -> Str {
+  match verdict {
+    :changes_bill => "Changes the bill"
+    :only_with_others => "No change by itself"
+    :moot(_) => "Makes no difference"
+  }
+}
+
+pub fn verdict_reason(verdict: Verdict) -> Str? {
+  match verdict {
+    :changes_bill => none
+    :only_with_others => "It may come to matter once other disputes are settled."
+    :moot(reason) => reason.explanation
+  }
+}
+
+pub fn question(query: Query) -> Text {
+  match query {
+    :no_terms => "How much time does the contract allow, and what does a day's delay cost?"
+    :no_laytime => "When does the clock run? Pair the notice of readiness with the end of the work, and label it Laytime."
+    :undated_lines => "Some lines have a time but no date that can be read. Which day are they on?"
+    :unmarked_without_end(event) => "{quoted(event)} isn't marked, and has no end. Is it an event?"
+    :flawed(mark, party, flaw) => {
+      reading = mark.reading(party)
+      whose = if mark.reading(:owners) == mark.reading(:charterers) {
+        ""
+      } else {
+        " in the {party.name}' reading"
+      }
+
+      match flaw {
+        :no_end => "{quoted(reading)} has no end{whose}. When did it finish?"
+        :ends_before_start => "{quoted(reading)} ends before it starts{whose}. When did it finish?"
+        :lost_phrase(side) => "{title(mark)} has lost its {side.name}{whose}, which is no longer in the diary. Where is it now?"
+      }
+    }
+  }
+}
+
+fn quoted(reading: Reading) -> Text {
+  "“{reading.start.words}” ({wording.moment(reading.start.at)})"
+}

@@ -1,0 +1,21 @@
+// Which parts of the page are showing.
+
+// A narrow window has room for only one of these at a time.
+pub table Half | title: Str {
+  diary        | "Diary"
+  bill         | "Bill"
+}
+
+const wide = "(min-width: 1000px)"
+
+pub var is_wide = Window.matches_media(wide)
+pub var half = Half.bill
+
+task follow_width {
+  loop {
+    await Window.wait_for(["resize"])
+    @is_wide = Window.matches_media(wide)
+  }
+}
+
+pub fn show_half(chosen: Half) { @half = chosen }
