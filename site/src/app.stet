@@ -1,22 +1,40 @@
-import icons { Icon }
 import extra/panes { Pane, Panes }
+import widgets/shortcuts
 import widgets/tabs
-import ./state/desk
+import widgets/tooltips
+import ./state/marking
 import ./state/screen { Half }
 import ./views/diary_pane { DiaryPane }
+import ./views/masthead { Masthead }
 import ./views/results_pane { ResultsPane }
 
 const layout = [Pane { label: "Diary", size: 560, least: 400 }, Pane { label: "Bill", least: 420 }]
 
+type Action = undo | redo | cancel
+
+const commands = [
+  shortcuts.Command { id: Action.undo, label: "Undo", keys: "mod+z" },
+  shortcuts.Command { id: Action.redo, label: "Redo", keys: "mod+shift+z" },
+  shortcuts.Command { id: Action.cancel, label: "Stop marking", keys: "escape" },
+]
+
+fn run(chosen: Action) {
+  match chosen {
+    :undo => masthead.undo()
+    :redo => masthead.redo()
+    :cancel => marking.cancel()
+  }
+}
+
 view Page() {
-  <div class="app">
-    <header class="masthead">
-      <span class="wordmark"><Icon name={icons.anchor}/>"Port Time"</span>
-      <h1>{desk.call.vessel}</h1>
-    </header>
+  var listener = shortcuts.Listener()
+
+  <div class="app" on.keydown={if @listener.press(event, commands) is some(chosen) { run(chosen) }}>
+    <Masthead/>
     <main>
       if screen.is_wide { <SideBySide/> } else { <OneAtATime/> }
     </main>
+    <tooltips.Tooltips/>
   </div>
 }
 

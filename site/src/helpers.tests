@@ -1,5 +1,5 @@
 // What the page tests share.
-import test_tabs { BrowserTab, css }
+import test_tabs { BrowserTab, css, open_tab }
 
 // The owners' bill, the charterers' and the gap.
 pub fn bills(tab: BrowserTab) -> List<Text> {
@@ -7,3 +7,12 @@ pub fn bills(tab: BrowserTab) -> List<Text> {
 }
 
 pub fn standing(tab: BrowserTab) -> Text { tab.texts(css(".standing")).join("") }
+
+pub fn phrase(text: Str) -> Text { css(".phrase", text: text) }
+
+// The example, on a screen that's wide enough for the diary and the bill together.
+pub fn open_example() -> BrowserTab {
+  tab = open_tab("/")
+  tab.resize(1440, 900)
+  tab
+}

@@ -22,9 +22,12 @@ pub fn time_of_day(at: Minute) -> Text {
 
 pub fn moment(at: Minute) -> Text { "{day(at)} {time_of_day(at)}" }
 
-pub fn period(from: Minute, to: Minute) -> Text {
-  "{moment(from)} to {if date_of(from) == date_of(to) { time_of_day(to) } else { moment(to) }}"
+// A moment, without its day if that's the same as an earlier one's.
+pub fn since(earlier: Minute, at: Minute) -> Text {
+  if date_of(earlier) == date_of(at) { time_of_day(at) } else { moment(at) }
 }
+
+pub fn period(from: Minute, to: Minute) -> Text { "{moment(from)} to {since(from, to)}" }
 
 // Counted time, in days, hours and minutes. A part rate can leave a fraction of a minute, which is
 // shown so that the figures always add up.

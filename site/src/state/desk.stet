@@ -30,3 +30,34 @@ live source = (@call.text, @call.pasted_on)
 pub live diary = diary.read(@source.0, @source.1)
 live found_events = events.find(@diary.phrases)
 pub live account = Account(@call, @diary, @found_events)
+
+pub live can_undo = @history.can_undo()
+pub live can_redo = @history.can_redo()
+
+// Changes the open call, as one step that can be undone.
+pub fn change(make_change: fn(edit Call)) {
+  var changed = copy @call
+  @history.change(edit changed, call => make_change(edit call))
+  save(changed)
+}
+
+pub fn change_mark(id: Int, make_change: fn(edit Mark)) {
+  change(call => call.change_mark(id, mark => make_change(edit mark)))
+}
+
+pub fn undo() {
+  var earlier = copy @call
+  if @history.undo(edit earlier) { save(earlier) }
+}
+
+pub fn redo() {
+  var later = copy @call
+  if @history.redo(edit later) { save(later) }
+}
+
+fn save(call: Call) {
+  id = @open.id
+  @drawer.change(drawer => {
+    if edit drawer.calls.first_where(filed => filed.id == id) is some(filed) { filed.call = call }
+  })
+}

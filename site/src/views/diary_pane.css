@@ -53,6 +53,7 @@
   overflow-wrap: anywhere;
 }
 .phrase:hover { background: color-mix(in srgb, var(--highlighter) 45%, transparent); }
+.phrase[aria-pressed="true"] { background: var(--highlighter); }
 .phrase time {
   flex: none;
   font: 600 0.82rem / 1.3rem var(--font-figures);
@@ -76,6 +77,9 @@
   font-style: italic;
 }
 .note:not(.warning) { color: var(--muted-foreground); }
+.suggestion { display: inline-flex; border: 1px dotted var(--hue); border-radius: 1rem; }
+.suggestion .tag:not(:hover) { background: none; }
+.suggestion .tag { padding-inline: 0.35rem; font-weight: 400; }
 .no-end { color: var(--warning); }
 
 .rail {

@@ -1,10 +1,13 @@
 // The diary, with its marks drawn down the margin.
 import icons { Icon }
+import ../explain
 import ../layout/margin { Entry, Rail }
 import ../reading/events
-import ../rules/marks { Mark }
+import ../rules/marks { Mark, Reading }
 import ../state/desk
+import ../state/marking
 import ../wording
+import ./dock { Dock }
 
 live entries = margin.entries(desk.diary.phrases)
 live rails = margin.rails(@entries, desk.call.marks)
@@ -13,7 +16,15 @@ live lanes = (@rails.map(rail => rail.lane).max() else 0) + 1
 pub view DiaryPane() {
   <section class="diary-pane" aria-label="Diary">
     <header class="pane-header">
-      <h2>"Port diary"</h2>
+      <hgroup>
+        <h2>"Port diary"</h2>
+        <p>"Click the phrase that starts an event, then the one that ends it."</p>
+      </hgroup>
+      if desk.account.suggestions.size > 1 {
+        <button class="small" on.click={marking.accept(desk.account.suggestions)}>
+          <Icon name={icons.sparkles}/>"Mark {desk.account.suggestions.size} suggestions"
+        </button>
+      }
     </header>
     <div class="sheet">
       for index, line in desk.diary.preamble key index { <p class="preamble">{line}</p> }
@@ -32,14 +43,21 @@ pub view DiaryPane() {
         for rail in @rails key rail.mark.id { <RailLine rail={rail}/> }
       </div>
     </div>
+    <Dock/>
   </section>
 }
 
 view EntryRow(entry: Entry) {
   live starting = @rails.filter(rail => rail.first_row == entry.row)
+  live anchor = events.anchor(entry.phrase)
+  live suggested = desk.account.suggestions.filter(event => event.start == @anchor)
 
   <div class="entry" style.grid-row={entry.row}>
-    <button class="plain phrase">
+    <button
+      class="plain phrase"
+      aria-pressed={marking.is_picked(@anchor)}
+      on.click={marking.pick(@anchor)}
+    >
       <time>{wording.time_of_day(entry.phrase.at)}</time>
       " "
       <span>
@@ -53,6 +71,7 @@ view EntryRow(entry: Entry) {
     </button>
     <div class="chips">
       for rail in @starting key rail.mark.id { <MarkChip mark={rail.mark} is_open={rail.is_open}/> }
+      for index, event in @suggested key index { <Suggestion reading={event}/> }
     </div>
     if entry.phrase.doubt is some(doubt) {
       <p class="note warning"><Icon name={icons.triangle_alert}/>{doubt.explanation}</p>
@@ -67,6 +86,32 @@ view MarkChip(mark: Mark, is_open: Bool) {
     {mark.label().title}
     if is_open { <strong class="no-end">" no end"</strong> }
   </button>
+}
+
+view Suggestion(reading: Reading) {
+  live name = "{reading.label.title}, {explain.period(reading)}"
+
+  <span class="suggestion" data-label={reading.label}>
+    <button class="plain tag" aria-label="Mark {@name}" on.click={marking.accept([reading])}>
+      <Icon name={icons.plus}/>
+      "{reading.label.title}"
+      if reading.end is some(end) {
+        " to {wording.since(reading.start.at, end.at)}?"
+      } else {
+        ", no end?"
+      }
+    </button>
+    if reading.label != :laytime {
+      <button
+        class="plain tag"
+        aria-label="Dismiss {@name}"
+        data-tip="Not an event"
+        on.click={marking.dismiss(reading)}
+      >
+        <Icon name={icons.x}/>
+      </button>
+    }
+  </span>
 }
 
 view RailLine(rail: Rail) {

@@ -1,0 +1,67 @@
+// The panel under the diary, which asks for whatever the clerk has to do next.
+import icons { Icon }
+import ../explain
+import ../reading/cues
+import ../rules/marks { Anchor, Reading }
+import ../rules/terms { Label }
+import ../state/desk
+import ../state/marking
+import ../wording
+
+pub view Dock() {
+  match marking.step {
+    :idle => {}
+    :pairing(start) => <Panel title="Now pick the phrase that ends it">
+      <p>"Starts {wording.moment(start.at)}: " <q>{start.words}</q></p>
+      <div class="row">
+        <button on.click={marking.leave_without_end()}>"The diary gives no end"</button>
+      </div>
+    </Panel>
+    :labelling(start, end) => <Panel title="What was it?"><Labels start={start} end={end}/></Panel>
+  }
+}
+
+view Panel(title: Str, children: view()) {
+  <section class="dock" aria-label="Marking">
+    <header>
+      <h3 aria-live="polite">{title}</h3>
+      <button
+        class="ghost icon small"
+        aria-label="Close"
+        data-tip="Close"
+        data-tip-keys="Esc"
+        on.click={marking.cancel()}
+      >
+        <Icon name={icons.x}/>
+      </button>
+    </header>
+    children()
+  </section>
+}
+
+view Labels(start: Anchor, end: Anchor?) {
+  live offered = Label.all.filter(label => label != :laytime or not desk.call.has_laytime())
+  live likeliest = @offered.first_where(label => label == cues.topic(start.words)) else @offered[0]
+
+  <p>{explain.period(Reading { label: :other, start, end })}</p>
+  <div class="labels">
+    for label in @offered {
+      <button
+        class="plain label"
+        data-label={label}
+        aria-label="Label as {label.title}"
+        autofocus={label == @likeliest}
+        on.click={marking.label_as(label)}
+      >
+        <strong>{label.title}</strong>
+        <small>
+          if label == :laytime {
+            "Runs the clock"
+          } else {
+            "{desk.call.terms.clause(label).rate}% counts"
+          }
+        </small>
+      </button>
+    }
+  </div>
+}

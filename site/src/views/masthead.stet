@@ -1,0 +1,43 @@
+// The bar along the top.
+import icons { Icon }
+import ../state/desk
+import ../state/marking
+
+pub fn undo() {
+  marking.cancel()
+  desk.undo()
+}
+
+pub fn redo() {
+  marking.cancel()
+  desk.redo()
+}
+
+pub view Masthead() {
+  <header class="masthead">
+    <span class="wordmark">
+      <Icon name={icons.anchor}/><span class="wide-only">"Port Time"</span>
+    </span>
+    <h1>{desk.call.vessel}</h1>
+    <div class="tools dark">
+      <button
+        class="ghost icon"
+        aria-label="Undo"
+        data-tip="Undo"
+        disabled={not desk.can_undo}
+        on.click={undo()}
+      >
+        <Icon name={icons.undo_2}/>
+      </button>
+      <button
+        class="ghost icon"
+        aria-label="Redo"
+        data-tip="Redo"
+        disabled={not desk.can_redo}
+        on.click={redo()}
+      >
+        <Icon name={icons.redo_2}/>
+      </button>
+    </div>
+  </header>
+}
