@@ -2,6 +2,7 @@ import extra/panes { Pane, Panes }
 import widgets/shortcuts
 import widgets/tabs
 import widgets/tooltips
+import ./state/desk
 import ./state/marking
 import ./state/screen { Half }
 import ./views/diary_pane { DiaryPane }
@@ -20,8 +21,8 @@ const commands = [
 
 fn run(chosen: Action) {
   match chosen {
-    :undo => masthead.undo()
-    :redo => masthead.redo()
+    :undo => desk.undo()
+    :redo => desk.redo()
     :cancel => marking.cancel()
   }
 }

@@ -1,34 +1,71 @@
 // What the clerk is in the middle of, and so what a click on a phrase will do.
-import ../rules/marks { Anchor, Reading }
+import ../rules/marks { Anchor, Mark, Party, Reading, Side }
 import ../rules/terms { Label }
 import ./desk
+import ./screen
 
-pub type Step = idle | pairing(start: Anchor) | labelling(start: Anchor, end: Anchor?)
+pub type Step =
+  | idle
+  | pairing(start: Anchor)
+  | labelling(start: Anchor, end: Anchor?)
+  | inspecting(id: Int)
+  | moving(id: Int, party: Party, side: Side)
 
-pub var step = Step.idle
+var begun = Step.idle
 
-pub fn cancel() { @step = :idle }
+pub live mark: Mark? = match @begun {
+  :inspecting(id) | :moving(id, _, _) => desk.call.marks.first_where(mark => mark.id == id)
+  else => none
+}
+
+// Work on a mark is over if the mark has gone, as it may after Undo or in another tab.
+pub live step: Step = if @begun is :inspecting(_) | :moving(_, _, _) and @mark is none {
+  :idle
+} else {
+  @begun
+}
+
+pub fn close() { @begun = :idle }
+
+// Goes back from moving an end to the mark itself, and from anything else to nothing.
+pub fn cancel() {
+  @begun = if @step is :moving(id, _, _) { :inspecting(id) } else { :idle }
+}
 
 pub fn pick(anchor: Anchor) {
-  @step = match @step {
-    :idle => :pairing(anchor)
-    :pairing(start) | :labelling(start, _) if start == anchor => :idle
-    // The two phrases may be picked in either order.
-    :pairing(start) | :labelling(start, _) if anchor.at < start.at => :labelling(anchor, start)
-    :pairing(start) | :labelling(start, _) => :labelling(start, anchor)
+  match @step {
+    :idle | :inspecting(_) => @begun = :pairing(anchor)
+    :pairing(start) | :labelling(start, _) => @begun = paired(start, anchor)
+    :moving(id, party, side) => {
+      desk.change_mark(id, mark => mark.move(party, side, anchor))
+      @begun = :inspecting(id)
+    }
   }
 }
 
-pub fn is_picked(anchor: Anchor) -> Bool {
-  match @step {
-    :pairing(start) => start == anchor
-    :labelling(start, end) => start == anchor or end == anchor
-    :idle => false
+// The two phrases may be picked in either order, and picking the first again lets go of it.
+fn paired(first: Anchor, second: Anchor) -> Step {
+  if first == second { return :idle }
+  if second.at < first.at { :labelling(second, first) } else { :labelling(first, second) }
+}
+
+// The phrases to highlight.
+pub live picked: List<Anchor> = match @step {
+  :pairing(start) => [start]
+  :labelling(start, end) => both(start, end)
+  else => if @mark is some(open) {
+    Party.all.flat_map(party => both(open.reading(party).start, open.reading(party).end))
+  } else {
+    []
   }
+}
+
+fn both(start: Anchor, end: Anchor?) -> List<Anchor> {
+  if end is some(last) { [start, last] } else { [start] }
 }
 
 pub fn leave_without_end() {
-  if @step is :pairing(start) { @step = :labelling(start, none) }
+  if @step is :pairing(start) { @begun = :labelling(start, none) }
 }
 
 pub fn label_as(label: Label) {
@@ -38,7 +75,22 @@ pub fn label_as(label: Label) {
 
 pub fn accept(readings: List<Reading>) {
   desk.change(call => for reading in readings { _ = call.add_mark(reading) })
-  @step = :idle
+  close()
+}
+
+pub fn inspect(id: Int) {
+  @begun = :inspecting(id)
+  screen.reveal_mark(id)
+}
+
+pub fn begin_move(id: Int, party: Party, side: Side) {
+  @begun = :moving(id, party, side)
+  screen.reveal_mark(id)
+}
+
+pub fn remove(id: Int) {
+  desk.change(call => call.remove_mark(id))
+  close()
 }
 
 pub fn dismiss(suggestion: Reading) { desk.change(call => call.dismissed.push(suggestion.start)) }

@@ -19,3 +19,11 @@ task follow_width {
 }
 
 pub fn show_half(chosen: Half) { @half = chosen }
+
+pub action reveal_mark(id: Int) {
+  restart if running
+
+  @half = :diary
+  await next_draw()
+  Window.scroll_into_view("mark-{id}")
+}

@@ -15,7 +15,7 @@
 .pane-header hgroup, .pane-header h2 { flex: 1; margin: 0; }
 .pane-header h2 { font-size: 1.05rem; }
 .pane-header p { margin: 0; font-size: 0.8rem; color: var(--muted-foreground); }
-.sheet { flex: 1; overflow: auto; padding: 0.75rem 1rem 3rem; scroll-padding: 3rem; }
+.sheet { flex: 1; overflow: auto; padding: 0.75rem 1rem 3rem; scroll-padding: 2rem 0 7rem; }
 .preamble, .undated {
   margin: 0 0 0.15rem;
   font: 0.78rem var(--font-figures);

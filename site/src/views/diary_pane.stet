@@ -55,7 +55,7 @@ view EntryRow(entry: Entry) {
   <div class="entry" style.grid-row={entry.row}>
     <button
       class="plain phrase"
-      aria-pressed={marking.is_picked(@anchor)}
+      aria-pressed={marking.picked.has(@anchor)}
       on.click={marking.pick(@anchor)}
     >
       <time>{wording.time_of_day(entry.phrase.at)}</time>
@@ -81,7 +81,15 @@ view EntryRow(entry: Entry) {
 }
 
 view MarkChip(mark: Mark, is_open: Bool) {
-  <button class="plain tag" data-label={mark.label()} class.disputed={mark.is_in_dispute()}>
+  <button
+    id="mark-{mark.id}"
+    aria-label="Open {explain.title(mark)}"
+    aria-current={marking.mark?.id == mark.id}
+    on.click={marking.inspect(mark.id)}
+    class="plain tag"
+    data-label={mark.label()}
+    class.disputed={mark.is_in_dispute()}
+  >
     if mark.is_in_dispute() { <Icon name={icons.scale}/> }
     {mark.label().title}
     if is_open { <strong class="no-end">" no end"</strong> }

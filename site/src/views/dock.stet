@@ -2,11 +2,13 @@
 import icons { Icon }
 import ../explain
 import ../reading/cues
-import ../rules/marks { Anchor, Reading }
+import ../rules/marks { Anchor, Mark, Party, Reading, Side }
 import ../rules/terms { Label }
 import ../state/desk
 import ../state/marking
 import ../wording
+import ./mark_editor { MarkEditor }
+import ./typed_time { TypedTime }
 
 pub view Dock() {
   match marking.step {
@@ -17,8 +19,29 @@ pub view Dock() {
         <button on.click={marking.leave_without_end()}>"The diary gives no end"</button>
       </div>
     </Panel>
-    :labelling(start, end) => <Panel title="What was it?"><Labels start={start} end={end}/></Panel>
+    :labelling(start, end) => <Panel title="What was it?">
+      <Labels key={(start, end)} start={start} end={end}/>
+    </Panel>
+    :inspecting(_) => if marking.mark is some(mark) {
+      <Panel title={explain.title(mark)}><MarkEditor key={mark.id} mark={mark}/></Panel>
+    }
+    :moving(_, party, side) => if marking.mark is some(mark) {
+      <Move key={(mark.id, party, side)} mark={mark} party={party} side={side}/>
+    }
   }
+}
+
+view Move(mark: Mark, party: Party, side: Side) {
+  live reading = mark.stated_by(party)
+  live whose = if mark.position is :agreed(_) { "" } else { ", in the {party.name}' reading" }
+
+  <Panel title="Pick the phrase that {side.name}s it{@whose}">
+    <p>"{explain.title(mark)}. If no phrase in the diary says, enter the time here."</p>
+    <TypedTime
+      near={if side == :end { @reading.end?.at else @reading.start.at } else { @reading.start.at }}
+      on.answer={marking.pick(value)}
+    />
+  </Panel>
 }
 
 view Panel(title: Str, children: view()) {

@@ -1,17 +1,6 @@
 // The bar along the top.
 import icons { Icon }
 import ../state/desk
-import ../state/marking
-
-pub fn undo() {
-  marking.cancel()
-  desk.undo()
-}
-
-pub fn redo() {
-  marking.cancel()
-  desk.redo()
-}
 
 pub view Masthead() {
   <header class="masthead">
@@ -25,7 +14,7 @@ pub view Masthead() {
         aria-label="Undo"
         data-tip="Undo"
         disabled={not desk.can_undo}
-        on.click={undo()}
+        on.click={desk.undo()}
       >
         <Icon name={icons.undo_2}/>
       </button>
@@ -34,7 +23,7 @@ pub view Masthead() {
         aria-label="Redo"
         data-tip="Redo"
         disabled={not desk.can_redo}
-        on.click={redo()}
+        on.click={desk.redo()}
       >
         <Icon name={icons.redo_2}/>
       </button>

@@ -1,0 +1,141 @@
+// One mark's readings and comments.
+import icons { Icon }
+import ../rules/clock { Rate }
+import ../rules/marks { Comment, Mark, Party, Side }
+import ../rules/terms { Label }
+import ../state/desk
+import ../state/marking
+import ../wording
+
+pub view MarkEditor(mark: Mark) {
+  fn dispute() {
+    terms = desk.call.terms
+    desk.change_mark(mark.id, it => it.dispute(terms))
+  }
+
+  <div class="readings">
+    if mark.position is :agreed(_) {
+      <ReadingFields mark={mark} party={:owners} whose="Agreed"/>
+    } else {
+      for party in Party.all {
+        <ReadingFields mark={mark} party={party} whose="{party.title}'"/>
+      }
+    }
+  </div>
+  <div class="row">
+    if mark.position is :agreed(_) {
+      <button class="small" on.click={dispute()}><Icon name={icons.scale}/>"Dispute it"</button>
+    } else if mark.settled_for() is some(winner) {
+      <span class="badge success">"Settled for the {winner.name}"</span>
+      <button class="small" on.click={desk.change_mark(mark.id, it => it.settle(none))}>
+        "Reopen"
+      </button>
+    } else {
+      <button class="small" on.click={desk.change_mark(mark.id, it => it.withdraw_dispute())}>
+        "It isn't disputed"
+      </button>
+    }
+    <button class="small ghost danger end" on.click={marking.remove(mark.id)}>
+      <Icon name={icons.trash_2}/>"Remove mark"
+    </button>
+  </div>
+  <Comments mark={mark}/>
+}
+
+view ReadingFields(mark: Mark, party: Party, whose: Str) {
+  live reading = mark.stated_by(party)
+  live is_shared = mark.position is :agreed(_)
+  live contract_rate = desk.call.terms.clause(@reading.label).rate
+
+  fn relabel(label: Label) { desk.change_mark(mark.id, it => it.relabel(party, label)) }
+  fn set_rate(rate: Rate?) { desk.change_mark(mark.id, it => it.set_rate(party, rate)) }
+
+  <div
+    class="reading"
+    role="group"
+    aria-label="{whose} reading"
+    data-party={if @is_shared { none } else { some(party) }}
+    class.lost={mark.settled_for() == party.other()}
+  >
+    <h4>"{whose} reading"</h4>
+    if not mark.is_laytime() {
+      <div class="treatment">
+        <select aria-label="{whose} label" value={@reading.label} on.change={relabel(value)}>
+          for label in Label.all {
+            if label != :laytime { <option value={label.name}>{label.title}</option> }
+          }
+        </select>
+        <span
+          class="input"
+          data-tip="The share of this time that counts. Leave it blank for the contract's rate."
+        >
+          <input
+            inputmode="numeric"
+            aria-label="{whose} percentage that counts"
+            placeholder="{@contract_rate}"
+            value={@reading.rate}
+            on.change={set_rate(value)}
+          />
+          "%"
+        </span>
+      </div>
+    }
+    for side in Side.all {
+      anchor = if side == :start { some(@reading.start) } else { @reading.end }
+      <button
+        class="plain anchor"
+        aria-label="Change {whose} {side.name}"
+        on.click={marking.begin_move(mark.id, party, side)}
+      >
+        <small>
+          if side == :start { "From" } else { "To" }
+        </small>
+        if anchor is some(found) {
+          <span><time>{wording.moment(found.at)}</time>" " <q>{found.words}</q></span>
+        } else {
+          <span class="warning">"No end yet"</span>
+        }
+        <Icon name={icons.pencil}/>
+      </button>
+    }
+  </div>
+}
+
+view Comments(mark: Mark) {
+  var by: Party? = none
+  var draft = ""
+
+  fn add() {
+    if @draft.is_blank() { return }
+    comment = Comment { by: @by, text: @draft.trim() }
+    desk.change_mark(mark.id, it => it.comments.push(comment))
+    @draft = ""
+  }
+
+  fn remove(index: Int) {
+    desk.change_mark(mark.id, it => if index < it.comments.size { _ = it.comments.remove(index) })
+  }
+
+  <ul class="comments" aria-label="Comments" tabindex="-1">
+    for index, comment in mark.comments key index {
+      <li data-party={comment.by}>
+        <p><strong>"{comment.author()}: "</strong>{comment.text}</p>
+        <button
+          class="ghost icon small"
+          aria-label="Delete comment {index + 1}"
+          on.click={remove(index)}
+        >
+          <Icon name={icons.x}/>
+        </button>
+      </li>
+    }
+  </ul>
+  <form class="new-comment" on.submit={add()}>
+    <select aria-label="Comment by" value={edit @by}>
+      <option value="">"Clerk"</option>
+      for party in Party.all { <option value={party.name}>{party.title}</option> }
+    </select>
+    <input aria-label="Comment" placeholder="A comment for the statement" value={edit @draft}/>
+    <button disabled={@draft.is_blank()}>"Add"</button>
+  </form>
+}

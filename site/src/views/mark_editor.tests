@@ -1,0 +1,69 @@
+import test_tabs { css }
+import ../helpers { bills, open_example, phrase }
+
+with test_tabs
+
+test "disputing a stoppage takes it out of the owners' bill alone" {
+  tab = open_example()
+  tab.click("Open Shifting, Mon 14 Dec 15:00")
+  tab.click("Dispute it")
+  expect tab.value("Owners' label") == "no_exception"
+  expect bills(tab) == ["34,500.00", "22,000.00", "12,500.00"]
+  tab.type("Owners' label", "strike")
+  expect bills(tab) == ["33,500.00", "22,000.00", "11,500.00"]
+  tab.click("It isn't disputed")
+  expect bills(tab) == ["32,500.00", "22,000.00", "10,500.00"]
+}
+
+test "a mark can have its own rate, and a rate over 100 is turned down" {
+  tab = open_example()
+  tab.click("Open Shifting, Mon 14 Dec 15:00")
+  for (typed, bill) in [("25", "33,000.00"), ("250", "33,000.00"), ("", "32,500.00")] {
+    tab.type("Agreed percentage that counts", typed)
+    tab.press("enter")
+    expect bills(tab)[0] == bill
+  }
+}
+
+test "the parties can differ on when laytime starts" {
+  tab = open_example()
+  tab.click("Open Laytime, Mon 14 Dec 06:00")
+  tab.click("Dispute it")
+  tab.click("Change Charterers' start")
+  tab.click(phrase("17:00 All fast at berth J12"))
+
+  // Their clock starts 11 hours later, but 2 of those were spent shifting. That carries the
+  // allowance into Friday's thunderstorm, which takes off 4 more.
+  expect bills(tab) == ["32,500.00", "9,000.00", "23,500.00"]
+}
+
+test "Escape leaves an end where it was" {
+  tab = open_example()
+  tab.click("Open Shifting, Mon 14 Dec 15:00")
+  tab.click("Change Agreed end")
+  tab.press("escape")
+  expect tab.is_visible("Dispute it") and tab.is_disabled("Undo")
+}
+
+test "comments are added and deleted, and a half-written one stays with its own mark" {
+  tab = open_example()
+  tab.click("Open Shifting, Mon 14 Dec 15:00")
+  tab.type("Comment by", "owners")
+  tab.type("Comment", " The pilot was late. ")
+  tab.click("Add")
+  expect tab.texts(css(".comments p")) == ["Owners: The pilot was late."] and tab.is_disabled("Add")
+  tab.click("Delete comment 1")
+  expect tab.count(css(".comments p")) == 0
+  tab.type("Comment", "Unfinished")
+  tab.click("Open Laytime, Mon 14 Dec 06:00")
+  expect tab.value("Comment") == ""
+}
+
+test "a removed mark is suggested again, and Undo brings it back" {
+  tab = open_example()
+  tab.click("Open Shifting, Mon 14 Dec 15:00")
+  tab.click("Remove mark")
+  expect bills(tab)[0] == "34,500.00" and tab.is_visible("Mark Shifting, Mon 14 Dec 15:00 to 17:00")
+  tab.click("Undo")
+  expect bills(tab)[0] == "32,500.00"
+}
