@@ -78,6 +78,13 @@ pub fn accept(readings: List<Reading>) {
   close()
 }
 
+// Marks a suggestion that has no end, and asks for one.
+pub fn accept_and_end(reading: Reading) {
+  var added: Int? = none
+  desk.change(call => added = call.add_mark(reading))
+  begin_move(added else return, :owners, :end)
+}
+
 pub fn inspect(id: Int) {
   @begun = :inspecting(id)
   screen.reveal_mark(id)

@@ -1,0 +1,54 @@
+// The questions that keep the totals provisional, each with a way to answer it.
+import icons { Icon }
+import ../explain
+import ../rules/queries { Query }
+import ../state/desk
+import ../state/marking
+import ../state/screen
+
+pub view QueryList() {
+  if desk.account.queries.is_empty() { return }
+  <ul class="queries" aria-label="Queries" tabindex="-1">
+    for index, query in desk.account.queries key index {
+      <li>
+        <Icon name={icons.circle_question_mark}/>
+        <p>{explain.question(query)}</p>
+        <Answers query={query}/>
+      </li>
+    }
+  </ul>
+}
+
+view Answers(query: Query) {
+  match query {
+    :no_terms | :undated_lines => {}
+    :no_laytime => if desk.account.suggestions.first_where(event => event.label == :laytime)
+        is some(found) {
+      <button
+        class="small"
+        data-tip="From the notice of readiness"
+        on.click={marking.accept([found])}
+      >
+        "Use the suggestion"
+      </button>
+    } else if not screen.is_wide {
+      <button class="small" on.click={screen.show_half(:diary)}>"Go to the diary"</button>
+    }
+    :flawed(mark, party, :lost_phrase(side)) => <button
+      class="small"
+      on.click={marking.begin_move(mark.id, party, side)}
+    >
+      "Find its {side.name}"
+    </button>
+    :flawed(mark, party, _) => <button
+      class="small"
+      on.click={marking.begin_move(mark.id, party, :end)}
+    >
+      "Give it an end"
+    </button>
+    :unmarked_without_end(event) => {
+      <button class="small" on.click={marking.accept_and_end(event)}>"Mark it"</button>
+      <button class="small" on.click={marking.dismiss(event)}>"Not an event"</button>
+    }
+  }
+}
