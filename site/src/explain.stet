@@ -21,6 +21,34 @@ pub fn treatment(reading: Reading, terms: Terms) -> Text {
   "{reading.label.title}, {reading.rate_under(terms)}% counts{if reference.is_empty() { "" } else { " ({reference})" }}"
 }
 
+// What the parties disagree about, in a sentence.
+pub fn difference(mark: Mark, terms: Terms) -> Text {
+  (owners, charterers) = (mark.stated_by(:owners), mark.stated_by(:charterers))
+  "Owners: {stance(owners, charterers, terms)}. Charterers: {stance(charterers, owners, terms)}."
+}
+
+fn stance(own: Reading, other: Reading, terms: Terms) -> Text {
+  var points = List<Text>()
+  if own.label != other.label { points.push(own.label.title.lower_ascii()) }
+  if own.rate_under(terms) != other.rate_under(terms) {
+    points.push("{own.rate_under(terms)}% counts")
+  }
+
+  if own.start.at != other.start.at {
+    points.push("from {wording.since(other.start.at, own.start.at)}")
+  }
+
+  if own.end?.at != other.end?.at {
+    points.push(
+      if own.end is some(end) { "until {wording.since(own.start.at, end.at)}" } else { "no end" }
+    )
+  }
+
+  points.join(", ")
+}
+
+pub const pricing_note = "A concession shows how that party's own bill moves if it gives way on that passage alone. Disputes can overlap, or shift the moment when the allowance runs out, so concessions needn't add up. The shares do: they take the passages in order, from the charterers' bill to the owners'."
+
 pub fn who_pays(bill: Int) -> Str {
   if bill > 0 {
     "Demurrage, paid by charterers"

@@ -1,4 +1,6 @@
 // All that follows from the marks.
+import ../state/desk
+import ./disputes { Disputes }
 import ./query_list { QueryList }
 import ./summary { Summary }
 
@@ -6,5 +8,6 @@ pub view ResultsPane() {
   <div class="results">
     <Summary/>
     <QueryList/>
+    if desk.account.figures is some(figures) { <section><Disputes figures={figures}/></section> }
   </div>
 }
