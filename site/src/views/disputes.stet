@@ -9,20 +9,20 @@ import ../state/marking
 import ../wording
 
 // What the table sorts by. The rest is looked up by `id`.
-data Row { id: Int, starts_at: Int, share: Int, owners: Int, charterers: Int }
+data Row { id: Int, starts_at: Text, share: Int, owners: Int, charterers: Int }
 Row is fields.Fields
 
 const columns = [
   data_table.column("starts_at", "Disputed passage"),
-  data_table.column("share", "Share of gap", numeric: true),
-  data_table.column("owners", "If owners concede", numeric: true),
-  data_table.column("charterers", "If charterers concede", numeric: true),
+  data_table.column("share", "Share of gap", width: 112, numeric: true),
+  data_table.column("owners", "Owners concede", width: 136, numeric: true),
+  data_table.column("charterers", "Charterers concede", width: 156, numeric: true),
 ]
 
 fn row_of(issue: Issue) -> Row {
   Row {
     id: issue.mark.id,
-    starts_at: issue.mark.starts_at(),
+    starts_at: issue.mark.starts_at().zero_pad(8),
     share: issue.price.share,
     owners: issue.price.if_owners_concede,
     charterers: issue.price.if_charterers_concede,
@@ -80,19 +80,12 @@ view Passage(issue: Issue) {
 view Concede(issue: Issue, party: Party) {
   live change = wording.change(issue.price.concession(party))
 
-  // The next row slides under the pointer, so the second half of a double click mustn't count.
-  fn concede(click_count: Int) {
-    if click_count <= 1 {
-      desk.change_mark(issue.mark.id, mark => mark.settle(party.other()))
-    }
-  }
-
   <button
     class="small concede"
     data-party={party}
     aria-label="{party.title} concede {explain.title(issue.mark)}"
     aria-description={@change}
-    on.click={concede(event.click_count)}
+    on.click={desk.change_mark(issue.mark.id, mark => mark.settle(party.other()))}
   >
     {@change}
   </button>
