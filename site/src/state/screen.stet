@@ -6,10 +6,17 @@ pub table Half | title: Str {
   bill         | "Bill"
 }
 
+pub table Detail | title: Str {
+  disputes       | "Disputes"
+  sheet          | "Time sheet"
+  terms          | "Contract terms"
+}
+
 const wide = "(min-width: 1000px)"
 
 pub var is_wide = Window.matches_media(wide)
 pub var half = Half.bill
+pub var detail = Detail.disputes
 
 task follow_width {
   loop {
@@ -19,6 +26,13 @@ task follow_width {
 }
 
 pub fn show_half(chosen: Half) { @half = chosen }
+
+pub fn show_detail(chosen: Detail) { @detail = chosen }
+
+pub fn enter_terms() {
+  (@half, @detail) = (:bill, :terms)
+  Window.focus("allowance")
+}
 
 pub action reveal_mark(id: Int) {
   restart if running

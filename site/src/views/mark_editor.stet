@@ -76,7 +76,7 @@ view ReadingFields(mark: Mark, party: Party, whose: Str) {
             value={@reading.rate}
             on.change={set_rate(value)}
           />
-          "%"
+          <span>"%"</span>
         </span>
       </div>
     }

@@ -21,7 +21,8 @@ pub view QueryList() {
 
 view Answers(query: Query) {
   match query {
-    :no_terms | :undated_lines => {}
+    :no_terms => <button class="small" on.click={screen.enter_terms()}>"Enter the terms"</button>
+    :undated_lines => {}
     :no_laytime => if desk.account.suggestions.first_where(event => event.label == :laytime)
         is some(found) {
       <button

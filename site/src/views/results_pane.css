@@ -8,6 +8,8 @@
   padding: 0.85rem 1.25rem 2rem;
 }
 
+.details { padding-top: 0.6rem; }
+
 @media (width < 600px) {
   .results { padding-inline: 0.75rem; }
 }
