@@ -41,7 +41,7 @@
 
 .phrase {
   display: flex;
-  flex: 1 1 auto;
+  flex: 1 1 14rem;
   justify-content: start;
   align-items: baseline;
   gap: 0.7rem;

@@ -14,9 +14,9 @@ Row is fields.Fields
 
 const columns = [
   data_table.column("starts_at", "Disputed passage"),
-  data_table.column("share", "Share of gap", width: 112, numeric: true),
-  data_table.column("owners", "Owners concede", width: 136, numeric: true),
-  data_table.column("charterers", "Charterers concede", width: 156, numeric: true),
+  data_table.column("share", "Share of gap", width: 124, numeric: true),
+  data_table.column("owners", "Owners concede", width: 148, numeric: true),
+  data_table.column("charterers", "Charterers concede", width: 160, numeric: true),
 ]
 
 fn row_of(issue: Issue) -> Row {

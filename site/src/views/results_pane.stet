@@ -2,6 +2,7 @@
 import widgets/tabs
 import ../state/desk
 import ../state/screen { Detail }
+import ./clock_chart { ClockChart }
 import ./disputes { Disputes }
 import ./query_list { QueryList }
 import ./sheet_table { SheetTable }
@@ -12,6 +13,7 @@ pub view ResultsPane() {
   <div class="results">
     <Summary/>
     <QueryList/>
+    if desk.account.figures is some(figures) { <ClockChart figures={figures}/> }
     <section>
       <tabs.Tabs
         id="details"
