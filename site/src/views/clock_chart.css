@@ -11,7 +11,14 @@
 h2 { margin: 0; font-size: 1.05rem; }
 .chart { position: relative; display: grid; gap: 3px; padding-top: 1.35rem; }
 
-.days { position: absolute; inset: 0 0 0 var(--names); }
+.days { position: absolute; inset: 0 0 0 var(--names); pointer-events: none; }
+/* What is still to come is veiled. */
+.cursor {
+  position: absolute;
+  inset: 1.2rem 0 0;
+  border-inline-start: 2px solid var(--foreground);
+  background: color-mix(in srgb, var(--background) 45%, transparent);
+}
 .day-column {
   position: absolute;
   inset-block: 0;
@@ -85,7 +92,7 @@ h2 { margin: 0; font-size: 1.05rem; }
   text-align: center;
 }
 
-.climb { height: 6.5rem; margin-top: 0.3rem; }
+.climb { height: 5.5rem; margin-top: 0.3rem; }
 .climb .track { border-bottom: 1px solid var(--border); }
 .climb svg { position: absolute; inset: 0; width: 100%; height: 100%; overflow: visible; }
 polyline {

@@ -1,4 +1,5 @@
 // The marks, the minutes that each party counts, and the time used as it climbs to the allowance.
+import page
 import ../explain
 import ../layout/chart { Bar, Scale }
 import ../rules/account { Figures }
@@ -6,17 +7,27 @@ import ../rules/clock { Run }
 import ../rules/marks { Party }
 import ../state/marking
 import ../wording
+import ./playhead { Playhead }
 import ./terms_form { ExceptionsSwitch }
 
 pub view ClockChart(figures: Figures) {
+  var position: F64? = none
+  var hovered: F64? = none
   live scale = chart.scale_of(figures)
+  live shown = (if @hovered is none { @position } else { @hovered }).map(at => @scale.minute_at(at))
+
+  fn follow_pointer(event: PointerEvent) {
+    plot = page.rect(".climb .track") else return
+    fraction = (event.client_x - plot.x) / plot.width
+    @hovered = if fraction < 0.0 or event.touch { none } else { fraction }
+  }
 
   <section class="clock" aria-label="The clock">
     <header>
       <h2>"The clock"</h2>
       <ExceptionsSwitch label="Once on demurrage, always on demurrage"/>
     </header>
-    <div class="chart">
+    <div class="chart" on.pointermove={follow_pointer(event)} on.pointerleave={@hovered = none}>
       <Days scale={@scale}/>
       for lane in chart.lanes(figures.case.marks) {
         <div class="lane" data-label={lane.label}>
@@ -30,7 +41,11 @@ pub view ClockChart(figures: Figures) {
         <Strip party={party} run={figures.of(party).run} scale={@scale}/>
       }
       <Climb figures={figures} scale={@scale}/>
+      if @shown is some(at) {
+        <div class="days"><div class="cursor" style.left="{@scale.x(at)}%"></div></div>
+      }
     </div>
+    <Playhead figures={figures} scale={@scale} position={edit @position} shown={@shown}/>
   </section>
 }
 
