@@ -1,10 +1,13 @@
 import extra/panes { Pane, Panes }
+import widgets/dialog
 import widgets/shortcuts
 import widgets/tabs
+import widgets/toasts
 import widgets/tooltips
 import ./state/desk
 import ./state/marking
 import ./state/screen { Half }
+import ./views/diary_form { EditDiary, NewCall }
 import ./views/diary_pane { DiaryPane }
 import ./views/masthead { Masthead }
 import ./views/results_pane { ResultsPane }
@@ -18,6 +21,9 @@ const commands = [
   shortcuts.Command { id: Action.redo, label: "Redo", keys: "mod+shift+z" },
   shortcuts.Command { id: Action.cancel, label: "Stop marking", keys: "escape" },
 ]
+
+// A call is never deleted without asking.
+claim before desk.delete(_) { dialog.confirm returned true }
 
 fn run(chosen: Action) {
   match chosen {
@@ -35,6 +41,13 @@ view Page() {
     <main>
       if screen.is_wide { <SideBySide/> } else { <OneAtATime/> }
     </main>
+    match screen.overlay {
+      some(:new_call) => <NewCall/>
+      some(:edit_diary) => <EditDiary key={desk.open.id}/>
+      none => {}
+    }
+    <dialog.ConfirmDialog/>
+    <toasts.ToastList/>
     <tooltips.Tooltips/>
   </div>
 }

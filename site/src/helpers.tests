@@ -16,3 +16,23 @@ pub fn open_example() -> BrowserTab {
   tab.resize(1440, 900)
   tab
 }
+
+pub fn enter(tab: BrowserTab, field: Str, text: Str) {
+  tab.type(field, text)
+  tab.press("enter")
+}
+
+pub const diary_field = "The diary, or statement of facts"
+
+// Typing a whole diary key by key is slow, and isn't what a clerk does.
+pub fn paste_diary(tab: BrowserTab, diary: Str) {
+  tab.type(diary_field, "")
+  tab.paste(diary_field, diary)
+}
+
+pub fn paste_call(tab: BrowserTab, vessel: Str, diary: Str) {
+  tab.click("Paste a diary")
+  tab.type("Vessel", vessel)
+  paste_diary(tab, diary)
+  tab.click("Start marking")
+}

@@ -63,7 +63,11 @@ fn bar_of(mark: Mark) -> Bar {
 
 // There's a lane for each label that's in use. Laytime has none, since the clocks show it.
 pub fn lanes(marks: [Mark]) -> List<Lane> {
-  all = Label.all.map(label => Lane { label, bars: marks.filter(mark => mark.label() == label).map(bar_of) })
+  all = Label.all.map(label => Lane {
+    label,
+    bars: marks.filter(mark => mark.label() == label).map(bar_of),
+  })
+
   all.filter(lane => lane.label != :laytime and not lane.bars.is_empty())
 }
 

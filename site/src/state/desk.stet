@@ -22,8 +22,22 @@ live drawer = storage.slot(
   on.outside_change: @history.clear(),
 )
 
-pub live open = @drawer.value.calls[0]
+// Each tab has its own open call, which is the newest until another is chosen.
+live chosen = storage.slot("open-call", 0, area: :session, shows_notice: false)
+
+pub live calls = @drawer.value.calls
+
+pub live open: Filed =
+  @calls.first_where(filed => filed.id == @chosen.value) else @calls[@calls.size - 1]
+
 pub live call = @open.call
+
+// Without this, a call that another tab adds would take over this one.
+task hold_open_call {
+  restart on @open.id
+
+  @chosen.set(@open.id)
+}
 
 // These are separate steps, so that the diary is only read again when its text changes.
 live source = (@call.text, @call.pasted_on)
@@ -60,4 +74,25 @@ fn save(call: Call) {
   @drawer.change(drawer => {
     if edit drawer.calls.first_where(filed => filed.id == id) is some(filed) { filed.call = call }
   })
+}
+
+// Undo never reaches back into another call.
+pub fn switch_to(id: Int) {
+  @chosen.set(id)
+  @history.clear()
+}
+
+pub fn add(call: Call) {
+  switch_to(@drawer.change(drawer => {
+    drawer.calls.push(Filed { id: drawer.next_id, call })
+    drawer.next_id += 1
+    drawer.next_id - 1
+  }))
+}
+
+// The example takes the place of the last call, so there's always one to show.
+pub fn delete(id: Int) {
+  if @calls.all(filed => filed.id == id) { add(example.call()) }
+  @drawer.change(drawer => drawer.calls = drawer.calls.filter(filed => filed.id != id))
+  @history.clear()
 }

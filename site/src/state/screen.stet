@@ -12,11 +12,14 @@ pub table Detail | title: Str {
   terms          | "Contract terms"
 }
 
+pub type Overlay = new_call | edit_diary
+
 const wide = "(min-width: 1000px)"
 
 pub var is_wide = Window.matches_media(wide)
 pub var half = Half.bill
 pub var detail = Detail.disputes
+pub var overlay: Overlay? = none
 
 task follow_width {
   loop {
@@ -28,6 +31,8 @@ task follow_width {
 pub fn show_half(chosen: Half) { @half = chosen }
 
 pub fn show_detail(chosen: Detail) { @detail = chosen }
+
+pub fn show_overlay(chosen: Overlay?) { @overlay = chosen }
 
 pub fn enter_terms() {
   (@half, @detail) = (:bill, :terms)

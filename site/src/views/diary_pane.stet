@@ -6,6 +6,7 @@ import ../reading/events
 import ../rules/marks { Mark, Reading }
 import ../state/desk
 import ../state/marking
+import ../state/screen
 import ../wording
 import ./dock { Dock }
 
@@ -21,10 +22,17 @@ pub view DiaryPane() {
         <p>"Click the phrase that starts an event, then the one that ends it."</p>
       </hgroup>
       if desk.account.suggestions.size > 1 {
-        <button class="small" on.click={marking.accept(desk.account.suggestions)}>
-          <Icon name={icons.sparkles}/>"Mark {desk.account.suggestions.size} suggestions"
+        <button
+          class="small primary"
+          data-tip="Take every suggestion"
+          on.click={marking.accept(desk.account.suggestions)}
+        >
+          <Icon name={icons.sparkles}/>"Mark all {desk.account.suggestions.size}"
         </button>
       }
+      <button class="small" on.click={screen.show_overlay(:edit_diary)}>
+        <Icon name={icons.pencil}/>"Edit diary"
+      </button>
     </header>
     <div class="sheet">
       for index, line in desk.diary.preamble key index { <p class="preamble">{line}</p> }

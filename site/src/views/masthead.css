@@ -6,7 +6,21 @@
   background: var(--navy);
   color: #f4efe2;
 }
-h1 { margin: 0; font-size: 1.15rem; }
+h1 {
+  overflow: hidden;
+  margin: 0;
+  font-size: 1.15rem;
+  text-overflow: ellipsis;
+  white-space: nowrap;
+}
+.port {
+  flex: 0 100 auto;
+  overflow: hidden;
+  color: #f4efe2b0;
+  font-size: 0.85rem;
+  text-overflow: ellipsis;
+  white-space: nowrap;
+}
 .wordmark {
   display: flex;
   align-items: center;
@@ -18,6 +32,7 @@ h1 { margin: 0; font-size: 1.15rem; }
   white-space: nowrap;
 }
 .tools {
+  flex: none;
   display: flex;
   align-items: center;
   gap: 0.25rem;

@@ -1,6 +1,8 @@
 // The bar along the top.
 import icons { Icon }
 import ../state/desk
+import ../state/screen
+import ./calls_menu { CallsMenu }
 
 pub view Masthead() {
   <header class="masthead">
@@ -8,6 +10,7 @@ pub view Masthead() {
       <Icon name={icons.anchor}/><span class="wide-only">"Port Time"</span>
     </span>
     <h1>{desk.call.vessel}</h1>
+    <span class="port wide-only">{desk.call.port}</span>
     <div class="tools dark">
       <button
         class="ghost icon"
@@ -26,6 +29,10 @@ pub view Masthead() {
         on.click={desk.redo()}
       >
         <Icon name={icons.redo_2}/>
+      </button>
+      <CallsMenu/>
+      <button aria-label="Paste a diary" on.click={screen.show_overlay(:new_call)}>
+        <Icon name={icons.clipboard_paste}/><span class="wide-only">"Paste a diary"</span>
       </button>
     </div>
   </header>

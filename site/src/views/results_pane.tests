@@ -1,12 +1,7 @@
-import test_tabs { BrowserTab, css }
-import ../helpers { bills, open_example, standing }
+import test_tabs { css }
+import ../helpers { bills, enter, open_example, standing }
 
 with test_tabs
-
-fn enter(tab: BrowserTab, field: Str, text: Str) {
-  tab.type(field, text)
-  tab.press("enter")
-}
 
 test "the time sheet shows how each party's total is reached" {
   tab = open_example()

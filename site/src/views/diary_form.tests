@@ -1,0 +1,60 @@
+import test_tabs { css }
+import ../helpers { bills, diary_field, enter, open_example, paste_call, paste_diary, standing }
+
+with test_tabs
+
+test "a pasted diary goes from suggestions to a final bill" {
+  tab = open_example()
+  paste_call(tab, "MV Merlion", placeholder)
+  expect tab.texts(css("h1")) == ["MV Merlion"]
+    and standing(tab) == "Provisional: 2 queries to answer"
+  tab.click("Mark all 4")
+  enter(tab, "Hours allowed", "20")
+  enter(tab, "Demurrage a day", "14400")
+
+  // Of 26 hours, rain takes 75 minutes and the crane 80. That leaves 205 over, at 10 a minute.
+  expect bills(tab) == ["2,050.00", "2,050.00", "0.00"] and standing(tab) == "Final"
+}
+
+test "the form says what it has found, and won't take a diary that it can't read" {
+  tab = open_example()
+  tab.click("Paste a diary")
+  for (text, finding) in [
+    ("Dear Sirs", "No times were found. Write them as 1415 or 14:15."),
+    ("0600 Arrived", "There are times, but no date. Put one such as 4 Jan 2027 above them."),
+  ] {
+    paste_diary(tab, text)
+    expect tab.texts(css(".findings")) == [finding] and tab.is_disabled("Start marking")
+  }
+
+  paste_diary(tab, "0500 Early\n4 Jan 2027\n2300 Rain\n0100 Dry")
+  expect tab.texts(css(".findings")) == [
+    "2 timed phrases, from Mon 4 Jan 2027 to Tue 5 Jan 2027. There's no date for “0500 Early”. Check the date of line 4.",
+  ]
+  tab.click("Start marking")
+  expect tab.is_visible("Correct the diary") and tab.count(css(".note.warning")) == 1
+}
+
+test "Escape asks before it throws a pasted diary away" {
+  tab = open_example()
+  tab.click("Paste a diary")
+  paste_diary(tab, placeholder)
+  tab.press("escape")
+  tab.click("Keep editing")
+  expect tab.value(diary_field) == placeholder
+  tab.click("Cancel")
+  tab.click("Discard")
+  expect tab.count(css("dialog")) == 0 and tab.texts(css("h1")) == ["MV Kallang Trader"]
+}
+
+test "correcting a time moves its mark, and deleting a line raises a query" {
+  tab = open_example()
+  tab.click("Edit diary")
+  paste_diary(tab, tab.value(diary_field).replace("1700 All fast", "1730 All fast"))
+  tab.click("Save")
+  expect bills(tab)[0] == "32,000.00"
+  tab.click("Edit diary")
+  paste_diary(tab, tab.value(diary_field).replace("1730 All fast at berth J12", ""))
+  tab.click("Save")
+  expect tab.is_visible("Find its end") and standing(tab) == "Provisional: 2 queries to answer"
+}
