@@ -1,0 +1,97 @@
+import ../example
+import ../reading/events
+import ../rules/call { Call }
+import ../rules/marks { Anchor, Comment }
+
+fn account_of(call: Call) -> (Account, Figures) {
+  account = Account(call, call.diary(), events.find(call.diary().phrases))
+  figures = account.figures else panic("the example has figures")
+  (account, figures)
+}
+
+fn statement_of(call: Call) -> Statement {
+  (account, figures) = account_of(call)
+  statement.write(account, figures)
+}
+
+fn id_of(call: Call, words: Str) -> Int {
+  call.marks.first_where(mark => mark.stated_by(:owners).start.words == words)?.id
+    else panic("it's marked")
+}
+
+test "a disputed mark is priced, quoted and given its comments" {
+  expect plain_text(statement_of(example.call())).contains("""
+    Rain, Thu 17 Dec 09:00
+    - Effect: Changes the bill.
+    - Share of gap: USD 6,000.00
+    - If owners concede: USD −6,000.00 on their bill
+    - If charterers concede: USD +4,000.00 on their bill
+    - Owners read: Not excepted, 100% counts. Thu 17 Dec 09:00 to 13:00: “Drizzle over the berth”
+    - Charterers read: Rain, 0% counts (Cl. 6(b)). Thu 17 Dec 09:00 to 13:00: “Drizzle over the berth”
+    - Comment: Owners: Both cranes kept working, so the weather stopped nothing.
+    - Comment: Charterers: The port's weather record shows rain for all four hours.
+    """)
+}
+
+test "every total is called provisional until the query is answered" {
+  var call = example.call()
+  expect plain_text(statement_of(call)).contains("""
+    - Query: “Rain commenced” (Thu 17 Dec 21:00) has no end. When did it finish?
+
+    THE BILL
+    - Owners' reading: USD 32,500.00 (provisional). Demurrage, paid by charterers. 4d 08h 30m used, 1d 08h 30m over.
+    - Charterers' reading: USD 22,000.00 (provisional). Demurrage, paid by charterers. 3d 22h 00m used, 22h 00m over.
+    - Between them: USD 10,500.00 (provisional). 3 of 5 disputes change the bill.
+    """)
+  call.change_mark(id_of(call, "Rain commenced"), mark => {
+    mark.move(:owners, :end, Anchor { at: mark.starts_at() + 60, words: "Agent", is_typed: true })
+  })
+
+  text = plain_text(statement_of(call))
+  expect text.contains("\nFinal\n") and not text.lower_ascii().contains("provisional")
+}
+
+test "no comment is left out, whether its mark is agreed, disputed or settled" {
+  var call = example.call()
+  call.change_mark(id_of(call, "Drizzle over the berth"), mark => mark.settle(:owners))
+  text = plain_text(statement_of(call))
+  expect call.marks.all(mark => mark.comments.all(comment => text.count(comment.text) == 1))
+  expect text.contains("SETTLED DISPUTES\n\nRain, Thu 17 Dec 09:00\n- Settled: For the owners")
+}
+
+test "the statement gives the terms" {
+  expect plain_text(statement_of(example.call())).contains("""
+    - Time allowed: 3d 00h 00m, for 18,000 tonnes at 6,000 a day
+    - Notice time: 6h 00m
+    - Demurrage: USD 24,000.00 a day, pro rata
+    - Despatch: USD 12,000.00 a day, pro rata
+    - Exceptions: End when the allowance runs out
+    """)
+}
+
+test "the document has both time sheets, and shows a comment as plain text" {
+  var call = example.call()
+  call.change_mark(1, mark => mark.comments.push(Comment { by: none, text: "<script>" }))
+  html = document(statement_of(call)).into_text()
+  expect html.contains("Clerk: &lt;script&gt;") and not html.contains("<script>")
+  (owners, some(charterers)) =
+    html.cut_text("Charterers' time sheet") else panic("it has that heading")
+  expect owners.contains("<td>1d 08h 30m</td><td>100%</td><td>1d 08h 30m</td><td>4d 08h 30m</td>")
+  expect charterers.contains("<td>22h 00m</td><td>100%</td><td>22h 00m</td><td>3d 22h 00m</td>")
+}
+
+test "the spreadsheet has a row of plain numbers for each dispute" {
+  (account, figures) = account_of(example.call())
+  rows = csv.rows(spreadsheet(account, figures), ',')
+  expect rows.size == 6
+  expect rows[4][..7] == [
+    "Rain, Thu 17 Dec 09:00",
+    "Provisional: 1 query to answer",
+    "Changes the bill",
+    "USD",
+    "6000.00",
+    "-6000.00",
+    "4000.00",
+  ]
+  expect rows[4][9].lines().size == 2
+}

@@ -1,0 +1,114 @@
+// What the statement says. The preview and each kind of file only lay this out.
+import ../explain
+import ../rules/account { Account, Figures, Issue }
+import ../rules/marks { Anchor, Mark, Party }
+import ../rules/terms { Terms }
+import ../time_sheet
+import ../wording
+
+pub data Fact { name: Text, value: Text }
+pub data Entry { title: Text = "", facts: List<Fact> }
+pub data Section { title: Text, note: Text = "", entries: List<Entry> }
+pub data Sheet { party: Party, lines: List<time_sheet.Line> }
+
+pub data Statement {
+  title: Text,
+  port: Text,
+  is_final: Bool,
+  standing: Text,
+  sections: List<Section>,
+  sheets: List<Sheet>,
+}
+
+pub fn write(account: Account, figures: Figures) -> Statement {
+  claim result.is_final == account.is_final
+
+  agreed = figures.case.terms
+  settled = figures.case.marks.filter(mark => mark.settled_for() is not none)
+  remarked = figures.case.marks.filter(mark => mark.position is :agreed(_) and not mark.comments.is_empty())
+  sections = [
+    Section { title: "Queries to answer", note: "No total is final until these are answered.", entries: query_entries(account) },
+    Section { title: "The bill", entries: [bill_entry(figures, account.is_final)] },
+    Section { title: "Disputed passages", note: explain.pricing_note, entries: figures.issues.map(issue => issue_entry(issue, agreed)) },
+    Section { title: "Settled disputes", entries: settled.map(mark => mark_entry(mark, agreed, [])) },
+    Section { title: "Comments on agreed marks", entries: remarked.map(mark => mark_entry(mark, agreed, [])) },
+    Section { title: "Terms", entries: [terms_entry(figures)] },
+  ]
+
+  Statement {
+    title: "Laytime statement: {account.call.vessel}",
+    port: account.call.port,
+    is_final: account.is_final,
+    standing: explain.standing(account),
+    sections: sections.filter(section => not section.entries.is_empty()),
+    sheets: Party.all.map(party => Sheet { party, lines: time_sheet.lines(figures.case, party, figures.of(party).run) }),
+  }
+}
+
+fn fact(name: Str, value: Str) -> Fact { Fact { name, value } }
+
+fn query_entries(account: Account) -> List<Entry> {
+  if account.queries.is_empty() { return [] }
+  [Entry { facts: account.queries.map(query => fact("Query", explain.question(query))) }]
+}
+
+fn bill_entry(figures: Figures, is_final: Bool) -> Entry {
+  currency = figures.case.terms.currency
+  caveat = if is_final { "" } else { " (provisional)" }
+  var facts = Party.all.map(party => {
+    reckoning = figures.of(party)
+    time = "{wording.duration(reckoning.run.used)} used, {explain.time_balance(reckoning)}"
+    fact("{party.title}' reading", "{wording.money(reckoning.bill.abs(), currency)}{caveat}. {explain.who_pays(reckoning.bill)}. {time}.")
+  })
+  facts.push(fact("Between them", "{wording.money(figures.gap().abs(), currency)}{caveat}. {explain.disputes(figures)}."))
+  Entry { facts }
+}
+
+fn issue_entry(issue: Issue, terms: Terms) -> Entry {
+  verdict = "{explain.verdict_title(issue.verdict)}. {explain.verdict_reason(issue.verdict) else ""}"
+  var prices: List<Fact> = [fact("Effect", verdict.trim()), fact("Share of gap", wording.money(issue.price.share, terms.currency))]
+  for party in Party.all {
+    prices.push(fact("If {party.name} concede", "{terms.currency.code} {wording.change(issue.price.concession(party))} on their bill"))
+  }
+
+  mark_entry(issue.mark, terms, prices)
+}
+
+fn mark_entry(mark: Mark, terms: Terms, prices: [Fact]) -> Entry {
+  var facts = prices.list()
+  if mark.settled_for() is some(winner) { facts.push(fact("Settled", "For the {winner.name}")) }
+  if mark.position is :agreed(_) {
+    facts.push(fact("Agreed", reading_text(mark, :owners, terms)))
+  } else {
+    for party in Party.all { facts.push(fact("{party.title} read", reading_text(mark, party, terms))) }
+  }
+
+  for comment in mark.comments { facts.push(fact("Comment", "{comment.author()}: {comment.text}")) }
+  Entry { title: explain.title(mark), facts }
+}
+
+pub fn reading_text(mark: Mark, party: Party, terms: Terms) -> Text {
+  reading = mark.stated_by(party)
+  ending = if reading.end is some(end) and end.words != reading.start.words { " to {cite(end)}" } else { "" }
+  "{explain.treatment(reading, terms)}. {explain.period(reading)}: {cite(reading.start)}{ending}"
+}
+
+fn cite(anchor: Anchor) -> Text {
+  if anchor.is_typed { "a time that isn't in the diary ({anchor.words})" } else { "“{anchor.words}”" }
+}
+
+fn terms_entry(figures: Figures) -> Entry {
+  (agreed, tariff) = (figures.case.terms, figures.case.tariff)
+  basis = if agreed.basis == :cargo and agreed.cargo is some(cargo) and agreed.cargo_per_day is some(rate) {
+    ", for {cargo.text().without_trailing_zeros().with_commas()} tonnes at {rate.with_commas()} a day"
+  } else { "" }
+
+  Entry { facts: [
+    fact("Time allowed", "{wording.duration(tariff.allowance)}{basis}"),
+    fact("Notice time", wording.duration(terms.minutes_in(agreed.notice) * 100)),
+    fact("Demurrage", "{wording.money(tariff.demurrage.units, agreed.currency)} a day, pro rata"),
+    fact("Despatch", "{wording.money(tariff.despatch.units, agreed.currency)} a day, pro rata"),
+    fact("Exceptions", if agreed.exceptions_end { "End when the allowance runs out" } else { "Go on after the allowance runs out" }),
+    fact("Overlaps", "Each minute is counted once, at the lowest rate that applies to it"),
+  ] }
+}
