@@ -11,6 +11,7 @@ import ./views/diary_form { EditDiary, NewCall }
 import ./views/diary_pane { DiaryPane }
 import ./views/masthead { Masthead }
 import ./views/results_pane { ResultsPane }
+import ./views/statement_dialog { StatementDialog }
 
 const layout = [Pane { label: "Diary", size: 560, least: 400 }, Pane { label: "Bill", least: 420 }]
 
@@ -44,6 +45,7 @@ view Page() {
     match screen.overlay {
       some(:new_call) => <NewCall/>
       some(:edit_diary) => <EditDiary key={desk.open.id}/>
+      some(:statement) => if desk.account.figures is some(figures) { <StatementDialog figures={figures}/> }
       none => {}
     }
     <dialog.ConfirmDialog/>

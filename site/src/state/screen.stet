@@ -12,7 +12,7 @@ pub table Detail | title: Str {
   terms          | "Contract terms"
 }
 
-pub type Overlay = new_call | edit_diary
+pub type Overlay = new_call | edit_diary | statement
 
 const wide = "(min-width: 1000px)"
 

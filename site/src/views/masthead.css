@@ -39,3 +39,5 @@ h1 {
   margin-inline-start: auto;
   background: none;
 }
+.export:enabled { background: #f0c969; color: var(--navy); }
+.export:enabled:hover { background: #f7db92; }
