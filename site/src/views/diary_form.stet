@@ -8,6 +8,7 @@ import ../state/desk
 import ../state/marking
 import ../state/screen
 import ../wording
+import ./call_file { OpenCallButton }
 
 const placeholder = """
   4 Jan 2027
@@ -25,7 +26,7 @@ pub view NewCall() {
     marking.close()
     desk.add(call)
     screen.show_half(:diary)
-    screen.show_detail(:terms)
+    screen.show_detail(if call.terms.tariff() is none { :terms } else { :disputes })
   }
 
   <DiaryForm
@@ -57,7 +58,11 @@ view DiaryForm(title: Str, accept: Str, original: Call, on.save: Call) {
   fn save() {
     if @preview.phrases.is_empty() { return }
     name = if @vessel.is_blank() { "Unnamed vessel" } else { @vessel.trim() }
-    on.save(Call { ..original, vessel: name, port: @port.trim(), text: @text })
+    finish(Call { ..original, vessel: name, port: @port.trim(), text: @text })
+  }
+
+  fn finish(call: Call) {
+    on.save(call)
     screen.show_overlay(none)
   }
 
@@ -100,6 +105,7 @@ view DiaryForm(title: Str, accept: Str, original: Call, on.save: Call) {
         }
       </p>
       <footer>
+        if original.text.is_empty() and @text.is_empty() { <OpenCallButton on.open={finish(value)}/> }
         <button type="button" on.click={leave()}>"Cancel"</button>
         <button class="primary" disabled={@preview.phrases.is_empty()}>{accept}</button>
       </footer>

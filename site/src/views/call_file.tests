@@ -1,0 +1,27 @@
+import test_tabs { css, open_tab }
+import ../helpers { bills, open_example }
+
+with test_tabs
+
+test "a saved call opens in another browser, with its marks" {
+  clerk = open_example()
+  clerk.click("Owners concede Rain, Thu 17 Dec 09:00")
+  clerk.click("Calls")
+  clerk.click("Save this call as a file")
+
+  broker = open_tab("/", browser: "broker")
+  broker.resize(1440, 900)
+  broker.add_file("call.json", "application/json", clerk.downloads()[0].text())
+  broker.click("Paste a diary")
+  broker.type(css("input[type=file]"), "call.json")
+  expect bills(broker) == ["26,500.00", "22,000.00", "4,500.00"]
+    and broker.count(css("dialog")) == 0
+}
+
+test "any other file is turned down" {
+  tab = open_example()
+  tab.add_file("notes.json", "application/json", `{"vessel": 7}`)
+  tab.click("Paste a diary")
+  tab.type(css("input[type=file]"), "notes.json")
+  expect tab.is_visible("notes.json isn't a call that was saved from this page.")
+}
