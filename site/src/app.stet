@@ -13,7 +13,7 @@ import ./views/masthead { Masthead }
 import ./views/results_pane { ResultsPane }
 import ./views/statement_dialog { StatementDialog }
 
-const layout = [Pane { label: "Diary", size: 560, least: 400 }, Pane { label: "Bill", least: 420 }]
+const layout = [Pane { label: "Diary", size: 510, least: 400 }, Pane { label: "Bill", least: 420 }]
 
 type Action = undo | redo | cancel
 
@@ -45,7 +45,9 @@ view Page() {
     match screen.overlay {
       some(:new_call) => <NewCall/>
       some(:edit_diary) => <EditDiary key={desk.open.id}/>
-      some(:statement) => if desk.account.figures is some(figures) { <StatementDialog figures={figures}/> }
+      some(:statement) => if desk.account.figures is some(figures) {
+        <StatementDialog figures={figures}/>
+      }
       none => {}
     }
     <dialog.ConfirmDialog/>

@@ -25,13 +25,28 @@ pub fn write(account: Account, figures: Figures) -> Statement {
 
   agreed = figures.case.terms
   settled = figures.case.marks.filter(mark => mark.settled_for() is not none)
-  remarked = figures.case.marks.filter(mark => mark.position is :agreed(_) and not mark.comments.is_empty())
+  remarked =
+    figures.case.marks.filter(mark => mark.position is :agreed(_) and not mark.comments.is_empty())
   sections = [
-    Section { title: "Queries to answer", note: "No total is final until these are answered.", entries: query_entries(account) },
+    Section {
+      title: "Queries to answer",
+      note: "No total is final until these are answered.",
+      entries: query_entries(account),
+    },
     Section { title: "The bill", entries: [bill_entry(figures, account.is_final)] },
-    Section { title: "Disputed passages", note: explain.pricing_note, entries: figures.issues.map(issue => issue_entry(issue, agreed)) },
-    Section { title: "Settled disputes", entries: settled.map(mark => mark_entry(mark, agreed, [])) },
-    Section { title: "Comments on agreed marks", entries: remarked.map(mark => mark_entry(mark, agreed, [])) },
+    Section {
+      title: "Disputed passages",
+      note: explain.pricing_note,
+      entries: figures.issues.map(issue => issue_entry(issue, agreed)),
+    },
+    Section {
+      title: "Settled disputes",
+      entries: settled.map(mark => mark_entry(mark, agreed, [])),
+    },
+    Section {
+      title: "Comments on agreed marks",
+      entries: remarked.map(mark => mark_entry(mark, agreed, [])),
+    },
     Section { title: "Terms", entries: [terms_entry(figures)] },
   ]
 
@@ -41,7 +56,10 @@ pub fn write(account: Account, figures: Figures) -> Statement {
     is_final: account.is_final,
     standing: explain.standing(account),
     sections: sections.filter(section => not section.entries.is_empty()),
-    sheets: Party.all.map(party => Sheet { party, lines: time_sheet.lines(figures.case, party, figures.of(party).run) }),
+    sheets: Party.all.map(party => Sheet {
+      party,
+      lines: time_sheet.lines(figures.case, party, figures.of(party).run),
+    }),
   }
 }
 
@@ -58,17 +76,35 @@ fn bill_entry(figures: Figures, is_final: Bool) -> Entry {
   var facts = Party.all.map(party => {
     reckoning = figures.of(party)
     time = "{wording.duration(reckoning.run.used)} used, {explain.time_balance(reckoning)}"
-    fact("{party.title}' reading", "{wording.money(reckoning.bill.abs(), currency)}{caveat}. {explain.who_pays(reckoning.bill)}. {time}.")
+    fact(
+      "{party.title}' reading",
+      "{wording.money(reckoning.bill.abs(), currency)}{caveat}. {explain.who_pays(reckoning.bill)}. {time}.",
+    )
   })
-  facts.push(fact("Between them", "{wording.money(figures.gap().abs(), currency)}{caveat}. {explain.disputes(figures)}."))
+
+  facts.push(
+    fact(
+      "Between them",
+      "{wording.money(figures.gap().abs(), currency)}{caveat}. {explain.disputes(figures)}.",
+    )
+  )
   Entry { facts }
 }
 
 fn issue_entry(issue: Issue, terms: Terms) -> Entry {
-  verdict = "{explain.verdict_title(issue.verdict)}. {explain.verdict_reason(issue.verdict) else ""}"
-  var prices: List<Fact> = [fact("Effect", verdict.trim()), fact("Share of gap", wording.money(issue.price.share, terms.currency))]
+  verdict =
+    "{explain.verdict_title(issue.verdict)}. {explain.verdict_reason(issue.verdict) else ""}"
+  var prices: List<Fact> = [
+    fact("Effect", verdict.trim()),
+    fact("Share of gap", wording.money(issue.price.share, terms.currency)),
+  ]
   for party in Party.all {
-    prices.push(fact("If {party.name} concede", "{terms.currency.code} {wording.change(issue.price.concession(party))} on their bill"))
+    prices.push(
+      fact(
+        "If {party.name} concede",
+        "{terms.currency.code} {wording.change(issue.price.concession(party))} on their bill",
+      )
+    )
   }
 
   mark_entry(issue.mark, terms, prices)
@@ -80,35 +116,62 @@ fn mark_entry(mark: Mark, terms: Terms, prices: [Fact]) -> Entry {
   if mark.position is :agreed(_) {
     facts.push(fact("Agreed", reading_text(mark, :owners, terms)))
   } else {
-    for party in Party.all { facts.push(fact("{party.title} read", reading_text(mark, party, terms))) }
+    for party in Party.all {
+      facts.push(fact("{party.title} read", reading_text(mark, party, terms)))
+    }
   }
 
-  for comment in mark.comments { facts.push(fact("Comment", "{comment.author()}: {comment.text}")) }
+  for comment in mark.comments {
+    facts.push(fact("Comment", "{comment.author()}: {comment.text}"))
+  }
+
   Entry { title: explain.title(mark), facts }
 }
 
 pub fn reading_text(mark: Mark, party: Party, terms: Terms) -> Text {
   reading = mark.stated_by(party)
-  ending = if reading.end is some(end) and end.words != reading.start.words { " to {cite(end)}" } else { "" }
+  ending = if reading.end is some(end) and end.words != reading.start.words {
+    " to {cite(end)}"
+  } else {
+    ""
+  }
+
   "{explain.treatment(reading, terms)}. {explain.period(reading)}: {cite(reading.start)}{ending}"
 }
 
 fn cite(anchor: Anchor) -> Text {
-  if anchor.is_typed { "a time that isn't in the diary ({anchor.words})" } else { "“{anchor.words}”" }
+  if anchor.is_typed {
+    "a time that isn't in the diary ({anchor.words})"
+  } else {
+    "“{anchor.words}”"
+  }
 }
 
 fn terms_entry(figures: Figures) -> Entry {
   (agreed, tariff) = (figures.case.terms, figures.case.tariff)
-  basis = if agreed.basis == :cargo and agreed.cargo is some(cargo) and agreed.cargo_per_day is some(rate) {
+  basis = if agreed.basis == :cargo
+      and agreed.cargo is some(cargo)
+      and agreed.cargo_per_day is some(rate) {
     ", for {cargo.text().without_trailing_zeros().with_commas()} tonnes at {rate.with_commas()} a day"
-  } else { "" }
+  } else {
+    ""
+  }
 
-  Entry { facts: [
-    fact("Time allowed", "{wording.duration(tariff.allowance)}{basis}"),
-    fact("Notice time", wording.duration(terms.minutes_in(agreed.notice) * 100)),
-    fact("Demurrage", "{wording.money(tariff.demurrage.units, agreed.currency)} a day, pro rata"),
-    fact("Despatch", "{wording.money(tariff.despatch.units, agreed.currency)} a day, pro rata"),
-    fact("Exceptions", if agreed.exceptions_end { "End when the allowance runs out" } else { "Go on after the allowance runs out" }),
-    fact("Overlaps", "Each minute is counted once, at the lowest rate that applies to it"),
-  ] }
+  Entry {
+    facts: [
+      fact("Time allowed", "{wording.duration(tariff.allowance)}{basis}"),
+      fact("Notice time", wording.duration(terms.minutes_in(agreed.notice) * 100)),
+      fact("Demurrage", "{wording.money(tariff.demurrage.units, agreed.currency)} a day, pro rata"),
+      fact("Despatch", "{wording.money(tariff.despatch.units, agreed.currency)} a day, pro rata"),
+      fact(
+        "Exceptions",
+        if agreed.exceptions_end {
+          "End when the allowance runs out"
+        } else {
+          "Go on after the allowance runs out"
+        },
+      ),
+      fact("Overlaps", "Each minute is counted once, at the lowest rate that applies to it"),
+    ],
+  }
 }

@@ -7,14 +7,14 @@ pub table Half | title: Str {
 }
 
 pub table Detail | title: Str {
-  disputes       | "Disputes"
+  disputes       | "Clock and disputes"
   sheet          | "Time sheet"
   terms          | "Contract terms"
 }
 
 pub type Overlay = new_call | edit_diary | statement
 
-const wide = "(min-width: 1000px)"
+const wide = "(min-width: 1100px)"
 
 pub var is_wide = Window.matches_media(wide)
 pub var half = Half.bill

@@ -44,7 +44,9 @@ pub view CallsMenu() {
       </menus.RadioItem>
     }
     <hr/>
-    <menus.MenuItem on.click={call_file.download(desk.call)}>"Save this call as a file"</menus.MenuItem>
+    <menus.MenuItem on.click={call_file.download(desk.call)}>
+      "Save this call as a file"
+    </menus.MenuItem>
     <menus.MenuItem on.click={add_example()}>"Add the example"</menus.MenuItem>
     <menus.MenuItem class="danger" on.click={ask_to_delete()}>"Delete this call"</menus.MenuItem>
   </menus.Menu>

@@ -1,4 +1,4 @@
-.clock { --names: 8rem; }
+.clock { --names: 8rem; margin-bottom: 0.5rem; }
 .clock > header {
   display: flex;
   flex-wrap: wrap;
@@ -8,7 +8,7 @@
   margin-bottom: 0.35rem;
   font-size: 0.85rem;
 }
-h2 { margin: 0; font-size: 1.05rem; }
+header p { margin: 0; color: var(--muted-foreground); font-size: 0.8rem; }
 .chart { position: relative; display: grid; gap: 3px; padding-top: 1.35rem; }
 
 .days { position: absolute; inset: 0 0 0 var(--names); pointer-events: none; }
@@ -134,6 +134,6 @@ polyline {
 }
 
 @media (width < 600px) {
-  .clock { --names: 5.5rem; }
+  .clock { --names: 5.9rem; }
   .name { font-size: 0.68rem; }
 }

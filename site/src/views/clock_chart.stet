@@ -24,7 +24,7 @@ pub view ClockChart(figures: Figures) {
 
   <section class="clock" aria-label="The clock">
     <header>
-      <h2>"The clock"</h2>
+      <p>"Stripes are disputes. Dips are time that's deducted."</p>
       <ExceptionsSwitch label="Once on demurrage, always on demurrage"/>
     </header>
     <div class="chart" on.pointermove={follow_pointer(event)} on.pointerleave={@hovered = none}>

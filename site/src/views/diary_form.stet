@@ -105,7 +105,9 @@ view DiaryForm(title: Str, accept: Str, original: Call, on.save: Call) {
         }
       </p>
       <footer>
-        if original.text.is_empty() and @text.is_empty() { <OpenCallButton on.open={finish(value)}/> }
+        if original.text.is_empty() and @text.is_empty() {
+          <OpenCallButton on.open={finish(value)}/>
+        }
         <button type="button" on.click={leave()}>"Cancel"</button>
         <button class="primary" disabled={@preview.phrases.is_empty()}>{accept}</button>
       </footer>

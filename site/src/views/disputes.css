@@ -2,7 +2,7 @@
 .passage .row { gap: 0.1rem 0.5rem; }
 .passage .link { font-weight: 600; text-align: start; white-space: normal; }
 .passage .link:not(:hover) { text-decoration: none; }
-.reason { line-height: 1.3; }
+.reason { font-weight: 400; line-height: 1.3; }
 .concede {
   min-width: 5.75rem;
   justify-content: end;

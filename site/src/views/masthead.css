@@ -32,6 +32,8 @@ h1 {
   white-space: nowrap;
 }
 .tools {
+  --secondary: #ffffff1f;
+  --accent: #ffffff33;
   flex: none;
   display: flex;
   align-items: center;

@@ -34,7 +34,14 @@ pub view Masthead() {
       <button aria-label="Paste a diary" on.click={screen.show_overlay(:new_call)}>
         <Icon name={icons.clipboard_paste}/><span class="wide-only">"Paste a diary"</span>
       </button>
-      <button class="export" aria-label="Statement" disabled={desk.account.figures is none} on.click={screen.show_overlay(:statement)}><Icon name={icons.file_text}/><span class="wide-only">"Statement"</span></button>
+      <button
+        class="export"
+        aria-label="Statement"
+        disabled={desk.account.figures is none}
+        on.click={screen.show_overlay(:statement)}
+      >
+        <Icon name={icons.file_text}/><span class="wide-only">"Statement"</span>
+      </button>
     </div>
   </header>
 }

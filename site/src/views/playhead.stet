@@ -33,8 +33,10 @@ pub view Playhead(figures: Figures, scale: Scale, edit position: F64?, shown: Mi
     @is_playing = not @is_playing
   }
 
+  // The slider's first notch puts the cursor away.
   fn go_to(minutes: Int) {
-    (@position, @is_playing) = (F64(minutes) / F64(scale.to - scale.from), false)
+    @is_playing = false
+    @position = if minutes == 0 { none } else { F64(minutes) / F64(scale.to - scale.from) }
   }
 
   <div class="playhead">

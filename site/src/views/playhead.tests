@@ -26,6 +26,8 @@ test "the slider reads both clocks at any minute" {
     "Owners: 4h 00m over. On demurrage, with no exceptions (100%).",
     "Charterers: 5h 30m left. Rain (0%).",
   ]
+  tab.type("Moment of the call", "0")
+  expect tab.texts(css(".readout")) == whole_call
 }
 
 test "the clock runs, pauses, and goes on to the end" {

@@ -1,5 +1,6 @@
 // All that follows from the marks.
 import widgets/tabs
+import ../rules/account { Figures }
 import ../state/desk
 import ../state/screen { Detail }
 import ./clock_chart { ClockChart }
@@ -10,10 +11,9 @@ import ./summary { Summary }
 import ./terms_form { TermsForm }
 
 pub view ResultsPane() {
-  <div class="results">
+  <div class="results" key={desk.open.id}>
     <Summary/>
     <QueryList/>
-    if desk.account.figures is some(figures) { <ClockChart figures={figures}/> }
     <section>
       <tabs.Tabs
         id="details"
@@ -28,11 +28,7 @@ pub view ResultsPane() {
         if screen.detail == :terms {
           <TermsForm/>
         } else if desk.account.figures is some(figures) {
-          if screen.detail == :disputes {
-            <Disputes figures={figures}/>
-          } else {
-            <SheetTable figures={figures}/>
-          }
+          <Workings figures={figures}/>
         } else {
           <p class="empty">
             "There's nothing to price until the terms are entered and laytime is marked."
@@ -41,4 +37,13 @@ pub view ResultsPane() {
       </tabs.Panel>
     </section>
   </div>
+}
+
+view Workings(figures: Figures) {
+  if screen.detail == :sheet {
+    <SheetTable figures={figures}/>
+  } else {
+    <ClockChart figures={figures}/>
+    <Disputes figures={figures}/>
+  }
 }

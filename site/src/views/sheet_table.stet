@@ -56,7 +56,7 @@ pub view SheetTable(figures: Figures) {
     <data_table.Table
       table={@table}
       label="{@party.title}' time sheet"
-      class="in-pane time-sheet"
+      class="time-sheet"
       empty="The clock never runs on this reading."
     >
       view cell(row, field) {

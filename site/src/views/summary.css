@@ -14,6 +14,16 @@ h2 { margin: 0; font-size: 1.05rem; }
   background: color-mix(in srgb, var(--hue) 8%, transparent);
 }
 .bills > .gap { --hue: #f0c969; background: var(--navy); color: #f4efe2; }
+header p {
+  flex: 1 1 0;
+  overflow: hidden;
+  margin: 0;
+  color: var(--muted-foreground);
+  font-size: 0.8rem;
+  text-overflow: ellipsis;
+  white-space: nowrap;
+}
+.waiting > div { min-height: 6.6rem; }
 dt { color: var(--hue); font-size: 0.82rem; font-weight: 700; }
 dd { margin: 0; font-size: 0.82rem; line-height: 1.35; }
 .amount {
@@ -21,6 +31,18 @@ dd { margin: 0; font-size: 0.82rem; line-height: 1.35; }
   font-variant-numeric: lining-nums tabular-nums;
 }
 .amount small { font: 600 0.75rem var(--font-sans); color: inherit; }
+
+/* The bills stay in sight while disputes are settled further down. */
+@container (width >= 600px) {
+  .summary {
+    position: sticky;
+    top: -0.85rem;
+    z-index: 5;
+    margin: -0.85rem -1.25rem -0.5rem;
+    padding: 0.85rem 1.25rem 0.5rem;
+    background: var(--background);
+  }
+}
 
 @container (width < 600px) {
   .bills { grid-template-columns: 1fr 1fr; gap: 0.5rem; }

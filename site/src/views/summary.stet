@@ -9,6 +9,7 @@ pub view Summary() {
   <section class="summary" aria-label="The bill">
     <header>
       <h2>"The bill for delay"</h2>
+      <p class="wide-only">"Charterers hire the ship, and pay its owners if it's kept too long."</p>
       <span
         class="badge standing"
         role="status"
@@ -27,6 +28,13 @@ pub view Summary() {
           <Amount cents={figures.gap()}/>
           <dd>{explain.disputes(figures)}</dd>
         </div>
+      </dl>
+    } else {
+      <dl class="bills waiting">
+        for party in Party.all {
+          <div data-party={party}><dt>"{party.title}' reading"</dt><dd>"Not priced yet"</dd></div>
+        }
+        <div class="gap"><dt>"Between them"</dt><dd>"Not priced yet"</dd></div>
       </dl>
     }
   </section>

@@ -5,6 +5,7 @@ fieldset {
   gap: 0.6rem 0.75rem;
   margin: 0;
 }
+legend { font-weight: 700; }
 fieldset > label { margin: 0; }
 fieldset .switch { grid-column: 1 / -1; }
 .clauses {

@@ -14,7 +14,8 @@ pub view TypedTime(near: Minute, on.answer: Anchor) {
   fn submit() {
     (some(date), some(clock)) = (@day, @hour) else return
     at = diary.minute_of(date, clock.hour * 60 + clock.minute)
-    @is_out_of_range = at is none
+    @is_out_of_range = at is none or date.year > 2099
+    if @is_out_of_range { return }
     words = if @source.is_blank() { "Entered by the clerk" } else { @source.trim() }
     on.answer(Anchor { at: at else return, words, is_typed: true })
   }
