@@ -1,5 +1,5 @@
 // The sentences that the page and the statement share.
-import ./rules/account { Account, Figures }
+import ./rules/account { Account, Figures, Issue }
 import ./rules/marks { Mark, Reading }
 import ./rules/queries { Query }
 import ./rules/reckoning { Reckoning }
@@ -47,7 +47,10 @@ fn stance(own: Reading, other: Reading, terms: Terms) -> Text {
   points.join(", ")
 }
 
-pub const pricing_note = "A concession shows how that party's own bill moves if it gives way on that passage alone. Disputes can overlap, or shift the moment when the allowance runs out, so concessions needn't add up. The shares do: they take the passages in order, from the charterers' bill to the owners'."
+pub const pricing_note = "A concession is how far a party's own bill moves if it gives way on that passage alone. "
+  + "Disputes can overlap, or shift the moment when the allowance runs out, so concessions needn't add up. "
+  + "The shares do: they lead, in order of time, from the charterers' bill to the owners'. "
+  + "A plus favours the owners."
 
 pub fn who_pays(bill: Int) -> Str {
   if bill > 0 {
@@ -81,6 +84,16 @@ pub fn verdict_title(verdict: Verdict) -> Str {
     :changes_bill => "Changes the bill"
     :only_with_others => "No change by itself"
     :moot(_) => "Makes no difference"
+  }
+}
+
+// A dispute's price in a word or two.
+pub fn stake(issue: Issue) -> Text {
+  match issue.verdict {
+    :changes_bill if issue.price.share != 0 => wording.amount(issue.price.share.abs()).trim_suffix(".00")
+    :changes_bill => "matters"
+    :only_with_others => "may matter"
+    :moot(_) => "no effect"
   }
 }
 

@@ -80,6 +80,14 @@
 .suggestion { display: inline-flex; border: 1px dotted var(--hue); border-radius: 1rem; }
 .suggestion .tag:not(:hover) { background: none; }
 .suggestion .tag { padding-inline: 0.35rem; font-weight: 400; }
+.stake {
+  margin-inline-end: -0.5rem;
+  padding-inline: 0.4rem 0.5rem;
+  border-radius: 0 1rem 1rem 0;
+  color: var(--muted-foreground);
+  font-weight: 400;
+}
+.stake.costly { background: var(--over); color: var(--background); font-weight: 700; }
 .no-end { color: var(--warning); }
 
 .rail {

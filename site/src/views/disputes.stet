@@ -45,7 +45,7 @@ pub view Disputes(figures: Figures) {
   } else {
     <data_table.Table table={@table} label="Disputes" class="in-pane disputes">
       view cell(row, field) {
-        issue = figures.issues.first_where(issue => issue.mark.id == row.id) else return
+        issue = figures.issue(row.id) else return
         match field {
           "starts_at" => <Passage issue={issue}/>
           "share" => <strong class="share" class.muted={row.share == 0}>

@@ -44,8 +44,14 @@ test "a double click settles one dispute, and not the one that takes its place" 
   expect tab.count(css(".settled li")) == 1
 }
 
+test "the diary shows what's at stake beside each disputed passage" {
+  expect open_example().texts(css(".stake"))
+    == ["1,500", "no effect", "3,000", "6,000", "no effect"]
+}
+
 test "a passage opens its mark" {
   tab = open_example()
   tab.click("Rain, Tue 15 Dec 14:00")
   expect tab.texts(css(".phrase[aria-pressed=true] time")) == ["14:00", "17:00", "18:30"]
+  expect tab.texts(css(".effect")) == ["Changes the bill. Its share of the gap is USD 1,500.00."]
 }

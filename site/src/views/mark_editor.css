@@ -1,6 +1,7 @@
+.effect { margin: -0.4rem 0 0; font-size: 0.88rem; }
 .readings {
   display: grid;
-  grid-template-columns: repeat(auto-fit, minmax(14rem, 1fr));
+  grid-template-columns: repeat(auto-fit, minmax(13.5rem, 1fr));
   gap: 0.5rem;
 }
 .reading {

@@ -1,5 +1,6 @@
 // One mark's readings and comments.
 import icons { Icon }
+import ../explain
 import ../rules/clock { Rate }
 import ../rules/marks { Comment, Mark, Party, Side }
 import ../rules/terms { Label }
@@ -13,6 +14,12 @@ pub view MarkEditor(mark: Mark) {
     desk.change_mark(mark.id, it => it.dispute(terms))
   }
 
+  if desk.account.figures is some(figures) and figures.issue(mark.id) is some(issue) {
+    <p class="effect">
+      <strong>"{explain.verdict_title(issue.verdict)}. "</strong>
+      {explain.verdict_reason(issue.verdict) else "Its share of the gap is {wording.money(issue.price.share, figures.case.terms.currency)}."}
+    </p>
+  }
   <div class="readings">
     if mark.position is :agreed(_) {
       <ReadingFields mark={mark} party={:owners} whose="Agreed"/>

@@ -23,3 +23,4 @@ p {
   font-size: 0.9rem;
   overflow-wrap: anywhere;
 }
+.unmarked { flex: none; color: var(--muted-foreground); font-size: 0.82rem; }

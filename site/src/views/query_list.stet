@@ -7,7 +7,15 @@ import ../state/marking
 import ../state/screen
 
 pub view QueryList() {
-  if desk.account.queries.is_empty() { return }
+  if desk.account.queries.is_empty() {
+    left = desk.account.suggestions.size
+    if left > 0 {
+      <p class="unmarked">
+        "Not counted: {left.with_noun("suggested event", "suggested events")} that you haven't marked."
+      </p>
+    }
+    return
+  }
   <ul class="queries" aria-label="Queries" tabindex="-1">
     for index, query in desk.account.queries key index {
       <li>

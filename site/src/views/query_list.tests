@@ -11,6 +11,7 @@ test "picking the missing end makes the totals final, and Undo makes them provis
   tab.click(phrase("23:00 Hatches reopened"))
   expect standing(tab) == "Final" and tab.count(css(".queries")) == 0
   expect bills(tab) == ["30,500.00", "20,000.00", "10,500.00"]
+  expect tab.is_visible("Not counted: 1 suggested event that you haven't marked.")
   tab.click("Undo")
   expect standing(tab) == "Provisional: 1 query to answer"
 }
