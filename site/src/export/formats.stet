@@ -24,7 +24,7 @@ pub fn document(written: Statement) -> Html {
     <html lang="en">
     <head><meta charset="utf-8"><title>{written.title}</title>{style}</head>
     <body>
-    <h1>{written.title}</h1><p>{written.port}</p>{standing}
+    <h1>{written.title}</h1><p>{written.subtitle}</p>{standing}
     {written.sections.map(section_html)}
     {written.sheets.map(sheet_html)}
     </body>
@@ -40,7 +40,10 @@ fn section_html(section: Section) -> Html {
 fn entry_html(entry: Entry) -> Html {
   title: Html = if entry.title.is_empty() { "" } else { "<h3>{entry.title}</h3>" }
   var facts = List<Html>()
-  for fact in entry.facts { facts.push("<dt>{fact.name}</dt><dd>{fact.value}</dd>") }
+  for fact in entry.facts {
+    facts.push("<dt>{fact.name}</dt><dd><b>{fact.lead}</b>{fact.value}</dd>")
+  }
+
   "<article>{title}<dl>{facts}</dl></article>\n"
 }
 
@@ -70,13 +73,13 @@ fn line_html(line: Line) -> Html {
 
 // This leaves out the time sheets, which don't survive an e-mail's fonts.
 pub fn plain_text(written: Statement) -> Text {
-  var text = "{written.title}\n{written.port}\n{written.standing}\n"
+  var text = "{written.title}\n{written.subtitle}\n{written.standing}\n"
   for section in written.sections {
     text.add("\n{section.title.upper_ascii()}\n")
     if not section.note.is_empty() { text.add("{section.note}\n") }
     for entry in section.entries {
       if not entry.title.is_empty() { text.add("\n{entry.title}\n") }
-      for fact in entry.facts { text.add("- {fact.name}: {fact.value}\n") }
+      for fact in entry.facts { text.add("- {fact.name}: {fact.lead}{fact.value}\n") }
     }
   }
 

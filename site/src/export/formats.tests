@@ -59,7 +59,9 @@ test "no comment is left out, whether its mark is agreed, disputed or settled" {
   expect text.contains("SETTLED DISPUTES\n\nRain, Thu 17 Dec 09:00\n- Settled: For the owners")
 }
 
-test "the statement gives the terms" {
+test "the statement gives the dates and the terms" {
+  expect statement_of(example.call()).subtitle
+    == "Jurong Port, Singapore. Mon 14 Dec 2026 to Sat 19 Dec 2026"
   expect plain_text(statement_of(example.call())).contains("""
     - Time allowed: 3d 00h 00m, for 18,000 tonnes at 6,000 a day
     - Notice time: 6h 00m

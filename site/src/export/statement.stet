@@ -1,19 +1,21 @@
 // What the statement says. The preview and each kind of file only lay this out.
 import ../explain
 import ../rules/account { Account, Figures, Issue }
+import ../rules/clock { full_rate }
 import ../rules/marks { Anchor, Mark, Party }
 import ../rules/terms { Terms }
 import ../time_sheet
 import ../wording
 
-pub data Fact { name: Text, value: Text }
+// `lead` is a figure that goes before the value, and stands out.
+pub data Fact { name: Text, lead: Text = "", value: Text = "" }
 pub data Entry { title: Text = "", facts: List<Fact> }
 pub data Section { title: Text, note: Text = "", entries: List<Entry> }
 pub data Sheet { party: Party, lines: List<time_sheet.Line> }
 
 pub data Statement {
   title: Text,
-  port: Text,
+  subtitle: Text,
   is_final: Bool,
   standing: Text,
   sections: List<Section>,
@@ -52,7 +54,7 @@ pub fn write(account: Account, figures: Figures) -> Statement {
 
   Statement {
     title: "Laytime statement: {account.call.vessel}",
-    port: account.call.port,
+    subtitle: subtitle(account.call.port, figures),
     is_final: account.is_final,
     standing: explain.standing(account),
     sections: sections.filter(section => not section.entries.is_empty()),
@@ -61,6 +63,13 @@ pub fn write(account: Account, figures: Figures) -> Statement {
       lines: time_sheet.lines(figures.case, party, figures.of(party).run),
     }),
   }
+}
+
+// Every other date leaves out its year.
+fn subtitle(port: Str, figures: Figures) -> Text {
+  laytime = figures.owners.run.laytime
+  dates = "{wording.day_and_year(laytime.start)} to {wording.day_and_year(laytime.end)}"
+  if port.is_empty() { dates } else { "{port}. {dates}" }
 }
 
 fn fact(name: Str, value: Str) -> Fact { Fact { name, value } }
@@ -76,35 +85,27 @@ fn bill_entry(figures: Figures, is_final: Bool) -> Entry {
   var facts = Party.all.map(party => {
     reckoning = figures.of(party)
     time = "{wording.duration(reckoning.run.used)} used, {explain.time_balance(reckoning)}"
-    fact(
-      "{party.title}' reading",
-      "{wording.money(reckoning.bill.abs(), currency)}{caveat}. {explain.who_pays(reckoning.bill)}. {time}.",
-    )
+    Fact {
+      name: "{party.title}' reading",
+      lead: "{wording.money(reckoning.bill.abs(), currency)}{caveat}. ",
+      value: "{explain.who_pays(reckoning.bill)}. {time}.",
+    }
   })
 
-  facts.push(
-    fact(
-      "Between them",
-      "{wording.money(figures.gap().abs(), currency)}{caveat}. {explain.disputes(figures)}.",
-    )
-  )
+  gap = "{wording.money(figures.gap().abs(), currency)}{caveat}. "
+  facts.push(Fact { name: "Between them", lead: gap, value: "{explain.disputes(figures)}." })
   Entry { facts }
 }
 
 fn issue_entry(issue: Issue, terms: Terms) -> Entry {
-  verdict =
-    "{explain.verdict_title(issue.verdict)}. {explain.verdict_reason(issue.verdict) else ""}"
+  reason = explain.verdict_reason(issue.verdict).map(text => " {text}") else ""
   var prices: List<Fact> = [
-    fact("Effect", verdict.trim()),
-    fact("Share of gap", wording.money(issue.price.share, terms.currency)),
+    Fact { name: "Effect", lead: "{explain.verdict_title(issue.verdict)}.", value: reason },
+    Fact { name: "Share of gap", lead: wording.money(issue.price.share, terms.currency) },
   ]
   for party in Party.all {
-    prices.push(
-      fact(
-        "If {party.name} concede",
-        "{terms.currency.code} {wording.change(issue.price.concession(party))} on their bill",
-      )
-    )
+    change = "{terms.currency.code} {wording.change(issue.price.concession(party))}"
+    prices.push(fact("If {party.name} concede", "{change} on their bill"))
   }
 
   mark_entry(issue.mark, terms, prices)
@@ -160,7 +161,7 @@ fn terms_entry(figures: Figures) -> Entry {
   Entry {
     facts: [
       fact("Time allowed", "{wording.duration(tariff.allowance)}{basis}"),
-      fact("Notice time", wording.duration(terms.minutes_in(agreed.notice) * 100)),
+      fact("Notice time", wording.duration(terms.minutes_in(agreed.notice) * full_rate)),
       fact("Demurrage", "{wording.money(tariff.demurrage.units, agreed.currency)} a day, pro rata"),
       fact("Despatch", "{wording.money(tariff.despatch.units, agreed.currency)} a day, pro rata"),
       fact(

@@ -55,7 +55,7 @@ pub view StatementDialog(figures: Figures) {
     </header>
     <article class="paper" tabindex="0">
       <h2>{@written.title}</h2>
-      <p>{@written.port}</p>
+      <p>{@written.subtitle}</p>
       <p class="stamp" class.success={@written.is_final} class.warning={not @written.is_final}>
         {@written.standing}
       </p>
@@ -73,7 +73,7 @@ view SectionPreview(section: Section) {
     <dl>
       for line, fact in entry.facts key line {
         <dt>{fact.name}</dt>
-        <dd>{fact.value}</dd>
+        <dd><b>{fact.lead}</b>{fact.value}</dd>
       }
     </dl>
   }
