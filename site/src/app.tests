@@ -1,5 +1,5 @@
-import test_tabs { css, open_tab }
-import ./helpers { bills, standing }
+import test_tabs { css, open_blank_tab, open_tab }
+import ./helpers { bills, open_example, standing }
 
 with test_tabs
 
@@ -32,4 +32,17 @@ test "a phone shows the bill and the diary in turn" {
   expect not tab.overflows_horizontally(css("html"))
   tab.click("Diary")
   expect tab.is_visible("Port diary") and not tab.is_visible("The bill for delay")
+}
+
+test "the page survives a clerk who presses anything" {
+  set_time_limit(180s)
+  tab = open_example()
+  tab.run_random_steps(150)
+}
+
+test "saved text that can't be read gives way to the example" {
+  tab = open_blank_tab()
+  tab.store(:local, "port-calls", `{"calls": [], "next_id": 1}`)
+  tab.visit("/")
+  expect tab.texts(css("h1")) == ["MV Kallang Trader"]
 }

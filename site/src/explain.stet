@@ -47,10 +47,11 @@ fn stance(own: Reading, other: Reading, terms: Terms) -> Text {
   points.join(", ")
 }
 
-pub const pricing_note = "A concession is how far a party's own bill moves if it gives way on that passage alone. "
-  + "Disputes can overlap, or shift the moment when the allowance runs out, so concessions needn't add up. "
-  + "The shares do: they lead, in order of time, from the charterers' bill to the owners'. "
-  + "A plus favours the owners."
+pub const pricing_note =
+  "A concession is how far a party's own bill moves if it gives way on that passage alone. "
+    + "Disputes can overlap, or shift the moment when the allowance runs out, so concessions needn't add up. "
+    + "The shares do: they lead, in order of time, from the charterers' bill to the owners'. "
+    + "A plus favours the owners."
 
 pub fn who_pays(bill: Int) -> Str {
   if bill > 0 {
@@ -90,7 +91,8 @@ pub fn verdict_title(verdict: Verdict) -> Str {
 // A dispute's price in a word or two.
 pub fn stake(issue: Issue) -> Text {
   match issue.verdict {
-    :changes_bill if issue.price.share != 0 => wording.amount(issue.price.share.abs()).trim_suffix(".00")
+    :changes_bill if issue.price.share != 0 =>
+      wording.amount(issue.price.share.abs()).trim_suffix(".00")
     :changes_bill => "matters"
     :only_with_others => "may matter"
     :moot(_) => "no effect"

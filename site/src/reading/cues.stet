@@ -7,40 +7,43 @@ pub type Act = opens | mentions | closes
 
 pub data Cue { label: Label, act: Act }
 
-const separators: List<Text> = [
-  ",", ";", ".", "-", "–", "(", "and", "due", "owing", "because", "after",
-]
+// These are the beginnings of words, so "commenc" finds "commenced" and "commencing".
+const hearsay = "protest say claim letter remark forecast expect continu record"
+const closers = "stop ceas end complet finish clear abat suspend interrupt halt"
+const mended = "repaired restor fixed rectif back"
+const openers = "commenc start began begin resum recommenc tender"
+const faults = "breakdown broke fail fault tripped malfunction"
+const shore_gear = "shore terminal conveyor hopper quay gantry unloader"
+const weather = "rain shower squall thunder lightning weather drizzl"
+const cargo_work = "discharg loading unloading cargo pumping work"
 
-const hearsay: List<Text> = [
-  "protest", "say", "claim", "letter", "remark", "forecast", "expect", "continu", "record",
-]
+const separators = ", ; . - – ( and due owing because after"
 
-const closers: List<Text> = [
-  "stop", "ceas", "ended", "complet", "finish", "clear", "abat", "suspend", "interrupt", "halt",
-  "repaired", "restor", "fixed", "rectif", "back", "aweigh",
-]
-
-const openers: List<Text> = ["commenc", "start", "began", "begin", "resum", "recommenc", "tender"]
-const faults: List<Text> = ["breakdown", "broke", "fail", "fault", "tripped", "malfunction"]
-const repairs: List<Text> = ["repair", "restor", "fixed", "rectif", "service"]
-
-const shore_gear: List<Text> = [
-  "shore", "terminal", "conveyor", "hopper", "quay", "gantry", "unloader",
-]
-
-const weather: List<Text> = [
-  "rain", "shower", "squall", "thunder", "lightning", "weather", "drizzl",
+// Idioms, and the plain words that they're read as.
+const idioms: List<(Text, Text)> = [
+  ("n . o . r .", "nor"),
+  ("n . o . r", "nor"),
+  ("notice of readiness", "nor"),
+  ("all fast", "berthed"),
+  ("anchor up", "anchor ended"),
+  ("anchor aweigh", "anchor ended"),
+  ("dropped anchor", "anchored"),
+  ("out of order", "failed"),
+  ("out of service", "failed"),
+  ("no rain", "dry"),
+  ("shift change", "handover"),
+  ("cargo documents", "papers"),
 ]
 
 pub fn find(phrase: Str) -> List<Cue> {
   words = words_of(phrase)
   if has_any(words, hearsay) { return [] }
   var cues = List<Cue>()
-  if has_pair(words, "all", "fast") or words.has("berthed") {
+  if words.has("berthed") {
     cues = [Cue { label: :waiting, act: :closes }, Cue { label: :shifting, act: :closes }]
   }
 
-  for part in words.split_where(word => separators.has(word)) {
+  for part in words.split_where(word => separators.words().any(separator => separator == word)) {
     label = topic_of(part, words) else continue
     cues.push(Cue { label, act: act_of(label, part, words) else continue })
   }
@@ -56,56 +59,64 @@ pub fn topic(phrase: Str) -> Label? {
 
 // Whether a phrase names no event but says that something ended, as in "and stopped at 15:30".
 pub fn is_bare_ending(phrase: Str) -> Bool {
-  topic(phrase) is none and has_any(words_of(phrase), closers)
+  topic(phrase) is none and says_ended(words_of(phrase))
 }
 
 // The number of the crane or hold that a phrase is about.
 pub fn number_in(phrase: Str) -> Int? { words_of(phrase).filter_map(word => word.to_int()).first() }
 
 fn topic_of(part: [Text], phrase: [Text]) -> Label? {
-  if part.has("nor") or has_any(part, ["readiness"]) or has_any(part, ["hose"]) { return :laytime }
-  if has_any(part, ["holiday"]) { return :holiday }
-  if has_any(part, ["strike"]) { return :strike }
-  if has_any(part, weather) and not has_pair(part, "no", "rain") { return :rain }
-  if has_any(part, faults) or has_any(part, repairs) {
+  if part.has("nor") or has_any(part, "hose") and has_any(part, "disconnect") { return :laytime }
+  if has_any(part, "holiday") { return :holiday }
+  if has_any(part, "strike") { return :strike }
+  if has_any(part, weather) { return :rain }
+  if has_any(part, faults) or has_any(part, mended) or has_any(part, "repair") {
     return if has_any(phrase, shore_gear) { :shore_breakdown } else { :ship_breakdown }
   }
 
-  if has_any(part, ["shift", "warp"]) and not has_any(part, ["change"]) { return :shifting }
-  if has_any(part, ["anchor", "await", "waiting"]) { return :waiting }
-  if has_any(part, ["discharg", "loading", "unloading", "cargo", "pumping"]) { return :work }
-  none
+  if has_any(part, "shift warp") { return :shifting }
+  if has_any(part, "anchor await waiting") { return :waiting }
+  if has_any(part, cargo_work) { :work } else { none }
 }
 
 fn act_of(label: Label, part: [Text], phrase: [Text]) -> Act? {
-  if label == :laytime {
-    if has_any(part, ["disconnect"]) { return :closes }
-    return if has_any(part, ["tender"]) { :opens } else { none }
-  }
-
-  is_over = phrase.has("after") and label != :work and has_any(phrase, ["resum", "recommenc"])
-  is_excuse = label != :work and part.has("for") and has_any(part, ["stop", "suspend"])
-  if is_over or has_any(part, closers) and not is_excuse { return :closes }
-  if label is :work | :waiting {
-    return if has_any(part, openers) or has_any(part, ["anchored", "dropped", "await"]) {
+  match label {
+    :laytime if not part.has("nor") => :closes
+    :laytime => if has_any(part, "tender") { :opens } else { none }
+    :work | :waiting if says_ended(part) => :closes
+    :work | :waiting => if has_any(part, openers) or has_any(part, "anchored await") {
       :mentions
     } else {
       none
     }
+    else => stoppage_act(part, phrase)
   }
+}
 
-  if has_any(part, repairs) and not has_any(part, faults) { return none }
-  is_cause = has_any(phrase, closers)
+fn stoppage_act(part: [Text], phrase: [Text]) -> Act? {
+  if phrase.has("after") and has_any(phrase, "resum recommenc") { return :closes }
+
+  // In "stopped for rain" and "rain stopped work", it isn't the rain that has stopped.
+  is_excuse = has_any(part, "stop suspend interrupt halt")
+    and (part.has("for") or has_any(part, cargo_work) and not has_any(part, openers))
+  if says_ended(part) and not is_excuse { return :closes }
+  if has_any(part, "repair") and not has_any(part, faults) { return none }
+
+  is_cause = says_ended(phrase)
   if not is_cause and (has_any(part, openers) or has_any(part, faults)) { return :opens }
   if is_cause or part.size <= 3 { :mentions } else { none }
 }
 
-fn words_of(phrase: Str) -> List<Text> { Line(phrase).tokens.map(token => token.text) }
-
-fn has_any(words: [Text], stems: [Text]) -> Bool {
-  words.any(word => stems.any(stem => word.starts_with(stem)))
+fn says_ended(words: [Text]) -> Bool {
+  has_any(words, closers) or has_any(words, mended) or words.last() == "over"
 }
 
-fn has_pair(words: [Text], first: Str, second: Str) -> Bool {
-  " {words.join(" ")} ".contains(" {first} {second} ")
+fn words_of(phrase: Str) -> List<Text> {
+  var spaced = " {Line(phrase).tokens.map(token => token.text).join(" ")} "
+  for (idiom, plain) in idioms { spaced = spaced.replace(" {idiom} ", " {plain} ") }
+  spaced.words().map(word => "{word}")
+}
+
+fn has_any(words: [Text], stems: Str) -> Bool {
+  stems.words().any(stem => words.any(word => word.starts_with(stem)))
 }

@@ -82,9 +82,9 @@ fn open_event(events: [Event], label: Label, phrase: Phrase) -> Int? {
   is_breakdown = label is :ship_breakdown | :shore_breakdown
   number = cues.number_in(phrase.words)
   events.find_last_where(event => {
+    if event.reading.end is not none or event.reading.label != label { return false }
     other = cues.number_in(event.reading.start.words)
-    is_same_gear = not is_breakdown or number is none or other is none or number == other
-    event.reading.end is none and event.reading.label == label and is_same_gear
+    not is_breakdown or number is none or other is none or number == other
   })
 }
 

@@ -78,3 +78,25 @@ test "talk about the weather isn't weather" {
     "0300 Drains cleared",
   ]).is_empty()
 }
+
+test "a tanker agent's idioms are understood" {
+  expect suggested([
+    "0100 Dropped anchor",
+    "0100 N.O.R. tendered",
+    "0200 Anchor up",
+    "0300 Rain start",
+    "0330 Rain end",
+    "0400 It began to rain",
+    "0430 Rain over",
+    "0500 Crane 1 out of order",
+    "0530 Crane 1 back in operation",
+    "0600 Rain stopped work",
+    "0630 Rain ceased",
+    "0700 Hoses disconnected",
+    "0800 Cargo documents completed",
+  ])
+    == [
+      "laytime 01:00-07:00", "waiting 01:00-02:00", "rain 03:00-03:30", "rain 04:00-04:30",
+      "ship_breakdown 05:00-05:30", "rain 06:00-06:30",
+    ]
+}

@@ -18,7 +18,9 @@ pub fn Figures.of(self, party: Party) -> read Reckoning {
 
 pub fn Figures.gap(self) -> Int { @owners.bill - @charterers.bill }
 
-pub fn Figures.issue(self, mark_id: Int) -> read Issue? { @issues.first_where(issue => issue.mark.id == mark_id) }
+pub fn Figures.issue(self, mark_id: Int) -> read Issue? {
+  @issues.first_where(issue => issue.mark.id == mark_id)
+}
 
 // Other files can't make or change one of these, so they can't call a total final by themselves.
 pub type Account {

@@ -101,7 +101,9 @@ view MarkChip(mark: Mark, is_open: Bool) {
     if mark.is_in_dispute() { <Icon name={icons.scale}/> }
     {mark.label().title}
     if desk.account.figures is some(figures) and figures.issue(mark.id) is some(issue) {
-      <span class="stake" class.costly={issue.verdict == :changes_bill}>{explain.stake(issue)}</span>
+      <span class="stake" class.costly={issue.verdict == :changes_bill}>
+        {explain.stake(issue)}
+      </span>
     }
     if is_open { <strong class="no-end">" no end"</strong> }
   </button>

@@ -17,7 +17,10 @@ pub view MarkEditor(mark: Mark) {
   if desk.account.figures is some(figures) and figures.issue(mark.id) is some(issue) {
     <p class="effect">
       <strong>"{explain.verdict_title(issue.verdict)}. "</strong>
-      {explain.verdict_reason(issue.verdict) else "Its share of the gap is {wording.money(issue.price.share, figures.case.terms.currency)}."}
+      {
+        explain.verdict_reason(issue.verdict)
+          else "Its share of the gap is {wording.money(issue.price.share, figures.case.terms.currency)}."
+      }
     </p>
   }
   <div class="readings">
