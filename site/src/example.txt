@@ -1,4 +1,4 @@
-STATEMENT OF FACTS
+STATEMENT OF FACTS (a made-up example)
 MV Kallang Trader, discharging 18,000 MT cement clinker
 
 Monday 14 December 2026

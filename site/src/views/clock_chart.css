@@ -1,4 +1,4 @@
-.clock { --names: 8rem; margin-bottom: 0.5rem; }
+.clock { --names: 8rem; margin-bottom: 0.9rem; }
 .clock > header {
   display: flex;
   flex-wrap: wrap;

@@ -15,8 +15,9 @@
 }
 .reading.lost h4 { text-decoration: line-through; }
 h4 { margin: 0; color: var(--hue); font-size: 0.82rem; }
-.treatment { display: grid; grid-template-columns: minmax(0, 1fr) 4.8rem; gap: 0.35rem; }
-.treatment input { min-width: 0; text-align: end; }
+.treatment { display: grid; grid-template-columns: minmax(0, 1fr) 4.3rem; gap: 0.35rem; }
+.treatment select { padding-inline: 0.4rem 1.6rem; font-size: 0.82rem; }
+.treatment input { padding-inline: 0.2rem; min-width: 0; text-align: end; }
 
 .anchor {
   display: grid;

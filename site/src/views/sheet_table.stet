@@ -22,10 +22,10 @@ Row is fields.Fields
 // A running total only makes sense in order of time, so no column sorts.
 const columns = [
   data_table.column("period", "Period", sortable: false),
-  data_table.column("elapsed", "Elapsed", sortable: false, width: 112, numeric: true),
+  data_table.column("elapsed", "Elapsed", sortable: false, width: 104, numeric: true),
   data_table.column("rate", "Rate", sortable: false, width: 72, numeric: true),
-  data_table.column("counted", "Counted", sortable: false, width: 124, numeric: true),
-  data_table.column("used", "Total used", sortable: false, width: 124, numeric: true),
+  data_table.column("counted", "Counted", sortable: false, width: 112, numeric: true),
+  data_table.column("used", "Total used", sortable: false, width: 112, numeric: true),
 ]
 
 fn row_of(line: Line) -> Row {

@@ -32,8 +32,12 @@ dd { margin: 0; font-size: 0.82rem; line-height: 1.35; }
 }
 .amount small { font: 600 0.75rem var(--font-sans); color: inherit; }
 
+@container (width < 720px) {
+  header p { display: none; }
+}
+
 /* The bills stay in sight while disputes are settled further down. */
-@container (width >= 600px) {
+@container (width >= 540px) {
   .summary {
     position: sticky;
     top: -0.85rem;
@@ -44,7 +48,7 @@ dd { margin: 0; font-size: 0.82rem; line-height: 1.35; }
   }
 }
 
-@container (width < 600px) {
+@container (width < 540px) {
   .bills { grid-template-columns: 1fr 1fr; gap: 0.5rem; }
   .bills > .gap { grid-column: 1 / -1; }
   .amount { font-size: 1.35rem; }
