@@ -17,7 +17,7 @@ const layout = [Pane { label: "Diary", size: 510, least: 400 }, Pane { label: "B
 
 type Action = undo | redo | cancel
 
-const commands = [
+live commands: List<shortcuts.Command<Action>> = [
   shortcuts.Command { id: Action.undo, label: "Undo", keys: "mod+z" },
   shortcuts.Command { id: Action.redo, label: "Redo", keys: "mod+shift+z" },
   shortcuts.Command { id: Action.cancel, label: "Stop marking", keys: "escape" },
@@ -37,7 +37,10 @@ fn run(chosen: Action) {
 view Page() {
   var listener = shortcuts.Listener()
 
-  <div class="app" on.keydown={if @listener.press(event, commands) is some(chosen) { run(chosen) }}>
+  <div
+    class="app"
+    on.keydown={if @listener.press(event, @commands) is some(chosen) { run(chosen) }}
+  >
     <Masthead/>
     <main>
       if screen.is_wide { <SideBySide/> } else { <OneAtATime/> }

@@ -28,6 +28,13 @@ pub fn raise(call: Call, diary: Diary, suggestions: [Reading]) -> List<Query> {
     every event in suggestions { event.end is not none }
   }
 
+  // The clerk is told which mark it is.
+  claim every mark in call.marks {
+    if not mark.reading(:owners).is_whole() or not mark.reading(:charterers).is_whole() {
+      result.any(query => query is :flawed(queried, _, _) and queried.id == mark.id)
+    }
+  }
+
   anchors = diary.phrases.map(events.anchor)
   var queries = List<Query>()
   if call.terms.tariff() is none { queries.push(:no_terms) }
