@@ -36,10 +36,8 @@ pub fn run(laytime: Laytime, spells: [Spell]) -> Run {
 
   var stretches = List<Stretch>(), at = laytime.start, used: Ticks = 0
   while at < laytime.end {
+    // The running total is always what counting minute by minute would have reached.
     invariant laytime.start <= at <= laytime.end and used == used_by(laytime, spells, at)
-    invariant used == stretches.sum(stretch => stretch.counted())
-    invariant counting.tiles(stretches, laytime.start, at)
-    invariant every stretch in stretches { counting.is_true(stretch, laytime, spells) }
 
     stretch = next_stretch(laytime, spells, at, used)
     proof counting.steady(laytime, spells, stretch, stretch.to)

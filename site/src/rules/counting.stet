@@ -100,6 +100,7 @@ pub proof fn nothing_is_deducted_twice(laytime: Laytime, some_spells: [Spell], o
   require every spell in others { some_spells.has(spell) }
   claim used_by(laytime, some_spells, laytime.end) == used_by(laytime, others, laytime.end)
 
+  // Each list has all of the other's stoppages, so neither can count more time.
   stoppages_never_add_time(laytime, some_spells, others, laytime.end)
   stoppages_never_add_time(laytime, others, some_spells, laytime.end)
 }
