@@ -97,3 +97,10 @@ test "the spreadsheet has a row of plain numbers for each dispute" {
   ]
   expect rows[4][9].lines().size == 2
 }
+
+test "despatch is stated as an amount that the owners pay" {
+  var call = example.call()
+  (call.terms.basis, call.terms.hours) = (:hours, 100)
+  expect plain_text(statement_of(call))
+    .contains("USD 5,000.00 (provisional). Despatch, paid by owners.")
+}

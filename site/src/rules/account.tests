@@ -67,3 +67,16 @@ test "a phrase that's deleted from the diary, or a line with no date, is queried
   call.revise("0030 Arrived\n" + wet_day)
   expect account_of(call).queries == [:undated_lines]
 }
+
+test "laytime without an end runs, provisionally, to the diary's last entry" {
+  account = account_of(marked(wet_day.replace("Completed loading", "Pilot on board")))
+  expect account.queries is [:flawed(_, _, :no_end)] and account.figures?.owners.bill == 300_00
+}
+
+test "disputes are in order of time, whichever was marked first" {
+  var call = marked(wet_day)
+  call.marks.reverse()
+  for id in [1, 2] { call.change_mark(id, mark => mark.dispute(Terms {})) }
+  figures = account_of(call).figures else panic("it has terms and laytime")
+  expect figures.issues.map(issue => issue.mark.id) == [1, 2]
+}

@@ -41,3 +41,13 @@ test "a bar opens its mark" {
   tab.click("Show Shifting, Mon 14 Dec 15:00")
   expect tab.texts(css(".dock h3")) == ["Shifting, Mon 14 Dec 15:00"]
 }
+
+test "a stretch is as tall as the share of it that counts" {
+  tab = open_example()
+  full = tab.bounding_box(css(".strip[data-party=owners] .track")).height
+  heights = tab.bounding_boxes(css("[data-party=owners] .stretch"))
+    .map(box => (box.height / full * 2.0).round())
+
+  // In halves: waiting, shifting, idle, work, rain, idle, work, one crane, and then rain.
+  expect heights[..9] == [2.0, 0.0, 2.0, 2.0, 0.0, 2.0, 2.0, 1.0, 0.0]
+}

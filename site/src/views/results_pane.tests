@@ -54,6 +54,9 @@ test "a generous allowance earns despatch, and a missing one is queried" {
   // The owners use 102.5 hours, and the charterers 90.
   expect bills(tab) == ["2,500.00", "5,000.00", "7,500.00"]
   expect tab.is_visible("Despatch, paid by owners") and tab.is_visible("10h 00m to spare")
+  enter(tab, "Despatch a day", "2400")
+  tab.type("Currency", "sgd")
+  expect bills(tab) == ["SGD 2,500.00", "SGD 1,000.00", "SGD 3,500.00"]
 }
 
 test "a term that makes no sense is turned down" {
