@@ -4,9 +4,11 @@ import time { Date }
 import ../reading/diary { Diary }
 import ../reading/events
 import ./marks { Anchor, Mark, Reading }
-import ./terms { Terms }
+import ./terms { Label, Terms }
 
-// `dismissed` has the opening phrases of the suggestions that the clerk has turned down.
+// A suggestion that the clerk has turned down.
+pub data Dismissal { start: Anchor, label: Label }
+
 pub data Call {
   vessel: Text,
   port: Text,
@@ -14,7 +16,7 @@ pub data Call {
   pasted_on: Date,
   terms: Terms = Terms {},
   marks: List<Mark> = [],
-  dismissed: List<Anchor> = [],
+  dismissed: List<Dismissal> = [],
 } where are_distinct(marks)
 
 pub Call is Json { is_saved = true }
@@ -61,8 +63,12 @@ pub fn Call.suggestions(self, found: [Reading]) -> List<Reading> {
 
     // A mark that has been relabelled still answers the suggestion that it came from.
     is_marked = marked.size >= rivals or marked.any(mark => mark.label() == event.label)
-    not is_marked and not @dismissed.has(event.start)
+    not is_marked and not @dismissed.has(Dismissal { start: event.start, label: event.label })
   })
+}
+
+pub fn Call.dismiss(edit self, event: Reading) {
+  @dismissed.push(Dismissal { start: event.start, label: event.label })
 }
 
 // Replaces the diary. A mark follows a phrase whose time or wording has been corrected.

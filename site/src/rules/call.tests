@@ -29,13 +29,14 @@ test "a suggestion goes once it's marked or turned down, and comes back if its m
   expect pending(call).is_empty()
   call.remove_mark(2)
   expect pending(call).size == 1
-  call.dismissed.push(pending(call)[0].start)
+  call.dismiss(pending(call)[0])
   expect pending(call).is_empty()
 }
 
-test "marking one of a phrase's two events leaves the other" {
+test "marking or dismissing one of a phrase's two events leaves the other" {
   var call = call_of("4 Jan\n0100 Rain started, crane 2 failed")
-  _ = call.add_mark(pending(call)[0])
+  first = pending(call)[0]
+  if each(true, false) { _ = call.add_mark(first) } else { call.dismiss(first) }
   expect pending(call).map(event => event.label.name) == ["ship_breakdown"]
 }
 

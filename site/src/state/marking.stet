@@ -100,4 +100,4 @@ pub fn remove(id: Int) {
   close()
 }
 
-pub fn dismiss(suggestion: Reading) { desk.change(call => call.dismissed.push(suggestion.start)) }
+pub fn dismiss(suggestion: Reading) { desk.change(call => call.dismiss(suggestion)) }
