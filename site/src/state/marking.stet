@@ -25,6 +25,13 @@ pub live step: Step = if @begun is :inspecting(_) | :moving(_, _, _) and @mark i
   @begun
 }
 
+// Nothing that's half done follows the clerk to another call, even if another tab caused the move.
+task forget_on_leaving {
+  restart on desk.open.id
+
+  close()
+}
+
 pub fn close() { @begun = :idle }
 
 // Goes back from moving an end to the mark itself, and from anything else to nothing.

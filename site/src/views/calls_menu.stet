@@ -4,18 +4,10 @@ import widgets/dialog
 import widgets/menus
 import ../example
 import ../state/desk
-import ../state/marking
 import ./call_file
 
 fn switch_to(id: Int) {
-  if id == desk.open.id { return }
-  marking.close()
-  desk.switch_to(id)
-}
-
-fn add_example() {
-  marking.close()
-  desk.add(example.call())
+  if id != desk.open.id { desk.switch_to(id) }
 }
 
 action ask_to_delete() {
@@ -28,7 +20,6 @@ action ask_to_delete() {
     accept: "Delete",
     is_destructive: true,
   ) {
-    marking.close()
     desk.delete(id)
   }
 }
@@ -47,7 +38,7 @@ pub view CallsMenu() {
     <menus.MenuItem on.click={call_file.download(desk.call)}>
       "Save this call as a file"
     </menus.MenuItem>
-    <menus.MenuItem on.click={add_example()}>"Add the example"</menus.MenuItem>
+    <menus.MenuItem on.click={desk.add(example.call())}>"Add the example"</menus.MenuItem>
     <menus.MenuItem class="danger" on.click={ask_to_delete()}>"Delete this call"</menus.MenuItem>
   </menus.Menu>
 }

@@ -23,7 +23,6 @@ pub view NewCall() {
   var today = locale.local_date(Clock.now()) else time.date(Clock.now())
 
   fn start(call: Call) {
-    marking.close()
     desk.add(call)
     screen.show_half(:diary)
     screen.show_detail(if call.terms.tariff() is none { :terms } else { :disputes })

@@ -111,15 +111,20 @@ view ReadingFields(mark: Mark, party: Party, whose: Str) {
   </div>
 }
 
+// Comments that haven't been added yet, by call and mark. They outlast a visit to another mark.
+var drafts = Map<(Int, Int), Comment>()
+
 view Comments(mark: Mark) {
-  var by: Party? = none
-  var draft = ""
+  live place = (desk.open.id, mark.id)
+  live draft: Comment = @drafts.get(@place) else Comment { by: none, text: "" }
+
+  fn keep(comment: Comment) { @drafts[@place] = comment }
 
   fn add() {
-    if @draft.is_blank() { return }
-    comment = Comment { by: @by, text: @draft.trim() }
+    if @draft.text.is_blank() { return }
+    comment = Comment { ..@draft, text: @draft.text.trim() }
     desk.change_mark(mark.id, it => it.comments.push(comment))
-    @draft = ""
+    keep(Comment { ..comment, text: "" })
   }
 
   fn remove(index: Int) {
@@ -141,11 +146,20 @@ view Comments(mark: Mark) {
     }
   </ul>
   <form class="new-comment" on.submit={add()}>
-    <select aria-label="Comment by" value={edit @by}>
+    <select
+      aria-label="Comment by"
+      value={@draft.by}
+      on.change={keep(Comment { ..@draft, by: value })}
+    >
       <option value="">"Clerk"</option>
       for party in Party.all { <option value={party.name}>{party.title}</option> }
     </select>
-    <input aria-label="Comment" placeholder="A comment for the statement" value={edit @draft}/>
-    <button disabled={@draft.is_blank()}>"Add"</button>
+    <input
+      aria-label="Comment"
+      placeholder="A comment for the statement"
+      value={@draft.text}
+      on.input={keep(Comment { ..@draft, text: value })}
+    />
+    <button disabled={@draft.text.is_blank()}>"Add"</button>
   </form>
 }

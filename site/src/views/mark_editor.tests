@@ -57,6 +57,8 @@ test "comments are added and deleted, and a half-written one stays with its own 
   tab.type("Comment", "Unfinished")
   tab.click("Open Laytime, Mon 14 Dec 06:00")
   expect tab.value("Comment") == ""
+  tab.click("Open Shifting, Mon 14 Dec 15:00")
+  expect tab.value("Comment") == "Unfinished"
 }
 
 test "a removed mark is suggested again, and Undo brings it back" {
