@@ -1,0 +1,105 @@
+// Lines that list several periods, from the pasted text to the bill.
+import time { Date }
+import ../rules/account { Account }
+import ../rules/call { Call }
+import ../rules/terms { Terms }
+import ../wording
+import ./diary { Phrase }
+import ./events
+
+// With no stoppage this call is six hours over, at ten dollars a minute.
+fn call_with(lines: Str) -> Call {
+  Call {
+    vessel: "Kallang",
+    port: "",
+    text: "4 Jan 2027\n0600 NOR tendered\n0800 Commenced loading\n{lines}\n5 Jan 2027\n1200 Completed loading",
+    pasted_on: Date { year: 2027, month: 1, day: 8 },
+    terms: Terms { hours: 24, demurrage: 14_400 },
+  }
+}
+
+// The final bill once every suggestion is marked, or none if there's a query.
+fn bill(lines: Str) -> Text? {
+  var call = call_with(lines)
+  read = call.diary()
+  found = events.find(read.phrases)
+  for event in found { _ = call.add_mark(event) }
+  account = Account(call, read, found)
+  if not account.is_final { return none }
+  wording.amount(try account.figures?.owners.bill)
+}
+
+fn phrases(lines: Str) -> List<Phrase> {
+  call_with(lines)
+    .diary().phrases
+    .filter(phrase => 4 <= phrase.line_number < 4 + lines.lines().size)
+}
+
+fn words(lines: Str) -> List<Text> { phrases(lines).map(phrase => phrase.words) }
+
+fn stoppages(lines: Str) -> List<Text> {
+  found = events.find(call_with(lines).diary().phrases)
+  found.filter(event => event.label is not (:laytime | :work)).map(event => {
+    end = if event.end is some(last) { wording.since(event.start.at, last.at) } else { "?" }
+    "{event.label.name} {wording.moment(event.start.at)}-{end}"
+  })
+}
+
+const two_showers: List<Text> = ["rain Mon 4 Jan 10:00-11:30", "rain Mon 4 Jan 14:00-15:00"]
+
+test "a day's rain on one line is all counted" {
+  line = "Rain: 1015-1100, 1420-1535, 2210-2330"
+  expect bill(line) == "1,600.00"
+  expect words(line) == List.filled(6, "Rain")
+  expect stoppages(line)
+    == ["rain Mon 4 Jan 10:15-11:00", "rain Mon 4 Jan 14:20-15:35", "rain Mon 4 Jan 22:10-23:30"]
+}
+
+test "periods can be parted in many ways" {
+  line = each(
+    "1000-1130 & 1400-1500 Rain",
+    "1000-1130 and 1400-1500 Rain",
+    "1000-1130 / 1400-1500 Rain",
+    "Rain from 1000 to 1130 and from 1400 to 1500",
+    "Rain 10:00-11:30; 14:00-15:00",
+    "Rain 1000-1130 1400-1500",
+    "Rain 1000/1130, 1400/1500",
+  )
+  expect stoppages(line) == two_showers and bill(line) == "2,100.00"
+  expect words(line) == List.filled(4, "Rain")
+  expect phrases(line).map(phrase => phrase.edge.name) == ["from", "until", "from", "until"]
+}
+
+test "a list runs on past midnight" {
+  line = "Rain 2000-2130, 2300-0100, 0300-0400"
+  expect stoppages(line) == [
+    "rain Mon 4 Jan 20:00-21:30",
+    "rain Mon 4 Jan 23:00-Tue 5 Jan 01:00",
+    "rain Tue 5 Jan 03:00-04:00",
+  ]
+  expect bill(line) == "900.00"
+}
+
+test "a period takes the words before it if the line begins with words, or else those after it" {
+  line = each(
+    "Rain 1000-1130, 1400-1500, shore conveyor breakdown 1600-1700, 1800-1900",
+    "1000-1130, 1400-1500 Rain, 1600-1700, 1800-1900 shore conveyor breakdown",
+  )
+  expect stoppages(line)
+    == two_showers
+      + ["shore_breakdown Mon 4 Jan 16:00-17:00", "shore_breakdown Mon 4 Jan 18:00-19:00"]
+  expect bill(line) == "1,500.00"
+}
+
+test "the next untimed line supplies words only to a line that has none" {
+  noted = "Rain: 1000-1130, 1400-1500\nHatches were closed each time."
+  expect words(noted) == List.filled(4, "Rain") and bill(noted) == "2,100.00"
+  expect phrases(noted).flat_map(phrase => phrase.notes) == ["Hatches were closed each time."]
+  expect bill(each("1000-1130, 1400-1500\nRain", "1000-1130 & 1400-1500\nRain")) == "2,100.00"
+}
+
+test "a period can begin where the last one ended" {
+  line = "05/01/2027 0000-0100 0100-0200 Rain"
+  expect stoppages(line) == ["rain Tue 5 Jan 00:00-01:00", "rain Tue 5 Jan 01:00-02:00"]
+  expect bill(line) == "2,400.00"
+}
