@@ -2,7 +2,7 @@
 import time { Date }
 import ../rules/account { Account }
 import ../rules/call { Call }
-import ../rules/terms { Terms }
+import ../rules/terms { Label, Terms }
 import ../wording
 import ./diary { Phrase }
 import ./events
@@ -102,4 +102,101 @@ test "a period can begin where the last one ended" {
   line = "05/01/2027 0000-0100 0100-0200 Rain"
   expect stoppages(line) == ["rain Tue 5 Jan 00:00-01:00", "rain Tue 5 Jan 01:00-02:00"]
   expect bill(line) == "2,400.00"
+}
+
+table Cause | words: Str                 | label: Label {
+  rain      | "Rain"                     | :rain
+  conveyor  | "shore conveyor breakdown" | :shore_breakdown
+  crane     | "Crane No. 2 failed"       | :ship_breakdown
+  strike    | "Dockers' strike"          | :strike
+}
+
+table Parting | text: Str {
+  comma       | ", "
+  tight_comma | ","
+  semicolon   | "; "
+  word        | " and "
+  comma_word  | ", and "
+  ampersand   | " & "
+  slash       | " / "
+  space       | " "
+  tab         | "\t"
+}
+
+table Link    | opening: Str | middle: Str | is_dash: Bool {
+  dash        | ""           | "-"         | true
+  spaced_dash | ""           | " – "       | true
+  from_dash   | "from "      | "-"         | true
+  slash       | ""           | "/"         | false
+  from_to     | "from "      | " to "      | false
+  between     | "between "   | " and "     | false
+}
+
+table Figures | point: Str | suffix: Str {
+  plain       | ""         | ""
+  colon       | ":"        | ""
+  dot         | "."        | ""
+  hours       | ""         | " hrs"
+}
+
+table Day | text: Str {
+  unsaid  | ""
+  fourth  | "04/01/2027 "
+  fifth   | "5 Jan "
+}
+
+// Times are whole half hours, so periods often touch, overlap, go backwards and pass midnight.
+type HalfHour = Int where 0 <= it < 48
+
+data Drawn {
+  cause: Cause,
+  day: Day,
+  from: HalfHour,
+  until: HalfHour,
+  link: Link,
+  figures: Figures,
+  parting: Parting,
+}
+
+type Several = List<Drawn> where 1 <= it.size <= 5
+
+fn Figures.write(self, time: HalfHour) -> Text {
+  "{(time / 2).zero_pad(2)}{@point}{(time % 2 * 30).zero_pad(2)}{@suffix}"
+}
+
+// The periods on one line. A cause is named once for each run of periods that share it.
+fn listed(periods: [Drawn], words_lead: Bool) -> Text {
+  var line = ""
+  for index, period in periods {
+    if periods.get(index - 1) is some(before) {
+      needs_sign =
+        period.parting is :space | :tab and not (period.link.is_dash and before.link.is_dash)
+      line.add(if needs_sign { ", " } else { period.parting.text })
+    }
+
+    if words_lead and periods.get(index - 1)?.cause != period.cause {
+      line.add("{period.cause.words} ")
+    }
+
+    line.add("{period.link.opening}{period.day.text}{period.figures.write(period.from)}")
+    line.add("{period.link.middle}{period.figures.write(period.until)}")
+    if not words_lead and periods.get(index + 1)?.cause != period.cause {
+      line.add(" {period.cause.words}")
+    }
+  }
+
+  line
+}
+
+test "periods on one line read as they do one to a line" (periods: Several, words_lead: Bool) {
+  together = listed(periods, words_lead)
+  apart = periods.map(period => listed([period], words_lead)).join("\n")
+  expect stoppages(together) == stoppages(apart)
+  expect bill(together) == bill(apart) and bill(together) is not none
+
+  // No period goes missing, whichever way it's written.
+  expect words(together).sorted()
+    == periods.flat_map(period => List.filled(2, "{period.cause.words}")).sorted()
+  expect stoppages(together).map(event => "{event.cut(' ').0}").sorted()
+    == periods.map(period => "{period.cause.label.name}").sorted()
 }
