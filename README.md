@@ -26,6 +26,28 @@ The page opens on a made-up call at Jurong Port, with five disputes and one quer
 
 Ctrl+Z undoes a change, and Escape gives up a pairing.
 
+## Several periods on a line
+
+A line such as "Rain: 1015-1100, 1420-1535, 2210-2330" gives the same suggestions and the same bill
+as those periods written one to a line. Periods may be parted by a comma, a semicolon, "and", "&" or
+a spaced slash, and "from" may be repeated. Those written with a dash may be parted by spaces alone.
+
+**A period with no words of its own** takes the nearest before it, if the line begins with words (a
+date aside). Otherwise it takes the nearest after it, or failing those, the nearest before. The next
+untimed line supplies words only to a line that has none at all, and otherwise stays a note. So does
+a remark that follows the list after a comma or in brackets, as in "Rain 1000-1130, 1400-1500,
+hatches closed".
+
+**The rule's limit** is that it goes by where words stand, and not by what they mean. In "1000-1130
+Rain, 1400-1500, 1600-1700 Strike", the middle period is read as a strike. In "Stopped 1000-1130 and
+1400-1500 for rain", each period has words of its own, so only the second is read as rain. Correct
+such a line, or mark it by hand.
+
+**Days.** A period that starts more than twelve hours before the last one did is on the next day, as
+a line would be, and the lines that follow go on from there. But a list that covers most of a day
+doesn't push later lines into the next: after "Rain 0830-0900, 2200-2300", a line at 0930 stays on
+the same day, though it wouldn't after a line that began at 2200.
+
 ## The rules, and how they're checked
 
 **Proved,** for every input, in site/src/rules:
@@ -50,6 +72,7 @@ That a call is deleted only after a yes is proved too, on Stet's experimental mo
 **Only tested:**
 
 - Reading the diary, suggesting pairs, and keeping marks on their phrases when the diary is edited.
+  Generated lists of periods are compared with the same periods written one to a line.
 - What feeds the clock: the allowance, the notice time, and each mark's times and rate.
 - That a concession moves the bill by the price shown.
 - That a dispute which "makes no difference" makes none however the others end. On generated calls,

@@ -19,6 +19,11 @@ pub fn date_at(line: Line, index: Int, near: Date) -> Written? {
     return none
   }
 
+  written_at(line, index, near)
+}
+
+// The same, where it's known that what comes before isn't the start of a longer number.
+pub fn written_at(line: Line, index: Int, near: Date) -> Written? {
   if in_figures(line, index, near) is some(written) { return written }
   with_month_name(line, index, near)
 }

@@ -3,21 +3,25 @@
 import time { Date }
 import ../rules/clock { Minute }
 import ../rules/terms { minutes_per_day }
-import ./passages { Edge, Passage }
+import ./passages { Passage }
+import ./periods { Edge }
 import ./stamps { Stamp }
 import ./tokens { Line }
 
-pub table Doubt | explanation: Str {
-  day_assumed   | "The time passed midnight with no new date, so the next day is assumed."
-  out_of_order  | "This time is earlier than the line before it. Check its date."
+pub table Doubt       | explanation: Str {
+  day_assumed         | "The time passed midnight with no new date, so the next day is assumed."
+  out_of_order        | "This time is earlier than the line before it. Check its date."
+  period_out_of_order | "A period on this line starts earlier than the one before it. Check its date."
 }
 
-// `notes` are the untimed lines that follow the phrase.
+// The two ends of a period have the same `line_number` and `period_number`. `notes` are the untimed
+// lines and remarks that follow the phrase.
 pub data Phrase {
   at: Minute,
   words: Text,
   edge: Edge = :alone,
   line_number: Int = 0,
+  period_number: Int = 0,
   doubt: Doubt? = none,
   notes: List<Text> = [],
 }
@@ -30,7 +34,9 @@ type Reader {
   near: Date,
   day: Date? = none,
   is_day_assumed: Bool = false,
+  // The first time on the last timed line, and the start of the last period that it lists.
   previous: Minute? = none,
+  last_start: Minute = 0,
 }
 
 // `pasted_on` supplies the year, if the diary never gives one.
@@ -54,7 +60,7 @@ fn Reader.read_line(edit self, line: Line, line_number: Int) {
         token => token.kind == :sign or stamps.is_heading_word(token.text)
       )
     if not is_only_a_date { @add_note(whole) }
-  } else if @phrases_of(passages.split(line, found.stamps), line_number) is some(phrases) {
+  } else if @phrases_of(passages.split(line, found), line_number) is some(phrases) {
     @diary.phrases.append(phrases)
   } else {
     @diary.undated.push(whole)
@@ -69,11 +75,16 @@ fn Reader.begin_day(edit self, date: Date?) {
 // Text that's copied from a PDF often has the time on one line and its words on the next.
 fn Reader.add_note(edit self, note: Str) {
   last = @diary.phrases.last() else return @diary.preamble.push(note)
-  if not last.words.is_empty() {
+  line_number = copy last.line_number
+  has_periods = last.period_number > 0
+  if not last.words.is_empty()
+      or has_periods
+        and @diary.phrases.any(
+          phrase => phrase.line_number == line_number and not phrase.words.is_empty()
+        ) {
     return @diary.phrases[@diary.phrases.size - 1].notes.push(note)
   }
 
-  line_number = copy last.line_number
   for edit phrase in @diary.phrases {
     if phrase.line_number == line_number and phrase.words.is_empty() { phrase.words = note }
   }
@@ -81,7 +92,7 @@ fn Reader.add_note(edit self, note: Str) {
 
 fn Reader.phrases_of(edit self, found: [Passage], line_number: Int) -> List<Phrase>? {
   first = try @place_line(found[0].stamp)
-  doubt: Doubt? = if @is_day_assumed {
+  var doubt: Doubt? = if @is_day_assumed {
     :day_assumed
   } else if first < (@previous else 0) {
     :out_of_order
@@ -89,36 +100,71 @@ fn Reader.phrases_of(edit self, found: [Passage], line_number: Int) -> List<Phra
     none
   }
 
-  @previous = first
+  (@previous, @last_start) = (first, first)
 
-  var phrases = List<Phrase>()
+  var phrases = List<Phrase>(), period_number = 0, start = first
   for passage in found {
-    at = if phrases.last() is some(earlier) { try place_after(earlier.at, passage) } else { first }
-    phrases.push(Phrase { at, words: passage.words, edge: passage.edge, line_number, doubt })
+    stamp = passage.stamp
+    var at = if phrases.last() is some(earlier) {
+      try place_after(earlier.at, stamp)
+    } else {
+      first
+    }
+
+    if stamp.edge == :from and phrases.last()?.edge == :until {
+      listed = try @place_listed(start, stamp)
+      if listed != at and listed < start and doubt is none { doubt = :period_out_of_order }
+      at = listed
+    }
+
+    if stamp.edge == :from { (period_number, start) = (period_number + 1, at) }
+    phrases.push(Phrase {
+      at,
+      words: passage.words,
+      edge: stamp.edge,
+      line_number,
+      period_number,
+      notes: if passage.remark is some(remark) { [remark] } else { [] },
+    })
   }
 
+  for edit phrase in phrases { phrase.doubt = doubt }
   phrases
 }
 
 // A line's first time is on the running day, which moves on if the time falls back past midnight.
+// A time that's only earlier than the end of a list hasn't, since a list may cover the whole day.
 fn Reader.place_line(edit self, stamp: Stamp) -> Minute? {
   day = try @day
   at = try minute_of(day, stamp.minutes)
   previous = @previous else return at
-  is_same_day = stamp.date is none and previous <= try minute_of(day, minutes_per_day)
-  if not is_same_day or previous - at <= minutes_per_day / 2 { return at }
+  is_same_day = stamp.date is none and @last_start <= try minute_of(day, minutes_per_day)
+  if not is_same_day or at >= previous or @last_start - at <= minutes_per_day / 2 { return at }
   (@day, @is_day_assumed) = (day.plus_days(1), true)
   Minute.of(at + minutes_per_day)
 }
 
-// A later time in a line is on the same day as the one before it, unless that makes no sense.
-fn place_after(earlier: Minute, passage: Passage) -> Minute? {
-  if passage.stamp.date is some(written) {
-    return minute_of(try written.date, passage.stamp.minutes)
+// The next period in a list goes by the start of the one before, and moves the running day, just as
+// it would on a line of its own.
+fn Reader.place_listed(edit self, earlier_start: Minute, stamp: Stamp) -> Minute? {
+  at = try place_after(earlier_start, stamp)
+  day = Date.from_day_number((at - stamp.minutes) / minutes_per_day)
+  if stamp.date is not none {
+    @begin_day(day)
+  } else if @day != day {
+    (@day, @is_day_assumed) = (day, true)
   }
 
-  at = earlier - earlier % minutes_per_day + passage.stamp.minutes
-  slack = if passage.edge == :until { 0 } else { minutes_per_day / 2 }
+  @last_start = at
+  at
+}
+
+// A later time in a line is on the same day as the one before it, unless that makes no sense.
+fn place_after(earlier: Minute, stamp: Stamp) -> Minute? {
+  if stamp.date is some(written) { return minute_of(try written.date, stamp.minutes) }
+
+  at = earlier - earlier % minutes_per_day + stamp.minutes
+  slack = if stamp.edge == :until { 0 } else { minutes_per_day / 2 }
   Minute.of(if earlier - at > slack { at + minutes_per_day } else { at })
 }
 

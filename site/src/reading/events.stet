@@ -21,7 +21,9 @@ pub fn find(phrases: [Phrase]) -> List<Reading> {
       :alone => follow(edit events, phrase, cues_of(phrases, index))
       :from => if cues.topic(phrase.words) is some(label) and label != :laytime {
         end: read Phrase? = phrases[index..].first_where(
-          other => other.edge == :until and other.line_number == phrase.line_number
+          other => other.edge == :until
+            and other.line_number == phrase.line_number
+            and other.period_number == phrase.period_number
         )
         reading = Reading { label, start: anchor(phrase), end: end.map(last => anchor(last)) }
         events.push(Event { reading })

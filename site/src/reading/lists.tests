@@ -104,6 +104,75 @@ test "a period can begin where the last one ended" {
   expect bill(line) == "2,400.00"
 }
 
+test "a period with no words after it, on a line that begins with a time, takes those before" {
+  line = each(
+    "1000-1130 Rain, 1400-1500",
+    "Mon 4 Jan; 1000-1130 Rain 1400-1500",
+    "0900 Hatches opened, rain 1000-1130, 1400-1500",
+  )
+  expect stoppages(line) == two_showers
+}
+
+test "a period's words can have a comma of their own" {
+  line = each(
+    "Shifting 0900-0930, Rain, hatches closed 1000-1130, 1400-1500",
+    "0900-0930 Shifting, 1000-1130 Rain, hatches closed & 1400-1500",
+  )
+  expect words(line)
+    == List<Text>.filled(2, "Shifting") + List<Text>.filled(4, "Rain, hatches closed")
+}
+
+test "an aside doesn't cost a period its words" {
+  line = each(
+    "Rain 1000-1130 (heavy), 1400-1500",
+    "Rain 1000-1130 (1.5 hrs), 1400-1500 (1 hr)",
+    "Rain from 1000-1130 then from 1400-1500",
+    "Rain from 1000 to 1130 with more from 1400 to 1500",
+    "Rain 1000-1130, 1400-1500 (hatches closed)",
+  )
+  expect stoppages(line) == two_showers
+  expect words("Rain 1000-1130 (heavy), 1400-1500")[2] == "Rain (heavy)"
+}
+
+test "a remark after a list is a note" {
+  line = "Rain 1000-1130, 1400-1500, hatches closed"
+  expect words(line) == List.filled(4, "Rain") and phrases(line)[3].notes == ["hatches closed"]
+}
+
+test "a period that has words of its own takes no others" {
+  expect words("Stopped 1000-1130 and 1400-1500 for rain")
+    == ["Stopped", "Stopped", "for rain", "for rain"]
+  expect stoppages("Stoppages: 1000-1130, Rain; 1400-1500, Strike")
+    == ["rain Mon 4 Jan 10:00-11:30", "strike Mon 4 Jan 14:00-15:00"]
+}
+
+test "a time on a line with no periods still takes its words from the next line" {
+  expect words("1400 Rain started; 1530\nRain stopped") == ["Rain started", "Rain stopped"]
+  expect words("Rain 1000-1130; 1530\nHatches opened") == ["Rain", "Rain", ""]
+}
+
+test "the lines after a list go on from its last period" {
+  line = each("Rain 1000-1130, 2300-0100, 0300-0400", "Rain 1015-1100, 2210-2330")
+  expect stoppages("{line}\n0500-0600 Strike").last() == "strike Tue 5 Jan 05:00-06:00"
+}
+
+test "a list of the whole day's rain doesn't push the rest of that day into the next" {
+  lines = "Rain 0830-0900, 2200-2300\n0930-1000 Strike"
+  expect stoppages(lines)[1] == "strike Mon 4 Jan 09:30-10:00"
+  expect phrases(lines).all(phrase => phrase.doubt is none)
+}
+
+test "a period that could be on either of two days is flagged" {
+  expect phrases("Rain 1800-0600, 0700-0800").any(phrase => phrase.doubt == :period_out_of_order)
+  line = each("Rain 1400-1500, strike 1000-1100", "Rain 2300-0100, strike 2330-2345")
+  expect phrases(line).all(phrase => phrase.doubt is none)
+}
+
+test "figures that could be a year are one, in a list as on a line of their own" {
+  line = each("5 Jan 2030 – 2100 Rain", "1000-1130, 5 Jan 2030 – 2100 Rain")
+  expect phrases(line).any(phrase => wording.date_of(phrase.at).year == 2030)
+}
+
 table Cause | words: Str                 | label: Label {
   rain      | "Rain"                     | :rain
   conveyor  | "shore conveyor breakdown" | :shore_breakdown
@@ -178,7 +247,10 @@ fn listed(periods: [Drawn], words_lead: Bool) -> Text {
       line.add("{period.cause.words} ")
     }
 
-    line.add("{period.link.opening}{period.day.text}{period.figures.write(period.from)}")
+    // In "5 Jan 2030 – 2100" the first figures are the year, so a period has to give both.
+    needs_year = period.day == :fifth and period.from / 2 == 20 and period.link == :spaced_dash
+    line.add("{period.link.opening}{period.day.text}{if needs_year { "2027 " } else { "" }}")
+    line.add(period.figures.write(period.from))
     line.add("{period.link.middle}{period.figures.write(period.until)}")
     if not words_lead and periods.get(index + 1)?.cause != period.cause {
       line.add(" {period.cause.words}")

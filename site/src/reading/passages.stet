@@ -1,83 +1,194 @@
 // Shares out the words of a line among its times.
-import ./stamps { Stamp }
+import ./periods
+import ./stamps { Stamp, Stamped }
 import ./tokens { Line, Token }
 
-// A time stands alone, or is one end of a range such as "1415-1530".
-pub type Edge = alone | from | until
+// A `remark` follows a list of periods, and belongs to none of them.
+pub data Passage { stamp: Stamp, words: Text, remark: Text? = none }
 
-pub data Passage { stamp: Stamp, edge: Edge, words: Text }
+// The tokens from `first` up to `end`, whose times share their words.
+data Stretch { first: Int, end: Int, times: List<Stamp> }
 
 const punctuation: List<Text> = ["-", "–", "—", ":", ",", ";", ".", "|", "*", "•", "and"]
+const separators: List<Text> = [";", ".", ",", "and"]
+const connectives: List<Text> = ["and", "then", "again", "also"]
 
-pub fn split(line: Line, times: [Stamp]) -> List<Passage> {
-  var passages = List<Passage>(), first_time = 0, first_token = 0
-  for index, stamp in times {
-    cut = match times.get(index + 1) {
-      some(next) => cut_between(line, stamp, next) else continue
-      none => line.tokens.size
+pub fn split(line: Line, found: Stamped) -> List<Passage> {
+  times = found.stamps
+  after_date = found.heading?.end else 0
+  words_lead = has_words(line, after_date, times[0].first)
+  words_trail = has_words(line, times[times.size - 1].end, line.tokens.size)
+  stretches = cut(line, times, words_lead and not words_trail)
+
+  var own = List<Text?>()
+  for index, stretch in stretches {
+    is_remark = words_lead and index > 0 and has_only_remark(line, stretches[index - 1], stretch)
+    own.push(if is_remark { none } else { words_to_lend(line, stretch, after_date) })
+  }
+
+  is_list = times.count(stamp => stamp.edge == :from) > 1
+  var passages = List<Passage>()
+  for index, stretch in stretches {
+    var words = words_of(line, stretch), remark: Text? = none
+    if own[index] is none and stretch.times.any(stamp => stamp.edge == :from) {
+      if has_words_after(line, stretch) { remark = words }
+      words = nearest(own, index, words_lead) else if is_list { "" } else { words }
     }
 
-    sharing = times[first_time..index + 1]
-    words = words_of(line, first_token, cut, sharing)
-    for at in first_time..=index {
-      passages.push(Passage { stamp: times[at], edge: edge_of(line, times, at), words })
-    }
-
-    (first_time, first_token) = (index + 1, cut)
+    for stamp in stretch.times { passages.push(Passage { stamp, words }) }
+    passages[passages.size - 1].remark = remark
   }
 
   passages
 }
 
-fn is_range(line: Line, from: Stamp, until: Stamp) -> Bool {
-  if until.first == from.end { return true }  // These are the "from" and "to" columns of a table.
-  is_between = line.at(from.end) == "and" and line.at(from.first - 1) == "between"
-  until.first == from.end + 1
-    and (line.has_one_of(from.end, stamps.range_signs) or line.at(from.end) == "|" or is_between)
+// A period with no words takes the nearest before it, if the line begins with words. Otherwise it
+// takes the nearest after it, or failing those, the nearest before.
+fn nearest(own: [Text?], index: Int, words_lead: Bool) -> Text? {
+  if not words_lead and own[index..].find_where(words => words is not none) is some(ahead) {
+    return own[index + ahead]
+  }
+
+  own[try own[..index].find_last_where(words => words is not none)]
 }
 
-fn edge_of(line: Line, times: [Stamp], index: Int) -> Edge {
-  if times.get(index - 1) is some(from) and is_range(line, from, times[index]) { return :until }
-  if times.get(index + 1) is some(until) and is_range(line, times[index], until) { return :from }
-  :alone
+// `words_go_first` says that each period's words are written before it.
+fn cut(line: Line, times: [Stamp], words_go_first: Bool) -> List<Stretch> {
+  var stretches = List<Stretch>(), first_time = 0, first = 0
+  for index, stamp in times {
+    (end, resume) = match times.get(index + 1) {
+      none => (line.tokens.size, line.tokens.size)
+      some(next) if next.edge == :until => continue
+      some(next) if next.edge == :from and stamp.edge == :until =>
+        cut_in_list(line, stamp, next, words_go_first) else continue
+      some(next) => cut_in_prose(line, stamp, next) else continue
+    }
+
+    stretches.push(Stretch { first, end, times: times[first_time..index + 1] })
+    (first_time, first) = (index + 1, resume)
+  }
+
+  stretches
 }
 
 // Where the words of one time end and those of the next begin. It's none if they share them.
-fn cut_between(line: Line, earlier: Stamp, later: Stamp) -> Int? {
-  if is_range(line, earlier, later) { return none }
-  for separator in [";", ".", ",", "and"] {
+fn cut_in_prose(line: Line, earlier: Stamp, later: Stamp) -> (Int, Int)? {
+  for separator in separators {
     for index in reverse earlier.end..later.first {
-      is_abbreviation =
-        separator == "." and line.tokens[index + 1].kind == :number and index + 1 < later.first
-      if line.at(index) == separator and not is_abbreviation { return index + 1 }
+      if line.at(index) == separator and not is_abbreviation(line, index, later) {
+        return (index, index + 1)
+      }
     }
   }
 
   is_inside_sentence =
     line.has_one_of(later.first - 1, stamps.prepositions) or later.end == line.tokens.size
-  if is_inside_sentence { none } else { later.first }
+  if is_inside_sentence { none } else { (later.first, later.first) }
 }
 
-// The words from `first` up to `end`, without the times that they start or finish with.
-fn words_of(line: Line, first: Int, end: Int, times: [Stamp]) -> Text {
-  opening = times[0]
-  closing = times[times.size - 1]
-  is_one_range = times.size == 2 and is_range(line, opening, closing)
-  leads = line.tokens[first..opening.first].all(is_lead_in)
-  trails = line.tokens[closing.end..end].all(token => punctuation.has(token.text))
-
-  var from = first, to = end
-  if leads {
-    from = if times.get(1) is some(second) and is_range(line, opening, second) {
-      second.end
-    } else {
-      opening.end
-    }
-  } else if trails and (times.size == 1 or is_one_range) {
-    to = opening.first
-    while to > from and line.has_one_of(to - 1, stamps.prepositions) { to -= 1 }
+// The same, between two periods. A period's words may have a comma or an "and" of their own, so the
+// cut is made close to the side of a period that has no words.
+fn cut_in_list(line: Line, earlier: Stamp, later: Stamp, words_go_first: Bool) -> (Int, Int)? {
+  opening = before_prepositions(line, earlier.end, later.first)
+  bare_side = if words_go_first { earlier.end } else { opening - 1 }
+  var partings = List<Int>()
+  for index in earlier.end..opening {
+    if is_parting(line, index) and not is_abbreviation(line, index, later) { partings.push(index) }
   }
 
+  best = partings.min_by(index => {
+    sign = line.at(index)
+    (sign != ";", sign != ".", index != bare_side, sign != ",", (index - bare_side).abs())
+  })
+
+  if best is some(end) {
+    var resume = end + 1
+    while partings.has(resume) { resume += 1 }
+    return (end, resume)
+  }
+
+  is_inside_sentence = opening < later.first
+    and has_words(line, earlier.end, opening)
+    and not line.has_one_of(later.end, periods.dashes)
+  if is_inside_sentence { return none }
+  if words_go_first { (earlier.end, earlier.end) } else { (opening, opening) }
+}
+
+fn is_parting(line: Line, index: Int) -> Bool {
+  line.has_one_of(index, separators)
+    or line.at(index) == "&"
+    or periods.is_spaced_slash(line, index)
+}
+
+fn is_abbreviation(line: Line, index: Int, later: Stamp) -> Bool {
+  line.at(index) == "." and line.tokens[index + 1].kind == :number and index + 1 < later.first
+}
+
+// A stretch's words, without the times that they start or finish with.
+fn words_of(line: Line, stretch: Stretch) -> Text {
+  times = stretch.times
+  opening = times[0]
+  closing = times[times.size - 1]
+  is_one_range = times.size == 2 and opening.edge == :from
+  leads = line.tokens[stretch.first..opening.first].all(is_lead_in)
+  trails = line.tokens[closing.end..stretch.end].all(token => punctuation.has(token.text))
+
+  var from = stretch.first, to = stretch.end
+  if leads {
+    from = if opening.edge == :from { times[1].end } else { opening.end }
+  } else if trails and (times.size == 1 or is_one_range) {
+    to = before_prepositions(line, from, opening.first)
+  }
+
+  trimmed(line, from, to)
+}
+
+// The words that another period can take, which leave out this one's times. It's none if there
+// aren't any.
+fn words_to_lend(line: Line, stretch: Stretch, after_date: Int) -> Text? {
+  opening = stretch.times[0]
+  if stretch.times[1..].any(stamp => stamp.edge != :until) { return words_of(line, stretch) }
+  has_before = has_words(line, max(stretch.first, after_date), opening.first)
+  if not has_words_after(line, stretch) {
+    return if has_before { words_of(line, stretch) } else { none }
+  }
+
+  after = trimmed(line, stretch.times[stretch.times.size - 1].end, stretch.end)
+  if not has_before { return after }
+  "{trimmed(line, stretch.first, before_prepositions(line, stretch.first, opening.first))} {after}"
+}
+
+// In "Rain 1000-1130, 1400-1500, hatches closed", the last words aren't the second period's own.
+fn has_only_remark(line: Line, earlier: Stretch, stretch: Stretch) -> Bool {
+  [from, until] = stretch.times else return false
+  from.edge == :from
+    and earlier.times.last()?.edge == :until
+    and not has_words(line, earlier.times[earlier.times.size - 1].end, from.first)
+    and (line.has_one_of(until.end, separators) or line.at(until.end) == "(")
+}
+
+fn has_words_after(line: Line, stretch: Stretch) -> Bool {
+  has_words(line, stretch.times[stretch.times.size - 1].end, stretch.end)
+}
+
+// Whether these tokens say anything, beyond joining one time to another.
+fn has_words(line: Line, first: Int, end: Int) -> Bool {
+  line.tokens[min(first, end)..end].any(token => {
+    token.kind == :word
+      and not is_lead_in(token)
+      and not connectives.has(token.text)
+      and not stamps.suffixes.has(token.text)
+  })
+}
+
+fn before_prepositions(line: Line, first: Int, end: Int) -> Int {
+  var index = end
+  while index > first and line.has_one_of(index - 1, stamps.prepositions) { index -= 1 }
+  index
+}
+
+fn trimmed(line: Line, first: Int, end: Int) -> Text {
+  var from = first, to = end
   while from < to and line.has_one_of(from, punctuation) { from += 1 }
   while to > from and line.has_one_of(to - 1, punctuation) { to -= 1 }
   line.quote(from, to)

@@ -1,6 +1,7 @@
 // Finds the times in a line of a diary, each with the date that's written beside it.
 import time { Date }
 import ./dates
+import ./periods { Edge }
 import ./tokens { Line }
 
 pub const prepositions: List<Text> = [
@@ -8,12 +9,18 @@ pub const prepositions: List<Text> = [
 ]
 
 pub const range_signs: List<Text> = ["-", "–", "—", "/", "~", "to", "till", "until"]
-const suffixes: List<Text> = ["h", "hr", "hrs", "hours", "lt", "sgt"]
+pub const suffixes: List<Text> = ["h", "hr", "hrs", "hours", "lt", "sgt"]
 const units: List<Text> = ["mt", "t", "ton", "tons", "tonnes", "cbm", "bbls", "kg", "bags", "%"]
 const fillers: List<Text> = [",", "(", ")", "|", ":", "t", "at", "@", "on", "from", "-", "–"]
 
 // A time of day in minutes, written in the tokens from `first` up to `end`.
-pub data Stamp { first: Int, end: Int, minutes: Int, date: dates.Written? = none }
+pub data Stamp {
+  first: Int,
+  end: Int,
+  minutes: Int,
+  date: dates.Written? = none,
+  edge: Edge = :alone,
+}
 
 // `heading` is a date that starts the line, and so names the day for the lines that follow.
 pub data Stamped { heading: dates.Written?, stamps: List<Stamp> }
@@ -26,10 +33,20 @@ pub fn find(line: Line, near: Date) -> Stamped {
       if not has_words and found.stamps.is_empty() { found.heading = date }
       waiting = (index, date)
       index = date.end
-    } else if time_at(line, index, not has_words or waiting is not none, found.stamps)
+    } else if time_at(line, index, not has_words or waiting is not none, found.stamps, near)
         is some(time) {
-      stamp = with_date(line, time, waiting.take(), near)
-      index = stamp.end
+      var stamp = with_date(line, time, waiting.take(), near)
+      if edit found.stamps.last() is some(earlier)
+          and periods.continues(line, earlier, stamp, near) {
+        if earlier.edge == :alone { earlier.edge = :from }
+
+        // In "2200-2300, 5 Jan 0100-0200", the date is the second period's.
+        waiting = periods.next_date(line, time.end, near)
+        if waiting is not none and stamp.end > time.end { stamp = time }
+        stamp.edge = :until
+      }
+
+      index = if waiting is some((_, date)) { date.end } else { stamp.end }
       found.stamps.push(stamp)
     } else {
       if not is_filler(line, index) { waiting = none }
@@ -67,25 +84,25 @@ fn with_date(line: Line, time: Stamp, before: (Int, dates.Written)?, near: Date)
 
 // Four figures could be a weight, and "11.20" a draft. So those are times only where a time is
 // expected, or where something beside them says so.
-fn time_at(line: Line, index: Int, is_expected: Bool, earlier: [Stamp]) -> Stamp? {
+fn time_at(line: Line, index: Int, is_expected: Bool, earlier: [Stamp], near: Date) -> Stamp? {
   figures = try figures_at(line, index)
   end = after_suffixes(line, figures.end)
   has_colon = figures.end > index + 1 and line.at(index + 1) == ":"
   if has_colon or end > figures.end { return Stamp { ..figures, end } }
-  if is_quantity(line, figures) { return none }
+  if is_quantity(line, figures, near) { return none }
   is_column = line.gap_before(index) is some(gap) and (gap.has('\t') or gap.contains("  "))
   follows_preposition = line.has_one_of(index - 1, prepositions)
-  if is_expected or is_column or follows_preposition or starts_range(line, figures) {
+  if is_expected or is_column or follows_preposition or starts_range(line, figures, near) {
     return figures
   }
 
   if follows(line, index, try earlier.last()) { figures } else { none }
 }
 
-fn starts_range(line: Line, figures: Stamp) -> Bool {
+fn starts_range(line: Line, figures: Stamp, near: Date) -> Bool {
   line.has_one_of(figures.end, range_signs)
     and figures_at(line, figures.end + 1) is some(second)
-    and not is_quantity(line, second)
+    and not is_quantity(line, second, near)
 }
 
 // Whether the figures end a range that an earlier time began, or start the clause after it.
@@ -96,7 +113,7 @@ fn follows(line: Line, index: Int, earlier: Stamp) -> Bool {
 }
 
 // 1415, 14:15, 14.15, 14h15, 14:15:00, 2:15 pm or 2pm.
-fn figures_at(line: Line, index: Int) -> Stamp? {
+pub fn figures_at(line: Line, index: Int) -> Stamp? {
   if line.number(index, 4, 4) is some(figures) {
     return stamp_of(index, index + 1, figures / 100, figures % 100)
   }
@@ -121,17 +138,26 @@ fn stamp_of(first: Int, end: Int, hour: Int, minute: Int) -> Stamp? {
   if minute < 60 and minutes <= 24 * 60 { Stamp { first, end, minutes } } else { none }
 }
 
-fn after_suffixes(line: Line, index: Int) -> Int {
+pub fn after_suffixes(line: Line, index: Int) -> Int {
   var end = index
   while line.has_one_of(end, suffixes) or line.at(end) is "am" | "pm" { end += 1 }
   end
 }
 
-fn is_quantity(line: Line, figures: Stamp) -> Bool {
-  if line.at(figures.first).size == 4 and line.at(figures.first).starts_with("0") { return false }
-  is_metres = line.at(figures.end) is "m" | "metres" and line.at(figures.end + 2) != "v"
+fn is_quantity(line: Line, figures: Stamp, near: Date) -> Bool {
   has_decimals = line.at(figures.end) is "." | ","
     and line.is_joined(figures.end + 1)
     and line.number(figures.end + 1, 1, 3) is not none
-  line.has_one_of(figures.end, units) or is_metres or has_decimals
+    and not (line.at(figures.end) == "," and periods.begins_at(line, figures.end + 1, near))
+  has_unit(line, figures) or has_decimals and not is_padded(line, figures)
+}
+
+pub fn has_unit(line: Line, figures: Stamp) -> Bool {
+  is_metres = line.at(figures.end) is "m" | "metres" and line.at(figures.end + 2) != "v"
+  (line.has_one_of(figures.end, units) or is_metres) and not is_padded(line, figures)
+}
+
+// Nobody writes a weight as 0800.
+fn is_padded(line: Line, figures: Stamp) -> Bool {
+  line.at(figures.first).size == 4 and line.at(figures.first).starts_with("0")
 }

@@ -1,0 +1,62 @@
+// Tells which times in a line are the two ends of a period.
+import time { Date }
+import ./dates
+import ./stamps { Stamp }
+import ./tokens { Line }
+
+// A time stands alone, or is one end of a period such as "1415-1530".
+pub type Edge = alone | from | until
+
+pub const dashes: List<Text> = ["-", "–", "—"]
+
+// Whether a time ends the period that the time before it belongs to.
+pub fn continues(line: Line, earlier: Stamp, later: Stamp, near: Date) -> Bool {
+  is_range(line, earlier, later)
+    and not (earlier.edge == :until and begins_another(line, earlier, later, near))
+}
+
+fn is_range(line: Line, from: Stamp, until: Stamp) -> Bool {
+  if until.first == from.end { return true }  // These are the "from" and "to" columns of a table.
+  is_between = line.at(from.end) == "and" and line.at(from.first - 1) == "between"
+  until.first == from.end + 1
+    and (line.has_one_of(from.end, stamps.range_signs) or line.at(from.end) == "|" or is_between)
+}
+
+// A spaced slash parts any two periods, and spaces alone part those that are written with a dash.
+fn begins_another(line: Line, earlier: Stamp, later: Stamp, near: Date) -> Bool {
+  if is_spaced_slash(line, earlier.end) {
+    return leads_to_end(line, later.end, near) or is_end(line, later.end, near)
+  }
+
+  later.first == earlier.end
+    and line.has_one_of(later.end, dashes)
+    and leads_to_end(line, later.end, near)
+}
+
+pub fn is_spaced_slash(line: Line, index: Int) -> Bool {
+  line.at(index) == "/" and not (line.is_joined(index) and line.is_joined(index + 1))
+}
+
+// Whether a period is written here, with or without a date.
+pub fn begins_at(line: Line, index: Int, near: Date) -> Bool {
+  var first = dates.written_at(line, index, near)?.end else index
+  while line.at(first) is ":" | "from" | "fm" { first += 1 }
+  figures = stamps.figures_at(line, first) else return false
+  leads_to_end(line, stamps.after_suffixes(line, figures.end), near)
+}
+
+// The date of the period that's listed after one that ends here, and where that date starts.
+pub fn next_date(line: Line, end: Int, near: Date) -> (Int, dates.Written)? {
+  first = if line.at(end) == "," { end + 1 } else { end }
+  date = try dates.written_at(line, first, near)
+  if begins_at(line, first, near) { (first, date) } else { none }
+}
+
+fn leads_to_end(line: Line, sign: Int, near: Date) -> Bool {
+  line.has_one_of(sign, stamps.range_signs) and is_end(line, sign + 1, near)
+}
+
+fn is_end(line: Line, index: Int, near: Date) -> Bool {
+  stamps.figures_at(line, dates.date_at(line, index, near)?.end else index) is some(figures)
+    and not stamps.has_unit(line, figures)
+}
