@@ -48,6 +48,10 @@ a line would be, and the lines that follow go on from there. But a list that cov
 doesn't push later lines into the next: after "Rain 0830-0900, 2200-2300", a line at 0930 stays on
 the same day, though it wouldn't after a line that began at 2200.
 
+**A call that was saved before lists were read** keeps its marks, comments and bills. Its marks take
+their phrases' new words, and the periods that it missed are suggested. A mark keeps its time even
+if the diary no longer has a phrase then, and is queried like one whose phrase has been deleted.
+
 ## The rules, and how they're checked
 
 **Proved,** for every input, in site/src/rules:
@@ -73,6 +77,7 @@ That a call is deleted only after a yes is proved too, on Stet's experimental mo
 
 - Reading the diary, suggesting pairs, and keeping marks on their phrases when the diary is edited.
   Generated lists of periods are compared with the same periods written one to a line.
+- That a call which an earlier version saved opens with its marks on their phrases.
 - What feeds the clock: the allowance, the notice time, and each mark's times and rate.
 - That a concession moves the bill by the price shown.
 - That a dispute which "makes no difference" makes none however the others end. On generated calls,

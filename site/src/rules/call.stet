@@ -4,10 +4,13 @@ import time { Date }
 import ../reading/diary { Diary }
 import ../reading/events
 import ./marks { Anchor, Mark, Reading }
+import ./old_quotes
 import ./terms { Label, Terms }
 
 // A suggestion that the clerk has turned down.
 pub data Dismissal { start: Anchor, label: Label }
+
+const current_edition = 2
 
 pub data Call {
   vessel: Text,
@@ -17,6 +20,8 @@ pub data Call {
   terms: Terms = Terms {},
   marks: List<Mark> = [],
   dismissed: List<Dismissal> = [],
+  // The edition of the diary reader whose words the marks and dismissals are known to quote.
+  edition: Int = 1,
 } where are_distinct(marks)
 
 pub Call is Json { is_saved = true }
@@ -28,6 +33,23 @@ fn are_distinct(marks: [Mark]) -> Bool {
 }
 
 pub fn Call.diary(self) -> Diary { diary.read(@text, @pasted_on) }
+
+// The call with its marks and dismissals quoting the diary as it's read today. Their times stay.
+pub fn Call.up_to_date(self) -> Call {
+  if @edition >= current_edition { return self }
+  read = @diary()
+  var marks = copy @marks
+  for edit mark in marks {
+    mark.change_anchors((anchor, side) => old_quotes.renew(anchor, side, @text, read))
+  }
+
+  dismissed = @dismissed.map(dismissal => Dismissal {
+    ..dismissal,
+    start: old_quotes.renew(dismissal.start, :start, @text, read),
+  })
+
+  Call { ..self, marks, dismissed, edition: current_edition }
+}
 
 pub fn Call.has_laytime(self) -> Bool { @marks.any(mark => mark.is_laytime()) }
 
@@ -81,7 +103,7 @@ pub fn Call.revise(edit self, text: Str) {
 
   var marks = copy @marks
   for edit mark in marks {
-    mark.change_anchors(anchor => successor(anchor, gone, fresh) else anchor)
+    mark.change_anchors((anchor, _) => successor(anchor, gone, fresh) else anchor)
   }
 
   @marks = marks

@@ -30,7 +30,7 @@ pub live calls = @drawer.value.calls
 pub live open: Filed =
   @calls.first_where(filed => filed.id == @chosen.value) else @calls[@calls.size - 1]
 
-pub live call = @open.call
+pub live call = @open.call.up_to_date()
 
 // Without this, a call that another tab adds would take over this one.
 task hold_open_call {

@@ -1,0 +1,63 @@
+import time { Date }
+import ../reading/events
+import ../wording
+import ./call { Call, Dismissal }
+import ./marks { Mark, Reading }
+
+// Hours and minutes on 4 Jan 2027.
+fn quoting(clock: Int, words: Str) -> Anchor {
+  Anchor { at: 20_822 * 1440 + clock / 100 * 60 + clock % 100, words }
+}
+
+fn saved(lines: Str, start: Anchor, end: Anchor) -> Call {
+  Call {
+    vessel: "Kallang",
+    port: "",
+    text: "4 Jan 2027\n{lines}",
+    pasted_on: Date { year: 2027, month: 1, day: 8 },
+    marks: [Mark { id: 1, position: :agreed(Reading { label: :rain, start, end }) }],
+  }
+}
+
+// What a mark from 14:00 to 15:00 quotes, once its call is up to date.
+fn renewed(lines: Str, old_words: Str) -> Text {
+  call = saved(lines, quoting(1400, old_words), quoting(1500, old_words)).up_to_date()
+  reading = call.marks[0].reading(:owners)
+  "{reading.start.words} | {reading.end?.words else "?"}"
+}
+
+// Each of these has the words that the first edition gave.
+test renewed {
+  "Rain 1000-1130, 1400-1500", ""                                 => "Rain | Rain"
+  "1400-1500 & 1600-1700 Rain", "&"                               => "Rain | Rain"
+  "1000-1130 / 1400-1500  Rain", "/ 1400-1500 Rain"               => "Rain | Rain"
+  "Rain 1000-1130 1400-1500", "Rain 1000-1130 1400-1500"          => "Rain | Rain"
+  "Rain 1000-1130, 1400-1500\nHatches closed.", "Hatches closed." => "Rain | Rain"
+  "Rain 1000-1130, 1400-1500, hatches closed", "hatches closed"   => "Rain | Rain"
+  "1400 Crane failed\n1400-1500, 1600-1700 Rain", ""              => "Rain | Rain"
+  "1300-1400, 1200-1230 Strike, 1400-1500, 1600-1700 Rain", ""    => "Rain | Rain"
+  "1500-1600, 1700-1800 Strike, 1400-1500, 1900-2000 Rain", ""    => "Rain | Rain"
+}
+
+test "a mark whose phrase had been deleted doesn't take another at the same time" {
+  expect renewed("Rain 1000-1130, 1400-1500", "Crane failed") == "Crane failed | Crane failed"
+  expect renewed("1400 Rain started\n1500 Rain stopped", "Rain") == "Rain | Rain"
+}
+
+test "a call is only brought up to date once" {
+  var call = saved("1400-1500 Rain", quoting(1400, "Rain"), quoting(1500, "Rain")).up_to_date()
+  call.revise("4 Jan 2027\n1400-1500 Rain forecast\n1400-1500 Meal break")
+  expect call.up_to_date().marks[0].reading(:owners).start.words == "Rain"
+}
+
+test "a suggestion that was turned down stays turned down" {
+  start = quoting(1000, "/ 1400-1500 Rain")
+  call = Call {
+    ..saved("1000-1130 / 1400-1500 Rain", start, start),
+    marks: [],
+    dismissed: [Dismissal { start, label: :rain }],
+  }.up_to_date()
+
+  offered = call.suggestions(events.find(call.diary().phrases))
+  expect offered.map(event => wording.time_of_day(event.start.at)) == ["14:00"]
+}
