@@ -272,3 +272,10 @@ test "periods on one line read as they do one to a line" (periods: Several, word
   expect stoppages(together).map(event => "{event.cut(' ').0}").sorted()
     == periods.map(period => "{period.cause.label.name}").sorted()
 }
+
+test "a column of lengths makes no phrase" {
+  row = "1400\t1500\t01:00\tRain"
+  expect phrases(row).map(phrase => wording.moment(phrase.at))
+    == ["Mon 4 Jan 14:00", "Mon 4 Jan 15:00"]
+  expect words(row) == ["Rain", "Rain"] and bill(row) == "3,000.00"
+}
