@@ -208,6 +208,14 @@ table Figures | point: Str | suffix: Str {
   hours       | ""         | " hrs"
 }
 
+table Column | opening: Str | closing: Str {
+  tab        | "\t"         | ""
+  space      | " "          | ""
+  bar        | " | "        | ""
+  equals     | " = "        | ""
+  brackets   | " ("         | ")"
+}
+
 table Day | text: Str {
   unsaid  | ""
   fourth  | "04/01/2027 "
@@ -234,7 +242,7 @@ fn Figures.write(self, time: HalfHour) -> Text {
 }
 
 // The periods on one line. A cause is named once for each run of periods that share it.
-fn listed(periods: [Drawn], words_lead: Bool) -> Text {
+fn listed(periods: [Drawn], words_lead: Bool, lengths: Column? = none) -> Text {
   var line = ""
   for index, period in periods {
     if periods.get(index - 1) is some(before) {
@@ -252,6 +260,11 @@ fn listed(periods: [Drawn], words_lead: Bool) -> Text {
     line.add("{period.link.opening}{period.day.text}{if needs_year { "2027 " } else { "" }}")
     line.add(period.figures.write(period.from))
     line.add("{period.link.middle}{period.figures.write(period.until)}")
+    if lengths is some(column) {
+      length = period.figures.write((period.until - period.from).floor_mod(48))
+      line.add("{column.opening}{length}{column.closing}")
+    }
+
     if not words_lead and periods.get(index + 1)?.cause != period.cause {
       line.add(" {period.cause.words}")
     }
@@ -278,4 +291,13 @@ test "a column of lengths makes no phrase" {
   expect phrases(row).map(phrase => wording.moment(phrase.at))
     == ["Mon 4 Jan 14:00", "Mon 4 Jan 15:00"]
   expect words(row) == ["Rain", "Rain"] and bill(row) == "3,000.00"
+}
+
+test "a line reads the same with its periods' lengths as without" (
+  periods: Several,
+  words_lead: Bool,
+  lengths: Column,
+) {
+  expect phrases(listed(periods, words_lead, lengths: lengths))
+    == phrases(listed(periods, words_lead))
 }
