@@ -48,6 +48,10 @@ a line would be, and the lines that follow go on from there. But a list that cov
 doesn't push later lines into the next: after "Rain 0830-0900, 2200-2300", a line at 0930 stays on
 the same day, though it wouldn't after a line that began at 2200.
 
+**A length** is a figure that comes straight after a period, equals its length in hours and minutes,
+and begins no period of its own, such as the 01:00 in a table's row "1400 1500 01:00 Rain". It makes
+no phrase, and isn't part of the words. After a comma or a semicolon, a figure is a time as usual.
+
 **A call that was saved before lists were read** keeps its marks, comments and bills. Its marks take
 their phrases' new words, and the periods that it missed are suggested. A mark keeps its time even
 if the diary no longer has a phrase then, and is queried like one whose phrase has been deleted.
@@ -76,7 +80,8 @@ That a call is deleted only after a yes is proved too, on Stet's experimental mo
 **Only tested:**
 
 - Reading the diary, suggesting pairs, and keeping marks on their phrases when the diary is edited.
-  Generated lists of periods are compared with the same periods written one to a line.
+  Generated lists of periods are compared with the same periods written one to a line, and
+  with the same line when it gives their lengths.
 - That a call which an earlier version saved opens with its marks on their phrases.
 - What feeds the clock: the allowance, the notice time, and each mark's times and rate.
 - That a concession moves the bill by the price shown.

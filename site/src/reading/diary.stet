@@ -60,7 +60,7 @@ fn Reader.read_line(edit self, line: Line, line_number: Int) {
         token => token.kind == :sign or stamps.is_heading_word(token.text)
       )
     if not is_only_a_date { @add_note(whole) }
-  } else if @phrases_of(passages.split(line, found), line_number) is some(phrases) {
+  } else if @phrases_of(passages.split(found), line_number) is some(phrases) {
     @diary.phrases.append(phrases)
   } else {
     @diary.undated.push(whole)

@@ -293,6 +293,34 @@ test "a column of lengths makes no phrase" {
   expect words(row) == ["Rain", "Rain"] and bill(row) == "3,000.00"
 }
 
+test "a length can be written in many ways, and isn't part of the words" {
+  row = each(
+    "| 1400 | 1530 | 01:30 | Rain |",
+    "Rain 1400-1530 0130",
+    "Rain\t14:00\t15:30\t1:30:00",
+    "1400 / 1530 / 1h30 Rain",
+    "1400\t1530\t1.30 hrs\nRain",
+    "04/01/2027 1700\t06/01/2027 0800\t39:00\tRain",
+    "Rain from 2300 to 5 Jan 0100 (02:00)",
+    "0000-2400 24:00 Rain",
+  )
+  expect words(row) == ["Rain", "Rain"]
+}
+
+test "a figure isn't a length unless it equals one and comes straight after the period" {
+  expect phrases("1400\t1500\t01:30\tRain").size == 3
+  expect phrases("04/01/2027 1700\t06/01/2027 0800\t15:00\tRain").size == 3
+  expect phrases("0000-0100 Rain 01:00 Hatches opened").size == 3
+  expect words("Rain 0000-0100, 0100 Hatches opened") == ["Rain", "Rain", "Hatches opened"]
+  expect words("0000-1200 1200 MT loaded") == ["1200 MT loaded", "1200 MT loaded"]
+}
+
+test "nor is a figure that begins a period of its own" {
+  line = each("0000-0100 / 0100-0200", "0000 / 0100 / 0100 / 0200", "0000 0100 / 0100 0200")
+  expect stoppages("05/01/2027 {line} Rain")
+    == ["rain Tue 5 Jan 00:00-01:00", "rain Tue 5 Jan 01:00-02:00"]
+}
+
 test "a line reads the same with its periods' lengths as without" (
   periods: Several,
   words_lead: Bool,

@@ -13,7 +13,8 @@ const punctuation: List<Text> = ["-", "–", "—", ":", ",", ";", ".", "|", "*"
 const separators: List<Text> = [";", ".", ",", "and"]
 const connectives: List<Text> = ["and", "then", "again", "also"]
 
-pub fn split(line: Line, found: Stamped) -> List<Passage> {
+pub fn split(found: Stamped) -> List<Passage> {
+  line = found.line
   times = found.stamps
   after_date = found.heading?.end else 0
   words_lead = has_words(line, after_date, times[0].first)

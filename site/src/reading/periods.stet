@@ -23,7 +23,7 @@ fn is_range(line: Line, from: Stamp, until: Stamp) -> Bool {
 }
 
 // A spaced slash parts any two periods, and spaces alone part those that are written with a dash.
-fn begins_another(line: Line, earlier: Stamp, later: Stamp, near: Date) -> Bool {
+pub fn begins_another(line: Line, earlier: Stamp, later: Stamp, near: Date) -> Bool {
   if is_spaced_slash(line, earlier.end) {
     return leads_to_end(line, later.end, near) or is_end(line, later.end, near)
   }
@@ -39,10 +39,15 @@ pub fn is_spaced_slash(line: Line, index: Int) -> Bool {
 
 // Whether a period is written here, with or without a date.
 pub fn begins_at(line: Line, index: Int, near: Date) -> Bool {
+  sign_of(line, index, near) is not none
+}
+
+// Where the dash or the "to" is, in a period that's written here.
+pub fn sign_of(line: Line, index: Int, near: Date) -> Int? {
   var first = dates.written_at(line, index, near)?.end else index
   while line.at(first) is ":" | "from" | "fm" { first += 1 }
-  figures = stamps.figures_at(line, first) else return false
-  leads_to_end(line, stamps.after_suffixes(line, figures.end), near)
+  sign = stamps.after_suffixes(line, (try stamps.figures_at(line, first)).end)
+  if leads_to_end(line, sign, near) { sign } else { none }
 }
 
 // The date of the period that's listed after one that ends here, and where that date starts.

@@ -1,6 +1,7 @@
 // Finds the times in a line of a diary, each with the date that's written beside it.
 import time { Date }
 import ./dates
+import ./lengths
 import ./periods { Edge }
 import ./tokens { Line }
 
@@ -22,23 +23,28 @@ pub data Stamp {
   edge: Edge = :alone,
 }
 
-// `heading` is a date that starts the line, and so names the day for the lines that follow.
-pub data Stamped { heading: dates.Written?, stamps: List<Stamp> }
+// `heading` is a date that starts the line, and so names the day for the lines that follow. The
+// stamps count their tokens in `line`, from which the periods' lengths have been taken out.
+pub data Stamped { line: Line, heading: dates.Written?, stamps: List<Stamp> }
 
-pub fn find(line: Line, near: Date) -> Stamped {
-  var found = Stamped { heading: none, stamps: [] }
+pub fn find(written: Line, near: Date) -> Stamped {
+  var line = copy written, heading: dates.Written? = none, found = List<Stamp>()
   var index = 0, has_words = false, waiting: (Int, dates.Written)? = none
   while index < line.tokens.size {
     if dates.date_at(line, index, near) is some(date) {
-      if not has_words and found.stamps.is_empty() { found.heading = date }
+      if not has_words and found.is_empty() { heading = date }
       waiting = (index, date)
       index = date.end
-    } else if time_at(line, index, not has_words or waiting is not none, found.stamps, near)
+    } else if time_at(line, index, not has_words or waiting is not none, found, near)
         is some(time) {
       var stamp = with_date(line, time, waiting.take(), near)
-      if edit found.stamps.last() is some(earlier)
-          and periods.continues(line, earlier, stamp, near) {
-        if earlier.edge == :alone { earlier.edge = :from }
+      if edit found.last() is some(earlier) and periods.continues(line, earlier, stamp, near) {
+        if earlier.edge == :alone {
+          earlier.edge = :from
+          if lengths.end_after(line, earlier, stamp, near) is some(end) {
+            line.tokens.remove_range(stamp.end, end)
+          }
+        }
 
         // In "2200-2300, 5 Jan 0100-0200", the date is the second period's.
         waiting = periods.next_date(line, time.end, near)
@@ -47,7 +53,7 @@ pub fn find(line: Line, near: Date) -> Stamped {
       }
 
       index = if waiting is some((_, date)) { date.end } else { stamp.end }
-      found.stamps.push(stamp)
+      found.push(stamp)
     } else {
       if not is_filler(line, index) { waiting = none }
       if line.tokens[index].kind == :word and not is_heading_word(line.at(index)) {
@@ -58,7 +64,7 @@ pub fn find(line: Line, near: Date) -> Stamped {
     }
   }
 
-  found
+  Stamped { line, heading, stamps: found }
 }
 
 // Whether a token can stand between a date and its time.
@@ -144,7 +150,7 @@ pub fn after_suffixes(line: Line, index: Int) -> Int {
   end
 }
 
-fn is_quantity(line: Line, figures: Stamp, near: Date) -> Bool {
+pub fn is_quantity(line: Line, figures: Stamp, near: Date) -> Bool {
   has_decimals = line.at(figures.end) is "." | ","
     and line.is_joined(figures.end + 1)
     and line.number(figures.end + 1, 1, 3) is not none

@@ -28,6 +28,8 @@ fn renewed(lines: Str, old_words: Str) -> Text {
 
 // Each of these has the words that the first edition gave.
 test renewed {
+  "1400\t1500\t01:00\tRain", "01:00 Rain"                         => "Rain | Rain"
+  "1400\t1500\t01:00\nRain", "01:00"                              => "Rain | Rain"
   "Rain 1000-1130, 1400-1500", ""                                 => "Rain | Rain"
   "1400-1500 & 1600-1700 Rain", "&"                               => "Rain | Rain"
   "1000-1130 / 1400-1500  Rain", "/ 1400-1500 Rain"               => "Rain | Rain"
@@ -42,6 +44,11 @@ test renewed {
 test "a mark whose phrase had been deleted doesn't take another at the same time" {
   expect renewed("Rain 1000-1130, 1400-1500", "Crane failed") == "Crane failed | Crane failed"
   expect renewed("1400 Rain started\n1500 Rain stopped", "Rain") == "Rain | Rain"
+}
+
+test "a mark that ended on a length keeps its time" {
+  call = saved("1400\t1500\t01:00\tRain", quoting(1400, "01:00 Rain"), quoting(2500, "01:00 Rain"))
+  expect call.up_to_date().marks[0].reading(:owners).end == quoting(2500, "01:00 Rain")
 }
 
 test "a call is only brought up to date once" {
