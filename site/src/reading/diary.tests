@@ -79,3 +79,13 @@ test "any jumble is read, with its phrases in order" (scraps: List<Scrap>, noise
   text = each(jumble.join(""), "4 Jan\n" + jumble.join(" "), noise)
   expect read(text, today).phrases.is_sorted_by(phrase => phrase.at)
 }
+
+test "whatever a line holds, a doubt about its date is given once, at its first time" (
+  scraps: List<Scrap>,
+) {
+  rest = scraps.filter(scrap => scrap != :new_line).map(scrap => "{scrap.text}").join(" ")
+  before = each("4 Jan\n1500 Dry", "4 Jan\n2330 Dry")
+  doubted =
+    read("{before}\n0600 Rain {rest}", today).phrases.filter(phrase => phrase.doubt is not none)
+  expect doubted.map(phrase => wording.time_of_day(phrase.at)) == ["06:00"]
+}
