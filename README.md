@@ -101,7 +101,8 @@ That a call is deleted only after a yes is proved too, on Stet's experimental mo
 - A suggestion counts for nothing until it's marked. Suggestions go by common English phrases, so an
   event in other words has to be marked by hand.
 - Missing terms, a line with a time but no date, and a mark whose phrase has been deleted are also
-  queried. A date that had to be guessed is flagged in the diary, but doesn't hold up the total.
+  queried. A date that had to be guessed is flagged in the diary, once, under its line's first
+  phrase, but doesn't hold up the total.
 - Dates in figures are read day first. Times are the port's own, with no clock changes, as in
   Singapore. The allowance and the notice time are rounded to the nearest minute.
 - Weekends and holidays aren't known to the page. Mark them as any other stoppage.

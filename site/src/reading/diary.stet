@@ -14,8 +14,9 @@ pub table Doubt       | explanation: Str {
   period_out_of_order | "A period on this line starts earlier than the one before it. Check its date."
 }
 
-// The two ends of a period have the same `line_number` and `period_number`. `notes` are the untimed
-// lines and remarks that follow the phrase.
+// The two ends of a period have the same `line_number` and `period_number`. A `doubt` is about the
+// whole line, and only its first phrase has it. `notes` are the untimed lines and remarks that
+// follow.
 pub data Phrase {
   at: Minute,
   words: Text,
@@ -128,7 +129,7 @@ fn Reader.phrases_of(edit self, found: [Passage], line_number: Int) -> List<Phra
     })
   }
 
-  for edit phrase in phrases { phrase.doubt = doubt }
+  phrases[0].doubt = doubt
   phrases
 }
 
