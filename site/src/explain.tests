@@ -13,3 +13,14 @@ fn tally(costly: Int, moot: Int) -> Text {
 test "a lone dispute that makes no difference is spoken of in the singular" {
   expect tally(0, 1) == "0 of 1 dispute changes the bill"
 }
+
+test "every tally of up to two disputes agrees in number" {
+  expect [tally(0, 0), tally(1, 0), tally(0, 1), tally(2, 0), tally(1, 1), tally(0, 2)] == [
+    "Nothing is in dispute",
+    "1 of 1 dispute changes the bill",
+    "0 of 1 dispute changes the bill",
+    "2 of 2 disputes change the bill",
+    "1 of 2 disputes changes the bill",
+    "0 of 2 disputes change the bill",
+  ]
+}
