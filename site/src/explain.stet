@@ -77,7 +77,8 @@ pub fn disputes(figures: Figures) -> Text {
   total = figures.issues.size
   if total == 0 { return "Nothing is in dispute" }
   costly = figures.issues.count(issue => issue.verdict == :changes_bill)
-  "{costly} of {total.with_noun("dispute", "disputes")} {if costly == 1 { "changes" } else { "change" }} the bill"
+  verb = if costly == 1 or total == 1 { "changes" } else { "change" }
+  "{costly} of {total.with_noun("dispute", "disputes")} {verb} the bill"
 }
 
 pub fn verdict_title(verdict: Verdict) -> Str {
