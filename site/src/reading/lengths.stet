@@ -12,9 +12,9 @@ const signs: List<Text> = ["|", "(", "=", ":", "/", "-", "–", "—"]
 pub fn end_after(line: Line, from: Stamp, until: Stamp, near: Date) -> Int? {
   first = if line.has_one_of(until.end, signs) { until.end + 1 } else { until.end }
   figures = try hours_and_minutes(line, first)
-  if not is_length(figures.minutes, from, until) or stamps.is_quantity(line, figures, near) {
-    return none
-  }
+  is_quantity =
+    stamps.is_quantity(line, figures) and not periods.is_before_another(line, figures, near)
+  if is_quantity or not is_length(figures.minutes, from, until) { return none }
 
   length = Stamp { ..figures, end: stamps.after_suffixes(line, figures.end) }
   if begins_period(line, until, length, near) { return none }

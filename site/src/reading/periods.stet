@@ -50,6 +50,11 @@ pub fn sign_of(line: Line, index: Int, near: Date) -> Int? {
   if leads_to_end(line, sign, near) { sign } else { none }
 }
 
+// In "10.00-11.30,14.00-15.00", the comma isn't a decimal point.
+pub fn is_before_another(line: Line, figures: Stamp, near: Date) -> Bool {
+  line.at(figures.end) == "," and begins_at(line, figures.end + 1, near)
+}
+
 // The date of the period that's listed after one that ends here, and where that date starts.
 pub fn next_date(line: Line, end: Int, near: Date) -> (Int, dates.Written)? {
   first = if line.at(end) == "," { end + 1 } else { end }

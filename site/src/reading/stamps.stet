@@ -95,7 +95,12 @@ fn time_at(line: Line, index: Int, is_expected: Bool, earlier: [Stamp], near: Da
   end = after_suffixes(line, figures.end)
   has_colon = figures.end > index + 1 and line.at(index + 1) == ":"
   if has_colon or end > figures.end { return Stamp { ..figures, end } }
-  if is_quantity(line, figures, near) { return none }
+  could_end_period = earlier.last() is some(last) and index <= last.end + 1
+  if is_quantity(line, figures)
+      and not (could_end_period and periods.is_before_another(line, figures, near)) {
+    return none
+  }
+
   is_column = line.gap_before(index) is some(gap) and (gap.has('\t') or gap.contains("  "))
   follows_preposition = line.has_one_of(index - 1, prepositions)
   if is_expected or is_column or follows_preposition or starts_range(line, figures, near) {
@@ -108,7 +113,7 @@ fn time_at(line: Line, index: Int, is_expected: Bool, earlier: [Stamp], near: Da
 fn starts_range(line: Line, figures: Stamp, near: Date) -> Bool {
   line.has_one_of(figures.end, range_signs)
     and figures_at(line, figures.end + 1) is some(second)
-    and not is_quantity(line, second, near)
+    and (not is_quantity(line, second) or periods.is_before_another(line, second, near))
 }
 
 // Whether the figures end a range that an earlier time began, or start the clause after it.
@@ -150,11 +155,10 @@ pub fn after_suffixes(line: Line, index: Int) -> Int {
   end
 }
 
-pub fn is_quantity(line: Line, figures: Stamp, near: Date) -> Bool {
+pub fn is_quantity(line: Line, figures: Stamp) -> Bool {
   has_decimals = line.at(figures.end) is "." | ","
     and line.is_joined(figures.end + 1)
     and line.number(figures.end + 1, 1, 3) is not none
-    and not (line.at(figures.end) == "," and periods.begins_at(line, figures.end + 1, near))
   has_unit(line, figures) or has_decimals and not is_padded(line, figures)
 }
 

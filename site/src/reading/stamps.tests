@@ -49,6 +49,11 @@ test "weights, drafts and berths aren't times" {
   expect times(text) == ""
 }
 
+test "a comma after figures is a decimal point, unless it's between two periods" {
+  expect times("Rain 10.00-11.30,14.00-15.00") == "10:00, 11:30, 14:00, 15:00"
+  expect times("11.20,14.00-15.00 Rain") == "14:00, 15:00"
+}
+
 test "a time takes the date that's written beside it" {
   expect times("04/01/2027 0630 Arrived") == "4th 06:30"
   expect times("2027-01-04T06:30 Arrived") == "4th 06:30"
