@@ -74,6 +74,9 @@ if the diary no longer has a phrase then, and is queried like one whose phrase h
 - The disputes' shares add up to the gap between the two bills exactly, and an agreed mark has none.
   This assumes that the reckoning returns.
 - Settling a dispute keeps what both parties said.
+- Bringing an older call up to date keeps every mark, with its times, labels, rates, dispute and
+  comments. That each then quotes the right phrase, and that the page shows the same bills, is only
+  tested.
 
 That a call is deleted only after a yes is proved too, on Stet's experimental model of a page.
 
@@ -82,7 +85,6 @@ That a call is deleted only after a yes is proved too, on Stet's experimental mo
 - Reading the diary, suggesting pairs, and keeping marks on their phrases when the diary is edited.
   Generated lists of periods are compared with the same periods written one to a line, and
   with the same line when it gives their lengths.
-- That a call which an earlier version saved opens with its marks on their phrases.
 - What feeds the clock: the allowance, the notice time, and each mark's times and rate.
 - That a concession moves the bill by the price shown.
 - That a dispute which "makes no difference" makes none however the others end. On generated calls,

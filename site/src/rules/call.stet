@@ -36,13 +36,12 @@ pub fn Call.diary(self) -> Diary { diary.read(@text, @pasted_on) }
 
 // The call with its marks and dismissals quoting the diary as it's read today. Their times stay.
 pub fn Call.up_to_date(self) -> Call {
+  claim result.marks.size == @marks.size
+  claim every index, mark in @marks { old_quotes.is_alike(result.marks[index], mark) }
+
   if @edition >= current_edition { return self }
   read = @diary()
-  var marks = copy @marks
-  for edit mark in marks {
-    mark.change_anchors((anchor, side) => old_quotes.renew(anchor, side, @text, read))
-  }
-
+  marks = @marks.map(mark => old_quotes.renew_mark(mark, @text, read))
   dismissed = @dismissed.map(dismissal => Dismissal {
     ..dismissal,
     start: old_quotes.renew(dismissal.start, :start, @text, read),
@@ -103,7 +102,7 @@ pub fn Call.revise(edit self, text: Str) {
 
   var marks = copy @marks
   for edit mark in marks {
-    mark.change_anchors((anchor, _) => successor(anchor, gone, fresh) else anchor)
+    mark.change_anchors(anchor => successor(anchor, gone, fresh) else anchor)
   }
 
   @marks = marks

@@ -2,7 +2,45 @@
 // that were saved then still quote those words.
 import ../reading/diary { Diary, Phrase }
 import ../reading/tokens { Line }
-import ./marks { Anchor, Side }
+import ./marks { Anchor, Dispute, Mark, Party, Position, Reading, Side }
+
+// Whether two marks differ in nothing but the words that they quote.
+pub fn is_alike(one: Mark, other: Mark) -> Bool {
+  one.id == other.id
+    and one.comments == other.comments
+    and one.settled_for() == other.settled_for()
+    and one.is_in_dispute() == other.is_in_dispute()
+    and Party.all.all(party => {
+      (mine, theirs) = (one.stated_by(party), other.stated_by(party))
+      mine.label == theirs.label
+        and mine.rate == theirs.rate
+        and mine.start.at == theirs.start.at
+        and mine.end?.at == theirs.end?.at
+    })
+}
+
+pub fn renew_mark(mark: Mark, text: Str, read: Diary) -> Mark {
+  claim is_alike(result, mark)
+
+  position: Position = match mark.position {
+    :agreed(reading) => :agreed(renew_reading(reading, text, read))
+    :disputed(dispute) => :disputed(Dispute {
+      ..dispute,
+      owners: renew_reading(dispute.owners, text, read),
+      charterers: renew_reading(dispute.charterers, text, read),
+    })
+  }
+
+  Mark { ..mark, position }
+}
+
+fn renew_reading(reading: Reading, text: Str, read: Diary) -> Reading {
+  Reading {
+    ..reading,
+    start: renew(reading.start, :start, text, read),
+    end: reading.end.map(end => renew(end, :end, text, read)),
+  }
+}
 
 // The same time, with the words that its phrase has now. An anchor that has no phrase is left
 // alone.
