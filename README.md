@@ -34,8 +34,9 @@ a spaced slash, and "from" may be repeated. Those written with a dash may be par
 
 **A period with no words of its own** takes the nearest before it, if the line begins with words (a
 date aside). Otherwise it takes the nearest after it, or failing those, the nearest before. The next
-untimed line supplies words only to a line that has none at all, and otherwise stays a note. So does
-a remark that follows the list after a comma or in brackets, as in "Rain 1000-1130, 1400-1500,
+untimed line supplies words only to a line that has none at all, and otherwise stays a note. (A line
+with no periods still takes them for a last time that has none.) If the words come first, a remark
+that follows the list after a comma or in brackets is a note too, as in "Rain 1000-1130, 1400-1500,
 hatches closed".
 
 **The rule's limit** is that it goes by where words stand, and not by what they mean. In "1000-1130
@@ -44,9 +45,10 @@ Rain, 1400-1500, 1600-1700 Strike", the middle period is read as a strike. In "S
 such a line, or mark it by hand.
 
 **Days.** A period that starts more than twelve hours before the last one did is on the next day, as
-a line would be, and the lines that follow go on from there. But a list that covers most of a day
-doesn't push later lines into the next: after "Rain 0830-0900, 2200-2300", a line at 0930 stays on
-the same day, though it wouldn't after a line that began at 2200.
+a line would be, and the lines that follow go on from there. One that goes back less far stays on
+the same day, and is flagged if the next would fit too, as in "1800-0600, 0700-0800". There's one
+difference from lines of their own: a list that covers most of a day doesn't push the rest of that
+day into the next. After "Rain 0830-0900, 2200-2300", a line at 0930 stays on the same day.
 
 **A length** is a figure that comes straight after a period, equals its length in hours and minutes,
 and begins no period of its own, such as the 01:00 in a table's row "1400 1500 01:00 Rain". It makes
