@@ -62,6 +62,14 @@ pub fn is_bare_ending(phrase: Str) -> Bool {
   topic(phrase) is none and says_ended(words_of(phrase))
 }
 
+// Whether two phrases could be about the same kind of event. For a kind that isn't known, such as
+// fog, it's enough that they share a word.
+pub fn are_alike(one: Str, other: Str) -> Bool {
+  if topic(one) is some(label) { return topic(other) == label }
+  others = words_of(other)
+  words_of(one).any(word => word.size > 2 and others.has(word))
+}
+
 // The number of the crane or hold that a phrase is about.
 pub fn number_in(phrase: Str) -> Int? { words_of(phrase).filter_map(word => word.to_int()).first() }
 

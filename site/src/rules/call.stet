@@ -2,9 +2,9 @@
 import json { Json }
 import time { Date }
 import ../reading/diary { Diary }
-import ../reading/events
 import ./marks { Anchor, Mark, Reading }
 import ./old_quotes
+import ./revision { Draft, Revision }
 import ./terms { Label, Terms }
 
 // A suggestion that the clerk has turned down.
@@ -94,33 +94,7 @@ pub fn Call.dismiss(edit self, event: Reading) {
 
 // Replaces the diary. A mark follows a phrase whose time or wording has been corrected.
 pub fn Call.revise(edit self, text: Str) {
-  before = @diary().phrases.map(events.anchor)
+  changes = Revision(Draft.of(@diary()), Draft.of(diary.read(text, @pasted_on)))
+  @marks = @marks.map(mark => changes.follow_mark(mark))
   @text = text
-  after = @diary().phrases.map(events.anchor)
-  gone = before.filter(anchor => not after.has(anchor))
-  fresh = after.filter(anchor => not before.has(anchor))
-
-  var marks = copy @marks
-  for edit mark in marks {
-    mark.change_anchors(anchor => successor(anchor, gone, fresh) else anchor)
-  }
-
-  @marks = marks
-}
-
-// A correction is only followed if there's no doubt which phrase became which.
-fn successor(anchor: Anchor, gone: [Anchor], fresh: [Anchor]) -> Anchor? {
-  if not gone.has(anchor) { return none }
-  namesakes = gone.filter(other => other.words == anchor.words)
-  retimed = fresh.filter(other => other.words == anchor.words)
-  if retimed.size == namesakes.size { return retimed[try namesakes.find(anchor)] }
-  if reworded(anchor, gone, fresh) is some(found) { return found }
-
-  rest = namesakes.filter(other => reworded(other, gone, fresh) is none)
-  if retimed.size == rest.size { retimed[try rest.find(anchor)] } else { none }
-}
-
-fn reworded(anchor: Anchor, gone: [Anchor], fresh: [Anchor]) -> Anchor? {
-  [only] = fresh.filter(other => other.at == anchor.at) else return none
-  if gone.count(other => other.at == anchor.at) == 1 { only } else { none }
 }

@@ -1,3 +1,4 @@
+import ../reading/events
 import ../wording
 
 const showers = "4 Jan\n0100 NOR tendered\n0200 Rain started\n0300 Rain stopped\n0600 Rain started\n0700 Rain stopped"

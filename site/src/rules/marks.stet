@@ -137,15 +137,3 @@ pub fn Mark.move(edit self, party: Party, side: Side, anchor: Anchor) {
     }
   }
 }
-
-pub fn Mark.change_anchors(edit self, replacement: fn(Anchor) -> Anchor) {
-  readers: List<Party> = if @position is :agreed(_) { [:owners] } else { [:owners, :charterers] }
-  for party in readers {
-    reading = @stated_by(party)
-    @restate(party, Reading {
-      ..reading,
-      start: replacement(reading.start),
-      end: reading.end.map(end => replacement(end)),
-    })
-  }
-}
