@@ -1,5 +1,6 @@
 // Guesses what a phrase says: which kinds of event it starts, and which it ends.
 import ../rules/terms { Label }
+import ./stamps
 import ./tokens { Line }
 
 // A phrase that only `mentions` an event starts one unless that's already under way.
@@ -49,6 +50,25 @@ pub fn find(phrase: Str) -> List<Cue> {
   }
 
   cues
+}
+
+// The same, for a period that's given no end. Like any period, it only has to name its event. What
+// comes after its time, as in "Rain from 1400 until completion", doesn't say that it has ended.
+pub fn find_onward(phrase: Str) -> List<Cue> {
+  lead = before_time(phrase)
+  subject = words_of(if topic(lead) is none { phrase } else { lead })
+  found = find(phrase)
+  label = topic_of(subject, words_of(phrase)) else return found
+  is_started = found.any(cue => cue.label == label and cue.act != :closes)
+  if is_started or has_any(subject, hearsay) or says_ended(subject) { return found }
+  found.filter(cue => cue.label != label) + [Cue { label, act: :mentions }]
+}
+
+fn before_time(phrase: Str) -> Text {
+  line = Line(phrase)
+  var end = 0
+  while end < line.tokens.size and stamps.figures_at(line, end) is none { end += 1 }
+  line.quote(0, end)
 }
 
 // The kind of event that a phrase is about, whatever it says of it.

@@ -112,13 +112,13 @@ fn Reader.phrases_of(edit self, found: [Passage], line_number: Int) -> List<Phra
       first
     }
 
-    if stamp.edge == :from and phrases.last()?.edge == :until {
+    if stamp.edge.begins_period() and phrases.last()?.edge is some(:until | :onward) {
       listed = try @place_listed(start, stamp)
       if listed != at and listed < start and doubt is none { doubt = :period_out_of_order }
       at = listed
     }
 
-    if stamp.edge == :from { (period_number, start) = (period_number + 1, at) }
+    if stamp.edge.begins_period() { (period_number, start) = (period_number + 1, at) }
     phrases.push(Phrase {
       at,
       words: passage.words,

@@ -18,7 +18,7 @@ pub fn find(phrases: [Phrase]) -> List<Reading> {
   var events = List<Event>()
   for index, phrase in phrases {
     match phrase.edge {
-      :alone => follow(edit events, phrase, cues_of(phrases, index))
+      :alone | :onward => follow(edit events, phrase, cues_of(phrases, index))
       :from => if cues.topic(phrase.words) is some(label) and label != :laytime {
         end: read Phrase? = phrases[index..].first_where(
           other => other.edge == :until
@@ -46,7 +46,13 @@ fn cues_of(phrases: [Phrase], index: Int) -> List<Cue> {
     return [Cue { label, act: :closes }]
   }
 
-  cues.find(phrase.words).filter(cue => cue.label != :laytime)
+  found = if phrase.edge == :onward {
+    cues.find_onward(phrase.words)
+  } else {
+    cues.find(phrase.words)
+  }
+
+  found.filter(cue => cue.label != :laytime)
 }
 
 fn follow(edit events: List<Event>, phrase: Phrase, found: [Cue]) {

@@ -1,6 +1,7 @@
 // Finds a period's length, as in "1400  1500  01:00  Rain". It looks like a time, but isn't one.
 import time { Date }
 import ../rules/terms { minutes_per_day }
+import ./open_periods
 import ./periods
 import ./stamps { Stamp }
 import ./tokens { Line }
@@ -54,6 +55,7 @@ fn is_length(minutes: Int, from: Stamp, until: Stamp) -> Bool {
 
 // In "01:00 / 1600-1700", the slash comes before a period, and isn't inside one.
 fn begins_period(line: Line, until: Stamp, figures: Stamp, near: Date) -> Bool {
+  if open_periods.is_empty_cell(line, figures.end) { return false }
   if periods.is_spaced_slash(line, figures.end)
       and periods.sign_of(line, figures.end + 1, near) is some(sign)
       and not periods.is_spaced_slash(line, sign) {

@@ -19,7 +19,7 @@ fn call_with(lines: Str) -> Call {
 }
 
 // The final bill once every suggestion is marked, or none if there's a query.
-fn bill(lines: Str) -> Text? {
+pub fn bill(lines: Str) -> Text? {
   var call = call_with(lines)
   read = call.diary()
   found = events.find(read.phrases)
@@ -29,15 +29,15 @@ fn bill(lines: Str) -> Text? {
   wording.amount(try account.figures?.owners.bill)
 }
 
-fn phrases(lines: Str) -> List<Phrase> {
+pub fn phrases(lines: Str) -> List<Phrase> {
   call_with(lines)
     .diary().phrases
     .filter(phrase => 4 <= phrase.line_number < 4 + lines.lines().size)
 }
 
-fn words(lines: Str) -> List<Text> { phrases(lines).map(phrase => phrase.words) }
+pub fn words(lines: Str) -> List<Text> { phrases(lines).map(phrase => phrase.words) }
 
-fn stoppages(lines: Str) -> List<Text> {
+pub fn stoppages(lines: Str) -> List<Text> {
   found = events.find(call_with(lines).diary().phrases)
   found.filter(event => event.label is not (:laytime | :work)).map(event => {
     end = if event.end is some(last) { wording.since(event.start.at, last.at) } else { "?" }

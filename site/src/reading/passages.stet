@@ -27,11 +27,11 @@ pub fn split(found: Stamped) -> List<Passage> {
     own.push(if is_remark { none } else { words_to_lend(line, stretch, after_date) })
   }
 
-  is_list = times.count(stamp => stamp.edge == :from) > 1
+  is_list = times.count(stamp => stamp.edge.begins_period()) > 1
   var passages = List<Passage>()
   for index, stretch in stretches {
     var words = words_of(line, stretch), remark: Text? = none
-    if own[index] is none and stretch.times.any(stamp => stamp.edge == :from) {
+    if own[index] is none and stretch.times.any(stamp => stamp.edge.begins_period()) {
       if has_words_after(line, stretch) { remark = words }
       words = nearest(own, index, words_lead) else if is_list { "" } else { words }
     }
@@ -60,7 +60,7 @@ fn cut(line: Line, times: [Stamp], words_go_first: Bool) -> List<Stretch> {
     (end, resume) = match times.get(index + 1) {
       none => (line.tokens.size, line.tokens.size)
       some(next) if next.edge == :until => continue
-      some(next) if next.edge == :from and stamp.edge == :until =>
+      some(next) if next.edge.begins_period() and stamp.edge is :until | :onward =>
         cut_in_list(line, stamp, next, words_go_first) else continue
       some(next) => cut_in_prose(line, stamp, next) else continue
     }
@@ -108,9 +108,10 @@ fn cut_in_list(line: Line, earlier: Stamp, later: Stamp, words_go_first: Bool) -
     return (end, resume)
   }
 
+  sign = if later.edge == :onward { later.end - 1 } else { later.end }
   is_inside_sentence = opening < later.first
     and has_words(line, earlier.end, opening)
-    and not line.has_one_of(later.end, periods.dashes)
+    and not line.has_one_of(sign, periods.dashes)
   if is_inside_sentence { return none }
   if words_go_first { (earlier.end, earlier.end) } else { (opening, opening) }
 }
@@ -161,11 +162,12 @@ fn words_to_lend(line: Line, stretch: Stretch, after_date: Int) -> Text? {
 
 // In "Rain 1000-1130, 1400-1500, hatches closed", the last words aren't the second period's own.
 fn has_only_remark(line: Line, earlier: Stretch, stretch: Stretch) -> Bool {
-  [from, until] = stretch.times else return false
-  from.edge == :from
-    and earlier.times.last()?.edge == :until
-    and not has_words(line, earlier.times[earlier.times.size - 1].end, from.first)
-    and (line.has_one_of(until.end, separators) or line.at(until.end) == "(")
+  (first, last) = (stretch.times[0], stretch.times[stretch.times.size - 1])
+  before = earlier.times[earlier.times.size - 1]
+  (first.edge, stretch.times.size) is (:from, 2) | (:onward, 1)
+    and before.edge is :until | :onward
+    and not has_words(line, before.end, first.first)
+    and (line.has_one_of(last.end, separators) or line.at(last.end) == "(")
 }
 
 fn has_words_after(line: Line, stretch: Stretch) -> Bool {

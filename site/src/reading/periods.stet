@@ -1,11 +1,15 @@
 // Tells which times in a line are the two ends of a period.
 import time { Date }
 import ./dates
+import ./open_periods
 import ./stamps { Stamp }
 import ./tokens { Line }
 
-// A time stands alone, or is one end of a period such as "1415-1530".
-pub type Edge = alone | from | until
+// A time stands alone, or is one end of a period such as "1415-1530". `onward` starts a period that
+// is given no end, such as "1415-" or "from 1415".
+pub type Edge = alone | from | until | onward
+
+pub fn Edge.begins_period(self) -> Bool { self is :from | :onward }
 
 pub const dashes: List<Text> = ["-", "–", "—"]
 
@@ -24,13 +28,13 @@ fn is_range(line: Line, from: Stamp, until: Stamp) -> Bool {
 
 // A spaced slash parts any two periods, and spaces alone part those that are written with a dash.
 pub fn begins_another(line: Line, earlier: Stamp, later: Stamp, near: Date) -> Bool {
+  is_open = open_periods.after_sign(line, later.end) is not none
   if is_spaced_slash(line, earlier.end) {
-    return leads_to_end(line, later.end, near) or is_end(line, later.end, near)
+    return is_open or leads_to_end(line, later.end, near) or is_end(line, later.end, near)
   }
 
   later.first == earlier.end
-    and line.has_one_of(later.end, dashes)
-    and leads_to_end(line, later.end, near)
+    and (is_open or line.has_one_of(later.end, dashes) and leads_to_end(line, later.end, near))
 }
 
 pub fn is_spaced_slash(line: Line, index: Int) -> Bool {
@@ -47,7 +51,8 @@ pub fn sign_of(line: Line, index: Int, near: Date) -> Int? {
   var first = dates.written_at(line, index, near)?.end else index
   while line.at(first) is ":" | "from" | "fm" { first += 1 }
   sign = stamps.after_suffixes(line, (try stamps.figures_at(line, first)).end)
-  if leads_to_end(line, sign, near) { sign } else { none }
+  is_open = open_periods.after_sign(line, sign) is not none
+  if is_open or leads_to_end(line, sign, near) { sign } else { none }
 }
 
 // In "10.00-11.30,14.00-15.00", the comma isn't a decimal point.

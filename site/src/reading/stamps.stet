@@ -2,6 +2,7 @@
 import time { Date }
 import ./dates
 import ./lengths
+import ./open_periods
 import ./periods { Edge }
 import ./tokens { Line }
 
@@ -64,7 +65,7 @@ pub fn find(written: Line, near: Date) -> Stamped {
     }
   }
 
-  Stamped { line, heading, stamps: found }
+  Stamped { line, heading, stamps: found.map(stamp => open_periods.recognize(line, stamp)) }
 }
 
 // Whether a token can stand between a date and its time.
@@ -107,6 +108,7 @@ fn time_at(line: Line, index: Int, is_expected: Bool, earlier: [Stamp], near: Da
     return figures
   }
 
+  if open_periods.is_left_open(line, figures) { return figures }
   if follows(line, index, try earlier.last()) { figures } else { none }
 }
 

@@ -10,7 +10,7 @@ import ./terms { Label, Terms }
 // A suggestion that the clerk has turned down.
 pub data Dismissal { start: Anchor, label: Label }
 
-const current_edition = 2
+const current_edition = 3
 
 pub data Call {
   vessel: Text,
@@ -40,11 +40,11 @@ pub fn Call.up_to_date(self) -> Call {
   claim every index, mark in @marks { old_quotes.is_alike(result.marks[index], mark) }
 
   if @edition >= current_edition { return self }
-  read = @diary()
-  marks = @marks.map(mark => old_quotes.renew_mark(mark, @text, read))
+  source = old_quotes.Source { text: @text, read: @diary(), edition: @edition }
+  marks = @marks.map(mark => old_quotes.renew_mark(mark, source))
   dismissed = @dismissed.map(dismissal => Dismissal {
     ..dismissal,
-    start: old_quotes.renew(dismissal.start, :start, @text, read),
+    start: old_quotes.renew(dismissal.start, :start, source),
   })
 
   Call { ..self, marks, dismissed, edition: current_edition }

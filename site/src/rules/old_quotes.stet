@@ -1,8 +1,11 @@
-// The diary reader's first edition gave other words to some phrases on lines with periods. Marks
-// that were saved then still quote those words.
+// The diary reader's first edition gave other words to some phrases on lines with periods, and so
+// did its second if a period had no end. Marks that were saved then still quote those words.
 import ../reading/diary { Diary, Phrase }
 import ../reading/tokens { Line }
 import ./marks { Anchor, Dispute, Mark, Party, Position, Reading, Side }
+
+// A call's diary, as text and as it's read today, and the edition whose words its marks quote.
+pub data Source { text: Text, read: Diary, edition: Int }
 
 // Whether two marks differ in nothing but the words that they quote.
 pub fn is_alike(one: Mark, other: Mark) -> Bool {
@@ -19,48 +22,48 @@ pub fn is_alike(one: Mark, other: Mark) -> Bool {
     })
 }
 
-pub fn renew_mark(mark: Mark, text: Str, read: Diary) -> Mark {
+pub fn renew_mark(mark: Mark, source: Source) -> Mark {
   claim is_alike(result, mark)
 
   position: Position = match mark.position {
-    :agreed(reading) => :agreed(renew_reading(reading, text, read))
+    :agreed(reading) => :agreed(renew_reading(reading, source))
     :disputed(dispute) => :disputed(Dispute {
       ..dispute,
-      owners: renew_reading(dispute.owners, text, read),
-      charterers: renew_reading(dispute.charterers, text, read),
+      owners: renew_reading(dispute.owners, source),
+      charterers: renew_reading(dispute.charterers, source),
     })
   }
 
   Mark { ..mark, position }
 }
 
-fn renew_reading(reading: Reading, text: Str, read: Diary) -> Reading {
+fn renew_reading(reading: Reading, source: Source) -> Reading {
   Reading {
     ..reading,
-    start: renew(reading.start, :start, text, read),
-    end: reading.end.map(end => renew(end, :end, text, read)),
+    start: renew(reading.start, :start, source),
+    end: reading.end.map(end => renew(end, :end, source)),
   }
 }
 
 // The same time, with the words that its phrase has now. An anchor that has no phrase is left
 // alone.
-pub fn renew(anchor: Anchor, side: Side, text: Str, read: Diary) -> Anchor {
+pub fn renew(anchor: Anchor, side: Side, source: Source) -> Anchor {
   claim result.at == anchor.at and result.is_typed == anchor.is_typed
 
-  at_its_time = read.phrases.filter(phrase => phrase.at == anchor.at)
+  at_its_time = source.read.phrases.filter(phrase => phrase.at == anchor.at)
   if anchor.is_typed or at_its_time.any(phrase => phrase.words == anchor.words) { return anchor }
 
   // One period may end just as another begins.
-  heirs = at_its_time.filter(phrase => could_have_read(phrase, anchor.words, text, read))
+  heirs = at_its_time.filter(phrase => could_have_read(phrase, anchor.words, source))
   heir = heirs.min_by(phrase => (phrase.edge == :until) != (side == :end)) else return anchor
   Anchor { ..anchor, words: heir.words }
 }
 
 // The old words were a piece of the phrase's own line, or else the untimed line after it.
-fn could_have_read(phrase: Phrase, words: Str, text: Str, read: Diary) -> Bool {
-  neighbours = read.phrases.filter(other => other.line_number == phrase.line_number)
-  line = Line(text.lines()[phrase.line_number - 1])
-  neighbours.any(other => other.edge == :from)
+fn could_have_read(phrase: Phrase, words: Str, source: Source) -> Bool {
+  neighbours = source.read.phrases.filter(other => other.line_number == phrase.line_number)
+  line = Line(source.text.lines()[phrase.line_number - 1])
+  neighbours.any(other => other.edge == :onward or other.edge == :from and source.edition < 2)
     and (line.quote(0, line.tokens.size).contains(words)
       or neighbours.any(other => other.notes.any(note => note == words)))
 }

@@ -41,6 +41,22 @@ test renewed {
   "1500-1600, 1700-1800 Strike, 1400-1500, 1900-2000 Rain", ""    => "Rain | Rain"
 }
 
+test "a mark on a period with no end takes the words that the second edition didn't give it" {
+  (line, old_words) = each(
+    ("Rain 1000-1130, 1400-", ""),
+    ("Rain from 1400 onwards", "Rain from 1400 onwards"),
+  )
+  end = Anchor { ..quoting(1500, "Agent"), is_typed: true }
+  call = Call { ..saved(line, quoting(1400, old_words), end), edition: each(1, 2) }.up_to_date()
+  expect call.marks[0].reading(:owners) == Reading { label: :rain, start: quoting(1400, "Rain"), end }
+}
+
+test "what the second edition read as it's read today is left alone" {
+  start = quoting(1400, "Rain")
+  call = Call { ..saved("1400-1500 Rain forecast", start, start), edition: 2 }
+  expect call.up_to_date().marks == call.marks
+}
+
 test "a mark whose phrase had been deleted doesn't take another at the same time" {
   expect renewed("Rain 1000-1130, 1400-1500", "Crane failed") == "Crane failed | Crane failed"
   expect renewed("1400 Rain started\n1500 Rain stopped", "Rain") == "Rain | Rain"

@@ -71,7 +71,7 @@ view EntryRow(entry: Entry) {
       <span>
         {entry.phrase.words}
         match entry.phrase.edge {
-          :from => <small>" (from)"</small>
+          :from | :onward => <small>" (from)"</small>
           :until => <small>" (until)"</small>
           :alone => {}
         }
