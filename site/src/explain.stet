@@ -132,5 +132,9 @@ pub fn question(query: Query) -> Text {
 }
 
 fn quoted(reading: Reading) -> Text {
+  if reading.start.words.is_empty() {
+    return "{reading.label.title} ({wording.moment(reading.start.at)})"
+  }
+
   "“{reading.start.words}” ({wording.moment(reading.start.at)})"
 }

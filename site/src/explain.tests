@@ -1,5 +1,6 @@
 import ./example
 import ./reading/events
+import ./rules/marks { Anchor }
 
 // The example's figures, with this many disputes that change the bill and this many that don't.
 fn tally(costly: Int, moot: Int) -> Text {
@@ -23,4 +24,10 @@ test "every tally of up to two disputes agrees in number" {
     "1 of 2 disputes changes the bill",
     "0 of 2 disputes change the bill",
   ]
+}
+
+test "a query about a time with no words names its kind of event" {
+  event = Reading { label: :rain, start: Anchor { at: 20_822 * 1440 + 840, words: "" } }
+  expect question(:unmarked_without_end(event))
+    == "Rain (Mon 4 Jan 14:00) isn't marked, and has no end. Is it an event?"
 }

@@ -19,6 +19,7 @@ const weather = "rain shower squall thunder lightning weather drizzl"
 const cargo_work = "discharg loading unloading cargo pumping work"
 
 const separators = ", ; . - – ( and due owing because after"
+const timings = "to till until ongoing continuing tba tbc"
 
 // Idioms, and the plain words that they're read as.
 const idioms: List<(Text, Text)> = [
@@ -80,6 +81,13 @@ pub fn topic(phrase: Str) -> Label? {
 // Whether a phrase names no event but says that something ended, as in "and stopped at 15:30".
 pub fn is_bare_ending(phrase: Str) -> Bool {
   topic(phrase) is none and says_ended(words_of(phrase))
+}
+
+// Whether a phrase names no event, and at most says how long something goes on.
+pub fn is_only_timing(phrase: Str) -> Bool {
+  first = Line(phrase).tokens.first() else return true
+  topic(phrase) is none
+    and (first.kind == :number or timings.words().any(word => word == first.text))
 }
 
 // Whether two phrases could be about the same kind of event. For a kind that isn't known, such as

@@ -69,6 +69,11 @@ table Scrap | text: Str {
   stop      | "."
   joiner    | "and"
   before    | "at"
+  since     | "from"
+  onwards   | "onwards"
+  comma     | ","
+  slash     | "/"
+  rain      | "rain"
   word      | "Räin"
   space     | " "
   new_line  | "\n"
@@ -78,6 +83,10 @@ test "any jumble is read, with its phrases in order" (scraps: List<Scrap>, noise
   jumble = scraps.map(scrap => "{scrap.text}")
   text = each(jumble.join(""), "4 Jan\n" + jumble.join(" "), noise)
   expect read(text, today).phrases.is_sorted_by(phrase => phrase.at)
+}
+
+test "a date between a period and its length goes to only one time" {
+  expect outline("4 Jan\n23:30 23:30 31/12/2099 2400 23:30 -").size == 3
 }
 
 test "whatever a line holds, a doubt about its date is given once, at its first time" (

@@ -39,6 +39,14 @@ pub fn find(phrases: [Phrase]) -> List<Reading> {
 
 fn cues_of(phrases: [Phrase], index: Int) -> List<Cue> {
   phrase = phrases[index]
+
+  // In "Rain 1000-1130, 1400", the last time is probably more rain.
+  if phrase.period_number > 0
+      and cues.is_only_timing(phrase.words)
+      and listed_topic(phrases, phrase) is some(label) {
+    return [Cue { label, act: :mentions }]
+  }
+
   if cues.is_bare_ending(phrase.words)
       and phrases[..index].last_where(other => other.line_number == phrase.line_number)
         is some(earlier)
@@ -53,6 +61,19 @@ fn cues_of(phrases: [Phrase], index: Int) -> List<Cue> {
   }
 
   found.filter(cue => cue.label != :laytime)
+}
+
+// What the nearest period before a time on its line is about.
+fn listed_topic(phrases: [Phrase], phrase: Phrase) -> Label? {
+  number = if phrase.edge == :onward { phrase.period_number - 1 } else { phrase.period_number }
+  period = try phrases.first_where(other => {
+    other.line_number == phrase.line_number
+      and other.period_number == number
+      and other.edge.begins_period()
+  })
+
+  label = try cues.topic(period.words)
+  if label == :laytime { none } else { label }
 }
 
 fn follow(edit events: List<Event>, phrase: Phrase, found: [Cue]) {

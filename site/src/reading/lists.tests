@@ -216,6 +216,17 @@ table Column | opening: Str | closing: Str {
   brackets   | " ("         | ")"
 }
 
+// The ways to write a period with no end.
+table Open    | opening: Str | closing: Str {
+  dash        | ""           | "-"
+  spaced_dash | ""           | " –"
+  unknown     | ""           | "-?"
+  onwards     | ""           | " onwards"
+  from        | "from "      | ""
+  from_dash   | "from "      | "-"
+  since       | "since "     | ""
+}
+
 table Day | text: Str {
   unsaid  | ""
   fourth  | "04/01/2027 "
@@ -242,12 +253,22 @@ fn Figures.write(self, time: HalfHour) -> Text {
 }
 
 // The periods on one line. A cause is named once for each run of periods that share it.
-fn listed(periods: [Drawn], words_lead: Bool, lengths: Column? = none) -> Text {
+// `opens` says which of them are written without their ends.
+fn listed(
+  periods: [Drawn],
+  words_lead: Bool,
+  lengths: Column? = none,
+  opens: [Open?] = [],
+) -> Text {
   var line = ""
   for index, period in periods {
+    open: Open? = opens.get(index) else none
     if periods.get(index - 1) is some(before) {
-      needs_sign =
-        period.parting is :space | :tab and not (period.link.is_dash and before.link.is_dash)
+      is_dashed = period.link.is_dash
+        and before.link.is_dash
+        and (opens.get(index - 1) else none) is none
+        and open is none | some(:dash | :from_dash)
+      needs_sign = period.parting is :space | :tab and not is_dashed
       line.add(if needs_sign { ", " } else { period.parting.text })
     }
 
@@ -256,10 +277,13 @@ fn listed(periods: [Drawn], words_lead: Bool, lengths: Column? = none) -> Text {
     }
 
     // In "5 Jan 2030 – 2100" the first figures are the year, so a period has to give both.
-    needs_year = period.day == :fifth and period.from / 2 == 20 and period.link == :spaced_dash
-    line.add("{period.link.opening}{period.day.text}{if needs_year { "2027 " } else { "" }}")
+    needs_year = period.day == :fifth
+      and period.from / 2 == 20
+      and (period.link == :spaced_dash or open is not none)
+    line.add(open?.opening else period.link.opening)
+    line.add("{period.day.text}{if needs_year { "2027 " } else { "" }}")
     line.add(period.figures.write(period.from))
-    line.add("{period.link.middle}{period.figures.write(period.until)}")
+    line.add(open?.closing else "{period.link.middle}{period.figures.write(period.until)}")
     if lengths is some(column) {
       length = period.figures.write((period.until - period.from).floor_mod(48))
       line.add("{column.opening}{length}{column.closing}")
@@ -284,6 +308,40 @@ test "periods on one line read as they do one to a line" (periods: Several, word
     == periods.flat_map(period => List.filled(2, "{period.cause.words}")).sorted()
   expect stoppages(together).map(event => "{event.cut(' ').0}").sorted()
     == periods.map(period => "{period.cause.label.name}").sorted()
+}
+
+test "a period with no end is queried, wherever it is in a list" (
+  periods: Several,
+  words_lead: Bool,
+  open: Open,
+  place: u8,
+) {
+  at = Int(place) % periods.size
+
+  // In "0000-0100 / 0100 – Rain", README.md's rule makes the last figure a length.
+  is_length = periods.get(at - 1) is some(before)
+    and periods[at].parting == :slash
+    and periods[at].from == (before.until - before.from).floor_mod(48)
+  if open == :spaced_dash and is_length { return }
+
+  opens: List<Open?> = List.filled_by(periods.size, index => if index == at { open } else { none })
+  together = listed(periods, words_lead, opens: opens)
+  apart = List.filled_by(periods.size, index => {
+    listed([periods[index]], words_lead, opens: [opens[index]])
+  })
+
+  expect bill(together) is none
+
+  // "1400 – Rain" is an ordinary entry, whose day goes by the time before it.
+  if words_lead or open != :spaced_dash {
+    expect stoppages(together) == stoppages(apart.join("\n"))
+  }
+
+  expect stoppages(together).size == periods.size
+  expect stoppages(together)
+      .filter(event => event.ends_with("?"))
+      .map(event => "{event.cut(' ').0}")
+    == ["{periods[at].cause.label.name}"]
 }
 
 test "a column of lengths makes no phrase" {

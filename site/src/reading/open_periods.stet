@@ -10,15 +10,19 @@ const onwards: List<Text> = ["onward", "onwards"]
 // What can come after a period. The empty one is the end of the line.
 const closings: List<Text> = ["", ",", ";", ".", "&", "and", "/", ")", "|"]
 
-// A time that's no end of a whole period, with whatever shows that it's the start of an open one.
-pub fn recognize(line: Line, stamp: Stamp) -> Stamp {
-  if stamp.edge != :alone { return stamp }
-  if not line.has_one_of(stamp.first - 1, openings) and not is_left_open(line, stamp) {
-    return stamp
-  }
-
-  Stamp { ..stamp, edge: :onward, end: after_sign(line, stamp.end) else stamp.end }
+// Finds the open periods among a line's times, and extends each over the sign that leaves it open.
+pub fn recognize(line: Line, times: [Stamp]) -> List<Stamp> {
+  is_list = times.any(stamp => stamp.edge == :from)
+  times.map(stamp => {
+    is_open = follows_from(line, stamp.first)
+      or is_left_open(line, stamp)
+      or is_list and line.is_joined(stamp.end) and leads_nowhere(line, stamp.end)
+    if stamp.edge != :alone or not is_open { return stamp }
+    Stamp { ..stamp, edge: :onward, end: after_sign(line, stamp.end) else stamp.end }
+  })
 }
+
+pub fn follows_from(line: Line, first: Int) -> Bool { line.has_one_of(first - 1, openings) }
 
 // In "Berth 1203-A" there's no period, but "Rain 1400-153" has one whose end can't be read.
 pub fn is_left_open(line: Line, figures: Stamp) -> Bool {
@@ -38,9 +42,22 @@ pub fn after_sign(line: Line, sign: Int) -> Int? {
   if end > sign + 1 or line.has_one_of(end, closings) { end } else { none }
 }
 
+// The same, or a dash that only has words after it, as in "1400- Rain".
+pub fn leads_nowhere(line: Line, sign: Int) -> Bool {
+  after_sign(line, sign) is not none
+    or line.has_one_of(sign, periods.dashes)
+      and line.tokens.get(sign + 1)?.kind == :word
+      and not line.is_joined(sign + 1)
+}
+
+// Whether such figures go on from a list, and so are a time.
+pub fn is_listed(line: Line, figures: Stamp, earlier: Stamp) -> Bool {
+  leads_nowhere(line, figures.end)
+    and (line.has_one_of(figures.first - 1, closings)
+      or earlier.edge == :until and line.is_joined(figures.end))
+}
+
 // After a table's figures, a dash that stands by itself is more likely an empty cell.
 pub fn is_empty_cell(line: Line, sign: Int) -> Bool {
-  line.has_one_of(sign, periods.dashes)
-    and not line.is_joined(sign)
-    and after_sign(line, sign) is not none
+  line.has_one_of(sign, periods.dashes) and not line.is_joined(sign) and leads_nowhere(line, sign)
 }

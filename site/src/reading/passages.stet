@@ -82,6 +82,12 @@ fn cut_in_prose(line: Line, earlier: Stamp, later: Stamp) -> (Int, Int)? {
     }
   }
 
+  // In "1000 Rain & from 1400 to 1500 strike", the period has its own words.
+  sign = before_prepositions(line, earlier.end, later.first) - 1
+  if later.edge.begins_period() and sign >= earlier.end and is_parting(line, sign) {
+    return (sign, sign + 1)
+  }
+
   is_inside_sentence =
     line.has_one_of(later.first - 1, stamps.prepositions) or later.end == line.tokens.size
   if is_inside_sentence { none } else { (later.first, later.first) }
@@ -108,10 +114,10 @@ fn cut_in_list(line: Line, earlier: Stamp, later: Stamp, words_go_first: Bool) -
     return (end, resume)
   }
 
-  sign = if later.edge == :onward { later.end - 1 } else { later.end }
-  is_inside_sentence = opening < later.first
-    and has_words(line, earlier.end, opening)
-    and not line.has_one_of(sign, periods.dashes)
+  has_dash =
+    line.has_one_of(later.end, periods.dashes) or line.has_one_of(later.end - 1, periods.dashes)
+  is_inside_sentence =
+    opening < later.first and has_words(line, earlier.end, opening) and not has_dash
   if is_inside_sentence { return none }
   if words_go_first { (earlier.end, earlier.end) } else { (opening, opening) }
 }

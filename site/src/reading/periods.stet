@@ -15,8 +15,13 @@ pub const dashes: List<Text> = ["-", "–", "—"]
 
 // Whether a time ends the period that the time before it belongs to.
 pub fn continues(line: Line, earlier: Stamp, later: Stamp, near: Date) -> Bool {
-  is_range(line, earlier, later)
-    and not (earlier.edge == :until and begins_another(line, earlier, later, near))
+  if not is_range(line, earlier, later) { return false }
+  if earlier.edge == :until { return not begins_another(line, earlier, later, near) }
+
+  // In "from 1000 / 1400-1500", the first period has no end.
+  not (open_periods.follows_from(line, earlier.first)
+    and is_spaced_slash(line, earlier.end)
+    and leads_to_end(line, later.end, near))
 }
 
 fn is_range(line: Line, from: Stamp, until: Stamp) -> Bool {
@@ -28,7 +33,7 @@ fn is_range(line: Line, from: Stamp, until: Stamp) -> Bool {
 
 // A spaced slash parts any two periods, and spaces alone part those that are written with a dash.
 pub fn begins_another(line: Line, earlier: Stamp, later: Stamp, near: Date) -> Bool {
-  is_open = open_periods.after_sign(line, later.end) is not none
+  is_open = open_periods.leads_nowhere(line, later.end)
   if is_spaced_slash(line, earlier.end) {
     return is_open or leads_to_end(line, later.end, near) or is_end(line, later.end, near)
   }
@@ -51,8 +56,7 @@ pub fn sign_of(line: Line, index: Int, near: Date) -> Int? {
   var first = dates.written_at(line, index, near)?.end else index
   while line.at(first) is ":" | "from" | "fm" { first += 1 }
   sign = stamps.after_suffixes(line, (try stamps.figures_at(line, first)).end)
-  is_open = open_periods.after_sign(line, sign) is not none
-  if is_open or leads_to_end(line, sign, near) { sign } else { none }
+  if open_periods.leads_nowhere(line, sign) or leads_to_end(line, sign, near) { sign } else { none }
 }
 
 // In "10.00-11.30,14.00-15.00", the comma isn't a decimal point.

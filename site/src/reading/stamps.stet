@@ -36,21 +36,29 @@ pub fn find(written: Line, near: Date) -> Stamped {
       if not has_words and found.is_empty() { heading = date }
       waiting = (index, date)
       index = date.end
-    } else if time_at(line, index, not has_words or waiting is not none, found, near)
-        is some(time) {
+    } else if time_at(line, index, waiting?.0, has_words, found, near) is some(time) {
       var stamp = with_date(line, time, waiting.take(), near)
-      if edit found.last() is some(earlier) and periods.continues(line, earlier, stamp, near) {
-        if earlier.edge == :alone {
-          earlier.edge = :from
-          if lengths.end_after(line, earlier, stamp, near) is some(end) {
-            line.tokens.remove_range(stamp.end, end)
-          }
-        }
+      is_end = found.last() is some(earlier) and periods.continues(line, earlier, stamp, near)
+      could_close_period =
+        is_end or open_periods.follows_from(line, stamp.first) and line.at(time.end) == ","
 
-        // In "2200-2300, 5 Jan 0100-0200", the date is the second period's.
+      // In "2200-2300, 5 Jan 0100-0200", the date is the second period's.
+      if could_close_period
+          and stamp.end > time.end
+          and periods.next_date(line, time.end, near) is not none {
+        stamp = time
+      }
+
+      if is_end { stamp.edge = :until }
+      if is_end and edit found.last() is some(earlier) and earlier.edge == :alone {
+        earlier.edge = :from
+        if lengths.end_after(line, earlier, stamp, near) is some(end) {
+          line.tokens.remove_range(stamp.end, end)
+        }
+      }
+
+      if could_close_period and stamp.end == time.end {
         waiting = periods.next_date(line, time.end, near)
-        if waiting is not none and stamp.end > time.end { stamp = time }
-        stamp.edge = :until
       }
 
       index = if waiting is some((_, date)) { date.end } else { stamp.end }
@@ -65,7 +73,7 @@ pub fn find(written: Line, near: Date) -> Stamped {
     }
   }
 
-  Stamped { line, heading, stamps: found.map(stamp => open_periods.recognize(line, stamp)) }
+  Stamped { line, heading, stamps: open_periods.recognize(line, found) }
 }
 
 // Whether a token can stand between a date and its time.
@@ -91,17 +99,26 @@ fn with_date(line: Line, time: Stamp, before: (Int, dates.Written)?, near: Date)
 
 // Four figures could be a weight, and "11.20" a draft. So those are times only where a time is
 // expected, or where something beside them says so.
-fn time_at(line: Line, index: Int, is_expected: Bool, earlier: [Stamp], near: Date) -> Stamp? {
+fn time_at(
+  line: Line,
+  index: Int,
+  date_first: Int?,
+  has_words: Bool,
+  earlier: [Stamp],
+  near: Date,
+) -> Stamp? {
   figures = try figures_at(line, index)
   end = after_suffixes(line, figures.end)
   has_colon = figures.end > index + 1 and line.at(index + 1) == ":"
   if has_colon or end > figures.end { return Stamp { ..figures, end } }
-  could_end_period = earlier.last() is some(last) and index <= last.end + 1
+  could_close_period = earlier.last() is some(last) and index <= last.end + 1
+    or open_periods.follows_from(line, date_first else index)
   if is_quantity(line, figures)
-      and not (could_end_period and periods.is_before_another(line, figures, near)) {
+      and not (could_close_period and periods.is_before_another(line, figures, near)) {
     return none
   }
 
+  is_expected = not has_words or date_first is not none
   is_column = line.gap_before(index) is some(gap) and (gap.has('\t') or gap.contains("  "))
   follows_preposition = line.has_one_of(index - 1, prepositions)
   if is_expected or is_column or follows_preposition or starts_range(line, figures, near) {
@@ -109,7 +126,12 @@ fn time_at(line: Line, index: Int, is_expected: Bool, earlier: [Stamp], near: Da
   }
 
   if open_periods.is_left_open(line, figures) { return figures }
-  if follows(line, index, try earlier.last()) { figures } else { none }
+  last = try earlier.last()
+  if follows(line, index, last) or open_periods.is_listed(line, figures, last) {
+    figures
+  } else {
+    none
+  }
 }
 
 fn starts_range(line: Line, figures: Stamp, near: Date) -> Bool {

@@ -63,7 +63,8 @@ pub fn renew(anchor: Anchor, side: Side, source: Source) -> Anchor {
 fn could_have_read(phrase: Phrase, words: Str, source: Source) -> Bool {
   neighbours = source.read.phrases.filter(other => other.line_number == phrase.line_number)
   line = Line(source.text.lines()[phrase.line_number - 1])
-  neighbours.any(other => other.edge == :onward or other.edge == :from and source.edition < 2)
+  neighbours.any(other => other.edge.begins_period())
+    and (source.edition < 2 or neighbours.any(other => other.edge is :onward | :alone))
     and (line.quote(0, line.tokens.size).contains(words)
       or neighbours.any(other => other.notes.any(note => note == words)))
 }
