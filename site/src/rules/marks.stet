@@ -1,5 +1,6 @@
 // A mark pairs the phrases that start and end an event, and says how each party reads it.
 import ./clock { Minute, Rate }
+import ./entitlement
 import ./terms { Label, Terms }
 
 pub table Party | title: Str {
@@ -51,7 +52,11 @@ pub fn Mark.stated_by(self, party: Party) -> Reading {
 }
 
 // The reading that goes into a party's bill.
-pub fn Mark.reading(self, party: Party) -> Reading { @stated_by(@settled_for() else party) }
+pub fn Mark.reading(self, party: Party) -> Reading {
+  claim result == entitlement.billed_reading(self, party)
+
+  @stated_by(@settled_for() else party)
+}
 
 pub fn Mark.settled_for(self) -> Party? {
   if @position is :disputed(dispute) { dispute.settled_for } else { none }

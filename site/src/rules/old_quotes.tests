@@ -42,13 +42,12 @@ test renewed {
 }
 
 test "a mark on a period with no end takes the words that the second edition didn't give it" {
-  (line, old_words) = each(
-    ("Rain 1000-1130, 1400-", ""),
-    ("Rain from 1400 onwards", "Rain from 1400 onwards"),
-  )
+  (line, old_words) =
+    each(("Rain 1000-1130, 1400-", ""), ("Rain from 1400 onwards", "Rain from 1400 onwards"))
   end = Anchor { ..quoting(1500, "Agent"), is_typed: true }
   call = Call { ..saved(line, quoting(1400, old_words), end), edition: each(1, 2) }.up_to_date()
-  expect call.marks[0].reading(:owners) == Reading { label: :rain, start: quoting(1400, "Rain"), end }
+  expect call.marks[0].reading(:owners)
+    == Reading { label: :rain, start: quoting(1400, "Rain"), end }
 }
 
 test "what the second edition read as it's read today is left alone" {

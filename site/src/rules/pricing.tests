@@ -30,8 +30,9 @@ test "conceding a mark changes that party's bill by just the price that was show
   priced = price(case)
   for index, mark in case.marks {
     for party in Party.all {
-      var settled = copy case
-      settled.marks[index].settle(party.other())
+      var marks = copy case.marks
+      marks[index].settle(party.other())
+      settled = Case.of(case.terms, marks, case.last_entry) else panic("it's the same case")
       (before, after) = (case.reckon(case.readings(party)), settled.reckon(settled.readings(party)))
       expect after.bill - before.bill == priced.prices[index].concession(party)
     }

@@ -1,14 +1,27 @@
 // Turns the marks into a run of the clock and a bill, for either party or any mix of the two.
 import ./clock { Laytime, Minute, Run, Spell }
 import ./counting
+import ./entitlement
 import ./marks { Mark, Party, Reading }
 import ./terms { Tariff, Terms }
 
 // All that a bill depends on. Laytime that has no end yet runs to `last_entry`.
-pub data Case { terms: Terms, tariff: Tariff, marks: List<Mark>, last_entry: Minute }
+pub type Case {
+  pub readonly terms: Terms,
+  pub readonly tariff: Tariff,
+  pub readonly marks: List<Mark>,
+  pub readonly last_entry: Minute,
+}
+  claim terms.is_tariff_of(@tariff, @terms)
 
 // There's nothing to price until the terms are known and laytime has been marked.
 pub fn Case.of(terms: Terms, marks: [Mark], last_entry: Minute) -> Case? {
+  claim (result is not none)
+    == (entitlement.is_complete(terms) and marks.any(mark => mark.is_laytime()))
+  claim if result is some(case) {
+    identical(case.terms, terms) and case.marks == marks and case.last_entry == last_entry
+  }
+
   if not marks.any(mark => mark.is_laytime()) { return none }
   Case { terms, tariff: try terms.tariff(), marks, last_entry }
 }
@@ -17,6 +30,8 @@ pub fn Case.of(terms: Terms, marks: [Mark], last_entry: Minute) -> Case? {
 pub data Reckoning { run: Run, bill: Int }
 
 pub fn Case.readings(self, party: Party) -> List<Reading> {
+  claim result == entitlement.readings_for(@marks, party)
+
   @marks.map(mark => mark.reading(party))
 }
 
@@ -26,12 +41,17 @@ pub fn Case.reckon(self, readings: [Reading]) -> Reckoning {
   claim result.run.laytime.allowance == @tariff.allowance
   claim result.run.laytime.exceptions_end == @terms.exceptions_end
   claim result.bill == @tariff.bill(result.run.used)
+  claim result.run.used == entitlement.time_used(@terms, readings, @last_entry)
+  claim result.bill == entitlement.bill_for(@terms, readings, @last_entry)
 
   run = clock.run(@laytime(readings), @spells(readings))
   Reckoning { run, bill: @tariff.bill(run.used) }
 }
 
 pub fn Case.laytime(self, readings: [Reading]) -> Laytime {
+  claim readings.first_where(reading => reading.label == :laytime) is some(reading)
+    and result == entitlement.clock_for(@terms, reading, @last_entry)
+
   reading = readings.first_where(reading => reading.label == :laytime)
     else panic("a case has a laytime mark")
   end = reading.end?.at else @last_entry
@@ -40,11 +60,14 @@ pub fn Case.laytime(self, readings: [Reading]) -> Laytime {
 }
 
 pub fn Case.spells(self, readings: [Reading]) -> List<Spell> {
+  claim result == entitlement.spells_for(@terms, readings)
+
   readings.map(reading => @spell(reading))
 }
 
 // An event deducts nothing until it has an end. Laytime itself never does.
 pub fn Case.spell(self, reading: Reading) -> Spell {
+  claim result == entitlement.spell_for(@terms, reading)
   claim if not reading.is_whole() { result.to <= result.from }
 
   rate = if reading.label == :laytime { clock.full_rate } else { reading.rate_under(@terms) }

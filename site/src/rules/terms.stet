@@ -1,6 +1,7 @@
 // The contract's terms, and the bill that follows from the time used.
 import json { Json }
 import ./clock { Rate, Ticks, full_rate }
+import ./entitlement
 
 pub const minutes_per_day = 1440
 const ticks_per_day = minutes_per_day * full_rate
@@ -66,10 +67,17 @@ pub fn Terms.clause(self, label: Label) -> Clause {
 }
 
 // Hours are rounded to the nearest minute, since a diary tells the time no more finely.
-pub fn minutes_in(hours: Hours) -> Int { (hours.units * 60 + 50) / 100 }
+pub fn minutes_in(hours: Hours) -> Int {
+  claim result == entitlement.nearest(hours.units * 60, 100)
+
+  (hours.units * 60 + 50) / 100
+}
 
 // The time allowed, or none while the terms don't give it.
 pub fn Terms.allowance(self) -> Ticks? {
+  claim (result is not none) == entitlement.gives_allowance(self)
+  claim if result is some(ticks) { ticks == entitlement.minutes_allowed(self) * 100 }
+
   minutes = match @basis {
     :hours => minutes_in(try @hours)
     :cargo => {
@@ -84,7 +92,16 @@ pub fn Terms.allowance(self) -> Ticks? {
 // The terms that price a call, once they have all been entered.
 pub data Tariff { allowance: Ticks, demurrage: DayRate, despatch: DayRate }
 
+pub spec fn is_tariff_of(tariff: Tariff, terms: Terms) -> Bool {
+  tariff.allowance == entitlement.minutes_allowed(terms) * 100
+    and terms.demurrage == tariff.demurrage
+    and terms.despatch == tariff.despatch
+}
+
 pub fn Terms.tariff(self) -> Tariff? {
+  claim (result is not none) == entitlement.is_complete(self)
+  claim if result is some(tariff) { is_tariff_of(tariff, self) }
+
   Tariff { allowance: try @allowance(), demurrage: try @demurrage, despatch: @despatch }
 }
 
@@ -103,6 +120,8 @@ pub fn Tariff.bill(self, used: Ticks) -> Int {
 }
 
 fn pro_rata(time: Ticks, day_rate: DayRate) -> Int {
+  claim result == entitlement.nearest(time * day_rate.units, 144_000)
+
   (time * day_rate.units + ticks_per_day / 2) / ticks_per_day
 }
 

@@ -1,0 +1,102 @@
+// What a call's terms and marks mean for the bill, as README.md gives it. Nothing here is built
+// into the page, and it shares no function with the code, which is proved to agree with it.
+import ./clock { Laytime, Minute, Rate, Spell }
+import ./counting
+import ./marks { Mark, Party, Reading }
+import ./terms { Terms }
+
+// To the nearest whole number, with a half going up.
+pub spec fn nearest(amount: Int, unit: Int) -> Int {
+  require amount >= 0 and unit > 0
+  claim -unit < 2 * (result * unit - amount) <= unit
+
+  (2 * amount + unit) / (2 * unit)
+}
+
+pub spec fn gives_allowance(terms: Terms) -> Bool {
+  match terms.basis {
+    :hours => terms.hours is not none
+    :cargo => terms.cargo is not none and terms.cargo_per_day is not none
+  }
+}
+
+pub spec fn is_complete(terms: Terms) -> Bool {
+  gives_allowance(terms) and terms.demurrage is not none
+}
+
+// Hours are kept in hundredths, and cargo in kilos.
+pub spec fn minutes_allowed(terms: Terms) -> Int {
+  claim 0 <= result <= 14_400_000
+
+  match (terms.basis, terms.hours, terms.cargo, terms.cargo_per_day) {
+    (:hours, some(hours), _, _) => nearest(hours.units * 60, 100)
+    (:cargo, _, some(cargo), some(per_day)) => nearest(cargo.units * 24 * 60, per_day * 1000)
+    else => 0
+  }
+}
+
+// The clock starts when the notice time is up, unless laytime has ended by then.
+pub spec fn clock_for(terms: Terms, laytime: Reading, last_entry: Minute) -> Laytime {
+  end = if laytime.end is some(last) { last.at } else { last_entry }
+  Laytime {
+    start: min(laytime.start.at + nearest(terms.notice.units * 60, 100), end),
+    end,
+    allowance: minutes_allowed(terms) * 100,
+    exceptions_end: terms.exceptions_end,
+  }
+}
+
+// A mark's own rate comes first, then the contract's clause, and then the label's usual rate.
+pub spec fn rate_for(terms: Terms, reading: Reading) -> Rate {
+  if reading.label == :laytime { return 100 }
+  if reading.rate is some(own) { return own }
+  if reading.label == :no_exception { return 100 }
+  if terms.clauses.get(reading.label) is some(clause) {
+    clause.rate
+  } else {
+    reading.label.usual_rate
+  }
+}
+
+// An event that has no end covers no minutes.
+pub spec fn spell_for(terms: Terms, reading: Reading) -> Spell {
+  to = if reading.end is some(end) { end.at } else { reading.start.at }
+  Spell { from: reading.start.at, to, rate: rate_for(terms, reading) }
+}
+
+pub spec fn spells_for(terms: Terms, readings: [Reading]) -> [Spell] {
+  readings.map(reading => spell_for(terms, reading))
+}
+
+// In hundredths of a minute, counted a minute at a time.
+pub spec fn time_used(terms: Terms, readings: [Reading], last_entry: Minute) -> Int {
+  laytime = readings.first_where(reading => reading.label == :laytime) else return 0
+  clock = clock_for(terms, laytime, last_entry)
+  counting.used_by(clock, spells_for(terms, readings), clock.end)
+}
+
+// In cents, and negative for despatch.
+pub spec fn charge_for(terms: Terms, used: Int) -> Int {
+  over = used - minutes_allowed(terms) * 100
+  if over <= 0 { return -nearest(-over * terms.despatch.units, 24 * 60 * 100) }
+  if terms.demurrage is some(rate) { nearest(over * rate.units, 24 * 60 * 100) } else { 0 }
+}
+
+pub spec fn bill_for(terms: Terms, readings: [Reading], last_entry: Minute) -> Int {
+  charge_for(terms, time_used(terms, readings, last_entry))
+}
+
+// A party is billed on what it says, unless the dispute has been settled for the other.
+pub spec fn billed_reading(mark: Mark, party: Party) -> Reading {
+  match mark.position {
+    :agreed(reading) => reading
+    :disputed(dispute) => match dispute.settled_for else party {
+      :owners => dispute.owners
+      :charterers => dispute.charterers
+    }
+  }
+}
+
+pub spec fn readings_for(marks: [Mark], party: Party) -> [Reading] {
+  marks.map(mark => billed_reading(mark, party))
+}
