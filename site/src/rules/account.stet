@@ -1,6 +1,8 @@
 // Everything that follows from a call. The page and the statement both show this, so they agree.
 import ../reading/diary { Diary }
 import ./call { Call }
+import ./clock { Minute }
+import ./entitlement
 import ./marks { Mark, Party, Reading }
 import ./pricing { Price }
 import ./queries { Query }
@@ -30,6 +32,8 @@ pub type Account {
   pub readonly figures: Figures?,
   pub readonly is_final: Bool,
 }
+  claim (@figures is not none) == (entitlement.is_complete(@call.terms) and @call.has_laytime())
+  claim if @figures is some(figures) { are_figures_of(figures, @call) }
   claim @is_final == @queries.is_empty()
   claim if @is_final {
     every mark in @call.marks {
@@ -40,14 +44,40 @@ pub type Account {
     every event in @suggestions { event.end is not none }
   }
 
+// The figures are those of this call's own terms and marks, which they have in order of time.
+spec fn are_figures_of(figures: Figures, call: Call) -> Bool {
+  case = figures.case
+  identical(case.terms, call.terms)
+    and is_permutation(case.marks, call.marks)
+    and (every i in 1..case.marks.size {
+      case.marks[i - 1].starts_at() <= case.marks[i].starts_at()
+    })
+    and every party: Party {
+      readings = entitlement.readings_for(call.marks, party)
+      figures.of(party).run.used == entitlement.time_used(call.terms, readings, case.last_entry)
+        and figures.of(party).bill == entitlement.bill_for(call.terms, readings, case.last_entry)
+    }
+}
+
 // The diary and its events are passed in, since reading them again at every change would be slow.
 pub fn Account.new(call: Call, diary: Diary, events: [Reading]) -> Account {
   claim identical(result.call, call)
+  claim if result.figures is some(figures) and diary.phrases.last() is some(last) {
+    figures.case.last_entry == last.at
+  }
 
   suggestions = call.suggestions(events)
   raised = queries.raise(call, diary, suggestions)
   marks = call.marks.sorted_by(mark => mark.starts_at())
-  case = Case.of(call.terms, marks, diary.phrases.last()?.at else 0)
+  last_entry: Minute = diary.phrases.last()?.at else 0
+  case = Case.of(call.terms, marks, last_entry)
+  prove every party: Party {
+    entitlement.time_used(call.terms, entitlement.readings_for(call.marks, party), last_entry)
+      == entitlement.time_used(call.terms, entitlement.readings_for(marks, party), last_entry)
+  } by {
+    entitlement.order_is_ignored(call.terms, call.marks, marks, _ => party, last_entry)
+  }
+
   Account {
     call,
     suggestions,
@@ -58,6 +88,9 @@ pub fn Account.new(call: Call, diary: Diary, events: [Reading]) -> Account {
 }
 
 fn figures_of(case: Case) -> Figures {
+  claim identical(result.case, case)
+  claim every party: Party { result.of(party) == case.reckon(case.readings(party)) }
+
   prices = pricing.price(case).prices
   var issues = List<Issue>()
   for index, mark in case.marks {

@@ -100,3 +100,51 @@ pub spec fn billed_reading(mark: Mark, party: Party) -> Reading {
 pub spec fn readings_for(marks: [Mark], party: Party) -> [Reading] {
   marks.map(mark => billed_reading(mark, party))
 }
+
+// No two marks share an id, and at most one says when laytime runs.
+pub spec fn are_distinct(marks: [Mark]) -> Bool {
+  marks.all_distinct(mark => mark.id) and marks.count(mark => mark.is_laytime()) <= 1
+}
+
+// The bill doesn't depend on the order in which the events were marked.
+pub proof fn order_is_ignored(
+  terms: Terms,
+  marks: [Mark],
+  shuffled: [Mark],
+  reader: fn(Mark) -> Party,
+  last_entry: Minute,
+) {
+  require is_permutation(marks, shuffled) and are_distinct(marks)
+
+  spec one = marks.map(mark => billed_reading(mark, reader(mark)))
+  spec other = shuffled.map(mark => billed_reading(mark, reader(mark)))
+  claim time_used(terms, one, last_entry) == time_used(terms, other, last_entry)
+
+  prove every a in marks {
+    every b in marks {
+      if a.is_laytime() and b.is_laytime() { a == b }
+    }
+  }
+
+  prove every mark in marks {
+    (billed_reading(mark, reader(mark)).label == :laytime) == mark.is_laytime()
+  }
+
+  prove every reading in one { other.has(reading) }
+  prove every reading in other { one.has(reading) }
+  prove every a in one {
+    every b in one {
+      if a.label == :laytime and b.label == :laytime { a == b }
+    }
+  }
+
+  prove one.first_where(reading => reading.label == :laytime)
+    == other.first_where(reading => reading.label == :laytime)
+  if one.first_where(reading => reading.label == :laytime) is some(laytime) {
+    counting.nothing_is_deducted_twice(
+      clock_for(terms, laytime, last_entry),
+      spells_for(terms, one),
+      spells_for(terms, other),
+    )
+  }
+}

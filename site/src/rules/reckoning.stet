@@ -13,9 +13,11 @@ pub type Case {
   pub readonly last_entry: Minute,
 }
   claim terms.is_tariff_of(@tariff, @terms)
+  claim entitlement.are_distinct(@marks) and @marks.any(mark => mark.is_laytime())
 
 // There's nothing to price until the terms are known and laytime has been marked.
 pub fn Case.of(terms: Terms, marks: [Mark], last_entry: Minute) -> Case? {
+  proved require entitlement.are_distinct(marks)
   claim (result is not none)
     == (entitlement.is_complete(terms) and marks.any(mark => mark.is_laytime()))
   claim if result is some(case) {
