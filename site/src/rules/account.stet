@@ -33,7 +33,16 @@ pub type Account {
   pub readonly is_final: Bool,
 }
   claim (@figures is not none) == (entitlement.is_complete(@call.terms) and @call.has_laytime())
-  claim if @figures is some(figures) { are_figures_of(figures, @call) }
+  claim if @figures is some(figures) { are_figures_of(figures, @call) and has_every_issue(figures) }
+  claim if @figures is some(figures) {
+    every issue in figures.issues {
+      every party: Party {
+        issue.price.concession(party) == entitlement.concession(
+          @call.terms, @call.marks, figures.case.last_entry, party, issue.mark.id,
+        )
+      }
+    }
+  }
   claim @is_final == @queries.is_empty()
   claim if @is_final {
     every mark in @call.marks {
@@ -54,9 +63,26 @@ spec fn are_figures_of(figures: Figures, call: Call) -> Bool {
     })
     and every party: Party {
       readings = entitlement.readings_for(call.marks, party)
-      figures.of(party).run.used == entitlement.time_used(call.terms, readings, case.last_entry)
+      case.is_reckoned(figures.of(party), entitlement.readings_for(case.marks, party))
+        and figures.of(party).run.used
+          == entitlement.time_used(call.terms, readings, case.last_entry)
         and figures.of(party).bill == entitlement.bill_for(call.terms, readings, case.last_entry)
     }
+}
+
+// Each open dispute is there once, with its own price, and their shares make up the gap.
+spec fn has_every_issue(figures: Figures) -> Bool {
+  case = figures.case
+  figures.issues.map(issue => issue.mark) == case.marks.filter(mark => mark.is_in_dispute())
+    and figures.issues.sum(issue => issue.price.share)
+      == figures.owners.bill - figures.charterers.bill
+    and every issue in figures.issues { is_issue_of(issue, case) }
+}
+
+spec fn is_issue_of(issue: Issue, case: Case) -> Bool {
+  any index, mark in case.marks {
+    mark == issue.mark and pricing.is_price_of(issue.price, case, index)
+  }
 }
 
 // The diary and its events are passed in, since reading them again at every change would be slow.
@@ -71,13 +97,7 @@ pub fn Account.new(call: Call, diary: Diary, events: [Reading]) -> Account {
   marks = call.marks.sorted_by(mark => mark.starts_at())
   last_entry: Minute = diary.phrases.last()?.at else 0
   case = Case.of(call.terms, marks, last_entry)
-  prove every party: Party {
-    entitlement.time_used(call.terms, entitlement.readings_for(call.marks, party), last_entry)
-      == entitlement.time_used(call.terms, entitlement.readings_for(marks, party), last_entry)
-  } by {
-    entitlement.order_is_ignored(call.terms, call.marks, marks, _ => party, last_entry)
-  }
-
+  proof entitlement.sorting_changes_no_figure(call.terms, call.marks, marks, last_entry)
   Account {
     call,
     suggestions,
@@ -88,12 +108,19 @@ pub fn Account.new(call: Call, diary: Diary, events: [Reading]) -> Account {
 }
 
 fn figures_of(case: Case) -> Figures {
-  claim identical(result.case, case)
-  claim every party: Party { result.of(party) == case.reckon(case.readings(party)) }
+  claim identical(result.case, case) and has_every_issue(result)
+  claim every party: Party {
+    case.is_reckoned(result.of(party), entitlement.readings_for(case.marks, party))
+  }
 
   prices = pricing.price(case).prices
   var issues = List<Issue>()
   for index, mark in case.marks {
+    invariant issues.map(issue => issue.mark)
+      == case.marks[..index].filter(other => other.is_in_dispute())
+    invariant issues.sum(issue => issue.price.share) == prices[..index].sum(price => price.share)
+    invariant every issue in issues { is_issue_of(issue, case) }
+
     if mark.is_in_dispute() {
       issues.push(Issue {
         mark,

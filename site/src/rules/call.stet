@@ -2,7 +2,8 @@
 import json { Json }
 import time { Date }
 import ../reading/diary { Diary }
-import ./marks { Anchor, Mark, Reading }
+import ./entitlement
+import ./marks { Anchor, Mark, Party, Reading }
 import ./old_quotes
 import ./revision { Draft, Revision }
 import ./terms { Label, Terms }
@@ -73,6 +74,22 @@ pub fn Call.change_mark(edit self, id: Int, change: fn(edit Mark)) {
   var mark = copy @marks[index]
   change(edit mark)
   @marks[index] = mark
+}
+
+// Settles a dispute against a party.
+pub fn Call.concede(edit self, id: Int, party: Party) {
+  // That party is then billed on the readings that its price was worked out from, and the other
+  // party just as before.
+  spec is_open = every mark in old @marks { mark.id != id or mark.is_in_dispute() }
+  claim if is_open {
+    entitlement.readings_for(@marks, party) == entitlement.readings_conceding(old @marks, party, id)
+      and entitlement.readings_for(@marks, party.other())
+        == entitlement.readings_for(old @marks, party.other())
+  }
+
+  claim identical(@terms, old @terms) and @text == old @text
+
+  @change_mark(id, mark => mark.settle(party.other()))
 }
 
 // The events that have been found in the diary, less those that are marked or turned down.

@@ -70,6 +70,8 @@ pub spec fn spells_for(terms: Terms, readings: [Reading]) -> [Spell] {
 
 // In hundredths of a minute, counted a minute at a time.
 pub spec fn time_used(terms: Terms, readings: [Reading], last_entry: Minute) -> Int {
+  opaque
+
   laytime = readings.first_where(reading => reading.label == :laytime) else return 0
   clock = clock_for(terms, laytime, last_entry)
   counting.used_by(clock, spells_for(terms, readings), clock.end)
@@ -77,6 +79,8 @@ pub spec fn time_used(terms: Terms, readings: [Reading], last_entry: Minute) -> 
 
 // In cents, and negative for despatch.
 pub spec fn charge_for(terms: Terms, used: Int) -> Int {
+  opaque
+
   over = used - minutes_allowed(terms) * 100
   if over <= 0 { return -nearest(-over * terms.despatch.units, 24 * 60 * 100) }
   if terms.demurrage is some(rate) { nearest(over * rate.units, 24 * 60 * 100) } else { 0 }
@@ -99,6 +103,42 @@ pub spec fn billed_reading(mark: Mark, party: Party) -> Reading {
 
 pub spec fn readings_for(marks: [Mark], party: Party) -> [Reading] {
   marks.map(mark => billed_reading(mark, party))
+}
+
+// Whose reading of a mark is billed to a party that gives way on the mark with this id alone.
+pub spec fn conceding(mark: Mark, party: Party, id: Int) -> Party {
+  if mark.id != id { party } else if party == :owners { :charterers } else { :owners }
+}
+
+pub spec fn readings_conceding(marks: [Mark], party: Party, id: Int) -> [Reading] {
+  marks.map(mark => billed_reading(mark, conceding(mark, party, id)))
+}
+
+// How far that moves the party's own bill.
+pub spec fn concession(
+  terms: Terms,
+  marks: [Mark],
+  last_entry: Minute,
+  party: Party,
+  id: Int,
+) -> Int {
+  bill_for(terms, readings_conceding(marks, party, id), last_entry)
+    - bill_for(terms, readings_for(marks, party), last_entry)
+}
+
+// The first `count` marks as the owners read them, and the rest as the charterers do.
+pub spec fn readings_up_to(marks: [Mark], count: Int) -> [Reading] {
+  require 0 <= count <= marks.size
+
+  readings_for(marks[..count], :owners) + readings_for(marks[count..], :charterers)
+}
+
+// How far the bill moves as one more mark goes the owners' way.
+pub spec fn share(terms: Terms, marks: [Mark], last_entry: Minute, index: Int) -> Int {
+  require 0 <= index < marks.size
+
+  bill_for(terms, readings_up_to(marks, index + 1), last_entry)
+    - bill_for(terms, readings_up_to(marks, index), last_entry)
 }
 
 // No two marks share an id, and at most one says when laytime runs.
@@ -146,5 +186,29 @@ pub proof fn order_is_ignored(
       spells_for(terms, one),
       spells_for(terms, other),
     )
+  }
+}
+
+pub proof fn sorting_changes_no_figure(
+  terms: Terms,
+  marks: [Mark],
+  sorted: [Mark],
+  last_entry: Minute,
+) {
+  require is_permutation(marks, sorted) and are_distinct(marks)
+  claim every party: Party {
+    time_used(terms, readings_for(marks, party), last_entry)
+      == time_used(terms, readings_for(sorted, party), last_entry)
+  } by {
+    order_is_ignored(terms, marks, sorted, _ => party, last_entry)
+  }
+
+  claim every party: Party {
+    every id: Int {
+      time_used(terms, readings_conceding(marks, party, id), last_entry)
+        == time_used(terms, readings_conceding(sorted, party, id), last_entry)
+    }
+  } by {
+    order_is_ignored(terms, marks, sorted, mark => conceding(mark, party, id), last_entry)
   }
 }

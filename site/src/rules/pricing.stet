@@ -1,5 +1,6 @@
 // What each dispute is worth. Disputes overlap, and move the moment when the allowance runs out, so
 // the worth of one depends on how the others end. Each therefore has three prices.
+import ./entitlement
 import ./marks { Party }
 import ./reckoning { Case }
 
@@ -23,10 +24,24 @@ pub fn Price.is_nothing(self) -> Bool {
 // There's a price for each of the case's marks, in the same order.
 pub data Priced { owners_bill: Int, charterers_bill: Int, prices: List<Price> }
 
+pub spec fn is_price_of(price: Price, case: Case, index: Int) -> Bool {
+  require 0 <= index < case.marks.size
+
+  id = case.marks[index].id
+  price.share == entitlement.share(case.terms, case.marks, case.last_entry, index)
+    and price.if_owners_concede
+      == entitlement.concession(case.terms, case.marks, case.last_entry, :owners, id)
+    and price.if_charterers_concede
+      == entitlement.concession(case.terms, case.marks, case.last_entry, :charterers, id)
+}
+
 pub fn price(case: Case) -> Priced {
-  claim result.owners_bill == case.reckon(case.readings(:owners)).bill
-  claim result.charterers_bill == case.reckon(case.readings(:charterers)).bill
+  claim result.owners_bill == case.bill_on(entitlement.readings_for(case.marks, :owners))
+  claim result.charterers_bill == case.bill_on(entitlement.readings_for(case.marks, :charterers))
   claim result.prices.size == case.marks.size
+  claim every index, mark in case.marks {
+    if mark.is_in_dispute() { is_price_of(result.prices[index], case, index) }
+  }
 
   // No cent of the gap is left out or charged twice, and none is put down to an agreed mark.
   claim result.prices.sum(price => price.share) == result.owners_bill - result.charterers_bill
@@ -45,7 +60,11 @@ pub fn price(case: Case) -> Priced {
       readings[at] == other.reading(if at < index { :owners } else { :charterers })
     }
 
-    invariant bill == case.reckon(readings).bill
+    invariant bill == case.bill_on(readings)
+    invariant every at in 0..index {
+      if case.marks[at].is_in_dispute() { is_price_of(prices[at], case, at) }
+    }
+
     invariant prices.sum(price => price.share) == bill - charterers_bill
     invariant every at in 0..index { case.marks[at].is_in_dispute() or prices[at].is_nothing() }
 
@@ -54,7 +73,9 @@ pub fn price(case: Case) -> Priced {
       continue
     }
 
+    prove readings == entitlement.readings_up_to(case.marks, index)
     readings[index] = mark.reading(:owners)
+    prove readings == entitlement.readings_up_to(case.marks, index + 1)
     next_bill = case.reckon(readings).bill
     prices.push(Price {
       if_owners_concede: bill_conceding(case, :owners, index) - owners_bill,
@@ -69,7 +90,15 @@ pub fn price(case: Case) -> Priced {
 }
 
 fn bill_conceding(case: Case, party: Party, index: Size) -> Int {
+  require index < case.marks.size
+  claim result == entitlement.bill_for(
+    case.terms,
+    entitlement.readings_conceding(case.marks, party, case.marks[index].id),
+    case.last_entry,
+  )
+
   var readings = case.readings(party)
   readings[index] = case.marks[index].reading(party.other())
+  prove readings == entitlement.readings_conceding(case.marks, party, case.marks[index].id)
   case.reckon(readings).bill
 }

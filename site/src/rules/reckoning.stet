@@ -37,14 +37,30 @@ pub fn Case.readings(self, party: Party) -> List<Reading> {
   @marks.map(mark => mark.reading(party))
 }
 
+pub spec fn Case.bill_on(self, readings: [Reading]) -> Int {
+  entitlement.bill_for(@terms, readings, @last_entry)
+}
+
+// The time, the bill and each stretch of the clock are what these readings call for.
+pub spec fn Case.is_reckoned(self, reckoning: Reckoning, readings: [Reading]) -> Bool {
+  run = reckoning.run
+  run.used == entitlement.time_used(@terms, readings, @last_entry)
+    and reckoning.bill == @bill_on(readings)
+    and readings.first_where(reading => reading.label == :laytime) is some(laytime)
+    and run.laytime == entitlement.clock_for(@terms, laytime, @last_entry)
+    and counting.tiles(run.stretches, run.laytime.start, run.laytime.end)
+    and every stretch in run.stretches {
+      counting.is_true(stretch, run.laytime, entitlement.spells_for(@terms, readings))
+    }
+}
+
 pub fn Case.reckon(self, readings: [Reading]) -> Reckoning {
   claim result.run.used
     == counting.used_by(result.run.laytime, @spells(readings), result.run.laytime.end)
   claim result.run.laytime.allowance == @tariff.allowance
   claim result.run.laytime.exceptions_end == @terms.exceptions_end
   claim result.bill == @tariff.bill(result.run.used)
-  claim result.run.used == entitlement.time_used(@terms, readings, @last_entry)
-  claim result.bill == entitlement.bill_for(@terms, readings, @last_entry)
+  claim @is_reckoned(result, readings)
 
   run = clock.run(@laytime(readings), @spells(readings))
   Reckoning { run, bill: @tariff.bill(run.used) }

@@ -85,7 +85,7 @@ view Concede(issue: Issue, party: Party) {
     data-party={party}
     aria-label="{party.title} concede {explain.title(issue.mark)}"
     aria-description={@change}
-    on.click={desk.change_mark(issue.mark.id, mark => mark.settle(party.other()))}
+    on.click={desk.change(call => call.concede(issue.mark.id, party))}
   >
     {@change}
   </button>
