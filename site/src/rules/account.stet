@@ -4,6 +4,7 @@ import ./call { Call }
 import ./clock { Minute }
 import ./entitlement
 import ./marks { Mark, Party, Reading }
+import ./outcomes
 import ./pricing { Price }
 import ./queries { Query }
 import ./reckoning { Case, Reckoning }
@@ -80,9 +81,11 @@ spec fn has_every_issue(figures: Figures) -> Bool {
 }
 
 spec fn is_issue_of(issue: Issue, case: Case) -> Bool {
-  any index, mark in case.marks {
+  (any index, mark in case.marks {
     mark == issue.mark and pricing.is_price_of(issue.price, case, index)
-  }
+  })
+    and (issue.verdict == :changes_bill) == not issue.price.is_nothing()
+    and if issue.verdict is :moot(_) { outcomes.makes_no_difference(case, issue.mark.id) }
 }
 
 // The diary and its events are passed in, since reading them again at every change would be slow.

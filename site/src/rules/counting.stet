@@ -4,6 +4,10 @@ import ./clock { Laytime, Spell, Stretch }
 
 spec fn covers(spell: Spell, minute: Int) -> Bool { spell.from <= minute < spell.to }
 
+pub spec fn rate_of(spell: Spell, minute: Int) -> Int {
+  if covers(spell, minute) { spell.rate } else { 100 }
+}
+
 // The lowest rate of the spells that cover a minute. With none, it counts in full.
 pub spec fn lowest(spells: [Spell], minute: Int) -> Int {
   claim 0 <= result <= 100
@@ -103,4 +107,41 @@ pub proof fn nothing_is_deducted_twice(laytime: Laytime, some_spells: [Spell], o
   // Each list has all of the other's stoppages, so neither can count more time.
   stoppages_never_add_time(laytime, some_spells, others, laytime.end)
   stoppages_never_add_time(laytime, others, some_spells, laytime.end)
+}
+
+pub proof fn time_only_grows(laytime: Laytime, spells: [Spell], earlier: Int, later: Int) {
+  require earlier <= later
+  decreases later - earlier
+  claim used_by(laytime, spells, earlier) <= used_by(laytime, spells, later)
+
+  if earlier < later { time_only_grows(laytime, spells, earlier, later - 1) }
+}
+
+// A clock that starts no sooner, and never runs at a higher rate, has used no more.
+pub proof fn lower_rates_count_less(
+  slow: Laytime,
+  low: [Spell],
+  fast: Laytime,
+  high: [Spell],
+  moment: Int,
+) {
+  require fast.start <= slow.start
+  require slow.allowance == fast.allowance and slow.exceptions_end == fast.exceptions_end
+  require every minute in slow.start..moment { lowest(low, minute) <= lowest(high, minute) }
+  claim used_by(slow, low, moment) <= used_by(fast, high, moment)
+
+  if moment > slow.start { lower_rates_count_less(slow, low, fast, high, moment - 1) }
+}
+
+pub proof fn same_rates_count_the_same(
+  laytime: Laytime,
+  one: [Spell],
+  other: [Spell],
+  moment: Int,
+) {
+  require every minute in laytime.start..moment { lowest(one, minute) == lowest(other, minute) }
+  claim used_by(laytime, one, moment) == used_by(laytime, other, moment)
+
+  lower_rates_count_less(laytime, one, laytime, other, moment)
+  lower_rates_count_less(laytime, other, laytime, one, moment)
 }

@@ -1,0 +1,400 @@
+// What it means for a dispute to make no difference, and why each of the page's reasons shows that.
+// Nothing here is built into the page.
+import ./clock { Laytime, Minute, Spell }
+import ./counting { lowest, used_by }
+import ./entitlement { billed_reading }
+import ./marks { Mark, Party, Reading }
+import ./reckoning { Case }
+
+// One way for all the disputes to end: each mark is read as one party or the other reads it.
+pub spec fn is_outcome(readings: [Reading], case: Case) -> Bool {
+  readings.size == case.marks.size and every index, mark in case.marks {
+    readings[index] == billed_reading(mark, :owners)
+      or readings[index] == billed_reading(mark, :charterers)
+  }
+}
+
+// Two outcomes in which every other dispute ends in the same way.
+pub spec fn differ_only_in(one: [Reading], other: [Reading], case: Case, id: Int) -> Bool {
+  is_outcome(one, case)
+    and is_outcome(other, case)
+    and every index, mark in case.marks { mark.id == id or one[index] == other[index] }
+}
+
+pub spec fn makes_no_difference(case: Case, id: Int) -> Bool {
+  opaque
+
+  every one: List<Reading> {
+    every other: List<Reading> {
+      if differ_only_in(one, other, case, id) { case.bill_on(one) == case.bill_on(other) }
+    }
+  }
+}
+
+pub spec fn clock_in(case: Case, readings: [Reading]) -> Laytime {
+  opaque
+
+  laytime = readings.first_where(reading => reading.label == :laytime)
+    else return Laytime { start: 0, end: 0, allowance: 0, exceptions_end: false }
+  entitlement.clock_for(case.terms, laytime, case.last_entry)
+}
+
+pub spec fn clock_of(case: Case, party: Party) -> Laytime {
+  clock_in(case, entitlement.readings_for(case.marks, party))
+}
+
+pub spec fn spells_in(case: Case, readings: [Reading]) -> [Spell] {
+  entitlement.spells_for(case.terms, readings)
+}
+
+pub spec fn spell_of(case: Case, mark: Mark, party: Party) -> Spell {
+  entitlement.spell_for(case.terms, billed_reading(mark, party))
+}
+
+// An outcome's clock is the one that its reading of the laytime mark gives.
+proof fn clock_follows_its_mark(case: Case, readings: [Reading], index: Int) {
+  require is_outcome(readings, case)
+    and 0 <= index < case.marks.size
+    and case.marks[index].is_laytime()
+
+  spec clock = clock_in(case, readings)
+  claim clock == entitlement.clock_for(case.terms, readings[index], case.last_entry)
+  claim entitlement.time_used(case.terms, readings, case.last_entry)
+    == used_by(clock, spells_in(case, readings), clock.end)
+
+  prove every at, mark in case.marks { mark.is_laytime() == (at == index) }
+  prove every at, reading in readings { (reading.label == :laytime) == (at == index) }
+  prove readings.first_where(reading => reading.label == :laytime) == readings[index]
+}
+
+proof fn clock_is_one_partys(case: Case, readings: [Reading]) {
+  require is_outcome(readings, case)
+
+  spec clock = clock_in(case, readings)
+  claim clock == clock_of(case, :owners) or clock == clock_of(case, :charterers)
+  claim clock.allowance == case.tariff.allowance
+    and clock.exceptions_end == case.terms.exceptions_end
+  claim entitlement.time_used(case.terms, readings, case.last_entry)
+    == used_by(clock, spells_in(case, readings), clock.end)
+
+  if case.marks.find_where(mark => mark.is_laytime()) is some(index) {
+    clock_follows_its_mark(case, readings, index)
+    clock_follows_its_mark(case, entitlement.readings_for(case.marks, :owners), index)
+    clock_follows_its_mark(case, entitlement.readings_for(case.marks, :charterers), index)
+  }
+}
+
+// Both parties' clocks run within this one.
+pub spec fn spans_both_clocks(widest: Laytime, case: Case) -> Bool {
+  widest.allowance == case.tariff.allowance
+    and widest.exceptions_end == case.terms.exceptions_end
+    and every party: Party {
+      widest.start <= clock_of(case, party).start and clock_of(case, party).end <= widest.end
+    }
+}
+
+// Whoever is right about a mark, it takes out at least this much.
+pub spec fn is_common_ground(spell: Spell, case: Case, mark: Mark) -> Bool {
+  is_within(spell, spell_of(case, mark, :owners))
+    and is_within(spell, spell_of(case, mark, :charterers))
+}
+
+spec fn is_within(less: Spell, more: Spell) -> Bool {
+  more.from <= less.from and less.to <= more.to and more.rate <= less.rate
+}
+
+// No outcome goes over the allowance, and time saved earns nothing.
+pub proof fn within_allowance(case: Case, id: Int, widest: Laytime, conceded: [Spell]) {
+  require case.tariff.despatch == 0 and spans_both_clocks(widest, case)
+  require every spell in conceded {
+    any mark in case.marks { is_common_ground(spell, case, mark) }
+  }
+
+  require used_by(widest, conceded, widest.end) <= widest.allowance
+  claim makes_no_difference(case, id)
+
+  prove every readings: List<Reading> {
+    if is_outcome(readings, case) { case.bill_on(readings) == 0 }
+  } by {
+    clock_is_one_partys(case, readings)
+    spec clock = clock_in(case, readings)
+    prove every minute: Int {
+      lowest(spells_in(case, readings), minute) <= lowest(conceded, minute)
+    }
+
+    counting.lower_rates_count_less(clock, spells_in(case, readings), widest, conceded, clock.end)
+    counting.time_only_grows(widest, conceded, clock.end, widest.end)
+    prove entitlement.time_used(case.terms, readings, case.last_entry) <= case.tariff.allowance
+  }
+}
+
+// Laytime deducts nothing itself, so only its clock matters.
+pub proof fn same_clock(case: Case, mark: Mark) {
+  require case.marks.has(mark) and mark.is_laytime()
+  require clock_of(case, :owners) == clock_of(case, :charterers)
+  claim makes_no_difference(case, mark.id)
+
+  prove every one: List<Reading> {
+    every other: List<Reading> {
+      if differ_only_in(one, other, case, mark.id) { case.bill_on(one) == case.bill_on(other) }
+    }
+  } by {
+    clock_is_one_partys(case, one)
+    clock_is_one_partys(case, other)
+    spec clock = clock_in(case, one)
+    prove every each in case.marks {
+      if each.id == mark.id { each == mark }
+    }
+
+    prove every index, spell in spells_in(case, one) {
+      spell == spells_in(case, other)[index]
+        or spell.rate == 100 and spells_in(case, other)[index].rate == 100
+    }
+
+    prove every minute: Int {
+      lowest(spells_in(case, one), minute) == lowest(spells_in(case, other), minute)
+    }
+
+    counting.same_rates_count_the_same(
+      clock,
+      spells_in(case, one),
+      spells_in(case, other),
+      clock.end,
+    )
+  }
+}
+
+// With at most one other dispute, every outcome is a party's own, or has that party conceding.
+pub proof fn both_concessions_are_free(case: Case, mark: Mark) {
+  require case.marks.has(mark) and mark.is_in_dispute()
+  require case.marks.count(other => other.is_in_dispute()) <= 2
+  require every party: Party {
+    entitlement.concession(case.terms, case.marks, case.last_entry, party, mark.id) == 0
+  }
+
+  claim makes_no_difference(case, mark.id)
+
+  if case.marks.find(mark) is some(at) {
+    count_differs_at(
+      case.marks,
+      at,
+      other => other.is_in_dispute(),
+      other => other.is_in_dispute() and other.id != mark.id,
+    )
+  }
+
+  prove case.marks.count(other => other.is_in_dispute() and other.id != mark.id) <= 1
+  spec rival = case.marks.find_where(other => other.is_in_dispute() and other.id != mark.id)
+  prove every index, other in case.marks {
+    if other.is_in_dispute() and other.id != mark.id { rival == index }
+  }
+
+  prove every one: List<Reading> {
+    every other: List<Reading> {
+      if differ_only_in(one, other, case, mark.id) { case.bill_on(one) == case.bill_on(other) }
+    }
+  } by {
+    spec party: Party = if rival is some(index)
+        and one[index] != billed_reading(case.marks[index], :owners) {
+      :charterers
+    } else {
+      :owners
+    }
+
+    is_own_or_conceded(case, mark, party, one)
+    is_own_or_conceded(case, mark, party, other)
+  }
+}
+
+proof fn is_own_or_conceded(case: Case, mark: Mark, party: Party, readings: [Reading]) {
+  require case.marks.has(mark) and is_outcome(readings, case)
+  require every index, other in case.marks {
+    other.id == mark.id or readings[index] == billed_reading(other, party)
+  }
+
+  claim readings == entitlement.readings_for(case.marks, party)
+    or readings == entitlement.readings_conceding(case.marks, party, mark.id)
+
+  if case.marks.find(mark) is some(at) {
+    prove every index, other in case.marks { (other.id == mark.id) == (index == at) }
+    if readings[at] == billed_reading(mark, party) {
+      prove readings == entitlement.readings_for(case.marks, party)
+    } else {
+      prove readings == entitlement.readings_conceding(case.marks, party, mark.id)
+    }
+  }
+}
+
+// In every outcome, the clock has stopped by this time or exceptions have ended.
+pub spec fn exceptions_are_over(case: Case, at: Int) -> Bool {
+  opaque
+
+  every readings: List<Reading> {
+    if is_outcome(readings, case) { are_over_in(case, readings, at) }
+  }
+}
+
+spec fn are_over_in(case: Case, readings: [Reading], at: Int) -> Bool {
+  clock = clock_in(case, readings)
+  at >= clock.end
+    or clock.exceptions_end and used_by(clock, spells_in(case, readings), at) >= clock.allowance
+}
+
+// No outcome uses up the allowance later than a clock that starts last and allows every claim.
+pub proof fn allowance_has_run_out(case: Case, late: Laytime, claimed: [Spell], at: Int) {
+  require late.allowance == case.tariff.allowance
+    and late.exceptions_end == case.terms.exceptions_end
+  require every party: Party {
+    clock_of(case, party).start <= late.start and clock_of(case, party).end <= late.end
+  }
+
+  require at >= late.end
+    or late.exceptions_end
+      and used_by(late, claimed, at) >= late.allowance
+      and every mark in case.marks {
+        claimed.has(spell_of(case, mark, :owners))
+          and claimed.has(spell_of(case, mark, :charterers))
+      }
+
+  claim exceptions_are_over(case, at)
+
+  prove every readings: List<Reading> {
+    if is_outcome(readings, case) { are_over_in(case, readings, at) }
+  } by {
+    clock_is_one_partys(case, readings)
+    if at < late.end {
+      prove every spell in spells_in(case, readings) { claimed.has(spell) }
+      prove every minute: Int {
+        lowest(claimed, minute) <= lowest(spells_in(case, readings), minute)
+      }
+
+      counting.lower_rates_count_less(
+        late,
+        claimed,
+        clock_in(case, readings),
+        spells_in(case, readings),
+        at,
+      )
+    }
+  }
+}
+
+// Two spells give a minute the same rate, or neither goes below what the others give it.
+pub spec fn agree_at(one: Spell, other: Spell, others: [Spell], minute: Int) -> Bool {
+  counting.rate_of(one, minute) == counting.rate_of(other, minute)
+    or min(counting.rate_of(one, minute), counting.rate_of(other, minute)) >= lowest(others, minute)
+}
+
+// The two readings agree on every minute in which an exception could count.
+pub proof fn same_rates(
+  case: Case,
+  mark: Mark,
+  others: [Spell],
+  widest: Laytime,
+  last_exception: Int,
+) {
+  require case.marks.has(mark) and not mark.is_laytime()
+  require spans_both_clocks(widest, case) and exceptions_are_over(case, last_exception)
+  require every spell in others {
+    any other in case.marks { other.id != mark.id and is_common_ground(spell, case, other) }
+  }
+
+  require every minute in widest.start..min(widest.end, last_exception) {
+    agree_at(spell_of(case, mark, :owners), spell_of(case, mark, :charterers), others, minute)
+  }
+
+  claim makes_no_difference(case, mark.id)
+
+  prove every one: List<Reading> {
+    every other: List<Reading> {
+      if differ_only_in(one, other, case, mark.id) { case.bill_on(one) == case.bill_on(other) }
+    }
+  } by {
+    clock_is_one_partys(case, one)
+    clock_is_one_partys(case, other)
+    if case.marks.find_where(each => each.is_laytime()) is some(index) {
+      clock_follows_its_mark(case, one, index)
+      clock_follows_its_mark(case, other, index)
+    }
+
+    spec clock = clock_in(case, one)
+    prove clock == clock_in(case, other)
+    prove are_over_in(case, one, last_exception)
+    spec until = min(clock.end, last_exception)
+    prove every minute in clock.start..until {
+      lowest(spells_in(case, one), minute) == lowest(spells_in(case, other), minute)
+    } by {
+      is_no_lower(case, mark, others, one, other, minute)
+      is_no_lower(case, mark, others, other, one, minute)
+    }
+
+    counting.same_rates_count_the_same(clock, spells_in(case, one), spells_in(case, other), until)
+    if until < clock.end {
+      spec out = max(until, clock.start)
+      counting.later_stoppages_deduct_nothing(clock, spells_in(case, one), out, clock.end)
+      counting.later_stoppages_deduct_nothing(clock, spells_in(case, other), out, clock.end)
+    }
+  }
+}
+
+proof fn is_no_lower(
+  case: Case,
+  mark: Mark,
+  others: [Spell],
+  one: [Reading],
+  other: [Reading],
+  minute: Int,
+) {
+  require case.marks.has(mark) and differ_only_in(one, other, case, mark.id)
+  require every spell in others {
+    any each in case.marks { each.id != mark.id and is_common_ground(spell, case, each) }
+  }
+
+  require agree_at(spell_of(case, mark, :owners), spell_of(case, mark, :charterers), others, minute)
+  claim lowest(spells_in(case, one), minute) >= lowest(spells_in(case, other), minute)
+
+  spec floor = lowest(spells_in(case, other), minute)
+  prove every each in case.marks {
+    if each.id == mark.id { each == mark }
+  }
+
+  prove every index in 0..case.marks.size {
+    floor <= counting.rate_of(spells_in(case, other)[index], minute)
+  }
+
+  prove floor <= lowest(others, minute)
+  prove every spell in spells_in(case, one) { floor <= counting.rate_of(spell, minute) }
+}
+
+// No rate changes between one moment and the next, so a minute goes as the last moment before it.
+pub proof fn moments_stand_for_all(
+  one: Spell,
+  other: Spell,
+  others: [Spell],
+  moments: [Minute],
+  from: Minute,
+  to: Int,
+) {
+  require moments.has(from) and has_ends(moments, one) and has_ends(moments, other)
+  require every spell in others { has_ends(moments, spell) }
+  claim if every at in moments { not (from <= at < to) or agree_at(one, other, others, at) } {
+    every minute in from..to { agree_at(one, other, others, minute) }
+  }
+
+  if to > from {
+    moments_stand_for_all(one, other, others, moments, from, to - 1)
+  }
+
+  if to - 1 > from and every at in moments { at != to - 1 } {
+    prove every spell in others {
+      counting.rate_of(spell, to - 1) == counting.rate_of(spell, to - 2)
+    }
+
+    prove lowest(others, to - 1) == lowest(others, to - 2)
+    prove agree_at(one, other, others, to - 1) == agree_at(one, other, others, to - 2)
+  }
+}
+
+spec fn has_ends(moments: [Minute], spell: Spell) -> Bool {
+  moments.has(spell.from) and moments.has(spell.to)
+}
