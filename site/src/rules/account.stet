@@ -45,6 +45,7 @@ pub type Account {
     }
   }
   claim @is_final == @queries.is_empty()
+  claim if @is_final { @figures is not none }
   claim if @is_final {
     every mark in @call.marks {
       every party: Party { mark.reading(party).is_whole() }
@@ -91,6 +92,8 @@ spec fn is_issue_of(issue: Issue, case: Case) -> Bool {
 // The diary and its events are passed in, since reading them again at every change would be slow.
 pub fn Account.new(call: Call, diary: Diary, events: [Reading]) -> Account {
   claim identical(result.call, call)
+  claim result.suggestions == events.filter(event => not call.has_dealt_with(event, events))
+  claim result.is_final == queries.are_answered(call, diary, result.suggestions)
   claim if result.figures is some(figures) and diary.phrases.last() is some(last) {
     figures.case.last_entry == last.at
   }

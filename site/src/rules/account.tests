@@ -80,3 +80,83 @@ test "disputes are in order of time, whichever was marked first" {
   figures = account_of(call).figures else panic("it has terms and laytime")
   expect figures.issues.map(issue => issue.mark.id) == [1, 2]
 }
+
+table Entry | text: Str {
+  notice    | "NOR tendered"
+  started   | "Rain started"
+  stopped   | "Rain stopped"
+  both      | "Rain started, crane 2 failed"
+  repaired  | "Crane 2 repaired"
+  completed | "Completed loading"
+}
+
+type Entries = List<Entry> where 1 <= it.size <= 6
+type Small = Int where 0 <= it < 6
+
+type Deed =
+  | mark_all
+  | pair(start: Small, end: Small?)
+  | dispute(mark: Small)
+  | settle(mark: Small, winner: Party)
+  | move(mark: Small, party: Party, side: marks.Side, phrase: Small)
+  | edit_diary(entries: Entries, is_dated: Bool)
+  | clear_terms
+
+fn diary_of(entries: [Entry], is_dated: Bool) -> Text {
+  var text = if is_dated { "4 Jan" } else { "0030 Arrived\n4 Jan" }
+  for index, entry in entries { text.add("\n0{index + 1}00 {entry.text}") }
+  text
+}
+
+fn perform(edit call: Call, deed: Deed) {
+  anchors = call.diary().phrases.map(events.anchor)
+  match deed {
+    :mark_all => for event in account_of(call).suggestions { _ = call.add_mark(event) }
+    :pair(start, end) => _ = call.add_mark(Reading {
+      label: :rain,
+      start: anchors[start % anchors.size],
+      end: end.map(last => anchors[last % anchors.size]),
+    })
+    :dispute(id) => call.change_mark(id, mark => mark.dispute(Terms {}))
+    :settle(id, winner) => call.concede(id, winner.other())
+    :move(id, party, side, phrase) =>
+      call.change_mark(id, mark => mark.move(party, side, anchors[phrase % anchors.size]))
+    :edit_diary(entries, is_dated) => call.revise(diary_of(entries, is_dated))
+    :clear_terms => call.terms = Terms {}
+  }
+}
+
+// Does what a query's button leads to.
+fn answer(edit call: Call, query: Query, is_event: Bool) {
+  first = events.anchor(call.diary().phrases[0])
+  late = Anchor { at: first.at + 600, words: "Agent", is_typed: true }
+  match query {
+    :no_terms => call.terms = Terms { hours: 4, demurrage: 2400 }
+    :undated_lines => call.revise("4 Jan\n{call.text}")
+    :no_laytime => _ = call.add_mark(Reading { label: :laytime, start: first, end: late })
+    :flawed(flawed, party, :lost_phrase(:start)) =>
+      call.change_mark(flawed.id, mark => mark.move(party, :start, first))
+    :flawed(flawed, party, _) => call.change_mark(flawed.id, mark => mark.move(party, :end, late))
+    :unmarked_without_end(event) => if is_event {
+      _ = call.add_mark(event)
+    } else {
+      call.dismiss(event)
+    }
+  }
+}
+
+test "whatever has been done to a call, answering its queries makes it final" (
+  entries: Entries,
+  deeds: List<Deed>,
+  is_event: Bool,
+) {
+  var call = unmarked(diary_of(entries, true))
+  for deed in deeds { perform(edit call, deed) }
+
+  // A query takes at most four answers, which are two ends for each party.
+  for _ in 0..4 * account_of(call).queries.size {
+    answer(edit call, account_of(call).queries.first() else break, is_event)
+  }
+
+  expect account_of(call).is_final
+}

@@ -55,6 +55,13 @@ pub fn Call.has_laytime(self) -> Bool { @marks.any(mark => mark.is_laytime()) }
 
 // Returns the new mark's id, or none if it would be a second laytime.
 pub fn Call.add_mark(edit self, reading: Reading) -> Int? {
+  claim (result is none) == (reading.label == :laytime and (old self).has_laytime())
+  claim if result is some(id) {
+    @marks == old @marks + [Mark { id, position: :agreed(reading) }]
+  } else {
+    @marks == old @marks
+  }
+
   if reading.label == :laytime and @has_laytime() { return none }
   id = (@marks.map(mark => mark.id).max() else 0) + 1
 
@@ -92,20 +99,58 @@ pub fn Call.concede(edit self, id: Int, party: Party) {
   @change_mark(id, mark => mark.settle(party.other()))
 }
 
+// The clerk has said what to do about an event: it's turned down, or a mark with its label starts
+// on its phrase, or that phrase starts as many marks as it does events.
+pub spec fn Call.has_dealt_with(self, event: Reading, found: [Reading]) -> Bool {
+  if event.label == :laytime { return @has_laytime() }
+  @dismissed.has(Dismissal { start: event.start, label: event.label })
+    or (any mark in @marks {
+      starts_stoppage(mark, event.start) and mark.label() == event.label
+    })
+    or @marks.count(mark => starts_stoppage(mark, event.start))
+      >= found.count(other => other.start == event.start and other.label != :laytime)
+}
+
+spec fn starts_stoppage(mark: Mark, start: Anchor) -> Bool {
+  not mark.is_laytime()
+    and (mark.stated_by(:owners).start == start or mark.stated_by(:charterers).start == start)
+}
+
 // The events that have been found in the diary, less those that are marked or turned down.
 pub fn Call.suggestions(self, found: [Reading]) -> List<Reading> {
-  found.filter(event => {
-    if event.label == :laytime { return not @has_laytime() }
-    rivals = found.count(other => other.start == event.start and other.label != :laytime)
-    marked = @marks.filter(mark => not mark.is_laytime() and mark.starts_with(event.start))
+  claim result == found.filter(event => not @has_dealt_with(event, found))
 
-    // A mark that has been relabelled still answers the suggestion that it came from.
-    is_marked = marked.size >= rivals or marked.any(mark => mark.label() == event.label)
-    not is_marked and not @dismissed.has(Dismissal { start: event.start, label: event.label })
-  })
+  // No event drops out of sight unless the clerk has turned it down, or put a mark on its phrase.
+  claim every event in found {
+    result.has(event)
+      or event.label == :laytime
+      or @dismissed.any(dismissal => dismissal.start == event.start)
+      or @marks.any(mark => starts_stoppage(mark, event.start))
+  }
+
+  found.filter(event => @is_pending(event, found))
+}
+
+fn Call.is_pending(self, event: Reading, found: [Reading]) -> Bool {
+  claim result == not @has_dealt_with(event, found)
+
+  if event.label == :laytime { return not @has_laytime() }
+  rivals = found.count(other => other.start == event.start and other.label != :laytime)
+  marked = @marks.filter(mark => not mark.is_laytime() and mark.starts_with(event.start))
+  proof filter_same(
+    @marks,
+    mark => not mark.is_laytime() and mark.starts_with(event.start),
+    mark => starts_stoppage(mark, event.start),
+  )
+
+  // A mark that has been relabelled still answers the suggestion that it came from.
+  is_marked = marked.size >= rivals or marked.any(mark => mark.label() == event.label)
+  not is_marked and not @dismissed.has(Dismissal { start: event.start, label: event.label })
 }
 
 pub fn Call.dismiss(edit self, event: Reading) {
+  claim @dismissed == old @dismissed + [Dismissal { start: event.start, label: event.label }]
+
   @dismissed.push(Dismissal { start: event.start, label: event.label })
 }
 

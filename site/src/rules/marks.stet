@@ -113,6 +113,17 @@ pub fn Mark.withdraw_dispute(edit self) {
 
 // Replaces a party's reading, which for an agreed mark is also the other's.
 fn Mark.restate(edit self, party: Party, reading: Reading) {
+  claim @stated_by(party)
+    == if (reading.label == :laytime) == (old self).is_laytime() {
+      reading
+    } else {
+      (old self).stated_by(party)
+    }
+
+  claim if old @position is :disputed(_) {
+    @stated_by(party.other()) == (old self).stated_by(party.other())
+  }
+
   if (reading.label == :laytime) != @is_laytime() { return }
   @position = match @position {
     :agreed(_) => :agreed(reading)
@@ -131,6 +142,27 @@ pub fn Mark.set_rate(edit self, party: Party, rate: Rate?) {
 
 // Moves one end of a party's reading. An end that neither party had is given to both.
 pub fn Mark.move(edit self, party: Party, side: Side, anchor: Anchor) {
+  spec was = (old self).stated_by(party)
+  claim @stated_by(party)
+    == if side == :start {
+      Reading { ..was, start: anchor }
+    } else {
+      Reading { ..was, end: anchor }
+    }
+
+  claim @id == old @id and @comments == old @comments and @settled_for() == (old self).settled_for()
+
+  // One party can't move an end that the other has given.
+  spec theirs = (old self).stated_by(party.other())
+  claim if old @position is :disputed(_) {
+    @stated_by(party.other())
+      == if side == :end and theirs.end is none {
+        Reading { ..theirs, end: anchor }
+      } else {
+        theirs
+      }
+  }
+
   if side == :start {
     return @restate(party, Reading { ..@stated_by(party), start: anchor })
   }

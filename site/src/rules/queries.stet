@@ -2,6 +2,7 @@
 import ../reading/diary { Diary }
 import ../reading/events
 import ./call { Call }
+import ./entitlement
 import ./marks { Anchor, Mark, Party, Reading }
 
 // A question about one party's reading of a mark.
@@ -14,7 +15,57 @@ pub type Query =
   | flawed(mark: Mark, party: Party, flaw: Flaw)
   | unmarked_without_end(Reading)
 
+// Whether an end of a mark is one of the diary's phrases, or was typed by the clerk.
+pub spec fn is_grounded(anchor: Anchor, diary: Diary) -> Bool {
+  anchor.is_typed
+    or any phrase in diary.phrases { phrase.at == anchor.at and phrase.words == anchor.words }
+}
+
+pub spec fn is_sound(reading: Reading, diary: Diary) -> Bool {
+  reading.end is some(end)
+    and reading.start.at <= end.at
+    and is_grounded(reading.start, diary)
+    and is_grounded(end, diary)
+}
+
+// There's nothing left to ask.
+pub spec fn are_answered(call: Call, diary: Diary, suggestions: [Reading]) -> Bool {
+  entitlement.is_complete(call.terms)
+    and call.has_laytime()
+    and diary.undated.is_empty()
+    and (every event in suggestions { event.end is not none })
+    and every mark in call.marks {
+      every party: Party { is_sound(entitlement.billed_reading(mark, party), diary) }
+    }
+}
+
+// A query is about something that's really missing. If that's in a mark, it names the party whose
+// reading has to be changed.
+spec fn is_warranted(query: Query, call: Call, diary: Diary, suggestions: [Reading]) -> Bool {
+  match query {
+    :no_terms => not entitlement.is_complete(call.terms)
+    :no_laytime => not call.has_laytime()
+    :undated_lines => not diary.undated.is_empty()
+    :unmarked_without_end(event) => suggestions.has(event) and event.end is none
+    :flawed(mark, party, flaw) => call.marks.has(mark)
+      and mark.stated_by(party) == entitlement.billed_reading(mark, party)
+      and has_flaw(mark.stated_by(party), flaw, diary)
+  }
+}
+
+spec fn has_flaw(reading: Reading, flaw: Flaw, diary: Diary) -> Bool {
+  match flaw {
+    :no_end => reading.end is none
+    :ends_before_start => reading.end is some(end) and end.at < reading.start.at
+    :lost_phrase(:start) => not is_grounded(reading.start, diary)
+    :lost_phrase(:end) => reading.end is some(end) and not is_grounded(end, diary)
+  }
+}
+
 pub fn raise(call: Call, diary: Diary, suggestions: [Reading]) -> List<Query> {
+  claim result.is_empty() == are_answered(call, diary, suggestions)
+  claim every query in result { is_warranted(query, call, diary, suggestions) }
+
   // An event without an end always raises a query, whether it has been marked or only found.
   claim if result.is_empty() {
     every mark in call.marks {
@@ -40,15 +91,21 @@ pub fn raise(call: Call, diary: Diary, suggestions: [Reading]) -> List<Query> {
   if call.terms.tariff() is none { queries.push(:no_terms) }
   if not call.has_laytime() { queries.push(:no_laytime) }
   if not diary.undated.is_empty() { queries.push(:undated_lines) }
-  for mark in call.marks {
-    if query_about(mark, anchors) is some(query) { queries.push(query) }
+  flawed = call.marks.filter_map(mark => query_about(mark, anchors))
+  endless: List<Query> =
+    suggestions.filter(event => event.end is none).map(event => :unmarked_without_end(event))
+  prove every mark in call.marks {
+    (query_about(mark, anchors) is none)
+      == every party: Party { is_sound(entitlement.billed_reading(mark, party), diary) }
   }
 
-  for event in suggestions {
-    if event.end is none { queries.push(:unmarked_without_end(event)) }
+  prove every mark in call.marks {
+    if query_about(mark, anchors) is some(query) { flawed.has(query) }
   }
 
-  queries
+  prove flawed.is_empty() == every mark in call.marks { query_about(mark, anchors) is none }
+  prove endless.is_empty() == every event in suggestions { event.end is not none }
+  queries + flawed + endless
 }
 
 // A mark is asked about one thing at a time.
