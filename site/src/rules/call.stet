@@ -156,6 +156,11 @@ pub fn Call.dismiss(edit self, event: Reading) {
 
 // Replaces the diary. A mark follows a phrase whose time or wording has been corrected.
 pub fn Call.revise(edit self, text: Str) {
+  claim @text == text and identical(@terms, old @terms) and @marks.size == (old @marks).size
+  claim every index, mark in old @marks {
+    revision.is_same_mark(mark, @marks[index], Draft.of((old self).diary()), Draft.of(@diary()))
+  }
+
   changes = Revision(Draft.of(@diary()), Draft.of(diary.read(text, @pasted_on)))
   @marks = @marks.map(mark => changes.follow_mark(mark))
   @text = text

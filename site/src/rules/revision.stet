@@ -3,7 +3,7 @@
 import ../reading/cues
 import ../reading/diary { Diary }
 import ../reading/events
-import ./marks { Anchor, Dispute, Mark, Position, Reading }
+import ./marks { Anchor, Dispute, Mark, Party, Position, Reading }
 
 // A diary before or after an edit: its phrases, and the events in it that have no end.
 pub data Draft { anchors: List<Anchor>, endless: List<Reading> }
@@ -16,15 +16,72 @@ pub fn Draft.of(read: Diary) -> Draft {
 }
 
 // `gone` has the phrases that the edit took out, and `fresh` those that it put in.
-pub type Revision { before: Draft, after: Draft, gone: List<Anchor>, fresh: List<Anchor> }
+pub type Revision {
+  pub readonly before: Draft,
+  pub readonly after: Draft,
+  gone: List<Anchor>,
+  fresh: List<Anchor>,
+}
+  claim every anchor in @gone { not @after.anchors.has(anchor) }
+  claim every anchor in @fresh { @after.anchors.has(anchor) }
 
 pub fn Revision.new(before: Draft, after: Draft) -> Revision {
+  claim result.before == before and result.after == after
+
   gone = before.anchors.filter(anchor => not after.anchors.has(anchor))
   fresh = after.anchors.filter(anchor => not before.anchors.has(anchor))
   Revision { before, after, gone, fresh }
 }
 
+// An edit changes nothing of a mark but its ends, and moves those only as the next rule allows.
+pub spec fn is_same_mark(was: Mark, now: Mark, before: Draft, after: Draft) -> Bool {
+  now.id == was.id
+    and now.comments == was.comments
+    and now.settled_for() == was.settled_for()
+    and now.is_in_dispute() == was.is_in_dispute()
+    and every party: Party {
+      is_same_event(was.stated_by(party), now.stated_by(party), before, after)
+    }
+}
+
+// A reading that moves doesn't land on an event that has just lost its end, or come to span a
+// second start or end like its own.
+spec fn is_same_event(was: Reading, now: Reading, before: Draft, after: Draft) -> Bool {
+  if now == was { return true }
+  if now.label != was.label
+      or now.rate != was.rate
+      or not is_same_phrase(was.start, now.start, after) {
+    return false
+  }
+
+  (some(old_end), some(end)) = (was.end, now.end) else return was.end is none and now.end is none
+  is_same_phrase(old_end, end, after)
+    and (every event in after.endless {
+      event.start != now.start
+        or any other in before.endless { other.start == was.start and other.label == event.label }
+    })
+    and (now.start.at == was.start.at and end.at == old_end.at
+      or every words in [now.start.words, end.words] {
+        repeats(words, now.start.at, end.at, after)
+          <= repeats(words, was.start.at, old_end.at, before)
+      })
+}
+
+// An end only leaves a phrase that has gone, and only for one with its time or its words.
+spec fn is_same_phrase(was: Anchor, now: Anchor, after: Draft) -> Bool {
+  now == was
+    or not after.anchors.has(was)
+      and after.anchors.has(now)
+      and (now.at == was.at or now.words == was.words)
+}
+
+spec fn repeats(words: Text, from: Int, to: Int, draft: Draft) -> Int {
+  draft.anchors.count(anchor => from < anchor.at < to and anchor.words == words)
+}
+
 pub fn Revision.follow_mark(self, mark: Mark) -> Mark {
+  claim is_same_mark(mark, result, @before, @after)
+
   position: Position = match mark.position {
     :agreed(reading) => :agreed(@follow(reading))
     :disputed(dispute) => :disputed(Dispute {
@@ -38,6 +95,8 @@ pub fn Revision.follow_mark(self, mark: Mark) -> Mark {
 }
 
 fn Revision.follow(self, reading: Reading) -> Reading {
+  claim is_same_event(reading, result, @before, @after)
+
   moved = Reading {
     ..reading,
     start: @successor(reading.start) else reading.start,
@@ -53,6 +112,8 @@ fn Revision.follow(self, reading: Reading) -> Reading {
 
 // A correction is only followed if there's no doubt which phrase became which.
 fn Revision.successor(self, anchor: Anchor) -> Anchor? {
+  claim if result is some(heir) { is_same_phrase(anchor, heir, @after) }
+
   if not @gone.has(anchor) { return none }
   namesakes = @gone.filter(other => other.words == anchor.words)
   retimed = @fresh.filter(other => other.words == anchor.words)
@@ -80,18 +141,24 @@ fn Revision.hides_endless(self, reading: Reading, moved: Reading) -> Bool {
 // A mark that comes to span another shower's start or end has probably found the wrong phrase.
 fn Revision.takes_in_another(self, reading: Reading, moved: Reading) -> Bool {
   if moved.start.at == reading.start.at and moved.end?.at == reading.end?.at { return false }
-  (spanned, spans) = (words_within(reading, @before), words_within(moved, @after))
-  spans.any(words => {
-    spans.count(other => other == words) > spanned.count(other => other == words)
-      and (is_akin(words, reading) or is_akin(words, moved))
+  (some(old_end), some(end)) = (reading.end, moved.end) else return false
+  @after.anchors.any(anchor => {
+    moved.start.at < anchor.at < end.at
+      and @after.count(anchor.words, moved.start.at, end.at)
+        > @before.count(anchor.words, reading.start.at, old_end.at)
+      and (is_akin(anchor.words, reading) or is_akin(anchor.words, moved))
   })
 }
 
 fn is_akin(words: Str, reading: Reading) -> Bool {
-  cues.are_alike(reading.start.words, words) or reading.end?.words == words
+  reading.start.words == words
+    or reading.end?.words == words
+    or cues.are_alike(reading.start.words, words)
 }
 
-fn words_within(reading: Reading, draft: Draft) -> List<Text> {
-  end = reading.end else return []
-  draft.anchors.filter(anchor => reading.start.at < anchor.at < end.at).map(anchor => anchor.words)
+// How many of the phrases between two times have these words.
+fn Draft.count(self, words: Text, from: Int, to: Int) -> Int {
+  claim result == repeats(words, from, to, self)
+
+  @anchors.count(anchor => from < anchor.at < to and anchor.words == words)
 }
