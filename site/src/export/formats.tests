@@ -1,6 +1,9 @@
+import time { Date }
 import ../example
+import ../reading/diary { Diary }
 import ../reading/events
 import ../rules/call { Call }
+import ../rules/cases { Drawn }
 import ../rules/marks { Anchor, Comment }
 
 fn account_of(call: Call) -> (Account, Figures) {
@@ -103,4 +106,77 @@ test "despatch is stated as an amount that the owners pay" {
   (call.terms.basis, call.terms.hours) = (:hours, 100)
   expect plain_text(statement_of(call))
     .contains("USD 5,000.00 (provisional). Despatch, paid by owners.")
+}
+
+// What a party might type, as it's written and as the document has to escape it.
+table Remark | text: Str           | escaped: Str {
+  plain      | "The log says so."  | "The log says so."
+  commas     | "Rain; then, more"  | "Rain; then, more"
+  quotes     | `So-called "rain"`  | "So-called &quot;rain&quot;"
+  markup     | "<b>Wet</b> & cold" | "&lt;b&gt;Wet&lt;/b&gt; &amp; cold"
+}
+
+// Reads back an amount such as "USD −1,500.00", without the page's own code.
+fn cents_in(text: Str) -> Int? {
+  figures = try text.words().list().get(1)
+  figures.replace("−", "-").replace(",", "").replace(".", "").to_int()
+}
+
+test "every file has each dispute's prices and each comment, whatever the call" (
+  drawn: Drawn,
+  remarks: List<(u8, Party?, Remark)>,
+  settled: u8?,
+) {
+  case = drawn.case()
+  var call = Call {
+    vessel: "",
+    port: "",
+    text: "",
+    pasted_on: Date { year: 2027, month: 1, day: 8 },
+    terms: case.terms,
+    marks: case.marks,
+  }
+
+  for number, (id, by, remark) in remarks {
+    call.change_mark(Int(id) % case.marks.size, mark => mark.comments.push(Comment {
+      by,
+      text: "#{number} {remark.text}",
+    }))
+  }
+
+  if settled is some(id) { call.concede(id, :owners) }
+  account = Account(call, Diary {}, [])
+  figures = account.figures else panic("a case has terms and laytime")
+  written = statement.write(account, figures)
+  (text, html) = (plain_text(written), document(written).into_text())
+  for number, (_, by, remark) in remarks {
+    author = by?.title else "Clerk"
+    expect text.count("{author}: #{number} {remark.text}\n") == 1
+    expect html.count("{author}: #{number} {remark.escaped}<") == 1
+  }
+
+  rows = csv.rows(spreadsheet(account, figures), ',')
+  expect rows.size == 1 + call.marks.count(mark => mark.is_in_dispute())
+  names = ["Share of gap", "If owners concede", "If charterers concede"]
+  for column, name in names {
+    expected = figures.issues.map(
+      issue => [
+        issue.price.share,
+        issue.price.if_owners_concede,
+        issue.price.if_charterers_concede,
+      ][column]
+    )
+    expect text.lines().filter_map(line => cents_in(try line.strip_prefix("- {name}: ")))
+      == expected
+    expect html.split_text("<dt>{name}</dt><dd>")
+        .list()[1..]
+        .filter_map(rest => cents_in(rest.replace("<b>", "").replace("</b>", "").cut('<').0))
+      == expected
+    expect rows[1..].filter_map(row => row[4 + column].replace(".", "").to_int()) == expected
+  }
+
+  for index, issue in figures.issues {
+    expect rows[index + 1][9].lines().map(line => "{line.cut_text(": ").1 else ""}")
+      == issue.mark.comments.map(comment => comment.text)
+  }
 }

@@ -3,7 +3,7 @@ import ../explain
 import ../rules/account { Account, Figures, Issue }
 import ../rules/clock { full_rate }
 import ../rules/marks { Anchor, Mark, Party }
-import ../rules/terms { Terms }
+import ../rules/terms { Currency, Terms }
 import ../time_sheet
 import ../wording
 
@@ -22,8 +22,74 @@ pub data Statement {
   sheets: List<Sheet>,
 }
 
+spec fn has_comments(entry: Entry, mark: Mark) -> Bool {
+  opaque
+
+  entry.title == explain.title(mark) and every comment in mark.comments {
+    any fact in entry.facts {
+      fact.name == "Comment" and fact.value == "{comment.author()}: {comment.text}"
+    }
+  }
+}
+
+spec fn has_prices(entry: Entry, issue: Issue, currency: Currency) -> Bool {
+  opaque
+
+  entry.facts.size >= 4
+    and entry.facts[0].lead == "{explain.verdict_title(issue.verdict)}."
+    and entry.facts[1]
+      == Fact { name: "Share of gap", lead: wording.money(issue.price.share, currency) }
+    and entry.facts[2].name == "If owners concede"
+    and entry.facts[2].value
+      == "{currency.code} {wording.change(issue.price.if_owners_concede)} on their bill"
+    and entry.facts[3].name == "If charterers concede"
+    and entry.facts[3].value
+      == "{currency.code} {wording.change(issue.price.if_charterers_concede)} on their bill"
+}
+
+// Every open dispute is there once, in order, with its verdict, its three prices and its comments.
+spec fn has_disputes(section: Section, figures: Figures) -> Bool {
+  section.title == "Disputed passages"
+    and section.entries.size == figures.issues.size
+    and every index, issue in figures.issues {
+      has_prices(section.entries[index], issue, figures.case.terms.currency)
+        and has_comments(section.entries[index], issue.mark)
+    }
+}
+
+// Both bills and the gap are there, and each is called provisional unless it's final.
+spec fn has_bills(entry: Entry, figures: Figures, is_final: Bool) -> Bool {
+  opaque
+
+  currency = figures.case.terms.currency
+  caveat = if is_final { "" } else { " (provisional)" }
+  entry.facts.size == 3
+    and entry.facts[0].name == "Owners' reading"
+    and entry.facts[0].lead == "{wording.money(figures.owners.bill.abs(), currency)}{caveat}. "
+    and entry.facts[0].value.starts_with(explain.who_pays(figures.owners.bill))
+    and entry.facts[1].name == "Charterers' reading"
+    and entry.facts[1].lead == "{wording.money(figures.charterers.bill.abs(), currency)}{caveat}. "
+    and entry.facts[1].value.starts_with(explain.who_pays(figures.charterers.bill))
+    and entry.facts[2].lead == "{wording.money(figures.gap().abs(), currency)}{caveat}. "
+}
+
 pub fn write(account: Account, figures: Figures) -> Statement {
   claim result.is_final == account.is_final
+  claim any section in result.sections {
+    section.entries is [entry] and has_bills(entry, figures, account.is_final)
+  }
+
+  claim figures.issues.is_empty()
+    or any section in result.sections { has_disputes(section, figures) }
+
+  // Nor does settling a dispute, or agreeing a mark, lose its comments.
+  claim every mark in figures.case.marks {
+    if mark.settled_for() is not none or not mark.is_in_dispute() and not mark.comments.is_empty() {
+      any section in result.sections {
+        any entry in section.entries { has_comments(entry, mark) }
+      }
+    }
+  }
 
   agreed = figures.case.terms
   settled = figures.case.marks.filter(mark => mark.settled_for() is not none)
@@ -52,12 +118,26 @@ pub fn write(account: Account, figures: Figures) -> Statement {
     Section { title: "Terms", entries: [terms_entry(figures)] },
   ]
 
+  prove has_disputes(sections[2], figures)
+  prove every mark in settled {
+    any entry in sections[3].entries { has_comments(entry, mark) }
+  }
+
+  prove every mark in remarked {
+    any entry in sections[4].entries { has_comments(entry, mark) }
+  }
+
+  kept = sections.filter(section => not section.entries.is_empty())
+  prove every index in 1..5 {
+    sections[index].entries.is_empty() or kept.has(sections[index])
+  }
+
   Statement {
     title: "Laytime statement: {account.call.vessel}",
     subtitle: subtitle(account.call.port, figures),
     is_final: account.is_final,
     standing: explain.standing(account),
-    sections: sections.filter(section => not section.entries.is_empty()),
+    sections: kept,
     sheets: Party.all.map(party => Sheet {
       party,
       lines: time_sheet.lines(figures.case, party, figures.of(party).run),
@@ -80,6 +160,8 @@ fn query_entries(account: Account) -> List<Entry> {
 }
 
 fn bill_entry(figures: Figures, is_final: Bool) -> Entry {
+  claim has_bills(result, figures, is_final)
+
   currency = figures.case.terms.currency
   caveat = if is_final { "" } else { " (provisional)" }
   var facts = Party.all.map(party => {
@@ -98,6 +180,8 @@ fn bill_entry(figures: Figures, is_final: Bool) -> Entry {
 }
 
 fn issue_entry(issue: Issue, terms: Terms) -> Entry {
+  claim has_prices(result, issue, terms.currency) and has_comments(result, issue.mark)
+
   reason = explain.verdict_reason(issue.verdict).map(text => " {text}") else ""
   var prices: List<Fact> = [
     Fact { name: "Effect", lead: "{explain.verdict_title(issue.verdict)}.", value: reason },
@@ -112,6 +196,9 @@ fn issue_entry(issue: Issue, terms: Terms) -> Entry {
 }
 
 fn mark_entry(mark: Mark, terms: Terms, prices: [Fact]) -> Entry {
+  claim has_comments(result, mark)
+  claim result.facts.size >= prices.size and result.facts[..prices.size] == prices
+
   var facts = prices.list()
   if mark.settled_for() is some(winner) { facts.push(fact("Settled", "For the {winner.name}")) }
   if mark.position is :agreed(_) {
