@@ -45,6 +45,10 @@ pub live diary = diary.read(@source.0, @source.1)
 live found_events = events.find(@diary.phrases)
 pub live account = Account(@call, @diary, @found_events)
 
+// An account's proofs take its diary and events on trust, so those mustn't lag behind the call.
+tested claim @account.call == @call and @diary == @call.diary()
+tested claim @account.suggestions == @call.suggestions(events.find(@diary.phrases))
+
 pub live can_undo = @history.can_undo()
 pub live can_redo = @history.can_redo()
 
