@@ -85,9 +85,9 @@ pub fn is_bare_ending(phrase: Str) -> Bool {
 
 // Whether a phrase names no event, and at most says how long something goes on.
 pub fn is_only_timing(phrase: Str) -> Bool {
-  first = Line(phrase).tokens.first() else return true
-  topic(phrase) is none
-    and (first.kind == :number or timings.words().any(word => word == first.text))
+  tokens = Line(phrase).tokens
+  tokens.all(token => token.kind == :number)
+    or topic(phrase) is none and timings.words().any(word => word == tokens[0].text)
 }
 
 // Whether two phrases could be about the same kind of event. For a kind that isn't known, such as

@@ -13,20 +13,32 @@ const closings: List<Text> = ["", ",", ";", ".", "&", "and", "/", ")", "|"]
 // Finds the open periods among a line's times, and extends each over the sign that leaves it open.
 pub fn recognize(line: Line, times: [Stamp]) -> List<Stamp> {
   is_list = times.any(stamp => stamp.edge == :from)
-  times.map(stamp => {
+  List.filled_by(times.size, index => {
+    stamp = times[index]
     is_open = follows_from(line, stamp.first)
       or is_left_open(line, stamp)
-      or is_list and line.is_joined(stamp.end) and leads_nowhere(line, stamp.end)
+      or after_sign(line, stamp.end) is not none
+      or is_list and dashes_to_event(line, stamp, times.get(index + 1)?.first else line.tokens.size)
     if stamp.edge != :alone or not is_open { return stamp }
     Stamp { ..stamp, edge: :onward, end: after_sign(line, stamp.end) else stamp.end }
   })
+}
+
+// As in "1400- Rain", but not "1400- Pilot on board".
+fn dashes_to_event(line: Line, stamp: Stamp, end: Int) -> Bool {
+  line.is_joined(stamp.end)
+    and leads_nowhere(line, stamp.end)
+    and cues.topic(line.quote(stamp.end, end)) is not none
 }
 
 pub fn follows_from(line: Line, first: Int) -> Bool { line.has_one_of(first - 1, openings) }
 
 // In "Berth 1203-A" there's no period, but "Rain 1400-153" has one whose end can't be read.
 pub fn is_left_open(line: Line, figures: Stamp) -> Bool {
-  if after_sign(line, figures.end) is not none { return true }
+  if after_sign(line, figures.end) is not none and not is_empty_cell(line, figures.end) {
+    return true
+  }
+
   name = if line.at(figures.first - 1) == ":" { figures.first - 2 } else { figures.first - 1 }
   line.has_one_of(figures.end, stamps.range_signs)
     and cues.topic(line.at(name)) is some(label)
@@ -52,9 +64,9 @@ pub fn leads_nowhere(line: Line, sign: Int) -> Bool {
 
 // Whether such figures go on from a list, and so are a time.
 pub fn is_listed(line: Line, figures: Stamp, earlier: Stamp) -> Bool {
-  leads_nowhere(line, figures.end)
-    and (line.has_one_of(figures.first - 1, closings)
-      or earlier.edge == :until and line.is_joined(figures.end))
+  earlier.edge == :until
+    and leads_nowhere(line, figures.end)
+    and (line.has_one_of(figures.first - 1, closings) or line.is_joined(figures.end))
 }
 
 // After a table's figures, a dash that stands by itself is more likely an empty cell.

@@ -1,4 +1,5 @@
 // Periods with no end, from the pasted text to the query. `bill` is none if there's a query.
+import ../wording
 import ./lists { bill, phrases, stoppages, words }
 
 test "rain with no end is queried, however that's written" {
@@ -95,7 +96,13 @@ test "talk of rain from some time isn't rain" {
 }
 
 test "a dash that only leads to words or a number starts no period" {
-  line = each("Berth 1203-A", "C/P 2026-114", "Loading 1200 to hold 2", "Draft 11.20 - even keel")
+  line = each(
+    "Berth 1203-A",
+    "Berth 1203\t-",
+    "C/P 2026-114",
+    "Loading 1200 to hold 2",
+    "Draft 11.20 - even keel",
+  )
   expect phrases(line).is_empty()
   expect phrases("1400 - Rain started").map(phrase => phrase.edge.name) == ["alone"]
   expect words(each("Rain\t1400\t1500\t01:00\t-", "1400 1500 01:00 - Rain")) == ["Rain", "Rain"]
@@ -114,6 +121,16 @@ test "a time that's tacked on to a list, with no event of its own, is queried as
 }
 
 test "one that has words of its own isn't" {
-  line = each("1400 Hatches opened", "1400 - Pilot on board", "meal break from 1400")
+  line = each(
+    "1400 Hatches opened",
+    "1400 - Pilot on board",
+    "meal break from 1400",
+    "1400 1200 MT loaded",
+  )
   expect bill("Rain 1000-1130, {line}") == "2,700.00"
+}
+
+test "an entry after a period keeps its day, though a dash leads to its words" {
+  last = phrases("Rain 1800-0600; 0700- Pilot on board")[2]
+  expect wording.moment(last.at) == "Tue 5 Jan 07:00" and last.edge == :alone
 }

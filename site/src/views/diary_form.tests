@@ -58,3 +58,18 @@ test "correcting a time moves its mark, and deleting a line raises a query" {
   tab.click("Save")
   expect tab.is_visible("Find its end") and standing(tab) == "Provisional: 2 queries to answer"
 }
+
+test "rain that's added with no end keeps the total provisional until it's given one" {
+  tab = open_example()
+  paste_call(tab, "MV Merlion", placeholder.replace("1415-1530 Rain", "Rain 1415-1530, 1545-"))
+  tab.click("Mark all 5")
+  enter(tab, "Hours allowed", "20")
+  enter(tab, "Demurrage a day", "14400")
+  expect tab.texts(css(".queries p"))
+    == ["“Rain” (Mon 4 Jan 15:45) has no end. When did it finish?"]
+  expect tab.texts(css(".phrase")).has("15:45 Rain (from)") and bills(tab)[0] == "2,050.00"
+  tab.click("Give it an end")
+  tab.type("Time", "15:55")
+  tab.click("Use this time")
+  expect bills(tab)[0] == "1,950.00" and standing(tab) == "Final"
+}
