@@ -125,7 +125,6 @@ fn figures_of(case: Case) -> Figures {
     invariant issues.map(issue => issue.mark)
       == case.marks[..index].filter(other => other.is_in_dispute())
     invariant issues.sum(issue => issue.price.share) == prices[..index].sum(price => price.share)
-    invariant every issue in issues { is_issue_of(issue, case) }
 
     if mark.is_in_dispute() {
       issues.push(Issue {

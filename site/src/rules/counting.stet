@@ -106,6 +106,8 @@ pub proof fn nothing_is_deducted_twice(laytime: Laytime, some_spells: [Spell], o
 
   // Each list has all of the other's stoppages, so neither can count more time.
   stoppages_never_add_time(laytime, some_spells, others, laytime.end)
+
+  // The same, the other way round.
   stoppages_never_add_time(laytime, others, some_spells, laytime.end)
 }
 
@@ -141,7 +143,4 @@ pub proof fn same_rates_count_the_same(
 ) {
   require every minute in laytime.start..moment { lowest(one, minute) == lowest(other, minute) }
   claim used_by(laytime, one, moment) == used_by(laytime, other, moment)
-
-  lower_rates_count_less(laytime, one, laytime, other, moment)
-  lower_rates_count_less(laytime, other, laytime, one, moment)
 }

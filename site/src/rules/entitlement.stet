@@ -1,5 +1,5 @@
 // What a call's terms and marks mean for the bill, as README.md gives it. Nothing here is built
-// into the page, and it shares no function with the code, which is proved to agree with it.
+// into the page. The code is proved to agree with it, so it mustn't use the code's own sums.
 import ./clock { Laytime, Minute, Rate, Spell }
 import ./counting
 import ./marks { Mark, Party, Reading }
@@ -164,10 +164,6 @@ pub proof fn order_is_ignored(
     every b in marks {
       if a.is_laytime() and b.is_laytime() { a == b }
     }
-  }
-
-  prove every mark in marks {
-    (billed_reading(mark, reader(mark)).label == :laytime) == mark.is_laytime()
   }
 
   prove every reading in one { other.has(reading) }

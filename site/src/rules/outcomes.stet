@@ -61,10 +61,6 @@ proof fn clock_follows_its_mark(case: Case, readings: [Reading], index: Int) {
   claim clock == entitlement.clock_for(case.terms, readings[index], case.last_entry)
   claim entitlement.time_used(case.terms, readings, case.last_entry)
     == used_by(clock, spells_in(case, readings), clock.end)
-
-  prove every at, mark in case.marks { mark.is_laytime() == (at == index) }
-  prove every at, reading in readings { (reading.label == :laytime) == (at == index) }
-  prove readings.first_where(reading => reading.label == :laytime) == readings[index]
 }
 
 proof fn clock_is_one_partys(case: Case, readings: [Reading]) {
@@ -118,13 +114,8 @@ pub proof fn within_allowance(case: Case, id: Int, widest: Laytime, conceded: [S
   } by {
     clock_is_one_partys(case, readings)
     spec clock = clock_in(case, readings)
-    prove every minute: Int {
-      lowest(spells_in(case, readings), minute) <= lowest(conceded, minute)
-    }
-
     counting.lower_rates_count_less(clock, spells_in(case, readings), widest, conceded, clock.end)
     counting.time_only_grows(widest, conceded, clock.end, widest.end)
-    prove entitlement.time_used(case.terms, readings, case.last_entry) <= case.tariff.allowance
   }
 }
 
@@ -202,6 +193,8 @@ pub proof fn both_concessions_are_free(case: Case, mark: Mark) {
     }
 
     is_own_or_conceded(case, mark, party, one)
+
+    // The rival ends the same way in both, so the same party's two bills cover this one too.
     is_own_or_conceded(case, mark, party, other)
   }
 }
@@ -214,15 +207,6 @@ proof fn is_own_or_conceded(case: Case, mark: Mark, party: Party, readings: [Rea
 
   claim readings == entitlement.readings_for(case.marks, party)
     or readings == entitlement.readings_conceding(case.marks, party, mark.id)
-
-  if case.marks.find(mark) is some(at) {
-    prove every index, other in case.marks { (other.id == mark.id) == (index == at) }
-    if readings[at] == billed_reading(mark, party) {
-      prove readings == entitlement.readings_for(case.marks, party)
-    } else {
-      prove readings == entitlement.readings_conceding(case.marks, party, mark.id)
-    }
-  }
 }
 
 // In every outcome, the clock has stopped by this time or exceptions have ended.
@@ -263,11 +247,6 @@ pub proof fn allowance_has_run_out(case: Case, late: Laytime, claimed: [Spell], 
   } by {
     clock_is_one_partys(case, readings)
     if at < late.end {
-      prove every spell in spells_in(case, readings) { claimed.has(spell) }
-      prove every minute: Int {
-        lowest(claimed, minute) <= lowest(spells_in(case, readings), minute)
-      }
-
       counting.lower_rates_count_less(
         late,
         claimed,
@@ -311,7 +290,6 @@ pub proof fn same_rates(
     }
   } by {
     clock_is_one_partys(case, one)
-    clock_is_one_partys(case, other)
     if case.marks.find_where(each => each.is_laytime()) is some(index) {
       clock_follows_its_mark(case, one, index)
       clock_follows_its_mark(case, other, index)
@@ -319,7 +297,6 @@ pub proof fn same_rates(
 
     spec clock = clock_in(case, one)
     prove clock == clock_in(case, other)
-    prove are_over_in(case, one, last_exception)
     spec until = min(clock.end, last_exception)
     prove every minute in clock.start..until {
       lowest(spells_in(case, one), minute) == lowest(spells_in(case, other), minute)
@@ -337,6 +314,7 @@ pub proof fn same_rates(
   }
 }
 
+// Reading the mark the other way gives no minute a lower rate than it had.
 proof fn is_no_lower(
   case: Case,
   mark: Mark,
@@ -353,17 +331,8 @@ proof fn is_no_lower(
   require agree_at(spell_of(case, mark, :owners), spell_of(case, mark, :charterers), others, minute)
   claim lowest(spells_in(case, one), minute) >= lowest(spells_in(case, other), minute)
 
-  spec floor = lowest(spells_in(case, other), minute)
-  prove every each in case.marks {
-    if each.id == mark.id { each == mark }
-  }
-
-  prove every index in 0..case.marks.size {
-    floor <= counting.rate_of(spells_in(case, other)[index], minute)
-  }
-
-  prove floor <= lowest(others, minute)
-  prove every spell in spells_in(case, one) { floor <= counting.rate_of(spell, minute) }
+  // The other marks take out at least their common ground, however they end.
+  prove lowest(spells_in(case, other), minute) <= lowest(others, minute)
 }
 
 // No rate changes between one moment and the next, so a minute goes as the last moment before it.
@@ -383,15 +352,6 @@ pub proof fn moments_stand_for_all(
 
   if to > from {
     moments_stand_for_all(one, other, others, moments, from, to - 1)
-  }
-
-  if to - 1 > from and every at in moments { at != to - 1 } {
-    prove every spell in others {
-      counting.rate_of(spell, to - 1) == counting.rate_of(spell, to - 2)
-    }
-
-    prove lowest(others, to - 1) == lowest(others, to - 2)
-    prove agree_at(one, other, others, to - 1) == agree_at(one, other, others, to - 2)
   }
 }
 

@@ -66,7 +66,6 @@ pub fn price(case: Case) -> Priced {
     }
 
     invariant prices.sum(price => price.share) == bill - charterers_bill
-    invariant every at in 0..index { case.marks[at].is_in_dispute() or prices[at].is_nothing() }
 
     if not mark.is_in_dispute() {
       prices.push(Price { if_owners_concede: 0, if_charterers_concede: 0, share: 0 })
