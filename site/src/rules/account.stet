@@ -19,7 +19,11 @@ pub fn Figures.of(self, party: Party) -> read Reckoning {
   if party == :owners { @owners } else { @charterers }
 }
 
-pub fn Figures.gap(self) -> Int { @owners.bill - @charterers.bill }
+pub fn Figures.gap(self) -> Int {
+  claim @charterers.bill + result == @owners.bill
+
+  @owners.bill - @charterers.bill
+}
 
 pub fn Figures.issue(self, mark_id: Int) -> read Issue? {
   @issues.first_where(issue => issue.mark.id == mark_id)
@@ -85,7 +89,8 @@ spec fn is_issue_of(issue: Issue, case: Case) -> Bool {
   (any index, mark in case.marks {
     mark == issue.mark and pricing.is_price_of(issue.price, case, index)
   })
-    and (issue.verdict == :changes_bill) == not issue.price.is_nothing()
+    and (issue.verdict == :changes_bill)
+      == (issue.price != Price { if_owners_concede: 0, if_charterers_concede: 0, share: 0 })
     and if issue.verdict is :moot(_) { outcomes.makes_no_difference(case, issue.mark.id) }
 }
 
@@ -93,6 +98,7 @@ spec fn is_issue_of(issue: Issue, case: Case) -> Bool {
 pub fn Account.new(call: Call, diary: Diary, events: [Reading]) -> Account {
   claim identical(result.call, call)
   claim result.suggestions == events.filter(event => not call.has_dealt_with(event, events))
+  claim result.queries == queries.raise(call, diary, result.suggestions)
   claim result.is_final == queries.are_answered(call, diary, result.suggestions)
   claim if result.figures is some(figures) and diary.phrases.last() is some(last) {
     figures.case.last_entry == last.at

@@ -9,6 +9,11 @@ import ./marks { Anchor, Dispute, Mark, Party, Position, Reading }
 pub data Draft { anchors: List<Anchor>, endless: List<Reading> }
 
 pub fn Draft.of(read: Diary) -> Draft {
+  claim result.anchors == read.phrases.map(phrase => Anchor { at: phrase.at, words: phrase.words })
+  claim every event: Reading {
+    result.endless.has(event) == (event.end is none and events.find(read.phrases).has(event))
+  }
+
   Draft {
     anchors: read.phrases.map(events.anchor),
     endless: events.find(read.phrases).filter(event => event.end is none),
