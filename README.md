@@ -54,45 +54,104 @@ day into the next. After "Rain 0830-0900, 2200-2300", a line at 0930 stays on th
 and begins no period of its own, such as the 01:00 in a table's row "1400 1500 01:00 Rain". It makes
 no phrase, and isn't part of the words. After a comma or a semicolon, a figure is a time as usual.
 
-**A call that was saved before lists were read** keeps its marks, comments and bills. Its marks take
-their phrases' new words, and the periods that it missed are suggested. A mark keeps its time even
-if the diary no longer has a phrase then, and is queried like one whose phrase has been deleted.
+**A call that was saved before lists, or periods with no end, were read** keeps its marks, comments
+and bills. Its marks take their phrases' new words, and the periods that it missed are suggested. A
+mark keeps its time even if the diary no longer has a phrase then, and is queried like one whose
+phrase has been deleted.
+
+## Events with no end
+
+**A period with no end** may be written as "Rain from 1400", "Rain since 1400", "Rain 1400-" or
+"Rain 1400 onwards", alone or anywhere in a list, where it takes its words as any period does. An
+end that can't be read, as in "Rain 1400-153" or "Rain 1400 till further notice", counts as none. So
+does a bare time after a list, as in "Rain 1000-1130, 1400". A later line such as "1500 Rain
+stopped" ends it, and otherwise it's queried. Four bare figures after words, as in "Rain started
+1400", could be a berth or a weight, so that line is kept as a note and raises no query. Write "at
+1400" or "14:00".
+
+**When the diary is edited,** a mark follows a phrase whose time or wording has been corrected. It
+stays behind, and is queried as having lost its phrase, if following would put it on an event that
+the edit has left without an end, or make it span one more phrase about the same kind of event. A
+mark whose phrases are both still there stays as the clerk paired it, whatever is added between
+them.
 
 ## The rules, and how they're checked
 
-**Proved,** for every input, in site/src/rules:
+**Proved,** for every input. What the terms and marks mean is written out in
+site/src/rules/entitlement.stet, and a minute at a time in counting.stet, apart from the code.
 
-- Every minute on the clock is counted once, at the lowest rate that applies to it. The clock is
-  proved equal to a definition that goes a minute at a time. Marking a stoppage twice deducts
-  nothing more, and marking another never adds time.
+*The clock and the bill*
+
+- Every minute on the clock is counted once, at the lowest rate that applies to it. Marking a
+  stoppage twice deducts nothing more, and marking another never adds time.
 - If the contract says that exceptions end when the allowance runs out, every later minute counts in
   full.
-- No total is final while a mark has no end, or ends before it starts, in a reading that's billed.
-  Each such mark gets a query, and that reading deducts nothing. Nor is a total final while a
-  suggested event has no end. Finding such events is only tested, and so is that the totals do
-  become final once the queries are answered.
+- The clock is given the contract's allowance, to the nearest minute. It starts when the notice time
+  after the laytime mark's start is up, and stops at that mark's end. Each other mark covers the
+  minutes between its ends, at its own rate, or else its clause's, or else its label's usual one.
 - The bill is the time over or under the allowance, pro rata to the nearest cent. More time never
   costs less, and nobody pays demurrage within the allowance.
-- The disputes' shares add up to the gap between the two bills exactly, and an agreed mark has none.
-  This assumes that the reckoning returns.
-- Settling a dispute keeps what both parties said.
+- The bills and clocks that the page is given to show are those of the call's own terms and marks,
+  whatever order they were marked in. There are bills as soon as there are terms and laytime.
+
+*Disputes*
+
+- Each open dispute is priced once. A concession's price is how far that party's bill moves when it
+  gives way on that mark alone. Conceding does just that, and leaves the other party's bill alone.
+- A share is how far the bill moves as that mark goes the owners' way, in order of time. The shares
+  add up to the gap between the two bills exactly, and an agreed mark has none.
+- A dispute is said to change the bill exactly when one of its prices isn't nothing. One that "makes
+  no difference" makes none, whichever party wins each of the others. Which reason is given for that
+  is only tested.
+- Settling a dispute keeps what both parties said. Moving one party's start or end leaves the
+  other's alone, except that an end which it lacked is given to both.
+
+*Queries*
+
+- A total is final exactly when the terms are entered, laytime is marked, no timed line lacks a
+  date, no suggested event lacks an end, and each billed reading has an end no earlier than its
+  start, with both ends in the diary or typed by the clerk. So it does become final once those are
+  answered.
+- A mark that has no end, or ends before it starts, gets a query and deducts nothing. Every query is
+  about something that's really missing.
+- An event that has been found stays suggested until it's turned down or a mark starts on its
+  phrase, or for laytime, until that's marked. Finding the events is only tested.
+- An edit to the diary keeps every mark, with its labels, rates, dispute and comments. An end only
+  leaves a phrase that has gone, for one with the same time or the same words. A mark that has an
+  end never moves onto an event that's newly found to have none, or stretches over one more phrase
+  with its own words. Noticing the same kind of event in other words is only tested, and so is that
+  a real correction is followed.
 - Bringing an older call up to date keeps every mark, with its times, labels, rates, dispute and
   comments. That each then quotes the right phrase, and that the page shows the same bills, is only
   tested.
 
+*The statement*
+
+- It has both bills and the gap, each called provisional unless it's final. It has every open
+  dispute, with its verdict and its three prices, and every comment on any mark. This is proved of
+  the statement's contents. Wording them, and laying them out as a document, text or CSV, is only
+  tested.
+
 That a call is deleted only after a yes is proved too, on Stet's experimental model of a page.
+
+The proofs are about calls that return, so they don't rule out a panic. They start from the diary's
+phrases and events as they've been read, and stop at the values that the views are given.
+
+**Checked at run time,** whenever a call is changed or opened: no two marks share an id, only one is
+laytime, and the parties agree on which that is. Terms, rates and times are within their limits.
 
 **Only tested:**
 
-- Reading the diary, suggesting pairs, and keeping marks on their phrases when the diary is edited.
-  Generated lists of periods are compared with the same periods written one to a line, and
-  with the same line when it gives their lengths.
-- What feeds the clock: the allowance, the notice time, and each mark's times and rate.
-- That a concession moves the bill by the price shown.
-- That a dispute which "makes no difference" makes none however the others end. On generated calls,
-  that's compared with every way of settling them.
+- Reading the diary, and suggesting pairs. Generated lists of periods are compared with the same
+  periods written one to a line, and with the same line when it gives their lengths. With any one of
+  their periods left open, they have to raise a query.
+- That the page works from the call's current diary. That's tested after every event in the page
+  tests.
+- That the forms and buttons make the changes that they name. On generated calls, giving each query
+  the answer that its button leads to has to end in a final total.
 - All that's drawn or exported. Page tests read back the bills, prices, time sheets and chart, and
-  compare them with figures that were worked out by hand.
+  compare them with figures that were worked out by hand. Generated calls have their prices and
+  comments read back from all three kinds of file.
 
 ## What the brief left open
 
