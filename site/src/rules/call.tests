@@ -69,3 +69,17 @@ test "a call reads back as it was saved, unless two marks share an id" {
   expect json.try_decode<Call>(saved) == call
   expect json.try_decode<Call>(saved.replace(`"id":2`, `"id":1`)) is none
 }
+
+test "marking one of two periods that start together leaves the other" {
+  var call = call_of("4 Jan\nCrane breakdown 1000-1100, {each("1000-1400", "from 1000")}")
+  [first, second] = pending(call) else panic("there are two periods")
+  _ = call.add_mark(first)
+  expect pending(call) == [second]
+}
+
+test "marking one of a phrase's events twice leaves the other" {
+  var call = call_of("4 Jan\n1000 Rain started, crane 2 failed\n1100 Rain stopped")
+  [shower, fault] = pending(call) else panic("there are two events")
+  for _ in 0..2 { _ = call.add_mark(shower) }
+  expect pending(call) == [fault]
+}
