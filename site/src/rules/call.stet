@@ -116,16 +116,27 @@ spec fn starts_stoppage(mark: Mark, start: Anchor) -> Bool {
     and (mark.stated_by(:owners).start == start or mark.stated_by(:charterers).start == start)
 }
 
+// The mark is this event just as it was suggested, on one party's reading at least.
+spec fn is_mark_of(mark: Mark, event: Reading) -> Bool {
+  starts_stoppage(mark, event.start)
+    and mark.label() == event.label
+    and (mark.stated_by(:owners).end == event.end or mark.stated_by(:charterers).end == event.end)
+}
+
 // The events that have been found in the diary, less those that are marked or turned down.
 pub fn Call.suggestions(self, found: [Reading]) -> List<Reading> {
   claim result == found.filter(event => not @has_dealt_with(event, found))
 
-  // No event drops out of sight unless the clerk has turned it down, or put a mark on its phrase.
+  // No event drops out of sight unless the clerk has turned it down, or put a mark on its phrase
+  // that isn't some other event's.
   claim every event in found {
     result.has(event)
       or event.label == :laytime
       or @dismissed.any(dismissal => dismissal.start == event.start)
-      or @marks.any(mark => starts_stoppage(mark, event.start))
+      or any mark in @marks {
+        is_mark_of(mark, event)
+          or starts_stoppage(mark, event.start) and not found.any(other => is_mark_of(mark, other))
+      }
   }
 
   found.filter(event => @is_pending(event, found))
