@@ -99,16 +99,25 @@ pub fn Call.concede(edit self, id: Int, party: Party) {
   @change_mark(id, mark => mark.settle(party.other()))
 }
 
-// The clerk has said what to do about an event: it's turned down, or a mark with its label starts
-// on its phrase, or that phrase starts as many marks as it does events.
+// The clerk has said what to do about an event: it's turned down, or marked as it was suggested. Or
+// its phrase has other marks, enough for all the events left there, or for all with its label.
 pub spec fn Call.has_dealt_with(self, event: Reading, found: [Reading]) -> Bool {
   if event.label == :laytime { return @has_laytime() }
+  others = @marks.filter(mark => {
+    starts_stoppage(mark, event.start) and not found.any(other => is_mark_of(mark, other))
+  })
+
+  left = found.filter(other => {
+    other.start == event.start
+      and other.label != :laytime
+      and not @marks.any(mark => is_mark_of(mark, other))
+  })
+
   @dismissed.has(Dismissal { start: event.start, label: event.label })
-    or (any mark in @marks {
-      starts_stoppage(mark, event.start) and mark.label() == event.label
-    })
-    or @marks.count(mark => starts_stoppage(mark, event.start))
-      >= found.count(other => other.start == event.start and other.label != :laytime)
+    or @marks.any(mark => is_mark_of(mark, event))
+    or others.size >= left.size
+    or others.count(mark => mark.label() == event.label)
+      >= left.count(other => other.label == event.label)
 }
 
 spec fn starts_stoppage(mark: Mark, start: Anchor) -> Bool {
@@ -146,18 +155,43 @@ fn Call.is_pending(self, event: Reading, found: [Reading]) -> Bool {
   claim result == not @has_dealt_with(event, found)
 
   if event.label == :laytime { return not @has_laytime() }
-  rivals = found.count(other => other.start == event.start and other.label != :laytime)
-  marked = @marks.filter(mark => not mark.is_laytime() and mark.starts_with(event.start))
+  if @has_mark_of(event) or @dismissed.has(Dismissal { start: event.start, label: event.label }) {
+    return false
+  }
+
+  // A mark that has been relabelled, or given another end, still answers the event it came from.
+  altered = @marks.filter(mark => {
+    not mark.is_laytime()
+      and mark.starts_with(event.start)
+      and not found.any(other => mark.is_taken_from(other))
+  })
+
+  rivals = found.filter(other => {
+    other.start == event.start and other.label != :laytime and not @has_mark_of(other)
+  })
+
   proof filter_same(
     @marks,
-    mark => not mark.is_laytime() and mark.starts_with(event.start),
-    mark => starts_stoppage(mark, event.start),
+    mark => not mark.is_laytime()
+      and mark.starts_with(event.start)
+      and not found.any(other => mark.is_taken_from(other)),
+    mark => starts_stoppage(mark, event.start) and not found.any(other => is_mark_of(mark, other)),
   )
 
-  // A mark that has been relabelled still answers the suggestion that it came from.
-  is_marked = marked.size >= rivals or marked.any(mark => mark.label() == event.label)
-  not is_marked and not @dismissed.has(Dismissal { start: event.start, label: event.label })
+  proof filter_same(
+    found,
+    other => other.start == event.start and other.label != :laytime and not @has_mark_of(other),
+    other => other.start == event.start
+      and other.label != :laytime
+      and not @marks.any(mark => is_mark_of(mark, other)),
+  )
+
+  altered.size < rivals.size
+    and altered.count(mark => mark.label() == event.label)
+      < rivals.count(other => other.label == event.label)
 }
+
+fn Call.has_mark_of(self, event: Reading) -> Bool { @marks.any(mark => mark.is_taken_from(event)) }
 
 pub fn Call.dismiss(edit self, event: Reading) {
   claim @dismissed == old @dismissed + [Dismissal { start: event.start, label: event.label }]

@@ -80,6 +80,14 @@ pub fn Mark.starts_with(self, anchor: Anchor) -> Bool {
   Party.all.any(party => @stated_by(party).start == anchor)
 }
 
+// Whether the mark has a suggested stoppage's label, start and end.
+pub fn Mark.is_taken_from(self, event: Reading) -> Bool {
+  @starts_with(event.start)
+    and not @is_laytime()
+    and @label() == event.label
+    and Party.all.any(party => @stated_by(party).end == event.end)
+}
+
 // Opens the usual dispute, in which the charterers claim a stoppage and the owners deny it.
 pub fn Mark.dispute(edit self, terms: Terms) {
   :agreed(reading) = @position else return
