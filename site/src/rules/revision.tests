@@ -93,6 +93,20 @@ test "a mark whose phrases are both still there is left as the clerk paired it" 
     == "10:00-11:00"
 }
 
+test "a mark that the edited diary no longer bears out is queried, though it has both its phrases" {
+  (before, after) = each(
+    ("1000-1100 Rain\n1100-1200 Rain", "1000-1030 Rain\n1100-1200 Rain"),
+    ("1000-1100 Rain\n1100-1200 Rain", "Rain 1000-\n1100-1200 Rain"),
+    ("1000-1100 Rain", "0900-1000 Rain\n1100-1200 Rain"),
+    ("1000-1100 Fog\n1100-1200 Fog", "1000-1030 Fog\n1100-1200 Fog"),
+    ("1000-1100 Rain", "1000-1100 Shore conveyor breakdown"),
+    ("1000 Fog set in\n1100 Fog lifted", "1000 Pilot on board\n1100 Pilot left"),
+    (shower, "1000 Rain started\n1010 Rain stopped\n1050 Rain started\n1100 Rain stopped"),
+    ("1000 Rain\n1100 Hatches opened", "1000 Rain\n1010 Rain stopped\n1100 Hatches opened"),
+  )
+  expect after_edit(before, after) == "10:00-11:00 queried"
+}
+
 table Line | words: Str {
   blank    | ""
   started  | "Rain started"
