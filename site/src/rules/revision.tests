@@ -154,3 +154,49 @@ test "no edit moves a mark onto rain that has no end, or over another shower's s
     }
   }
 }
+
+table Stoppage | period: Str        | start: Str              | end: Str {
+  rain         | "Rain"             | "Rain started"          | "Rain stopped"
+  shower       | "Heavy shower"     | "Heavy shower began"    | "Shower ceased"
+  conveyor     | "Conveyor tripped" | "Shore conveyor failed" | "Shore conveyor repaired"
+}
+
+// So few hours that entries often touch. One may be a period, or two lines of its own.
+type Hour = Int where 10 <= it <= 13
+data Entry { kind: Stoppage, from: Hour, hours: Int where 1 <= it <= 3, is_period: Bool }
+type Fate = kept | added | deleted | reworded(Stoppage) | moved(Hour) | lengthened
+type Edit = List<(Entry, Fate)> where 2 <= it.size <= 4
+
+fn Entry.text(self) -> Text {
+  (from, to) = ("{@from}00", "{@from + @hours}00")
+  if @is_period { return "{from}-{to} {@kind.period}" }
+  "{from} {@kind.start}\n{to} {@kind.end}"
+}
+
+fn Entry.edited(self, fate: Fate) -> Entry? {
+  match fate {
+    :kept | :added => self
+    :deleted => none
+    :reworded(kind) => Entry { ..self, kind }
+    :moved(from) => Entry { ..self, from }
+    :lengthened => Entry { ..self, hours: @hours % 3 + 1 }
+  }
+}
+
+// The bill once every suggestion is marked, or none if there's a query.
+fn final_bill(take call: Call) -> Int? {
+  mark_all(edit call)
+  account = account_of(call)
+  if account.is_final { account.figures?.owners.bill } else { none }
+}
+
+test "an edited call that's final has the bill that its diary would have if it were pasted afresh" (
+  entries: Edit,
+) {
+  before = entries.filter(((_, fate)) => fate != :added).map(((entry, _)) => entry.text())
+  after = entries.filter_map(((entry, fate)) => entry.edited(fate)).map(entry => entry.text())
+  var call = unmarked(before.join("\n"))
+  mark_all(edit call)
+  call.revise(diary_of(after.join("\n")))
+  if final_bill(call) is some(bill) { expect final_bill(unmarked(after.join("\n"))) == bill }
+}
