@@ -126,6 +126,7 @@ pub fn question(query: Query) -> Text {
         :no_end => "{quoted(reading)} has no end{whose}. When did it finish?"
         :ends_before_start => "{quoted(reading)} ends before it starts{whose}. When did it finish?"
         :lost_phrase(side) => "{title(mark)} has lost its {side.name}{whose}, which is no longer in the diary. Where is it now?"
+        :in_doubt => "The diary has changed since {reading.label.title}, {period(reading)} was marked{whose}. Is that still right?"
       }
     }
   }

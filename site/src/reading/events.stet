@@ -20,13 +20,7 @@ pub fn find(phrases: [Phrase]) -> List<Reading> {
     match phrase.edge {
       :alone | :onward => follow(edit events, phrase, cues_of(phrases, index))
       :from => if cues.topic(phrase.words) is some(label) and label != :laytime {
-        end: read Phrase? = phrases[index..].first_where(
-          other => other.edge == :until
-            and other.line_number == phrase.line_number
-            and other.period_number == phrase.period_number
-        )
-        reading = Reading { label, start: anchor(phrase), end: end.map(last => anchor(last)) }
-        events.push(Event { reading })
+        events.push(Event { reading: period_from(phrases, phrase, label) })
       }
       :until => {}
     }
@@ -35,6 +29,23 @@ pub fn find(phrases: [Phrase]) -> List<Reading> {
   var readings = events.map(event => event.reading)
   if laytime(phrases) is some(reading) { readings.insert(0, reading) }
   readings.sorted_by(reading => reading.start.at)
+}
+
+// The periods that name no kind of event that's known, such as "1000-1100 Fog".
+pub fn other_periods(phrases: [Phrase]) -> List<Reading> {
+  phrases
+    .filter(phrase => phrase.edge == :from and cues.topic(phrase.words) is none)
+    .map(phrase => period_from(phrases, phrase, :other))
+}
+
+fn period_from(phrases: [Phrase], start: Phrase, label: Label) -> Reading {
+  end: read Phrase? = phrases.first_where(
+    other => other.edge == :until
+      and other.line_number == start.line_number
+      and other.period_number == start.period_number
+  )
+
+  Reading { label, start: anchor(start), end: end.map(last => anchor(last)) }
 }
 
 fn cues_of(phrases: [Phrase], index: Int) -> List<Cue> {

@@ -136,6 +136,7 @@ fn answer(edit call: Call, query: Query, is_event: Bool) {
     :no_laytime => _ = call.add_mark(Reading { label: :laytime, start: first, end: late })
     :flawed(flawed, party, :lost_phrase(:start)) =>
       call.change_mark(flawed.id, mark => mark.move(party, :start, first))
+    :flawed(flawed, party, :in_doubt) => call.change_mark(flawed.id, mark => mark.confirm(party))
     :flawed(flawed, party, _) => call.change_mark(flawed.id, mark => mark.move(party, :end, late))
     :unmarked_without_end(event) => if is_event {
       _ = call.add_mark(event)

@@ -18,8 +18,15 @@ pub data Anchor { at: Minute, words: Text, is_typed: Bool = false }
 
 pub type Side = start | end
 
-// `rate` overrides the contract's rate for the label, as when one crane of four is out.
-pub data Reading { label: Label, start: Anchor, end: Anchor? = none, rate: Rate? = none }
+pub data Reading {
+  label: Label,
+  start: Anchor,
+  end: Anchor? = none,
+  // This overrides the contract's rate for the label, as when one crane of four is out.
+  rate: Rate? = none,
+  // An edit has changed what the diary says of this event, and the clerk hasn't looked at it since.
+  is_in_doubt: Bool = false,
+}
 
 pub fn Reading.rate_under(self, terms: Terms) -> Rate { @rate else terms.clause(@label).rate }
 
@@ -148,9 +155,17 @@ pub fn Mark.set_rate(edit self, party: Party, rate: Rate?) {
   @restate(party, Reading { ..@stated_by(party), rate })
 }
 
-// Moves one end of a party's reading. An end that neither party had is given to both.
+// The clerk has looked at a reading that was in doubt, and it stands.
+pub fn Mark.confirm(edit self, party: Party) {
+  claim @stated_by(party) == Reading { ..(old self).stated_by(party), is_in_doubt: false }
+
+  @restate(party, Reading { ..@stated_by(party), is_in_doubt: false })
+}
+
+// Moves one end of a party's reading, which settles any doubt about it. An end that neither party
+// had is given to both.
 pub fn Mark.move(edit self, party: Party, side: Side, anchor: Anchor) {
-  spec was = (old self).stated_by(party)
+  spec was = Reading { ..(old self).stated_by(party), is_in_doubt: false }
   claim @stated_by(party)
     == if side == :start {
       Reading { ..was, start: anchor }
@@ -171,6 +186,7 @@ pub fn Mark.move(edit self, party: Party, side: Side, anchor: Anchor) {
       }
   }
 
+  @confirm(party)
   if side == :start {
     return @restate(party, Reading { ..@stated_by(party), start: anchor })
   }

@@ -6,7 +6,7 @@ import ./entitlement
 import ./marks { Anchor, Mark, Party, Reading }
 
 // A question about one party's reading of a mark.
-pub type Flaw = no_end | ends_before_start | lost_phrase(side: marks.Side)
+pub type Flaw = no_end | ends_before_start | lost_phrase(side: marks.Side) | in_doubt
 
 pub type Query =
   | no_terms
@@ -26,6 +26,7 @@ pub spec fn is_sound(reading: Reading, diary: Diary) -> Bool {
     and reading.start.at <= end.at
     and is_grounded(reading.start, diary)
     and is_grounded(end, diary)
+    and not reading.is_in_doubt
 }
 
 // There's nothing left to ask.
@@ -59,6 +60,7 @@ spec fn has_flaw(reading: Reading, flaw: Flaw, diary: Diary) -> Bool {
     :ends_before_start => reading.end is some(end) and end.at < reading.start.at
     :lost_phrase(:start) => not is_grounded(reading.start, diary)
     :lost_phrase(:end) => reading.end is some(end) and not is_grounded(end, diary)
+    :in_doubt => reading.is_in_doubt
   }
 }
 
@@ -121,7 +123,8 @@ fn flaw_in(reading: Reading, anchors: [Anchor]) -> Flaw? {
   end = reading.end else return :no_end
   if is_lost(reading.start, anchors) { return :lost_phrase(:start) }
   if is_lost(end, anchors) { return :lost_phrase(:end) }
-  if end.at < reading.start.at { :ends_before_start } else { none }
+  if end.at < reading.start.at { return :ends_before_start }
+  if reading.is_in_doubt { :in_doubt } else { none }
 }
 
 fn is_lost(anchor: Anchor, anchors: [Anchor]) -> Bool {

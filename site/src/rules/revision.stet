@@ -1,12 +1,15 @@
 // Keeps marks on their phrases when the diary is edited. A mark that stays behind has lost its
-// phrase, and is queried, so that's what happens whenever there's doubt.
+// phrase, and is queried, so that's what happens whenever it's unclear where it should go. One that
+// has its phrases is queried too, if the diary now tells of its event differently.
 import ../reading/cues
 import ../reading/diary { Diary }
 import ../reading/events
 import ./marks { Anchor, Dispute, Mark, Party, Position, Reading }
+import ./terms { Label }
 
-// A diary before or after an edit: its phrases, and the events in it that have no end.
-pub data Draft { anchors: List<Anchor>, endless: List<Reading> }
+// A diary before or after an edit: its phrases, its events and periods, and the events that have no
+// end.
+pub data Draft { anchors: List<Anchor>, events: List<Reading>, endless: List<Reading> }
 
 pub fn Draft.of(read: Diary) -> Draft {
   claim result.anchors == read.phrases.map(phrase => Anchor { at: phrase.at, words: phrase.words })
@@ -14,9 +17,13 @@ pub fn Draft.of(read: Diary) -> Draft {
     result.endless.has(event) == (event.end is none and events.find(read.phrases).has(event))
   }
 
+  claim every event in events.find(read.phrases) { result.events.has(event) }
+
+  found = events.find(read.phrases)
   Draft {
     anchors: read.phrases.map(events.anchor),
-    endless: events.find(read.phrases).filter(event => event.end is none),
+    events: found + events.other_periods(read.phrases),
+    endless: found.filter(event => event.end is none),
   }
 }
 
@@ -27,7 +34,9 @@ pub type Revision {
   gone: List<Anchor>,
   fresh: List<Anchor>,
 }
-  claim every anchor in @gone { not @after.anchors.has(anchor) }
+  claim every anchor in @gone {
+    @before.anchors.has(anchor) and not @after.anchors.has(anchor)
+  }
   claim every anchor in @fresh { @after.anchors.has(anchor) }
 
 pub fn Revision.new(before: Draft, after: Draft) -> Revision {
@@ -38,7 +47,8 @@ pub fn Revision.new(before: Draft, after: Draft) -> Revision {
   Revision { before, after, gone, fresh }
 }
 
-// An edit changes nothing of a mark but its ends, and moves those only as the next rule allows.
+// An edit changes nothing of a mark but its ends and its doubt, and those only as the next rules
+// allow.
 pub spec fn is_same_mark(was: Mark, now: Mark, before: Draft, after: Draft) -> Bool {
   now.id == was.id
     and now.comments == was.comments
@@ -46,13 +56,28 @@ pub spec fn is_same_mark(was: Mark, now: Mark, before: Draft, after: Draft) -> B
     and now.is_in_dispute() == was.is_in_dispute()
     and every party: Party {
       is_same_event(was.stated_by(party), now.stated_by(party), before, after)
+        and is_doubted_rightly(was.stated_by(party), now.stated_by(party), before, after)
     }
+}
+
+// A reading that was just as the diary had it still is, or else it's in doubt. An edit that changes
+// no event raises no doubt, and none is dropped unless the diary bears the reading out.
+spec fn is_doubted_rightly(was: Reading, now: Reading, before: Draft, after: Draft) -> Bool {
+  if after.bears_out(now) { return not now.is_in_doubt }
+  if was.is_in_doubt or was.end is not none and before.bears_out(was) { return now.is_in_doubt }
+  before != after or not now.is_in_doubt
+}
+
+fn Draft.bears_out(self, reading: Reading) -> Bool {
+  @events.any(event => {
+    event.label == reading.label and event.start == reading.start and event.end == reading.end
+  })
 }
 
 // A reading that moves doesn't land on an event that has just lost its end, or come to span a
 // second start or end like its own.
 spec fn is_same_event(was: Reading, now: Reading, before: Draft, after: Draft) -> Bool {
-  if now == was { return true }
+  if Reading { ..now, is_in_doubt: was.is_in_doubt } == was { return true }
   if now.label != was.label
       or now.rate != was.rate
       or not is_same_phrase(was.start, now.start, after) {
@@ -88,19 +113,53 @@ pub fn Revision.follow_mark(self, mark: Mark) -> Mark {
   claim is_same_mark(mark, result, @before, @after)
 
   position: Position = match mark.position {
-    :agreed(reading) => :agreed(@follow(reading))
+    :agreed(reading) => :agreed(@revise(reading))
     :disputed(dispute) => :disputed(Dispute {
       ..dispute,
-      owners: @follow(dispute.owners),
-      charterers: @follow(dispute.charterers),
+      owners: @revise(dispute.owners),
+      charterers: @revise(dispute.charterers),
     })
   }
 
   Mark { ..mark, position }
 }
 
+fn Revision.revise(self, reading: Reading) -> Reading {
+  claim is_same_event(reading, result, @before, @after)
+  claim is_doubted_rightly(reading, result, @before, @after)
+
+  moved = @follow(reading)
+  is_in_doubt = not @after.bears_out(moved) and (reading.is_in_doubt or @retells(reading, moved))
+  Reading { ..moved, is_in_doubt }
+}
+
+// Whether the diary now says something else of a reading. One with no end is queried in any case.
+fn Revision.retells(self, reading: Reading, moved: Reading) -> Bool {
+  (was, now) = (reading.start.words, moved.start.words)
+  reading.end is not none
+    and (was != now and not cues.are_alike(was, now) or @before.tale(reading) != @after.tale(moved))
+}
+
+type Ending = with_it | elsewhere | untold
+
+// The events that start on a reading's phrase, and whether each ends where the reading does.
+fn Draft.tale(self, reading: Reading) -> List<(Label, Ending)> {
+  @events.filter(event => event.start == reading.start).map(event => {
+    ending: Ending = if event.end == reading.end {
+      :with_it
+    } else if event.end is none {
+      :untold
+    } else {
+      :elsewhere
+    }
+
+    (event.label, ending)
+  })
+}
+
 fn Revision.follow(self, reading: Reading) -> Reading {
   claim is_same_event(reading, result, @before, @after)
+  claim if @before == @after { result == reading }
 
   moved = Reading {
     ..reading,

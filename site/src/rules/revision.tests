@@ -88,8 +88,10 @@ test "a correction is followed past other entries, and beside other changes" {
   expect after_edit(before, after) == "10:00-13:00"
 }
 
-test "a mark whose phrases are both still there is left as the clerk paired it" {
+test "a mark whose phrases are both still there keeps them, and is queried if it has lost its end" {
   expect after_edit(shower, "1000 Rain started\n1030 Rain started\n1100 Rain stopped")
+    == "10:00-11:00 queried"
+  expect after_edit(shower, "1000 Rain started\n1030 Crane failed\n1100 Rain stopped")
     == "10:00-11:00"
 }
 
@@ -148,7 +150,10 @@ test "no edit moves a mark onto rain that has no end, or over another shower's s
   endless = events.find(after.diary().phrases).filter(event => event.end is none)
   for index, mark in after.marks {
     (was, now) = (before.marks[index].reading(:owners), mark.reading(:owners))
-    if now != was { expect endless.all(event => event.start != now.start) }
+    if (now.start, now.end) != (was.start, was.end) {
+      expect endless.all(event => event.start != now.start)
+    }
+
     if (now.start.at, now.end?.at) != (was.start.at, was.end?.at) {
       expect starts_within(after, now) <= starts_within(before, was)
     }

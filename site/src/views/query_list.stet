@@ -51,6 +51,12 @@ view Answers(query: Query) {
     >
       "Find its {side.name}"
     </button>
+    :flawed(mark, party, :in_doubt) => {
+      <button class="small" on.click={marking.inspect(mark.id)}>"Open it"</button>
+      <button class="small" on.click={desk.change_mark(mark.id, it => it.confirm(party))}>
+        "It's still right"
+      </button>
+    }
     :flawed(mark, party, _) => <button
       class="small"
       on.click={marking.begin_move(mark.id, party, :end)}

@@ -1,5 +1,7 @@
 import test_tabs { css }
-import ../helpers { bills, open_example, phrase, standing }
+import ../helpers {
+  bills, diary_field, enter, open_example, paste_call, paste_diary, phrase, standing,
+}
 
 with test_tabs
 
@@ -54,4 +56,32 @@ test "without laytime there's no bill at all" {
   expect bills(tab).is_empty()
   tab.click("Use the suggestion")
   expect bills(tab) == ["32,500.00", "22,000.00", "10,500.00"]
+}
+
+test "a mark that an edit has put in doubt is queried until it's corrected or confirmed" {
+  tab = open_example()
+  diary =
+    "4 Jan 2027\n0600 NOR tendered\n2200-2400 Rain\n5 Jan\n0000-0200 Rain\n1200 Completed loading"
+  paste_call(tab, "MV Merlion", diary)
+  tab.click("Mark all 3")
+  enter(tab, "Hours allowed", "24")
+  enter(tab, "Demurrage a day", "14400")
+  tab.click("Edit diary")
+  paste_diary(tab, tab.value(diary_field).replace("2400", "2230"))
+  tab.click("Save")
+  tab.reload()
+  expect tab.texts(css(".queries p")) == [
+    "The diary has changed since Rain, Mon 4 Jan 22:00 to Tue 5 Jan 00:00 was marked. Is that still right?",
+  ]
+  if each(true, false) {
+    tab.click("It's still right")
+    expect bills(tab)[0] == "1,200.00"
+  } else {
+    tab.click("Open it")
+    tab.click("Change Agreed end")
+    tab.click(phrase("22:30 Rain (until)"))
+    expect bills(tab)[0] == "2,100.00"
+  }
+
+  expect standing(tab) == "Final"
 }
