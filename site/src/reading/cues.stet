@@ -98,8 +98,22 @@ pub fn are_alike(one: Str, other: Str) -> Bool {
   words_of(one).any(word => word.size > 2 and others.has(word))
 }
 
-// The number of the crane or hold that a phrase is about.
-pub fn number_in(phrase: Str) -> Int? { words_of(phrase).filter_map(word => word.to_int()).first() }
+// The number of the crane or hold that a phrase is about. Its words may have a time in them too.
+pub fn number_in(phrase: Str) -> Int? {
+  line = Line(phrase)
+  var index = 0
+  while index < line.tokens.size {
+    if stamps.figures_at(line, index) is some(time) {
+      index = time.end
+    } else if line.at(index).to_int() is some(number) {
+      return number
+    } else {
+      index += 1
+    }
+  }
+
+  none
+}
 
 fn topic_of(part: [Text], phrase: [Text]) -> Label? {
   if part.has("nor") or has_any(part, "hose") and has_any(part, "disconnect") { return :laytime }

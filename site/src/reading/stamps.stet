@@ -1,5 +1,6 @@
 // Finds the times in a line of a diary, each with the date that's written beside it.
 import time { Date }
+import ./bare_times
 import ./dates
 import ./lengths
 import ./open_periods
@@ -30,13 +31,13 @@ pub data Stamped { line: Line, heading: dates.Written?, stamps: List<Stamp> }
 
 pub fn find(written: Line, near: Date) -> Stamped {
   var line = copy written, heading: dates.Written? = none, found = List<Stamp>()
-  var index = 0, has_words = false, waiting: (Int, dates.Written)? = none
+  var index = 0, has_words = false, words_lead = false, waiting: (Int, dates.Written)? = none
   while index < line.tokens.size {
     if dates.date_at(line, index, near) is some(date) {
       if not has_words and found.is_empty() { heading = date }
       waiting = (index, date)
       index = date.end
-    } else if time_at(line, index, waiting?.0, has_words, found, near) is some(time) {
+    } else if time_at(line, index, waiting?.0, has_words, words_lead, found, near) is some(time) {
       var stamp = with_date(line, time, waiting.take(), near)
       is_end = found.last() is some(earlier) and periods.continues(line, earlier, stamp, near)
       could_close_period =
@@ -67,6 +68,7 @@ pub fn find(written: Line, near: Date) -> Stamped {
       if not is_filler(line, index) { waiting = none }
       if line.tokens[index].kind == :word and not is_heading_word(line.at(index)) {
         has_words = true
+        if found.is_empty() { words_lead = true }
       }
 
       index += 1
@@ -98,12 +100,14 @@ fn with_date(line: Line, time: Stamp, before: (Int, dates.Written)?, near: Date)
 }
 
 // Four figures could be a weight, and "11.20" a draft. So those are times only where a time is
-// expected, or where something beside them says so.
+// expected, or where something beside them says so. `words_lead` is set on a line that has words
+// before its first time.
 fn time_at(
   line: Line,
   index: Int,
   date_first: Int?,
   has_words: Bool,
+  words_lead: Bool,
   earlier: [Stamp],
   near: Date,
 ) -> Stamp? {
@@ -126,6 +130,7 @@ fn time_at(
   }
 
   if open_periods.is_left_open(line, figures) { return figures }
+  if words_lead and bare_times.follows_event(line, figures, earlier.last()) { return figures }
   last = try earlier.last()
   if follows(line, index, last) or open_periods.is_listed(line, figures, last) {
     figures

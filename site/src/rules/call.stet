@@ -11,7 +11,7 @@ import ./terms { Label, Terms }
 // A suggestion that the clerk has turned down.
 pub data Dismissal { start: Anchor, label: Label }
 
-const current_edition = 3
+const current_edition = 4
 
 pub data Call {
   vessel: Text,

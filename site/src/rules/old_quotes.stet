@@ -1,5 +1,6 @@
 // The diary reader's first edition gave other words to some phrases on lines with periods, and so
-// did its second if a period had no end. Marks that were saved then still quote those words.
+// did its second if a period had no end. Its third kept some times as part of the words. Marks that
+// were saved then still quote those words.
 import ../reading/diary { Diary, Phrase }
 import ../reading/tokens { Line }
 import ./marks { Anchor, Dispute, Mark, Party, Position, Reading, Side }
@@ -63,8 +64,10 @@ pub fn renew(anchor: Anchor, side: Side, source: Source) -> Anchor {
 fn could_have_read(phrase: Phrase, words: Str, source: Source) -> Bool {
   neighbours = source.read.phrases.filter(other => other.line_number == phrase.line_number)
   line = Line(source.text.lines()[phrase.line_number - 1])
-  neighbours.any(other => other.edge.begins_period())
+  is_on_line = line.quote(0, line.tokens.size).contains(words)
+  if is_on_line and words.contains(phrase.words) { return true }
+  source.edition < 3
+    and neighbours.any(other => other.edge.begins_period())
     and (source.edition < 2 or neighbours.any(other => other.edge is :onward | :alone))
-    and (line.quote(0, line.tokens.size).contains(words)
-      or neighbours.any(other => other.notes.any(note => note == words)))
+    and (is_on_line or neighbours.any(other => other.notes.any(note => note == words)))
 }

@@ -50,9 +50,16 @@ test "a mark on a period with no end takes the words that the second edition did
     == Reading { label: :rain, start: quoting(1400, "Rain"), end }
 }
 
+test "a mark whose words had a time in them takes those that are left" {
+  line = "Rain 1400-1500; crane 2 broke down 1600"
+  call = Call { ..saved(line, quoting(1400, line), quoting(1500, line)), edition: each(1, 2, 3) }
+  expect call.up_to_date().marks[0].reading(:owners)
+    == Reading { label: :rain, start: quoting(1400, "Rain"), end: quoting(1500, "Rain") }
+}
+
 test "what the second edition read as it's read today is left alone" {
   start = quoting(1400, "Rain")
-  call = Call { ..saved("1400-1500 Rain forecast", start, start), edition: 2 }
+  call = Call { ..saved("1400-1500 Rain forecast", start, start), edition: each(2, 3) }
   expect call.up_to_date().marks == call.marks
 }
 
