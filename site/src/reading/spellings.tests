@@ -66,3 +66,27 @@ test "an event reads the same with its times after its words as before them" (
   expect stoppages("{start}{each("\n", "; ")}{end}")
     == stoppages("{from} {event.start}\n{to} {event.end}")
 }
+
+const in_prose = "Pilot left at 0830 on 4 Jan\n"
+
+test "where dates come after times, one at the end of a line is the date of all its times" {
+  line = each(
+    "Rain from 0900 to 1000 on 5 Jan",
+    "0900-1000 05/01/2027 Rain",
+    "Rain started at 0900 and stopped at 1000 on 5 Jan",
+  )
+  expect stoppages(in_prose + line) == ["rain Tue 5 Jan 09:00-10:00"]
+}
+
+test "but not of one before midnight, or one with a date of its own" {
+  expect stoppages(in_prose + "Rain 2200-0100 on 5 Jan") == ["rain Mon 4 Jan 22:00-Tue 5 Jan 01:00"]
+  line = each("Strike 0900 to 5 Jan 1000", "Strike from 0900 on 4 Jan to 1000 on 5 Jan")
+  expect stoppages(in_prose + line) == ["strike Mon 4 Jan 09:00-Tue 5 Jan 10:00"]
+  expect phrases(in_prose + line).all(phrase => phrase.doubt is none)
+}
+
+test "under a heading such a period could start on either day, so it's flagged" {
+  line = "Strike from 0900 until 1000 on 5 Jan"
+  expect stoppages(line) == ["strike Mon 4 Jan 09:00-Tue 5 Jan 10:00"]
+  expect phrases(line)[0].doubt is not none
+}
