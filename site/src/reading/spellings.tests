@@ -1,5 +1,7 @@
 // The ways to write one stoppage, from the pasted text to the bill. `bill` is none if there's a
 // query.
+import time { Date }
+import ./diary
 import ./lists { bill, phrases, stoppages }
 
 test "a time can follow an event's words with nothing to say that it's a time" {
@@ -89,4 +91,23 @@ test "under a heading such a period could start on either day, so it's flagged" 
   line = "Strike from 0900 until 1000 on 5 Jan"
   expect stoppages(line) == ["strike Mon 4 Jan 09:00-Tue 5 Jan 10:00"]
   expect phrases(line)[0].doubt is not none
+}
+
+type Day = Int where 4 <= it <= 9
+type Periods = List<(Day, Minutes, Minutes)> where 1 <= it.size <= 4
+
+fn times(text: Str) -> List<Int> {
+  diary.read(text, Date { year: 2027, month: 1, day: 8 }).phrases.map(phrase => phrase.at)
+}
+
+test "a diary has the same times with its dates after them as before them" (periods: Periods) {
+  var before = "", after = ""
+  link = each("-", " to ", " and stopped at ")
+  for (day, one, other) in periods {
+    rain = "{figures(min(one, other), ":")}{link}{figures(max(one, other) + 1, ":")}"
+    before.add("{day} Jan 2027 Rain {rain}\n")
+    after.add("Rain {rain} on {day} Jan 2027\n")
+  }
+
+  expect times(after) == times(before) and times(after).size == 2 * periods.size
 }
