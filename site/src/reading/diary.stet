@@ -12,6 +12,7 @@ pub table Doubt       | explanation: Str {
   day_assumed         | "The time passed midnight with no new date, so the next day is assumed."
   out_of_order        | "This time is earlier than the line before it. Check its date."
   period_out_of_order | "A period on this line starts earlier than the one before it. Check its date."
+  start_assumed       | "Only a later time on this line has a date. Check the day of the one before it."
 }
 
 // The two ends of a period have the same `line_number` and `period_number`. A `doubt` is about the
@@ -35,6 +36,8 @@ type Reader {
   near: Date,
   day: Date? = none,
   is_day_assumed: Bool = false,
+  // Whether the running day was written before its times, and so heads the lines that follow.
+  is_under_heading: Bool = false,
   // The first time on the last timed line, and the start of the last period that it lists.
   previous: Minute? = none,
   last_start: Minute = 0,
@@ -51,9 +54,17 @@ pub fn read(text: Str, pasted_on: Date) -> Diary {
 fn Reader.read_line(edit self, line: Line, line_number: Int) {
   if line.tokens.all(token => token.kind == :sign) { return }
   whole = line.quote(0, line.tokens.size)
-  found = stamps.find(line, @near)
-  if found.heading is some(heading) { @begin_day(heading.date) }
-  if found.stamps.first()?.date is some(written) { @begin_day(written.date) }
+  var found = stamps.find(line, @near)
+  if found.heading is some(heading) {
+    @begin_day(heading.date)
+    @is_under_heading = true
+  }
+
+  if not @is_under_heading { found.spread_dates() }
+  if found.stamps.first() is some(first) and first.date is some(written) {
+    @begin_day(written.date)
+    @is_under_heading = not first.is_date_after
+  }
 
   if found.stamps.is_empty() {
     is_only_a_date = found.heading is some(heading)
@@ -61,7 +72,8 @@ fn Reader.read_line(edit self, line: Line, line_number: Int) {
         token => token.kind == :sign or stamps.is_heading_word(token.text)
       )
     if not is_only_a_date { @add_note(whole) }
-  } else if @phrases_of(passages.split(found), line_number) is some(phrases) {
+  } else if @phrases_of(passages.split(found), line_number, found.heading is not none)
+      is some(phrases) {
     @diary.phrases.append(phrases)
   } else {
     @diary.undated.push(whole)
@@ -91,8 +103,13 @@ fn Reader.add_note(edit self, note: Str) {
   }
 }
 
-fn Reader.phrases_of(edit self, found: [Passage], line_number: Int) -> List<Phrase>? {
-  first = try @place_line(found[0].stamp)
+fn Reader.phrases_of(
+  edit self,
+  found: [Passage],
+  line_number: Int,
+  has_heading: Bool,
+) -> List<Phrase>? {
+  first = try @place_line(found[0].stamp, has_heading)
   var doubt: Doubt? = if @is_day_assumed {
     :day_assumed
   } else if first < (@previous else 0) {
@@ -104,7 +121,7 @@ fn Reader.phrases_of(edit self, found: [Passage], line_number: Int) -> List<Phra
   (@previous, @last_start) = (first, first)
 
   var phrases = List<Phrase>(), period_number = 0, start = first
-  for passage in found {
+  for index, passage in found {
     stamp = passage.stamp
     var at = if phrases.last() is some(earlier) {
       try place_after(earlier.at, stamp)
@@ -116,6 +133,14 @@ fn Reader.phrases_of(edit self, found: [Passage], line_number: Int) -> List<Phra
       listed = try @place_listed(start, stamp)
       if listed != at and listed < start and doubt is none { doubt = :period_out_of_order }
       at = listed
+    }
+
+    if stamp.is_date_after
+        and phrases.last() is some(earlier)
+        and found[index - 1].stamp.date is none
+        and at - earlier.at > minutes_per_day
+        and doubt is none {
+      doubt = :start_assumed
     }
 
     if stamp.edge.begins_period() { (period_number, start) = (period_number + 1, at) }
@@ -135,11 +160,12 @@ fn Reader.phrases_of(edit self, found: [Passage], line_number: Int) -> List<Phra
 
 // A line's first time is on the running day, which moves on if the time falls back past midnight.
 // A time that's only earlier than the end of a list hasn't, since a list may cover the whole day.
-fn Reader.place_line(edit self, stamp: Stamp) -> Minute? {
+fn Reader.place_line(edit self, stamp: Stamp, has_heading: Bool) -> Minute? {
   day = try @day
   at = try minute_of(day, stamp.minutes)
   previous = @previous else return at
-  is_same_day = stamp.date is none and @last_start <= try minute_of(day, minutes_per_day)
+  is_same_day =
+    stamp.date is none and not has_heading and @last_start <= try minute_of(day, minutes_per_day)
   if not is_same_day or at >= previous or @last_start - at <= minutes_per_day / 2 { return at }
   (@day, @is_day_assumed) = (day.plus_days(1), true)
   Minute.of(at + minutes_per_day)

@@ -46,6 +46,11 @@ test "a day that has to be guessed is flagged" {
   expect outline("4 Jan\n2400 Rain\n5 Jan\n0000 Dry") == ["5 00:00 Rain", "5 00:00 Dry"]
 }
 
+test "a line that begins with a date is on that day, though it comes after a later time" {
+  expect outline("4 Jan Rain 21:00\n4 Jan Dry 08:00")
+    == ["4 08:00 4 Jan Dry (out_of_order)", "4 21:00 4 Jan Rain"]
+}
+
 test "untimed lines are kept" {
   diary = read("MV Kallang\n4 Jan\n0630\nArrived\nMaster's remark: swell", today)
   expect diary.preamble == ["MV Kallang"]

@@ -22,6 +22,7 @@ pub data Stamp {
   end: Int,
   minutes: Int,
   date: dates.Written? = none,
+  is_date_after: Bool = false,
   edge: Edge = :alone,
 }
 
@@ -96,7 +97,20 @@ fn with_date(line: Line, time: Stamp, before: (Int, dates.Written)?, near: Date)
   // In "0800 10/12 trucks waiting", the figures aren't a date.
   could_be_a_fraction = after == time.end and date.end == after + 3 and line.at(after + 1) == "/"
   if date.date is none or could_be_a_fraction { return time }
-  Stamp { ..time, end: date.end, date }
+  Stamp { ..time, end: date.end, date, is_date_after: true }
+}
+
+// Gives a date that comes after a time to the times before it too, as far back as midnight.
+pub fn Stamped.spread_dates(edit self) {
+  for index in reverse 1..@stamps.size {
+    later = copy @stamps[index]
+    edit earlier = @stamps[index - 1]
+    is_same_day =
+      earlier.minutes < later.minutes or earlier.minutes == later.minutes and later.edge != :until
+    if later.is_date_after and earlier.date is none and is_same_day {
+      (earlier.date, earlier.is_date_after) = (later.date, true)
+    }
+  }
 }
 
 // Four figures could be a weight, and "11.20" a draft. So those are times only where a time is
