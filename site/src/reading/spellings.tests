@@ -111,3 +111,15 @@ test "a diary has the same times with its dates after them as before them" (peri
 
   expect times(after) == times(before) and times(after).size == 2 * periods.size
 }
+
+test "an afternoon's rain is in the afternoon, wherever the pm is and however it's written" {
+  line = each(
+    "Rain 2:00-3:00 pm",
+    "Rain 2:00 pm-3:00",
+    "Rain 2:00 p.m. - 3:00 p.m.",
+    "Rain 0200 PM to 0300 PM",
+    "2 p.m. Rain started\n3 p.m. Rain stopped",
+    "Rain started at 2:00 p.m. Rain stopped at 3:00 p.m.",
+  )
+  expect stoppages(line) == ["rain Mon 4 Jan 14:00-15:00"]
+}
