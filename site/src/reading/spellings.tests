@@ -123,3 +123,30 @@ test "an afternoon's rain is in the afternoon, wherever the pm is and however it
   )
   expect stoppages(line) == ["rain Mon 4 Jan 14:00-15:00"]
 }
+
+table Halves | morning: Str | afternoon: Str {
+  plain      | " am"        | " pm"
+  tight      | "AM"         | "PM"
+  dotted     | " a.m."      | " p.m."
+  half_dot   | " A.M"       | " P.M"
+}
+
+fn Halves.write(self, minutes: Int, is_said: Bool) -> Text {
+  hour = minutes / 60 % 24
+  half = if not is_said { "" } else if hour < 12 { @morning } else { @afternoon }
+  "{(hour + 11) % 12 + 1}:{(minutes % 60).zero_pad(2)}{half}"
+}
+
+type Length = Int where 1 <= it < 12 * 60
+
+test "a period of under twelve hours reads the same by either clock, if one end says am or pm" (
+  from: Minutes,
+  length: Length,
+  halves: Halves,
+) {
+  (says_start, says_end) = each((true, true), (true, false), (false, true))
+  link = each("-", " to ")
+  period = "{halves.write(from, says_start)}{link}{halves.write(from + length, says_end)}"
+  expect stoppages(each("Rain {period}", "{period} Rain"))
+    == stoppages("Rain {figures(from)}-{figures((from + length) % 1440)}")
+}
