@@ -124,6 +124,11 @@ test "an afternoon's rain is in the afternoon, wherever the pm is and however it
   expect stoppages(line) == ["rain Mon 4 Jan 14:00-15:00"]
 }
 
+test "a period with two dates may be any length, so its pm isn't shared" {
+  expect stoppages("Strike 4 Jan 9:00 to 5 Jan 10:00 pm")
+    == ["strike Mon 4 Jan 09:00-Tue 5 Jan 22:00"]
+}
+
 table Halves | morning: Str | afternoon: Str {
   plain      | " am"        | " pm"
   tight      | "AM"         | "PM"

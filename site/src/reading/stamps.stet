@@ -1,5 +1,6 @@
 // Finds the times in a line of a diary, each with the date that's written beside it.
 import time { Date }
+import ../rules/terms { minutes_per_day }
 import ./bare_times
 import ./dates
 import ./lengths
@@ -16,11 +17,15 @@ pub const suffixes: List<Text> = ["h", "hr", "hrs", "hours", "lt", "sgt"]
 const units: List<Text> = ["mt", "t", "ton", "tons", "tonnes", "cbm", "bbls", "kg", "bags", "%"]
 const fillers: List<Text> = [",", "(", ")", "|", ":", "t", "at", "@", "on", "from", "-", "–"]
 
+// What a time says of its half of the day. "2:15" could be in either, and "1415" needs no "pm".
+pub type Half = by_figures | either | by_meridiem
+
 // A time of day in minutes, written in the tokens from `first` up to `end`.
 pub data Stamp {
   first: Int,
   end: Int,
   minutes: Int,
+  half: Half = :by_figures,
   date: dates.Written? = none,
   is_date_after: Bool = false,
   edge: Edge = :alone,
@@ -54,6 +59,7 @@ pub fn find(written: Line, near: Date) -> Stamped {
       if is_end { stamp.edge = :until }
       if is_end and edit found.last() is some(earlier) and earlier.edge == :alone {
         earlier.edge = :from
+        share_meridiem(edit earlier, edit stamp)
         if lengths.end_after(line, earlier, stamp, near) is some(end) {
           line.tokens.remove_range(stamp.end, end)
         }
@@ -77,6 +83,19 @@ pub fn find(written: Line, near: Date) -> Stamped {
   }
 
   Stamped { line, heading, stamps: open_periods.recognize(line, found) }
+}
+
+// If only one end of a period says am or pm, the other is within twelve hours of it, unless each
+// has its own date.
+fn share_meridiem(edit from: Stamp, edit until: Stamp) {
+  if from.date is not none and until.date is not none { return }
+  half_day = minutes_per_day / 2
+  if (until.minutes - from.minutes).floor_mod(minutes_per_day) <= half_day { return }
+  match (from.half, until.half) {
+    (:either, :by_meridiem) => from.minutes = (from.minutes + half_day) % minutes_per_day
+    (:by_meridiem, :either) => until.minutes = (until.minutes + half_day) % minutes_per_day
+    else => {}
+  }
 }
 
 // Whether a token can stand between a date and its time.
@@ -169,7 +188,7 @@ fn follows(line: Line, index: Int, earlier: Stamp) -> Bool {
 // 1415, 14:15, 14.15, 14h15, 14:15:00, 2:15 pm or 2pm.
 pub fn figures_at(line: Line, index: Int) -> Stamp? {
   if line.number(index, 4, 4) is some(figures) {
-    return stamp_of(index, index + 1, figures / 100, figures % 100)
+    return stamp_of(line, index, index + 1, figures / 100, figures % 100)
   }
 
   hour = try line.number(index, 1, 2)
@@ -179,17 +198,22 @@ pub fn figures_at(line: Line, index: Int) -> Stamp? {
     and line.is_joined(index + 4)
     and line.number(index + 4, 2, 2) is not none
   end = index + if not has_minutes { 1 } else if has_seconds { 5 } else { 3 }
-  if line.at(end) is "am" | "pm" and 1 <= hour <= 12 {
-    return stamp_of(index, end, hour % 12 + if line.at(end) == "pm" { 12 } else { 0 }, minute)
-  }
-
-  if has_minutes { stamp_of(index, end, hour, minute) } else { none }
+  stamp = try stamp_of(line, index, end, hour, minute)
+  if stamp.half == :by_meridiem { return stamp }
+  if not has_minutes { return none }
+  Stamp { ..stamp, half: if 1 <= hour <= 12 { :either } else { :by_figures } }
 }
 
 // 2400 is the end of the day.
-fn stamp_of(first: Int, end: Int, hour: Int, minute: Int) -> Stamp? {
+fn stamp_of(line: Line, first: Int, end: Int, hour: Int, minute: Int) -> Stamp? {
   minutes = hour * 60 + minute
-  if minute < 60 and minutes <= 24 * 60 { Stamp { first, end, minutes } } else { none }
+  if minute >= 60 or minutes > minutes_per_day { return none }
+  if line.at(end) is not ("am" | "pm") or not (1 <= hour <= 12) {
+    return Stamp { first, end, minutes }
+  }
+
+  hours = hour % 12 + if line.at(end) == "pm" { 12 } else { 0 }
+  Stamp { first, end, minutes: hours * 60 + minute, half: :by_meridiem }
 }
 
 pub fn after_suffixes(line: Line, index: Int) -> Int {

@@ -27,7 +27,21 @@ pub fn Line.new(text: Str) -> Line {
     start = end
   }
 
-  Line { text, tokens }
+  var line = Line { text, tokens }
+  for index in reverse 1..line.tokens.size { line.join_meridiem(index) }
+  line
+}
+
+// Makes "p.m." after a number into the word "pm". Its last stop is left if it ends a sentence too.
+fn Line.join_meridiem(edit self, index: Int) {
+  is_dotted = @at(index) is "a" | "p" and @at(index + 1) == "." and @at(index + 2) == "m"
+  if not is_dotted or @tokens[index - 1].kind != :number { return }
+  next = if index + 4 < @tokens.size { @quote(index + 4, index + 5) } else { "" }
+  starts_sentence = next != next.lower_ascii() and next != next.upper_ascii()
+  end = if @at(index + 3) == "." and not starts_sentence { index + 4 } else { index + 3 }
+  @tokens[index].text.push('m')
+  @tokens[index].end = @tokens[end - 1].end
+  @tokens.remove_range(index + 1, end)
 }
 
 // Spaces belong to no token. Text from a PDF or a web page often has the no-break kind.
