@@ -155,3 +155,16 @@ test "a period of under twelve hours reads the same by either clock, if one end 
   expect stoppages(each("Rain {period}", "{period} Rain"))
     == stoppages("Rain {figures(from)}-{figures((from + length) % 1440)}")
 }
+
+test "half past eight in the evening isn't the year 2030" {
+  lines = each(
+    "Rain started 4 Jan 2030\nRain stopped 4 Jan 2130",
+    "4 Jan 2030 - Rain started\n4 Jan 2130 - Rain stopped",
+    "4 Jan\t2030\t2130\tRain",
+  )
+  expect stoppages(lines) == ["rain Mon 4 Jan 20:30-21:30"]
+}
+
+test "but a date that's far from the diary's own still has its year" {
+  expect phrases(each("Certificate valid until 3 May 2030", "Built 12 Oct 2005")).is_empty()
+}
