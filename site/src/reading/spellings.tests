@@ -168,3 +168,20 @@ test "half past eight in the evening isn't the year 2030" {
 test "but a date that's far from the diary's own still has its year" {
   expect phrases(each("Certificate valid until 3 May 2030", "Built 12 Oct 2005")).is_empty()
 }
+
+table Layout  | before: Str             | after: Str {
+  date_first  | "4 Jan "                | " Rain started"
+  dashed      | "4 January "            | " - Rain started"
+  with_commas | "Jan 4, "               | ", Rain started"
+  words_first | "Rain started 4 Jan "   | ""
+  in_columns  | "Rain started\t4 Jan\t" | "\t"
+}
+
+test "every minute of the evening can be written after a date that has no year" {
+  (layout, minutes) = (each(Layout.all), each(19 * 60..22 * 60))
+
+  // The figures of this year, the last and the next are only a time if they say so.
+  suffix = if figures(minutes) is "2026" | "2027" | "2028" { " hrs" } else { each("", " hrs") }
+  line = "{layout.before}{figures(minutes)}{suffix}{layout.after}"
+  expect stoppages(line) == ["rain Mon 4 Jan {figures(minutes, ":")}-?"]
+}
