@@ -6,13 +6,18 @@ const weekdays: List<Text> = [
   "monday", "tuesday", "wednesday", "thursday", "friday", "saturday", "sunday",
 ]
 
+// A date this close to the diary's last is taken to be in the same call.
+const same_call_days = 7
+
 const ordinals: List<Text> = ["st", "nd", "rd", "th"]
 
 // Something that's written like a date. `date` is none if there's no such day, as on 31/02/2027.
 pub data Written { date: Date?, end: Int }
 
-// `near` is the diary's latest date, or else today's. It supplies a year that's left out.
-pub fn date_at(line: Line, index: Int, near: Date) -> Written? {
+// The diary's latest date, or else today's. It supplies a year that's left out.
+pub data Near { date: Date, is_in_diary: Bool = false }
+
+pub fn date_at(line: Line, index: Int, near: Near) -> Written? {
   if line.is_joined(index)
       and line.number(index - 2, 1, 9) is not none
       and line.at(index - 1) != "-" {
@@ -23,7 +28,7 @@ pub fn date_at(line: Line, index: Int, near: Date) -> Written? {
 }
 
 // The same, where it's known that what comes before isn't the start of a longer number.
-pub fn written_at(line: Line, index: Int, near: Date) -> Written? {
+pub fn written_at(line: Line, index: Int, near: Near) -> Written? {
   if in_figures(line, index, near) is some(written) { return written }
   with_month_name(line, index, near)
 }
@@ -33,7 +38,7 @@ pub fn is_weekday(word: Str) -> Bool {
 }
 
 // 2027-01-04, 04/01/2027, 4.1.27 or 04/01.
-fn in_figures(line: Line, index: Int, near: Date) -> Written? {
+fn in_figures(line: Line, index: Int, near: Near) -> Written? {
   separator = line.at(index + 1)
   if separator is not ("/" | "-" | ".") or not line.is_joined(index + 2) { return none }
   month = try line.number(index + 2, 1, 2)
@@ -52,7 +57,7 @@ fn in_figures(line: Line, index: Int, near: Date) -> Written? {
 }
 
 // 4 Jan 2027, 4th January, 04-Jan-27 or Jan 4, 2027.
-fn with_month_name(line: Line, index: Int, near: Date) -> Written? {
+fn with_month_name(line: Line, index: Int, near: Near) -> Written? {
   if month_named(line.at(index)) is some(month) {
     day = try line.number(index + 1, 1, 2)
     if line.at(index + 2) == ":" { return none }
@@ -64,7 +69,7 @@ fn with_month_name(line: Line, index: Int, near: Date) -> Written? {
   with_year(line, month_index + 1, try month_named(line.at(month_index)), day, near)
 }
 
-fn with_year(line: Line, index: Int, month: Int, day: Int, near: Date) -> Written {
+fn with_year(line: Line, index: Int, month: Int, day: Int, near: Near) -> Written {
   if line.at(index) is "-" | "/"
       and line.is_joined(index + 1)
       and year_at(line, index + 1) is some(year) {
@@ -79,9 +84,17 @@ fn with_year(line: Line, index: Int, month: Int, day: Int, near: Date) -> Writte
     return Written { date: day_of(2000 + short, month, day), end: year_index + 1 }
   }
 
-  // In "4 Jan 2030 Rain" the figures are a time, unless a time or nothing at all comes after them.
+  // In "4 Jan 2030 Rain" the figures are a time, and so they are in any case if the diary has just
+  // been on about that day in another year.
   starts_range = line.at(year_index + 1) is "-" | "–" | "/" and line.is_joined(year_index + 1)
-  if line.number(year_index, 4, 4) is some(year) and 2000 <= year <= 2099 and not starts_range {
+  is_time = starts_range or line.at(year_index + 1) is "h" | "hr" | "hrs"
+  is_same_call = near.is_in_diary
+    and assumed is some(date)
+    and time.days_between(near.date, date).abs() <= same_call_days
+  if line.number(year_index, 4, 4) is some(year)
+      and 2000 <= year <= 2099
+      and not is_time
+      and not (is_same_call and year < 2060 and not could_be_year(year, near)) {
     next = line.tokens.get(skip(line, year_index + 1, [",", "(", "at"]))
     if next?.kind != :word or is_weekday(next?.text else "") or could_be_year(year, near) {
       return Written { date: day_of(year, month, day), end: year_index + 1 }
@@ -91,7 +104,7 @@ fn with_year(line: Line, index: Int, month: Int, day: Int, near: Date) -> Writte
   Written { date: assumed, end: index }
 }
 
-fn could_be_year(year: Int, near: Date) -> Bool { (year - near.year).abs() <= 1 }
+fn could_be_year(year: Int, near: Near) -> Bool { (year - near.date.year).abs() <= 1 }
 
 fn year_at(line: Line, index: Int) -> Int? {
   if line.number(index, 2, 2) is some(short) { return 2000 + short }
@@ -104,10 +117,9 @@ fn month_named(word: Str) -> Int? {
 }
 
 // The day with this month and number that's closest to `near`, so that 1 Jan follows 31 Dec.
-fn nearest(month: Int, day: Int, near: Date) -> Date? {
-  candidates =
-    [near.year - 1, near.year, near.year + 1].filter_map(year => day_of(year, month, day))
-  try candidates.min_by(date => time.days_between(near, date).abs())
+fn nearest(month: Int, day: Int, near: Near) -> Date? {
+  candidates = [-1, 0, 1].filter_map(years => day_of(near.date.year + years, month, day))
+  try candidates.min_by(date => time.days_between(near.date, date).abs())
 }
 
 fn day_of(year: Int, month: Int, day: Int) -> Date? {

@@ -1,7 +1,8 @@
 // The date that a text starts with, and then whatever is left.
 fn split(text: Str) -> Text {
   line = Line(text)
-  written = date_at(line, 0, Date { year: 2027, month: 1, day: 2 }) else return "not a date"
+  written =
+    date_at(line, 0, Near { date: Date { year: 2027, month: 1, day: 2 } }) else return "not a date"
   date = written.date else return "no such day"
   "{date} {line.quote(written.end, line.tokens.size)}".trim()
 }

@@ -3,6 +3,7 @@
 import time { Date }
 import ../rules/clock { Minute }
 import ../rules/terms { minutes_per_day }
+import ./dates { Near }
 import ./passages { Passage }
 import ./periods { Edge }
 import ./stamps { Stamp }
@@ -33,7 +34,7 @@ pub data Diary { preamble: List<Text> = [], phrases: List<Phrase> = [], undated:
 
 type Reader {
   diary: Diary = Diary {},
-  near: Date,
+  near: Near,
   day: Date? = none,
   is_day_assumed: Bool = false,
   // Whether the running day was written before its times, and so heads the lines that follow.
@@ -45,7 +46,7 @@ type Reader {
 
 // `pasted_on` supplies the year, if the diary never gives one.
 pub fn read(text: Str, pasted_on: Date) -> Diary {
-  var reader = Reader { near: pasted_on }
+  var reader = Reader { near: Near { date: pasted_on } }
   for index, line in text.lines() { reader.read_line(Line(line), index + 1) }
   reader.diary.phrases.sort_by(phrase => phrase.at)
   reader.diary
@@ -82,7 +83,7 @@ fn Reader.read_line(edit self, line: Line, line_number: Int) {
 
 fn Reader.begin_day(edit self, date: Date?) {
   (@day, @is_day_assumed) = (date, false)
-  if date is some(known) { @near = known }
+  if date is some(known) { @near = Near { date: known, is_in_diary: true } }
 }
 
 // Text that's copied from a PDF often has the time on one line and its words on the next.

@@ -1,6 +1,7 @@
 // Finds a period's length, as in "1400  1500  01:00  Rain". It looks like a time, but isn't one.
-import time { Date }
+import time
 import ../rules/terms { minutes_per_day }
+import ./dates { Near }
 import ./open_periods
 import ./periods
 import ./stamps { Stamp }
@@ -10,7 +11,7 @@ import ./tokens { Line }
 const signs: List<Text> = ["|", "(", "=", ":", "/", "-", "–", "—"]
 
 // Where the length that comes straight after a period ends, if there is one.
-pub fn end_after(line: Line, from: Stamp, until: Stamp, near: Date) -> Int? {
+pub fn end_after(line: Line, from: Stamp, until: Stamp, near: Near) -> Int? {
   first = if line.has_one_of(until.end, signs) { until.end + 1 } else { until.end }
   figures = try hours_and_minutes(line, first)
   is_quantity =
@@ -54,7 +55,7 @@ fn is_length(minutes: Int, from: Stamp, until: Stamp) -> Bool {
 }
 
 // In "01:00 / 1600-1700", the slash comes before a period, and isn't inside one.
-fn begins_period(line: Line, until: Stamp, figures: Stamp, near: Date) -> Bool {
+fn begins_period(line: Line, until: Stamp, figures: Stamp, near: Near) -> Bool {
   if open_periods.is_empty_cell(line, figures.end) { return false }
   if periods.is_spaced_slash(line, figures.end)
       and periods.sign_of(line, figures.end + 1, near) is some(sign)

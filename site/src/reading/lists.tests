@@ -169,8 +169,8 @@ test "a period that could be on either of two days is flagged" {
 }
 
 test "figures that could be a year are one, in a list as on a line of their own" {
-  line = each("5 Jan 2030 – 2100 Rain", "1000-1130, 5 Jan 2030 – 2100 Rain")
-  expect phrases(line).any(phrase => wording.date_of(phrase.at).year == 2030)
+  line = each("5 Jan 2028 – 2100 Rain", "1000-1130, 5 Jan 2028 – 2100 Rain")
+  expect phrases(line).any(phrase => wording.date_of(phrase.at).year == 2028)
 }
 
 table Cause | words: Str                 | label: Label {
@@ -276,12 +276,8 @@ fn listed(
       line.add("{period.cause.words} ")
     }
 
-    // In "5 Jan 2030 – 2100" the first figures are the year, so a period has to give both.
-    needs_year = period.day == :fifth
-      and period.from / 2 == 20
-      and (period.link == :spaced_dash or open is not none)
     line.add(open?.opening else period.link.opening)
-    line.add("{period.day.text}{if needs_year { "2027 " } else { "" }}")
+    line.add(period.day.text)
     line.add(period.figures.write(period.from))
     line.add(open?.closing else "{period.link.middle}{period.figures.write(period.until)}")
     if lengths is some(column) {

@@ -1,6 +1,5 @@
 // Tells which times in a line are the two ends of a period.
-import time { Date }
-import ./dates
+import ./dates { Near }
 import ./open_periods
 import ./stamps { Stamp }
 import ./tokens { Line }
@@ -14,7 +13,7 @@ pub fn Edge.begins_period(self) -> Bool { self is :from | :onward }
 pub const dashes: List<Text> = ["-", "–", "—"]
 
 // Whether a time ends the period that the time before it belongs to.
-pub fn continues(line: Line, earlier: Stamp, later: Stamp, near: Date) -> Bool {
+pub fn continues(line: Line, earlier: Stamp, later: Stamp, near: Near) -> Bool {
   if not is_range(line, earlier, later) { return false }
   if earlier.edge == :until { return not begins_another(line, earlier, later, near) }
 
@@ -32,7 +31,7 @@ fn is_range(line: Line, from: Stamp, until: Stamp) -> Bool {
 }
 
 // A spaced slash parts any two periods, and spaces alone part those that are written with a dash.
-pub fn begins_another(line: Line, earlier: Stamp, later: Stamp, near: Date) -> Bool {
+pub fn begins_another(line: Line, earlier: Stamp, later: Stamp, near: Near) -> Bool {
   is_open = open_periods.leads_nowhere(line, later.end)
   if is_spaced_slash(line, earlier.end) {
     return is_open or leads_to_end(line, later.end, near) or is_end(line, later.end, near)
@@ -47,12 +46,12 @@ pub fn is_spaced_slash(line: Line, index: Int) -> Bool {
 }
 
 // Whether a period is written here, with or without a date.
-pub fn begins_at(line: Line, index: Int, near: Date) -> Bool {
+pub fn begins_at(line: Line, index: Int, near: Near) -> Bool {
   sign_of(line, index, near) is not none
 }
 
 // Where the dash or the "to" is, in a period that's written here.
-pub fn sign_of(line: Line, index: Int, near: Date) -> Int? {
+pub fn sign_of(line: Line, index: Int, near: Near) -> Int? {
   var first = dates.written_at(line, index, near)?.end else index
   while line.at(first) is ":" | "from" | "fm" { first += 1 }
   sign = stamps.after_suffixes(line, (try stamps.figures_at(line, first)).end)
@@ -60,22 +59,22 @@ pub fn sign_of(line: Line, index: Int, near: Date) -> Int? {
 }
 
 // In "10.00-11.30,14.00-15.00", the comma isn't a decimal point.
-pub fn is_before_another(line: Line, figures: Stamp, near: Date) -> Bool {
+pub fn is_before_another(line: Line, figures: Stamp, near: Near) -> Bool {
   line.at(figures.end) == "," and begins_at(line, figures.end + 1, near)
 }
 
 // The date of the period that's listed after one that ends here, and where that date starts.
-pub fn next_date(line: Line, end: Int, near: Date) -> (Int, dates.Written)? {
+pub fn next_date(line: Line, end: Int, near: Near) -> (Int, dates.Written)? {
   first = if line.at(end) == "," { end + 1 } else { end }
   date = try dates.written_at(line, first, near)
   if begins_at(line, first, near) { (first, date) } else { none }
 }
 
-fn leads_to_end(line: Line, sign: Int, near: Date) -> Bool {
+fn leads_to_end(line: Line, sign: Int, near: Near) -> Bool {
   line.has_one_of(sign, stamps.range_signs) and is_end(line, sign + 1, near)
 }
 
-fn is_end(line: Line, index: Int, near: Date) -> Bool {
+fn is_end(line: Line, index: Int, near: Near) -> Bool {
   stamps.figures_at(line, dates.date_at(line, index, near)?.end else index) is some(figures)
     and not stamps.has_unit(line, figures)
 }

@@ -1,8 +1,7 @@
 // Finds the times in a line of a diary, each with the date that's written beside it.
-import time { Date }
 import ../rules/terms { minutes_per_day }
 import ./bare_times
-import ./dates
+import ./dates { Near }
 import ./lengths
 import ./open_periods
 import ./periods { Edge }
@@ -35,7 +34,7 @@ pub data Stamp {
 // stamps count their tokens in `line`, from which the periods' lengths have been taken out.
 pub data Stamped { line: Line, heading: dates.Written?, stamps: List<Stamp> }
 
-pub fn find(written: Line, near: Date) -> Stamped {
+pub fn find(written: Line, near: Near) -> Stamped {
   var line = copy written, heading: dates.Written? = none, found = List<Stamp>()
   var index = 0, has_words = false, words_lead = false, waiting: (Int, dates.Written)? = none
   while index < line.tokens.size {
@@ -108,7 +107,7 @@ pub fn is_heading_word(word: Str) -> Bool {
 }
 
 // A time takes the date just before it, or else one just after it, as in "1700 on 24 Dec".
-fn with_date(line: Line, time: Stamp, before: (Int, dates.Written)?, near: Date) -> Stamp {
+fn with_date(line: Line, time: Stamp, before: (Int, dates.Written)?, near: Near) -> Stamp {
   if before is some((first, date)) { return Stamp { ..time, first, date } }
   after = if line.at(time.end) is "on" | "," { time.end + 1 } else { time.end }
   date = dates.date_at(line, after, near) else return time
@@ -142,7 +141,7 @@ fn time_at(
   has_words: Bool,
   words_lead: Bool,
   earlier: [Stamp],
-  near: Date,
+  near: Near,
 ) -> Stamp? {
   figures = try figures_at(line, index)
   end = after_suffixes(line, figures.end)
@@ -172,7 +171,7 @@ fn time_at(
   }
 }
 
-fn starts_range(line: Line, figures: Stamp, near: Date) -> Bool {
+fn starts_range(line: Line, figures: Stamp, near: Near) -> Bool {
   line.has_one_of(figures.end, range_signs)
     and figures_at(line, figures.end + 1) is some(second)
     and (not is_quantity(line, second) or periods.is_before_another(line, second, near))

@@ -1,5 +1,7 @@
+import time { Date }
+
 fn times(text: Str) -> Text {
-  found = find(Line(text), Date { year: 2027, month: 1, day: 2 })
+  found = find(Line(text), Near { date: Date { year: 2027, month: 1, day: 2 } })
   shown = found.stamps.map(stamp => {
     day = if stamp.date?.date is some(date) { "{date.day}th " } else { "" }
     "{day}{(stamp.minutes / 60).zero_pad(2)}:{(stamp.minutes % 60).zero_pad(2)}"
