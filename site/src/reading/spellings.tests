@@ -185,3 +185,7 @@ test "every minute of the evening can be written after a date that has no year" 
   line = "{layout.before}{figures(minutes)}{suffix}{layout.after}"
   expect stoppages(line) == ["rain Mon 4 Jan {figures(minutes, ":")}-?"]
 }
+
+test "a period that's pasted from a word processor can have its non-breaking hyphen" {
+  expect bill("Rain 1400\u{2011}1500") == "3,000.00"
+}
