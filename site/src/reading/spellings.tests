@@ -189,3 +189,9 @@ test "every minute of the evening can be written after a date that has no year" 
 test "a period that's pasted from a word processor can have its non-breaking hyphen" {
   expect bill("Rain 1400\u{2011}1500") == "3,000.00"
 }
+
+test "whatever looks like a hyphen reads as one, in periods and in dates" {
+  dash = each("\u{ad}", "\u{2010}", "\u{2011}", "\u{2012}", "\u{2015}", "\u{2212}", "\u{ff0d}")
+  line = each("Rain 1400-1500", "1400 - 1500 Rain", "Rain 1400-", "05-Jan-27 0100-0200 Rain")
+  expect stoppages(line.replace("-", dash)) == stoppages(line) and stoppages(line).size == 1
+}
