@@ -2,7 +2,7 @@
 
 pub type Kind = number | word | sign
 
-// `text` is in lower case. `start` and `end` are byte offsets into the line.
+// `text` is in lower case, with a plain hyphen. `start` and `end` are byte offsets into the line.
 pub data Token { kind: Kind, text: Text, start: Int, end: Int }
 
 pub data Line { text: Text, tokens: List<Token> }
@@ -10,8 +10,8 @@ pub data Line { text: Text, tokens: List<Token> }
 pub fn Line.new(text: Str) -> Line {
   var tokens = List<Token>(), start = 0
   for char in text.chars {
-    spelling = "{char}".lower_ascii()
-    end = start + spelling.size
+    spelling = if is_hyphen(char) { "-" } else { "{char}".lower_ascii() }
+    end = start + "{char}".size
     if kind_of(char) is some(kind) {
       if edit tokens.last() is some(last)
           and last.end == start
@@ -44,13 +44,18 @@ fn Line.join_meridiem(edit self, index: Int) {
   @tokens.remove_range(index + 1, end)
 }
 
+// A PDF or a word processor may give any of these for a hyphen.
+fn is_hyphen(char: Char) -> Bool {
+  char is '\u{ad}' | '\u{2010}'..='\u{2012}' | '\u{2015}' | '\u{2212}' | '\u{ff0d}'
+}
+
 // Spaces belong to no token. Text from a PDF or a web page often has the no-break kind.
 fn kind_of(char: Char) -> Kind? {
   match char {
     ' ' | '\t' | '\r' | '\u{a0}' | '\u{2000}'..='\u{200b}' | '\u{202f}' | '\u{3000}' | '\u{feff}' =>
       none
     '0'..='9' => :number
-    '\u{2010}'..='\u{2bff}' => :sign
+    '\u{2010}'..='\u{2bff}' | '\u{ff0d}' => :sign
     'a'..='z' | 'A'..='Z' | '\u{c0}'..='\u{10ffff}' => :word
     else => :sign
   }
