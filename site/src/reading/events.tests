@@ -100,3 +100,21 @@ test "a tanker agent's idioms are understood" {
       "ship_breakdown 05:00-05:30", "rain 06:00-06:30",
     ]
 }
+
+test "a stoppage isn't missed because of the other words in its phrase" {
+  words = each(
+    "Continuous rain started",
+    "Rain started as forecast",
+    "Rain started, Master protests",
+    "Stopped loading as rain started",
+  )
+  expect suggested(["1400 {words}"]) == ["rain 14:00-?"]
+  words_of_fault =
+    each("Backhoe broke down", "Loading stopped, crane failed; letter of protest issued")
+  expect suggested(["1400 {words_of_fault}"]) == ["ship_breakdown 14:00-?"]
+}
+
+test "a repair that hasn't been finished doesn't end a breakdown" {
+  news = each("not repaired", "not yet repaired", "being repaired", "to be repaired tomorrow")
+  expect suggested(["1400 Crane 2 broke down", "1500 Crane 2 {news}"]) == ["ship_breakdown 14:00-?"]
+}
