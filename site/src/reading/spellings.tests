@@ -69,6 +69,32 @@ test "an event reads the same with its times after its words as before them" (
     == stoppages("{from} {event.start}\n{to} {event.end}")
 }
 
+table Remark | text: Str {
+  none_made  | ""
+  protest    | ", Master protests"
+  letter     | "; letter of protest issued"
+  forecast   | " as forecast"
+  recorded   | " (recorded in the deck log)"
+  expected   | " - expected to last an hour"
+  claimed    | ". Charterers claim that it stopped earlier"
+}
+
+test "a remark after a start or an end changes no event" (
+  event: Event,
+  one: Remark,
+  other: Remark,
+) {
+  expect stoppages("1400 {event.start}{one.text}\n1500 {event.end}{other.text}")
+    == stoppages("1400 {event.start}\n1500 {event.end}")
+  expect bill("1400 {event.start}{one.text}") is none
+}
+
+test "an end that's denied, or still to come, is no end" (event: Event) {
+  denial = each("not", "not yet", "has not been", "being", "to be", "yet to be")
+  verb = each("stopped", "ended", "cleared", "repaired", "restored")
+  expect bill("1400 {event.start}\n1500 {event.name} {denial} {verb}") is none
+}
+
 const in_prose = "Pilot left at 0830 on 4 Jan\n"
 
 test "where dates come after times, one at the end of a line is the date of all its times" {
