@@ -9,16 +9,17 @@ pub type Act = opens | mentions | closes
 pub data Cue { label: Label, act: Act }
 
 // These are the beginnings of words, so "commenc" finds "commenced" and "commencing".
-const hearsay = "protest say claim letter remark forecast expect continu record"
+const hearsay = "protest say claim letter remark forecast expect continue continuing record"
 const closers = "stop ceas end complet finish clear abat suspend interrupt halt"
-const mended = "repaired restor fixed rectif back"
+const mended = "repaired restor fixed rectif"
 const openers = "commenc start began begin resum recommenc tender"
 const faults = "breakdown broke fail fault tripped malfunction"
 const shore_gear = "shore terminal conveyor hopper quay gantry unloader"
 const weather = "rain shower squall thunder lightning weather drizzl"
 const cargo_work = "discharg loading unloading cargo pumping work"
 
-const separators = ", ; . - – ( and due owing because after"
+const separators = ", ; . - – ( and as due owing because after"
+const denials = "not yet be being"
 const timings = "to till until ongoing continuing tba tbc"
 
 // Idioms, and the plain words that they're read as.
@@ -38,19 +39,24 @@ const idioms: List<(Text, Text)> = [
 ]
 
 pub fn find(phrase: Str) -> List<Cue> {
-  words = words_of(phrase)
-  if has_any(words, hearsay) { return [] }
+  words = before_hearsay(words_of(phrase))
   var cues = List<Cue>()
   if words.has("berthed") {
     cues = [Cue { label: :waiting, act: :closes }, Cue { label: :shifting, act: :closes }]
   }
 
-  for part in words.split_where(word => separators.words().any(separator => separator == word)) {
+  for part in words.split_where(word => is_one_of(word, separators)) {
     label = topic_of(part, words) else continue
     cues.push(Cue { label, act: act_of(label, part, words) else continue })
   }
 
   cues
+}
+
+// Talk about an event isn't one. But in "Rain started, Master protests", it did start.
+fn before_hearsay(words: [Text]) -> [Text] {
+  talk = words.find_where(word => has_any([word], hearsay)) else return words
+  words[..words[..talk].find_last_where(word => is_one_of(word, separators)) else 0]
 }
 
 // The same, for a period that's given no end. Like any period, it only has to name its event. What
@@ -76,6 +82,12 @@ fn before_time(phrase: Str) -> Text {
 pub fn topic(phrase: Str) -> Label? {
   words = words_of(phrase)
   topic_of(words, words)
+}
+
+// Whether a phrase says that the cargo work is complete, and not only that it has stopped.
+pub fn is_completion(phrase: Str) -> Bool {
+  find(phrase).has(Cue { label: :work, act: :closes })
+    and has_any(without_denied(before_hearsay(words_of(phrase))), "complet")
 }
 
 // Whether a phrase names no event but says that something ended, as in "and stopped at 15:30".
@@ -120,7 +132,7 @@ fn topic_of(part: [Text], phrase: [Text]) -> Label? {
   if has_any(part, "holiday") { return :holiday }
   if has_any(part, "strike") { return :strike }
   if has_any(part, weather) { return :rain }
-  if has_any(part, faults) or has_any(part, mended) or has_any(part, "repair") {
+  if has_any(part, faults) or is_mended(part) or has_any(part, "repair") {
     return if has_any(phrase, shore_gear) { :shore_breakdown } else { :ship_breakdown }
   }
 
@@ -131,7 +143,11 @@ fn topic_of(part: [Text], phrase: [Text]) -> Label? {
 
 fn act_of(label: Label, part: [Text], phrase: [Text]) -> Act? {
   match label {
-    :laytime if not part.has("nor") => :closes
+    :laytime if not part.has("nor") => if has_any(without_denied(part), "disconnect") {
+      :closes
+    } else {
+      none
+    }
     :laytime => if has_any(part, "tender") { :opens } else { none }
     :work | :waiting if says_ended(part) => :closes
     :work | :waiting => if has_any(part, openers) or has_any(part, "anchored await") {
@@ -158,8 +174,24 @@ fn stoppage_act(part: [Text], phrase: [Text]) -> Act? {
 }
 
 fn says_ended(words: [Text]) -> Bool {
-  has_any(words, closers) or has_any(words, mended) or words.last() == "over"
+  done = without_denied(words)
+  has_any(done, closers) or is_mended(done) or done.last() == "over"
 }
+
+// In "not yet repaired" and "to be repaired", nothing has been repaired.
+fn without_denied(words: [Text]) -> List<Text> {
+  var kept = List<Text>(), is_denied = false
+  for word in words {
+    is_denied = is_one_of(word, denials) or is_denied and not is_one_of(word, separators)
+    if not is_denied { kept.push(word) }
+  }
+
+  kept
+}
+
+fn is_mended(words: [Text]) -> Bool { has_any(words, mended) or words.has("back") }
+
+fn is_one_of(word: Str, choices: Str) -> Bool { choices.words().any(choice => choice == word) }
 
 fn words_of(phrase: Str) -> List<Text> {
   var spaced = " {Line(phrase).tokens.map(token => token.text).join(" ")} "

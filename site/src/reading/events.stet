@@ -135,8 +135,8 @@ fn laytime(phrases: [Phrase]) -> Reading? {
     says(phrase, :laytime, :closes) or cues.find(phrase.words).any(cue => cue.label == :work)
   })
 
-  is_finished = last is some(phrase)
-    and (says(phrase, :laytime, :closes) or phrase.words.lower_ascii().contains("complet"))
+  is_finished =
+    last is some(phrase) and (says(phrase, :laytime, :closes) or cues.is_completion(phrase.words))
   Reading {
     label: :laytime,
     start: anchor(start),

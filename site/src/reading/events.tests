@@ -118,3 +118,13 @@ test "a repair that hasn't been finished doesn't end a breakdown" {
   news = each("not repaired", "not yet repaired", "being repaired", "to be repaired tomorrow")
   expect suggested(["1400 Crane 2 broke down", "1500 Crane 2 {news}"]) == ["ship_breakdown 14:00-?"]
 }
+
+test "nor does work that's still to be completed end laytime" {
+  news = each(
+    "Loading not completed",
+    "Loading stopped, expected to complete tomorrow",
+    "Resumed loading, to complete tomorrow",
+    "Hoses to be disconnected",
+  )
+  expect suggested(["0100 NOR tendered", "0500 {news}"])[0] == "laytime 01:00-?"
+}
