@@ -69,3 +69,14 @@ test "a removed mark is suggested again, and Undo brings it back" {
   tab.click("Undo")
   expect bills(tab)[0] == "32,500.00"
 }
+
+test "a dispute over rain that has no end isn't said to make no difference" {
+  tab = open_example()
+  tab.click("Open Rain, Thu 17 Dec 21:00")
+  tab.click("Dispute it")
+  expect tab.texts(css(".effect"))
+    == ["Can't be priced yet. It needs an end that's no earlier than its start."]
+  tab.click("Give it an end")
+  tab.click(phrase("23:00 Hatches reopened"))
+  expect tab.texts(css(".effect")) == ["Changes the bill. Its share of the gap is USD 2,000.00."]
+}
