@@ -33,6 +33,13 @@ pub fn judge(case: Case, mark: Mark, price: Price) -> Verdict {
     outcomes.makes_no_difference(case, mark.id)
   }
 
+  // Nobody is told that a dispute is worthless only because its end is missing.
+  claim if result is :moot(_) {
+    every party: Party {
+      mark.reading(party).end is some(end) and mark.reading(party).start.at <= end.at
+    }
+  }
+
   if not price.is_nothing() { return :changes_bill }
   if not mark.is_laytime() and why_time_is_unchanged(case, mark) is some(reason) {
     return :moot(reason)
