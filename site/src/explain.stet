@@ -85,6 +85,7 @@ pub fn verdict_title(verdict: Verdict) -> Str {
   match verdict {
     :changes_bill => "Changes the bill"
     :only_with_others => "No change by itself"
+    :needs_end => "Can't be priced yet"
     :moot(_) => "Makes no difference"
   }
 }
@@ -95,7 +96,7 @@ pub fn stake(issue: Issue) -> Text {
     :changes_bill if issue.price.share != 0 =>
       wording.amount(issue.price.share.abs()).trim_suffix(".00")
     :changes_bill => "matters"
-    :only_with_others => "may matter"
+    :only_with_others | :needs_end => "may matter"
     :moot(_) => "no effect"
   }
 }
@@ -104,6 +105,7 @@ pub fn verdict_reason(verdict: Verdict) -> Str? {
   match verdict {
     :changes_bill => none
     :only_with_others => "It may come to matter once other disputes are settled."
+    :needs_end => "It needs an end that's no earlier than its start."
     :moot(reason) => reason.explanation
   }
 }

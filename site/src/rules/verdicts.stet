@@ -9,7 +9,7 @@ import ./outcomes
 import ./pricing { Price }
 import ./reckoning { Case }
 
-pub type Verdict = changes_bill | only_with_others | moot(Reason)
+pub type Verdict = changes_bill | only_with_others | needs_end | moot(Reason)
 
 pub table Reason   | explanation: Str {
   same_count       | "Both readings count the same amount of time."
@@ -41,6 +41,7 @@ pub fn judge(case: Case, mark: Mark, price: Price) -> Verdict {
   }
 
   if not price.is_nothing() { return :changes_bill }
+  if not Party.all.all(party => mark.reading(party).is_whole()) { return :needs_end }
   if not mark.is_laytime() and why_time_is_unchanged(case, mark) is some(reason) {
     return :moot(reason)
   }
