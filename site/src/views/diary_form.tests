@@ -73,3 +73,14 @@ test "rain that's added with no end keeps the total provisional until it's given
   tab.click("Use this time")
   expect bills(tab)[0] == "1,950.00" and standing(tab) == "Final"
 }
+
+test "renaming the vessel doesn't undo a correction that another tab has made meanwhile" {
+  (first, second) = (open_example(), open_example())
+  first.click("Edit diary")
+  second.click("Edit diary")
+  paste_diary(second, second.value(diary_field).replace("1700 All fast", "1730 All fast"))
+  second.click("Save")
+  first.type("Vessel", "MV Merlion")
+  first.click("Save")
+  expect second.texts(css("h1")) == ["MV Merlion"] and bills(second)[0] == "32,000.00"
+}
