@@ -84,3 +84,30 @@ test "renaming the vessel doesn't undo a correction that another tab has made me
   first.click("Save")
   expect second.texts(css("h1")) == ["MV Merlion"] and bills(second)[0] == "32,000.00"
 }
+
+test "when two tabs edit one call, no field's change is lost unless the clerk agrees" {
+  set_time_limit(180s)
+  fields = ["Vessel", "Port", diary_field]
+  (mine, theirs) = (each(fields), each(fields))
+  (first, second) = (open_example(), open_example())
+  for (tab, field, addition) in [(first, mine, " One"), (second, theirs, " Two")] {
+    tab.click("Edit diary")
+    typed = tab.value(field) + addition
+    tab.type(field, "")
+    tab.paste(field, typed)
+  }
+
+  second.click("Save")
+  first.click("Save")
+  if mine == theirs { first.click("Keep editing") }
+  second.click("Edit diary")
+  expect second.value(theirs).ends_with("Two")
+  second.click("Cancel")
+  if mine == theirs {
+    first.click("Save")
+    first.click("Replace it")
+  }
+
+  second.click("Edit diary")
+  expect second.value(mine).ends_with("One")
+}
