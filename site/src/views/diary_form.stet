@@ -48,27 +48,61 @@ pub view EditDiary() {
   <DiaryForm title="Edit the diary" accept="Save" original={desk.call} on.save={revise(value)}/>
 }
 
+// What a field held when the form opened, what it holds now, and what's saved now.
+data Field { opened: Text, typed: Text, saved: Text }
+
+fn Field.is_changed(self) -> Bool { @typed != @opened }
+fn Field.clashes(self) -> Bool { @is_changed() and @saved != @opened and @saved != @typed }
+
+fn Field.latest(self) -> Text {
+  if @is_changed() { @typed } else { @saved }
+}
+
+// Another tab may change `original` while this is open.
 view DiaryForm(title: Str, accept: Str, original: Call, on.save: Call) {
+  var opened = copy original
   var vessel = copy original.vessel
   var port = copy original.port
   var text = copy original.text
   live preview = diary.read(@text, original.pasted_on)
 
-  fn save() {
+  live vessel_field = Field { opened: @opened.vessel, typed: @vessel, saved: original.vessel }
+  live port_field = Field { opened: @opened.port, typed: @port, saved: original.port }
+  live text_field = Field { opened: @opened.text, typed: @text, saved: original.text }
+  live fields = [@vessel_field, @port_field, @text_field]
+
+  action save() {
+    skip if running
+
     if @preview.phrases.is_empty() { return }
-    name = if @vessel.is_blank() { "Unnamed vessel" } else { @vessel.trim() }
-    finish(Call { ..original, vessel: name, port: @port.trim(), text: @text })
+    if @fields.any(field => field.clashes())
+        and not await dialog.confirm(
+          "Another tab has changed this too",
+          detail: "Saving will replace its change with yours.",
+          accept: "Replace it",
+          decline: "Keep editing",
+        ) {
+      return
+    }
+
+    name = @vessel_field.latest()
+    await finish(Call {
+      ..original,
+      vessel: if name.is_blank() { "Unnamed vessel" } else { name.trim() },
+      port: @port_field.latest().trim(),
+      text: @text_field.latest(),
+    })
   }
 
   fn finish(call: Call) {
-    on.save(call)
+    await on.save(call)
     screen.show_overlay(none)
   }
 
   action leave() {
     skip if running
 
-    if @text == original.text
+    if @text == @opened.text
         or await dialog.confirm(
           "Discard what you've typed?",
           accept: "Discard",
@@ -105,7 +139,7 @@ view DiaryForm(title: Str, accept: Str, original: Call, on.save: Call) {
       </p>
       <footer>
         if original.text.is_empty() and @text.is_empty() {
-          <OpenCallButton on.open={finish(value)}/>
+          <OpenCallButton on.open={await finish(value)}/>
         }
         <button type="button" on.click={leave()}>"Cancel"</button>
         <button class="primary" disabled={@preview.phrases.is_empty()}>{accept}</button>
