@@ -80,3 +80,16 @@ test "a dispute over rain that has no end isn't said to make no difference" {
   tab.click(phrase("23:00 Hatches reopened"))
   expect tab.texts(css(".effect")) == ["Changes the bill. Its share of the gap is USD 2,000.00."]
 }
+
+test "a half-written comment doesn't pass from a removed mark to a new one" {
+  tab = open_example()
+  tab.click("Mark Rain, Sat 19 Dec 04:00 to 04:30")
+  tab.click("Open Rain, Sat 19 Dec 04:00")
+  tab.type("Comment", "About the shower")
+  tab.click(each("Remove mark", "Undo"))
+  tab.click(phrase("17:00 All fast at berth J12"))
+  tab.click(phrase("18:30 Commenced discharging, two cranes"))
+  tab.click("Label as Strike")
+  tab.click("Open Strike, Mon 14 Dec 17:00")
+  expect tab.value("Comment") == ""
+}
