@@ -114,6 +114,13 @@ view ReadingFields(mark: Mark, party: Party, whose: Str) {
 // Comments that haven't been added yet, by call and mark. They outlast a visit to another mark.
 var drafts = Map<(Int, Int), Comment>()
 
+// A new mark may be given the id of one that has gone.
+tested claim @drafts.all((place, _) => has_mark(desk.calls, place))
+
+fn has_mark(calls: [desk.Filed], place: (Int, Int)) -> Bool {
+  calls.any(filed => filed.id == place.0 and filed.call.marks.any(mark => mark.id == place.1))
+}
+
 view Comments(mark: Mark) {
   live place = (desk.open.id, mark.id)
   live draft: Comment = @drafts.get(@place) else Comment { by: none, text: "" }
