@@ -117,6 +117,12 @@ var drafts = Map<(Int, Int), Comment>()
 // A new mark may be given the id of one that has gone.
 tested claim @drafts.all((place, _) => has_mark(desk.calls, place))
 
+task drop_stray_drafts {
+  restart on desk.calls
+
+  @drafts.retain((place, _) => has_mark(desk.calls, place))
+}
+
 fn has_mark(calls: [desk.Filed], place: (Int, Int)) -> Bool {
   calls.any(filed => filed.id == place.0 and filed.call.marks.any(mark => mark.id == place.1))
 }
