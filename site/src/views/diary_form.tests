@@ -111,3 +111,20 @@ test "when two tabs edit one call, no field's change is lost unless the clerk ag
   second.click("Edit diary")
   expect second.value(mine).ends_with("One")
 }
+
+test "a reload asks before it throws a pasted diary away" {
+  tab = open_example()
+  tab.click("Paste a diary")
+  paste_diary(tab, placeholder)
+  tab.reload()
+  expect tab.browser_messages() == ["Leave site?"]
+}
+
+test "Escape asks before it throws away a new name too" {
+  tab = open_example()
+  tab.click("Edit diary")
+  tab.type("Vessel", "MV Merlion")
+  tab.press("escape")
+  tab.click("Keep editing")
+  expect tab.value("Vessel") == "MV Merlion"
+}
