@@ -1,5 +1,5 @@
 import test_tabs { css, open_blank_tab, open_tab }
-import ./helpers { bills, open_example, standing }
+import ./helpers { bills, diary_field, open_example, standing }
 
 with test_tabs
 
@@ -45,4 +45,21 @@ test "saved text that can't be read gives way to the example" {
   tab.store(:local, "port-calls", `{"calls": [], "next_id": 1}`)
   tab.visit("/")
   expect tab.texts(css("h1")) == ["MV Kallang Trader"]
+}
+
+test "leaving the page asks first, exactly when there's text that hasn't been saved" {
+  set_time_limit(180s)
+  (opener, field, saver) = each(
+    ("Edit diary", "Vessel", "Save"),
+    ("Edit diary", "Port", "Save"),
+    ("Paste a diary", diary_field, "Start marking"),
+    ("Open Shifting, Mon 14 Dec 15:00", "Comment", "Add"),
+  )
+  tab = open_example()
+  tab.click(opener)
+  tab.type(field, "4 Jan 0600 Arrived")
+  is_saved = each(false, true)
+  if is_saved { tab.click(saver) }
+  tab.reload()
+  expect tab.browser_messages().size == if is_saved { 0 } else { 1 }
 }
