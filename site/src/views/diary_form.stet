@@ -1,5 +1,6 @@
 // The dialog in which a diary is pasted or corrected.
 import locale
+import router
 import time
 import widgets/dialog
 import ../reading/diary { Diary }
@@ -70,6 +71,13 @@ view DiaryForm(title: Str, accept: Str, original: Call, on.save: Call) {
   live port_field = Field { opened: @opened.port, typed: @port, saved: original.port }
   live text_field = Field { opened: @opened.text, typed: @text, saved: original.text }
   live fields = [@vessel_field, @port_field, @text_field]
+  live is_changed = @fields.any(field => field.is_changed())
+
+  task guard_typing {
+    run while @is_changed
+
+    await router.ask_before_leaving("Discard what you've typed?")
+  }
 
   action save() {
     skip if running
@@ -102,7 +110,7 @@ view DiaryForm(title: Str, accept: Str, original: Call, on.save: Call) {
   action leave() {
     skip if running
 
-    if @text == @opened.text
+    if not @is_changed
         or await dialog.confirm(
           "Discard what you've typed?",
           accept: "Discard",

@@ -1,5 +1,6 @@
 // One mark's readings and comments.
 import icons { Icon }
+import router
 import ../explain
 import ../rules/clock { Rate }
 import ../rules/marks { Comment, Mark, Party, Side }
@@ -121,6 +122,12 @@ task drop_stray_drafts {
   restart on desk.calls
 
   @drafts.retain((place, _) => has_mark(desk.calls, place))
+}
+
+task guard_drafts {
+  run while @drafts.any((_, draft) => not draft.text.is_blank())
+
+  await router.ask_before_leaving("Discard the comment that you haven't added?")
 }
 
 fn has_mark(calls: [desk.Filed], place: (Int, Int)) -> Bool {
