@@ -1,4 +1,5 @@
 import ../wording
+import ./events
 
 const today = Date { year: 2027, month: 1, day: 8 }
 
@@ -79,6 +80,11 @@ table Scrap | text: Str {
   comma     | ","
   slash     | "/"
   rain      | "rain"
+  stopped   | "stopped"
+  evening   | "2030"
+  hour      | "2:15"
+  afternoon | "p.m."
+  hyphen    | "\u{2011}"
   word      | "Räin"
   space     | " "
   new_line  | "\n"
@@ -87,7 +93,9 @@ table Scrap | text: Str {
 test "any jumble is read, with its phrases in order" (scraps: List<Scrap>, noise: Text) {
   jumble = scraps.map(scrap => "{scrap.text}")
   text = each(jumble.join(""), "4 Jan\n" + jumble.join(" "), noise)
-  expect read(text, today).phrases.is_sorted_by(phrase => phrase.at)
+  phrases = read(text, today).phrases
+  expect phrases.is_sorted_by(phrase => phrase.at)
+  expect events.find(phrases).is_sorted_by(event => event.start.at)
 }
 
 test "a date between a period and its length goes to only one time" {
