@@ -1,4 +1,4 @@
-import test_tabs { css }
+import test_tabs { css, wait }
 import ../helpers { bills, open_example, phrase }
 
 with test_tabs
@@ -92,4 +92,12 @@ test "a half-written comment doesn't pass from a removed mark to a new one" {
   tab.click("Label as Strike")
   tab.click("Open Strike, Mon 14 Dec 17:00")
   expect tab.value("Comment") == ""
+}
+
+test "the keyboard brings up the tip on a mark's own rate" {
+  tab = open_example()
+  tab.click("Open Shifting, Mon 14 Dec 15:00")
+  tab.press_in("Agreed label", "tab")
+  wait(2s)
+  expect tab.has_text(css("[role=tooltip]"), "Leave it blank for the contract's rate.")
 }
