@@ -63,3 +63,12 @@ test "leaving the page asks first, exactly when there's text that hasn't been sa
   tab.reload()
   expect tab.browser_messages().size == if is_saved { 0 } else { 1 }
 }
+
+test "every tip is on a control that the keyboard can reach" {
+  tab = open_example()
+  tab.click("Open Rain, Thu 17 Dec 09:00")
+  for detail in ["Clock and disputes", "Time sheet", "Contract terms"] {
+    tab.click(detail)
+    expect tab.count(css("[data-tip]")) == tab.count(css("button[data-tip], input[data-tip]"))
+  }
+}
