@@ -76,13 +76,11 @@ view ReadingFields(mark: Mark, party: Party, whose: Str) {
             if label != :laytime { <option value={label.name}>{label.title}</option> }
           }
         </select>
-        <span
-          class="input"
-          data-tip="The share of this time that counts. Leave it blank for the contract's rate."
-        >
+        <span class="input">
           <input
             inputmode="numeric"
             aria-label="{whose} percentage that counts"
+            data-tip="The share of this time that counts. Leave it blank for the contract's rate."
             placeholder="{@contract_rate}"
             value={@reading.rate}
             on.change={set_rate(value)}
