@@ -22,6 +22,7 @@ pub fn follows_event(line: Line, figures: Stamp, earlier: Stamp?) -> Bool {
   if end == limit or line.has_one_of(end - 1, numbered) { return false }
   var first = end
   while first > limit and not line.has_one_of(first - 1, clause_ends) { first -= 1 }
+  if line.at(first) == "total" { return false }
   clause = line.quote(first, end)
 
   // In "Commenced loading 1200 coils" and "Strike by 1200 dockers", they count what comes next.

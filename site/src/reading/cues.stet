@@ -33,6 +33,7 @@ const idioms: List<(Text, Text)> = [
   ("dropped anchor", "anchored"),
   ("out of order", "failed"),
   ("out of service", "failed"),
+  ("had to be", "was"),
   ("no rain", "dry"),
   ("shift change", "handover"),
   ("cargo documents", "papers"),
@@ -53,9 +54,13 @@ pub fn find(phrase: Str) -> List<Cue> {
   cues
 }
 
-// Talk about an event isn't one. But in "Rain started, Master protests", it did start.
+// Talk about an event isn't one. But in "Rain started, Master protests", it did start. A lone
+// "(expected)" is about all that comes before it.
 fn before_hearsay(words: [Text]) -> [Text] {
   talk = words.find_where(word => has_any([word], hearsay)) else return words
+  is_lone =
+    talk > 0 and words[talk - 1] != "as" and words[talk + 1..].all(word => word is ")" | ".")
+  if is_lone and has_any([words[talk]], "expect forecast") { return [] }
   words[..words[..talk].find_last_where(word => is_one_of(word, separators)) else 0]
 }
 
@@ -168,14 +173,15 @@ fn stoppage_act(part: [Text], phrase: [Text]) -> Act? {
   if says_ended(part) and not is_excuse { return :closes }
   if has_any(part, "repair") and not has_any(part, faults) { return none }
 
-  is_cause = says_ended(phrase)
+  is_cause = speaks_of_end(phrase)
   if not is_cause and (has_any(part, openers) or has_any(part, faults)) { return :opens }
   if is_cause or part.size <= 3 { :mentions } else { none }
 }
 
-fn says_ended(words: [Text]) -> Bool {
-  done = without_denied(words)
-  has_any(done, closers) or is_mended(done) or done.last() == "over"
+fn says_ended(words: [Text]) -> Bool { speaks_of_end(without_denied(words)) }
+
+fn speaks_of_end(words: [Text]) -> Bool {
+  has_any(words, closers) or is_mended(words) or words.last() == "over"
 }
 
 // In "not yet repaired" and "to be repaired", nothing has been repaired.

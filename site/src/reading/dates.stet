@@ -84,8 +84,8 @@ fn with_year(line: Line, index: Int, month: Int, day: Int, near: Near) -> Writte
     return Written { date: day_of(2000 + short, month, day), end: year_index + 1 }
   }
 
-  // In "4 Jan 2030 Rain" the figures are a time, and so they are in any case if the diary has just
-  // been on about that day in another year.
+  // In "4 Jan 2030 Rain" the figures are a time. With no word after them they're a year, unless the
+  // diary has already reached about that day, and 2030 is nowhere near its year.
   starts_range = line.at(year_index + 1) is "-" | "–" | "/" and line.is_joined(year_index + 1)
   is_time = starts_range or line.at(year_index + 1) is "h" | "hr" | "hrs"
   is_same_call = near.is_in_diary

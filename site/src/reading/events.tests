@@ -45,6 +45,8 @@ test "rain that stops the work is one event" {
   ]) == ["rain 14:00-15:00"]
   expect suggested(["1400 Discharging suspended - heavy rain", "1520 Resumed discharging"])
     == ["rain 14:00-15:20", "work 15:20-?"]
+  expect suggested(["1400 Loading had to be stopped due to rain", "1520 Resumed loading"])[0]
+    == "rain 14:00-15:20"
   expect suggested(["1400 Stopped for rain", "1500 Rain ceased"]) == ["rain 14:00-15:00"]
 }
 
@@ -74,6 +76,7 @@ test "ranges and prose are paired too" {
 test "talk about the weather isn't weather" {
   expect suggested([
     "0100 Master protests that rain started",
+    "0130 Rain - forecast",
     "0200 No rain",
     "0300 Drains cleared",
   ]).is_empty()
@@ -107,6 +110,7 @@ test "a stoppage isn't missed because of the other words in its phrase" {
     "Rain started as forecast",
     "Rain started, Master protests",
     "Stopped loading as rain started",
+    "Loading being suspended for rain",
   )
   expect suggested(["1400 {words}"]) == ["rain 14:00-?"]
   words_of_fault =
@@ -125,6 +129,7 @@ test "nor does work that's still to be completed end laytime" {
     "Loading stopped, expected to complete tomorrow",
     "Resumed loading, to complete tomorrow",
     "Hoses to be disconnected",
+    "Completion of loading (expected)",
   )
   expect suggested(["0100 NOR tendered", "0500 {news}"])[0] == "laytime 01:00-?"
 }

@@ -23,6 +23,7 @@ test "the number of a berth, or an amount, still isn't one" {
       "Crane 1203 broke down",
       "Crane repaired, job 1503",
       "Rain expected 1400",
+      "Total rain: 2.30",
     )
   ).is_empty()
   expect phrases("1400 Crane 2 fault 1203").size == 1
