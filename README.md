@@ -9,6 +9,27 @@ Stet, whose pages are experimental and have been tried mostly in Chromium.
     stet prove
     stet release        # writes the site to site/dist
 
+## Questions for the owner
+
+The brief doesn't settle these, and each can leave a total Final that a clerk would want to look at.
+
+1. **Should a guessed day hold up the total?** It's flagged in the diary, but isn't a query and isn't
+   in the statement. "Log for 5 Jan", "5/1" and "Tuesday" aren't read as headings, so the lines
+   under them stay on the day before, and are only flagged if their times go backwards.
+2. **Should a line that names a stoppage be queried, even if no event is found in it?** "Rain all
+   day", "930 Rain started", "1400 Rain continuing" and "1400 Heavy rain over the berth" raise
+   nothing today. Querying them would also query most remarks about the weather.
+3. **Should the statement list the suggestions that weren't marked?** The page says how many aren't
+   counted, but a Final statement says nothing of them.
+4. **Should a period that ends at or before its start be flagged?** "1500-1400 Rain" is read as 23
+   hours, just as "2200-0100" is read as three, and "0900-0900" as no time at all.
+5. **Should any mark answer the event on its phrase?** A suggestion that has been relabelled can't
+   be told from a mark that was made by hand. So Cargo work that's marked from "Rain commenced" ends
+   the query about that rain. Turning down one of two like periods that start together turns down
+   both.
+6. **Should the statement say when a mark has its own rate?** The example's has "Ship's breakdown,
+   50% counts (Cl. 19)", though the rate that's entered for that clause is 0%.
+
 ## Using it
 
 The page opens on a made-up call at Jurong Port, with five disputes and one query.
@@ -21,10 +42,31 @@ The page opens on a made-up call at Jurong Port, with five disputes and one quer
    and add their comments.
 4. **Read the result:** both bills, the clock, a time sheet for each party, and the price of each
    dispute or the reason why it makes no difference. Press a price to concede that dispute.
-5. **Export the statement** as a document to print, as text or as CSV. The Calls menu saves the
-   whole call as a file, which the other party can open under "Paste a diary".
+5. **Export the statement** as a document to print or as text, or its open disputes as CSV. The
+   Calls menu saves the whole call as a file, which the other party can open under "Paste a diary".
 
-Ctrl+Z undoes a change, and Escape gives up a pairing.
+Ctrl+Z undoes a change, and Escape gives up a pairing. The page asks before a reload loses a diary
+or a comment that's being typed, and before a save replaces what another tab has changed in the same
+field. A comment that hasn't been added goes when its mark does, and so does an edit when another
+tab deletes its call.
+
+## Times and dates
+
+**Bare figures after words** are a time if their line begins with words and their clause starts or
+ends an event, as in "Rain started 1400, stopped 1530". They aren't if they number or count
+something, as in "Shifting to berth 1203" or "Commenced loading 1200 coils". For anything else,
+write "at 1400" or "14:00".
+
+**If only one end of a period says am or pm,** the other is within twelve hours of it, so "2:00-3:00
+pm" is one hour. That doesn't reach the other times on its line.
+
+**A date after a time,** as in "Rain from 0900 to 1000 on 5 Jan", is also the date of the times
+before it on its line, back to midnight. But if the running day was written before its times, as a
+heading is, the period starts on that day. It's then flagged if it lasts over 24 hours. A line that
+begins with a date is always on that day.
+
+**In "4 Jan 2030",** the figures are a time if the diary has already reached about that day. The
+diary's own year, the last and the next are still years, unless "hrs" follows them.
 
 ## Several periods on a line
 
@@ -54,8 +96,8 @@ day into the next. After "Rain 0830-0900, 2200-2300", a line at 0930 stays on th
 and begins no period of its own, such as the 01:00 in a table's row "1400 1500 01:00 Rain". It makes
 no phrase, and isn't part of the words. After a comma or a semicolon, a figure is a time as usual.
 
-**A call that was saved before lists, or periods with no end, were read** keeps its marks, comments
-and bills. Its marks take their phrases' new words, and the periods that it missed are suggested. A
+**A call that was saved when diaries were read differently** keeps its marks, comments and
+bills. Its marks take their phrases' new words, and the periods that it missed are suggested. A
 mark keeps its time even if the diary no longer has a phrase then, and is queried like one whose
 phrase has been deleted.
 
@@ -65,15 +107,16 @@ phrase has been deleted.
 "Rain 1400 onwards", alone or anywhere in a list, where it takes its words as any period does. An
 end that can't be read, as in "Rain 1400-153" or "Rain 1400 till further notice", counts as none. So
 does a bare time after a list, as in "Rain 1000-1130, 1400". A later line such as "1500 Rain
-stopped" ends it, and otherwise it's queried. Four bare figures after words, as in "Rain started
-1400", could be a berth or a weight, so that line is kept as a note and raises no query. Write "at
-1400" or "14:00".
+stopped" ends it, and otherwise it's queried. "Crane not repaired" and "being repaired" end nothing.
+A dispute that lacks an end, and has no price without it, "can't be priced yet".
 
 **When the diary is edited,** a mark follows a phrase whose time or wording has been corrected. It
 stays behind, and is queried as having lost its phrase, if following would put it on an event that
-the edit has left without an end, or make it span one more phrase about the same kind of event. A
-mark whose phrases are both still there stays as the clerk paired it, whatever is added between
-them.
+the edit has left without an end, or make it span one more phrase about the same kind of event.
+
+**A mark is in doubt** if it has its phrases, but an edit has changed what the diary says of it: the
+event there is now of another kind, or ends somewhere else, or has no end. It's billed as it stands,
+and queried until the clerk confirms it, moves one of its ends or removes it.
 
 ## The rules, and how they're checked
 
@@ -101,8 +144,9 @@ site/src/rules/entitlement.stet, and a minute at a time in counting.stet, apart 
 - A share is how far the bill moves as that mark goes the owners' way, in order of time. The shares
   add up to the gap between the two bills exactly, and an agreed mark has none.
 - A dispute is said to change the bill exactly when one of its prices isn't nothing. One that "makes
-  no difference" makes none, whichever party wins each of the others. Which reason is given for that
-  is only tested.
+  no difference" makes none, whichever party wins each of the others, and that's never said of one
+  that lacks an end. While other queries are open, it holds of the marks as they stand. Which reason
+  is given is only tested.
 - Settling a dispute keeps what both parties said. Moving one party's start or end leaves the
   other's alone, except that an end which it lacked is given to both.
 
@@ -110,17 +154,21 @@ site/src/rules/entitlement.stet, and a minute at a time in counting.stet, apart 
 
 - A total is final exactly when the terms are entered, laytime is marked, no timed line lacks a
   date, no suggested event lacks an end, and each billed reading has an end no earlier than its
-  start, with both ends in the diary or typed by the clerk. So it does become final once those are
-  answered.
+  start, with both ends in the diary or typed by the clerk, and isn't in doubt. So it does become
+  final once those are answered.
 - A mark that has no end, or ends before it starts, gets a query and deducts nothing. Every query is
   about something that's really missing.
-- An event that has been found stays suggested until it's turned down or a mark starts on its
-  phrase, or for laytime, until that's marked. Finding the events is only tested.
+- An event that has been found stays suggested until a suggestion on its phrase is turned down, or a
+  mark starts there that isn't just another event's. Laytime stays until it's marked. Finding the
+  events is only tested.
 - An edit to the diary keeps every mark, with its labels, rates, dispute and comments. An end only
   leaves a phrase that has gone, for one with the same time or the same words. A mark that has an
   end never moves onto an event that's newly found to have none, or stretches over one more phrase
   with its own words. Noticing the same kind of event in other words is only tested, and so is that
   a real correction is followed.
+- A mark that had a found event's label, start and end before an edit has them after it too, or else
+  it's in doubt. An edit that changes no phrase or event raises no doubt. Doubting a mark that the
+  clerk had paired or labelled differently is only tested.
 - Bringing an older call up to date keeps every mark, with its times, labels, rates, dispute and
   comments. That each then quotes the right phrase, and that the page shows the same bills, is only
   tested.
@@ -144,9 +192,12 @@ laytime, and the parties agree on which that is. Terms, rates and times are with
 
 - Reading the diary, and suggesting pairs. Generated lists of periods are compared with the same
   periods written one to a line, and with the same line when it gives their lengths. With any one of
-  their periods left open, they have to raise a query.
-- That the page works from the call's current diary. That's tested after every event in the page
-  tests.
+  their periods left open, they have to raise a query. Generated events have to read the same with
+  their times or dates after them, by the twelve-hour clock, and with a remark added.
+- That an edited call, once it's final, has the bill that its diary would have if it were pasted
+  afresh. That's tested on generated edits, with every suggestion marked.
+- That the page works from the call's current diary, and keeps no draft for a mark that has gone.
+  Those are tested after every event in the page tests.
 - That the forms and buttons make the changes that they name. On generated calls, giving each query
   the answer that its button leads to has to end in a final total.
 - All that's drawn or exported. Page tests read back the bills, prices, time sheets and chart, and
