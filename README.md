@@ -13,9 +13,9 @@ Stet, whose pages are experimental and have been tried mostly in Chromium.
 
 The brief doesn't settle these, and each can leave a total Final that a clerk would want to look at.
 
-1. **Should a guessed day hold up the total?** It's flagged in the diary, but isn't a query and isn't
-   in the statement. "Log for 5 Jan", "5/1" and "Tuesday" aren't read as headings, so the lines
-   under them stay on the day before, and are only flagged if their times go backwards.
+1. **Should a guessed day hold up the total?** It's flagged in the diary, but isn't a query and
+   isn't in the statement. "Log for 5 Jan", "5/1" and "Tuesday" aren't read as headings, so the
+   lines under them stay on the day before, and are only flagged if their times go backwards.
 2. **Should a line that names a stoppage be queried, even if no event is found in it?** "Rain all
    day", "930 Rain started", "1400 Rain continuing" and "1400 Heavy rain over the berth" raise
    nothing today. Querying them would also query most remarks about the weather.
@@ -166,9 +166,9 @@ site/src/rules/entitlement.stet, and a minute at a time in counting.stet, apart 
   end never moves onto an event that's newly found to have none, or stretches over one more phrase
   with its own words. Noticing the same kind of event in other words is only tested, and so is that
   a real correction is followed.
-- A mark that had a found event's label, start and end before an edit has them after it too, or else
-  it's in doubt. An edit that changes no phrase or event raises no doubt. Doubting a mark that the
-  clerk had paired or labelled differently is only tested.
+- A mark that has an end, and matched a found event in its label, start and end before an edit,
+  still matches one afterwards or else is in doubt. An edit that changes no phrase or event raises
+  no doubt. Doubting a mark that the clerk had paired or labelled differently is only tested.
 - Bringing an older call up to date keeps every mark, with its times, labels, rates, dispute and
   comments. That each then quotes the right phrase, and that the page shows the same bills, is only
   tested.

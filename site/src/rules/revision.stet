@@ -63,15 +63,15 @@ pub spec fn is_same_mark(was: Mark, now: Mark, before: Draft, after: Draft) -> B
 // A reading that was just as the diary had it still is, or else it's in doubt. An edit that changes
 // no event raises no doubt, and none is dropped unless the diary bears the reading out.
 spec fn is_doubted_rightly(was: Reading, now: Reading, before: Draft, after: Draft) -> Bool {
-  if after.bears_out(now) { return not now.is_in_doubt }
-  if was.is_in_doubt or was.end is not none and before.bears_out(was) { return now.is_in_doubt }
+  if is_event_of(now, after) { return not now.is_in_doubt }
+  if was.is_in_doubt or was.end is not none and is_event_of(was, before) { return now.is_in_doubt }
   before != after or not now.is_in_doubt
 }
 
-fn Draft.bears_out(self, reading: Reading) -> Bool {
-  @events.any(event => {
-    event.label == reading.label and event.start == reading.start and event.end == reading.end
-  })
+spec fn is_event_of(reading: Reading, draft: Draft) -> Bool {
+  any event in draft.events {
+    (event.label, event.start, event.end) == (reading.label, reading.start, reading.end)
+  }
 }
 
 // A reading that moves doesn't land on an event that has just lost its end, or come to span a
@@ -138,6 +138,12 @@ fn Revision.retells(self, reading: Reading, moved: Reading) -> Bool {
   (was, now) = (reading.start.words, moved.start.words)
   reading.end is not none
     and (was != now and not cues.are_alike(was, now) or @before.tale(reading) != @after.tale(moved))
+}
+
+fn Draft.bears_out(self, reading: Reading) -> Bool {
+  @events.any(event => {
+    event.label == reading.label and event.start == reading.start and event.end == reading.end
+  })
 }
 
 type Ending = with_it | elsewhere | untold
