@@ -161,3 +161,15 @@ test "whatever has been done to a call, answering its queries makes it final" (
 
   expect account_of(call).is_final
 }
+
+test "cargo work that's marked from the start of a shower leaves the query about its end" {
+  var call = unmarked(wet_day.replace("Rain stopped", "Master ashore"))
+  [laytime, rain] = account_of(call).suggestions else panic("it has a notice and a shower")
+  _ = call.add_mark(laytime)
+  ashore = events.anchor(call.diary().phrases[2])
+  _ = call.add_mark(Reading { label: :work, start: rain.start, end: ashore })
+  expect account_of(call).queries == [:unmarked_without_end(rain)]
+  expect account_of(call).figures?.owners.bill == 400_00
+  call.change_mark(2, mark => mark.relabel(:owners, each(:rain, :other)))
+  expect account_of(call).is_final and account_of(call).figures?.owners.bill == 300_00
+}
