@@ -148,6 +148,18 @@ pub fn Call.suggestions(self, found: [Reading]) -> List<Reading> {
       }
   }
 
+  // However much cargo work is marked on its phrase, it hides no event of another kind.
+  claim every event in found {
+    result.has(event)
+      or event.label is :laytime | :work
+      or @dismissed.has(Dismissal { start: event.start, label: event.label })
+      or any mark in @marks {
+        starts_stoppage(mark, event.start)
+          and (mark.label() != :work
+            or mark.stated_by(:owners).label is not (:work | :no_exception))
+      }
+  }
+
   found.filter(event => @is_pending(event, found))
 }
 
