@@ -23,11 +23,7 @@ The brief doesn't settle these, and each can leave a total Final that a clerk wo
    counted, but a Final statement says nothing of them.
 4. **Should a period that ends at or before its start be flagged?** "1500-1400 Rain" is read as 23
    hours, just as "2200-0100" is read as three, and "0900-0900" as no time at all.
-5. **Should any mark answer the event on its phrase?** A suggestion that has been relabelled can't
-   be told from a mark that was made by hand. So Cargo work that's marked from "Rain commenced" ends
-   the query about that rain. Turning down one of two like periods that start together turns down
-   both.
-6. **Should the statement say when a mark has its own rate?** The example's has "Ship's breakdown,
+5. **Should the statement say when a mark has its own rate?** The example's has "Ship's breakdown,
    50% counts (Cl. 19)", though the rate that's entered for that clause is 0%.
 
 ## Using it
@@ -110,6 +106,11 @@ does a bare time after a list, as in "Rain 1000-1130, 1400". A later line such a
 stopped" ends it, and otherwise it's queried. "Crane not repaired" and "being repaired" end nothing.
 A dispute that lacks an end, and has no price without it, "can't be priced yet".
 
+**Cargo work answers no suggestion of another kind,** so the rain stays queried if the work is marked
+from "Rain commenced". Any other label answers the event on its phrase, even if just one party gives
+it, since a suggestion that has been relabelled can't be told from a mark that was made by hand.
+Turning down one of two like periods that start together turns down both.
+
 **When the diary is edited,** a mark follows a phrase whose time or wording has been corrected. It
 stays behind, and is queried as having lost its phrase, if following would put it on an event that
 the edit has left without an end, or make it span one more phrase about the same kind of event.
@@ -159,8 +160,8 @@ site/src/rules/entitlement.stet, and a minute at a time in counting.stet, apart 
 - A mark that has no end, or ends before it starts, gets a query and deducts nothing. Every query is
   about something that's really missing.
 - An event that has been found stays suggested until a suggestion on its phrase is turned down, or a
-  mark starts there that isn't just another event's. Laytime stays until it's marked. Finding the
-  events is only tested.
+  mark starts there that isn't just another event's. Marks of cargo work hide no event of another
+  kind. Laytime stays until it's marked. Finding the events is only tested.
 - An edit to the diary keeps every mark, with its labels, rates, dispute and comments. An end only
   leaves a phrase that has gone, for one with the same time or the same words. A mark that has an
   end never moves onto an event that's newly found to have none, or stretches over one more phrase

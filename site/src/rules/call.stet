@@ -101,6 +101,7 @@ pub fn Call.concede(edit self, id: Int, party: Party) {
 
 // The clerk has said what to do about an event: it's turned down, or marked as it was suggested. Or
 // its phrase has other marks, enough for all the events left there, or for all with its label.
+// Marks of cargo work only count towards the cargo work that's left.
 pub spec fn Call.has_dealt_with(self, event: Reading, found: [Reading]) -> Bool {
   if event.label == :laytime { return @has_laytime() }
   others = @marks.filter(mark => {
@@ -116,6 +117,7 @@ pub spec fn Call.has_dealt_with(self, event: Reading, found: [Reading]) -> Bool 
   @dismissed.has(Dismissal { start: event.start, label: event.label })
     or @marks.any(mark => is_mark_of(mark, event))
     or others.size >= left.size
+      and others.count(mark => not mark.is_only_work()) >= left.count(other => other.label != :work)
     or others.count(mark => mark.label() == event.label)
       >= left.count(other => other.label == event.label)
 }
@@ -198,7 +200,8 @@ fn Call.is_pending(self, event: Reading, found: [Reading]) -> Bool {
       and not @marks.any(mark => is_mark_of(mark, other)),
   )
 
-  altered.size < rivals.size
+  stoppages = altered.count(mark => not mark.is_only_work())
+  (altered.size < rivals.size or stoppages < rivals.count(other => other.label != :work))
     and altered.count(mark => mark.label() == event.label)
       < rivals.count(other => other.label == event.label)
 }

@@ -83,3 +83,13 @@ test "marking one of a phrase's events twice leaves the other" {
   for _ in 0..2 { _ = call.add_mark(shower) }
   expect pending(call) == [fault]
 }
+
+test "cargo work with another end answers only the work on its phrase, and a stoppage the rest" {
+  var call = call_of("4 Jan\n1000 Rain started, commenced loading\n1100 Master ashore")
+  [shower, work] = pending(call) else panic("there are two events")
+  end = events.anchor(call.diary().phrases[1])
+  for _ in 0..2 { _ = call.add_mark(Reading { ..work, end }) }
+  expect pending(call) == [shower]
+  _ = call.add_mark(Reading { ..shower, label: :other, end })
+  expect pending(call).is_empty()
+}

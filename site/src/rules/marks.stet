@@ -79,6 +79,11 @@ pub fn Mark.label(self) -> Label {
   if claimed == :no_exception { @stated_by(:owners).label } else { claimed }
 }
 
+// Whether the mark goes by the name of cargo work, and neither party names another kind of event.
+pub fn Mark.is_only_work(self) -> Bool {
+  @label() == :work and @stated_by(:owners).label is :work | :no_exception
+}
+
 pub fn Mark.starts_at(self) -> Minute {
   min(@stated_by(:owners).start.at, @stated_by(:charterers).start.at)
 }
