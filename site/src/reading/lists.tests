@@ -162,8 +162,32 @@ test "a list of the whole day's rain doesn't push the rest of that day into the 
   expect phrases(lines).all(phrase => phrase.doubt is none)
 }
 
+test "a shower that's listed after a night of rain is on the morning after, with no warning" {
+  line = each(
+    "Rain 1800-0600, 0700-0800",
+    "1800-0600 & 0700-0800 Rain",
+    "Rain 1800-0600, rain 0700-0800",
+    "Rain 1800-0600 (heavy), 0700-0800",
+    "Rain from 1800 to 0600 with more from 0700 to 0800",
+    "1800-0600, 0700-0800\nRain",
+  )
+  expect stoppages(line) == ["rain Mon 4 Jan 18:00-Tue 5 Jan 06:00", "rain Tue 5 Jan 07:00-08:00"]
+  expect phrases(line).all(phrase => phrase.doubt is none)
+  expect stoppages("Rain 1800-0600, from 0700")[1] == "rain Tue 5 Jan 07:00-?"
+}
+
+test "but not one with other words, a date or a line of its own" {
+  expect stoppages("Rain 2200-0100, shore conveyor breakdown 1400-1500")[0]
+    == "shore_breakdown Mon 4 Jan 14:00-15:00"
+  lines = each("Rain 1800-0600, 4 Jan 0700-0800", "Rain 1800-0600\nRain 0700-0800")
+  expect stoppages(lines)[0] == "rain Mon 4 Jan 07:00-08:00"
+  expect stoppages("Rain 1800-0600, 0700-0800\n2000-2100 Strike")
+    .has("strike Mon 4 Jan 20:00-21:00")
+}
+
 test "a period that could be on either of two days is flagged" {
-  expect phrases("Rain 1800-0600, 0700-0800").any(phrase => phrase.doubt == :period_out_of_order)
+  unclear = each("Rain 1800-0600, strike 0700-0800", "Rain 1800-2400, 0700-0800")
+  expect phrases(unclear).any(phrase => phrase.doubt == :period_out_of_order)
   line = each("Rain 1400-1500, strike 1000-1100", "Rain 2300-0100, strike 2330-2345")
   expect phrases(line).all(phrase => phrase.doubt is none)
 }
