@@ -330,6 +330,34 @@ test "periods on one line read as they do one to a line" (periods: Several, word
     == periods.map(period => "{period.cause.label.name}").sorted()
 }
 
+// Each shower has a dry spell before it and a length, in half hours.
+type Showers = List<(HalfHour, HalfHour)> where 2 <= it.size <= 5
+
+test "showers that are listed as they fell keep their days, if every midnight was wet" (
+  showers: Showers,
+  words_lead: Bool,
+) {
+  var periods = List<Drawn>(), fell = List<Int>(), now = 1
+  for (dry, length) in showers {
+    from = now + dry % (48 - now % 48)
+    now = if (from + length) % 48 == 0 { from + length - 1 } else { from + length }
+    fell.extend([from, now])
+    periods.push(Drawn {
+      cause: :rain,
+      day: :unsaid,
+      from: from % 48,
+      until: now % 48,
+      link: :dash,
+      figures: :plain,
+      parting: :comma,
+    })
+  }
+
+  read = phrases(listed(periods, words_lead))
+  expect read.map(phrase => phrase.at / 30 - 20_822 * 48) == fell
+  expect read.all(phrase => phrase.doubt != :period_out_of_order)
+}
+
 test "a period with no end is queried, wherever it is in a list" (
   periods: Several,
   words_lead: Bool,
