@@ -67,8 +67,9 @@ diary's own year, the last and the next are still years, unless "hrs" follows th
 ## Several periods on a line
 
 A line such as "Rain: 1015-1100, 1420-1535, 2210-2330" gives the same suggestions and the same bill
-as those periods written one to a line. Periods may be parted by a comma, a semicolon, "and", "&" or
-a spaced slash, and "from" may be repeated. Those written with a dash may be parted by spaces alone.
+as those periods written one to a line, except as "Days" says below. Periods may be parted by a
+comma, a semicolon, "and", "&" or a spaced slash, and "from" may be repeated. Those written with a
+dash may be parted by spaces alone.
 
 **A period with no words of its own** takes the nearest before it, if the line begins with words (a
 date aside). Otherwise it takes the nearest after it, or failing those, the nearest before. The next
@@ -84,9 +85,15 @@ such a line, or mark it by hand.
 
 **Days.** A period that starts more than twelve hours before the last one did is on the next day, as
 a line would be, and the lines that follow go on from there. One that goes back less far stays on
-the same day, and is flagged if the next would fit too, as in "1800-0600, 0700-0800". There's one
-difference from lines of their own: a list that covers most of a day doesn't push the rest of that
-day into the next. After "Rain 0830-0900, 2200-2300", a line at 0930 stays on the same day.
+the same day, and is flagged if the next would fit too, as in "Rain 1800-0600, strike 0700-0800".
+There are two differences from lines of their own:
+
+- A period that has the same words as the one before it, where that one crosses midnight, is on the
+  day that one ended, if it starts no earlier than that end. So "Rain 1800-0600, 0700-0800" has its
+  second shower on the next morning, with no warning. The rest of the list goes on from there, but
+  this moves no line that follows. A period that ends at midnight doesn't cross it.
+- A list that covers most of a day doesn't push the rest of that day into the next. After "Rain
+  0830-0900, 2200-2300", a line at 0930 stays on the same day.
 
 **A length** is a figure that comes straight after a period, equals its length in hours and minutes,
 and begins no period of its own, such as the 01:00 in a table's row "1400 1500 01:00 Rain". It makes
@@ -194,7 +201,8 @@ laytime, and the parties agree on which that is. Terms, rates and times are with
 - Reading the diary, and suggesting pairs. Generated lists of periods are compared with the same
   periods written one to a line, and with the same line when it gives their lengths. With any one of
   their periods left open, they have to raise a query. Generated events have to read the same with
-  their times or dates after them, by the twelve-hour clock, and with a remark added.
+  their times or dates after them, by the twelve-hour clock, and with a remark added. Showers that
+  are listed as they fell, through wet midnights, have to keep their days.
 - That an edited call, once it's final, has the bill that its diary would have if it were pasted
   afresh. That's tested on generated edits, with every suggestion marked.
 - That the page works from the call's current diary, and keeps no draft for a mark that has gone.

@@ -121,7 +121,8 @@ fn Reader.phrases_of(
 
   (@previous, @last_start) = (first, first)
 
-  var phrases = List<Phrase>(), period_number = 0, start = first
+  // `ahead` is how far the list has run ahead of the running day, which a night doesn't move.
+  var phrases = List<Phrase>(), period_number = 0, start = first, ahead = 0
   for index, passage in found {
     stamp = passage.stamp
     var at = if phrases.last() is some(earlier) {
@@ -131,9 +132,12 @@ fn Reader.phrases_of(
     }
 
     if stamp.edge.begins_period() and phrases.last()?.edge is some(:until | :onward) {
-      listed = try @place_listed(start, stamp)
+      running = try @place_listed(try Minute.of(start - ahead), stamp)
+      listed = place_after_night(phrases, passage) else try place_after(start, stamp)
       if listed != at and listed < start and doubt is none { doubt = :period_out_of_order }
-      at = listed
+      (at, ahead) = (listed, listed - running)
+    } else if stamp.date is not none and stamp.edge != :until {
+      ahead = 0
     }
 
     if stamp.is_date_after
@@ -185,6 +189,16 @@ fn Reader.place_listed(edit self, earlier_start: Minute, stamp: Stamp) -> Minute
 
   @last_start = at
   at
+}
+
+// In "Rain 1800-0600, 0700-0800", the second shower is on the day that the first one ended.
+fn place_after_night(earlier: [Phrase], passage: Passage) -> Minute? {
+  if not passage.shares_words or passage.stamp.date is not none { return none }
+  first = try earlier.find_last_where(phrase => phrase.edge.begins_period())
+  (start, end) = (earlier[first].at, (try earlier.get(first + 1)).at)
+  crosses_midnight = start - start % minutes_per_day + minutes_per_day < end
+  at = end - end % minutes_per_day + passage.stamp.minutes
+  if crosses_midnight and at >= end { Minute.of(at) } else { none }
 }
 
 // A later time in a line is on the same day as the one before it, unless that makes no sense.

@@ -317,11 +317,30 @@ fn listed(
   line
 }
 
+// Whether a period is on the day after a night with its own words, where a line wouldn't be.
+fn runs_on_from_a_night(periods: [Drawn], opens: [Open?] = []) -> Bool {
+  for index in 1..periods.size {
+    (night, next) = (periods[index - 1], periods[index])
+    is_night = 0 < night.until < night.from and (opens.get(index - 1) else none) is none
+    if is_night
+        and next.cause == night.cause
+        and next.day == :unsaid
+        and next.from >= max(night.until, night.from - 24) {
+      return true
+    }
+  }
+
+  false
+}
+
 test "periods on one line read as they do one to a line" (periods: Several, words_lead: Bool) {
   together = listed(periods, words_lead)
   apart = periods.map(period => listed([period], words_lead)).join("\n")
-  expect stoppages(together) == stoppages(apart)
-  expect bill(together) == bill(apart) and bill(together) is not none
+  if not runs_on_from_a_night(periods) {
+    expect stoppages(together) == stoppages(apart) and bill(together) == bill(apart)
+  }
+
+  expect bill(together) is not none
 
   // No period goes missing, whichever way it's written.
   expect words(together).sorted()
@@ -381,7 +400,7 @@ test "a period with no end is queried, wherever it is in a list" (
   expect bill(together) is none
 
   // "1400 – Rain" is an ordinary entry, whose day goes by the time before it.
-  if words_lead or open != :spaced_dash {
+  if (words_lead or open != :spaced_dash) and not runs_on_from_a_night(periods, opens: opens) {
     expect stoppages(together) == stoppages(apart.join("\n"))
   }
 

@@ -3,8 +3,9 @@ import ./periods
 import ./stamps { Stamp, Stamped }
 import ./tokens { Line, Token }
 
-// A `remark` follows a list of periods, and belongs to none of them.
-pub data Passage { stamp: Stamp, words: Text, remark: Text? = none }
+// `shares_words` is set if the time before it has the same words, their own times aside. A `remark`
+// follows a list of periods, and belongs to none of them.
+pub data Passage { stamp: Stamp, words: Text, shares_words: Bool, remark: Text? = none }
 
 // The tokens from `first` up to `end`, whose times share their words.
 data Stretch { first: Int, end: Int, times: List<Stamp> }
@@ -36,7 +37,12 @@ pub fn split(found: Stamped) -> List<Passage> {
       words = nearest(own, index, words_lead) else if is_list { "" } else { words }
     }
 
-    for stamp in stretch.times { passages.push(Passage { stamp, words }) }
+    is_repeated =
+      index > 0 and subject(own, index, words_lead) == subject(own, index - 1, words_lead)
+    for place, stamp in stretch.times {
+      passages.push(Passage { stamp, words, shares_words: is_repeated or place > 0 })
+    }
+
     passages[passages.size - 1].remark = remark
   }
 
@@ -51,6 +57,11 @@ fn nearest(own: [Text?], index: Int, words_lead: Bool) -> Text? {
   }
 
   own[try own[..index].find_last_where(words => words is not none)]
+}
+
+// A stretch's own words or those that it takes, in lower case.
+fn subject(own: [Text?], index: Int, words_lead: Bool) -> Text? {
+  (own[index] else try nearest(own, index, words_lead)).lower_ascii()
 }
 
 // `words_go_first` says that each period's words are written before it.
