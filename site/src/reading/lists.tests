@@ -8,7 +8,7 @@ import ./diary { Phrase }
 import ./events
 
 // With no stoppage this call is six hours over, at ten dollars a minute.
-fn call_with(lines: Str) -> Call {
+pub fn call_with(lines: Str) -> Call {
   Call {
     vessel: "Kallang",
     port: "",
