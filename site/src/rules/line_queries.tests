@@ -48,3 +48,56 @@ test "rain within a shower, no rain and a forecast aren't queried" {
     """
   expect outcome(marked(lines)) == ["2,400.00"]
 }
+
+table Cause | period: Str        | aside: Str                        | end: Str {
+  weather   | "Rain"             | "Heavy showers over the berth"    | "Drizzle ceased"
+  breakdown | "Conveyor tripped" | "Fitters attending to a repair"   | "Crane back in service"
+  strike    | "Strike"           | "Dockers on strike at both gates" | "Strike ended"
+}
+
+type Fate = suggested | marked | turned_down
+type Length = Int where 1 <= it <= 3
+type Form = period(hours: Length, fate: Fate) | aside | end | untimed | talk
+
+// So few hours that lines often fall within a period, or on its ends.
+data Drawn { cause: Cause, hour: Int where 10 <= it <= 14, form: Form }
+type Several = List<Drawn> where it.size <= 6
+
+fn Drawn.text(self) -> Text {
+  match @form {
+    :period(hours, _) => "{@hour}00-{@hour + hours}00 {@cause.period}"
+    :aside => "{@hour}00 {@cause.aside}"
+    :end => "{@hour}00 {@cause.end}"
+    :untimed => "{@cause.aside}"
+    :talk => "{@hour}00 Master protests: {@cause.aside}"
+  }
+}
+
+fn Drawn.is_within(self, other: Drawn) -> Bool {
+  other.form is :period(hours, _)
+    and other.cause == @cause
+    and other.hour <= @hour <= other.hour + hours
+}
+
+test "a line about a stoppage is queried, exactly when no period accounts for it" (lines: Several) {
+  var call = call_with(lines.map(line => line.text()).join("\n"))
+  for event in account_of(call).suggestions {
+    drawn = lines.first_where(
+      line => line.form is :period(_, _)
+        and line.cause.period == event.start.words
+        and line.hour == event.start.at / 60 % 24
+    )
+    match drawn?.form {
+      some(:period(_, :suggested)) => {}
+      some(:period(_, :turned_down)) => call.dismiss(event)
+      else => _ = call.add_mark(event)
+    }
+  }
+
+  lost = lines.filter(line => {
+    line.form == :untimed
+      or line.form is :aside | :end and not lines.any(other => line.is_within(other))
+  })
+
+  expect outcome(call)[1..] == lost.map(line => line.text())
+}
