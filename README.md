@@ -16,14 +16,11 @@ The brief doesn't settle these, and each can leave a total Final that a clerk wo
 1. **Should a guessed day hold up the total?** It's flagged in the diary, but isn't a query and
    isn't in the statement. "Log for 5 Jan", "5/1" and "Tuesday" aren't read as headings, so the
    lines under them stay on the day before, and are only flagged if their times go backwards.
-2. **Should a line that names a stoppage be queried, even if no event is found in it?** "Rain all
-   day", "930 Rain started", "1400 Rain continuing" and "1400 Heavy rain over the berth" raise
-   nothing today. Querying them would also query most remarks about the weather.
-3. **Should the statement list the suggestions that weren't marked?** The page says how many aren't
+2. **Should the statement list the suggestions that weren't marked?** The page says how many aren't
    counted, but a Final statement says nothing of them.
-4. **Should a period that ends at or before its start be flagged?** "1500-1400 Rain" is read as 23
+3. **Should a period that ends at or before its start be flagged?** "1500-1400 Rain" is read as 23
    hours, just as "2200-0100" is read as three, and "0900-0900" as no time at all.
-5. **Should the statement say when a mark has its own rate?** The example's has "Ship's breakdown,
+4. **Should the statement say when a mark has its own rate?** The example's has "Ship's breakdown,
    50% counts (Cl. 19)", though the rate that's entered for that clause is 0%.
 
 ## Using it
@@ -126,6 +123,23 @@ the edit has left without an end, or make it span one more phrase about the same
 event there is now of another kind, or ends somewhere else, or has no end. It's billed as it stands,
 and queried until the clerk confirms it, moves one of its ends or removes it.
 
+## Lines that are queried
+
+A query about a line quotes it, and holds up the total like any other. It goes when the diary or the
+marks no longer call for it.
+
+**A stoppage that's passed by.** From the diary's first date on, a line that names bad weather, a
+breakdown or a strike is queried, unless a stoppage starts or ends on it, or one of that kind covers
+its time, ends included. That may be suggested, turned down, or marked in either party's reading.
+Laytime, cargo work and waiting aren't stoppages, and the ship's and the shore's breakdowns are one
+kind. A stoppage with no end covers no time, and nothing covers an untimed line.
+
+*Its limit* is that it goes by a list of words, in reading/cues.stet, and not by what they mean.
+"Too wet to work" isn't queried, and "Rain gauge checked" is. One stoppage that starts or ends on a
+line answers for all that the line names. It skips a word that comes straight after "no", weather
+that's called fine, fair or good, a remark after a list of periods, and everything from a clause
+that forecasts, protests, remarks, claims or records. "Rain continuing" is none of those.
+
 ## The rules, and how they're checked
 
 **Proved,** for every input. What the terms and marks mean is written out in
@@ -161,9 +175,10 @@ site/src/rules/entitlement.stet, and a minute at a time in counting.stet, apart 
 *Queries*
 
 - A total is final exactly when the terms are entered, laytime is marked, no timed line lacks a
-  date, no suggested event lacks an end, and each billed reading has an end no earlier than its
-  start, with both ends in the diary or typed by the clerk, and isn't in doubt. So it does become
-  final once those are answered.
+  date, no line is left to query, no suggested event lacks an end, and each billed reading has an
+  end no earlier than its start, with both ends in the diary or typed by the clerk, and isn't in
+  doubt. So it does become final once those are answered. Which lines call for a query is only
+  tested.
 - A mark that has no end, or ends before it starts, gets a query and deducts nothing. Every query is
   about something that's really missing.
 - An event that has been found stays suggested until a suggestion on its phrase is turned down, or a

@@ -116,6 +116,7 @@ pub fn question(query: Query) -> Text {
     :no_laytime => "When does the clock run? Pair the notice of readiness with the end of the work, and label it Laytime."
     :undated_lines => "Some lines have a time but no date that can be read. Which day are they on?"
     :unmarked_without_end(event) => "{quoted(event)} isn't marked, and has no end. Is it an event?"
+    :unclear_line(line, worries) => "“{line.text}” (line {line.number}) {worries.map(worry => worry.explanation).join(", and ")}. Is it right?"
     :flawed(mark, party, flaw) => {
       reading = mark.reading(party)
       whose = if mark.reading(:owners) == mark.reading(:charterers) {

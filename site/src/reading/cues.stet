@@ -8,6 +8,9 @@ pub type Act = opens | mentions | closes
 
 pub data Cue { label: Label, act: Act }
 
+// What a line can't name without a stoppage to show for it.
+pub type Trouble = bad_weather | breakdown | strike
+
 // These are the beginnings of words, so "commenc" finds "commenced" and "commencing".
 const hearsay = "protest say claim letter remark forecast expect continue continuing record"
 const closers = "stop ceas end complet finish clear abat suspend interrupt halt"
@@ -16,6 +19,7 @@ const openers = "commenc start began begin resum recommenc tender"
 const faults = "breakdown broke fail fault tripped malfunction"
 const shore_gear = "shore terminal conveyor hopper quay gantry unloader"
 const weather = "rain shower squall thunder lightning weather drizzl"
+const other_weather = "storm typhoon gale winds swell fog snow downpour"
 const cargo_work = "discharg loading unloading cargo pumping work"
 
 const separators = ", ; . - – ( and as due owing because after"
@@ -87,6 +91,25 @@ fn before_time(phrase: Str) -> Text {
 pub fn topic(phrase: Str) -> Label? {
   words = words_of(phrase)
   topic_of(words, words)
+}
+
+// The troubles that a phrase names, whether or not it starts or ends an event. "Rain continuing"
+// starts none, but isn't only talk.
+pub fn troubles_in(phrase: Str) -> List<Trouble> {
+  said = before_hearsay(words_of(phrase).filter(word => not word.starts_with("continu")))
+  var named = List<Trouble>()
+  for index, word in said {
+    if said.get(index - 1) == "no" or word == "weather" and has_any(said, "fine fair good") {
+      continue
+    }
+
+    is_back_in = word == "back" and said.get(index + 1) == "in"
+    if has_any([word], "{weather} {other_weather}") { named.push(:bad_weather) }
+    if has_any([word], "{faults} {mended} repair") or is_back_in { named.push(:breakdown) }
+    if has_any([word], "strike") { named.push(:strike) }
+  }
+
+  named
 }
 
 // Whether a phrase says that the cargo work is complete, and not only that it has stopped.

@@ -3,6 +3,7 @@
 import time { Date }
 import ../rules/clock { Minute }
 import ../rules/terms { minutes_per_day }
+import ./cues { Trouble }
 import ./dates { Near }
 import ./passages { Passage }
 import ./periods { Edge }
@@ -29,8 +30,20 @@ pub data Phrase {
   notes: List<Text> = [],
 }
 
+// A trouble that's named, with the time of its phrase if it has one.
+pub data Mention { trouble: Trouble, at: Minute? }
+
+// A line as it was written, with the phrases that it gave their words. Those before the diary's
+// first date have no `mentions`.
+pub data DiaryLine { number: Int, text: Text, phrases: List<Phrase>, mentions: List<Mention> }
+
 // The phrases are in order of time. `undated` has the lines with a time but no day to put it on.
-pub data Diary { preamble: List<Text> = [], phrases: List<Phrase> = [], undated: List<Text> = [] }
+pub data Diary {
+  preamble: List<Text> = [],
+  phrases: List<Phrase> = [],
+  undated: List<Text> = [],
+  lines: List<DiaryLine> = [],
+}
 
 type Reader {
   diary: Diary = Diary {},
@@ -67,18 +80,33 @@ fn Reader.read_line(edit self, line: Line, line_number: Int) {
     @is_under_heading = not first.is_date_after
   }
 
+  var phrases = List<Phrase>()
   if found.stamps.is_empty() {
     is_only_a_date = found.heading is some(heading)
       and line.tokens[heading.end..].all(
         token => token.kind == :sign or stamps.is_heading_word(token.text)
       )
-    if not is_only_a_date { @add_note(whole) }
+    if not is_only_a_date { phrases = @add_note(whole) }
   } else if @phrases_of(passages.split(found), line_number, found.heading is not none)
-      is some(phrases) {
-    @diary.phrases.append(phrases)
+      is some(timed) {
+    phrases = timed
+    @diary.phrases.extend(phrases)
   } else {
     @diary.undated.push(whole)
   }
+
+  mentions = if @near.is_in_diary { mentions_in(whole, phrases) } else { [] }
+  @diary.lines.push(DiaryLine { number: line_number, text: whole, phrases, mentions })
+}
+
+fn mentions_in(text: Str, phrases: [Phrase]) -> List<Mention> {
+  if phrases.is_empty() {
+    return cues.troubles_in(text).map(trouble => Mention { trouble, at: none })
+  }
+
+  phrases.flat_map(phrase => {
+    cues.troubles_in(phrase.words).map(trouble => Mention { trouble, at: phrase.at })
+  })
 }
 
 fn Reader.begin_day(edit self, date: Date?) {
@@ -86,9 +114,14 @@ fn Reader.begin_day(edit self, date: Date?) {
   if date is some(known) { @near = Near { date: known, is_in_diary: true } }
 }
 
-// Text that's copied from a PDF often has the time on one line and its words on the next.
-fn Reader.add_note(edit self, note: Str) {
-  last = @diary.phrases.last() else return @diary.preamble.push(note)
+// Text that's copied from a PDF often has the time on one line and its words on the next. This
+// returns the phrases that take the note as their words.
+fn Reader.add_note(edit self, note: Str) -> List<Phrase> {
+  last = @diary.phrases.last() else {
+    @diary.preamble.push(note)
+    return []
+  }
+
   line_number = copy last.line_number
   has_periods = last.period_number > 0
   if not last.words.is_empty()
@@ -96,12 +129,19 @@ fn Reader.add_note(edit self, note: Str) {
         and @diary.phrases.any(
           phrase => phrase.line_number == line_number and not phrase.words.is_empty()
         ) {
-    return @diary.phrases[@diary.phrases.size - 1].notes.push(note)
+    @diary.phrases[@diary.phrases.size - 1].notes.push(note)
+    return []
   }
 
+  var worded = List<Phrase>()
   for edit phrase in @diary.phrases {
-    if phrase.line_number == line_number and phrase.words.is_empty() { phrase.words = note }
+    if phrase.line_number == line_number and phrase.words.is_empty() {
+      phrase.words = note
+      worded.push(phrase)
+    }
   }
+
+  worded
 }
 
 fn Reader.phrases_of(

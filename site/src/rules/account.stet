@@ -98,14 +98,14 @@ spec fn is_issue_of(issue: Issue, case: Case) -> Bool {
 pub fn Account.new(call: Call, diary: Diary, events: [Reading]) -> Account {
   claim identical(result.call, call)
   claim result.suggestions == events.filter(event => not call.has_dealt_with(event, events))
-  claim result.queries == queries.raise(call, diary, result.suggestions)
-  claim result.is_final == queries.are_answered(call, diary, result.suggestions)
+  claim result.queries == queries.raise(call, diary, events, result.suggestions)
+  claim result.is_final == queries.are_answered(call, diary, events, result.suggestions)
   claim if result.figures is some(figures) and diary.phrases.last() is some(last) {
     figures.case.last_entry == last.at
   }
 
   suggestions = call.suggestions(events)
-  raised = queries.raise(call, diary, suggestions)
+  raised = queries.raise(call, diary, events, suggestions)
   marks = call.marks.sorted_by(mark => mark.starts_at())
   last_entry: Minute = diary.phrases.last()?.at else 0
   case = Case.of(call.terms, marks, last_entry)

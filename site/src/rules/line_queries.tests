@@ -101,3 +101,64 @@ test "a line about a stoppage is queried, exactly when no period accounts for it
 
   expect outcome(call)[1..] == lost.map(line => line.text())
 }
+
+test "a line is queried for any trouble that it names" {
+  line = each(
+    "1400 Rain continuing",
+    "1400 Dense fog",
+    "Crane 2 out of order since morning",
+    "Heavy rain all day, Master protests",
+    "No rain until noon, then showers",
+    "1400 Master protests; 1500 heavy rain over the berth",
+    "0900 Anchored, heavy rain over the anchorage",
+    "4 Jan 2027 - dockers on strike",
+  )
+  expect outcome(marked(line)).has(line)
+}
+
+test "but not for talk, fine weather or a pilot who's back" {
+  line = each(
+    "No rain",
+    "No breakdowns",
+    "Weather: fine",
+    "Master's remark: heavy rain all day",
+    "1400 Letter of protest about the strike",
+    "Rain expected to continue",
+    "1400 Pilot back on board",
+    "Meal break 1000-1030, 1400-1430, light rain",
+  )
+  expect outcome(marked(line)) == ["3,600.00"]
+}
+
+test "lines are queried from the first date on, even before the first time" {
+  var call = marked("")
+  call.revise("Terms: weather working days\n" + call.text.replace("0600", "Rain all day\n0600"))
+  expect outcome(call) == ["3,600.00", "Rain all day"]
+}
+
+test "words that are on the line after their time have that time" {
+  expect outcome(marked("1000-1200\nRain\n1100\nHeavy rain over the berth")) == ["2,400.00"]
+  expect outcome(marked("1100\nHeavy rain over the berth"))[1..] == ["Heavy rain over the berth"]
+}
+
+test "a shower that has no end covers no later line, though it's turned down" {
+  var call = call_with("1000 Rain started\n1500 Heavy rain over the berth")
+  call.dismiss(account_of(call).suggestions[2])
+  expect outcome(mark_all(call)) == ["3,600.00", "1500 Heavy rain over the berth"]
+}
+
+test "a stoppage that's marked by hand answers a line, and cargo work doesn't" {
+  var call = marked("1300 Hatches closed\n1400 Heavy rain over the berth\n1500 Hatches opened")
+  [_, _, closed, rain, opened, _] = call.diary().phrases.map(events.anchor) else panic("six times")
+  (label, start, is_answered) = each(
+    (Label.rain, closed, true),
+    (Label.other, rain, true),
+    (Label.strike, closed, false),
+    (Label.work, rain, false),
+  )
+  id = call.add_mark(Reading { label, start, end: opened }) else panic("it isn't laytime")
+  if each(false, true) { call.change_mark(id, mark => mark.dispute(terms.Terms {})) }
+  expect account_of(call).is_final == is_answered
+  call.remove_mark(id)
+  expect outcome(call) == ["3,600.00", "1400 Heavy rain over the berth"]
+}

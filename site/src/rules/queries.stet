@@ -1,8 +1,9 @@
 // The questions that have to be answered before any total is final.
-import ../reading/diary { Diary }
+import ../reading/diary { Diary, DiaryLine }
 import ../reading/events
 import ./call { Call }
 import ./entitlement
+import ./line_queries { Worry }
 import ./marks { Anchor, Mark, Party, Reading }
 
 // A question about one party's reading of a mark.
@@ -14,6 +15,7 @@ pub type Query =
   | undated_lines
   | flawed(mark: Mark, party: Party, flaw: Flaw)
   | unmarked_without_end(Reading)
+  | unclear_line(line: DiaryLine, worries: List<Worry>)
 
 // Whether an end of a mark is one of the diary's phrases, or was typed by the clerk.
 pub spec fn is_grounded(anchor: Anchor, diary: Diary) -> Bool {
@@ -29,12 +31,18 @@ pub spec fn is_sound(reading: Reading, diary: Diary) -> Bool {
     and not reading.is_in_doubt
 }
 
-// There's nothing left to ask.
-pub spec fn are_answered(call: Call, diary: Diary, suggestions: [Reading]) -> Bool {
+pub spec fn is_clear(line: DiaryLine, call: Call, found: [Reading]) -> Bool {
+  line_queries.worries(line, line_queries.stoppages(call.marks, found)).is_empty()
+}
+
+// There's nothing left to ask. `found` has all the diary's events, and `suggestions` those that
+// haven't been dealt with.
+pub spec fn are_answered(call: Call, diary: Diary, found: [Reading], suggestions: [Reading]) -> Bool {
   entitlement.is_complete(call.terms)
     and call.has_laytime()
     and diary.undated.is_empty()
     and (every event in suggestions { event.end is not none })
+    and (every line in diary.lines { is_clear(line, call, found) })
     and every mark in call.marks {
       every party: Party { is_sound(entitlement.billed_reading(mark, party), diary) }
     }
@@ -42,12 +50,13 @@ pub spec fn are_answered(call: Call, diary: Diary, suggestions: [Reading]) -> Bo
 
 // A query is about something that's really missing. If that's in a mark, it names the party whose
 // reading has to be changed.
-spec fn is_warranted(query: Query, call: Call, diary: Diary, suggestions: [Reading]) -> Bool {
+spec fn is_warranted(query: Query, call: Call, diary: Diary, found: [Reading], suggestions: [Reading]) -> Bool {
   match query {
     :no_terms => not entitlement.is_complete(call.terms)
     :no_laytime => not call.has_laytime()
     :undated_lines => not diary.undated.is_empty()
     :unmarked_without_end(event) => suggestions.has(event) and event.end is none
+    :unclear_line(line, _) => diary.lines.has(line) and not is_clear(line, call, found)
     :flawed(mark, party, flaw) => call.marks.has(mark)
       and mark.stated_by(party) == entitlement.billed_reading(mark, party)
       and has_flaw(mark.stated_by(party), flaw, diary)
@@ -64,9 +73,9 @@ spec fn has_flaw(reading: Reading, flaw: Flaw, diary: Diary) -> Bool {
   }
 }
 
-pub fn raise(call: Call, diary: Diary, suggestions: [Reading]) -> List<Query> {
-  claim result.is_empty() == are_answered(call, diary, suggestions)
-  claim every query in result { is_warranted(query, call, diary, suggestions) }
+pub fn raise(call: Call, diary: Diary, found: [Reading], suggestions: [Reading]) -> List<Query> {
+  claim result.is_empty() == are_answered(call, diary, found, suggestions)
+  claim every query in result { is_warranted(query, call, diary, found, suggestions) }
 
   // An event without an end always raises a query, whether it has been marked or only found.
   claim if result.is_empty() {
@@ -107,7 +116,20 @@ pub fn raise(call: Call, diary: Diary, suggestions: [Reading]) -> List<Query> {
 
   prove flawed.is_empty() == every mark in call.marks { query_about(mark, anchors) is none }
   prove endless.is_empty() == every event in suggestions { event.end is not none }
-  queries + flawed + endless
+  queries + flawed + endless + about_lines(call, diary, found)
+}
+
+// A line is asked about once, with all that's wrong with it.
+fn about_lines(call: Call, diary: Diary, found: [Reading]) -> List<Query> {
+  claim result.is_empty() == every line in diary.lines { is_clear(line, call, found) }
+  claim every query in result {
+    query is :unclear_line(line, _) and diary.lines.has(line) and not is_clear(line, call, found)
+  }
+
+  known = line_queries.stoppages(call.marks, found)
+  diary.lines
+    .filter(line => not line_queries.worries(line, known).is_empty())
+    .map(line => :unclear_line(line, line_queries.worries(line, known)))
 }
 
 // A mark is asked about one thing at a time.

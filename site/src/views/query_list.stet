@@ -30,7 +30,7 @@ pub view QueryList() {
 view Answers(query: Query) {
   match query {
     :no_terms => <button class="small" on.click={screen.enter_terms()}>"Enter the terms"</button>
-    :undated_lines => <button class="small" on.click={screen.show_overlay(:edit_diary)}>
+    :undated_lines | :unclear_line(_, _) => <button class="small" on.click={screen.show_overlay(:edit_diary)}>
       "Correct the diary"
     </button>
     :no_laytime => if desk.account.suggestions.first_where(event => event.label == :laytime)

@@ -1,0 +1,45 @@
+// Which lines of the diary may mean something that the bill has missed.
+import ../reading/cues { Trouble }
+import ../reading/diary { DiaryLine, Mention }
+import ../reading/events
+import ./marks { Mark, Party, Reading }
+import ./terms { Label }
+
+pub table Worry | explanation: Str {
+  passed_by     | "names bad weather, a breakdown or a strike that no stoppage accounts for"
+}
+
+// Every stoppage that has been found in the diary, whatever became of it, or that either party has
+// marked.
+pub fn stoppages(marks: [Mark], found: [Reading]) -> List<Reading> {
+  stated = marks.flat_map(mark => Party.all.map(party => mark.stated_by(party)))
+  (stated + found).filter(reading => reading.label is not (:laytime | :work | :waiting))
+}
+
+pub fn worries(line: DiaryLine, known: [Reading]) -> List<Worry> {
+  Worry.all.filter(worry => match worry {
+    :passed_by => is_passed_by(line, known)
+  })
+}
+
+fn is_passed_by(line: DiaryLine, known: [Reading]) -> Bool {
+  line.mentions.any(mention => not known.any(stoppage => covers(stoppage, mention)))
+    and not line.phrases.map(events.anchor).any(anchor => {
+      known.any(stoppage => stoppage.start == anchor or stoppage.end == anchor)
+    })
+}
+
+// A stoppage with no end covers no time, and nothing covers a line that has none.
+fn covers(stoppage: Reading, mention: Mention) -> Bool {
+  is_kind_of(stoppage.label, mention.trouble)
+    and mention.at is some(at)
+    and stoppage.end is some(end)
+    and stoppage.start.at <= at <= end.at
+}
+
+table is_kind_of(label: Label, trouble: Trouble) -> Bool {
+  :rain                               | :bad_weather => true
+  :ship_breakdown or :shore_breakdown | :breakdown   => true
+  :strike                             | :strike      => true
+  _                                   | _            => false
+}
