@@ -126,7 +126,15 @@ and queried until the clerk confirms it, moves one of its ends or removes it.
 ## Lines that are queried
 
 A query about a line quotes it, and holds up the total like any other. It goes when the diary or the
-marks no longer call for it.
+marks no longer call for it, or when the clerk answers "It's right as it stands". A line has one
+query, whatever is wrong with it.
+
+**That answer** is kept with the call and in its file. Undo takes it back, and so does a button under
+"Answered as right". It's for that line alone, and outlasts edits to other lines, including a date
+that's corrected above it. It lapses if the line is changed in more than its spaces, or if an edit
+takes it from one day to another, and the diary has both days before and after that edit. A line
+that's deleted and written again on the same day, in one edit, has only moved. Of two lines that are
+just the same and side by side, the page can't tell which was deleted.
 
 **A stoppage that's passed by.** From the diary's first date on, a line that names bad weather, a
 breakdown or a strike is queried, unless a stoppage starts or ends on it, or one of that kind covers
@@ -179,6 +187,9 @@ site/src/rules/entitlement.stet, and a minute at a time in counting.stet, apart 
   end no earlier than its start, with both ends in the diary or typed by the clerk, and isn't in
   doubt. So it does become final once those are answered. Which lines call for a query is only
   tested.
+- Answering that a line is right answers no other line, and changes nothing else in the call, so no
+  bill. An edit adds no answer, and passes none to a line with other words. That an answer stays on
+  its own line, among others with the same words, is only tested.
 - A mark that has no end, or ends before it starts, gets a query and deducts nothing. Every query is
   about something that's really missing.
 - An event that has been found stays suggested until a suggestion on its phrase is turned down, or a

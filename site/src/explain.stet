@@ -116,7 +116,7 @@ pub fn question(query: Query) -> Text {
     :no_laytime => "When does the clock run? Pair the notice of readiness with the end of the work, and label it Laytime."
     :undated_lines => "Some lines have a time but no date that can be read. Which day are they on?"
     :unmarked_without_end(event) => "{quoted(event)} isn't marked, and has no end. Is it an event?"
-    :unclear_line(line, worries) => "“{line.text}” (line {line.number}) {worries.map(worry => worry.explanation).join(", and ")}. Is it right?"
+    :unclear_line(line, worries) => "{quoted_line(line.text, line.number)} {worries.map(worry => worry.explanation).join(", and ")}. Is it right?"
     :flawed(mark, party, flaw) => {
       reading = mark.reading(party)
       whose = if mark.reading(:owners) == mark.reading(:charterers) {
@@ -134,6 +134,8 @@ pub fn question(query: Query) -> Text {
     }
   }
 }
+
+pub fn quoted_line(text: Str, number: Int) -> Text { "“{text}” (line {number})" }
 
 fn quoted(reading: Reading) -> Text {
   if reading.start.words.is_empty() {

@@ -33,9 +33,15 @@ pub data Phrase {
 // A trouble that's named, with the time of its phrase if it has one.
 pub data Mention { trouble: Trouble, at: Minute? }
 
-// A line as it was written, with the phrases that it gave their words. Those before the diary's
-// first date have no `mentions`.
-pub data DiaryLine { number: Int, text: Text, phrases: List<Phrase>, mentions: List<Mention> }
+// A line as it was written, with the running day and the phrases that it gave their words. Those
+// before the diary's first date have no `mentions`.
+pub data DiaryLine {
+  number: Int,
+  text: Text,
+  day: Date?,
+  phrases: List<Phrase>,
+  mentions: List<Mention>,
+}
 
 // The phrases are in order of time. `undated` has the lines with a time but no day to put it on.
 pub data Diary {
@@ -96,7 +102,7 @@ fn Reader.read_line(edit self, line: Line, line_number: Int) {
   }
 
   mentions = if @near.is_in_diary { mentions_in(whole, phrases) } else { [] }
-  @diary.lines.push(DiaryLine { number: line_number, text: whole, phrases, mentions })
+  @diary.lines.push(DiaryLine { number: line_number, text: whole, day: @day, phrases, mentions })
 }
 
 fn mentions_in(text: Str, phrases: [Phrase]) -> List<Mention> {

@@ -133,7 +133,7 @@ fn answer(edit call: Call, query: Query, is_event: Bool) {
   match query {
     :no_terms => call.terms = Terms { hours: 4, demurrage: 2400 }
     :undated_lines => call.revise("4 Jan\n{call.text}")
-    :unclear_line(line, _) => call.revise(call.text.replace(line.text, "{line.text[..4]} Pilot in"))
+    :unclear_line(line, _) => call.approve(line)
     :no_laytime => _ = call.add_mark(Reading { label: :laytime, start: first, end: late })
     :flawed(flawed, party, :lost_phrase(:start)) =>
       call.change_mark(flawed.id, mark => mark.move(party, :start, first))

@@ -1,7 +1,8 @@
 // One port call: its diary, its terms and its marks. This is all that's saved.
 import json { Json }
 import time { Date }
-import ../reading/diary { Diary }
+import ../reading/diary { Diary, DiaryLine }
+import ./approvals { Approval }
 import ./entitlement
 import ./marks { Anchor, Mark, Party, Reading }
 import ./old_quotes
@@ -21,6 +22,7 @@ pub data Call {
   terms: Terms = Terms {},
   marks: List<Mark> = [],
   dismissed: List<Dismissal> = [],
+  approved: List<Approval> = [],
   // The edition of the diary reader whose words the marks and dismissals are known to quote.
   edition: Int = 1,
 } where are_distinct(marks)
@@ -214,14 +216,39 @@ pub fn Call.dismiss(edit self, event: Reading) {
   @dismissed.push(Dismissal { start: event.start, label: event.label })
 }
 
-// Replaces the diary. A mark follows a phrase whose time or wording has been corrected.
+pub fn Call.approves(self, line: DiaryLine) -> Bool { @approved.has(Approval.of(line)) }
+
+// Answers that a line is right as it stands.
+pub fn Call.approve(edit self, line: DiaryLine) {
+  claim @approves(line)
+
+  // It answers no other line, even one with the same words.
+  claim every other: DiaryLine {
+    other.number == line.number or @approves(other) == (old self).approves(other)
+  }
+
+  // The bills come from the diary, the terms and the marks, so they can't change.
+  claim identical(self, Call { ..old self, approved: @approved })
+
+  if not @approves(line) { @approved.push(Approval.of(line)) }
+}
+
+pub fn Call.withdraw(edit self, approval: Approval) { @approved.retain(other => other != approval) }
+
+// Replaces the diary. A mark follows a phrase whose time or wording has been corrected, and an
+// answer follows a line that hasn't changed.
 pub fn Call.revise(edit self, text: Str) {
   claim @text == text and identical(@terms, old @terms) and @marks.size == (old @marks).size
   claim every index, mark in old @marks {
     revision.is_same_mark(mark, @marks[index], Draft.of((old self).diary()), Draft.of(@diary()))
   }
 
-  changes = Revision(Draft.of(@diary()), Draft.of(diary.read(text, @pasted_on)))
+  claim @approved.size <= (old @approved).size
+  claim every kept in @approved { (old @approved).any(approval => approval.text == kept.text) }
+
+  (before, after) = (@diary(), diary.read(text, @pasted_on))
+  changes = Revision(Draft.of(before), Draft.of(after))
+  @approved = approvals.follow(@approved, before.lines, after.lines)
   @marks = @marks.map(mark => changes.follow_mark(mark))
   @text = text
 }

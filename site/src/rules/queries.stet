@@ -32,7 +32,8 @@ pub spec fn is_sound(reading: Reading, diary: Diary) -> Bool {
 }
 
 pub spec fn is_clear(line: DiaryLine, call: Call, found: [Reading]) -> Bool {
-  line_queries.worries(line, line_queries.stoppages(call.marks, found)).is_empty()
+  call.approves(line)
+    or line_queries.worries(line, line_queries.stoppages(call.marks, found)).is_empty()
 }
 
 // There's nothing left to ask. `found` has all the diary's events, and `suggestions` those that
@@ -128,7 +129,7 @@ fn about_lines(call: Call, diary: Diary, found: [Reading]) -> List<Query> {
 
   known = line_queries.stoppages(call.marks, found)
   diary.lines
-    .filter(line => not line_queries.worries(line, known).is_empty())
+    .filter(line => not call.approves(line) and not line_queries.worries(line, known).is_empty())
     .map(line => :unclear_line(line, line_queries.worries(line, known)))
 }
 

@@ -24,3 +24,5 @@ p {
   overflow-wrap: anywhere;
 }
 .unmarked { flex: none; color: var(--muted-foreground); font-size: 0.82rem; }
+.approved { color: var(--muted-foreground); font-size: 0.82rem; }
+.approved ul { margin: 0; padding: 0; outline: none; }

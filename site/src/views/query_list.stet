@@ -27,12 +27,41 @@ pub view QueryList() {
   </ul>
 }
 
+// Undo doesn't outlast a reload, so an answer can be taken back here too.
+pub view ApprovedLines() {
+  if desk.call.approved.is_empty() { return }
+  <details class="approved">
+    <summary>"Answered as right: {desk.call.approved.size.with_noun("line", "lines")}"</summary>
+    <ul aria-label="Lines that are right" tabindex="-1">
+      for index, approval in desk.call.approved key index {
+        <li>
+          <p>{explain.quoted_line(approval.text, approval.line_number)}</p>
+          <button
+            class="small"
+            aria-label="Take back the answer for line {approval.line_number}"
+            on.click={desk.change(call => call.withdraw(approval))}
+          >
+            "Take back"
+          </button>
+        </li>
+      }
+    </ul>
+  </details>
+}
+
 view Answers(query: Query) {
   match query {
     :no_terms => <button class="small" on.click={screen.enter_terms()}>"Enter the terms"</button>
-    :undated_lines | :unclear_line(_, _) => <button class="small" on.click={screen.show_overlay(:edit_diary)}>
+    :undated_lines => <button class="small" on.click={screen.show_overlay(:edit_diary)}>
       "Correct the diary"
     </button>
+    :unclear_line(line, _) => {
+      <button class="small" on.click={screen.show_overlay(:edit_diary)}>"Correct the diary"</button>
+      // With a key, a double click doesn't answer the line that takes this one's place.
+      <button key={line.number} class="small" on.click={desk.change(call => call.approve(line))}>
+        "It's right as it stands"
+      </button>
+    }
     :no_laytime => if desk.account.suggestions.first_where(event => event.label == :laytime)
         is some(found) {
       <button

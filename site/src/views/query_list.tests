@@ -1,4 +1,4 @@
-import test_tabs { css }
+import test_tabs { BrowserTab, css, open_tab }
 import ../helpers {
   bills, diary_field, enter, open_example, paste_call, paste_diary, phrase, standing,
 }
@@ -84,4 +84,58 @@ test "a mark that an edit has put in doubt is queried until it's corrected or co
   }
 
   expect standing(tab) == "Final"
+}
+
+fn open_wet_day(lines: Str = "Rain all day") -> BrowserTab {
+  tab = open_example()
+  diary = "4 Jan 2027\n0600 NOR tendered\n0800 Commenced loading\n{lines}\n5 Jan 2027\n1200 Completed loading"
+  paste_call(tab, "MV Merlion", diary)
+  tab.click("Mark all 2")
+  enter(tab, "Hours allowed", "24")
+  enter(tab, "Demurrage a day", "14400")
+  tab
+}
+
+test "a line that's passed by is queried until it's answered, and the answer can be taken back" {
+  tab = open_wet_day()
+  expect tab.texts(css(".queries p")) == [
+    "“Rain all day” (line 4) names bad weather, a breakdown or a strike that no stoppage accounts for. Is it right?",
+  ]
+  tab.click("It's right as it stands")
+  expect standing(tab) == "Final" and bills(tab)[0] == "3,600.00"
+  tab.click("Undo")
+  expect standing(tab) == "Provisional: 1 query to answer" and bills(tab)[0] == "3,600.00"
+  tab.click("It's right as it stands")
+  tab.reload()
+  tab.click(css("summary", text: "Answered as right: 1 line"))
+  expect tab.texts(css(".approved p")) == ["“Rain all day” (line 4)"]
+  tab.click("Take back the answer for line 4")
+  expect standing(tab) == "Provisional: 1 query to answer"
+}
+
+test "the answer outlasts a reload, goes with the call's file, and outlasts another line's edit" {
+  clerk = open_wet_day()
+  clerk.click("It's right as it stands")
+  clerk.reload()
+  expect standing(clerk) == "Final"
+  clerk.click("Calls")
+  clerk.click("Save this call as a file")
+
+  broker = open_tab("/", browser: "broker")
+  broker.resize(1440, 900)
+  broker.add_file("call.json", "application/json", clerk.downloads()[0].text())
+  broker.click("Paste a diary")
+  broker.type(css("input[type=file]"), "call.json")
+  expect standing(broker) == "Final"
+  broker.click("Edit diary")
+  paste_diary(broker, broker.value(diary_field).replace("0800", "0700 All fast\n0800"))
+  broker.click("Save")
+  expect broker.count(phrase("07:00 All fast")) == 1
+  expect standing(broker) == "Final" and bills(broker)[0] == "3,600.00"
+}
+
+test "a double click answers one line, and not the next as well" {
+  tab = open_wet_day(lines: "Rain all day\nRain all day")
+  tab.double_click(css(".queries li:first-child button", text: "It's right as it stands"))
+  expect standing(tab) == "Provisional: 1 query to answer"
 }

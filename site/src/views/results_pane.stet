@@ -5,7 +5,7 @@ import ../state/desk
 import ../state/screen { Detail }
 import ./clock_chart { ClockChart }
 import ./disputes { Disputes }
-import ./query_list { QueryList }
+import ./query_list { ApprovedLines, QueryList }
 import ./sheet_table { SheetTable }
 import ./summary { Summary }
 import ./terms_form { TermsForm }
@@ -14,6 +14,7 @@ pub view ResultsPane() {
   <div class="results" key={desk.open.id}>
     <Summary/>
     <QueryList/>
+    <ApprovedLines/>
     <section>
       <tabs.Tabs
         id="details"
