@@ -162,3 +162,20 @@ test "a stoppage that's marked by hand answers a line, and cargo work doesn't" {
   call.remove_mark(id)
   expect outcome(call) == ["3,600.00", "1400 Heavy rain over the berth"]
 }
+
+fn headed(heading: Str) -> Call {
+  call = call_with("")
+  mark_all(Call { ..call, text: call.text.replace("5 Jan 2027", heading) })
+}
+
+test "a day that isn't read as a heading is queried, until it's written as one" {
+  heading = each("Log for 5 Jan", "5/1", "Tuesday")
+  var call = headed(heading)
+  expect outcome(call) == ["0.00", heading]
+  call.revise(call_with("").text)
+  expect outcome(call) == ["3,600.00"]
+}
+
+test "a weekday beside its date isn't" {
+  expect outcome(headed(each("Tuesday\n5 Jan 2027", "5 Jan 2027\nTuesday"))) == ["3,600.00"]
+}
