@@ -179,3 +179,43 @@ test "a day that isn't read as a heading is queried, until it's written as one" 
 test "a weekday beside its date isn't" {
   expect outcome(headed(each("Tuesday\n5 Jan 2027", "5 Jan 2027\nTuesday"))) == ["3,600.00"]
 }
+
+type Heading = plain | in_words | figures | dotted | weekday | short_weekday | weekday_and_figures
+
+// Each day has its heading, and perhaps an entry.
+type Days = List<(Heading, Bool)> where it.size <= 5
+
+fn Heading.write(self, day: Int) -> Text {
+  weekday = ["Tuesday", "Wednesday", "Thursday", "Friday", "Saturday"][day - 5]
+  match self {
+    :plain => "{day} Jan 2027"
+    :in_words => "Log for {day} Jan"
+    :figures => "{day}/1"
+    :dotted => "-- {day}.1 --"
+    :weekday => weekday
+    :short_weekday => "{weekday[..3]}:"
+    :weekday_and_figures => "{weekday} {day}/1"
+  }
+}
+
+test "every entry is on the day that it's written under, or else that heading is queried" (
+  days: Days,
+) {
+  var text = "4 Jan 2027\n0600 NOR tendered"
+  for index, (heading, has_entry) in days {
+    text.add("\n{heading.write(5 + index)}")
+    if has_entry { text.add("\n{10 + index}00 Draft checked") }
+  }
+
+  call = mark_all(Call { ..call_with(""), text: "{text}\n10 Jan 1800 Completed loading" })
+  queried = outcome(call)[1..].list()
+  for phrase in call.diary().phrases.filter(phrase => phrase.words == "Draft checked") {
+    index = phrase.at / 60 % 24 - 10
+    is_misplaced = wording.date_of(phrase.at).day != 5 + index
+    expect queried.has(days[index].0.write(5 + index)) == is_misplaced
+  }
+
+  if days.all(((heading, has_entry)) => heading == :plain or not has_entry) {
+    expect queried.is_empty()
+  }
+}
