@@ -13,9 +13,7 @@ Stet, whose pages are experimental and have been tried mostly in Chromium.
 
 The brief doesn't settle these, and each can leave a total Final that a clerk would want to look at.
 
-1. **Should a guessed day hold up the total?** It's flagged in the diary, but isn't a query and
-   isn't in the statement. "Log for 5 Jan", "5/1" and "Tuesday" aren't read as headings, so the
-   lines under them stay on the day before, and are only flagged if their times go backwards.
+1. **Should a guessed day be in the statement?** It's only flagged in the diary.
 2. **Should the statement list the suggestions that weren't marked?** The page says how many aren't
    counted, but a Final statement says nothing of them.
 3. **Should a period that ends at or before its start be flagged?** "1500-1400 Rain" is read as 23
@@ -147,6 +145,14 @@ kind. A stoppage with no end covers no time, and nothing covers an untimed line.
 line answers for all that the line names. It skips a word that comes straight after "no", weather
 that's called fine, fair or good, a remark after a list of periods, and everything from a clause
 that forecasts, protests, remarks, claims or records. "Rain continuing" is none of those.
+
+**A day that's lost.** An untimed line that isn't read as a heading is queried if it names a day
+other than the running one, and a timed line follows before the next date that's read. It names a
+day if it has a date in it, as "Log for 5 Jan" does, or is only a weekday, a day and month in
+figures such as "5/1", or both. The lines under it stay on the running day until it's corrected.
+
+*Its limit* is that "Next day", "Day 2" and "Log for Tuesday" aren't queried, and "5.01" is read as a
+time. A page number such as "1/2" is queried, and so is a note that cites another day's letter.
 
 ## The rules, and how they're checked
 

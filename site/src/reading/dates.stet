@@ -33,8 +33,12 @@ pub fn written_at(line: Line, index: Int, near: Near) -> Written? {
   with_month_name(line, index, near)
 }
 
-pub fn is_weekday(word: Str) -> Bool {
-  word.size >= 3 and weekdays.any(day => day.starts_with(word))
+pub fn is_weekday(word: Str) -> Bool { weekday_named(word) is not none }
+
+// Monday is 1.
+pub fn weekday_named(word: Str) -> Int? {
+  if word.size < 3 { return none }
+  (try weekdays.find_where(day => day.starts_with(word))) + 1
 }
 
 // 2027-01-04, 04/01/2027, 4.1.27 or 04/01.

@@ -5,6 +5,7 @@ import ../rules/clock { Minute }
 import ../rules/terms { minutes_per_day }
 import ./cues { Trouble }
 import ./dates { Near }
+import ./headings
 import ./passages { Passage }
 import ./periods { Edge }
 import ./stamps { Stamp }
@@ -41,6 +42,8 @@ pub data DiaryLine {
   day: Date?,
   phrases: List<Phrase>,
   mentions: List<Mention>,
+  // It names another day but isn't read as a heading, and a time follows before the next date.
+  hides_day: Bool = false,
 }
 
 // The phrases are in order of time. `undated` has the lines with a time but no day to put it on.
@@ -61,6 +64,8 @@ type Reader {
   // The first time on the last timed line, and the start of the last period that it lists.
   previous: Minute? = none,
   last_start: Minute = 0,
+  // Where `diary.lines` has those that have named another day since the last date or time.
+  unread_headings: List<Int> = [],
 }
 
 // `pasted_on` supplies the year, if the diary never gives one.
@@ -84,6 +89,12 @@ fn Reader.read_line(edit self, line: Line, line_number: Int) {
   if found.stamps.first() is some(first) and first.date is some(written) {
     @begin_day(written.date)
     @is_under_heading = not first.is_date_after
+  }
+
+  if not found.stamps.is_empty() {
+    for index in replace(edit @unread_headings, []) { @diary.lines[index].hides_day = true }
+  } else if found.heading is none and headings.names_another_day(line, @day, @near) {
+    @unread_headings.push(@diary.lines.size)
   }
 
   var phrases = List<Phrase>()
@@ -117,6 +128,7 @@ fn mentions_in(text: Str, phrases: [Phrase]) -> List<Mention> {
 
 fn Reader.begin_day(edit self, date: Date?) {
   (@day, @is_day_assumed) = (date, false)
+  @unread_headings.clear()
   if date is some(known) { @near = Near { date: known, is_in_diary: true } }
 }
 

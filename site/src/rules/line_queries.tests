@@ -219,3 +219,20 @@ test "every entry is on the day that it's written under, or else that heading is
     expect queried.is_empty()
   }
 }
+
+test "a line that has another date in it is queried, even if there's no such day" {
+  line = each("Master's letter of 2 Jan refers", "Log for 31/02/2027", "Log for 4 Jan and 5 Jan")
+  expect outcome(marked("{line}\n0900 Draft checked")) == ["3,600.00", line]
+}
+
+test "one isn't if it names the running day, or only speaks of a weekday, or no time follows" {
+  line = each("Log for 4 Jan", "4/1", "Monday", "Crew change on Tuesday", "1/3 gangs", "45-60")
+  expect outcome(marked("{line}\n0900 Draft checked")) == ["3,600.00"]
+  expect outcome(marked("Log for 5 Jan\n5 Jan 0100 Draft checked")) == ["3,600.00"]
+  expect outcome(marked("Log for 6 Jan")) == ["3,600.00"]
+}
+
+test "a line with two things wrong has one query, which gives both" {
+  [query] = account_of(marked("Rain on 5 Jan\n0900 Draft checked")).queries else panic("it's one")
+  expect query is :unclear_line(_, [:passed_by, :hides_day])
+}
