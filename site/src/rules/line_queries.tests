@@ -236,3 +236,9 @@ test "a line with two things wrong has one query, which gives both" {
   [query] = account_of(marked("Rain on 5 Jan\n0900 Draft checked")).queries else panic("it's one")
   expect query is :unclear_line(_, [:passed_by, :hides_day])
 }
+
+test "a period that looks like a slip is billed as it's read, but queried" {
+  expect outcome(marked("1500-1400 Rain")) == ["0.00", "1500-1400 Rain"]
+  expect outcome(marked("0900-0900 Rain")) == ["3,600.00", "0900-0900 Rain"]
+  expect outcome(marked("1800-0600 Rain")) == ["0.00"]
+}
