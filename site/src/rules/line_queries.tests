@@ -242,3 +242,13 @@ test "a period that looks like a slip is billed as it's read, but queried" {
   expect outcome(marked("0900-0900 Rain")) == ["3,600.00", "0900-0900 Rain"]
   expect outcome(marked("1800-0600 Rain")) == ["0.00"]
 }
+
+test "a period is final if it runs forwards, or overnight for up to twelve hours, or has its date" {
+  (from, to) = (each(0..=24) * 100, each(0, 1, 559, 600, 601, 1200, 1201, 2359, 2400))
+  (start, end) = (from / 100 * 60, to / 100 * 60 + to % 100)
+  period = "{from.zero_pad(4)}-{to.zero_pad(4)}"
+  is_plain = start < end or 0 < end + 1440 - start <= 720
+  line = each("{period} Rain", "Strike 0830-0900, {period}", "4 Jan {period} Meal break")
+  expect outcome(marked(line))[1..] == if is_plain { List<Text>() } else { [line] }
+  expect outcome(marked("Rain {period.replace("-", " to 6 Jan ")}")).size == 1
+}
