@@ -16,9 +16,7 @@ The brief doesn't settle these, and each can leave a total Final that a clerk wo
 1. **Should a guessed day be in the statement?** It's only flagged in the diary.
 2. **Should the statement list the suggestions that weren't marked?** The page says how many aren't
    counted, but a Final statement says nothing of them.
-3. **Should a period that ends at or before its start be flagged?** "1500-1400 Rain" is read as 23
-   hours, just as "2200-0100" is read as three, and "0900-0900" as no time at all.
-4. **Should the statement say when a mark has its own rate?** The example's has "Ship's breakdown,
+3. **Should the statement say when a mark has its own rate?** The example's has "Ship's breakdown,
    50% counts (Cl. 19)", though the rate that's entered for that clause is 0%.
 
 ## Using it
@@ -153,6 +151,12 @@ figures such as "5/1", or both. The lines under it stay on the running day until
 
 *Its limit* is that "Next day", "Day 2" and "Log for Tuesday" aren't queried, and "5.01" is read as a
 time. A page number such as "1/2" is queried, and so is a note that cites another day's letter.
+
+**A slip in a period.** A period of any kind is queried if its two times are the same moment, or if
+its end has no date and is carried past midnight so that it lasts over twelve hours. It's still
+billed as it's read, so "1500-1400 Rain" takes off 23 hours. An end at "0000" is carried, and one at
+"2400" isn't. *Its limit* is that a slip which leaves a likely period, such as "2300-1000" for
+"2300-0100", isn't queried.
 
 ## The rules, and how they're checked
 

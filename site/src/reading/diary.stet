@@ -44,6 +44,8 @@ pub data DiaryLine {
   mentions: List<Mention>,
   // It names another day but isn't read as a heading, and a time follows before the next date.
   hides_day: Bool = false,
+  // One of its periods takes no time, or over twelve hours because it's taken to pass midnight.
+  has_slip: Bool,
 }
 
 // The phrases are in order of time. `undated` has the lines with a time but no day to put it on.
@@ -113,7 +115,28 @@ fn Reader.read_line(edit self, line: Line, line_number: Int) {
   }
 
   mentions = if @near.is_in_diary { mentions_in(whole, phrases) } else { [] }
-  @diary.lines.push(DiaryLine { number: line_number, text: whole, day: @day, phrases, mentions })
+  @diary.lines.push(DiaryLine {
+    number: line_number,
+    text: whole,
+    day: @day,
+    phrases,
+    mentions,
+    has_slip: has_slip(found.stamps, phrases),
+  })
+}
+
+// A line that has been placed has a phrase for each of its `times`.
+fn has_slip(times: [Stamp], phrases: [Phrase]) -> Bool {
+  for index in 1..min(times.size, phrases.size) {
+    (from, until) = (times[index - 1], times[index])
+    length = phrases[index].at - phrases[index - 1].at
+    is_carried = until.date is none and until.minutes <= from.minutes
+    if from.edge == :from and (length == 0 or is_carried and length > minutes_per_day / 2) {
+      return true
+    }
+  }
+
+  false
 }
 
 fn mentions_in(text: Str, phrases: [Phrase]) -> List<Mention> {

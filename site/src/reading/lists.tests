@@ -18,12 +18,14 @@ pub fn call_with(lines: Str) -> Call {
   }
 }
 
-// The final bill once every suggestion is marked, or none if there's a query.
+// The final bill once every suggestion is marked, or none if there's a query. Every line is taken
+// to be right, so that a query about one can't stand in for a query about an event.
 pub fn bill(lines: Str) -> Text? {
   var call = call_with(lines)
   read = call.diary()
   found = events.find(read.phrases)
   for event in found { _ = call.add_mark(event) }
+  for line in read.lines { call.approve(line) }
   account = Account(call, read, found)
   if not account.is_final { return none }
   wording.amount(try account.figures?.owners.bill)

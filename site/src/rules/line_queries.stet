@@ -8,6 +8,7 @@ import ./terms { Label }
 pub table Worry | explanation: Str {
   passed_by     | "names bad weather, a breakdown or a strike that no stoppage accounts for"
   hides_day     | "names a day but isn't read as a heading, so the times under it aren't put on that day"
+  slip          | "has a period that takes no time, or runs past midnight for over twelve hours"
 }
 
 // Every stoppage that has been found in the diary, whatever became of it, or that either party has
@@ -21,6 +22,7 @@ pub fn worries(line: DiaryLine, known: [Reading]) -> List<Worry> {
   Worry.all.filter(worry => match worry {
     :passed_by => is_passed_by(line, known)
     :hides_day => line.hides_day
+    :slip => line.has_slip
   })
 }
 
