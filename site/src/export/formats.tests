@@ -2,9 +2,11 @@ import time { Date }
 import ../example
 import ../reading/diary { Diary }
 import ../reading/events
+import ../reading/lists { call_with }
 import ../rules/call { Call }
 import ../rules/cases { Drawn }
 import ../rules/marks { Anchor, Comment }
+import ../rules/terms { Clause }
 
 fn account_of(call: Call) -> (Account, Figures) {
   account = Account(call, call.diary(), events.find(call.diary().phrases))
@@ -179,4 +181,47 @@ test "every file has each dispute's prices and each comment, whatever the call" 
     expect rows[index + 1][9].lines().map(line => "{line.cut_text(": ").1 else ""}")
       == issue.mark.comments.map(comment => comment.text)
   }
+}
+
+// The rain and the cargo work aren't marked, and the charterers want half of the breakdown.
+fn night_breakdown() -> Call {
+  var call = call_with("1000-1130 Rain\n2300 Ship's crane broke down\n0100 Crane repaired")
+  call.terms.clauses[:ship_breakdown] = Clause { rate: 0, reference: "Cl. 19" }
+  for event in events.find(call.diary().phrases) {
+    if event.label is :laytime | :ship_breakdown { _ = call.add_mark(event) }
+  }
+
+  agreed = copy call.terms
+  call.change_mark(2, mark => {
+    mark.dispute(agreed)
+    mark.set_rate(:charterers, 50)
+  })
+
+  call
+}
+
+// Whether the text and the document both give a fact.
+fn states(call: Call, name: Str, value: Str) -> Bool {
+  written = statement_of(call)
+  html: Html = "<dt>{name}</dt><dd><b></b>{value}</dd>"
+  plain_text(written).contains("- {name}: {value}\n")
+    and document(written).into_text().contains(html.into_text())
+}
+
+test "a final statement lists the rain that wasn't marked, but not the cargo work" {
+  var call = night_breakdown()
+  (account, figures) = account_of(call)
+  expect account.is_final and figures.owners.bill == 3600_00 and figures.charterers.bill == 3000_00
+  text = plain_text(statement_of(call))
+  expect text.contains("\nNOT COUNTED\n") and not text.contains("Commenced loading")
+  expect states(call, "Rain", "Mon 4 Jan 10:00 to 11:30: “Rain”")
+
+  rain = account.suggestions[1]
+  match each("marked", "turned down", "counts in full") {
+    "marked" => _ = call.add_mark(rain)
+    "turned down" => call.dismiss(rain)
+    else => call.terms.clauses[:rain] = Clause { rate: 100 }
+  }
+
+  expect not plain_text(statement_of(call)).contains("NOT COUNTED")
 }
