@@ -38,7 +38,12 @@ pub spec fn is_clear(line: DiaryLine, call: Call, found: [Reading]) -> Bool {
 
 // There's nothing left to ask. `found` has all the diary's events, and `suggestions` those that
 // haven't been dealt with.
-pub spec fn are_answered(call: Call, diary: Diary, found: [Reading], suggestions: [Reading]) -> Bool {
+pub spec fn are_answered(
+  call: Call,
+  diary: Diary,
+  found: [Reading],
+  suggestions: [Reading],
+) -> Bool {
   entitlement.is_complete(call.terms)
     and call.has_laytime()
     and diary.undated.is_empty()
@@ -51,7 +56,13 @@ pub spec fn are_answered(call: Call, diary: Diary, found: [Reading], suggestions
 
 // A query is about something that's really missing. If that's in a mark, it names the party whose
 // reading has to be changed.
-spec fn is_warranted(query: Query, call: Call, diary: Diary, found: [Reading], suggestions: [Reading]) -> Bool {
+spec fn is_warranted(
+  query: Query,
+  call: Call,
+  diary: Diary,
+  found: [Reading],
+  suggestions: [Reading],
+) -> Bool {
   match query {
     :no_terms => not entitlement.is_complete(call.terms)
     :no_laytime => not call.has_laytime()
