@@ -2,7 +2,7 @@
 import ../explain
 import ../rules/account { Account, Figures, Issue }
 import ../rules/clock { full_rate }
-import ../rules/marks { Anchor, Mark, Party }
+import ../rules/marks { Anchor, Mark, Party, Reading }
 import ../rules/terms { Currency, Terms }
 import ../time_sheet
 import ../wording
@@ -73,6 +73,14 @@ spec fn has_bills(entry: Entry, figures: Figures, is_final: Bool) -> Bool {
     and entry.facts[2].lead == "{wording.money(figures.gap().abs(), currency)}{caveat}. "
 }
 
+spec fn has_fact(sections: [Section], title: Str, name: Str, value: Str) -> Bool {
+  any section in sections {
+    section.title == title and any entry in section.entries {
+      any given in entry.facts { given.name == name and given.value == value }
+    }
+  }
+}
+
 pub fn write(account: Account, figures: Figures) -> Statement {
   claim result.is_final == account.is_final
   claim any section in result.sections {
@@ -88,6 +96,13 @@ pub fn write(account: Account, figures: Figures) -> Statement {
       any section in result.sections {
         any entry in section.entries { has_comments(entry, mark) }
       }
+    }
+  }
+
+  // No suggestion that could take time off is left out in silence.
+  claim every event in account.suggestions {
+    if figures.case.terms.clause(event.label).rate < full_rate {
+      has_fact(result.sections, "Not counted", event.label.title, passage(event))
     }
   }
 
@@ -218,13 +233,18 @@ fn mark_entry(mark: Mark, terms: Terms, prices: [Fact]) -> Entry {
 
 pub fn reading_text(mark: Mark, party: Party, terms: Terms) -> Text {
   reading = mark.stated_by(party)
+  "{explain.treatment(reading, terms)}. {passage(reading)}"
+}
+
+// A reading's times and words.
+fn passage(reading: Reading) -> Text {
   ending = if reading.end is some(end) and end.words != reading.start.words {
     " to {cite(end)}"
   } else {
     ""
   }
 
-  "{explain.treatment(reading, terms)}. {explain.period(reading)}: {cite(reading.start)}{ending}"
+  "{explain.period(reading)}: {cite(reading.start)}{ending}"
 }
 
 fn cite(anchor: Anchor) -> Text {
