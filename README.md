@@ -14,9 +14,7 @@ Stet, whose pages are experimental and have been tried mostly in Chromium.
 The brief doesn't settle these, and each can leave a total Final that a clerk would want to look at.
 
 1. **Should a guessed day be in the statement?** It's only flagged in the diary.
-2. **Should the statement list the suggestions that weren't marked?** The page says how many aren't
-   counted, but a Final statement says nothing of them.
-3. **Should the statement say when a mark has its own rate?** The example's has "Ship's breakdown,
+2. **Should the statement say when a mark has its own rate?** The example's has "Ship's breakdown,
    50% counts (Cl. 19)", though the rate that's entered for that clause is 0%.
 
 ## Using it
@@ -158,6 +156,13 @@ billed as it's read, so "1500-1400 Rain" takes off 23 hours. An end at "0000" is
 "2400" isn't. *Its limit* is that a slip which leaves a likely period, such as "2300-1000" for
 "2300-0100", isn't queried.
 
+## What else the statement lists
+
+These are in the document and the text, and don't hold up the total.
+
+- **Not counted** has each suggestion that's neither marked nor turned down, and whose clause counts
+  less than 100%, with its label, times and words.
+
 ## The rules, and how they're checked
 
 **Proved,** for every input. What the terms and marks mean is written out in
@@ -220,9 +225,11 @@ site/src/rules/entitlement.stet, and a minute at a time in counting.stet, apart 
 *The statement*
 
 - It has both bills and the gap, each called provisional unless it's final. It has every open
-  dispute, with its verdict and its three prices, and every comment on any mark. This is proved of
-  the statement's contents. Wording them, and laying them out as a document, text or CSV, is only
-  tested.
+  dispute, with its verdict and its three prices, and every comment on any mark.
+- It names every suggestion that's left, if its clause counts less than 100%.
+
+That's proved of the statement's contents. Wording them, and laying them out as a document, text or
+CSV, is only tested.
 
 That a call is deleted only after a yes is proved too, on Stet's experimental model of a page.
 

@@ -110,13 +110,19 @@ pub fn write(account: Account, figures: Figures) -> Statement {
   settled = figures.case.marks.filter(mark => mark.settled_for() is not none)
   remarked =
     figures.case.marks.filter(mark => mark.position is :agreed(_) and not mark.comments.is_empty())
+  uncounted = account.suggestions.filter(event => agreed.clause(event.label).rate < full_rate)
   sections = [
     Section {
       title: "Queries to answer",
       note: "No total is final until these are answered.",
-      entries: query_entries(account),
+      entries: listing(account.queries.map(query => fact("Query", explain.question(query)))),
     },
     Section { title: "The bill", entries: [bill_entry(figures, account.is_final)] },
+    Section {
+      title: "Not counted",
+      note: "The diary suggests these stoppages, but they're neither marked nor turned down.",
+      entries: listing(uncounted.map(event => fact(event.label.title, passage(event)))),
+    },
     Section {
       title: "Disputed passages",
       note: explain.pricing_note,
@@ -133,17 +139,17 @@ pub fn write(account: Account, figures: Figures) -> Statement {
     Section { title: "Terms", entries: [terms_entry(figures)] },
   ]
 
-  prove has_disputes(sections[2], figures)
+  prove has_disputes(sections[3], figures)
   prove every mark in settled {
-    any entry in sections[3].entries { has_comments(entry, mark) }
-  }
-
-  prove every mark in remarked {
     any entry in sections[4].entries { has_comments(entry, mark) }
   }
 
+  prove every mark in remarked {
+    any entry in sections[5].entries { has_comments(entry, mark) }
+  }
+
   kept = sections.filter(section => not section.entries.is_empty())
-  prove every index in 1..5 {
+  prove every index in 1..6 {
     sections[index].entries.is_empty() or kept.has(sections[index])
   }
 
@@ -169,9 +175,8 @@ fn subtitle(port: Str, figures: Figures) -> Text {
 
 fn fact(name: Str, value: Str) -> Fact { Fact { name, value } }
 
-fn query_entries(account: Account) -> List<Entry> {
-  if account.queries.is_empty() { return [] }
-  [Entry { facts: account.queries.map(query => fact("Query", explain.question(query))) }]
+fn listing(facts: List<Fact>) -> List<Entry> {
+  if facts.is_empty() { [] } else { [Entry { facts }] }
 }
 
 fn bill_entry(figures: Figures, is_final: Bool) -> Entry {
