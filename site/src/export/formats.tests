@@ -225,3 +225,13 @@ test "a final statement lists the rain that wasn't marked, but not the cargo wor
 
   expect not plain_text(statement_of(call)).contains("NOT COUNTED")
 }
+
+test "a final statement says that the day of a mark's end was guessed" {
+  expect states(
+    night_breakdown(),
+    "Ship's breakdown, Mon 4 Jan 23:00",
+    "Its end, “Crane repaired” (Tue 5 Jan 01:00), is on a line whose day was guessed.",
+  )
+  expect plain_text(statement_of(night_breakdown())).count("is on a line") == 1
+  expect not plain_text(statement_of(example.call())).contains("DAYS TO CHECK")
+}
