@@ -235,3 +235,44 @@ test "a final statement says that the day of a mark's end was guessed" {
   expect plain_text(statement_of(night_breakdown())).count("is on a line") == 1
   expect not plain_text(statement_of(example.call())).contains("DAYS TO CHECK")
 }
+
+// Lines that start at any hour, so many are out of order or pass midnight. Some have a period.
+type Hour = Int where 0 <= it < 24
+type Entries = List<(Hour, Bool)> where 1 <= it.size <= 5
+
+test "the statement gives just those ends of a mark that are on flagged lines, for either party" (
+  entries: Entries,
+  picks: (u8, u8, u8),
+) {
+  var lines = ""
+  for index, (hour, is_period) in entries {
+    lines.add(
+      "{hour.zero_pad(2)}00{if is_period { "-{hour.zero_pad(2)}30" } else { "" }} Entry {index}\n"
+    )
+  }
+
+  var call = call_with(lines)
+  phrases = call.diary().phrases
+  _ = call.add_mark(events.find(phrases)[0])
+  [start, end, other_end] = [picks.0, picks.1, picks.2].map(
+    pick => phrases[Int(pick) % phrases.size]
+  ) else panic("there are three")
+  _ = call.add_mark(marks.Reading {
+    label: :rain,
+    start: events.anchor(start),
+    end: events.anchor(end),
+  })
+
+  call.change_mark(2, mark => {
+    mark.dispute(terms.Terms {})
+    mark.move(:charterers, :end, events.anchor(other_end))
+  })
+
+  text = plain_text(statement_of(call))
+  name = explain.title(call.marks[1])
+  for (side, phrase) in [("start", start), ("end", end), ("end", other_end)] {
+    is_flagged = phrases.any(it => it.line_number == phrase.line_number and it.doubt is not none)
+    said = "- {name}: Its {side}, “{phrase.words}” ({wording.moment(phrase.at)}), is on a line"
+    expect text.count(said) == if is_flagged { 1 } else { 0 }
+  }
+}
