@@ -13,8 +13,7 @@ Stet, whose pages are experimental and have been tried mostly in Chromium.
 
 The brief doesn't settle these, and each can leave a total Final that a clerk would want to look at.
 
-1. **Should a guessed day be in the statement?** It's only flagged in the diary.
-2. **Should the statement say when a mark has its own rate?** The example's has "Ship's breakdown,
+1. **Should the statement say when a mark has its own rate?** The example's has "Ship's breakdown,
    50% counts (Cl. 19)", though the rate that's entered for that clause is 0%.
 
 ## Using it
@@ -162,6 +161,8 @@ These are in the document and the text, and don't hold up the total.
 
 - **Not counted** has each suggestion that's neither marked nor turned down, and whose clause counts
   less than 100%, with its label, times and words.
+- **Days to check** has each start or end of a mark, in either party's reading, that's on a line
+  whose day is flagged as guessed or out of order. A time that the clerk typed is on no line.
 
 ## The rules, and how they're checked
 

@@ -276,3 +276,14 @@ test "the statement gives just those ends of a mark that are on flagged lines, f
     expect text.count(said) == if is_flagged { 1 } else { 0 }
   }
 }
+
+test "a line that's out of order is called that" {
+  var call = call_with("1500 Draft checked\n1400-1430 Rain")
+  for event in events.find(call.diary().phrases) { _ = call.add_mark(event) }
+  expect account_of(call).0.is_final
+    and states(
+      call,
+      "Rain, Mon 4 Jan 14:00",
+      "Its start, “Rain” (Mon 4 Jan 14:00), is on a line that's out of order.",
+    )
+}

@@ -2,6 +2,7 @@
 import ../explain
 import ../rules/account { Account, Figures, Issue }
 import ../rules/clock { full_rate }
+import ../rules/flagged_ends { FlaggedEnd }
 import ../rules/marks { Anchor, Mark, Party, Reading }
 import ../rules/terms { Currency, Terms }
 import ../time_sheet
@@ -123,6 +124,7 @@ pub fn write(account: Account, figures: Figures) -> Statement {
       note: "The diary suggests these stoppages, but they're neither marked nor turned down.",
       entries: listing(uncounted.map(event => fact(event.label.title, passage(event)))),
     },
+    Section { title: "Days to check", entries: listing(account.flagged_ends.map(flagged_fact)) },
     Section {
       title: "Disputed passages",
       note: explain.pricing_note,
@@ -139,17 +141,17 @@ pub fn write(account: Account, figures: Figures) -> Statement {
     Section { title: "Terms", entries: [terms_entry(figures)] },
   ]
 
-  prove has_disputes(sections[3], figures)
+  prove has_disputes(sections[4], figures)
   prove every mark in settled {
-    any entry in sections[4].entries { has_comments(entry, mark) }
-  }
-
-  prove every mark in remarked {
     any entry in sections[5].entries { has_comments(entry, mark) }
   }
 
+  prove every mark in remarked {
+    any entry in sections[6].entries { has_comments(entry, mark) }
+  }
+
   kept = sections.filter(section => not section.entries.is_empty())
-  prove every index in 1..6 {
+  prove every index in 1..7 {
     sections[index].entries.is_empty() or kept.has(sections[index])
   }
 
@@ -177,6 +179,12 @@ fn fact(name: Str, value: Str) -> Fact { Fact { name, value } }
 
 fn listing(facts: List<Fact>) -> List<Entry> {
   if facts.is_empty() { [] } else { [Entry { facts }] }
+}
+
+fn flagged_fact(end: FlaggedEnd) -> Fact {
+  place = "Its {end.side.name}, {cite(end.anchor)} ({wording.moment(end.anchor.at)})"
+  line = if end.doubt.is_guess { "whose day was guessed" } else { "that's out of order" }
+  fact(explain.title(end.mark), "{place}, is on a line {line}.")
 }
 
 fn bill_entry(figures: Figures, is_final: Bool) -> Entry {

@@ -11,11 +11,11 @@ import ./periods { Edge }
 import ./stamps { Stamp }
 import ./tokens { Line }
 
-pub table Doubt       | explanation: Str {
-  day_assumed         | "The time passed midnight with no new date, so the next day is assumed."
-  out_of_order        | "This time is earlier than the line before it. Check its date."
-  period_out_of_order | "A period on this line starts earlier than the one before it. Check its date."
-  start_assumed       | "Only a later time on this line has a date. Check the day of the one before it."
+pub table Doubt       | is_guess: Bool | explanation: Str {
+  day_assumed         | true           | "The time passed midnight with no new date, so the next day is assumed."
+  out_of_order        | false          | "This time is earlier than the line before it. Check its date."
+  period_out_of_order | false          | "A period on this line starts earlier than the one before it. Check its date."
+  start_assumed       | true           | "Only a later time on this line has a date. Check the day of the one before it."
 }
 
 // The two ends of a period have the same `line_number` and `period_number`. A `doubt` is about the

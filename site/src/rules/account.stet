@@ -3,6 +3,7 @@ import ../reading/diary { Diary }
 import ./call { Call }
 import ./clock { Minute }
 import ./entitlement
+import ./flagged_ends { FlaggedEnd }
 import ./marks { Mark, Party, Reading }
 import ./outcomes
 import ./pricing { Price }
@@ -34,6 +35,7 @@ pub type Account {
   pub readonly call: Call,
   pub readonly suggestions: List<Reading>,
   pub readonly queries: List<Query>,
+  pub readonly flagged_ends: List<FlaggedEnd>,
   pub readonly figures: Figures?,
   pub readonly is_final: Bool,
 }
@@ -115,6 +117,7 @@ pub fn Account.new(call: Call, diary: Diary, events: [Reading]) -> Account {
     suggestions,
     is_final: raised.is_empty(),
     queries: raised,
+    flagged_ends: flagged_ends.find(marks, diary.phrases),
     figures: case.map(known => figures_of(known)),
   }
 }
