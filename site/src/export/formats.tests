@@ -287,3 +287,9 @@ test "a line that's out of order is called that" {
       "Its start, “Rain” (Mon 4 Jan 14:00), is on a line that's out of order.",
     )
 }
+
+test "a mark's own rate isn't passed off as its clause's" {
+  expect plain_text(statement_of(night_breakdown())).contains(
+    "- Charterers read: Ship's breakdown, 50% counts (the mark's own rate, where Cl. 19 gives 0%). "
+  )
+}
