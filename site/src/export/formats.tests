@@ -293,3 +293,30 @@ test "a mark's own rate isn't passed off as its clause's" {
     "- Charterers read: Ship's breakdown, 50% counts (the mark's own rate, where Cl. 19 gives 0%). "
   )
 }
+
+test "every rate that differs from its clause's is given beside it, whatever the mark's standing" {
+  (own, given) = (each<clock.Rate?>(none, 0, 50, 100), each<clock.Rate>(0, 50))
+  (reference, source) = each(("Cl. 6", "Cl. 6"), ("", "the contract"))
+  standing = each("agreed", "commented on", "disputed", "settled")
+  var call = call_with("1000-1130 Rain")
+  call.terms.clauses[:rain] = Clause { rate: given, reference }
+  for event in events.find(call.diary().phrases) { _ = call.add_mark(event) }
+  call.change_mark(3, mark => {
+    if standing == "commented on" { mark.comments.push(Comment { by: none, text: "Light" }) }
+    if standing is "disputed" | "settled" { mark.dispute(terms.Terms {}) }
+    mark.set_rate(:charterers, own)
+    if standing == "settled" { mark.settle(:charterers) }
+  })
+
+  (account, figures) = account_of(call)
+  written = statement_of(call)
+  var files: List<Text> = [plain_text(written), document(written).into_text().replace("&#39;", "'")]
+  if standing == "disputed" { files.push(spreadsheet(account, figures)) }
+  for file in files {
+    if own is some(rate) and rate != given {
+      expect file.count("{rate}% counts (the mark's own rate, where {source} gives {given}%)") == 1
+    } else {
+      expect not file.contains("own rate")
+    }
+  }
+}
