@@ -11,10 +11,14 @@ Stet, whose pages are experimental and have been tried mostly in Chromium.
 
 ## Questions for the owner
 
-The brief doesn't settle these, and each can leave a total Final that a clerk would want to look at.
+The ticket on lines that were passed by could be read either way here. This is what the page does.
 
-1. **Should the statement say when a mark has its own rate?** The example's has "Ship's breakdown,
-   50% counts (Cl. 19)", though the rate that's entered for that clause is 0%.
+1. **Is "Rain continuing" a remark?** It starts no event, as talk doesn't, but it's queried if no
+   rain covers its time.
+2. **Should the lines after "Rain 1800-0600, 0700-0800" move to the next day too?** They stay where
+   they were, so "0900 Resumed loading" is on the first day, and flagged as out of order.
+3. **Should an answer outlast a change to the date above its line?** It does, unless that takes the
+   line from one of the diary's days to another.
 
 ## Using it
 
@@ -163,6 +167,9 @@ These are in the document and the text, and don't hold up the total.
   less than 100%, with its label, times and words.
 - **Days to check** has each start or end of a mark, in either party's reading, that's on a line
   whose day is flagged as guessed or out of order. A time that the clerk typed is on no line.
+- **A mark's own rate,** if it differs from its clause's, is called that, and both are given: "50%
+  counts (the mark's own rate, where Cl. 19 gives 0%)". An agreed mark is listed for this even if it
+  has no comment. The CSV says the same of its disputes.
 
 ## The rules, and how they're checked
 
@@ -256,6 +263,9 @@ laytime, and the parties agree on which that is. Terms, rates and times are with
 - All that's drawn or exported. Page tests read back the bills, prices, time sheets and chart, and
   compare them with figures that were worked out by hand. Generated calls have their prices and
   comments read back from all three kinds of file.
+- Which lines are queried, on generated diaries of stoppages and of headings, and on periods from
+  every hour. That an answer follows its line is tested on generated edits.
+- That the statement gives the ends of marks that are on flagged lines, and each mark's own rate.
 
 ## What the brief left open
 

@@ -14,11 +14,17 @@ pub fn period(reading: Reading) -> Text {
   wording.period(reading.start.at, end.at)
 }
 
-// A reading's label, with how much of its time counts and the clause that says so.
+// A reading's label, with how much of its time counts and the clause that says so, or doesn't.
 pub fn treatment(reading: Reading, terms: Terms) -> Text {
   if reading.label == :laytime { return "Laytime" }
-  reference = terms.clause(reading.label).reference
-  "{reading.label.title}, {reading.rate_under(terms)}% counts{if reference.is_empty() { "" } else { " ({reference})" }}"
+  clause = terms.clause(reading.label)
+  counts = "{reading.label.title}, {reading.rate_under(terms)}% counts"
+  if reading.departs_from(terms) {
+    source = if clause.reference.is_empty() { "the contract" } else { clause.reference }
+    return "{counts} (the mark's own rate, where {source} gives {clause.rate}%)"
+  }
+
+  if clause.reference.is_empty() { counts } else { "{counts} ({clause.reference})" }
 }
 
 // What the parties disagree about, in a sentence.

@@ -111,6 +111,10 @@ pub fn write(account: Account, figures: Figures) -> Statement {
   settled = figures.case.marks.filter(mark => mark.settled_for() is not none)
   remarked =
     figures.case.marks.filter(mark => mark.position is :agreed(_) and not mark.comments.is_empty())
+  rerated = figures.case.marks.filter(mark => {
+    mark.position is :agreed(reading) and mark.comments.is_empty() and reading.departs_from(agreed)
+  })
+
   uncounted = account.suggestions.filter(event => agreed.clause(event.label).rate < full_rate)
   sections = [
     Section {
@@ -137,6 +141,10 @@ pub fn write(account: Account, figures: Figures) -> Statement {
     Section {
       title: "Comments on agreed marks",
       entries: remarked.map(mark => mark_entry(mark, agreed, [])),
+    },
+    Section {
+      title: "Other agreed marks with their own rate",
+      entries: rerated.map(mark => mark_entry(mark, agreed, [])),
     },
     Section { title: "Terms", entries: [terms_entry(figures)] },
   ]

@@ -30,6 +30,10 @@ pub data Reading {
 
 pub fn Reading.rate_under(self, terms: Terms) -> Rate { @rate else terms.clause(@label).rate }
 
+pub fn Reading.departs_from(self, terms: Terms) -> Bool {
+  @label != :laytime and @rate_under(terms) != terms.clause(@label).rate
+}
+
 // Whether the event has an end, and that's no earlier than its start.
 pub fn Reading.is_whole(self) -> Bool { @end is some(end) and @start.at <= end.at }
 
