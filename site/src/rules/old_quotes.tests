@@ -1,6 +1,7 @@
 import time { Date }
 import ../reading/events
 import ../wording
+import ./account
 import ./call { Call, Dismissal }
 import ./marks { Mark, Reading }
 
@@ -89,4 +90,17 @@ test "a suggestion that was turned down stays turned down" {
 
   offered = call.suggestions(events.find(call.diary().phrases))
   expect offered.map(event => wording.time_of_day(event.start.at)) == ["14:00"]
+}
+
+test "a shower that was marked on the wrong day stays there, and is queried" {
+  call = Call {
+    ..saved("Rain 1800-0600, 0700-0800", quoting(700, "Rain"), quoting(800, "Rain")),
+    edition: each(1, 4),
+  }
+
+  opened = account.Account(call.up_to_date(), call.diary(), events.find(call.diary().phrases))
+  expect opened.call.marks == call.marks
+  expect opened.queries.any(query => query is :flawed(_, _, :lost_phrase(:start)))
+  expect opened.suggestions.map(event => wording.moment(event.start.at))
+    == ["Mon 4 Jan 18:00", "Tue 5 Jan 07:00"]
 }
