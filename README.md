@@ -107,10 +107,10 @@ does a bare time after a list, as in "Rain 1000-1130, 1400". A later line such a
 stopped" ends it, and otherwise it's queried. "Crane not repaired" and "being repaired" end nothing.
 A dispute that lacks an end, and has no price without it, "can't be priced yet".
 
-**Cargo work answers no suggestion of another kind,** so the rain stays queried if the work is marked
-from "Rain commenced". Any other label answers the event on its phrase, even if just one party gives
-it, since a suggestion that has been relabelled can't be told from a mark that was made by hand.
-Turning down one of two like periods that start together turns down both.
+**Cargo work answers no suggestion of another kind,** so the rain stays queried if the work is
+marked from "Rain commenced". Any other label answers the event on its phrase, even if just one
+party gives it, since a suggestion that has been relabelled can't be told from a mark that was made
+by hand. Turning down one of two like periods that start together turns down both.
 
 **When the diary is edited,** a mark follows a phrase whose time or wording has been corrected. It
 stays behind, and is queried as having lost its phrase, if following would put it on an event that
@@ -126,12 +126,12 @@ A query about a line quotes it, and holds up the total like any other. It goes w
 marks no longer call for it, or when the clerk answers "It's right as it stands". A line has one
 query, whatever is wrong with it.
 
-**That answer** is kept with the call and in its file. Undo takes it back, and so does a button under
-"Answered as right". It's for that line alone, and outlasts edits to other lines, including a date
-that's corrected above it. It lapses if the line is changed in more than its spaces, or if an edit
-takes it from one day to another, and the diary has both days before and after that edit. A line
-that's deleted and written again on the same day, in one edit, has only moved. Of two lines that are
-just the same and side by side, the page can't tell which was deleted.
+**That answer** is kept with the call and in its file. Undo takes it back, and so does a button
+under "Answered as right". It's for that line alone, and outlasts edits to other lines, including a
+date that's corrected above it. It lapses if the line is changed in more than its spaces, or if an
+edit takes it from one day to another, and the diary has both days before and after that edit. A
+line that's deleted and written again on the same day, in one edit, has only moved. Of two lines
+that are just the same and side by side, the page can't tell which was deleted.
 
 **A stoppage that's passed by.** From the diary's first date on, a line that names bad weather, a
 breakdown or a strike is queried, unless a stoppage starts or ends on it, or one of that kind covers
@@ -150,8 +150,8 @@ other than the running one, and a timed line follows before the next date that's
 day if it has a date in it, as "Log for 5 Jan" does, or is only a weekday, a day and month in
 figures such as "5/1", or both. The lines under it stay on the running day until it's corrected.
 
-*Its limit* is that "Next day", "Day 2" and "Log for Tuesday" aren't queried, and "5.01" is read as a
-time. A page number such as "1/2" is queried, and so is a note that cites another day's letter.
+*Its limit* is that "Next day", "Day 2" and "Log for Tuesday" aren't queried, and "5.01" is read as
+a time. A page number such as "1/2" is queried, and so is a note that cites another day's letter.
 
 **A slip in a period.** A period of any kind is queried if its two times are the same moment, or if
 its end has no date and is carried past midnight so that it lasts over twelve hours. It's still
@@ -279,7 +279,7 @@ laytime, and the parties agree on which that is. Terms, rates and times are with
   event in other words has to be marked by hand.
 - Missing terms, a line with a time but no date, and a mark whose phrase has been deleted are also
   queried. A date that had to be guessed is flagged in the diary, once, under its line's first
-  phrase, but doesn't hold up the total.
+  phrase, and in the statement if a mark starts or ends there. It doesn't hold up the total.
 - Dates in figures are read day first. Times are the port's own, with no clock changes, as in
   Singapore. The allowance and the notice time are rounded to the nearest minute.
 - Weekends and holidays aren't known to the page. Mark them as any other stoppage.
