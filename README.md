@@ -11,14 +11,14 @@ Stet, whose pages are experimental and have been tried mostly in Chromium.
 
 ## Questions for the owner
 
-The ticket on lines that were passed by could be read either way here. This is what the page does.
+The ticket on the contract's calendar could be read either way here. This is what the page does.
 
-1. **Is "Rain continuing" a remark?** It starts no event, as talk doesn't, but it's queried if no
-   rain covers its time.
-2. **Should the lines after "Rain 1800-0600, 0700-0800" move to the next day too?** They stay where
-   they were, so "0900 Resumed loading" is on the first day, and flagged as out of order.
-3. **Should an answer outlast a change to the date above its line?** It does, unless that takes the
-   line from one of the diary's days to another.
+1. **Is Saturday "a day of calendar time" if the weekend starts at noon?** No. Cargo work is only
+   queried for a day that's calendar time throughout, so a weekly period that has no such day, as
+   from Saturday 12:00 to Sunday 18:00, raises no query.
+2. **Does confirming a disputed mark answer for both parties?** It does, and it lapses if either
+   party's times change. It outlasts a change of label or of terms, even a holiday that's added
+   inside the mark.
 
 ## Using it
 
@@ -39,6 +39,38 @@ Ctrl+Z undoes a change, and Escape gives up a pairing. The page asks before a re
 or a comment that's being typed, and before a save replaces what another tab has changed in the same
 field. A comment that hasn't been added goes when its mark does, and so does an edit when another
 tab deletes its call.
+
+## The contract's calendar
+
+These are under "Contract terms". They're off at first, and are kept with the call and in its file.
+
+**Calendar time** is one weekly period, from a weekday and time up to another, and up to 50
+holidays, each a whole date. It counts at the Holiday clause's rate for both parties, overlaps like
+any stoppage, and ends when exceptions do.
+
+**A minute is used,** for a party, if a mark that it reads as Cargo work covers it. Used calendar
+time counts at the *used rate*, if that's higher than Holiday's, so 0% means "even if used" and 100%
+"unless used". Stoppages still apply, including marks labelled Holiday.
+
+**The notice takes effect** at the laytime mark's start. With office hours, it's the first minute
+from then on that's within them, both ends included, and isn't calendar time.
+
+**The clock starts** when the hours of notice have run straight on from then, or else by the noon
+rule. Under that, a notice that takes effect by 12:00 starts it at 13:00 that day, and a later one
+at 08:00 on the next day whose 08:00 isn't calendar time. Both starts can be changed. A switch
+starts it sooner if work does, at the first used minute from the laytime mark's start on. Each
+party's start follows its own reading.
+
+**These are refused** with a reason, and leave the terms as they were: a weekly period of no length
+or over four days, office hours that don't close after they open, an afternoon start before 12:00,
+and a holiday that's no date, is listed already or is the 51st.
+
+**Work isn't assumed.** While the used rate is above Holiday's, a Cargo work mark that covers a day
+of calendar time from midnight to midnight is queried until the clerk confirms it. That changes no
+bill, is saved, and lapses if the mark's times change, by hand or through an edit to the diary.
+
+**A period that says there was no work,** such as "Sunday, no work", "No discharging" or "Loading
+suspended", isn't suggested as Cargo work.
 
 ## Times and dates
 
@@ -143,7 +175,8 @@ kind. A stoppage with no end covers no time, and nothing covers an untimed line.
 "Too wet to work" isn't queried, and "Rain gauge checked" is. One stoppage that starts or ends on a
 line answers for all that the line names. It skips a word that comes straight after "no", weather
 that's called fine, fair or good, a remark after a list of periods, and everything from a clause
-that forecasts, protests, remarks, claims or records. "Rain continuing" is none of those.
+that forecasts, protests, remarks, claims or records. "Rain continuing" is none of those: it starts
+no event, but is queried if no rain covers its time.
 
 **A day that's lost.** An untimed line that isn't read as a heading is queried if it names a day
 other than the running one, and a timed line follows before the next date that's read. It names a
@@ -164,7 +197,10 @@ billed as it's read, so "1500-1400 Rain" takes off 23 hours. An end at "0000" is
 These are in the document and the text, and don't hold up the total.
 
 - **Not counted** has each suggestion that's neither marked nor turned down, and whose clause counts
-  less than 100%, with its label, times and words.
+  less than 100%, with its label, times and words. While the used rate is above Holiday's, or work
+  can start the clock, it has Cargo work too.
+- **The clock** has, for each party, when the notice took effect, when the clock started and why,
+  and when the allowance ran out.
 - **Days to check** has each start or end of a mark, in either party's reading, that's on a line
   whose day is flagged as guessed or out of order. A time that the clerk typed is on no line.
 - **A mark's own rate,** if it differs from its clause's, is called that, and both are given: "50%
@@ -282,7 +318,6 @@ laytime, and the parties agree on which that is. Terms, rates and times are with
   phrase, and in the statement if a mark starts or ends there. It doesn't hold up the total.
 - Dates in figures are read day first. Times are the port's own, with no clock changes, as in
   Singapore. The allowance and the notice time are rounded to the nearest minute.
-- Weekends and holidays aren't known to the page. Mark them as any other stoppage.
 
 ## The code
 
