@@ -1,8 +1,9 @@
 // Small cases for the tests of pricing, in which a minute's delay costs exactly one dollar.
+import ./calendar { WeekTime, WeeklyPeriod }
 import ./clock { Minute, Rate }
 import ./marks { Anchor, Dispute, Mark, Position, Reading }
 import ./reckoning { Case }
-import ./terms { Hours, Label, Terms }
+import ./terms { Clause, Hours, Label, Terms }
 
 pub fn event(label: Label, from: Minute, to: Minute?) -> Reading {
   end = to.map(at => Anchor { at, words: "" })
@@ -32,8 +33,14 @@ pub fn case_of(terms: Terms, positions: [Position]) -> Case {
 
 // These are drawn from a few times, so that their spells often overlap and touch.
 type Step = Int where 0 <= it <= 12
-pub type Share = none_of_it | half | all_of_it
-pub data DrawnSpell { from: Step, steps: Step, share: Share }
+
+pub table Share | rate: Rate {
+  none_of_it | 0
+  half | 50
+  all_of_it | 100
+}
+
+pub data DrawnSpell { from: Step, steps: Step, share: Share, is_work: Bool }
 
 pub data Drawn {
   owners_clock: DrawnSpell,
@@ -42,17 +49,14 @@ pub data Drawn {
   allowed_steps: Step,
   has_despatch: Bool,
   exceptions_end: Bool,
+  weekly: DrawnSpell?,
+  used_share: Share,
 }
 
 fn DrawnSpell.reading(self, label: Label) -> Reading {
   if label == :laytime { return event(label, @from * 5, 240 - @steps * 5) }
-  rate: Rate = match @share {
-    :none_of_it => 0
-    :half => 50
-    :all_of_it => 100
-  }
-
-  Reading { ..event(label, @from * 20, @from * 20 + @steps * 10), rate }
+  kind = if @is_work { Label.work } else { label }
+  Reading { ..event(kind, @from * 20, @from * 20 + @steps * 10), rate: @share.rate }
 }
 
 fn position_of(label: Label, owners: DrawnSpell, charterers: DrawnSpell?) -> Position {
@@ -63,10 +67,19 @@ fn position_of(label: Label, owners: DrawnSpell, charterers: DrawnSpell?) -> Pos
 pub fn Drawn.case(self) -> Case {
   var positions: List<Position> = [position_of(:laytime, @owners_clock, @charterers_clock)]
   for (owners, charterers) in @stoppages { positions.push(position_of(:rain, owners, charterers)) }
-  terms = Terms {
+  var terms = Terms {
     ..allowing(Hours.units(@allowed_steps * 25)),
     despatch: if @has_despatch { 720 } else { 0 },
     exceptions_end: @exceptions_end,
+    used_rate: @used_share.rate,
+  }
+
+  // The first minute of all is on a Thursday.
+  if @weekly is some(drawn) {
+    from = WeekTime { day: :thursday, time: drawn.from * 15 }
+    to = WeekTime { ..from, time: from.time + 15 + drawn.steps * 15 }
+    terms.calendar.weekly = WeeklyPeriod { from, to }
+    terms.clauses[:holiday] = Clause { rate: drawn.share.rate }
   }
 
   case_of(terms, positions)

@@ -1,4 +1,5 @@
-// The allowed-time clock. It knows nothing of diaries or parties, only of spells that slow it.
+// The allowed-time clock. It knows nothing of diaries or parties, only of spells and a calendar.
+import ./calendar { Calendar }
 import ./counting { used_by }
 
 // A minute of the port's local time, counted from the start of 1970. The limit is in 2103.
@@ -13,12 +14,33 @@ pub const full_rate = 100
 pub type Ticks = Int where 0 <= it <= 7_000_000_000
 
 // A spell covers the minutes from `from` up to, but not including, `to`.
-pub data Spell { from: Minute, to: Minute, rate: Rate }
+pub data Spell { from: Minute, to: Minute, rate: Rate, is_work: Bool = false }
+
+// Calendar time counts at `rate`, or at `used_rate` if that's higher and a spell of work covers it.
+pub data TimeOff { calendar: Calendar = Calendar {}, rate: Rate = 0, used_rate: Rate = 0 }
+
+pub fn TimeOff.rate_at(self, minute: Minute, spells: [Spell]) -> Rate {
+  claim result == counting.calendar_rate(self, minute, counting.is_used(spells, minute))
+
+  if not @calendar.covers(minute) { return full_rate }
+  if @used_rate > @rate and is_used(spells, minute) { @used_rate } else { @rate }
+}
+
+pub fn is_used(spells: [Spell], minute: Minute) -> Bool {
+  claim result == counting.is_used(spells, minute)
+
+  spells.any(spell => spell.is_work and spell.from <= minute < spell.to)
+}
 
 // When the clock runs, and for how long it may. `exceptions_end` is the contract's "once on
 // demurrage, always on demurrage".
-pub data Laytime { start: Minute, end: Minute, allowance: Ticks, exceptions_end: Bool }
-  where start <= end
+pub data Laytime {
+  start: Minute,
+  end: Minute,
+  allowance: Ticks,
+  exceptions_end: Bool,
+  time_off: TimeOff = TimeOff {},
+} where start <= end
 
 // Some minutes that all count at one rate.
 pub data Stretch { from: Minute, to: Minute, rate: Rate, used_before: Ticks } where from < to
@@ -49,7 +71,8 @@ pub fn run(laytime: Laytime, spells: [Spell]) -> Run {
   Run { laytime, stretches, used }
 }
 
-// A stretch ends where a spell starts or stops, and also where the allowance runs out.
+// A stretch ends where a spell or calendar time starts or stops, and also where the allowance runs
+// out.
 fn next_stretch(laytime: Laytime, spells: [Spell], from: Minute, used: Ticks) -> Stretch {
   require from < laytime.end
 
@@ -58,8 +81,8 @@ fn next_stretch(laytime: Laytime, spells: [Spell], from: Minute, used: Ticks) ->
     return Stretch { from, to: laytime.end, rate: full_rate, used_before: used }
   }
 
-  rate = lowest_rate(spells, from)
-  var to = next_change(spells, from, laytime.end)
+  rate = min(lowest_rate(spells, from), laytime.time_off.rate_at(from, spells))
+  var to = laytime.time_off.calendar.next_change(from, next_change(spells, from, laytime.end))
   if left > 0 and rate > 0 { to = min(to, from + left.ceil_div(rate)) }
   Stretch { from, to, rate, used_before: used }
 }

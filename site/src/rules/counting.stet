@@ -1,6 +1,7 @@
 // The rules of counting, stated a minute at a time. Nothing here is built into the page: the clock
 // works in whole stretches, and is proved to agree with these definitions.
-import ./clock { Laytime, Spell, Stretch }
+import ./calendar
+import ./clock { Laytime, Spell, Stretch, TimeOff }
 
 spec fn covers(spell: Spell, minute: Int) -> Bool { spell.from <= minute < spell.to }
 
@@ -22,9 +23,27 @@ pub spec fn lowest(spells: [Spell], minute: Int) -> Int {
   if covers(last, minute) { min(earlier, last.rate) } else { earlier }
 }
 
+pub spec fn works(spell: Spell, minute: Int) -> Bool { spell.is_work and covers(spell, minute) }
+
+pub spec fn is_used(spells: [Spell], minute: Int) -> Bool {
+  any spell in spells { works(spell, minute) }
+}
+
+// The most that the calendar lets a minute count.
+pub spec fn calendar_rate(time_off: TimeOff, minute: Int, has_work: Bool) -> Int {
+  if not calendar.is_calendar_time(time_off.calendar, minute) { return 100 }
+  if has_work { max(time_off.rate, time_off.used_rate) } else { time_off.rate }
+}
+
+// The rate of a minute while exceptions last.
+pub spec fn excepted_rate(time_off: TimeOff, spells: [Spell], minute: Int) -> Int {
+  min(lowest(spells, minute), calendar_rate(time_off, minute, is_used(spells, minute)))
+}
+
 // The rate of a minute that begins with `used` already counted.
 pub spec fn rate_at(laytime: Laytime, spells: [Spell], minute: Int, used: Int) -> Int {
-  if laytime.exceptions_end and used >= laytime.allowance { 100 } else { lowest(spells, minute) }
+  if laytime.exceptions_end and used >= laytime.allowance { return 100 }
+  excepted_rate(laytime.time_off, spells, minute)
 }
 
 // The time counted before `moment`, which takes in each minute once.
@@ -93,6 +112,7 @@ pub proof fn later_stoppages_deduct_nothing(
 // Marking more stoppages never adds to the time used, even where it moves the allowance's end.
 pub proof fn stoppages_never_add_time(laytime: Laytime, few: [Spell], many: [Spell], moment: Int) {
   require every spell in few { many.has(spell) }
+  require every spell in many { not spell.is_work or few.has(spell) }
   claim used_by(laytime, many, moment) <= used_by(laytime, few, moment)
 
   if moment > laytime.start { stoppages_never_add_time(laytime, few, many, moment - 1) }
@@ -129,7 +149,10 @@ pub proof fn lower_rates_count_less(
 ) {
   require fast.start <= slow.start
   require slow.allowance == fast.allowance and slow.exceptions_end == fast.exceptions_end
-  require every minute in slow.start..moment { lowest(low, minute) <= lowest(high, minute) }
+  require every minute in slow.start..moment {
+    excepted_rate(slow.time_off, low, minute) <= excepted_rate(fast.time_off, high, minute)
+  }
+
   claim used_by(slow, low, moment) <= used_by(fast, high, moment)
 
   if moment > slow.start { lower_rates_count_less(slow, low, fast, high, moment - 1) }
@@ -141,6 +164,9 @@ pub proof fn same_rates_count_the_same(
   other: [Spell],
   moment: Int,
 ) {
-  require every minute in laytime.start..moment { lowest(one, minute) == lowest(other, minute) }
+  require every minute in laytime.start..moment {
+    excepted_rate(laytime.time_off, one, minute) == excepted_rate(laytime.time_off, other, minute)
+  }
+
   claim used_by(laytime, one, moment) == used_by(laytime, other, moment)
 }

@@ -1,6 +1,6 @@
 // What a call's terms and marks mean for the bill, as README.md gives it. Nothing here is built
 // into the page. The code is proved to agree with it, so it mustn't use the code's own sums.
-import ./clock { Laytime, Minute, Rate, Spell }
+import ./clock { Laytime, Minute, Rate, Spell, TimeOff }
 import ./counting
 import ./marks { Mark, Party, Reading }
 import ./terms { Terms }
@@ -35,6 +35,12 @@ pub spec fn minutes_allowed(terms: Terms) -> Int {
   }
 }
 
+// Calendar time counts as the Holiday clause says, which is usually not at all.
+pub spec fn time_off_for(terms: Terms) -> TimeOff {
+  rate = if terms.clauses.get(:holiday) is some(clause) { clause.rate } else { 0 }
+  TimeOff { calendar: terms.calendar, rate, used_rate: terms.used_rate }
+}
+
 // The clock starts when the notice time is up, unless laytime has ended by then.
 pub spec fn clock_for(terms: Terms, laytime: Reading, last_entry: Minute) -> Laytime {
   end = if laytime.end is some(last) { last.at } else { last_entry }
@@ -43,6 +49,7 @@ pub spec fn clock_for(terms: Terms, laytime: Reading, last_entry: Minute) -> Lay
     end,
     allowance: minutes_allowed(terms) * 100,
     exceptions_end: terms.exceptions_end,
+    time_off: time_off_for(terms),
   }
 }
 
@@ -61,7 +68,12 @@ pub spec fn rate_for(terms: Terms, reading: Reading) -> Rate {
 // An event that has no end covers no minutes.
 pub spec fn spell_for(terms: Terms, reading: Reading) -> Spell {
   to = if reading.end is some(end) { end.at } else { reading.start.at }
-  Spell { from: reading.start.at, to, rate: rate_for(terms, reading) }
+  Spell {
+    from: reading.start.at,
+    to,
+    rate: rate_for(terms, reading),
+    is_work: reading.label == :work,
+  }
 }
 
 pub spec fn spells_for(terms: Terms, readings: [Reading]) -> [Spell] {

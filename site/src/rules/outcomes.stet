@@ -1,6 +1,6 @@
 // What it means for a dispute to make no difference, and why each of the page's reasons shows that.
 // Nothing here is built into the page.
-import ./clock { Laytime, Minute, Spell }
+import ./clock { Laytime, Spell, TimeOff }
 import ./counting { lowest, used_by }
 import ./entitlement { billed_reading }
 import ./marks { Mark, Party, Reading }
@@ -258,10 +258,32 @@ pub proof fn allowance_has_run_out(case: Case, late: Laytime, claimed: [Spell], 
   }
 }
 
-// Two spells give a minute the same rate, or neither goes below what the others give it.
-pub spec fn agree_at(one: Spell, other: Spell, others: [Spell], minute: Int) -> Bool {
-  counting.rate_of(one, minute) == counting.rate_of(other, minute)
-    or min(counting.rate_of(one, minute), counting.rate_of(other, minute)) >= lowest(others, minute)
+// Two spells leave a minute at the same rate, given the others' stoppages. That's so with only the
+// others' work, and with all that's claimed.
+pub spec fn agree_at(
+  one: Spell,
+  other: Spell,
+  others: [Spell],
+  claimed: [Spell],
+  time_off: TimeOff,
+  minute: Int,
+) -> Bool {
+  rate_with(one, others, others, time_off, minute)
+      == rate_with(other, others, others, time_off, minute)
+    and rate_with(one, others, claimed, time_off, minute)
+      == rate_with(other, others, claimed, time_off, minute)
+}
+
+spec fn rate_with(
+  spell: Spell,
+  stoppages: [Spell],
+  work: [Spell],
+  time_off: TimeOff,
+  minute: Int,
+) -> Int {
+  stopped = min(counting.rate_of(spell, minute), lowest(stoppages, minute))
+  has_work = counting.works(spell, minute) or counting.is_used(work, minute)
+  min(stopped, counting.calendar_rate(time_off, minute, has_work))
 }
 
 // The two readings agree on every minute in which an exception could count.
@@ -269,6 +291,7 @@ pub proof fn same_rates(
   case: Case,
   mark: Mark,
   others: [Spell],
+  claimed: [Spell],
   widest: Laytime,
   last_exception: Int,
 ) {
@@ -279,7 +302,14 @@ pub proof fn same_rates(
   }
 
   require every minute in widest.start..min(widest.end, last_exception) {
-    agree_at(spell_of(case, mark, :owners), spell_of(case, mark, :charterers), others, minute)
+    agree_at(
+      spell_of(case, mark, :owners),
+      spell_of(case, mark, :charterers),
+      others,
+      claimed,
+      widest.time_off,
+      minute,
+    )
   }
 
   claim makes_no_difference(case, mark.id)
@@ -301,8 +331,8 @@ pub proof fn same_rates(
     prove every minute in clock.start..until {
       lowest(spells_in(case, one), minute) == lowest(spells_in(case, other), minute)
     } by {
-      is_no_lower(case, mark, others, one, other, minute)
-      is_no_lower(case, mark, others, other, one, minute)
+      is_no_lower(case, mark, others, claimed, one, other, minute)
+      is_no_lower(case, mark, others, claimed, other, one, minute)
     }
 
     counting.same_rates_count_the_same(clock, spells_in(case, one), spells_in(case, other), until)
@@ -319,6 +349,7 @@ proof fn is_no_lower(
   case: Case,
   mark: Mark,
   others: [Spell],
+  claimed: [Spell],
   one: [Reading],
   other: [Reading],
   minute: Int,
@@ -328,33 +359,16 @@ proof fn is_no_lower(
     any each in case.marks { each.id != mark.id and is_common_ground(spell, case, each) }
   }
 
-  require agree_at(spell_of(case, mark, :owners), spell_of(case, mark, :charterers), others, minute)
+  require agree_at(
+    spell_of(case, mark, :owners),
+    spell_of(case, mark, :charterers),
+    others,
+    claimed,
+    entitlement.time_off_for(case.terms),
+    minute,
+  )
   claim lowest(spells_in(case, one), minute) >= lowest(spells_in(case, other), minute)
 
   // The other marks take out at least their common ground, however they end.
   prove lowest(spells_in(case, other), minute) <= lowest(others, minute)
-}
-
-// No rate changes between one moment and the next, so a minute goes as the last moment before it.
-pub proof fn moments_stand_for_all(
-  one: Spell,
-  other: Spell,
-  others: [Spell],
-  moments: [Minute],
-  from: Minute,
-  to: Int,
-) {
-  require moments.has(from) and has_ends(moments, one) and has_ends(moments, other)
-  require every spell in others { has_ends(moments, spell) }
-  claim if every at in moments { not (from <= at < to) or agree_at(one, other, others, at) } {
-    every minute in from..to { agree_at(one, other, others, minute) }
-  }
-
-  if to > from {
-    moments_stand_for_all(one, other, others, moments, from, to - 1)
-  }
-}
-
-spec fn has_ends(moments: [Minute], spell: Spell) -> Bool {
-  moments.has(spell.from) and moments.has(spell.to)
 }

@@ -74,7 +74,13 @@ pub fn Case.laytime(self, readings: [Reading]) -> Laytime {
     else panic("a case has a laytime mark")
   end = reading.end?.at else @last_entry
   start = min(reading.start.at + terms.minutes_in(@terms.notice), end)
-  Laytime { start, end, allowance: @tariff.allowance, exceptions_end: @terms.exceptions_end }
+  Laytime {
+    start,
+    end,
+    allowance: @tariff.allowance,
+    exceptions_end: @terms.exceptions_end,
+    time_off: @terms.time_off(),
+  }
 }
 
 pub fn Case.spells(self, readings: [Reading]) -> List<Spell> {
@@ -89,5 +95,10 @@ pub fn Case.spell(self, reading: Reading) -> Spell {
   claim if not reading.is_whole() { result.to <= result.from }
 
   rate = if reading.label == :laytime { clock.full_rate } else { reading.rate_under(@terms) }
-  Spell { from: reading.start.at, to: reading.end?.at else reading.start.at, rate }
+  Spell {
+    from: reading.start.at,
+    to: reading.end?.at else reading.start.at,
+    rate,
+    is_work: reading.label == :work,
+  }
 }

@@ -1,6 +1,7 @@
 // The contract's terms, and the bill that follows from the time used.
 import json { Json }
-import ./clock { Rate, Ticks, full_rate }
+import ./calendar { Calendar }
+import ./clock { Rate, Ticks, TimeOff, full_rate }
 import ./entitlement
 
 pub const minutes_per_day = 1440
@@ -57,6 +58,9 @@ pub data Terms {
   despatch: DayRate = 0,
   exceptions_end: Bool = true,
   clauses: Map<Label, Clause> = Map(),
+  calendar: Calendar = Calendar {},
+  // For calendar time in which cargo is worked. 0 is "even if used", and 100 is "unless used".
+  used_rate: Rate = 0,
 }
 
 pub Terms is Json
@@ -64,6 +68,12 @@ pub Terms is Json
 pub fn Terms.clause(self, label: Label) -> Clause {
   if label.has_clause() and @clauses.get(label) is some(clause) { return clause }
   Clause { rate: label.usual_rate }
+}
+
+pub fn Terms.time_off(self) -> TimeOff {
+  claim result == entitlement.time_off_for(self)
+
+  TimeOff { calendar: @calendar, rate: @clause(:holiday).rate, used_rate: @used_rate }
 }
 
 // Hours are rounded to the nearest minute, since a diary tells the time no more finely.

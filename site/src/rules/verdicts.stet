@@ -1,7 +1,7 @@
 // Says whether a dispute changes the bill. A price of nothing isn't enough to say that it never
 // will, since it may come to matter once others are settled. So that's only said for a reason that
 // holds however they end.
-import ./clock { Laytime, Minute, Spell }
+import ./clock { Laytime, Minute, Rate, Spell, TimeOff }
 import ./counting
 import ./entitlement
 import ./marks { Mark, Party }
@@ -11,11 +11,13 @@ import ./reckoning { Case }
 
 pub type Verdict = changes_bill | only_with_others | needs_end | moot(Reason)
 
+// Where a dispute's minutes have different reasons, the last of them in this table is given.
 pub table Reason   | explanation: Str {
   same_count       | "Both readings count the same amount of time."
   off_the_clock    | "The clock isn't running then."
   on_demurrage     | "The allowance has run out by then, so exceptions have ended."
   covered          | "Another stoppage already takes out those minutes."
+  calendar_time    | "The contract's calendar already takes out those minutes."
   within_allowance | "The allowance isn't used up on any reading, and there's no despatch."
   same_bill        | "The bill comes out the same whoever is right."
 }
@@ -70,67 +72,93 @@ fn why_time_is_unchanged(case: Case, mark: Mark) -> Reason? {
   others = case.marks.filter(other => other.id != mark.id).map(other => common_ground(case, other))
   widest = widest_clock(case)
   last_exception = last_exception_ends(case)
-  reason = rule_out(owners, charterers, others, widest, last_exception)
+  claimed = all_claims(case)
+  reason = rule_out(owners, charterers, others, claimed, widest, last_exception)
   proof if reason is not none and case.marks.has(mark) and not mark.is_laytime() {
-    outcomes.same_rates(case, mark, others, widest, last_exception)
+    outcomes.same_rates(case, mark, others, claimed, widest, last_exception)
   }
 
   reason
 }
 
-// Rules out the minutes on which two spells differ, for one reason after another.
+// Rules out the minutes on which two spells differ, a stretch at a time. The other marks come to at
+// least `others`, and at most `claimed`.
 fn rule_out(
   owners: Spell,
   charterers: Spell,
   others: [Spell],
+  claimed: [Spell],
   widest: Laytime,
   last_exception: Minute,
 ) -> Reason? {
   claim if result is not none {
     every minute in widest.start..min(widest.end, last_exception) {
-      outcomes.agree_at(owners, charterers, others, minute)
+      outcomes.agree_at(owners, charterers, others, claimed, widest.time_off, minute)
     }
   }
 
-  // No rate changes between one of these moments and the next, so each stands for its stretch.
-  var moments: List<Minute> = [widest.start, owners.from, owners.to, charterers.from, charterers.to]
-  for spell in others { moments.extend([spell.from, spell.to]) }
-  proof outcomes.moments_stand_for_all(
-    owners,
-    charterers,
-    others,
-    moments,
-    widest.start,
-    min(widest.end, last_exception),
-  )
+  time_off = widest.time_off
+  end = max(owners.to, charterers.to)
+  var at = min(owners.from, charterers.from), reason = Reason.same_count
+  while at < end {
+    one = Rates(owners, others, claimed, time_off, at)
+    other = Rates(charterers, others, claimed, time_off, at)
+    here: Reason = if one == other {
+      :same_count
+    } else if not (widest.start <= at < widest.end) {
+      :off_the_clock
+    } else if at >= last_exception {
+      :on_demurrage
+    } else if one.counted() != other.counted() {
+      return none
+    } else if one.stopped == other.stopped {
+      :covered
+    } else {
+      :calendar_time
+    }
 
-  spec all = moments
-  moments.retain(at => clock.lowest_rate([owners], at) != clock.lowest_rate([charterers], at))
-  if moments.is_empty() { return :same_count }
-  moments.retain(at => widest.start <= at < widest.end)
-  if moments.is_empty() { return :off_the_clock }
-  moments.retain(at => at < last_exception)
-  if moments.is_empty() { return :on_demurrage }
-  prove every at in all {
-    moments.has(at)
-      or not (widest.start <= at < min(widest.end, last_exception))
-      or counting.rate_of(owners, at) == counting.rate_of(charterers, at)
+    if Int(here) > Int(reason) { reason = here }
+    var next = if at < widest.start { min(widest.start, end) } else { end }
+    next = clock.next_change([owners, charterers], at, next)
+    next = clock.next_change(others, at, next)
+    next = clock.next_change(claimed, at, next)
+    at = time_off.calendar.next_change(at, next)
   }
 
-  prove every at in all {
-    counting.lowest([owners, charterers], at)
-      == min(counting.rate_of(owners, at), counting.rate_of(charterers, at))
-  }
+  reason
+}
 
-  moments.retain(at => clock.lowest_rate([owners, charterers], at) < clock.lowest_rate(others, at))
-  if moments.is_empty() { :covered } else { none }
+// A minute's rate on one reading of a mark: by itself, and with the other stoppages that are sure.
+// Then the most that the calendar lets it count, with the work that's sure and with all that's
+// claimed.
+data Rates { own: Rate, stopped: Rate, with_least_work: Rate, with_most_work: Rate }
+
+fn Rates.new(
+  spell: Spell,
+  others: [Spell],
+  claimed: [Spell],
+  time_off: TimeOff,
+  at: Minute,
+) -> Rates {
+  own = clock.lowest_rate([spell], at)
+  with_own_work = time_off.rate_at(at, [spell])
+  Rates {
+    own,
+    stopped: min(own, clock.lowest_rate(others, at)),
+    with_least_work: max(with_own_work, time_off.rate_at(at, others)),
+    with_most_work: max(with_own_work, time_off.rate_at(at, claimed)),
+  }
+}
+
+fn Rates.counted(self) -> (Rate, Rate) {
+  (min(@stopped, @with_least_work), min(@stopped, @with_most_work))
 }
 
 fn spells_of(case: Case, mark: Mark) -> (Spell, Spell) {
   (case.spell(mark.reading(:owners)), case.spell(mark.reading(:charterers)))
 }
 
-// What a mark takes out whoever is right about it.
+// What a mark takes out, or uses, whoever is right about it.
 fn common_ground(case: Case, mark: Mark) -> Spell {
   claim outcomes.is_common_ground(result, case, mark)
 
@@ -139,7 +167,22 @@ fn common_ground(case: Case, mark: Mark) -> Spell {
     from: max(one.from, other.from),
     to: min(one.to, other.to),
     rate: max(one.rate, other.rate),
+    is_work: one.is_work and other.is_work,
   }
+}
+
+fn all_common_ground(case: Case) -> List<Spell> {
+  case.marks.map(mark => common_ground(case, mark))
+}
+
+fn all_claims(case: Case) -> List<Spell> {
+  case.spells(case.readings(:owners) + case.readings(:charterers))
+}
+
+// Stoppages take time off and work adds it, so the extremes take each from a different list.
+fn mix(stoppages: [Spell], work: [Spell]) -> List<Spell> {
+  stoppages.map(spell => Spell { ..spell, is_work: false })
+    + work.filter(spell => spell.is_work).map(spell => Spell { ..spell, rate: clock.full_rate })
 }
 
 fn clock_of(case: Case, party: Party) -> Laytime {
@@ -155,15 +198,15 @@ fn widest_clock(case: Case) -> Laytime {
   Laytime { ..one, start: min(one.start, other.start), end: max(one.end, other.end) }
 }
 
-// The allowance lasts longest if the clock starts late and every stoppage that's claimed is
-// allowed.
+// The allowance lasts longest if the clock starts late, every stoppage that's claimed is allowed,
+// and no work that's disputed is.
 fn last_exception_ends(case: Case) -> Minute {
   claim outcomes.exceptions_are_over(case, result)
 
   widest = widest_clock(case)
   start = max(clock_of(case, :owners).start, clock_of(case, :charterers).start)
   late = Laytime { ..widest, start }
-  claimed = case.spells(case.readings(:owners) + case.readings(:charterers))
+  claimed = mix(all_claims(case), all_common_ground(case))
   at = if late.exceptions_end {
     clock.run(late, claimed).ran_out_at() else late.end
   } else {
@@ -179,7 +222,7 @@ fn is_always_free(case: Case) -> Bool {
     every id: Int { outcomes.makes_no_difference(case, id) }
   }
 
-  conceded = case.marks.map(mark => common_ground(case, mark))
+  conceded = mix(all_common_ground(case), all_claims(case))
   widest = widest_clock(case)
   is_free = case.tariff.despatch == 0 and clock.run(widest, conceded).used <= case.tariff.allowance
   prove every id: Int {

@@ -1,3 +1,4 @@
+import ./calendar { Calendar, WeekTime, WeeklyPeriod }
 import ./cases { Drawn, agreed, allowing, case_of, denied, differing, event }
 import ./marks { Position }
 import ./pricing
@@ -36,6 +37,51 @@ test "a dispute that matters only under a mix of outcomes isn't called moot" {
     denied(:rain, 230, 250), denied(:shifting, 230, 250), denied(:rain, 110, 170),
   ]
   expect verdict(allowing(2), positions) == :only_with_others
+}
+
+test "nor is one that starts in the notice time and goes on after it" {
+  positions = [
+    denied(:rain, 110, 161),
+    denied(:shifting, 110, 161),
+    differing(event(:other, 110, 161), event(:waiting, 110, 161)),
+  ]
+  expect verdict(Terms { ..allowing(2), notice: 1 }, positions) == :only_with_others
+}
+
+// Minutes 150 to 250 are calendar time, unless they're used.
+fn unless_used(terms: Terms) -> Terms {
+  weekly = WeeklyPeriod {
+    from: WeekTime { day: :thursday, time: 150 },
+    to: WeekTime { day: :thursday, time: 250 },
+  }
+
+  Terms { ..terms, calendar: Calendar { weekly }, used_rate: 100 }
+}
+
+fn doubted_work(from: Minute, to: Minute) -> Position {
+  differing(event(:work, from, to), event(:waiting, from, to))
+}
+
+test "a stoppage in calendar time is moot, unless someone says that the time was used" {
+  (terms, shower) = (unless_used(allowing(2)), denied(:rain, 160, 170))
+  expect verdict(terms, [shower]) == :moot(:calendar_time)
+  expect verdict(terms, [shower, agreed(:work, 169, 180)]) == :changes_bill
+  rival = denied(:shifting, 160, 170)
+  expect verdict(terms, [shower, rival, doubted_work(170, 180)]) == :moot(:calendar_time)
+
+  // It counts only if the owners win on the work, and the charterers on the shifting.
+  disowned = differing(event(:shifting, 160, 170), event(:waiting, 160, 170))
+  expect verdict(terms, [shower, disowned, doubted_work(169, 180)]) == :only_with_others
+}
+
+test "disputed work is moot where other work or a stoppage settles the matter" {
+  (terms, work) = (unless_used(allowing(2)), doubted_work(160, 170))
+  expect verdict(terms, [work]) == :changes_bill
+  expect verdict(terms, [doubted_work(110, 150)]) == :moot(:same_count)
+  expect verdict(terms, [work, agreed(:work, 160, 170)]) == :moot(:same_count)
+  expect verdict(terms, [work, agreed(:rain, 160, 170)]) == :moot(:covered)
+  expect verdict(unless_used(allowing(5)), [work]) == :changes_bill
+  expect verdict(unless_used(allowing(6)), [work]) == :moot(:within_allowance)
 }
 
 test "a moot dispute changes nothing, however the others are settled" (drawn: Drawn) {

@@ -1,0 +1,106 @@
+// A call that lies over a weekend, at ten dollars for each minute's delay and five for one saved.
+import time { Date }
+import ../reading/events
+import ./account { Account, Figures }
+import ./calendar { Calendar, holiday_on, january, weekend }
+import ./call { Call }
+import ./terms { Clause, Terms }
+
+pub const diary = """
+  Friday 8 January 2027
+  0900 NOR tendered
+  1400 Commenced loading
+  Saturday 9 January 2027
+  1200 Stopped loading
+  Sunday 10 January 2027
+  0800-1400 Loading
+  Monday 11 January 2027
+  0800 Resumed loading
+  Tuesday 12 January 2027
+  1800 Completed loading
+  """
+
+pub const weekend_terms = Terms {
+  hours: 48,
+  demurrage: 14_400,
+  despatch: 7200,
+  calendar: Calendar { weekly: weekend },
+}
+
+pub const long_weekend = Calendar { weekly: weekend, holidays: [holiday_on(11, "Port holiday")] }
+
+pub fn with_sunday(lines: Str) -> Text { diary.replace("Monday 11", "{lines}\nMonday 11") }
+
+// Every suggestion is marked.
+pub fn call_under(terms: Terms, text: Str = diary) -> Call {
+  pasted_on = Date { year: 2027, month: 1, day: 13 }
+  var call = Call { vessel: "MV Merlion", port: "", text, pasted_on, terms }
+  for event in events.find(call.diary().phrases) { _ = call.add_mark(event) }
+  call
+}
+
+pub fn account_for(call: Call) -> Account {
+  Account(call, call.diary(), events.find(call.diary().phrases))
+}
+
+pub fn figures_for(call: Call) -> Figures {
+  account_for(call).figures else panic("it has terms and laytime")
+}
+
+// The bill in cents, which has to be final and the same for both parties.
+pub fn final_bill(call: Call) -> Int {
+  figures = figures_for(call)
+  expect account_for(call).is_final and figures.gap() == 0
+  figures.owners.bill
+}
+
+test "the weekend isn't counted" {
+  expect final_bill(call_under(Terms { ..weekend_terms, calendar: Calendar {} })) == 34_200_00
+  expect final_bill(call_under(weekend_terms)) == 7800_00
+  expect figures_for(call_under(weekend_terms)).owners.run.used == 61 * 60 * 100
+}
+
+test "calendar time ends when exceptions do" {
+  short = Terms { ..weekend_terms, hours: 24 }
+  expect figures_for(call_under(short)).owners.run.ran_out_at() == january(9, 9)
+  expect final_bill(call_under(short)) == 48_600_00
+  expect final_bill(call_under(Terms { ..short, exceptions_end: false })) == 22_200_00
+}
+
+test "used time counts at the used rate, less any stoppage" {
+  unless_used = Terms { ..weekend_terms, used_rate: 100 }
+  expect final_bill(call_under(unless_used)) == 11_400_00
+  expect final_bill(call_under(Terms { ..weekend_terms, used_rate: 50 })) == 9600_00
+  stoppages = each("0900-1100 Rain\n1200-1500 Shore conveyor breakdown", "0900-1200 Holiday")
+  expect final_bill(call_under(unless_used, with_sunday(stoppages))) == 9600_00
+}
+
+test "a holiday counts at its clause's rate, even where the used rate is lower" {
+  var terms = Terms { ..weekend_terms, calendar: long_weekend }
+  expect figures_for(call_under(terms)).owners.run.used == 45 * 60 * 100
+  expect final_bill(call_under(terms)) == -900_00
+  expect final_bill(call_under(Terms { ..terms, used_rate: 100 })) == 11_400_00
+  terms.clauses[:holiday] = Clause { rate: 50 }
+  terms.exceptions_end = false
+  expect final_bill(call_under(terms)) == 16_200_00
+}
+
+// The owners say that cargo was worked on Sunday, and the charterers that the ship waited.
+pub fn disputed_sunday(terms: Terms) -> Call {
+  var call = call_under(terms)
+  call.change_mark(3, mark => {
+    mark.dispute(terms)
+    mark.relabel(:charterers, :waiting)
+  })
+
+  call
+}
+
+test "a dispute over Sunday's work changes the bill only if used time counts" {
+  counted = figures_for(disputed_sunday(Terms { ..weekend_terms, used_rate: 100 }))
+  expect counted.owners.bill == 11_400_00 and counted.charterers.bill == 7800_00
+  expect counted.issues[0].verdict == :changes_bill and counted.issues[0].price.share == 3600_00
+  excepted = figures_for(disputed_sunday(weekend_terms))
+  expect excepted.owners.bill == 7800_00 and excepted.charterers.bill == 7800_00
+  expect excepted.issues[0].verdict == :moot(:same_count)
+}
