@@ -23,6 +23,8 @@ pub table Weekday | title: Str  | days_after_monday: Int {
 pub table Refusal   | reason: Str {
   no_length         | "A weekly period can't end when it starts."
   over_four_days    | "A weekly period can't last over four days."
+  closes_too_soon   | "The office has to close after it opens."
+  before_noon       | "The afternoon start can't be before 12:00."
   listed_already    | "That date is listed already."
   too_many_holidays | "There can't be more than 50 holidays."
 }

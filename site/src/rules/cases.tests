@@ -35,9 +35,9 @@ pub fn case_of(terms: Terms, positions: [Position]) -> Case {
 type Step = Int where 0 <= it <= 12
 
 pub table Share | rate: Rate {
-  none_of_it | 0
-  half | 50
-  all_of_it | 100
+  none_of_it    | 0
+  half          | 50
+  all_of_it     | 100
 }
 
 pub data DrawnSpell { from: Step, steps: Step, share: Share, is_work: Bool }
@@ -51,6 +51,8 @@ pub data Drawn {
   exceptions_end: Bool,
   weekly: DrawnSpell?,
   used_share: Share,
+  notice_steps: Step?,
+  work_starts_clock: Bool,
 }
 
 fn DrawnSpell.reading(self, label: Label) -> Reading {
@@ -72,6 +74,8 @@ pub fn Drawn.case(self) -> Case {
     despatch: if @has_despatch { 720 } else { 0 },
     exceptions_end: @exceptions_end,
     used_rate: @used_share.rate,
+    notice: Hours.units((@notice_steps else 0) * 10),
+    work_starts_clock: @work_starts_clock,
   }
 
   // The first minute of all is on a Thursday.

@@ -5,6 +5,8 @@ import ./counting { used_by }
 // A minute of the port's local time, counted from the start of 1970. The limit is in 2103.
 pub type Minute = Int where 0 <= it <= 70_000_000
 
+pub const last_minute: Minute = 70_000_000
+
 // The percentage of a minute that counts against the allowance.
 pub type Rate = Int where 0 <= it <= 100
 
@@ -30,6 +32,19 @@ pub fn is_used(spells: [Spell], minute: Minute) -> Bool {
   claim result == counting.is_used(spells, minute)
 
   spells.any(spell => spell.is_work and spell.from <= minute < spell.to)
+}
+
+// The first used minute from `from` on, or else `limit`.
+pub fn first_used(spells: [Spell], from: Minute, limit: Minute) -> Minute {
+  claim result == counting.first_used(spells, from, limit)
+
+  var first = limit
+  for spell in spells {
+    start = max(spell.from, from)
+    if spell.is_work and start < spell.to { first = min(first, start) }
+  }
+
+  first
 }
 
 // When the clock runs, and for how long it may. `exceptions_end` is the contract's "once on

@@ -29,6 +29,16 @@ pub spec fn is_used(spells: [Spell], minute: Int) -> Bool {
   any spell in spells { works(spell, minute) }
 }
 
+pub spec fn first_used(spells: [Spell], from: Int, limit: Int) -> Int {
+  decreases limit - from
+  claim min(from, limit) <= result <= limit
+  claim result == limit or is_used(spells, result)
+  claim every minute in from..result { not is_used(spells, minute) }
+
+  if from >= limit { return limit }
+  if is_used(spells, from) { from } else { first_used(spells, from + 1, limit) }
+}
+
 // The most that the calendar lets a minute count.
 pub spec fn calendar_rate(time_off: TimeOff, minute: Int, has_work: Bool) -> Int {
   if not calendar.is_calendar_time(time_off.calendar, minute) { return 100 }

@@ -1,6 +1,7 @@
 // What a call's terms and marks mean for the bill, as README.md gives it. Nothing here is built
 // into the page. The code is proved to agree with it, so it mustn't use the code's own sums.
-import ./clock { Laytime, Minute, Rate, Spell, TimeOff }
+import ./calendar { is_calendar_time }
+import ./clock { Laytime, Minute, Rate, Spell, TimeOff, last_minute }
 import ./counting
 import ./marks { Mark, Party, Reading }
 import ./terms { Terms }
@@ -41,11 +42,60 @@ pub spec fn time_off_for(terms: Terms) -> TimeOff {
   TimeOff { calendar: terms.calendar, rate, used_rate: terms.used_rate }
 }
 
-// The clock starts when the notice time is up, unless laytime has ended by then.
-pub spec fn clock_for(terms: Terms, laytime: Reading, last_entry: Minute) -> Laytime {
+// With office hours, a notice waits for a minute that's within them and isn't calendar time.
+pub spec fn takes_effect(terms: Terms, from: Int) -> Int {
+  decreases last_minute - from
+  claim from <= result <= max(from, last_minute)
+
+  if from >= last_minute or can_take_effect(terms, from) {
+    from
+  } else {
+    takes_effect(terms, from + 1)
+  }
+}
+
+pub spec fn can_take_effect(terms: Terms, minute: Int) -> Bool {
+  hours = terms.office_hours else return true
+  hours.opens <= minute % 1440 <= hours.closes and not is_calendar_time(terms.calendar, minute)
+}
+
+// This morning, or the same time on the first day after it that isn't calendar time then.
+pub spec fn free_morning(terms: Terms, morning: Int) -> Int {
+  decreases last_minute + 1440 - morning
+  claim result >= morning
+
+  if morning > last_minute or not is_calendar_time(terms.calendar, morning) { return morning }
+  free_morning(terms, morning + 1440)
+}
+
+// The hours of notice run straight on, or else the noon rule applies.
+pub spec fn due_start(terms: Terms, tendered: Minute) -> Int {
+  opaque
+
+  claim result >= takes_effect(terms, tendered)
+
+  effective = takes_effect(terms, tendered)
+  if not terms.has_noon_rule { return effective + nearest(terms.notice.units * 60, 100) }
+  day = effective / 1440
+  if effective <= day * 1440 + 720 { return day * 1440 + terms.noon_rule.afternoon }
+  free_morning(terms, (day + 1) * 1440 + terms.noon_rule.morning)
+}
+
+// The clock starts when it's due, unless laytime has ended by then or work starts it sooner.
+pub spec fn clock_for(
+  terms: Terms,
+  laytime: Reading,
+  spells: [Spell],
+  last_entry: Minute,
+) -> Laytime {
   end = if laytime.end is some(last) { last.at } else { last_entry }
+  latest = min(due_start(terms, laytime.start.at), end)
   Laytime {
-    start: min(laytime.start.at + nearest(terms.notice.units * 60, 100), end),
+    start: if terms.work_starts_clock {
+      counting.first_used(spells, laytime.start.at, latest)
+    } else {
+      latest
+    },
     end,
     allowance: minutes_allowed(terms) * 100,
     exceptions_end: terms.exceptions_end,
@@ -85,7 +135,7 @@ pub spec fn time_used(terms: Terms, readings: [Reading], last_entry: Minute) -> 
   opaque
 
   laytime = readings.first_where(reading => reading.label == :laytime) else return 0
-  clock = clock_for(terms, laytime, last_entry)
+  clock = clock_for(terms, laytime, spells_for(terms, readings), last_entry)
   counting.used_by(clock, spells_for(terms, readings), clock.end)
 }
 
@@ -190,7 +240,7 @@ pub proof fn order_is_ignored(
     == other.first_where(reading => reading.label == :laytime)
   if one.first_where(reading => reading.label == :laytime) is some(laytime) {
     counting.nothing_is_deducted_twice(
-      clock_for(terms, laytime, last_entry),
+      clock_for(terms, laytime, spells_for(terms, one), last_entry),
       spells_for(terms, one),
       spells_for(terms, other),
     )

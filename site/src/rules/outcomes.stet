@@ -31,16 +31,21 @@ pub spec fn makes_no_difference(case: Case, id: Int) -> Bool {
   }
 }
 
-pub spec fn clock_in(case: Case, readings: [Reading]) -> Laytime {
+spec fn clock_with(case: Case, readings: [Reading], spells: [Spell]) -> Laytime {
   opaque
 
   laytime = readings.first_where(reading => reading.label == :laytime)
     else return Laytime { start: 0, end: 0, allowance: 0, exceptions_end: false }
-  entitlement.clock_for(case.terms, laytime, case.last_entry)
+  entitlement.clock_for(case.terms, laytime, spells, case.last_entry)
 }
 
-pub spec fn clock_of(case: Case, party: Party) -> Laytime {
-  clock_in(case, entitlement.readings_for(case.marks, party))
+pub spec fn clock_in(case: Case, readings: [Reading]) -> Laytime {
+  clock_with(case, readings, spells_in(case, readings))
+}
+
+// The clock that a party's reading of laytime gives, if the work is that in `spells`.
+pub spec fn clock_of(case: Case, party: Party, spells: [Spell]) -> Laytime {
+  clock_with(case, entitlement.readings_for(case.marks, party), spells)
 }
 
 pub spec fn spells_in(case: Case, readings: [Reading]) -> [Spell] {
@@ -58,7 +63,12 @@ proof fn clock_follows_its_mark(case: Case, readings: [Reading], index: Int) {
     and case.marks[index].is_laytime()
 
   spec clock = clock_in(case, readings)
-  claim clock == entitlement.clock_for(case.terms, readings[index], case.last_entry)
+  claim clock == entitlement.clock_for(
+    case.terms,
+    readings[index],
+    spells_in(case, readings),
+    case.last_entry,
+  )
   claim entitlement.time_used(case.terms, readings, case.last_entry)
     == used_by(clock, spells_in(case, readings), clock.end)
 }
@@ -67,7 +77,7 @@ proof fn clock_is_one_partys(case: Case, readings: [Reading]) {
   require is_outcome(readings, case)
 
   spec clock = clock_in(case, readings)
-  claim clock == clock_of(case, :owners) or clock == clock_of(case, :charterers)
+  claim any party: Party { clock == clock_of(case, party, spells_in(case, readings)) }
   claim clock.allowance == case.tariff.allowance
     and clock.exceptions_end == case.terms.exceptions_end
   claim entitlement.time_used(case.terms, readings, case.last_entry)
@@ -80,13 +90,19 @@ proof fn clock_is_one_partys(case: Case, readings: [Reading]) {
   }
 }
 
-// Both parties' clocks run within this one.
-pub spec fn spans_both_clocks(widest: Laytime, case: Case) -> Bool {
-  widest.allowance == case.tariff.allowance
-    and widest.exceptions_end == case.terms.exceptions_end
-    and every party: Party {
-      widest.start <= clock_of(case, party).start and clock_of(case, party).end <= widest.end
+// Every outcome's clock runs within this one.
+pub spec fn spans_every_clock(widest: Laytime, case: Case) -> Bool {
+  has_terms_of(widest, case) and every readings: List<Reading> {
+    if is_outcome(readings, case) {
+      widest.start <= clock_in(case, readings).start and clock_in(case, readings).end <= widest.end
     }
+  }
+}
+
+spec fn has_terms_of(clock: Laytime, case: Case) -> Bool {
+  clock.allowance == case.tariff.allowance
+    and clock.exceptions_end == case.terms.exceptions_end
+    and clock.time_off == entitlement.time_off_for(case.terms)
 }
 
 // Whoever is right about a mark, it takes out at least this much.
@@ -101,7 +117,7 @@ spec fn is_within(less: Spell, more: Spell) -> Bool {
 
 // No outcome goes over the allowance, and time saved earns nothing.
 pub proof fn within_allowance(case: Case, id: Int, widest: Laytime, conceded: [Spell]) {
-  require case.tariff.despatch == 0 and spans_both_clocks(widest, case)
+  require case.tariff.despatch == 0 and spans_every_clock(widest, case)
   require every spell in conceded {
     any mark in case.marks { is_common_ground(spell, case, mark) }
   }
@@ -120,9 +136,10 @@ pub proof fn within_allowance(case: Case, id: Int, widest: Laytime, conceded: [S
 }
 
 // Laytime deducts nothing itself, so only its clock matters.
-pub proof fn same_clock(case: Case, mark: Mark) {
+pub proof fn same_clock(case: Case, mark: Mark, common: [Spell], claimed: [Spell]) {
   require case.marks.has(mark) and mark.is_laytime()
-  require clock_of(case, :owners) == clock_of(case, :charterers)
+  require clock_of(case, :owners, common) == clock_of(case, :charterers, common)
+  require clock_of(case, :owners, claimed) == clock_of(case, :charterers, claimed)
   claim makes_no_difference(case, mark.id)
 
   prove every one: List<Reading> {
@@ -229,7 +246,8 @@ pub proof fn allowance_has_run_out(case: Case, late: Laytime, claimed: [Spell], 
   require late.allowance == case.tariff.allowance
     and late.exceptions_end == case.terms.exceptions_end
   require every party: Party {
-    clock_of(case, party).start <= late.start and clock_of(case, party).end <= late.end
+    clock_of(case, party, claimed).start <= late.start
+      and clock_of(case, party, claimed).end <= late.end
   }
 
   require at >= late.end
@@ -296,7 +314,7 @@ pub proof fn same_rates(
   last_exception: Int,
 ) {
   require case.marks.has(mark) and not mark.is_laytime()
-  require spans_both_clocks(widest, case) and exceptions_are_over(case, last_exception)
+  require spans_every_clock(widest, case) and exceptions_are_over(case, last_exception)
   require every spell in others {
     any other in case.marks { other.id != mark.id and is_common_ground(spell, case, other) }
   }

@@ -3,6 +3,7 @@ import ./clock { Laytime, Minute, Run, Spell }
 import ./counting
 import ./entitlement
 import ./marks { Mark, Party, Reading }
+import ./notice { Notice }
 import ./terms { Tariff, Terms }
 
 // All that a bill depends on. Laytime that has no end yet runs to `last_entry`.
@@ -47,7 +48,12 @@ pub spec fn Case.is_reckoned(self, reckoning: Reckoning, readings: [Reading]) ->
   run.used == entitlement.time_used(@terms, readings, @last_entry)
     and reckoning.bill == @bill_on(readings)
     and readings.first_where(reading => reading.label == :laytime) is some(laytime)
-    and run.laytime == entitlement.clock_for(@terms, laytime, @last_entry)
+    and run.laytime == entitlement.clock_for(
+      @terms,
+      laytime,
+      entitlement.spells_for(@terms, readings),
+      @last_entry,
+    )
     and counting.tiles(run.stretches, run.laytime.start, run.laytime.end)
     and every stretch in run.stretches {
       counting.is_true(stretch, run.laytime, entitlement.spells_for(@terms, readings))
@@ -62,18 +68,26 @@ pub fn Case.reckon(self, readings: [Reading]) -> Reckoning {
   claim result.bill == @tariff.bill(result.run.used)
   claim @is_reckoned(result, readings)
 
-  run = clock.run(@laytime(readings), @spells(readings))
+  spells = @spells(readings)
+  run = clock.run(@laytime(readings, spells), spells)
   Reckoning { run, bill: @tariff.bill(run.used) }
 }
 
-pub fn Case.laytime(self, readings: [Reading]) -> Laytime {
+// The clock that the laytime reading gives, if the work is that in `spells`.
+pub fn Case.laytime(self, readings: [Reading], spells: [Spell]) -> Laytime {
   claim readings.first_where(reading => reading.label == :laytime) is some(reading)
-    and result == entitlement.clock_for(@terms, reading, @last_entry)
+    and result == entitlement.clock_for(@terms, reading, spells, @last_entry)
 
   reading = readings.first_where(reading => reading.label == :laytime)
     else panic("a case has a laytime mark")
   end = reading.end?.at else @last_entry
-  start = min(reading.start.at + terms.minutes_in(@terms.notice), end)
+  latest = min(Notice(@terms, reading.start.at).due, end)
+  start = if @terms.work_starts_clock {
+    clock.first_used(spells, reading.start.at, latest)
+  } else {
+    latest
+  }
+
   Laytime {
     start,
     end,

@@ -3,6 +3,7 @@ import json { Json }
 import ./calendar { Calendar }
 import ./clock { Rate, Ticks, TimeOff, full_rate }
 import ./entitlement
+import ./notice { NoonRule, OfficeHours }
 
 pub const minutes_per_day = 1440
 const ticks_per_day = minutes_per_day * full_rate
@@ -51,7 +52,7 @@ pub data Terms {
   hours: Hours? = none,
   cargo: Tonnes? = none,
   cargo_per_day: TonnesPerDay? = none,
-  // The clock starts this long after the phrase that opens laytime.
+  // The clock starts this long after the notice takes effect, unless the noon rule applies.
   notice: Hours = 0,
   currency: Currency = :usd,
   demurrage: DayRate? = none,
@@ -61,6 +62,10 @@ pub data Terms {
   calendar: Calendar = Calendar {},
   // For calendar time in which cargo is worked. 0 is "even if used", and 100 is "unless used".
   used_rate: Rate = 0,
+  office_hours: OfficeHours? = none,
+  has_noon_rule: Bool = false,
+  noon_rule: NoonRule = NoonRule {},
+  work_starts_clock: Bool = false,
 }
 
 pub Terms is Json

@@ -49,8 +49,11 @@ pub fn judge(case: Case, mark: Mark, price: Price) -> Verdict {
   }
 
   if is_always_free(case) { return :moot(:within_allowance) }
-  if mark.is_laytime() and clock_of(case, :owners) == clock_of(case, :charterers) {
-    proof if case.marks.has(mark) { outcomes.same_clock(case, mark) }
+  if mark.is_laytime() and are_clocks_alike(case) {
+    proof if case.marks.has(mark) {
+      outcomes.same_clock(case, mark, all_common_ground(case), all_claims(case))
+    }
+
     return :moot(:same_count)
   }
 
@@ -70,6 +73,7 @@ fn why_time_is_unchanged(case: Case, mark: Mark) -> Reason? {
 
   (owners, charterers) = spells_of(case, mark)
   others = case.marks.filter(other => other.id != mark.id).map(other => common_ground(case, other))
+  if could_move_start(case, others + [owners], others + [charterers]) { return none }
   widest = widest_clock(case)
   last_exception = last_exception_ends(case)
   claimed = all_claims(case)
@@ -185,16 +189,29 @@ fn mix(stoppages: [Spell], work: [Spell]) -> List<Spell> {
     + work.filter(spell => spell.is_work).map(spell => Spell { ..spell, rate: clock.full_rate })
 }
 
-fn clock_of(case: Case, party: Party) -> Laytime {
-  claim result == outcomes.clock_of(case, party)
+// The clocks that the two readings of laytime give, if the work is that in `spells`.
+fn clocks_with(case: Case, spells: [Spell]) -> (Laytime, Laytime) {
+  claim result.0 == outcomes.clock_of(case, :owners, spells)
+  claim result.1 == outcomes.clock_of(case, :charterers, spells)
 
-  case.laytime(case.readings(party))
+  (case.laytime(case.readings(:owners), spells), case.laytime(case.readings(:charterers), spells))
+}
+
+// Disputed work may start one clock and not the other, so they're compared with and without it.
+fn are_clocks_alike(case: Case) -> Bool {
+  (soonest, latest) =
+    (clocks_with(case, all_claims(case)), clocks_with(case, all_common_ground(case)))
+  soonest.0 == soonest.1 and latest.0 == latest.1
+}
+
+fn could_move_start(case: Case, one: [Spell], other: [Spell]) -> Bool {
+  case.terms.work_starts_clock and clocks_with(case, one) != clocks_with(case, other)
 }
 
 fn widest_clock(case: Case) -> Laytime {
-  claim outcomes.spans_both_clocks(result, case)
+  claim outcomes.spans_every_clock(result, case)
 
-  (one, other) = (clock_of(case, :owners), clock_of(case, :charterers))
+  (one, other) = clocks_with(case, all_claims(case))
   Laytime { ..one, start: min(one.start, other.start), end: max(one.end, other.end) }
 }
 
@@ -204,9 +221,10 @@ fn last_exception_ends(case: Case) -> Minute {
   claim outcomes.exceptions_are_over(case, result)
 
   widest = widest_clock(case)
-  start = max(clock_of(case, :owners).start, clock_of(case, :charterers).start)
-  late = Laytime { ..widest, start }
-  claimed = mix(all_claims(case), all_common_ground(case))
+  common = all_common_ground(case)
+  (one, other) = clocks_with(case, common)
+  late = Laytime { ..widest, start: max(one.start, other.start) }
+  claimed = mix(all_claims(case), common)
   at = if late.exceptions_end {
     clock.run(late, claimed).ran_out_at() else late.end
   } else {

@@ -84,6 +84,26 @@ test "disputed work is moot where other work or a stoppage settles the matter" {
   expect verdict(unless_used(allowing(6)), [work]) == :moot(:within_allowance)
 }
 
+test "work in the notice time isn't moot if it could start the clock" {
+  terms = Terms { ..allowing(2), notice: 1, work_starts_clock: true }
+  work = doubted_work(110, 120)
+  expect verdict(Terms { ..terms, work_starts_clock: false }, [work]) == :moot(:same_count)
+  expect verdict(terms, [work]) == :changes_bill
+  expect verdict(terms, [work, agreed(:work, 105, 106)]) == :moot(:same_count)
+
+  // Each party has other work that starts sooner, but each could lose on that.
+  theirs = differing(event(:waiting, 105, 106), event(:work, 105, 106))
+  expect verdict(terms, [work, doubted_work(105, 106), theirs]) == :only_with_others
+}
+
+test "two notices on one morning give the same clock, unless work could come between them" {
+  terms = Terms { ..allowing(2), has_noon_rule: true, work_starts_clock: true }
+  laytime = differing(event(:laytime, 300, 1000), event(:laytime, 400, 1000))
+  (from, expected) = each<(Minute, Verdict)>((400, :moot(:same_count)), (399, :changes_bill))
+  case = case_of(terms, [laytime, doubted_work(from, 500), denied(:rain, 800, 810)])
+  expect judge(case, case.marks[0], pricing.price(case).prices[0]) == expected
+}
+
 test "a moot dispute changes nothing, however the others are settled" (drawn: Drawn) {
   case = drawn.case()
   priced = pricing.price(case)
