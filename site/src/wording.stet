@@ -1,6 +1,8 @@
 // How times, lengths of time and money are written, on the page and in a statement.
 import time { Date }
+import ./rules/calendar { Holiday, WeeklyPeriod }
 import ./rules/clock { Minute, full_rate }
+import ./rules/notice { OfficeHours }
 import ./rules/terms { Currency, minutes_per_day }
 
 const weekdays: List<Text> = ["Mon", "Tue", "Wed", "Thu", "Fri", "Sat", "Sun"]
@@ -9,12 +11,15 @@ pub fn date_of(at: Minute) -> Date { Date.from_day_number(at / minutes_per_day) 
 
 pub fn weekday(at: Minute) -> Text { weekdays[date_of(at).weekday() - 1] }
 
-pub fn day(at: Minute) -> Text {
-  date = date_of(at)
-  "{weekday(at)} {date.day} {time.month_names[date.month - 1].first_bytes(3)}"
+fn short_date(date: Date) -> Text {
+  "{weekdays[date.weekday() - 1]} {date.day} {time.month_names[date.month - 1].first_bytes(3)}"
 }
 
-pub fn day_and_year(at: Minute) -> Text { "{day(at)} {date_of(at).year}" }
+fn full_date(date: Date) -> Text { "{short_date(date)} {date.year}" }
+
+pub fn day(at: Minute) -> Text { short_date(date_of(at)) }
+
+pub fn day_and_year(at: Minute) -> Text { full_date(date_of(at)) }
 
 pub fn time_of_day(at: Minute) -> Text {
   "{(at % minutes_per_day / 60).zero_pad(2)}:{(at % 60).zero_pad(2)}"
@@ -28,6 +33,18 @@ pub fn since(earlier: Minute, at: Minute) -> Text {
 }
 
 pub fn period(from: Minute, to: Minute) -> Text { "{moment(from)} to {since(from, to)}" }
+
+pub fn weekly_period(weekly: WeeklyPeriod) -> Text {
+  [weekly.from, weekly.to].map(end => "{end.day.title} {time_of_day(end.time)}").join(" to ")
+}
+
+pub fn holiday(listed: Holiday) -> Text {
+  if listed.name.is_empty() { full_date(listed.date) } else { "{full_date(listed.date)}, {listed.name}" }
+}
+
+pub fn office_hours(hours: OfficeHours) -> Text {
+  "{time_of_day(hours.opens)} to {time_of_day(hours.closes)}"
+}
 
 // Counted time, in days, hours and minutes. A part rate can leave a fraction of a minute, which is
 // shown so that the figures always add up.

@@ -8,6 +8,7 @@ import ../reading/diary
 import ../rules/account { Account }
 import ../rules/call { Call }
 import ../rules/marks { Mark }
+import ../rules/terms { Terms }
 
 pub data Filed { key id: Int, call: Call }
 
@@ -62,6 +63,8 @@ pub fn change(make_change: fn(edit Call)) {
 pub fn change_mark(id: Int, make_change: fn(edit Mark)) {
   change(call => call.change_mark(id, mark => make_change(edit mark)))
 }
+
+pub fn change_terms(make_change: fn(edit Terms)) { change(call => make_change(edit call.terms)) }
 
 pub fn undo() {
   var earlier = copy @call

@@ -2,15 +2,16 @@
 import ../rules/terms { Clause, Currency, Label, Terms }
 import ../state/desk
 import ../wording
+import ./calendar_form { CalendarTime, ClockStart }
 
 live terms = desk.call.terms
-
-fn change(make_change: fn(edit Terms)) { desk.change(call => make_change(edit call.terms)) }
 
 pub view TermsForm() {
   <div class="terms">
     <Allowance/>
     <Rates/>
+    <ClockStart/>
+    <CalendarTime/>
     <fieldset class="clauses">
       <legend>"How much of each kind of time counts"</legend>
       for label in Label.all {
@@ -28,7 +29,7 @@ view Allowance() {
     </legend>
     <label>
       "Given as"
-      <select value={@terms.basis} on.change={change(it => it.basis = value)}>
+      <select value={@terms.basis} on.change={desk.change_terms(it => it.basis = value)}>
         <option value="hours">"Fixed hours"</option>
         <option value="cargo">"Cargo ÷ daily rate"</option>
       </select>
@@ -40,7 +41,7 @@ view Allowance() {
           id="allowance"
           inputmode="decimal"
           value={@terms.hours}
-          on.change={change(it => it.hours = value)}
+          on.change={desk.change_terms(it => it.hours = value)}
         />
       </label>
     } else {
@@ -50,7 +51,7 @@ view Allowance() {
           id="allowance"
           inputmode="decimal"
           value={@terms.cargo}
-          on.change={change(it => it.cargo = value)}
+          on.change={desk.change_terms(it => it.cargo = value)}
         />
       </label>
       <label>
@@ -58,19 +59,10 @@ view Allowance() {
         <input
           inputmode="numeric"
           value={@terms.cargo_per_day}
-          on.change={change(it => it.cargo_per_day = value)}
+          on.change={desk.change_terms(it => it.cargo_per_day = value)}
         />
       </label>
     }
-    <label>
-      "Hours of notice"
-      <input
-        inputmode="decimal"
-        data-tip="The clock starts this long after the phrase that opens laytime."
-        value={@terms.notice}
-        on.change={change(it => it.notice = value)}
-      />
-    </label>
   </fieldset>
 }
 
@@ -79,7 +71,7 @@ view Rates() {
     <legend>"Money"</legend>
     <label>
       "Currency"
-      <select value={@terms.currency} on.change={change(it => it.currency = value)}>
+      <select value={@terms.currency} on.change={desk.change_terms(it => it.currency = value)}>
         for currency in Currency.all { <option value={currency.name}>{currency.code}</option> }
       </select>
     </label>
@@ -89,7 +81,7 @@ view Rates() {
         inputmode="decimal"
         data-tip="What charterers pay for time beyond the allowance."
         value={@terms.demurrage}
-        on.change={change(it => it.demurrage = value)}
+        on.change={desk.change_terms(it => it.demurrage = value)}
       />
     </label>
     <label>
@@ -98,7 +90,7 @@ view Rates() {
         inputmode="decimal"
         data-tip="What owners pay for allowed time that isn't used."
         value={@terms.despatch}
-        on.change={change(it => it.despatch = value)}
+        on.change={desk.change_terms(it => it.despatch = value)}
       />
     </label>
     <ExceptionsSwitch label="Exceptions end when the allowance runs out"/>
@@ -111,7 +103,7 @@ pub view ExceptionsSwitch(label: Str) {
       type="checkbox"
       role="switch"
       checked={@terms.exceptions_end}
-      on.change={change(it => it.exceptions_end = checked)}
+      on.change={desk.change_terms(it => it.exceptions_end = checked)}
     />
     {label}
   </label>
@@ -120,7 +112,7 @@ pub view ExceptionsSwitch(label: Str) {
 view ClauseFields(label: Label) {
   live clause = @terms.clause(label)
 
-  fn store(clause: Clause) { change(it => it.clauses[label] = clause) }
+  fn store(clause: Clause) { desk.change_terms(it => it.clauses[label] = clause) }
 
   <div class="clause">
     <span class="tag" data-label={label}>{label.title}</span>
