@@ -123,6 +123,7 @@ pub fn question(query: Query) -> Text {
     :undated_lines => "Some lines have a time but no date that can be read. Which day are they on?"
     :unmarked_without_end(event) => "{quoted(event)} isn't marked, and has no end. Is it an event?"
     :unclear_line(line, worries) => "{quoted_line(line.text, line.number)} {worries.map(worry => worry.explanation).join(", and ")}. Is it right?"
+    :assumed_work(mark, day) => "{title(mark)} covers the whole of {wording.day(day)}, so that calendar time counts as used. Was cargo worked throughout?"
     :flawed(mark, party, flaw) => {
       reading = mark.reading(party)
       whose = if mark.reading(:owners) == mark.reading(:charterers) {

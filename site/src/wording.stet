@@ -39,7 +39,11 @@ pub fn weekly_period(weekly: WeeklyPeriod) -> Text {
 }
 
 pub fn holiday(listed: Holiday) -> Text {
-  if listed.name.is_empty() { full_date(listed.date) } else { "{full_date(listed.date)}, {listed.name}" }
+  if listed.name.is_empty() {
+    full_date(listed.date)
+  } else {
+    "{full_date(listed.date)}, {listed.name}"
+  }
 }
 
 pub fn office_hours(hours: OfficeHours) -> Text {

@@ -109,6 +109,24 @@ pub fn Calendar.covers(self, minute: Minute) -> Bool {
   @weekly is some(period) and period.covers(minute) or @holiday_at(minute) is not none
 }
 
+pub spec fn is_whole_day(calendar: Calendar, day: Int) -> Bool {
+  every minute in day * 1440..(day + 1) * 1440 { is_calendar_time(calendar, minute) }
+}
+
+// Where the first day begins that lies between two times, and is calendar time throughout.
+pub fn Calendar.first_whole_day(self, from: Minute, to: Minute) -> Minute? {
+  claim (result is none)
+    == every day in from.ceil_div(1440)..to / 1440 { not is_whole_day(self, day) }
+
+  for day in from.ceil_div(minutes_per_day)..to / minutes_per_day {
+    // The gap between two weekly periods is too long to fit inside a day.
+    midnight = day * minutes_per_day
+    if @covers(midnight) and @covers(midnight + minutes_per_day - 1) { return midnight }
+  }
+
+  none
+}
+
 // The first time after `after` at which the period or a holiday starts or stops, or else `limit`.
 pub fn Calendar.next_change(self, after: Minute, limit: Minute) -> Minute {
   require after < limit

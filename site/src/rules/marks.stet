@@ -52,7 +52,13 @@ pub data Comment { by: Party?, text: Text }
 
 pub fn Comment.author(self) -> Str { @by?.title else "Clerk" }
 
-pub data Mark { key id: Int, position: Position, comments: List<Comment> = [] }
+pub data Mark {
+  key id: Int,
+  position: Position,
+  comments: List<Comment> = [],
+  // The clerk has said that this cargo work is meant to cover whole days of calendar time.
+  is_work_confirmed: Bool = false,
+}
 
 // What a party says of the event, even if it has since given way.
 pub fn Mark.stated_by(self, party: Party) -> Reading {
@@ -104,6 +110,35 @@ pub fn Mark.is_taken_from(self, event: Reading) -> Bool {
     and Party.all.any(party => @stated_by(party).end == event.end)
 }
 
+fn Mark.times(self, party: Party) -> (Minute, Minute?) {
+  (@stated_by(party).start.at, @stated_by(party).end?.at)
+}
+
+pub fn Mark.confirm_work(edit self) {
+  // Its readings stay as they were, so no bill can change.
+  claim identical(self, Mark { ..old self, is_work_confirmed: true })
+
+  @is_work_confirmed = true
+}
+
+// A confirmation lasts for just as long as both parties' times do.
+pub spec fn lapses_rightly(was: Mark, now: Mark) -> Bool {
+  is_unmoved = every party: Party {
+    was.stated_by(party).start.at == now.stated_by(party).start.at
+      and was.stated_by(party).end?.at == now.stated_by(party).end?.at
+  }
+
+  now.is_work_confirmed == (was.is_work_confirmed and is_unmoved)
+}
+
+pub fn Mark.set_position(edit self, position: Position) {
+  claim lapses_rightly(old self, self)
+
+  before = (@times(:owners), @times(:charterers))
+  @position = position
+  if (@times(:owners), @times(:charterers)) != before { @is_work_confirmed = false }
+}
+
 // Opens the usual dispute, in which the charterers claim a stoppage and the owners deny it.
 pub fn Mark.dispute(edit self, terms: Terms) {
   :agreed(reading) = @position else return
@@ -130,9 +165,10 @@ pub fn Mark.settle(edit self, winner: Party?) {
 
 // Takes back a dispute that was opened by mistake, and keeps the reading that names the mark.
 pub fn Mark.withdraw_dispute(edit self) {
-  @position = :agreed(
-    @stated_by(if @stated_by(:charterers).label == @label() { :charterers } else { :owners })
-  )
+  claim lapses_rightly(old self, self)
+
+  kept = @stated_by(if @stated_by(:charterers).label == @label() { :charterers } else { :owners })
+  @set_position(:agreed(kept))
 }
 
 // Replaces a party's reading, which for an agreed mark is also the other's.
@@ -148,12 +184,14 @@ fn Mark.restate(edit self, party: Party, reading: Reading) {
     @stated_by(party.other()) == (old self).stated_by(party.other())
   }
 
+  claim lapses_rightly(old self, self)
+
   if (reading.label == :laytime) != @is_laytime() { return }
-  @position = match @position {
+  @set_position(match @position {
     :agreed(_) => :agreed(reading)
     :disputed(dispute) if party == :owners => :disputed(Dispute { ..dispute, owners: reading })
     :disputed(dispute) => :disputed(Dispute { ..dispute, charterers: reading })
-  }
+  })
 }
 
 pub fn Mark.relabel(edit self, party: Party, label: Label) {
@@ -183,6 +221,7 @@ pub fn Mark.move(edit self, party: Party, side: Side, anchor: Anchor) {
     }
 
   claim @id == old @id and @comments == old @comments and @settled_for() == (old self).settled_for()
+  claim lapses_rightly(old self, self)
 
   // One party can't move an end that the other has given.
   spec theirs = (old self).stated_by(party.other())

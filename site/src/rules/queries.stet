@@ -1,10 +1,13 @@
 // The questions that have to be answered before any total is final.
 import ../reading/diary { Diary, DiaryLine }
 import ../reading/events
+import ./calendar
 import ./call { Call }
+import ./clock { Minute }
 import ./entitlement
 import ./line_queries { Worry }
 import ./marks { Anchor, Mark, Party, Reading }
+import ./terms { Terms }
 
 // A question about one party's reading of a mark.
 pub type Flaw = no_end | ends_before_start | lost_phrase(side: marks.Side) | in_doubt
@@ -14,6 +17,7 @@ pub type Query =
   | no_laytime
   | undated_lines
   | flawed(mark: Mark, party: Party, flaw: Flaw)
+  | assumed_work(mark: Mark, day: Minute)
   | unmarked_without_end(Reading)
   | unclear_line(line: DiaryLine, worries: List<Worry>)
 
@@ -29,6 +33,25 @@ pub spec fn is_sound(reading: Reading, diary: Diary) -> Bool {
     and is_grounded(reading.start, diary)
     and is_grounded(end, diary)
     and not reading.is_in_doubt
+}
+
+// A whole day of calendar time would be charged for as used, and the clerk hasn't said that it was.
+pub spec fn assumes_work(mark: Mark, terms: Terms) -> Bool {
+  opaque
+
+  terms.used_rate > entitlement.time_off_for(terms).rate
+    and not mark.is_work_confirmed
+    and any party: Party {
+      works_whole_day(entitlement.billed_reading(mark, party), terms)
+    }
+}
+
+spec fn works_whole_day(reading: Reading, terms: Terms) -> Bool {
+  reading.label == :work
+    and reading.end is some(end)
+    and any day in reading.start.at.ceil_div(1440)..end.at / 1440 {
+      calendar.is_whole_day(terms.calendar, day)
+    }
 }
 
 pub spec fn is_clear(line: DiaryLine, call: Call, found: [Reading]) -> Bool {
@@ -49,6 +72,7 @@ pub spec fn are_answered(
     and diary.undated.is_empty()
     and (every event in suggestions { event.end is not none })
     and (every line in diary.lines { is_clear(line, call, found) })
+    and (every mark in call.marks { not assumes_work(mark, call.terms) })
     and every mark in call.marks {
       every party: Party { is_sound(entitlement.billed_reading(mark, party), diary) }
     }
@@ -69,6 +93,7 @@ spec fn is_warranted(
     :undated_lines => not diary.undated.is_empty()
     :unmarked_without_end(event) => suggestions.has(event) and event.end is none
     :unclear_line(line, _) => diary.lines.has(line) and not is_clear(line, call, found)
+    :assumed_work(mark, _) => call.marks.has(mark) and assumes_work(mark, call.terms)
     :flawed(mark, party, flaw) => call.marks.has(mark)
       and mark.stated_by(party) == entitlement.billed_reading(mark, party)
       and has_flaw(mark.stated_by(party), flaw, diary)
@@ -128,7 +153,31 @@ pub fn raise(call: Call, diary: Diary, found: [Reading], suggestions: [Reading])
 
   prove flawed.is_empty() == every mark in call.marks { query_about(mark, anchors) is none }
   prove endless.is_empty() == every event in suggestions { event.end is not none }
-  queries + flawed + endless + about_lines(call, diary, found)
+  queries + flawed + about_work(call) + endless + about_lines(call, diary, found)
+}
+
+fn about_work(call: Call) -> List<Query> {
+  claim result.is_empty() == every mark in call.marks { not assumes_work(mark, call.terms) }
+  claim every query in result {
+    query is :assumed_work(mark, _) and call.marks.has(mark) and assumes_work(mark, call.terms)
+  }
+
+  call.marks.filter_map(mark => :assumed_work(mark, try assumed_day(mark, call.terms)))
+}
+
+fn assumed_day(mark: Mark, terms: Terms) -> Minute? {
+  claim (result is not none) == assumes_work(mark, terms)
+
+  if mark.is_work_confirmed or not terms.counts_used_time() { return none }
+  whole_day_worked(mark.reading(:owners), terms)
+    else try whole_day_worked(mark.reading(:charterers), terms)
+}
+
+fn whole_day_worked(reading: Reading, terms: Terms) -> Minute? {
+  claim (result is not none) == works_whole_day(reading, terms)
+
+  if reading.label != :work { return none }
+  terms.calendar.first_whole_day(reading.start.at, (try reading.end).at)
 }
 
 // A line is asked about once, with all that's wrong with it.

@@ -47,13 +47,14 @@ pub fn Revision.new(before: Draft, after: Draft) -> Revision {
   Revision { before, after, gone, fresh }
 }
 
-// An edit changes nothing of a mark but its ends and its doubt, and those only as the next rules
-// allow.
+// An edit changes nothing of a mark but its ends, its doubt and its confirmation, and those only as
+// the next rules allow.
 pub spec fn is_same_mark(was: Mark, now: Mark, before: Draft, after: Draft) -> Bool {
   now.id == was.id
     and now.comments == was.comments
     and now.settled_for() == was.settled_for()
     and now.is_in_dispute() == was.is_in_dispute()
+    and marks.lapses_rightly(was, now)
     and every party: Party {
       is_same_event(was.stated_by(party), now.stated_by(party), before, after)
         and is_doubted_rightly(was.stated_by(party), now.stated_by(party), before, after)
@@ -121,7 +122,9 @@ pub fn Revision.follow_mark(self, mark: Mark) -> Mark {
     })
   }
 
-  Mark { ..mark, position }
+  var followed = mark
+  followed.set_position(position)
+  followed
 }
 
 fn Revision.revise(self, reading: Reading) -> Reading {

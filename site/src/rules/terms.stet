@@ -81,6 +81,12 @@ pub fn Terms.time_off(self) -> TimeOff {
   TimeOff { calendar: @calendar, rate: @clause(:holiday).rate, used_rate: @used_rate }
 }
 
+pub fn Terms.counts_used_time(self) -> Bool {
+  claim result == (@used_rate > entitlement.time_off_for(self).rate)
+
+  @used_rate > @clause(:holiday).rate
+}
+
 // Hours are rounded to the nearest minute, since a diary tells the time no more finely.
 pub fn minutes_in(hours: Hours) -> Int {
   claim result == entitlement.nearest(hours.units * 60, 100)

@@ -20,6 +20,12 @@ pub const diary = """
   1800 Completed loading
   """
 
+// One mark of cargo work runs from Friday to Tuesday.
+pub const unbroken_diary = diary
+  .replace("1200 Stopped loading\n", "")
+  .replace("0800-1400 Loading\n", "")
+  .replace("0800 Resumed loading\n", "")
+
 pub const weekend_terms = Terms {
   hours: 48,
   demurrage: 14_400,

@@ -92,6 +92,16 @@ view Answers(query: Query) {
     >
       "Give it an end"
     </button>
+    :assumed_work(mark, _) => {
+      <button class="small" on.click={marking.inspect(mark.id)}>"Open it"</button>
+      <button
+        key={mark.id}
+        class="small"
+        on.click={desk.change_mark(mark.id, it => it.confirm_work())}
+      >
+        "Confirm the work"
+      </button>
+    }
     :unmarked_without_end(event) => {
       <button class="small" on.click={marking.accept_and_end(event)}>"Mark it"</button>
       <button class="small" on.click={marking.dismiss(event)}>"Not an event"</button>

@@ -2,6 +2,8 @@ import test_tabs { BrowserTab, css, open_tab }
 import ../helpers {
   bills, diary_field, enter, open_example, paste_call, paste_diary, phrase, standing,
 }
+import ../rules/weekend
+import ./calendar_form { open_weekend_call }
 
 with test_tabs
 
@@ -138,4 +140,17 @@ test "a double click answers one line, and not the next as well" {
   tab = open_wet_day(lines: "Rain all day\nRain all day")
   tab.double_click(css(".queries li:first-child button", text: "It's right as it stands"))
   expect standing(tab) == "Provisional: 1 query to answer"
+}
+
+test "work through a whole Sunday is queried until it's confirmed, and that outlasts a reload" {
+  tab = open_weekend_call(weekend.unbroken_diary)
+  expect standing(tab) == "Final" and bills(tab)[0] == "7,800.00"
+  enter(tab, "Used rate", "100")
+  expect standing(tab) == "Provisional: 1 query to answer" and bills(tab)[0] == "34,200.00"
+  expect tab.texts(css(".queries p")) == [
+    "Cargo work, Fri 8 Jan 14:00 covers the whole of Sun 10 Jan, so that calendar time counts as used. Was cargo worked throughout?",
+  ]
+  tab.click("Confirm the work")
+  tab.reload()
+  expect standing(tab) == "Final" and bills(tab)[0] == "34,200.00"
 }
