@@ -70,7 +70,14 @@ of calendar time from midnight to midnight is queried until the clerk confirms i
 bill, is saved, and lapses if the mark's times change, by hand or through an edit to the diary.
 
 **A period that says there was no work,** such as "Sunday, no work", "No discharging" or "Loading
-suspended", isn't suggested as Cargo work.
+suspended", isn't suggested as Cargo work, whether or not it has an end. It says so if a clause
+that names the work also has a word such as "not", "nil", "stopped" or "suspended", or has "no",
+"non" or "without" before the work. "No stoppages" and "No. 2 hold" deny nothing.
+
+*Its limit* is that it goes by those words, which are listed in reading/cues.stet, and not by what
+they mean. "Too wet to work" and "Loading, stopped all day" are still suggested, and "Loading hold
+1, hold 2 not working" isn't. It's only for periods, so "0800 Loading not resumed" still starts a
+suggestion. Nor does such a period cut into work that runs across it, or remove a mark that's there.
 
 ## Times and dates
 

@@ -21,6 +21,11 @@ const shore_gear = "shore terminal conveyor hopper quay gantry unloader"
 const weather = "rain shower squall thunder lightning weather drizzl"
 const other_weather = "storm typhoon gale winds swell fog snow downpour"
 const cargo_work = "discharg loading unloading cargo pumping work"
+const halts = "stop suspen interrupt halt ceas paus idle delay postpon cancel abandon"
+
+// These are whole words.
+const negatives = "not nil none never unable cannot impossible"
+const leading_negatives = "no non without"
 
 const separators = ", ; . - – ( and as due owing because after"
 const denials = "not yet be being"
@@ -91,6 +96,57 @@ fn before_time(phrase: Str) -> Text {
 pub fn topic(phrase: Str) -> Label? {
   words = words_of(phrase)
   topic_of(words, words)
+}
+
+// The kind of event that a period with these words records.
+pub fn period_topic(phrase: Str) -> Label? {
+  label = try topic(phrase)
+  if label == :work and denies_work(phrase) { none } else { label }
+}
+
+// Whether a clause of the phrase says that there was no cargo work.
+pub fn denies_work(phrase: Str) -> Bool {
+  spelled_out = phrase.lower_ascii().replace("n't", " not").replace("n’t", " not")
+  words = without_false_denials(without_joints(words_of(spelled_out)))
+  for clause in words.split_where(word => is_one_of(word, separators) or word is "until" | "till") {
+    work = clause.find_last_where(word => has_any([word], cargo_work)) else continue
+    if has_any(clause, halts)
+        or clause.any(word => is_one_of(word, negatives))
+        or clause[..work].any(word => is_one_of(word, leading_negatives)) {
+      return true
+    }
+  }
+
+  false
+}
+
+// A sign doesn't part the words of "Loading - suspended", "non-working" or "No. 2".
+fn without_joints(words: [Text]) -> List<Text> {
+  var kept = List<Text>()
+  for index, word in words {
+    is_joint = word is "-" | "–" | "(" | "."
+      and words.get(index + 1) is some(next)
+      and (has_any([next], halts) or is_one_of(next, negatives) or kept.last() is some("no" | "non"))
+    if not is_joint { kept.push(word) }
+  }
+
+  kept
+}
+
+// "No stoppages" and "No 2 hold" deny no work.
+fn without_false_denials(words: [Text]) -> List<Text> {
+  var kept = List<Text>()
+  for word in words.filter(word => word != "any") {
+    if kept.last() is some(last)
+        and is_one_of(last, "{negatives} {leading_negatives}")
+        and (has_any([word], halts) or last == "no" and word.to_int() is not none) {
+      _ = kept.pop()
+    } else {
+      kept.push(word)
+    }
+  }
+
+  kept
 }
 
 // The troubles that a phrase names, whether or not it starts or ends an event. "Rain continuing"

@@ -19,7 +19,7 @@ pub fn find(phrases: [Phrase]) -> List<Reading> {
   for index, phrase in phrases {
     match phrase.edge {
       :alone | :onward => follow(edit events, phrase, cues_of(phrases, index))
-      :from => if cues.topic(phrase.words) is some(label) and label != :laytime {
+      :from => if cues.period_topic(phrase.words) is some(label) and label != :laytime {
         events.push(Event { reading: period_from(phrases, phrase, label) })
       }
       :until => {}
@@ -34,7 +34,7 @@ pub fn find(phrases: [Phrase]) -> List<Reading> {
 // The periods that name no kind of event that's known, such as "1000-1100 Fog".
 pub fn other_periods(phrases: [Phrase]) -> List<Reading> {
   phrases
-    .filter(phrase => phrase.edge == :from and cues.topic(phrase.words) is none)
+    .filter(phrase => phrase.edge == :from and cues.period_topic(phrase.words) is none)
     .map(phrase => period_from(phrases, phrase, :other))
 }
 
@@ -66,7 +66,9 @@ fn cues_of(phrases: [Phrase], index: Int) -> List<Cue> {
   }
 
   found = if phrase.edge == :onward {
-    cues.find_onward(phrase.words)
+    cues.find_onward(phrase.words).filter(
+      cue => cue != Cue { label: :work, act: :mentions } or not cues.denies_work(phrase.words)
+    )
   } else {
     cues.find(phrase.words)
   }
@@ -83,7 +85,7 @@ fn listed_topic(phrases: [Phrase], phrase: Phrase) -> Label? {
       and other.edge.begins_period()
   })
 
-  label = try cues.topic(period.words)
+  label = try cues.period_topic(period.words)
   if label == :laytime { none } else { label }
 }
 

@@ -133,3 +133,52 @@ test "nor does work that's still to be completed end laytime" {
   )
   expect suggested(["0100 NOR tendered", "0500 {news}"])[0] == "laytime 01:00-?"
 }
+
+test "a period that says there was no work isn't cargo work, however its times are written" {
+  words = each(
+    "Sunday, no work",
+    "No discharging",
+    "Loading suspended",
+    "Loading - suspended",
+    "Loading (stopped)",
+    "No cargo operations",
+    "Stevedores not working",
+    "Stevedores didn't work",
+    "Non-working day",
+    "Loading: nil",
+    "At loading berth, no work",
+    "No work due to lack of cargo",
+    "Loading not resumed",
+  )
+  line = each(
+    "0000-2400 {words}",
+    "{words} 0800-1000, 1400-1500",
+    "{words} from 1400",
+    "{words} 0800-1000, 1400",
+  )
+  expect suggested([line]).is_empty()
+}
+
+test "a denial of something else leaves the work suggested" {
+  words = each(
+    "Loading No. 2 hold",
+    "No 2 hold loading",
+    "Loading, no delays",
+    "Loading non-stop",
+    "Non-stop loading",
+    "Loading without any interruption",
+    "Loading not interrupted",
+    "Loading with no shore crane",
+    "Loading, stopped for lunch",
+    "Loading completed",
+    "Loading 500 M/T",
+    "No rain, loading",
+    "Loading until stopped by Master",
+  )
+  expect suggested(["0800-1400 {words}"]) == ["work 08:00-14:00"]
+}
+
+test "a period with no work is still the stoppage that it names" {
+  expect suggested(["0800-0900 No work due to rain", "1000-1100 Holiday, no work"])
+    == ["rain 08:00-09:00", "holiday 10:00-11:00"]
+}

@@ -110,3 +110,15 @@ test "a dispute over Sunday's work changes the bill only if used time counts" {
   expect excepted.owners.bill == 7800_00 and excepted.charterers.bill == 7800_00
   expect excepted.issues[0].verdict == :moot(:same_count)
 }
+
+test "a Sunday with no work suggests no more of it" {
+  var call = call_under(weekend_terms, unbroken_diary)
+  call.revise(call.text.replace("Monday 11", "0000-2400 Sunday, no work\nMonday 11"))
+  expect call.diary().phrases.size == 5 and account_for(call).suggestions.is_empty()
+}
+
+test "work is queried if its period is corrected to say that there was none" {
+  var call = call_under(weekend_terms)
+  call.revise(diary.replace("1400 Loading", "1400 No loading"))
+  expect account_for(call).queries is [:flawed(_, _, :in_doubt)]
+}
