@@ -31,31 +31,67 @@ pub fn lines(case: Case, party: Party, run: Run) -> List<Line> {
   sheet
 }
 
+// Something that bears on a minute's rate. `mention` is its name in the middle of a remark.
+data Cause { title: Text, mention: Text, rate: Rate, is_exception: Bool }
+
 fn remark(case: Case, readings: [Reading], run: Run, stretch: Stretch) -> Text {
-  if not run.is_over(stretch) { return events_at(case, readings, stretch.from) }
-  if run.laytime.exceptions_end { return "On demurrage, with no exceptions" }
-  "On demurrage: {events_at(case, readings, stretch.from).lower_ascii()}"
+  is_over = run.is_over(stretch)
+  if is_over and run.laytime.exceptions_end { return "On demurrage, with no exceptions" }
+  causes = (
+    calendar_at(case, readings, stretch.from) + events_at(case, readings, stretch.from)
+  ).sorted_by(cause => cause.rate)
+  lowest = causes.first()
+    else return if is_over { "On demurrage: time counts" } else { "Time counts" }
+
+  // The cause that sets the rate comes first, and then any other exceptions that it overlaps.
+  var others = List<Text>()
+  for cause in causes[1..] {
+    if cause.is_exception and not others.has(cause.mention) { others.push(cause.mention) }
+  }
+
+  lead = if is_over { "On demurrage: {lowest.mention}" } else { lowest.title }
+  if others.is_empty() { lead } else { "{lead}, overlapping {others.join(" and ")}" }
 }
 
-// Names the event that sets a minute's rate, and any other stoppages that it overlaps.
-fn events_at(case: Case, readings: [Reading], at: Minute) -> Text {
-  covering = readings
+fn events_at(case: Case, readings: [Reading], at: Minute) -> List<Cause> {
+  readings
     .filter(
       reading => reading.label != :laytime
         and case.spell(reading).from <= at < case.spell(reading).to
     )
-    .sorted_by(reading => (case.spell(reading).rate, reading.label != :no_exception))
-  lowest = covering.first() else return "Time counts"
+    .sorted_by(reading => reading.label != :no_exception)
+    .map(reading => {
+      (title, rate) = (reading.label.title, case.spell(reading).rate)
+      Cause { title, mention: title.lower_ascii(), rate, is_exception: rate < clock.full_rate }
+    })
+}
 
-  var others = List<Text>()
-  for reading in covering[1..] {
-    name = reading.label.title.lower_ascii()
-    if case.spell(reading).rate < clock.full_rate and not others.has(name) { others.push(name) }
+fn calendar_at(case: Case, readings: [Reading], at: Minute) -> List<Cause> {
+  calendar = case.terms.calendar
+  if not calendar.covers(at) { return [] }
+
+  var names = List<(Text, Text)>()
+  if calendar.holiday_at(at) is some(holiday) {
+    names.push(
+      if holiday.name.is_empty() {
+        ("Listed holiday", "listed holiday")
+      } else {
+        (holiday.name, holiday.name)
+      }
+    )
   }
 
-  if others.is_empty() {
-    lowest.label.title
-  } else {
-    "{lowest.label.title}, overlapping {others.join(" and ")}"
+  if calendar.weekly is some(period) and period.covers(at) {
+    names.push(("Weekly period", "weekly period"))
   }
+
+  spells = case.spells(readings)
+  rate = case.terms.time_off().rate_at(at, spells)
+  use = if clock.is_used(spells, at) { " (used)" } else { "" }
+  names.map(((title, mention)) => Cause {
+    title: title + use,
+    mention: mention + use,
+    rate,
+    is_exception: true,
+  })
 }
