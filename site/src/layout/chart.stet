@@ -1,5 +1,6 @@
 // Where things go on the chart. Every position is a percentage of its width or its height.
 import ../rules/account { Figures }
+import ../rules/calendar { Calendar }
 import ../rules/clock { Minute, Run }
 import ../rules/marks { Mark }
 import ../rules/terms { Label, minutes_per_day }
@@ -41,6 +42,21 @@ pub fn Scale.days(self) -> List<Minute> {
   }
 
   starts
+}
+
+// Where each unbroken span of calendar time on the chart starts and ends.
+pub fn Scale.calendar_spans(self, calendar: Calendar) -> List<(Minute, Minute)> {
+  var spans = List<(Minute, Minute)>(), at = @from
+  while at < @to {
+    next = calendar.next_change(at, @to)
+    if calendar.covers(at) {
+      if edit spans.last() is some(last) and last.1 == at { last.1 = next } else { spans.push((at, next)) }
+    }
+
+    at = next
+  }
+
+  spans
 }
 
 // The corners of a run's line of time used.

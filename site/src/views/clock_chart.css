@@ -51,6 +51,13 @@ header p { margin: 0; color: var(--muted-foreground); font-size: 0.8rem; }
   border-radius: 3px;
   background: var(--hue);
 }
+.time-off {
+  position: absolute;
+  inset-block: 1.4rem 0;
+  border-top: 0.8rem solid var(--hue);
+  border-radius: 3px 3px 0 0;
+  background: color-mix(in srgb, var(--hue) 10%, transparent);
+}
 .bar.disputed {
   background: repeating-linear-gradient(135deg, var(--hue) 0 2px, var(--background) 2px 4px);
   box-shadow: inset 0 0 0 1px var(--hue);

@@ -3,6 +3,7 @@ import page
 import ../explain
 import ../layout/chart { Bar, Scale }
 import ../rules/account { Figures }
+import ../rules/calendar { Calendar }
 import ../rules/clock { Run }
 import ../rules/marks { Party }
 import ../state/marking
@@ -29,6 +30,7 @@ pub view ClockChart(figures: Figures) {
     </header>
     <div class="chart" on.pointermove={follow_pointer(event)} on.pointerleave={@hovered = none}>
       <Days scale={@scale}/>
+      <CalendarLane calendar={figures.case.terms.calendar} scale={@scale}/>
       for lane in chart.lanes(figures.case.marks) {
         <div class="lane" data-label={lane.label}>
           <span class="name">{lane.label.title}</span>
@@ -62,6 +64,27 @@ view Days(scale: Scale) {
         <span>"{wording.weekday(start)} {wording.date_of(start).day}"</span>
       </div>
     }
+  </div>
+}
+
+// Calendar time has a lane of its own, and shades all the others.
+view CalendarLane(calendar: Calendar, scale: Scale) {
+  live spans = scale.calendar_spans(calendar)
+
+  if @spans.is_empty() { return }
+  <div class="lane calendar" data-label="holiday">
+    <span class="name">"Calendar time"</span>
+    <div class="days">
+      for (from, to) in @spans key from {
+        <div
+          class="time-off"
+          role="img"
+          aria-label="Calendar time, {wording.period(from, to)}"
+          style.left="{scale.x(from)}%"
+          style.width="{scale.width(from, to)}%"
+        ></div>
+      }
+    </div>
   </div>
 }
 

@@ -1,5 +1,6 @@
 import test_tabs { BrowserTab, css }
 import ../helpers { open_example }
+import ./calendar_form { add_holiday }
 
 with test_tabs
 
@@ -50,4 +51,15 @@ test "a stretch is as tall as the share of it that counts" {
 
   // In halves: waiting, shifting, idle, work, rain, idle, work, one crane, and then rain.
   expect heights[..9] == [2.0, 0.0, 2.0, 2.0, 0.0, 2.0, 2.0, 1.0, 0.0]
+}
+
+test "calendar time is drawn at its own times, joined up and cut to the chart" {
+  tab = open_example()
+  expect not tab.is_visible("Calendar time")
+  tab.click("Contract terms")
+  tab.click("Set the weekly period")
+  for day in [16, 17, 19, 25] { add_holiday(tab, "2026-12-{day}") }
+  tab.click("Clock and disputes")
+  expect tab.is_visible("Calendar time")
+  expect hours_of(tab, css(".time-off")) == [(5.5, 8.0), (48.0, 96.0), (120.0, 130.5)]
 }
