@@ -1,9 +1,11 @@
 // The sentences that the page and the statement share.
 import ./rules/account { Account, Figures, Issue }
+import ./rules/clock { Laytime, full_rate }
 import ./rules/marks { Mark, Reading }
+import ./rules/notice { Notice, is_by_noon }
 import ./rules/queries { Query }
 import ./rules/reckoning { Reckoning }
-import ./rules/terms { Terms }
+import ./rules/terms { Terms, minutes_in }
 import ./rules/verdicts { Verdict }
 import ./wording
 
@@ -72,6 +74,36 @@ pub fn who_pays(bill: Int) -> Str {
 pub fn time_balance(reckoning: Reckoning) -> Text {
   over = reckoning.run.used - reckoning.run.laytime.allowance
   "{wording.duration(over.abs())} {if over > 0 { "over" } else { "to spare" }}"
+}
+
+pub fn notice_time(terms: Terms) -> Text { wording.duration(minutes_in(terms.notice) * full_rate) }
+
+pub fn taking_effect(notice: Notice) -> Text {
+  when = wording.moment(notice.effective)
+  if notice.effective == notice.tendered { return "{when}, when it was given" }
+  "{when}, the first minute after {wording.moment(notice.tendered)} that's in office hours and isn't calendar time"
+}
+
+// When the clock started, and why.
+pub fn clock_start(laytime: Laytime, notice: Notice, terms: Terms) -> Text {
+  if laytime.start < min(notice.due, laytime.end) {
+    return "{wording.moment(laytime.start)}, because cargo work was under way before it was due on {wording.moment(notice.due)}"
+  }
+
+  rule = if terms.has_noon_rule {
+    "under the noon rule, as the notice took effect {if is_by_noon(notice.effective) { "by" } else { "after" }} 12:00"
+  } else if notice.due == notice.effective {
+    "as soon as the notice took effect"
+  } else {
+    "after {notice_time(terms)} of notice"
+  }
+
+  due = "{wording.moment(notice.due)}, {rule}"
+  if notice.due <= laytime.end {
+    due
+  } else {
+    "Never, since laytime ended first. It was due on {due}"
+  }
 }
 
 pub fn standing(account: Account) -> Text {

@@ -2,7 +2,7 @@
 import time { Date }
 import ./rules/calendar { Holiday, WeeklyPeriod }
 import ./rules/clock { Minute, full_rate }
-import ./rules/notice { OfficeHours }
+import ./rules/notice { NoonRule, OfficeHours }
 import ./rules/terms { Currency, minutes_per_day }
 
 const weekdays: List<Text> = ["Mon", "Tue", "Wed", "Thu", "Fri", "Sat", "Sun"]
@@ -48,6 +48,10 @@ pub fn holiday(listed: Holiday) -> Text {
 
 pub fn office_hours(hours: OfficeHours) -> Text {
   "{time_of_day(hours.opens)} to {time_of_day(hours.closes)}"
+}
+
+pub fn noon_rule(rule: NoonRule) -> Text {
+  "{time_of_day(rule.afternoon)} for a notice by noon, or else {time_of_day(rule.morning)} on the next working morning"
 }
 
 // Counted time, in days, hours and minutes. A part rate can leave a fraction of a minute, which is

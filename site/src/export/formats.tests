@@ -3,10 +3,13 @@ import ../example
 import ../reading/diary { Diary }
 import ../reading/events
 import ../reading/lists { call_with }
+import ../rules/calendar { january }
 import ../rules/call { Call }
 import ../rules/cases { Drawn }
 import ../rules/marks { Anchor, Comment }
-import ../rules/terms { Clause }
+import ../rules/notice { noon_terms, office_terms, tendered_at }
+import ../rules/terms { Clause, Terms }
+import ../rules/weekend { call_under, long_weekend, weekend_terms }
 
 fn account_of(call: Call) -> (Account, Figures) {
   account = Account(call, call.diary(), events.find(call.diary().phrases))
@@ -319,4 +322,81 @@ test "every rate that differs from its clause's is given beside it, whatever the
       expect not file.contains("own rate")
     }
   }
+}
+
+test "the statement gives the calendar's terms that are in force, and no others" {
+  var agreed = Terms {
+    ..noon_terms,
+    calendar: long_weekend,
+    used_rate: 50,
+    work_starts_clock: true,
+  }
+
+  agreed.clauses[:holiday] = Clause { rate: 10, reference: "Cl. 8" }
+  expect plain_text(statement_of(call_under(agreed))).contains("""
+    - Time allowed: 2d 00h 00m
+    - Office hours: 08:00 to 17:00
+    - Noon rule: 13:00 for a notice by noon, or else 08:00 on the next working morning
+    - Early work: The clock starts sooner if cargo work does
+    - Weekly period: Saturday 12:00 to Monday 08:00
+    - Holiday: Mon 11 Jan 2027, Port holiday
+    - Calendar time: 10% counts (Cl. 8), unless used, when 50% counts
+    - Demurrage: USD 14,400.00 a day, pro rata
+    """)
+  expect states(call_under(weekend_terms), "Calendar time", "0% counts, even if used")
+}
+
+test "it says when the notice took effect, and when the clock started and why" {
+  late = tendered_at(january(8, 17, 1), noon_terms)
+  expect states(
+    late,
+    "Notice took effect",
+    "Sat 9 Jan 08:00, the first minute after Fri 8 Jan 17:01 that's in office hours and isn't calendar time",
+  )
+  expect states(
+    late,
+    "Clock started",
+    "Sat 9 Jan 13:00, under the noon rule, as the notice took effect by 12:00",
+  )
+  plain = call_under(weekend_terms)
+  expect states(plain, "Notice took effect", "Fri 8 Jan 09:00, when it was given")
+  expect states(plain, "Clock started", "Fri 8 Jan 09:00, as soon as the notice took effect")
+  expect states(
+    call_under(office_terms),
+    "Clock started",
+    "Fri 8 Jan 15:00, after 6h 00m of notice",
+  )
+  expect states(
+    tendered_at(january(12, 16), office_terms),
+    "Clock started",
+    "Never, since laytime ended first. It was due on Tue 12 Jan 22:00, after 6h 00m of notice",
+  )
+}
+
+test "each party is given its own clock" {
+  var call = tendered_at(january(8, 12, 1), Terms { ..noon_terms, work_starts_clock: true })
+  for id in [1, 2] { call.change_mark(id, mark => mark.dispute(noon_terms)) }
+  later = Anchor { at: january(8, 15), words: "Agent", is_typed: true }
+  call.change_mark(1, mark => mark.move(:charterers, :start, later))
+  call.change_mark(2, mark => mark.relabel(:charterers, :waiting))
+  expect plain_text(statement_of(call)).contains("""
+    Owners' clock
+    - Notice took effect: Fri 8 Jan 12:01, when it was given
+    - Clock started: Fri 8 Jan 14:00, because cargo work was under way before it was due on Sat 9 Jan 08:00
+    - Allowance ran out: Tue 12 Jan 10:00
+
+    Charterers' clock
+    - Notice took effect: Fri 8 Jan 15:00, when it was given
+    - Clock started: Sat 9 Jan 08:00, under the noon rule, as the notice took effect after 12:00
+    - Allowance ran out: It didn't run out
+    """)
+}
+
+test "cargo work that isn't marked is listed just while it could add time" {
+  (used_rate, work_starts_clock) = (each<clock.Rate>(0, 50, 51), each(false, true))
+  var call = call_under(Terms { ..weekend_terms, used_rate, work_starts_clock })
+  call.terms.clauses[:holiday] = Clause { rate: 50 }
+  call.remove_mark(3)
+  expect states(call, "Cargo work", "Sun 10 Jan 08:00 to 14:00: “Loading”")
+    == (used_rate == 51 or work_starts_clock)
 }

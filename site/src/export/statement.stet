@@ -107,6 +107,15 @@ pub fn write(account: Account, figures: Figures) -> Statement {
     }
   }
 
+  // Nor is cargo work, if it could add time.
+  spec has_effect = figures.case.terms.work_starts_clock
+    or figures.case.terms.used_rate > figures.case.terms.clause(:holiday).rate
+  claim every event in account.suggestions {
+    if event.label == :work and has_effect {
+      has_fact(result.sections, "Not counted", event.label.title, passage(event))
+    }
+  }
+
   agreed = figures.case.terms
   settled = figures.case.marks.filter(mark => mark.settled_for() is not none)
   remarked =
@@ -115,7 +124,12 @@ pub fn write(account: Account, figures: Figures) -> Statement {
     mark.position is :agreed(reading) and mark.comments.is_empty() and reading.departs_from(agreed)
   })
 
-  uncounted = account.suggestions.filter(event => agreed.clause(event.label).rate < full_rate)
+  work_adds_time = agreed.counts_used_time() or agreed.work_starts_clock
+  uncounted = account.suggestions.filter(event => {
+    agreed.clause(event.label).rate < full_rate or event.label == :work and work_adds_time
+  })
+
+  kinds = if work_adds_time { "events" } else { "stoppages" }
   sections = [
     Section {
       title: "Queries to answer",
@@ -125,7 +139,7 @@ pub fn write(account: Account, figures: Figures) -> Statement {
     Section { title: "The bill", entries: [bill_entry(figures, account.is_final)] },
     Section {
       title: "Not counted",
-      note: "The diary suggests these stoppages, but they're neither marked nor turned down.",
+      note: "The diary suggests these {kinds}, but they're neither marked nor turned down.",
       entries: listing(uncounted.map(event => fact(event.label.title, passage(event)))),
     },
     Section { title: "Days to check", entries: listing(account.flagged_ends.map(flagged_fact)) },
@@ -146,6 +160,7 @@ pub fn write(account: Account, figures: Figures) -> Statement {
       title: "Other agreed marks with their own rate",
       entries: rerated.map(mark => mark_entry(mark, agreed, [])),
     },
+    Section { title: "The clock", entries: Party.all.map(party => clock_entry(figures, party)) },
     Section { title: "Terms", entries: [terms_entry(figures)] },
   ]
 
@@ -276,6 +291,18 @@ fn cite(anchor: Anchor) -> Text {
   }
 }
 
+fn clock_entry(figures: Figures, party: Party) -> Entry {
+  (run, notice) = (figures.of(party).run, figures.case.notice(party))
+  Entry {
+    title: "{party.title}' clock",
+    facts: [
+      fact("Notice took effect", explain.taking_effect(notice)),
+      fact("Clock started", explain.clock_start(run.laytime, notice, figures.case.terms)),
+      fact("Allowance ran out", run.ran_out_at().map(wording.moment) else "It didn't run out"),
+    ],
+  }
+}
+
 fn terms_entry(figures: Figures) -> Entry {
   (agreed, tariff) = (figures.case.terms, figures.case.tariff)
   basis = if agreed.basis == :cargo
@@ -286,21 +313,61 @@ fn terms_entry(figures: Figures) -> Entry {
     ""
   }
 
-  Entry {
-    facts: [
-      fact("Time allowed", "{wording.duration(tariff.allowance)}{basis}"),
-      fact("Notice time", wording.duration(terms.minutes_in(agreed.notice) * full_rate)),
-      fact("Demurrage", "{wording.money(tariff.demurrage.units, agreed.currency)} a day, pro rata"),
-      fact("Despatch", "{wording.money(tariff.despatch.units, agreed.currency)} a day, pro rata"),
-      fact(
-        "Exceptions",
-        if agreed.exceptions_end {
-          "End when the allowance runs out"
-        } else {
-          "Go on after the allowance runs out"
-        },
-      ),
-      fact("Overlaps", "Each minute is counted once, at the lowest rate that applies to it"),
-    ],
+  var facts: List<Fact> = [fact("Time allowed", "{wording.duration(tariff.allowance)}{basis}")]
+  facts += start_terms(agreed) + calendar_terms(agreed)
+  facts.extend([
+    fact("Demurrage", "{wording.money(tariff.demurrage.units, agreed.currency)} a day, pro rata"),
+    fact("Despatch", "{wording.money(tariff.despatch.units, agreed.currency)} a day, pro rata"),
+    fact(
+      "Exceptions",
+      if agreed.exceptions_end {
+        "End when the allowance runs out"
+      } else {
+        "Go on after the allowance runs out"
+      },
+    ),
+    fact("Overlaps", "Each minute is counted once, at the lowest rate that applies to it"),
+  ])
+  Entry { facts }
+}
+
+fn start_terms(agreed: Terms) -> List<Fact> {
+  var facts = List<Fact>()
+  if agreed.office_hours is some(hours) {
+    facts.push(fact("Office hours", wording.office_hours(hours)))
   }
+
+  if agreed.has_noon_rule {
+    facts.push(fact("Noon rule", wording.noon_rule(agreed.noon_rule)))
+  } else {
+    facts.push(fact("Notice time", explain.notice_time(agreed)))
+  }
+
+  if agreed.work_starts_clock {
+    facts.push(fact("Early work", "The clock starts sooner if cargo work does"))
+  }
+
+  facts
+}
+
+fn calendar_terms(agreed: Terms) -> List<Fact> {
+  var facts = List<Fact>()
+  if agreed.calendar.weekly is some(period) {
+    facts.push(fact("Weekly period", wording.weekly_period(period)))
+  }
+
+  for holiday in agreed.calendar.holidays.sorted_by(listed => listed.date) {
+    facts.push(fact("Holiday", wording.holiday(holiday)))
+  }
+
+  if facts.is_empty() { return facts }
+  clause = agreed.clause(:holiday)
+  source = if clause.reference.is_empty() { "" } else { " ({clause.reference})" }
+  if_used = if agreed.counts_used_time() {
+    "unless used, when {agreed.used_rate}% counts"
+  } else {
+    "even if used"
+  }
+
+  facts + [fact("Calendar time", "{clause.rate}% counts{source}, {if_used}")]
 }

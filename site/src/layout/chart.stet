@@ -50,7 +50,11 @@ pub fn Scale.calendar_spans(self, calendar: Calendar) -> List<(Minute, Minute)> 
   while at < @to {
     next = calendar.next_change(at, @to)
     if calendar.covers(at) {
-      if edit spans.last() is some(last) and last.1 == at { last.1 = next } else { spans.push((at, next)) }
+      if edit spans.last() is some(last) and last.1 == at {
+        last.1 = next
+      } else {
+        spans.push((at, next))
+      }
     }
 
     at = next

@@ -126,7 +126,9 @@ fn without_joints(words: [Text]) -> List<Text> {
   for index, word in words {
     is_joint = word is "-" | "–" | "(" | "."
       and words.get(index + 1) is some(next)
-      and (has_any([next], halts) or is_one_of(next, negatives) or kept.last() is some("no" | "non"))
+      and (has_any([next], halts)
+        or is_one_of(next, negatives)
+        or kept.last() is some("no" | "non"))
     if not is_joint { kept.push(word) }
   }
 

@@ -78,8 +78,7 @@ pub fn Case.laytime(self, readings: [Reading], spells: [Spell]) -> Laytime {
   claim readings.first_where(reading => reading.label == :laytime) is some(reading)
     and result == entitlement.clock_for(@terms, reading, spells, @last_entry)
 
-  reading = readings.first_where(reading => reading.label == :laytime)
-    else panic("a case has a laytime mark")
+  reading = laytime_in(readings)
   end = reading.end?.at else @last_entry
   latest = min(Notice(@terms, reading.start.at).due, end)
   start = if @terms.work_starts_clock {
@@ -95,6 +94,14 @@ pub fn Case.laytime(self, readings: [Reading], spells: [Spell]) -> Laytime {
     exceptions_end: @terms.exceptions_end,
     time_off: @terms.time_off(),
   }
+}
+
+pub fn Case.notice(self, party: Party) -> Notice {
+  Notice(@terms, laytime_in(@readings(party)).start.at)
+}
+
+fn laytime_in(readings: [Reading]) -> read Reading {
+  readings.first_where(reading => reading.label == :laytime) else panic("a case has a laytime mark")
 }
 
 pub fn Case.spells(self, readings: [Reading]) -> List<Spell> {

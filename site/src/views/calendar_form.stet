@@ -125,7 +125,6 @@ view OfficeHoursForm() {
 
 view NoonRuleForm() {
   live rule = @terms.noon_rule
-  live in_force = "{wording.time_of_day(@rule.afternoon)} for a notice by noon, or else {wording.time_of_day(@rule.morning)} on the next working morning"
   var afternoon = time_of(@rule.afternoon)
   var morning = time_of(@rule.morning)
   var refusal = ""
@@ -146,7 +145,12 @@ view NoonRuleForm() {
     desk.change_terms(it => it.noon_rule = starts)
   }
 
-  <Term name="Noon rule" in_force={@in_force} refusal={@refusal} on.submit={submit()}>
+  <Term
+    name="Noon rule"
+    in_force={wording.noon_rule(@rule)}
+    refusal={@refusal}
+    on.submit={submit()}
+  >
     <label>"Afternoon start" <input type="time" required value={edit @afternoon}/></label>
     <label>"Morning start" <input type="time" required value={edit @morning}/></label>
     <button aria-label="Set the noon rule's starts">"Set"</button>

@@ -7,7 +7,7 @@ test "the statement is downloaded, and says whether it's final" {
   tab = open_example()
   tab.click("Statement")
   expect tab.texts(css(".stamp")) == ["Provisional: 1 query to answer"]
-    and tab.count(css(".paper h4")) == 6
+    and tab.count(css(".paper h4")) == 8
   tab.click("Download to print")
   tab.click("Close the statement")
   tab.click("Give it an end")
