@@ -1,5 +1,5 @@
 import test_tabs { css, open_blank_tab }
-import ../helpers { bills, standing }
+import ../helpers { bills, open_example, standing }
 
 with test_tabs
 
@@ -30,4 +30,15 @@ test "an old call keeps its marks, comments and bills, and is offered the rain t
   expect bills(tab) == ["2,350.00", "1,600.00", "750.00"] and standing(tab) == "Final"
   tab.click("Open Rain, Mon 4 Jan 14:20")
   expect tab.has_text(css(".diary-pane"), "Only drizzle.")
+}
+
+// The page saved this before it had a calendar. Its Sunday is a disputed mark, under unbroken work.
+const call_without_calendar: Str = embed "call_without_calendar.json"
+
+test "a call's file from before the calendar keeps its bills" {
+  tab = open_example()
+  tab.add_file("call.json", "application/json", call_without_calendar)
+  tab.click("Paste a diary")
+  tab.type(css("input[type=file]"), "call.json")
+  expect bills(tab) == ["30,600.00", "16,200.00", "14,400.00"] and standing(tab) == "Final"
 }
