@@ -67,7 +67,7 @@ fn Holiday.start(self) -> Int { @date.day_number() * minutes_per_day }
 
 pub data Calendar { weekly: WeeklyPeriod? = none, holidays: List<Holiday> = [] }
   where holidays.size <= most_holidays
-    and Set.of(holidays.map(holiday => holiday.date)).size == holidays.size
+    and holidays.all(one => holidays.count(other => other.date == one.date) <= 1)
 
 pub fn Calendar.add_holiday(edit self, holiday: Holiday) {
   spec listed = old @holidays
@@ -141,7 +141,15 @@ pub fn Calendar.next_change(self, after: Minute, limit: Minute) -> Minute {
     next = min(next, after - longest_ago + minutes_per_week)
   }
 
-  for holiday in @holidays {
+  prove if @weekly is some(period) {
+    every minute in after..next { is_in_period(period, minute) == is_in_period(period, after) }
+  }
+
+  for index, holiday in @holidays {
+    invariant every passed in @holidays[..index] {
+      not (after < passed.start() < next or after < passed.start() + 1440 < next)
+    }
+
     start = holiday.start()
     if start > after { next = min(next, start) }
     if start + minutes_per_day > after { next = min(next, start + minutes_per_day) }

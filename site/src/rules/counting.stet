@@ -81,6 +81,13 @@ pub spec fn is_true(stretch: Stretch, laytime: Laytime, spells: [Spell]) -> Bool
     }
 }
 
+// Between one edge of a spell and the next, each minute goes as the first does.
+pub proof fn nothing_changes(spells: [Spell], from: Int, to: Int) {
+  require every spell in spells { not (from < spell.from < to or from < spell.to < to) }
+  claim every minute in from..to { lowest(spells, minute) == lowest(spells, from) }
+  claim every minute in from..to { is_used(spells, minute) == is_used(spells, from) }
+}
+
 // Counting a stretch all at once comes to the same as counting its minutes.
 pub proof fn steady(laytime: Laytime, spells: [Spell], stretch: Stretch, moment: Int) {
   require laytime.start <= stretch.from <= moment <= stretch.to

@@ -46,6 +46,8 @@ pub spec fn time_off_for(terms: Terms) -> TimeOff {
 pub spec fn takes_effect(terms: Terms, from: Int) -> Int {
   decreases last_minute - from
   claim from <= result <= max(from, last_minute)
+  claim result >= last_minute or can_take_effect(terms, result)
+  claim every minute in from..result { not can_take_effect(terms, minute) }
 
   if from >= last_minute or can_take_effect(terms, from) {
     from
@@ -208,6 +210,48 @@ pub spec fn are_distinct(marks: [Mark]) -> Bool {
   marks.all_distinct(mark => mark.id) and marks.count(mark => mark.is_laytime()) <= 1
 }
 
+// Only cargo work can add time, by using the calendar's or by starting the clock.
+pub proof fn marking_a_stoppage_adds_no_time(
+  terms: Terms,
+  readings: [Reading],
+  added: Reading,
+  last_entry: Minute,
+) {
+  require added.label is not (:work | :laytime)
+  claim time_used(terms, readings + [added], last_entry) <= time_used(terms, readings, last_entry)
+
+  spec few = spells_for(terms, readings)
+  spec many = spells_for(terms, readings + [added])
+  prove many == few + [spell_for(terms, added)]
+  prove every minute: Int {
+    counting.is_used(few, minute) == counting.is_used(many, minute)
+  }
+
+  if readings.first_where(reading => reading.label == :laytime) is some(laytime) {
+    spec clock = clock_for(terms, laytime, few, last_entry)
+    prove clock == clock_for(terms, laytime, many, last_entry)
+    counting.stoppages_never_add_time(clock, few, many, clock.end)
+  }
+}
+
+// Without the calendar's terms, the clock starts when the hours of notice are up, and only the
+// marks slow it, whatever the used rate is.
+pub proof fn plain_terms_need_no_calendar(
+  terms: Terms,
+  laytime: Reading,
+  spells: [Spell],
+  last_entry: Minute,
+) {
+  require terms.calendar.weekly is none and terms.calendar.holidays.is_empty()
+  require terms.office_hours is none and not terms.has_noon_rule and not terms.work_starts_clock
+
+  spec clock = clock_for(terms, laytime, spells, last_entry)
+  claim clock.start == min(laytime.start.at + nearest(terms.notice.units * 60, 100), clock.end)
+  claim every minute: Int {
+    counting.excepted_rate(clock.time_off, spells, minute) == counting.lowest(spells, minute)
+  }
+}
+
 // The bill doesn't depend on the order in which the events were marked.
 pub proof fn order_is_ignored(
   terms: Terms,
@@ -239,6 +283,13 @@ pub proof fn order_is_ignored(
   prove one.first_where(reading => reading.label == :laytime)
     == other.first_where(reading => reading.label == :laytime)
   if one.first_where(reading => reading.label == :laytime) is some(laytime) {
+    prove every minute: Int {
+      counting.is_used(spells_for(terms, one), minute)
+        == counting.is_used(spells_for(terms, other), minute)
+    }
+
+    prove clock_for(terms, laytime, spells_for(terms, one), last_entry)
+      == clock_for(terms, laytime, spells_for(terms, other), last_entry)
     counting.nothing_is_deducted_twice(
       clock_for(terms, laytime, spells_for(terms, one), last_entry),
       spells_for(terms, one),

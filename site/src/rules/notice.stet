@@ -61,6 +61,9 @@ fn takes_effect(terms: Terms, tendered: Minute) -> Minute {
   hours = terms.office_hours else return tendered
   var at = tendered
   while at < last_minute {
+    invariant tendered <= at
+      and every minute in tendered..at { not entitlement.can_take_effect(terms, minute) }
+
     today = midnight_before(at)
     if terms.calendar.covers(at) {
       at = terms.calendar.next_change(at, last_minute)
@@ -77,7 +80,16 @@ fn takes_effect(terms: Terms, tendered: Minute) -> Minute {
 }
 
 fn next_free_morning(terms: Terms, after: Minute) -> Int {
+  spec expected =
+    entitlement.free_morning(terms, (after / 1440 + 1) * 1440 + terms.noon_rule.morning)
+  claim result == expected
+
   var morning = midnight_before(after) + minutes_per_day + terms.noon_rule.morning
-  while morning <= last_minute and terms.calendar.covers(morning) { morning += minutes_per_day }
+  while morning <= last_minute and terms.calendar.covers(morning) {
+    invariant morning >= 0 and entitlement.free_morning(terms, morning) == expected
+
+    morning += minutes_per_day
+  }
+
   morning
 }

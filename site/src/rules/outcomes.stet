@@ -1,7 +1,7 @@
 // What it means for a dispute to make no difference, and why each of the page's reasons shows that.
 // Nothing here is built into the page.
-import ./clock { Laytime, Spell, TimeOff }
-import ./counting { lowest, used_by }
+import ./clock { Laytime, Minute, Spell, TimeOff }
+import ./counting { excepted_rate, is_used, lowest, used_by }
 import ./entitlement { billed_reading }
 import ./marks { Mark, Party, Reading }
 import ./reckoning { Case }
@@ -34,6 +34,8 @@ pub spec fn makes_no_difference(case: Case, id: Int) -> Bool {
 spec fn clock_with(case: Case, readings: [Reading], spells: [Spell]) -> Laytime {
   opaque
 
+  claim result.start <= result.end
+
   laytime = readings.first_where(reading => reading.label == :laytime)
     else return Laytime { start: 0, end: 0, allowance: 0, exceptions_end: false }
   entitlement.clock_for(case.terms, laytime, spells, case.last_entry)
@@ -56,19 +58,19 @@ pub spec fn spell_of(case: Case, mark: Mark, party: Party) -> Spell {
   entitlement.spell_for(case.terms, billed_reading(mark, party))
 }
 
+spec fn reader_of(mark: Mark, reading: Reading) -> Party {
+  if reading == billed_reading(mark, :owners) { :owners } else { :charterers }
+}
+
 // An outcome's clock is the one that its reading of the laytime mark gives.
-proof fn clock_follows_its_mark(case: Case, readings: [Reading], index: Int) {
+proof fn clock_follows_its_mark(case: Case, readings: [Reading], index: Int, party: Party) {
   require is_outcome(readings, case)
     and 0 <= index < case.marks.size
     and case.marks[index].is_laytime()
+    and readings[index] == billed_reading(case.marks[index], party)
 
   spec clock = clock_in(case, readings)
-  claim clock == entitlement.clock_for(
-    case.terms,
-    readings[index],
-    spells_in(case, readings),
-    case.last_entry,
-  )
+  claim clock == clock_of(case, party, spells_in(case, readings))
   claim entitlement.time_used(case.terms, readings, case.last_entry)
     == used_by(clock, spells_in(case, readings), clock.end)
 }
@@ -78,25 +80,24 @@ proof fn clock_is_one_partys(case: Case, readings: [Reading]) {
 
   spec clock = clock_in(case, readings)
   claim any party: Party { clock == clock_of(case, party, spells_in(case, readings)) }
-  claim clock.allowance == case.tariff.allowance
-    and clock.exceptions_end == case.terms.exceptions_end
+  claim has_terms_of(clock, case)
   claim entitlement.time_used(case.terms, readings, case.last_entry)
     == used_by(clock, spells_in(case, readings), clock.end)
 
   if case.marks.find_where(mark => mark.is_laytime()) is some(index) {
-    clock_follows_its_mark(case, readings, index)
-    clock_follows_its_mark(case, entitlement.readings_for(case.marks, :owners), index)
-    clock_follows_its_mark(case, entitlement.readings_for(case.marks, :charterers), index)
+    clock_follows_its_mark(case, readings, index, reader_of(case.marks[index], readings[index]))
   }
 }
 
 // Every outcome's clock runs within this one.
 pub spec fn spans_every_clock(widest: Laytime, case: Case) -> Bool {
   has_terms_of(widest, case) and every readings: List<Reading> {
-    if is_outcome(readings, case) {
-      widest.start <= clock_in(case, readings).start and clock_in(case, readings).end <= widest.end
-    }
+    if is_outcome(readings, case) { spans(widest, clock_in(case, readings)) }
   }
+}
+
+spec fn spans(wider: Laytime, clock: Laytime) -> Bool {
+  wider.start <= clock.start and clock.end <= wider.end
 }
 
 spec fn has_terms_of(clock: Laytime, case: Case) -> Bool {
@@ -112,16 +113,92 @@ pub spec fn is_common_ground(spell: Spell, case: Case, mark: Mark) -> Bool {
 }
 
 spec fn is_within(less: Spell, more: Spell) -> Bool {
-  more.from <= less.from and less.to <= more.to and more.rate <= less.rate
+  more.from <= less.from
+    and less.to <= more.to
+    and more.rate <= less.rate
+    and (more.is_work or not less.is_work)
+}
+
+pub spec fn is_all_common(spells: [Spell], case: Case) -> Bool {
+  every spell in spells {
+    any mark in case.marks { is_common_ground(spell, case, mark) }
+  }
+}
+
+pub spec fn has_all_claims(spells: [Spell], case: Case) -> Bool {
+  every mark in case.marks {
+    spells.has(spell_of(case, mark, :owners)) and spells.has(spell_of(case, mark, :charterers))
+  }
+}
+
+pub spec fn is_mix(mixed: [Spell], stoppages: [Spell], work: [Spell]) -> Bool {
+  every minute: Minute {
+    lowest(mixed, minute) == lowest(stoppages, minute)
+      and is_used(mixed, minute) == is_used(work, minute)
+  }
+}
+
+spec fn stops_no_more(less: [Spell], more: [Spell]) -> Bool {
+  every minute: Minute { lowest(more, minute) <= lowest(less, minute) }
+}
+
+spec fn uses_no_more(less: [Spell], more: [Spell]) -> Bool {
+  every minute: Minute { is_used(more, minute) or not is_used(less, minute) }
+}
+
+proof fn outcome_has_common_ground(case: Case, readings: [Reading], common: [Spell]) {
+  require is_outcome(readings, case) and is_all_common(common, case)
+  claim stops_no_more(common, spells_in(case, readings))
+  claim uses_no_more(common, spells_in(case, readings))
+
+  prove every less in common {
+    any more in spells_in(case, readings) { is_within(less, more) }
+  }
+}
+
+proof fn outcome_is_claimed(case: Case, readings: [Reading], claimed: [Spell]) {
+  require is_outcome(readings, case) and has_all_claims(claimed, case)
+  claim stops_no_more(spells_in(case, readings), claimed)
+  claim uses_no_more(spells_in(case, readings), claimed)
+
+  prove every spell in spells_in(case, readings) { claimed.has(spell) }
+}
+
+proof fn more_work_starts_no_later(case: Case, less: [Spell], more: [Spell]) {
+  require uses_no_more(less, more)
+  claim every party: Party {
+    clock_of(case, party, more).start <= clock_of(case, party, less).start
+      and clock_of(case, party, more).end == clock_of(case, party, less).end
+  }
+}
+
+pub proof fn claims_give_widest_clock(case: Case, widest: Laytime, claimed: [Spell]) {
+  require has_all_claims(claimed, case) and has_terms_of(widest, case)
+  require every party: Party { spans(widest, clock_of(case, party, claimed)) }
+
+  claim spans_every_clock(widest, case)
+
+  prove every readings: List<Reading> {
+    if is_outcome(readings, case) { spans(widest, clock_in(case, readings)) }
+  } by {
+    clock_is_one_partys(case, readings)
+    outcome_is_claimed(case, readings, claimed)
+    more_work_starts_no_later(case, spells_in(case, readings), claimed)
+  }
 }
 
 // No outcome goes over the allowance, and time saved earns nothing.
-pub proof fn within_allowance(case: Case, id: Int, widest: Laytime, conceded: [Spell]) {
+pub proof fn within_allowance(
+  case: Case,
+  id: Int,
+  widest: Laytime,
+  common: [Spell],
+  claimed: [Spell],
+  conceded: [Spell],
+) {
   require case.tariff.despatch == 0 and spans_every_clock(widest, case)
-  require every spell in conceded {
-    any mark in case.marks { is_common_ground(spell, case, mark) }
-  }
-
+  require is_all_common(common, case) and has_all_claims(claimed, case)
+  require is_mix(conceded, common, claimed)
   require used_by(widest, conceded, widest.end) <= widest.allowance
   claim makes_no_difference(case, id)
 
@@ -129,15 +206,26 @@ pub proof fn within_allowance(case: Case, id: Int, widest: Laytime, conceded: [S
     if is_outcome(readings, case) { case.bill_on(readings) == 0 }
   } by {
     clock_is_one_partys(case, readings)
+    outcome_has_common_ground(case, readings, common)
+    outcome_is_claimed(case, readings, claimed)
     spec clock = clock_in(case, readings)
     counting.lower_rates_count_less(clock, spells_in(case, readings), widest, conceded, clock.end)
     counting.time_only_grows(widest, conceded, clock.end, widest.end)
   }
 }
 
+// Two clocks that agree with the least work and with the most agree with any in between.
+proof fn clocks_agree_between(case: Case, least: [Spell], spells: [Spell], most: [Spell]) {
+  require uses_no_more(least, spells) and uses_no_more(spells, most)
+  require clock_of(case, :owners, least) == clock_of(case, :charterers, least)
+  require clock_of(case, :owners, most) == clock_of(case, :charterers, most)
+  claim clock_of(case, :owners, spells) == clock_of(case, :charterers, spells)
+}
+
 // Laytime deducts nothing itself, so only its clock matters.
 pub proof fn same_clock(case: Case, mark: Mark, common: [Spell], claimed: [Spell]) {
   require case.marks.has(mark) and mark.is_laytime()
+  require is_all_common(common, case) and has_all_claims(claimed, case)
   require clock_of(case, :owners, common) == clock_of(case, :charterers, common)
   require clock_of(case, :owners, claimed) == clock_of(case, :charterers, claimed)
   claim makes_no_difference(case, mark.id)
@@ -156,13 +244,23 @@ pub proof fn same_clock(case: Case, mark: Mark, common: [Spell], claimed: [Spell
 
     prove every index, spell in spells_in(case, one) {
       spell == spells_in(case, other)[index]
-        or spell.rate == 100 and spells_in(case, other)[index].rate == 100
+        or is_idle(spell) and is_idle(spells_in(case, other)[index])
     }
 
     prove every minute: Int {
       lowest(spells_in(case, one), minute) == lowest(spells_in(case, other), minute)
     }
 
+    prove every minute: Int {
+      is_used(spells_in(case, one), minute) == is_used(spells_in(case, other), minute)
+    }
+
+    outcome_has_common_ground(case, one, common)
+    outcome_is_claimed(case, one, claimed)
+    clocks_agree_between(case, common, spells_in(case, one), claimed)
+    more_work_starts_no_later(case, spells_in(case, one), spells_in(case, other))
+    more_work_starts_no_later(case, spells_in(case, other), spells_in(case, one))
+    prove clock == clock_in(case, other)
     counting.same_rates_count_the_same(
       clock,
       spells_in(case, one),
@@ -171,6 +269,8 @@ pub proof fn same_clock(case: Case, mark: Mark, common: [Spell], claimed: [Spell
     )
   }
 }
+
+spec fn is_idle(spell: Spell) -> Bool { spell.rate == 100 and not spell.is_work }
 
 // With at most one other dispute, every outcome is a party's own, or has that party conceding.
 pub proof fn both_concessions_are_free(case: Case, mark: Mark) {
@@ -241,33 +341,37 @@ spec fn are_over_in(case: Case, readings: [Reading], at: Int) -> Bool {
     or clock.exceptions_end and used_by(clock, spells_in(case, readings), at) >= clock.allowance
 }
 
-// No outcome uses up the allowance later than a clock that starts last and allows every claim.
-pub proof fn allowance_has_run_out(case: Case, late: Laytime, claimed: [Spell], at: Int) {
-  require late.allowance == case.tariff.allowance
-    and late.exceptions_end == case.terms.exceptions_end
+// No outcome uses up the allowance later than a clock that starts last, with every stoppage that's
+// claimed and no work that's disputed.
+pub proof fn allowance_has_run_out(
+  case: Case,
+  late: Laytime,
+  common: [Spell],
+  claimed: [Spell],
+  slowest: [Spell],
+  at: Int,
+) {
+  require has_terms_of(late, case) and is_mix(slowest, claimed, common)
+  require is_all_common(common, case) and has_all_claims(claimed, case)
   require every party: Party {
-    clock_of(case, party, claimed).start <= late.start
-      and clock_of(case, party, claimed).end <= late.end
+    clock_of(case, party, common).start <= late.start
+      and clock_of(case, party, common).end <= late.end
   }
 
-  require at >= late.end
-    or late.exceptions_end
-      and used_by(late, claimed, at) >= late.allowance
-      and every mark in case.marks {
-        claimed.has(spell_of(case, mark, :owners))
-          and claimed.has(spell_of(case, mark, :charterers))
-      }
-
+  require at >= late.end or late.exceptions_end and used_by(late, slowest, at) >= late.allowance
   claim exceptions_are_over(case, at)
 
   prove every readings: List<Reading> {
     if is_outcome(readings, case) { are_over_in(case, readings, at) }
   } by {
     clock_is_one_partys(case, readings)
+    outcome_has_common_ground(case, readings, common)
+    outcome_is_claimed(case, readings, claimed)
+    more_work_starts_no_later(case, common, spells_in(case, readings))
     if at < late.end {
       counting.lower_rates_count_less(
         late,
-        claimed,
+        slowest,
         clock_in(case, readings),
         spells_in(case, readings),
         at,
@@ -292,7 +396,7 @@ pub spec fn agree_at(
       == rate_with(other, others, claimed, time_off, minute)
 }
 
-spec fn rate_with(
+pub spec fn rate_with(
   spell: Spell,
   stoppages: [Spell],
   work: [Spell],
@@ -302,6 +406,19 @@ spec fn rate_with(
   stopped = min(counting.rate_of(spell, minute), lowest(stoppages, minute))
   has_work = counting.works(spell, minute) or counting.is_used(work, minute)
   min(stopped, counting.calendar_rate(time_off, minute, has_work))
+}
+
+spec fn is_common_to_others(others: [Spell], case: Case, mark: Mark) -> Bool {
+  every spell in others {
+    any other in case.marks { other.id != mark.id and is_common_ground(spell, case, other) }
+  }
+}
+
+spec fn gives_same_start(case: Case, mark: Mark, others: [Spell]) -> Bool {
+  not case.terms.work_starts_clock or every party: Party {
+    clock_of(case, party, others + [spell_of(case, mark, :owners)]).start
+      == clock_of(case, party, others + [spell_of(case, mark, :charterers)]).start
+  }
 }
 
 // The two readings agree on every minute in which an exception could count.
@@ -315,10 +432,8 @@ pub proof fn same_rates(
 ) {
   require case.marks.has(mark) and not mark.is_laytime()
   require spans_every_clock(widest, case) and exceptions_are_over(case, last_exception)
-  require every spell in others {
-    any other in case.marks { other.id != mark.id and is_common_ground(spell, case, other) }
-  }
-
+  require is_common_to_others(others, case, mark) and has_all_claims(claimed, case)
+  require gives_same_start(case, mark, others)
   require every minute in widest.start..min(widest.end, last_exception) {
     agree_at(
       spell_of(case, mark, :owners),
@@ -338,16 +453,12 @@ pub proof fn same_rates(
     }
   } by {
     clock_is_one_partys(case, one)
-    if case.marks.find_where(each => each.is_laytime()) is some(index) {
-      clock_follows_its_mark(case, one, index)
-      clock_follows_its_mark(case, other, index)
-    }
-
+    keeps_the_clock(case, mark, others, one, other)
     spec clock = clock_in(case, one)
-    prove clock == clock_in(case, other)
     spec until = min(clock.end, last_exception)
     prove every minute in clock.start..until {
-      lowest(spells_in(case, one), minute) == lowest(spells_in(case, other), minute)
+      excepted_rate(clock.time_off, spells_in(case, one), minute)
+        == excepted_rate(clock.time_off, spells_in(case, other), minute)
     } by {
       is_no_lower(case, mark, others, claimed, one, other, minute)
       is_no_lower(case, mark, others, claimed, other, one, minute)
@@ -362,6 +473,86 @@ pub proof fn same_rates(
   }
 }
 
+// A mark's spell in an outcome.
+spec fn spell_in(case: Case, mark: Mark, readings: [Reading]) -> Spell {
+  is_owners = any index, each in case.marks {
+    each == mark and readings.get(index) == billed_reading(mark, :owners)
+  }
+
+  spell_of(case, mark, if is_owners { :owners } else { :charterers })
+}
+
+// Both outcomes have the other marks' spells, which come to at least their common ground.
+proof fn rest_is_shared(case: Case, mark: Mark, others: [Spell], one: [Reading], other: [Reading]) {
+  require case.marks.has(mark) and differ_only_in(one, other, case, mark.id)
+  require is_common_to_others(others, case, mark)
+  claim spells_in(case, one).has(spell_in(case, mark, one))
+  claim every spell in spells_in(case, one) {
+    spell == spell_in(case, mark, one) or spells_in(case, other).has(spell)
+  }
+
+  claim stops_no_more(others, spells_in(case, one)) and uses_no_more(others, spells_in(case, one))
+
+  outcome_has_common_ground(case, one, others)
+}
+
+proof fn keeps_the_clock(
+  case: Case,
+  mark: Mark,
+  others: [Spell],
+  one: [Reading],
+  other: [Reading],
+) {
+  require case.marks.has(mark)
+    and not mark.is_laytime()
+    and differ_only_in(one, other, case, mark.id)
+  require is_common_to_others(others, case, mark) and gives_same_start(case, mark, others)
+  claim clock_in(case, one) == clock_in(case, other)
+
+  if case.marks.find_where(each => each.is_laytime()) is some(index) {
+    spec party = reader_of(case.marks[index], one[index])
+    clock_follows_its_mark(case, one, index, party)
+    clock_follows_its_mark(case, other, index, party)
+    starts_no_sooner(case, mark, others, one, other)
+    starts_no_sooner(case, mark, others, other, one)
+    prove clock_in(case, one).start == clock_in(case, other).start
+  }
+}
+
+// Work that starts the clock in one outcome is matched, as soon or sooner, in the other.
+proof fn starts_no_sooner(
+  case: Case,
+  mark: Mark,
+  others: [Spell],
+  one: [Reading],
+  other: [Reading],
+) {
+  require case.marks.has(mark) and differ_only_in(one, other, case, mark.id)
+  require is_common_to_others(others, case, mark) and gives_same_start(case, mark, others)
+  claim every party: Party {
+    clock_of(case, party, spells_in(case, one)).start
+      >= clock_of(case, party, spells_in(case, other)).start
+  }
+
+  rest_is_shared(case, mark, others, one, other)
+  rest_is_shared(case, mark, others, other, one)
+  more_work_starts_no_later(case, others + [spell_in(case, mark, other)], spells_in(case, other))
+  start_is_from_either(
+    case,
+    spells_in(case, one),
+    others + [spell_in(case, mark, one)],
+    spells_in(case, other),
+  )
+}
+
+proof fn start_is_from_either(case: Case, spells: [Spell], one: [Spell], other: [Spell]) {
+  require every spell in spells { one.has(spell) or other.has(spell) }
+  claim every party: Party {
+    clock_of(case, party, spells).start
+      >= min(clock_of(case, party, one).start, clock_of(case, party, other).start)
+  }
+}
+
 // Reading the mark the other way gives no minute a lower rate than it had.
 proof fn is_no_lower(
   case: Case,
@@ -370,13 +561,10 @@ proof fn is_no_lower(
   claimed: [Spell],
   one: [Reading],
   other: [Reading],
-  minute: Int,
+  minute: Minute,
 ) {
   require case.marks.has(mark) and differ_only_in(one, other, case, mark.id)
-  require every spell in others {
-    any each in case.marks { each.id != mark.id and is_common_ground(spell, case, each) }
-  }
-
+  require is_common_to_others(others, case, mark) and has_all_claims(claimed, case)
   require agree_at(
     spell_of(case, mark, :owners),
     spell_of(case, mark, :charterers),
@@ -385,8 +573,13 @@ proof fn is_no_lower(
     entitlement.time_off_for(case.terms),
     minute,
   )
-  claim lowest(spells_in(case, one), minute) >= lowest(spells_in(case, other), minute)
 
-  // The other marks take out at least their common ground, however they end.
-  prove lowest(spells_in(case, other), minute) <= lowest(others, minute)
+  spec time_off = entitlement.time_off_for(case.terms)
+  claim excepted_rate(time_off, spells_in(case, one), minute)
+    >= excepted_rate(time_off, spells_in(case, other), minute)
+
+  rest_is_shared(case, mark, others, one, other)
+  rest_is_shared(case, mark, others, other, one)
+  outcome_is_claimed(case, one, claimed)
+  outcome_is_claimed(case, other, claimed)
 }

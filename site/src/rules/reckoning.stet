@@ -1,4 +1,5 @@
 // Turns the marks into a run of the clock and a bill, for either party or any mix of the two.
+import ./calendar
 import ./clock { Laytime, Minute, Run, Spell }
 import ./counting
 import ./entitlement
@@ -58,6 +59,31 @@ pub spec fn Case.is_reckoned(self, reckoning: Reckoning, readings: [Reading]) ->
     and every stretch in run.stretches {
       counting.is_true(stretch, run.laytime, entitlement.spells_for(@terms, readings))
     }
+}
+
+// Nobody pays more for calendar time than the Holiday clause gives, unless their own reading has
+// cargo work then, or exceptions have ended.
+pub proof fn idle_calendar_time_is_excepted(
+  case: Case,
+  reckoning: Reckoning,
+  readings: [Reading],
+  minute: Minute,
+) {
+  require case.is_reckoned(reckoning, readings)
+    and calendar.is_calendar_time(case.terms.calendar, minute)
+
+  spec is_worked = any reading in readings {
+    reading.label == :work and reading.end is some(end) and reading.start.at <= minute < end.at
+  }
+
+  spec used =
+    counting.used_by(reckoning.run.laytime, entitlement.spells_for(case.terms, readings), minute)
+  spec have_ended = case.terms.exceptions_end and used >= case.tariff.allowance
+  claim every stretch in reckoning.run.stretches {
+    if stretch.from <= minute < stretch.to and stretch.rate > case.terms.clause(:holiday).rate {
+      is_worked or have_ended
+    }
+  }
 }
 
 pub fn Case.reckon(self, readings: [Reading]) -> Reckoning {

@@ -105,6 +105,10 @@ fn rule_out(
   end = max(owners.to, charterers.to)
   var at = min(owners.from, charterers.from), reason = Reason.same_count
   while at < end {
+    invariant every minute in widest.start..min(at, min(widest.end, last_exception)) {
+      outcomes.agree_at(owners, charterers, others, claimed, time_off, minute)
+    }
+
     one = Rates(owners, others, claimed, time_off, at)
     other = Rates(charterers, others, claimed, time_off, at)
     here: Reason = if one == other {
@@ -126,7 +130,10 @@ fn rule_out(
     next = clock.next_change([owners, charterers], at, next)
     next = clock.next_change(others, at, next)
     next = clock.next_change(claimed, at, next)
-    at = time_off.calendar.next_change(at, next)
+    next = time_off.calendar.next_change(at, next)
+    proof counting.nothing_changes(others, at, next)
+    proof counting.nothing_changes(claimed, at, next)
+    at = next
   }
 
   reason
@@ -144,6 +151,9 @@ fn Rates.new(
   time_off: TimeOff,
   at: Minute,
 ) -> Rates {
+  claim result.counted().0 == outcomes.rate_with(spell, others, others, time_off, at)
+  claim result.counted().1 == outcomes.rate_with(spell, others, claimed, time_off, at)
+
   own = clock.lowest_rate([spell], at)
   with_own_work = time_off.rate_at(at, [spell])
   Rates {
@@ -176,15 +186,21 @@ fn common_ground(case: Case, mark: Mark) -> Spell {
 }
 
 fn all_common_ground(case: Case) -> List<Spell> {
+  claim outcomes.is_all_common(result, case)
+
   case.marks.map(mark => common_ground(case, mark))
 }
 
 fn all_claims(case: Case) -> List<Spell> {
+  claim outcomes.has_all_claims(result, case)
+
   case.spells(case.readings(:owners) + case.readings(:charterers))
 }
 
 // Stoppages take time off and work adds it, so the extremes take each from a different list.
 fn mix(stoppages: [Spell], work: [Spell]) -> List<Spell> {
+  claim outcomes.is_mix(result, stoppages, work)
+
   stoppages.map(spell => Spell { ..spell, is_work: false })
     + work.filter(spell => spell.is_work).map(spell => Spell { ..spell, rate: clock.full_rate })
 }
@@ -211,8 +227,11 @@ fn could_move_start(case: Case, one: [Spell], other: [Spell]) -> Bool {
 fn widest_clock(case: Case) -> Laytime {
   claim outcomes.spans_every_clock(result, case)
 
-  (one, other) = clocks_with(case, all_claims(case))
-  Laytime { ..one, start: min(one.start, other.start), end: max(one.end, other.end) }
+  claimed = all_claims(case)
+  (one, other) = clocks_with(case, claimed)
+  widest = Laytime { ..one, start: min(one.start, other.start), end: max(one.end, other.end) }
+  proof outcomes.claims_give_widest_clock(case, widest, claimed)
+  widest
 }
 
 // The allowance lasts longest if the clock starts late, every stoppage that's claimed is allowed,
@@ -221,17 +240,17 @@ fn last_exception_ends(case: Case) -> Minute {
   claim outcomes.exceptions_are_over(case, result)
 
   widest = widest_clock(case)
-  common = all_common_ground(case)
+  (common, claimed) = (all_common_ground(case), all_claims(case))
   (one, other) = clocks_with(case, common)
   late = Laytime { ..widest, start: max(one.start, other.start) }
-  claimed = mix(all_claims(case), common)
+  slowest = mix(claimed, common)
   at = if late.exceptions_end {
-    clock.run(late, claimed).ran_out_at() else late.end
+    clock.run(late, slowest).ran_out_at() else late.end
   } else {
     late.end
   }
 
-  proof outcomes.allowance_has_run_out(case, late, claimed, at)
+  proof outcomes.allowance_has_run_out(case, late, common, claimed, slowest, at)
   at
 }
 
@@ -240,13 +259,14 @@ fn is_always_free(case: Case) -> Bool {
     every id: Int { outcomes.makes_no_difference(case, id) }
   }
 
-  conceded = mix(all_common_ground(case), all_claims(case))
+  (common, claimed) = (all_common_ground(case), all_claims(case))
+  conceded = mix(common, claimed)
   widest = widest_clock(case)
   is_free = case.tariff.despatch == 0 and clock.run(widest, conceded).used <= case.tariff.allowance
   prove every id: Int {
     if is_free { outcomes.makes_no_difference(case, id) }
   } by {
-    outcomes.within_allowance(case, id, widest, conceded)
+    outcomes.within_allowance(case, id, widest, common, claimed, conceded)
   }
 
   is_free
