@@ -121,7 +121,10 @@ pub fn Calendar.first_whole_day(self, from: Minute, to: Minute) -> Minute? {
   for day in from.ceil_div(minutes_per_day)..to / minutes_per_day {
     // The gap between two weekly periods is too long to fit inside a day.
     midnight = day * minutes_per_day
-    if @covers(midnight) and @covers(midnight + minutes_per_day - 1) { return midnight }
+    if @covers(midnight) and @covers(midnight + minutes_per_day - 1) {
+      prove is_whole_day(self, day)
+      return midnight
+    }
   }
 
   none
@@ -145,11 +148,7 @@ pub fn Calendar.next_change(self, after: Minute, limit: Minute) -> Minute {
     every minute in after..next { is_in_period(period, minute) == is_in_period(period, after) }
   }
 
-  for index, holiday in @holidays {
-    invariant every passed in @holidays[..index] {
-      not (after < passed.start() < next or after < passed.start() + 1440 < next)
-    }
-
+  for holiday in @holidays {
     start = holiday.start()
     if start > after { next = min(next, start) }
     if start + minutes_per_day > after { next = min(next, start + minutes_per_day) }

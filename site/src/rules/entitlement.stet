@@ -223,13 +223,9 @@ pub proof fn marking_a_stoppage_adds_no_time(
   spec few = spells_for(terms, readings)
   spec many = spells_for(terms, readings + [added])
   prove many == few + [spell_for(terms, added)]
-  prove every minute: Int {
-    counting.is_used(few, minute) == counting.is_used(many, minute)
-  }
 
   if readings.first_where(reading => reading.label == :laytime) is some(laytime) {
     spec clock = clock_for(terms, laytime, few, last_entry)
-    prove clock == clock_for(terms, laytime, many, last_entry)
     counting.stoppages_never_add_time(clock, few, many, clock.end)
   }
 }
@@ -274,11 +270,6 @@ pub proof fn order_is_ignored(
 
   prove every reading in one { other.has(reading) }
   prove every reading in other { one.has(reading) }
-  prove every a in one {
-    every b in one {
-      if a.label == :laytime and b.label == :laytime { a == b }
-    }
-  }
 
   prove one.first_where(reading => reading.label == :laytime)
     == other.first_where(reading => reading.label == :laytime)
@@ -288,8 +279,6 @@ pub proof fn order_is_ignored(
         == counting.is_used(spells_for(terms, other), minute)
     }
 
-    prove clock_for(terms, laytime, spells_for(terms, one), last_entry)
-      == clock_for(terms, laytime, spells_for(terms, other), last_entry)
     counting.nothing_is_deducted_twice(
       clock_for(terms, laytime, spells_for(terms, one), last_entry),
       spells_for(terms, one),

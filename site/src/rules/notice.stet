@@ -61,8 +61,8 @@ fn takes_effect(terms: Terms, tendered: Minute) -> Minute {
   hours = terms.office_hours else return tendered
   var at = tendered
   while at < last_minute {
-    invariant tendered <= at
-      and every minute in tendered..at { not entitlement.can_take_effect(terms, minute) }
+    // No jump passes a minute at which the notice could have taken effect.
+    invariant every minute in tendered..at { not entitlement.can_take_effect(terms, minute) }
 
     today = midnight_before(at)
     if terms.calendar.covers(at) {

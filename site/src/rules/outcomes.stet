@@ -150,10 +150,6 @@ proof fn outcome_has_common_ground(case: Case, readings: [Reading], common: [Spe
   require is_outcome(readings, case) and is_all_common(common, case)
   claim stops_no_more(common, spells_in(case, readings))
   claim uses_no_more(common, spells_in(case, readings))
-
-  prove every less in common {
-    any more in spells_in(case, readings) { is_within(less, more) }
-  }
 }
 
 proof fn outcome_is_claimed(case: Case, readings: [Reading], claimed: [Spell]) {
@@ -182,7 +178,6 @@ pub proof fn claims_give_widest_clock(case: Case, widest: Laytime, claimed: [Spe
     if is_outcome(readings, case) { spans(widest, clock_in(case, readings)) }
   } by {
     clock_is_one_partys(case, readings)
-    outcome_is_claimed(case, readings, claimed)
     more_work_starts_no_later(case, spells_in(case, readings), claimed)
   }
 }
@@ -205,7 +200,6 @@ pub proof fn within_allowance(
   prove every readings: List<Reading> {
     if is_outcome(readings, case) { case.bill_on(readings) == 0 }
   } by {
-    clock_is_one_partys(case, readings)
     outcome_has_common_ground(case, readings, common)
     outcome_is_claimed(case, readings, claimed)
     spec clock = clock_in(case, readings)
@@ -365,7 +359,6 @@ pub proof fn allowance_has_run_out(
     if is_outcome(readings, case) { are_over_in(case, readings, at) }
   } by {
     clock_is_one_partys(case, readings)
-    outcome_has_common_ground(case, readings, common)
     outcome_is_claimed(case, readings, claimed)
     more_work_starts_no_later(case, common, spells_in(case, readings))
     if at < late.end {
@@ -515,7 +508,6 @@ proof fn keeps_the_clock(
     clock_follows_its_mark(case, other, index, party)
     starts_no_sooner(case, mark, others, one, other)
     starts_no_sooner(case, mark, others, other, one)
-    prove clock_in(case, one).start == clock_in(case, other).start
   }
 }
 

@@ -132,7 +132,6 @@ fn rule_out(
     next = clock.next_change(claimed, at, next)
     next = time_off.calendar.next_change(at, next)
     proof counting.nothing_changes(others, at, next)
-    proof counting.nothing_changes(claimed, at, next)
     at = next
   }
 
