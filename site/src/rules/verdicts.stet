@@ -200,7 +200,9 @@ fn all_claims(case: Case) -> List<Spell> {
 fn mix(stoppages: [Spell], work: [Spell]) -> List<Spell> {
   claim outcomes.is_mix(result, stoppages, work)
 
-  stoppages.map(spell => Spell { ..spell, is_work: false })
+  stoppages
+      .filter(spell => spell.rate < clock.full_rate)
+      .map(spell => Spell { ..spell, is_work: false })
     + work.filter(spell => spell.is_work).map(spell => Spell { ..spell, rate: clock.full_rate })
 }
 
