@@ -26,6 +26,7 @@ The page opens on a made-up call at Jurong Port, with five disputes and one quer
 
 1. **Paste a diary,** and enter the contract's terms: the time allowed (*laytime*), the daily rate
    for delay (*demurrage*) and for time saved (*despatch*), and how much of each stoppage counts.
+   Add its weekend, holidays and rules for the notice, if it has them.
 2. **Mark events.** Click the phrase that starts one, then the phrase that ends it, and choose a
    label. Or take the page's suggestions. The mark labelled Laytime says when the clock runs.
 3. **Dispute a mark** to give the owners and the charterers their own label, rate, start or end,
@@ -43,6 +44,8 @@ tab deletes its call.
 ## The contract's calendar
 
 These are under "Contract terms". They're off at first, and are kept with the call and in its file.
+A term with several fields takes effect when it's set or added, and the line above them says what's
+in force.
 
 **Calendar time** is one weekly period, from a weekday and time up to another, and up to 50
 holidays, each a whole date. It counts at the Holiday clause's rate for both parties, overlaps like
@@ -51,6 +54,9 @@ any stoppage, and ends when exceptions do.
 **A minute is used,** for a party, if a mark that it reads as Cargo work covers it. Used calendar
 time counts at the *used rate*, if that's higher than Holiday's, so 0% means "even if used" and 100%
 "unless used". Stoppages still apply, including marks labelled Holiday.
+
+The chart shades calendar time. Until exceptions end, the time sheets name the weekly period or the
+holiday, and add "(used)" where it is, whatever the used rate.
 
 **The notice takes effect** at the laytime mark's start. With office hours, it's the first minute
 from then on that's within them, both ends included, and isn't calendar time.
@@ -222,12 +228,16 @@ site/src/rules/entitlement.stet, and a minute at a time in counting.stet, apart 
 *The clock and the bill*
 
 - Every minute on the clock is counted once, at the lowest rate that applies to it. Marking a
-  stoppage twice deducts nothing more, and marking another never adds time.
+  stoppage twice deducts nothing more, and marking another never adds time. Marking Cargo work can.
 - If the contract says that exceptions end when the allowance runs out, every later minute counts in
   full.
-- The clock is given the contract's allowance, to the nearest minute. It starts when the notice time
-  after the laytime mark's start is up, and stops at that mark's end. Each other mark covers the
-  minutes between its ends, at its own rate, or else its clause's, or else its label's usual one.
+- The clock is given the contract's allowance, to the nearest minute. It starts as "The contract's
+  calendar" says, and stops at the laytime mark's end. Each other mark covers the minutes between
+  its ends, at its own rate, or else its clause's, or else its label's usual one.
+- Calendar time counts as that section says too. It counts above Holiday's rate only where that
+  party's reading has Cargo work, or exceptions have ended.
+- Without the calendar's terms, the clock starts when the hours of notice are up, and only marks
+  slow it. That an older call opens with those terms off is only tested.
 - The bill is the time over or under the allowance, pro rata to the nearest cent. More time never
   costs less, and nobody pays demurrage within the allowance.
 - The bills and clocks that the page is given to show are those of the call's own terms and marks,
@@ -251,8 +261,11 @@ site/src/rules/entitlement.stet, and a minute at a time in counting.stet, apart 
 - A total is final exactly when the terms are entered, laytime is marked, no timed line lacks a
   date, no line is left to query, no suggested event lacks an end, and each billed reading has an
   end no earlier than its start, with both ends in the diary or typed by the clerk, and isn't in
-  doubt. So it does become final once those are answered. Which lines call for a query is only
-  tested.
+  doubt, and no Cargo work is left to confirm. So it does become final once those are answered.
+  Which work calls for a query is proved. Which day that names, and which lines call for one, is
+  only tested.
+- Confirming work changes nothing else in its mark. Moving an end, withdrawing a dispute or editing
+  the diary makes it lapse exactly when either party's times change.
 - Answering that a line is right answers no other line, and changes nothing else in the call, so no
   bill. An edit adds no answer, and passes none to a line with other words. That an answer stays on
   its own line, among others with the same words, is only tested.
@@ -277,10 +290,11 @@ site/src/rules/entitlement.stet, and a minute at a time in counting.stet, apart 
 
 - It has both bills and the gap, each called provisional unless it's final. It has every open
   dispute, with its verdict and its three prices, and every comment on any mark.
-- It names every suggestion that's left, if its clause counts less than 100%.
+- It names every suggestion that's left, if its clause counts less than 100%. It names those of
+  Cargo work while the used rate is above Holiday's, or work can start the clock.
 
 That's proved of the statement's contents. Wording them, and laying them out as a document, text or
-CSV, is only tested.
+CSV, is only tested. So is what it says of the terms, and of each party's clock.
 
 That a call is deleted only after a yes is proved too, on Stet's experimental model of a page.
 
@@ -288,7 +302,8 @@ The proofs are about calls that return, so they don't rule out a panic. They sta
 phrases and events as they've been read, and stop at the values that the views are given.
 
 **Checked at run time,** whenever a call is changed or opened: no two marks share an id, only one is
-laytime, and the parties agree on which that is. Terms, rates and times are within their limits.
+laytime, and the parties agree on which that is. Terms, rates and times are within their limits,
+so a file with a term that the page would refuse doesn't open.
 
 **Only tested:**
 
@@ -308,6 +323,9 @@ laytime, and the parties agree on which that is. Terms, rates and times are with
   comments read back from all three kinds of file.
 - Which lines are queried, on generated diaries of stoppages and of headings, and on periods from
   every hour. That an answer follows its line is tested on generated edits.
+- Which periods say that there was no work.
+- That the calendar's weekdays are the real ones. Generated contracts are compared with a count that
+  goes through the dates a minute at a time.
 - That the statement gives the ends of marks that are on flagged lines, and each mark's own rate.
 
 ## What the brief left open
