@@ -26,6 +26,10 @@ pub const unbroken_diary = diary
   .replace("0800-1400 Loading\n", "")
   .replace("0800 Resumed loading\n", "")
 
+// Sunday's work ends in words that the page doesn't know.
+pub const unended_diary =
+  diary.replace("0800-1400 Loading", "0800 Resumed loading\n1400 Stevedores knocked off")
+
 pub const weekend_terms = Terms {
   hours: 48,
   demurrage: 14_400,
