@@ -22,10 +22,15 @@ const weather = "rain shower squall thunder lightning weather drizzl"
 const other_weather = "storm typhoon gale winds swell fog snow downpour"
 const cargo_work = "discharg loading unloading cargo pumping work"
 const halts = "stop suspen interrupt halt ceas paus idle delay postpon cancel abandon"
+const handling = "discharg loading unloading pumping"
+const side_jobs = "survey inspect sampl calculat meeting"
+const starting = "commenc start began begin resum recommenc restart"
 
 // These are whole words.
 const negatives = "not nil none never unable cannot impossible"
 const leading_negatives = "no non without"
+const started = "commenced started began resumed recommenced restarted"
+const intentions = "to be will shall would should can could must ready before until till pending"
 
 const separators = ", ; . - – ( and as due owing because after"
 const denials = "not yet be being"
@@ -46,6 +51,8 @@ const idioms: List<(Text, Text)> = [
   ("no rain", "dry"),
   ("shift change", "handover"),
   ("cargo documents", "papers"),
+  ("re - commenced", "recommenced"),
+  ("re - started", "restarted"),
 ]
 
 pub fn find(phrase: Str) -> List<Cue> {
@@ -106,8 +113,7 @@ pub fn period_topic(phrase: Str) -> Label? {
 
 // Whether a clause of the phrase says that there was no cargo work.
 pub fn denies_work(phrase: Str) -> Bool {
-  spelled_out = phrase.lower_ascii().replace("n't", " not").replace("n’t", " not")
-  words = without_false_denials(without_joints(words_of(spelled_out)))
+  words = plain_words(phrase)
   for clause in words.split_where(word => is_one_of(word, separators) or word is "until" | "till") {
     work = clause.find_last_where(word => has_any([word], cargo_work)) else continue
     if has_any(clause, halts)
@@ -120,7 +126,48 @@ pub fn denies_work(phrase: Str) -> Bool {
   false
 }
 
-// A sign doesn't part the words of "Loading - suspended", "non-working" or "No. 2".
+// Whether a clause of the phrase says that cargo work started, for the first time or again.
+pub fn restarts_work(phrase: Str) -> Bool {
+  words = plain_words(phrase)
+  for clause in before_hearsay(words).split_where(word => is_one_of(word, separators)) {
+    verb = clause.find_last_where(word => has_any([word], starting)) else continue
+    is_denied =
+      clause[..verb].any(word => is_one_of(word, "{negatives} {leading_negatives} {intentions}"))
+    if not is_denied and (is_all_work(clause) or is_said_of_work(clause, verb)) { return true }
+  }
+
+  false
+}
+
+fn is_all_work(clause: [Text]) -> Bool {
+  topic_of(clause, clause) == :work
+    and not says_ended(clause)
+    and not has_any(clause, "{halts} {side_jobs}")
+    and not clause.any(word => is_one_of(word, negatives))
+}
+
+// Where a clause is about something else too, as "Day shift resumed loading" is, its verb has to
+// stand next to the work. In "Rain started loading stopped", each has a verb of its own.
+fn is_said_of_work(clause: [Text], verb: Int) -> Bool {
+  if not is_one_of(clause[verb], started) { return false }
+  (before, after) = (clause[..verb], clause[verb + 1..])
+  if after.first() is some(object) and has_any([object], handling) {
+    return not has_any(after[..min(2, after.size)], "{closers} {side_jobs}")
+  }
+
+  before.last() is some(subject)
+    and has_any([subject], handling)
+    and (after.is_empty() or not says_ended(before))
+}
+
+// A phrase's words, with every denial spelled out and in the clause that it's about.
+fn plain_words(phrase: Str) -> List<Text> {
+  spelled_out = phrase.lower_ascii().replace("n't", " not").replace("n’t", " not")
+  without_false_denials(without_joints(words_of(spelled_out)))
+}
+
+// A sign doesn't part the words of "Loading - suspended", "Loading - resumed", "non-working" or
+// "No. 2".
 fn without_joints(words: [Text]) -> List<Text> {
   var kept = List<Text>()
   for index, word in words {
@@ -128,6 +175,7 @@ fn without_joints(words: [Text]) -> List<Text> {
       and words.get(index + 1) is some(next)
       and (has_any([next], halts)
         or is_one_of(next, negatives)
+        or is_one_of(next, started) and words[index + 2..].all(last => last == ")")
         or kept.last() is some("no" | "non"))
     if not is_joint { kept.push(word) }
   }

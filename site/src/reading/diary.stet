@@ -31,6 +31,9 @@ pub data Phrase {
   notes: List<Text> = [],
 }
 
+// A restart is a phrase, other than a period, that says that cargo work started or started again.
+pub fn Phrase.is_restart(self) -> Bool { @edge == :alone and cues.restarts_work(@words) }
+
 // A trouble that's named, with the time of its phrase if it has one.
 pub data Mention { trouble: Trouble, at: Minute? }
 
@@ -48,10 +51,12 @@ pub data DiaryLine {
   has_slip: Bool,
 }
 
-// The phrases are in order of time. `undated` has the lines with a time but no day to put it on.
+// The phrases are in order of time, and so are the `restarts` among them. `undated` has the lines
+// with a time but no day to put it on.
 pub data Diary {
   preamble: List<Text> = [],
   phrases: List<Phrase> = [],
+  restarts: List<Phrase> = [],
   undated: List<Text> = [],
   lines: List<DiaryLine> = [],
 }
@@ -75,6 +80,7 @@ pub fn read(text: Str, pasted_on: Date) -> Diary {
   var reader = Reader { near: Near { date: pasted_on } }
   for index, line in text.lines() { reader.read_line(Line(line), index + 1) }
   reader.diary.phrases.sort_by(phrase => phrase.at)
+  reader.diary.restarts = reader.diary.phrases.filter(phrase => phrase.is_restart())
   reader.diary
 }
 
