@@ -1,7 +1,9 @@
 // Everything that follows from a call. The page and the statement both show this, so they agree.
 import ../reading/diary { Diary }
+import ./calendar
 import ./call { Call }
 import ./clock { Minute }
+import ./counting
 import ./entitlement
 import ./flagged_ends { FlaggedEnd }
 import ./marks { Mark, Party, Reading }
@@ -96,6 +98,18 @@ spec fn is_issue_of(issue: Issue, case: Case) -> Bool {
     and if issue.verdict is :moot(_) { outcomes.makes_no_difference(case, issue.mark.id) }
 }
 
+// A party is billed for work in a minute of calendar time that goes on up to a restart. If the work
+// had to start again, it must have stopped, and perhaps before that minute.
+spec fn charges_unseen_break(call: Call, diary: Diary, mark: Mark, party: Party) -> Bool {
+  spell = entitlement.spell_for(call.terms, entitlement.billed_reading(mark, party))
+  any restart in diary.restarts {
+    restart.at <= spell.to
+      and any minute in 0..restart.at {
+        counting.works(spell, minute) and calendar.is_calendar_time(call.terms.calendar, minute)
+      }
+  }
+}
+
 // The diary and its events are passed in, since reading them again at every change would be slow.
 pub fn Account.new(call: Call, diary: Diary, events: [Reading]) -> Account {
   claim identical(result.call, call)
@@ -104,6 +118,15 @@ pub fn Account.new(call: Call, diary: Diary, events: [Reading]) -> Account {
   claim result.is_final == queries.are_answered(call, diary, events, result.suggestions)
   claim if result.figures is some(figures) and diary.phrases.last() is some(last) {
     figures.case.last_entry == last.at
+  }
+
+  // Where calendar time counts if it's used, no total is final on a guess at when it was.
+  claim if result.is_final and call.terms.used_rate > entitlement.time_off_for(call.terms).rate {
+    every mark in call.marks {
+      every party: Party {
+        mark.is_work_confirmed or not charges_unseen_break(call, diary, mark, party)
+      }
+    }
   }
 
   suggestions = call.suggestions(events)
