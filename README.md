@@ -11,14 +11,13 @@ Stet, whose pages are experimental and have been tried mostly in Chromium.
 
 ## Questions for the owner
 
-The ticket on the contract's calendar could be read either way here. This is what the page does.
+The ticket on restarts could be read either way here. This is what the page does.
 
-1. **Is Saturday "a day of calendar time" if the weekend starts at noon?** No. Cargo work is only
-   queried for a day that's calendar time throughout, so a weekly period that has no such day, as
-   from Saturday 12:00 to Sunday 18:00, raises no query.
-2. **Does confirming a disputed mark answer for both parties?** It does, and it lapses if either
-   party's times change. It outlasts a change of label or of terms, even a holiday that's added
-   inside the mark.
+1. **Does work "end on a restart" if it ends in the same minute, but on another phrase?** Yes. After
+   "1400 Stopped loading hold 1" and "1400 Commenced loading hold 2" on a Sunday, the first mark is
+   queried, since it runs from calendar time up to a restart.
+2. **Is a period "still under way" at a restart inside it?** No. "0800-1400 Loading" keeps the end
+   that it gives, and is queried if it runs from calendar time past the restart.
 
 ## Using it
 
@@ -83,7 +82,28 @@ that names the work also has a word such as "not", "nil", "stopped" or "suspende
 *Its limit* is that it goes by those words, which are listed in reading/cues.stet, and not by what
 they mean. "Too wet to work" and "Loading, stopped all day" are still suggested, and "Loading hold
 1, hold 2 not working" isn't. It's only for periods, so "0800 Loading not resumed" still starts a
-suggestion. Nor does such a period cut into work that runs across it, or remove a mark that's there.
+suggestion if no work is under way. Nor does such a period cut into work that runs across it, or
+remove a mark that's there.
+
+## Restarts
+
+**A restart** is a phrase, other than a period, that says that cargo work commenced, started, began,
+resumed, recommenced or restarted. Under any terms, it starts a new suggestion of Cargo work, and
+suggested work from an earlier time that has no end yet ends on it. Restarts at the same time each
+have their own suggestion, and those end together.
+
+*Its limit* is that the page doesn't know when the work before a restart stopped, and only asks if
+there's a restart to show that it did. Work that ends in words it doesn't know, such as "Gangs off",
+runs on to the next restart, or to the next phrase that stops or completes the work. So if only
+periods or "Completed loading" follow, it's charged through the night, with no query unless it
+covers a whole day of calendar time.
+
+It also goes by words, which are listed in reading/cues.stet, and not by what they mean. One clause
+has to have both the verb and the work, so "Operations resumed" and "Gangs back" aren't restarts,
+and "Hot work commenced" is. Nor is one that's denied, still to come or only talked about, as in
+"Loading not resumed" or "Ready to start loading". If the clause names something else too, the verb
+has to stand next to a word such as "loading", as in "Day shift resumed loading". If it has an ending
+and a second time, as in "Loading commenced 0800 completed 1400", it needs a comma between them.
 
 ## Times and dates
 

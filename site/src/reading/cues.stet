@@ -127,8 +127,9 @@ pub fn denies_work(phrase: Str) -> Bool {
 }
 
 // Whether a clause of the phrase says that cargo work started, for the first time or again.
-pub fn restarts_work(phrase: Str) -> Bool {
-  words = plain_words(phrase)
+pub fn restarts_work(phrase: Str) -> Bool { says_restart(plain_words(phrase)) }
+
+fn says_restart(words: [Text]) -> Bool {
   for clause in before_hearsay(words).split_where(word => is_one_of(word, separators)) {
     verb = clause.find_last_where(word => has_any([word], starting)) else continue
     is_denied =
@@ -150,6 +151,10 @@ fn is_all_work(clause: [Text]) -> Bool {
 // stand next to the work. In "Rain started loading stopped", each has a verb of its own.
 fn is_said_of_work(clause: [Text], verb: Int) -> Bool {
   if not is_one_of(clause[verb], started) { return false }
+
+  // Both times in "Loading commenced 0800 completed 1400" have those words, and only one starts it.
+  has_time = clause.any(word => word == ":" or word.size == 4 and word.to_int() is not none)
+  if has_time and says_ended(clause) { return false }
   (before, after) = (clause[..verb], clause[verb + 1..])
   if after.first() is some(object) and has_any([object], handling) {
     return not has_any(after[..min(2, after.size)], "{closers} {side_jobs}")
@@ -294,11 +299,14 @@ fn act_of(label: Label, part: [Text], phrase: [Text]) -> Act? {
 }
 
 fn stoppage_act(part: [Text], phrase: [Text]) -> Act? {
-  if phrase.has("after") and has_any(phrase, "resum recommenc") { return :closes }
+  has_work_restarted = has_any(phrase, "restart") and says_restart(phrase)
+  if phrase.has("after") and (has_any(phrase, "resum recommenc") or has_work_restarted) {
+    return :closes
+  }
 
   // In "stopped for rain" and "rain stopped work", it isn't the rain that has stopped.
   is_excuse = has_any(part, "stop suspend interrupt halt")
-    and (part.has("for") or has_any(part, cargo_work) and not has_any(part, openers))
+    and (part.has("for") or has_any(part, cargo_work) and not has_any(part, "{openers} restart"))
   if says_ended(part) and not is_excuse { return :closes }
   if has_any(part, "repair") and not has_any(part, faults) { return none }
 

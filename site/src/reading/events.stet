@@ -65,12 +65,16 @@ fn cues_of(phrases: [Phrase], index: Int) -> List<Cue> {
     return [Cue { label, act: :closes }]
   }
 
-  found = if phrase.edge == :onward {
-    cues.find_onward(phrase.words).filter(
-      cue => cue != Cue { label: :work, act: :mentions } or not cues.denies_work(phrase.words)
-    )
+  mention = Cue { label: :work, act: :mentions }
+  var found = if phrase.edge == :onward {
+    cues.find_onward(phrase.words)
+      .filter(cue => cue != mention or not cues.denies_work(phrase.words))
   } else {
     cues.find(phrase.words)
+  }
+
+  if phrase.is_restart() {
+    found.insert(found.find(mention) else found.size, Cue { label: :work, act: :opens })
   }
 
   found.filter(cue => cue.label != :laytime)
@@ -92,12 +96,17 @@ fn listed_topic(phrases: [Phrase], phrase: Phrase) -> Label? {
 fn follow(edit events: List<Event>, phrase: Phrase, found: [Cue]) {
   stopped_work = found.has(Cue { label: :work, act: :closes })
   for cue in found {
-    if cue.act == :closes {
+    if cue == Cue { label: :work, act: :closes } {
+      close_work(edit events, phrase)
+    } else if cue.act == :closes {
       if open_event(events, cue.label, phrase) is some(index) {
         events[index].reading.end = anchor(phrase)
       }
     } else if not is_echo(events, cue, phrase) {
-      if cue.label == :work { close_interruptions(edit events, phrase) }
+      if cue.label == :work {
+        close_all(edit events, phrase, event => event.gives_way_at(phrase))
+      }
+
       events.push(Event {
         reading: Reading { label: cue.label, start: anchor(phrase) },
         stopped_work,
@@ -112,9 +121,22 @@ fn is_echo(events: [Event], cue: Cue, phrase: Phrase) -> Bool {
   cue.act == :mentions and (cue.label is :work | :waiting or phrase.at - began.at <= echo_minutes)
 }
 
-fn close_interruptions(edit events: List<Event>, phrase: Phrase) {
+// Work that starts ends whatever had stopped it, and any work from an earlier time.
+fn Event.gives_way_at(self, work: Phrase) -> Bool {
+  if @reading.label == :work { @reading.start.at < work.at } else { @stopped_work }
+}
+
+// Restarts at the same time each have their own event, and those all end together. In "Commenced
+// loading hold 2, completed loading hold 1", what ends is the work that the restart has just ended.
+fn close_work(edit events: List<Event>, phrase: Phrase) {
+  end = anchor(phrase)
+  if events.any(event => event.reading.label == :work and event.reading.end == end) { return }
+  close_all(edit events, phrase, event => event.reading.label == :work)
+}
+
+fn close_all(edit events: List<Event>, phrase: Phrase, is_over: fn(Event) -> Bool) {
   for edit event in events {
-    if event.stopped_work and event.reading.end is none { event.reading.end = anchor(phrase) }
+    if event.reading.end is none and is_over(event) { event.reading.end = anchor(phrase) }
   }
 }
 
@@ -134,7 +156,9 @@ fn open_event(events: [Event], label: Label, phrase: Phrase) -> Int? {
 fn laytime(phrases: [Phrase]) -> Reading? {
   start = try phrases.first_where(phrase => says(phrase, :laytime, :opens))
   last: read Phrase? = phrases.last_where(phrase => {
-    says(phrase, :laytime, :closes) or cues.find(phrase.words).any(cue => cue.label == :work)
+    says(phrase, :laytime, :closes)
+      or phrase.is_restart()
+      or cues.find(phrase.words).any(cue => cue.label == :work)
   })
 
   is_finished =

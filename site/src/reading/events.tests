@@ -182,3 +182,48 @@ test "a period with no work is still the stoppage that it names" {
   expect suggested(["0800-0900 No work due to rain", "1000-1100 Holiday, no work"])
     == ["rain 08:00-09:00", "holiday 10:00-11:00"]
 }
+
+test "a restart starts new work, and ends the work from before it" {
+  verb = each("Commenced", "Started", "Began", "Resumed", "Recommenced", "Restarted")
+  first = each("0100 Commenced loading", "Loading from 0100")
+  expect suggested([first, "0500 {verb} loading", "0900 Stopped loading"])
+    == ["work 01:00-05:00", "work 05:00-09:00"]
+}
+
+test "a phrase may complete one hold and start the next, in either order" {
+  words = each(
+    "Completed loading hold 1, commenced loading hold 2",
+    "Commenced loading hold 2, completed loading hold 1",
+  )
+  expect suggested(["0100 Commenced loading", "0500 {words}", "0900 Stopped loading"])
+    == ["work 01:00-05:00", "work 05:00-09:00"]
+}
+
+test "other mentions of work leave it running" {
+  line = each("0500 Loading not resumed", "0500 Ready to start loading", "Loading from 0500")
+  expect suggested(["0100 Commenced loading", line, "0900 Stopped loading"]) == ["work 01:00-09:00"]
+}
+
+test "a period keeps its own end, and ends no other work" {
+  expect suggested(["0100-0600 Loading", "0500 Resumed loading", "0700-0800 Resumed loading"])
+    == ["work 01:00-06:00", "work 05:00-?", "work 07:00-08:00"]
+}
+
+test "restarts at the same time don't end each other, and neither is left without an end" {
+  last = each("Stopped loading", "Resumed loading")
+  expect suggested([
+    "0100 Completed loading hold 1, commenced loading hold 2",
+    "0100 Commenced loading hold 3",
+    "0500 {last}",
+  ]).filter(event => event != "work 05:00-?") == ["work 01:00-05:00", "work 01:00-05:00"]
+}
+
+test "a restart ends the rain that had stopped the work, and leaves laytime running" {
+  verb = each("resumed", "restarted", "re-started")
+  words = each("Loading {verb}", "Loading {verb} after rain", "Rain stopped loading {verb}")
+  expect suggested([
+    "0100 NOR tendered",
+    "0200 Completed loading hold 1, loading stopped due to rain",
+    "0300 {words}",
+  ]) == ["laytime 01:00-?", "rain 02:00-03:00", "work 03:00-?"]
+}

@@ -80,3 +80,12 @@ test "a period is no restart, whether or not it has an end" {
   line = each("0800-1400 Resumed loading", "Loading resumed from 0800", "Loading resumed 0800-")
   expect restarts_in(line) == 0
 }
+
+test "a time isn't taken for a restart because it shares its words with one" {
+  line = each(
+    "Loading commenced 0800 completed 1400",
+    "Commenced loading at 08:00 stopped at 14:00",
+    "1200 Stopped loading 1300 Resumed loading",
+  )
+  expect restarts_in(line) == 0
+}

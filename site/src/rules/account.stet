@@ -103,10 +103,9 @@ spec fn is_issue_of(issue: Issue, case: Case) -> Bool {
 spec fn charges_unseen_break(call: Call, diary: Diary, mark: Mark, party: Party) -> Bool {
   spell = entitlement.spell_for(call.terms, entitlement.billed_reading(mark, party))
   any restart in diary.restarts {
-    restart.at <= spell.to
-      and any minute in 0..restart.at {
-        counting.works(spell, minute) and calendar.is_calendar_time(call.terms.calendar, minute)
-      }
+    restart.at <= spell.to and any minute in 0..restart.at {
+      counting.works(spell, minute) and calendar.is_calendar_time(call.terms.calendar, minute)
+    }
   }
 }
 
