@@ -70,9 +70,17 @@ party's start follows its own reading.
 or over four days, office hours that don't close after they open, an afternoon start before 12:00,
 and a holiday that's no date, is listed already or is the 51st.
 
-**Work isn't assumed.** While the used rate is above Holiday's, a Cargo work mark that covers a day
-of calendar time from midnight to midnight is queried until the clerk confirms it. That changes no
-bill, is saved, and lapses if the mark's times change, by hand or through an edit to the diary.
+**Work isn't assumed.** While the used rate is above Holiday's, these marks are queried until the
+clerk corrects or confirms them. One party's billed reading is enough, and a mark gets only the
+first query that applies to it.
+
+- Cargo work that covers some calendar time, and then ends on a restart or runs past one. The query
+  quotes the first such restart, and asks when the work before it stopped. See "Restarts".
+- Cargo work that covers a day that's calendar time throughout, from midnight to midnight.
+
+**A confirmation** answers all of those for its mark, for both parties. It changes no bill, is saved,
+and lapses if either party's times change, by hand or through an edit to the diary. It outlasts a
+change of label or of terms, even a holiday that's added inside the mark.
 
 **A period that says there was no work,** such as "Sunday, no work", "No discharging" or "Loading
 suspended", isn't suggested as Cargo work, whether or not it has an end. It says so if a clause

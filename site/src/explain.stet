@@ -1,7 +1,7 @@
 // The sentences that the page and the statement share.
 import ./rules/account { Account, Figures, Issue }
 import ./rules/clock { Laytime, full_rate }
-import ./rules/marks { Mark, Reading }
+import ./rules/marks { Mark, Party, Reading }
 import ./rules/notice { Notice, is_by_noon }
 import ./rules/queries { Query }
 import ./rules/reckoning { Reckoning }
@@ -155,15 +155,11 @@ pub fn question(query: Query) -> Text {
     :undated_lines => "Some lines have a time but no date that can be read. Which day are they on?"
     :unmarked_without_end(event) => "{quoted(event)} isn't marked, and has no end. Is it an event?"
     :unclear_line(line, worries) => "{quoted_line(line.text, line.number)} {worries.map(worry => worry.explanation).join(", and ")}. Is it right?"
-    :assumed_work(mark, day) => "{title(mark)} covers the whole of {wording.day(day)}, so that calendar time counts as used. Was cargo worked throughout?"
+    :unconfirmed(mark, :up_to_restart(party, restart)) => "{title(mark)} runs from calendar time up to “{restart.words}” ({wording.moment(restart.at)}){in_reading_of(party, mark)}, so that calendar time counts as used. When did the work before it stop?"
+    :unconfirmed(mark, :whole_day(day)) => "{title(mark)} covers the whole of {wording.day(day)}, so that calendar time counts as used. Was cargo worked throughout?"
     :flawed(mark, party, flaw) => {
       reading = mark.reading(party)
-      whose = if mark.reading(:owners) == mark.reading(:charterers) {
-        ""
-      } else {
-        " in the {party.name}' reading"
-      }
-
+      whose = in_reading_of(party, mark)
       match flaw {
         :no_end => "{quoted(reading)} has no end{whose}. When did it finish?"
         :ends_before_start => "{quoted(reading)} ends before it starts{whose}. When did it finish?"
@@ -172,6 +168,12 @@ pub fn question(query: Query) -> Text {
       }
     }
   }
+}
+
+// Whose reading a query is about, if the parties' differ.
+fn in_reading_of(party: Party, mark: Mark) -> Text {
+  if mark.reading(:owners) == mark.reading(:charterers) { return "" }
+  " in the {party.name}' reading"
 }
 
 pub fn quoted_line(text: Str, number: Int) -> Text { "“{text}” (line {number})" }

@@ -139,7 +139,7 @@ fn answer(edit call: Call, query: Query, is_event: Bool) {
       call.change_mark(flawed.id, mark => mark.move(party, :start, first))
     :flawed(flawed, party, :in_doubt) => call.change_mark(flawed.id, mark => mark.confirm(party))
     :flawed(flawed, party, _) => call.change_mark(flawed.id, mark => mark.move(party, :end, late))
-    :assumed_work(assumed, _) => call.change_mark(assumed.id, mark => mark.confirm_work())
+    :unconfirmed(queried, _) => call.change_mark(queried.id, mark => mark.confirm_work())
     :unmarked_without_end(event) => if is_event {
       _ = call.add_mark(event)
     } else {

@@ -130,6 +130,20 @@ pub fn Calendar.first_whole_day(self, from: Minute, to: Minute) -> Minute? {
   none
 }
 
+// The first minute of calendar time from `from` up to, but not including, `to`.
+pub fn Calendar.first_minute(self, from: Minute, to: Minute) -> Minute? {
+  claim if result is some(first) { from <= first < to and is_calendar_time(self, first) }
+  claim every minute in from..(result else to) { not is_calendar_time(self, minute) }
+
+  var at = from
+  while at < to {
+    if @covers(at) { return at }
+    at = @next_change(at, to)
+  }
+
+  none
+}
+
 // The first time after `after` at which the period or a holiday starts or stops, or else `limit`.
 pub fn Calendar.next_change(self, after: Minute, limit: Minute) -> Minute {
   require after < limit

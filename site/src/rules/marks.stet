@@ -56,7 +56,7 @@ pub data Mark {
   key id: Int,
   position: Position,
   comments: List<Comment> = [],
-  // The clerk has said that this cargo work is meant to cover whole days of calendar time.
+  // The clerk has said that this cargo work is meant to cover its calendar time.
   is_work_confirmed: Bool = false,
 }
 

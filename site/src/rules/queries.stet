@@ -1,5 +1,5 @@
 // The questions that have to be answered before any total is final.
-import ../reading/diary { Diary, DiaryLine }
+import ../reading/diary { Diary, DiaryLine, Phrase }
 import ../reading/events
 import ./calendar
 import ./call { Call }
@@ -12,12 +12,15 @@ import ./terms { Terms }
 // A question about one party's reading of a mark.
 pub type Flaw = no_end | ends_before_start | lost_phrase(side: marks.Side) | in_doubt
 
+// Why a mark has to be confirmed, where calendar time counts if it's used.
+pub type Concern = up_to_restart(party: Party, restart: Phrase) | whole_day(Minute)
+
 pub type Query =
   | no_terms
   | no_laytime
   | undated_lines
   | flawed(mark: Mark, party: Party, flaw: Flaw)
-  | assumed_work(mark: Mark, day: Minute)
+  | unconfirmed(mark: Mark, concern: Concern)
   | unmarked_without_end(Reading)
   | unclear_line(line: DiaryLine, worries: List<Worry>)
 
@@ -35,14 +38,26 @@ pub spec fn is_sound(reading: Reading, diary: Diary) -> Bool {
     and not reading.is_in_doubt
 }
 
-// A whole day of calendar time would be charged for as used, and the clerk hasn't said that it was.
-pub spec fn assumes_work(mark: Mark, terms: Terms) -> Bool {
+// The mark may get used time wrong for either party, and the clerk hasn't said that it's right.
+pub spec fn needs_confirming(mark: Mark, call: Call, diary: Diary) -> Bool {
   opaque
 
-  terms.used_rate > entitlement.time_off_for(terms).rate
+  call.terms.used_rate > entitlement.time_off_for(call.terms).rate
     and not mark.is_work_confirmed
     and any party: Party {
-      works_whole_day(entitlement.billed_reading(mark, party), terms)
+      reading = entitlement.billed_reading(mark, party)
+      works_whole_day(reading, call.terms)
+        or any restart in diary.restarts { works_up_to(restart, reading, call.terms) }
+    }
+}
+
+// The work covers some calendar time, and then ends on the restart or runs past it.
+spec fn works_up_to(restart: Phrase, reading: Reading, terms: Terms) -> Bool {
+  reading.label == :work
+    and reading.end is some(end)
+    and restart.at <= end.at
+    and any minute in reading.start.at..restart.at {
+      calendar.is_calendar_time(terms.calendar, minute)
     }
 }
 
@@ -72,7 +87,7 @@ pub spec fn are_answered(
     and diary.undated.is_empty()
     and (every event in suggestions { event.end is not none })
     and (every line in diary.lines { is_clear(line, call, found) })
-    and (every mark in call.marks { not assumes_work(mark, call.terms) })
+    and (every mark in call.marks { not needs_confirming(mark, call, diary) })
     and every mark in call.marks {
       every party: Party { is_sound(entitlement.billed_reading(mark, party), diary) }
     }
@@ -93,7 +108,7 @@ spec fn is_warranted(
     :undated_lines => not diary.undated.is_empty()
     :unmarked_without_end(event) => suggestions.has(event) and event.end is none
     :unclear_line(line, _) => diary.lines.has(line) and not is_clear(line, call, found)
-    :assumed_work(mark, _) => call.marks.has(mark) and assumes_work(mark, call.terms)
+    :unconfirmed(mark, _) => call.marks.has(mark) and needs_confirming(mark, call, diary)
     :flawed(mark, party, flaw) => call.marks.has(mark)
       and mark.stated_by(party) == entitlement.billed_reading(mark, party)
       and has_flaw(mark.stated_by(party), flaw, diary)
@@ -153,24 +168,46 @@ pub fn raise(call: Call, diary: Diary, found: [Reading], suggestions: [Reading])
 
   prove flawed.is_empty() == every mark in call.marks { query_about(mark, anchors) is none }
   prove endless.is_empty() == every event in suggestions { event.end is not none }
-  queries + flawed + about_work(call) + endless + about_lines(call, diary, found)
+  queries + flawed + about_used_time(call, diary) + endless + about_lines(call, diary, found)
 }
 
-fn about_work(call: Call) -> List<Query> {
-  claim result.is_empty() == every mark in call.marks { not assumes_work(mark, call.terms) }
+// A mark is asked about once, since one confirmation answers all that could be asked.
+fn about_used_time(call: Call, diary: Diary) -> List<Query> {
+  claim result.is_empty() == every mark in call.marks { not needs_confirming(mark, call, diary) }
   claim every query in result {
-    query is :assumed_work(mark, _) and call.marks.has(mark) and assumes_work(mark, call.terms)
+    query is :unconfirmed(mark, _) and call.marks.has(mark) and needs_confirming(mark, call, diary)
   }
 
-  call.marks.filter_map(mark => :assumed_work(mark, try assumed_day(mark, call.terms)))
+  call.marks.filter_map(mark => :unconfirmed(mark, try concern_about(mark, call, diary)))
 }
 
-fn assumed_day(mark: Mark, terms: Terms) -> Minute? {
-  claim (result is not none) == assumes_work(mark, terms)
+fn concern_about(mark: Mark, call: Call, diary: Diary) -> Concern? {
+  claim (result is not none) == needs_confirming(mark, call, diary)
 
-  if mark.is_work_confirmed or not terms.counts_used_time() { return none }
-  whole_day_worked(mark.reading(:owners), terms)
-    else try whole_day_worked(mark.reading(:charterers), terms)
+  if mark.is_work_confirmed or not call.terms.counts_used_time() { return none }
+  for party in Party.all {
+    if restart_reached(mark.reading(party), call.terms, diary) is some(restart) {
+      return :up_to_restart(party, restart)
+    }
+  }
+
+  :whole_day(
+    whole_day_worked(mark.reading(:owners), call.terms)
+      else try whole_day_worked(mark.reading(:charterers), call.terms)
+  )
+}
+
+fn restart_reached(reading: Reading, terms: Terms, diary: Diary) -> Phrase? {
+  claim (result is not none)
+    == any restart in diary.restarts { works_up_to(restart, reading, terms) }
+  claim if result is some(restart) {
+    diary.restarts.has(restart) and works_up_to(restart, reading, terms)
+  }
+
+  if reading.label != :work { return none }
+  end = (try reading.end).at
+  first = try terms.calendar.first_minute(reading.start.at, end)
+  diary.restarts.first_where(restart => first < restart.at <= end)
 }
 
 fn whole_day_worked(reading: Reading, terms: Terms) -> Minute? {

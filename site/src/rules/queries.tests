@@ -25,7 +25,7 @@ fn move_work(edit call: Call, party: Party, side: Side, at: Minute) {
 
 fn assumed_days(call: Call) -> List<Minute> {
   account_for(call).queries.map(query => {
-    :assumed_work(_, day) = query else panic("nothing else is wrong")
+    :unconfirmed(_, :whole_day(day)) = query else panic("nothing else is wrong")
     day
   })
 }

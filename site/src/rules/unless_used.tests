@@ -1,10 +1,30 @@
 // Diaries that could give a wrong final bill where calendar time counts if it's used.
-import ./calendar { holiday_on, january }
+import ../explain
+import ../reading/events
+import ./calendar { Calendar, holiday_on, january }
 import ./call { Call }
-import ./terms { Terms }
-import ./weekend { account_for, call_under, figures_for, final_bill, unended_diary, weekend_terms }
+import ./marks { Anchor, Party }
+import ./terms { Clause, Terms }
+import ./weekend {
+  account_for, call_under, diary, figures_for, final_bill, long_weekend, unbroken_diary,
+  unended_diary, weekend_terms,
+}
 
 const unless_used = Terms { ..weekend_terms, used_rate: 100 }
+
+// The second mark of cargo work.
+const sunday_work = 3
+
+fn questions(call: Call) -> List<Text> { account_for(call).queries.map(explain.question) }
+
+fn end_on(edit call: Call, id: Int, words: Str) {
+  phrase =
+    call.diary().phrases.first_where(phrase => phrase.words == words) else panic("it's there")
+  end = events.anchor(phrase)
+  call.change_mark(id, mark => mark.move(:owners, :end, end))
+}
+
+fn typed(at: Int) -> Anchor { Anchor { at, words: "Agent", is_typed: true } }
 
 test "work with no end isn't charged through the night without a query" {
   last_line = each(
@@ -18,6 +38,87 @@ test "work with no end isn't charged through the night without a query" {
   expect figures_for(call).owners.bill == 22_200_00 and account_for(call).queries.size == 1
   work = call.marks.map(mark => mark.reading(:owners)).filter(reading => reading.label == :work)
   expect work.size == 3 and work[1].start.at == january(10, 8) and work[1].end?.at == january(11, 8)
+}
+
+test "that query is answered by ending the work, or by confirming it until its times change" {
+  var call = call_under(unless_used, unended_diary)
+  call.change_mark(sunday_work, mark => mark.confirm_work())
+  expect final_bill(call) == 22_200_00
+  call.change_mark(sunday_work, mark => mark.move(:owners, :start, typed(january(10, 9))))
+  expect account_for(call).queries is [:unconfirmed(_, :up_to_restart(_, _))]
+  call = call_under(unless_used, unended_diary)
+  end_on(edit call, sunday_work, "Stevedores knocked off")
+  expect final_bill(call) == 11_400_00
+}
+
+test "it isn't raised unless used calendar time counts for more, and runs up to a restart" {
+  expect final_bill(call_under(weekend_terms, unended_diary)) == 7800_00
+  no_weekend = Terms { ..unless_used, calendar: Calendar {} }
+  expect final_bill(call_under(no_weekend, unended_diary)) == 34_200_00
+  stopped = unended_diary.replace("Stevedores knocked off", "Stopped loading")
+  expect final_bill(call_under(unless_used, stopped)) == 11_400_00
+  var same_rate = Terms { ..weekend_terms, used_rate: 50 }
+  same_rate.clauses[:holiday] = Clause { rate: 50 }
+  expect account_for(call_under(same_rate, unended_diary)).is_final
+}
+
+test "a night is queried once it's a holiday's" {
+  text = diary.replace(
+    "Tuesday 12 January 2027",
+    "2200 Gangs off\nTuesday 12 January 2027\n0700 Commenced loading",
+  )
+  var call = call_under(unless_used, text)
+  expect final_bill(call) == 11_400_00
+  call.terms.calendar = long_weekend
+  expect figures_for(call).owners.bill == 11_400_00
+    and questions(call) == [
+      "Cargo work, Mon 11 Jan 08:00 runs from calendar time up to “Commenced loading” (Tue 12 Jan 07:00), so that calendar time counts as used. When did the work before it stop?",
+    ]
+  end_on(edit call, 4, "Gangs off")
+  expect final_bill(call) == 10_200_00
+}
+
+test "one minute of calendar time is enough, and the work has to reach the restart" {
+  var call = call_under(unless_used, unended_diary)
+  (late, early) = each((0, 0), (1, 0), (-1, 1))
+  call.change_mark(sunday_work, mark => {
+    mark.move(:owners, :start, typed(january(11, 7, 59) + late))
+    mark.move(:owners, :end, typed(january(11, 8) - early))
+  })
+
+  expect account_for(call).is_final == (late > 0 or early > 0)
+}
+
+test "a restart that comes before the calendar time isn't asked about" {
+  var call = call_under(unless_used, unended_diary)
+  call.change_mark(2, mark => {
+    mark.move(:owners, :start, typed(january(8, 10)))
+    mark.move(:owners, :end, typed(january(9, 18)))
+  })
+
+  call.remove_mark(sunday_work)
+  expect account_for(call).is_final
+}
+
+test "one party's work up to a restart is enough for a query, until it's given up" {
+  var call = call_under(unless_used, unended_diary)
+  claimant = each(Party.owners, Party.charterers)
+  call.change_mark(sunday_work, mark => {
+    mark.dispute(unless_used)
+    mark.move(claimant.other(), :end, typed(january(10, 14)))
+  })
+
+  expect questions(call) is [only] and only.contains("in the {claimant.name}' reading")
+  call.concede(sunday_work, claimant)
+  expect final_bill(call) == 11_400_00
+}
+
+test "work that covers a whole day and reaches a restart has one query, and needs one answer" {
+  text = unbroken_diary.replace("Tuesday", "0900 Resumed loading\nTuesday")
+  var call = call_under(unless_used, text)
+  expect account_for(call).queries is [:unconfirmed(_, :up_to_restart(_, _))]
+  call.change_mark(2, mark => mark.confirm_work())
+  expect final_bill(call) == 34_200_00
 }
 
 table Start  | words: Str {

@@ -42,3 +42,19 @@ test "a call's file from before the calendar keeps its bills" {
   tab.type(css("input[type=file]"), "call.json")
   expect bills(tab) == ["30,600.00", "16,200.00", "14,400.00"] and standing(tab) == "Final"
 }
+
+// The page saved this before it knew of restarts. Its Sunday's work runs on until Tuesday.
+const call_without_restarts: Str = embed "call_without_restarts.json"
+
+test "an old call keeps its work that runs past a restart, which is queried" {
+  tab = open_example()
+  tab.add_file("call.json", "application/json", call_without_restarts)
+  tab.click("Paste a diary")
+  tab.type(css("input[type=file]"), "call.json")
+  expect bills(tab)[0] == "22,200.00" and standing(tab) == "Provisional: 1 query to answer"
+  expect tab.has_text(css(".queries"), "“Resumed loading” (Mon 11 Jan 08:00)")
+  expect tab.count(css(".rail")) == 3 and tab.count(css(".suggestion")) == 1
+  expect tab.is_visible("Mark Cargo work, Mon 11 Jan 08:00 to Tue 12 Jan 18:00")
+  tab.click("Open Cargo work, Sun 10 Jan 08:00")
+  expect tab.has_text(css(".readings"), "Tue 12 Jan 18:00")
+}

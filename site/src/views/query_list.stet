@@ -92,7 +92,7 @@ view Answers(query: Query) {
     >
       "Give it an end"
     </button>
-    :assumed_work(mark, _) => {
+    :unconfirmed(mark, _) => {
       <button class="small" on.click={marking.inspect(mark.id)}>"Open it"</button>
       <button
         key={mark.id}

@@ -154,3 +154,29 @@ test "work through a whole Sunday is queried until it's confirmed, and that outl
   tab.reload()
   expect standing(tab) == "Final" and bills(tab)[0] == "34,200.00"
 }
+
+test "work up to a restart is queried until it's confirmed, and that outlasts a reload" {
+  set_time_limit(120s)
+  tab = open_weekend_call(weekend.unended_diary)
+  enter(tab, "Used rate", "100")
+  expect standing(tab) == "Provisional: 1 query to answer" and bills(tab)[0] == "22,200.00"
+  expect tab.texts(css(".queries p")) == [
+    "Cargo work, Sun 10 Jan 08:00 runs from calendar time up to “Resumed loading” (Mon 11 Jan 08:00), so that calendar time counts as used. When did the work before it stop?",
+  ]
+  tab.click("Confirm the work")
+  expect standing(tab) == "Final" and bills(tab)[0] == "22,200.00"
+  tab.click("Undo")
+  expect standing(tab) == "Provisional: 1 query to answer"
+  tab.click("Confirm the work")
+  tab.reload()
+  expect standing(tab) == "Final" and bills(tab)[0] == "22,200.00"
+}
+
+test "the query opens the work, so that its end can be moved to where the gang stopped" {
+  tab = open_weekend_call(weekend.unended_diary)
+  enter(tab, "Used rate", "100")
+  tab.click("Open it")
+  tab.click("Change Agreed end")
+  tab.click(phrase("14:00 Stevedores knocked off"))
+  expect standing(tab) == "Final" and bills(tab)[0] == "11,400.00"
+}
