@@ -6,8 +6,8 @@ import ./call { Call }
 import ./marks { Anchor, Party }
 import ./terms { Clause, Terms }
 import ./weekend {
-  account_for, call_under, diary, figures_for, final_bill, long_weekend, unbroken_diary,
-  unended_diary, weekend_terms,
+  account_for, call_under, diary, figures_for, final_bill, long_weekend, noted_diary,
+  unbroken_diary, unended_diary, weekend_terms,
 }
 
 const unless_used = Terms { ..weekend_terms, used_rate: 100 }
@@ -119,6 +119,11 @@ test "work that covers a whole day and reaches a restart has one query, and need
   expect account_for(call).queries is [:unconfirmed(_, :up_to_restart(_, _))]
   call.change_mark(2, mark => mark.confirm_work())
   expect final_bill(call) == 34_200_00
+}
+
+test "the diary's note of a holiday doesn't hide that day's work without a query" {
+  call = call_under(Terms { ..unless_used, calendar: long_weekend }, noted_diary)
+  expect figures_for(call).owners.bill == 1800_00 and account_for(call).queries.size == 1
 }
 
 table Start  | words: Str {

@@ -30,6 +30,9 @@ pub const unbroken_diary = diary
 pub const unended_diary =
   diary.replace("0800-1400 Loading", "0800 Resumed loading\n1400 Stevedores knocked off")
 
+// The agent notes a holiday on Monday, though it was worked.
+pub const noted_diary = diary.replace("0800 Resumed", "0000-2400 Public holiday\n0800 Resumed")
+
 pub const weekend_terms = Terms {
   hours: 48,
   demurrage: 14_400,
