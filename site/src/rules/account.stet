@@ -109,6 +109,15 @@ spec fn charges_unseen_break(call: Call, diary: Diary, mark: Mark, party: Party)
   }
 }
 
+// A party's Holiday mark covers a minute that its own bill takes to be used.
+spec fn hides_used_time(call: Call, mark: Mark, party: Party) -> Bool {
+  reading = entitlement.billed_reading(mark, party)
+  spells = entitlement.spells_for(call.terms, entitlement.readings_for(call.marks, party))
+  reading.label == :holiday
+    and reading.end is some(end)
+    and any minute in reading.start.at..end.at { counting.is_used(spells, minute) }
+}
+
 // The diary and its events are passed in, since reading them again at every change would be slow.
 pub fn Account.new(call: Call, diary: Diary, events: [Reading]) -> Account {
   claim identical(result.call, call)
@@ -123,7 +132,9 @@ pub fn Account.new(call: Call, diary: Diary, events: [Reading]) -> Account {
   claim if result.is_final and call.terms.used_rate > entitlement.time_off_for(call.terms).rate {
     every mark in call.marks {
       every party: Party {
-        mark.is_work_confirmed or not charges_unseen_break(call, diary, mark, party)
+        mark.is_work_confirmed
+          or not charges_unseen_break(call, diary, mark, party)
+            and not hides_used_time(call, mark, party)
       }
     }
   }

@@ -142,7 +142,10 @@ table Ending  | words: Str? {
 
 type Hours = Int where 1 <= it <= 11
 data Shift { from: Hours, hours: Hours, start: Start, ending: Ending }
-data Day { shift: Shift?, is_holiday: Bool }
+
+// The diary may note a holiday that the contract lists.
+type Kind = plain | holiday | noted_holiday
+data Day { shift: Shift?, kind: Kind }
 
 // These are the days from Friday on, and the work is completed on the day after them.
 type Stay = List<Day> where 1 <= it.size <= 5
@@ -152,7 +155,8 @@ fn call_for(days: [Day]) -> Call {
   var terms = Terms { ..unless_used, exceptions_end: false }
   for index, day in days {
     text.add("\n{8 + index} Jan 2027")
-    if day.is_holiday { terms.calendar.add_holiday(holiday_on(8 + index)) }
+    if day.kind != :plain { terms.calendar.add_holiday(holiday_on(8 + index)) }
+    if day.kind == :noted_holiday { text.add("\n0000-2400 Public holiday") }
     shift = day.shift else continue
     text.add("\n{shift.from.zero_pad(2)}00 {shift.start.words}")
     if shift.ending.words is some(words) {
@@ -171,7 +175,7 @@ fn true_bill(days: [Day]) -> Int {
   var hours = 0
   for hour in 7 * 24 + 9..(8 + days.size) * 24 + 18 {
     day = days.get(hour / 24 - 8)
-    is_off = 9 * 24 + 12 <= hour < 11 * 24 + 8 or day?.is_holiday == true
+    is_off = 9 * 24 + 12 <= hour < 11 * 24 + 8 or day?.kind is some(:holiday | :noted_holiday)
     is_worked = hour >= (8 + days.size) * 24 + 8
       or day?.shift is some(shift) and shift.from <= hour % 24 < shift.from + shift.hours
     if is_worked or not is_off { hours += 1 }
@@ -180,12 +184,14 @@ fn true_bill(days: [Day]) -> Int {
   (hours - 48) * if hours > 48 { 600_00 } else { 300_00 }
 }
 
-test "however its shifts end, a final bill charges for just the calendar time that was worked" (
+test "however a stay is written up, a final bill has just the calendar time that was worked" (
   days: Stay,
 ) {
   call = call_for(days)
   if account_for(call).is_final { expect final_bill(call) == true_bill(days) }
-  if days.all(day => day.shift is none or day.shift?.ending == :stopped) {
+  if days.all(
+    day => day.shift is none or day.shift?.ending == :stopped and day.kind != :noted_holiday
+  ) {
     expect account_for(call).is_final
   }
 }
