@@ -77,10 +77,13 @@ first query that applies to it.
 - Cargo work that covers some calendar time, and then ends on a restart or runs past one. The query
   quotes the first such restart, and asks when the work before it stopped. See "Restarts".
 - Cargo work that covers a day that's calendar time throughout, from midnight to midnight.
+- A Holiday mark that covers a minute which is used for the same party, whether or not that's
+  calendar time. The mark still applies. The query says that, for the work to count at the used
+  rate, the day belongs in the contract's calendar and the mark should go.
 
 **A confirmation** answers all of those for its mark, for both parties. It changes no bill, is saved,
 and lapses if either party's times change, by hand or through an edit to the diary. It outlasts a
-change of label or of terms, even a holiday that's added inside the mark.
+change of label, of terms or of other marks, even a holiday or work that's added inside the mark.
 
 **A period that says there was no work,** such as "Sunday, no work", "No discharging" or "Loading
 suspended", isn't suggested as Cargo work, whether or not it has an end. It says so if a clause

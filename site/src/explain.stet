@@ -157,6 +157,7 @@ pub fn question(query: Query) -> Text {
     :unclear_line(line, worries) => "{quoted_line(line.text, line.number)} {worries.map(worry => worry.explanation).join(", and ")}. Is it right?"
     :unconfirmed(mark, :up_to_restart(party, restart)) => "{title(mark)} runs from calendar time up to “{restart.words}” ({wording.moment(restart.at)}){in_reading_of(party, mark)}, so that calendar time counts as used. When did the work before it stop?"
     :unconfirmed(mark, :whole_day(day)) => "{title(mark)} covers the whole of {wording.day(day)}, so that calendar time counts as used. Was cargo worked throughout?"
+    :unconfirmed(mark, :worked_holiday(party, first_used)) => "{title(mark)} covers cargo work from {wording.moment(first_used)}{in_reading_of(party, mark)}. For the work to count at the used rate, the day belongs in the contract's calendar, and this mark should go. Is it meant to stay?"
     :flawed(mark, party, flaw) => {
       reading = mark.reading(party)
       whose = in_reading_of(party, mark)

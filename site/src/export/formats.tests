@@ -9,7 +9,7 @@ import ../rules/cases { Drawn }
 import ../rules/marks { Anchor, Comment }
 import ../rules/notice { noon_terms, office_terms, tendered_at }
 import ../rules/terms { Clause, Terms }
-import ../rules/weekend { call_under, long_weekend, weekend_terms }
+import ../rules/weekend { call_under, long_weekend, noted_diary, unended_diary, weekend_terms }
 
 fn account_of(call: Call) -> (Account, Figures) {
   account = Account(call, call.diary(), events.find(call.diary().phrases))
@@ -399,4 +399,16 @@ test "cargo work that isn't marked is listed just while it could add time" {
   call.remove_mark(3)
   expect states(call, "Cargo work", "Sun 10 Jan 08:00 to 14:00: “Loading”")
     == (used_rate == 51 or work_starts_clock)
+}
+
+test "the queries on used time are listed until their marks are confirmed" {
+  (text, id, question) = each(
+    (unended_diary, 3, "runs from calendar time up to “Resumed loading” (Mon 11 Jan 08:00)"),
+    (noted_diary, 4, "Holiday, Mon 11 Jan 00:00 covers cargo work from Mon 11 Jan 08:00."),
+  )
+  var call = call_under(Terms { ..weekend_terms, calendar: long_weekend, used_rate: 100 }, text)
+  written = statement_of(call)
+  expect plain_text(written).contains(question) and document(written).into_text().contains(question)
+  call.change_mark(id, mark => mark.confirm_work())
+  expect not plain_text(statement_of(call)).contains("Queries to answer")
 }

@@ -56,7 +56,8 @@ pub data Mark {
   key id: Int,
   position: Position,
   comments: List<Comment> = [],
-  // The clerk has said that this cargo work is meant to cover its calendar time.
+  // The clerk has said that this cargo work is meant to cover its calendar time, or that this
+  // holiday is meant to cover cargo work.
   is_work_confirmed: Bool = false,
 }
 

@@ -4,6 +4,7 @@ import ../reading/events
 import ./calendar
 import ./call { Call }
 import ./clock { Minute }
+import ./counting
 import ./entitlement
 import ./line_queries { Worry }
 import ./marks { Anchor, Mark, Party, Reading }
@@ -13,7 +14,10 @@ import ./terms { Terms }
 pub type Flaw = no_end | ends_before_start | lost_phrase(side: marks.Side) | in_doubt
 
 // Why a mark has to be confirmed, where calendar time counts if it's used.
-pub type Concern = up_to_restart(party: Party, restart: Phrase) | whole_day(Minute)
+pub type Concern =
+  | up_to_restart(party: Party, restart: Phrase)
+  | whole_day(Minute)
+  | worked_holiday(party: Party, first_used: Minute)
 
 pub type Query =
   | no_terms
@@ -47,6 +51,7 @@ pub spec fn needs_confirming(mark: Mark, call: Call, diary: Diary) -> Bool {
     and any party: Party {
       reading = entitlement.billed_reading(mark, party)
       works_whole_day(reading, call.terms)
+        or is_worked_holiday(reading, call, party)
         or any restart in diary.restarts { works_up_to(restart, reading, call.terms) }
     }
 }
@@ -67,6 +72,13 @@ spec fn works_whole_day(reading: Reading, terms: Terms) -> Bool {
     and any day in reading.start.at.ceil_div(1440)..end.at / 1440 {
       calendar.is_whole_day(terms.calendar, day)
     }
+}
+
+spec fn is_worked_holiday(reading: Reading, call: Call, party: Party) -> Bool {
+  spells = entitlement.spells_for(call.terms, entitlement.readings_for(call.marks, party))
+  reading.label == :holiday
+    and reading.end is some(end)
+    and any minute in reading.start.at..end.at { counting.is_used(spells, minute) }
 }
 
 pub spec fn is_clear(line: DiaryLine, call: Call, found: [Reading]) -> Bool {
@@ -191,10 +203,17 @@ fn concern_about(mark: Mark, call: Call, diary: Diary) -> Concern? {
     }
   }
 
-  :whole_day(
-    whole_day_worked(mark.reading(:owners), call.terms)
-      else try whole_day_worked(mark.reading(:charterers), call.terms)
-  )
+  for party in Party.all {
+    if whole_day_worked(mark.reading(party), call.terms) is some(day) { return :whole_day(day) }
+  }
+
+  for party in Party.all {
+    if work_in_holiday(mark.reading(party), call, party) is some(first_used) {
+      return :worked_holiday(party, first_used)
+    }
+  }
+
+  none
 }
 
 fn restart_reached(reading: Reading, terms: Terms, diary: Diary) -> Phrase? {
@@ -215,6 +234,20 @@ fn whole_day_worked(reading: Reading, terms: Terms) -> Minute? {
 
   if reading.label != :work { return none }
   terms.calendar.first_whole_day(reading.start.at, (try reading.end).at)
+}
+
+// The first minute of a Holiday that a party's own marks say was used.
+fn work_in_holiday(reading: Reading, call: Call, party: Party) -> Minute? {
+  claim (result is not none) == is_worked_holiday(reading, call, party)
+
+  if reading.label != :holiday { return none }
+  call.marks.filter_map(mark => first_worked(reading, mark.reading(party))).min()
+}
+
+fn first_worked(holiday: Reading, work: Reading) -> Minute? {
+  if work.label != :work { return none }
+  first = max(holiday.start.at, work.start.at)
+  if first < min((try holiday.end).at, (try work.end).at) { first } else { none }
 }
 
 // A line is asked about once, with all that's wrong with it.

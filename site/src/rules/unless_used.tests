@@ -3,11 +3,11 @@ import ../explain
 import ../reading/events
 import ./calendar { Calendar, holiday_on, january }
 import ./call { Call }
-import ./marks { Anchor, Party }
+import ./marks { Anchor, Dispute, Party }
 import ./terms { Clause, Terms }
 import ./weekend {
   account_for, call_under, diary, figures_for, final_bill, long_weekend, noted_diary,
-  unbroken_diary, unended_diary, weekend_terms,
+  unbroken_diary, unended_diary, weekend_terms, with_sunday,
 }
 
 const unless_used = Terms { ..weekend_terms, used_rate: 100 }
@@ -124,6 +124,69 @@ test "work that covers a whole day and reaches a restart has one query, and need
 test "the diary's note of a holiday doesn't hide that day's work without a query" {
   call = call_under(Terms { ..unless_used, calendar: long_weekend }, noted_diary)
   expect figures_for(call).owners.bill == 1800_00 and account_for(call).queries.size == 1
+}
+
+// The mark of Monday's holiday.
+const note = 4
+
+test "that query is answered by removing the mark, or by confirming it until its times change" {
+  var call = call_under(Terms { ..unless_used, calendar: long_weekend }, noted_diary)
+  var without = copy call
+  without.remove_mark(note)
+  expect final_bill(without) == 11_400_00
+  call.change_mark(note, mark => mark.confirm_work())
+  expect final_bill(call) == 1800_00
+  call.revise(call.text.replace("0000-2400", "0000-1800"))
+  expect account_for(call).queries
+    == [:unconfirmed(call.marks[note - 1], :worked_holiday(:owners, january(11, 8)))]
+}
+
+test "a worked holiday is queried if used time counts, whether or not the contract lists it" {
+  even_if_used = Terms { ..weekend_terms, calendar: long_weekend }
+  expect final_bill(call_under(even_if_used, noted_diary)) == -900_00
+  unlisted = call_under(unless_used, noted_diary)
+  expect figures_for(unlisted).owners.bill == 1800_00 and account_for(unlisted).queries.size == 1
+}
+
+test "a holiday isn't queried unless it has a minute of work in it" {
+  idle = diary.replace("0800-1400 Loading", "0000-2400 Public holiday")
+  expect final_bill(call_under(unless_used, idle)) == 7800_00
+  (times, is_worked) =
+    each(("0000-0800", false), ("0000-0801", true), ("1359-2400", true), ("1400-2400", false))
+  call = call_under(unless_used, with_sunday("{times} Holiday"))
+  expect account_for(call).is_final == not is_worked
+}
+
+test "the holiday and the work have to be in the same party's reading" {
+  var call = call_under(unless_used, noted_diary)
+  (claims_holiday, claims_work) =
+    (each(Party.owners, Party.charterers), each(Party.owners, Party.charterers))
+  for (id, claimant) in [(note, claims_holiday), (note + 1, claims_work)] {
+    call.change_mark(id, mark => {
+      mark.position =
+        :disputed(Dispute { owners: mark.reading(:owners), charterers: mark.reading(:owners) })
+      mark.relabel(claimant.other(), :no_exception)
+    })
+  }
+
+  expect account_for(call).queries.size == Int(claims_holiday == claims_work)
+  call.concede(note + 1, claims_work.other())
+  expect questions(call) is [only] and only.contains("in the {claims_holiday.name}' reading")
+  call.concede(note, claims_holiday)
+  expect account_for(call).is_final
+}
+
+test "a mark that's work to one party and a worked holiday to the other has one query" {
+  var call =
+    call_under(unless_used, unended_diary.replace("1400 Steve", "0900-1000 Loading\n1400 Steve"))
+  call.change_mark(sunday_work, mark => {
+    mark.dispute(unless_used)
+    mark.relabel(:charterers, :holiday)
+  })
+
+  expect account_for(call).queries.size == 1
+  call.change_mark(sunday_work, mark => mark.confirm_work())
+  expect account_for(call).is_final
 }
 
 table Start  | words: Str {

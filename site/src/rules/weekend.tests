@@ -84,8 +84,11 @@ test "used time counts at the used rate, less any stoppage" {
   unless_used = Terms { ..weekend_terms, used_rate: 100 }
   expect final_bill(call_under(unless_used)) == 11_400_00
   expect final_bill(call_under(Terms { ..weekend_terms, used_rate: 50 })) == 9600_00
-  stoppages = each("0900-1100 Rain\n1200-1500 Shore conveyor breakdown", "0900-1200 Holiday")
+  stoppages = "0900-1100 Rain\n1200-1500 Shore conveyor breakdown"
   expect final_bill(call_under(unless_used, with_sunday(stoppages))) == 9600_00
+  var holiday = call_under(unless_used, with_sunday("0900-1200 Holiday"))
+  holiday.change_mark(4, mark => mark.confirm_work())
+  expect final_bill(holiday) == 9600_00
 }
 
 test "a holiday counts at its clause's rate, even where the used rate is lower" {

@@ -92,14 +92,14 @@ view Answers(query: Query) {
     >
       "Give it an end"
     </button>
-    :unconfirmed(mark, _) => {
+    :unconfirmed(mark, concern) => {
       <button class="small" on.click={marking.inspect(mark.id)}>"Open it"</button>
       <button
         key={mark.id}
         class="small"
         on.click={desk.change_mark(mark.id, it => it.confirm_work())}
       >
-        "Confirm the work"
+        if concern is :worked_holiday(_, _) { "Confirm the holiday" } else { "Confirm the work" }
       </button>
     }
     :unmarked_without_end(event) => {

@@ -3,7 +3,7 @@ import ../helpers {
   bills, diary_field, enter, open_example, paste_call, paste_diary, phrase, standing,
 }
 import ../rules/weekend
-import ./calendar_form { open_weekend_call }
+import ./calendar_form { add_holiday, open_weekend_call }
 
 with test_tabs
 
@@ -178,5 +178,22 @@ test "the query opens the work, so that its end can be moved to where the gang s
   tab.click("Open it")
   tab.click("Change Agreed end")
   tab.click(phrase("14:00 Stevedores knocked off"))
+  expect standing(tab) == "Final" and bills(tab)[0] == "11,400.00"
+}
+
+test "a holiday's mark over cargo work is queried until it's confirmed or removed" {
+  set_time_limit(120s)
+  tab = open_weekend_call(weekend.noted_diary)
+  add_holiday(tab, "2027-01-11")
+  enter(tab, "Used rate", "100")
+  expect standing(tab) == "Provisional: 1 query to answer" and bills(tab)[0] == "1,800.00"
+  expect tab.texts(css(".queries p")) == [
+    "Holiday, Mon 11 Jan 00:00 covers cargo work from Mon 11 Jan 08:00. For the work to count at the used rate, the day belongs in the contract's calendar, and this mark should go. Is it meant to stay?",
+  ]
+  tab.click("Confirm the holiday")
+  expect standing(tab) == "Final" and bills(tab)[0] == "1,800.00"
+  tab.click("Undo")
+  tab.click("Open it")
+  tab.click("Remove mark")
   expect standing(tab) == "Final" and bills(tab)[0] == "11,400.00"
 }
