@@ -292,11 +292,14 @@ site/src/rules/entitlement.stet, and a minute at a time in counting.stet, apart 
 - A total is final exactly when the terms are entered, laytime is marked, no timed line lacks a
   date, no line is left to query, no suggested event lacks an end, and each billed reading has an
   end no earlier than its start, with both ends in the diary or typed by the clerk, and isn't in
-  doubt, and no Cargo work is left to confirm. So it does become final once those are answered.
-  Which work calls for a query is proved. Which day that names, and which lines call for one, is
-  only tested.
-- Confirming work changes nothing else in its mark. Moving an end, withdrawing a dispute or editing
-  the diary makes it lapse exactly when either party's times change.
+  doubt, and no mark is left to confirm. So it does become final once those are answered. Which
+  marks have to be confirmed is proved, and that each is asked about once. Which of the three
+  queries it gets, what that quotes, and which lines call for a query, are only tested.
+- While the used rate is above Holiday's, no total is final if, for either party, unconfirmed Cargo
+  work runs from calendar time up to a restart, or an unconfirmed Holiday mark covers used time.
+  Finding the restarts is only tested.
+- Confirming a mark changes nothing else in it, and so no bill. Moving an end, withdrawing a dispute
+  or editing the diary makes that lapse exactly when either party's times change.
 - Answering that a line is right answers no other line, and changes nothing else in the call, so no
   bill. An edit adds no answer, and passes none to a line with other words. That an answer stays on
   its own line, among others with the same words, is only tested.
@@ -354,7 +357,9 @@ so a file with a term that the page would refuse doesn't open.
   comments read back from all three kinds of file.
 - Which lines are queried, on generated diaries of stoppages and of headings, and on periods from
   every hour. That an answer follows its line is tested on generated edits.
-- Which periods say that there was no work.
+- Which periods say that there was no work, and which phrases are restarts. Generated stays, whose
+  shifts may have no end and whose holidays may be noted, have to be provisional or else billed for
+  just the calendar time that was worked.
 - That the calendar's weekdays are the real ones. Generated contracts are compared with a count that
   goes through the dates a minute at a time.
 - That the statement gives the ends of marks that are on flagged lines, and each mark's own rate.

@@ -144,6 +144,16 @@ pub fn Account.new(call: Call, diary: Diary, events: [Reading]) -> Account {
   marks = call.marks.sorted_by(mark => mark.starts_at())
   last_entry: Minute = diary.phrases.last()?.at else 0
   case = Case.of(call.terms, marks, last_entry)
+  prove every mark in call.marks {
+    every party: Party {
+      if call.terms.used_rate > entitlement.time_off_for(call.terms).rate
+          and not mark.is_work_confirmed
+          and charges_unseen_break(call, diary, mark, party) {
+        queries.needs_confirming(mark, call, diary)
+      }
+    }
+  }
+
   proof entitlement.sorting_changes_no_figure(call.terms, call.marks, marks, last_entry)
   Account {
     call,

@@ -1,5 +1,6 @@
 import time { Date }
 import ../reading/events
+import ./calendar { Calendar, holiday_on }
 import ./marks { Anchor }
 import ./terms { Terms }
 
@@ -88,6 +89,8 @@ table Entry | text: Str {
   both      | "Rain started, crane 2 failed"
   repaired  | "Crane 2 repaired"
   completed | "Completed loading"
+  resumed   | "Resumed loading"
+  holiday   | "Holiday began"
 }
 
 type Entries = List<Entry> where 1 <= it.size <= 6
@@ -101,6 +104,7 @@ type Deed =
   | move(mark: Small, party: Party, side: marks.Side, phrase: Small)
   | edit_diary(entries: Entries, is_dated: Bool)
   | clear_terms
+  | count_used_holiday
 
 fn diary_of(entries: [Entry], is_dated: Bool) -> Text {
   var text = if is_dated { "4 Jan" } else { "0030 Arrived\n4 Jan" }
@@ -123,6 +127,10 @@ fn perform(edit call: Call, deed: Deed) {
       call.change_mark(id, mark => mark.move(party, side, anchors[phrase % anchors.size]))
     :edit_diary(entries, is_dated) => call.revise(diary_of(entries, is_dated))
     :clear_terms => call.terms = Terms {}
+    :count_used_holiday => {
+      call.terms.calendar = Calendar { holidays: [holiday_on(4)] }
+      call.terms.used_rate = 100
+    }
   }
 }
 
@@ -156,8 +164,9 @@ test "whatever has been done to a call, answering its queries makes it final" (
   var call = unmarked(diary_of(entries, true))
   for deed in deeds { perform(edit call, deed) }
 
-  // A query takes at most four answers, which are two ends for each party.
-  for _ in 0..4 * account_of(call).queries.size {
+  // A query takes at most four answers, which are two ends for each party. Once work has its
+  // ends, any mark may have to be confirmed.
+  for _ in 0..4 * account_of(call).queries.size + call.marks.size {
     answer(edit call, account_of(call).queries.first() else break, is_event)
   }
 

@@ -190,6 +190,10 @@ fn about_used_time(call: Call, diary: Diary) -> List<Query> {
     query is :unconfirmed(mark, _) and call.marks.has(mark) and needs_confirming(mark, call, diary)
   }
 
+  claim result.all_distinct(query => if query is :unconfirmed(mark, _) { mark.id } else { 0 })
+
+  prove entitlement.are_distinct(call.marks)
+
   call.marks.filter_map(mark => :unconfirmed(mark, try concern_about(mark, call, diary)))
 }
 
@@ -241,7 +245,19 @@ fn work_in_holiday(reading: Reading, call: Call, party: Party) -> Minute? {
   claim (result is not none) == is_worked_holiday(reading, call, party)
 
   if reading.label != :holiday { return none }
-  call.marks.filter_map(mark => first_worked(reading, mark.reading(party))).min()
+  first = try call.marks.filter_map(mark => first_worked(reading, mark.reading(party))).min()
+  prove any mark in call.marks {
+    counting.works(
+      entitlement.spell_for(call.terms, entitlement.billed_reading(mark, party)),
+      first,
+    )
+  }
+
+  prove counting.is_used(
+    entitlement.spells_for(call.terms, entitlement.readings_for(call.marks, party)),
+    first,
+  )
+  first
 }
 
 fn first_worked(holiday: Reading, work: Reading) -> Minute? {
