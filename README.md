@@ -81,7 +81,7 @@ first query that applies to it.
   calendar time. The mark still applies. The query says that, for the work to count at the used
   rate, the day belongs in the contract's calendar and the mark should go.
 
-**A confirmation** answers all of those for its mark, for both parties. It changes no bill, is saved,
+**A confirmation** answers all three for its mark, for both parties. It changes no bill, is saved,
 and lapses if either party's times change, by hand or through an edit to the diary. It outlasts a
 change of label, of terms or of other marks, even a holiday or work that's added inside the mark.
 
@@ -110,11 +110,11 @@ periods or "Completed loading" follow, it's charged through the night, with no q
 covers a whole day of calendar time.
 
 It also goes by words, which are listed in reading/cues.stet, and not by what they mean. One clause
-has to have both the verb and the work, so "Operations resumed" and "Gangs back" aren't restarts,
-and "Hot work commenced" is. Nor is one that's denied, still to come or only talked about, as in
-"Loading not resumed" or "Ready to start loading". If the clause names something else too, the verb
-has to stand next to a word such as "loading", as in "Day shift resumed loading". If it has an ending
-and a second time, as in "Loading commenced 0800 completed 1400", it needs a comma between them.
+has to have both the verb and the work, so "Hot work commenced" is a restart, and "Operations
+resumed" isn't. Nor is work that's denied or still to come, as in "Loading not resumed" or "Ready to
+start loading", or that's in a clause which forecasts, protests, remarks, claims or records. If the
+clause names something else too, the verb has to stand next to a word such as "loading", as in "Day
+shift resumed loading". "Loading commenced 0800 completed 1400" needs a comma after its first time.
 
 ## Times and dates
 

@@ -128,7 +128,7 @@ pub fn Account.new(call: Call, diary: Diary, events: [Reading]) -> Account {
     figures.case.last_entry == last.at
   }
 
-  // Where calendar time counts if it's used, no total is final on a guess at when it was.
+  // While used time counts for more, no final total charges a break or hides work unconfirmed.
   claim if result.is_final and call.terms.used_rate > entitlement.time_off_for(call.terms).rate {
     every mark in call.marks {
       every party: Party {

@@ -178,6 +178,8 @@ pub fn raise(call: Call, diary: Diary, found: [Reading], suggestions: [Reading])
     if query_about(mark, anchors) is some(query) { flawed.has(query) }
   }
 
+  // Without this step, the proof that each query is warranted takes a long search.
+  prove every query in flawed { is_warranted(query, call, diary, found, suggestions) }
   prove flawed.is_empty() == every mark in call.marks { query_about(mark, anchors) is none }
   prove endless.is_empty() == every event in suggestions { event.end is not none }
   queries + flawed + about_used_time(call, diary) + endless + about_lines(call, diary, found)
@@ -253,10 +255,6 @@ fn work_in_holiday(reading: Reading, call: Call, party: Party) -> Minute? {
     )
   }
 
-  prove counting.is_used(
-    entitlement.spells_for(call.terms, entitlement.readings_for(call.marks, party)),
-    first,
-  )
   first
 }
 
