@@ -9,23 +9,13 @@ Stet, whose pages are experimental and have been tried mostly in Chromium.
     stet prove
     stet release        # writes the site to site/dist
 
-## Questions for the owner
-
-The ticket on restarts could be read either way here. This is what the page does.
-
-1. **Does work "end on a restart" if it ends in the same minute, but on another phrase?** Yes. After
-   "1400 Stopped loading hold 1" and "1400 Commenced loading hold 2" on a Sunday, the first mark is
-   queried, since it runs from calendar time up to a restart.
-2. **Is a period "still under way" at a restart inside it?** No. "0800-1400 Loading" keeps the end
-   that it gives, and is queried if it runs from calendar time past the restart.
-
 ## Using it
 
 The page opens on a made-up call at Jurong Port, with five disputes and one query.
 
 1. **Paste a diary,** and enter the contract's terms: the time allowed (*laytime*), the daily rate
    for delay (*demurrage*) and for time saved (*despatch*), and how much of each stoppage counts.
-   Add its weekend, holidays and rules for the notice, if it has them.
+   Add its commission, weekend, holidays and rules for the notice, if it has them.
 2. **Mark events.** Click the phrase that starts one, then the phrase that ends it, and choose a
    label. Or take the page's suggestions. The mark labelled Laytime says when the clock runs.
 3. **Dispute a mark** to give the owners and the charterers their own label, rate, start or end,
@@ -39,6 +29,27 @@ Ctrl+Z undoes a change, and Escape gives up a pairing. The page asks before a re
 or a comment that's being typed, and before a save replaces what another tab has changed in the same
 field. A comment that hasn't been added goes when its mark does, and so does an edit when another
 tab deletes its call.
+
+## Commission
+
+**Commission** is what the charterers keep out of the demurrage that they pay. It's under "Contract
+terms", as a percentage from 0 to 10 with up to two decimals. Anything else is refused with a
+reason, and leaves the terms as they were. It starts at 0, as it does for a call that was saved
+without it. Like any term, it can be undone, and is kept with the call and in its file.
+
+**A bill of demurrage** is the gross amount, which is the time over the allowance at the daily rate,
+less the commission. That's the percentage of the gross amount, to the nearest cent, with half a
+cent going up. The bill and its commission add up to the gross amount exactly. Despatch bears none.
+
+**The gap and each dispute's three prices** are differences between such bills, wherever they're
+given. So the shares still add up to the gap, and conceding moves a bill by just the price shown. A
+price may be a cent away from the gross price less the percentage, and any part of it that's
+despatch bears none.
+
+**While it's above 0,** the page says beside each bill of demurrage that it's after commission, and
+gives the percentage. The statement lists it among the terms. For each party whose bill is
+demurrage, the document and the text give the gross amount, the commission and the net amount. At 0,
+the statement doesn't mention it.
 
 ## The contract's calendar
 
@@ -102,6 +113,13 @@ remove a mark that's there.
 resumed, recommenced or restarted. Under any terms, it starts a new suggestion of Cargo work, and
 suggested work from an earlier time that has no end yet ends on it. Restarts at the same time each
 have their own suggestion, and those end together.
+
+**Work ends on a restart** if it ends in the same minute, even on another phrase. After "1400
+Stopped loading hold 1" and "1400 Commenced loading hold 2" on a Sunday, the first mark is queried,
+since it runs from calendar time up to a restart.
+
+**A period keeps its own end** when a restart falls inside it. So "0800-1400 Loading" still ends at
+14:00, and is queried if it runs from calendar time past the restart.
 
 *Its limit* is that the page doesn't know when the work before a restart stopped, and only asks if
 there's a restart to show that it did. Work that ends in words it doesn't know, such as "Gangs off",
