@@ -11,6 +11,7 @@ import ./outcomes
 import ./pricing { Price }
 import ./queries { Query }
 import ./reckoning { Case, Reckoning }
+import ./terms { Terms }
 import ./verdicts { Verdict }
 
 pub data Issue { mark: Mark, price: Price, verdict: Verdict }
@@ -52,6 +53,9 @@ pub type Account {
       }
     }
   }
+  claim if @figures is some(figures) {
+    every party: Party { loses_only_commission(figures.of(party), @call.terms) }
+  }
   claim @is_final == @queries.is_empty()
   claim if @is_final { @figures is not none }
   claim if @is_final {
@@ -78,6 +82,14 @@ spec fn are_figures_of(figures: Figures, call: Call) -> Bool {
           == entitlement.time_used(call.terms, readings, case.last_entry)
         and figures.of(party).bill == entitlement.bill_for(call.terms, readings, case.last_entry)
     }
+}
+
+// No cent goes missing between the gross amount and the bill. Nothing comes off despatch, or off
+// any bill at 0%.
+spec fn loses_only_commission(reckoning: Reckoning, terms: Terms) -> Bool {
+  reckoning.bill + reckoning.commission == reckoning.gross
+    and (reckoning.bill > 0) == (reckoning.gross > 0)
+    and if reckoning.gross <= 0 or terms.commission == 0 { reckoning.bill == reckoning.gross }
 }
 
 // Each open dispute is there once, with its own price, and their shares make up the gap.

@@ -4,7 +4,7 @@ import ./calendar { Calendar, WeekTime, Weekday, WeeklyPeriod, holiday_on, janua
 import ./cases { Share, case_of, differing, event }
 import ./marks { Party, Position, Reading }
 import ./notice { NoonRule, OfficeHours }
-import ./terms { Clause, Hours, Label, Terms }
+import ./terms { Clause, Commission, Hours, Label, Terms }
 
 fn is_off(terms: Terms, minute: Int) -> Bool {
   date = Date.from_day_number(minute / 1440)
@@ -62,6 +62,14 @@ fn time_used(terms: Terms, readings: [Reading], end: Int) -> Int {
   used
 }
 
+// A minute over costs a dollar, and one saved earns another. So a tick is worth a cent either way.
+fn bill_of(terms: Terms, used: Int) -> Int {
+  gross = used - (terms.hours?.units else 0) * 60
+  if gross <= 0 { return gross }
+  (cents, rest) = (gross * terms.commission.units / 10_000, gross * terms.commission.units % 10_000)
+  gross - if rest >= 5000 { cents + 1 } else { cents }
+}
+
 // Times fall on a few hours, or a minute after, so that they often meet and just miss.
 type Few = Int where 0 <= it < 6
 type Day = Int where 0 <= it < 7
@@ -88,6 +96,7 @@ data Contract {
   work_starts_clock: Bool,
   days_allowed: Day,
   exceptions_end: Bool,
+  commission: Commission,
 }
 
 // A term that the page would refuse is left off.
@@ -98,6 +107,8 @@ fn Contract.terms(self) -> Terms {
   var terms = Terms {
     hours: Hours.units(@days_allowed * 2400),
     demurrage: 1440,
+    despatch: 1440,
+    commission: @commission,
     exceptions_end: @exceptions_end,
     calendar: Calendar { weekly },
     used_rate: @used_share.rate,
@@ -140,5 +151,6 @@ test "each party's clock agrees with a clerk who counts minute by minute" (
     run = case.reckon(readings).run
     expect run.laytime.start == min(start_of(terms, readings), end)
     expect run.used == time_used(terms, readings, end)
+    expect case.reckon(readings).bill == bill_of(terms, run.used)
   }
 }

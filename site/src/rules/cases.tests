@@ -3,7 +3,7 @@ import ./calendar { WeekTime, WeeklyPeriod }
 import ./clock { Minute, Rate }
 import ./marks { Anchor, Dispute, Mark, Position, Reading }
 import ./reckoning { Case }
-import ./terms { Clause, Hours, Label, Terms }
+import ./terms { Clause, Commission, Hours, Label, Terms }
 
 pub fn event(label: Label, from: Minute, to: Minute?) -> Reading {
   end = to.map(at => Anchor { at, words: "" })
@@ -48,6 +48,7 @@ pub data Drawn {
   stoppages: List<(DrawnSpell, DrawnSpell?)> where it.size <= 5,
   allowed_steps: Step,
   has_despatch: Bool,
+  commission: Commission,
   exceptions_end: Bool,
   weekly: DrawnSpell?,
   used_share: Share,
@@ -72,6 +73,7 @@ pub fn Drawn.case(self) -> Case {
   var terms = Terms {
     ..allowing(Hours.units(@allowed_steps * 25)),
     despatch: if @has_despatch { 720 } else { 0 },
+    commission: @commission,
     exceptions_end: @exceptions_end,
     used_rate: @used_share.rate,
     notice: Hours.units((@notice_steps else 0) * 10),

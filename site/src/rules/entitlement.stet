@@ -141,7 +141,7 @@ pub spec fn time_used(terms: Terms, readings: [Reading], last_entry: Minute) -> 
   counting.used_by(clock, spells_for(terms, readings), clock.end)
 }
 
-// In cents, and negative for despatch.
+// In cents before commission, and negative for despatch.
 pub spec fn charge_for(terms: Terms, used: Int) -> Int {
   opaque
 
@@ -150,8 +150,20 @@ pub spec fn charge_for(terms: Terms, used: Int) -> Int {
   if terms.demurrage is some(rate) { nearest(over * rate.units, 24 * 60 * 100) } else { 0 }
 }
 
-pub spec fn bill_for(terms: Terms, readings: [Reading], last_entry: Minute) -> Int {
+pub spec fn gross_for(terms: Terms, readings: [Reading], last_entry: Minute) -> Int {
   charge_for(terms, time_used(terms, readings, last_entry))
+}
+
+// Only demurrage bears it. The percentage is kept in hundredths.
+pub spec fn commission_for(terms: Terms, gross: Int) -> Int {
+  opaque
+
+  if gross > 0 { nearest(gross * terms.commission.units, 100 * 100) } else { 0 }
+}
+
+pub spec fn bill_for(terms: Terms, readings: [Reading], last_entry: Minute) -> Int {
+  gross = gross_for(terms, readings, last_entry)
+  gross - commission_for(terms, gross)
 }
 
 // A party is billed on what it says, unless the dispute has been settled for the other.

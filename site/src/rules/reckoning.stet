@@ -30,8 +30,8 @@ pub fn Case.of(terms: Terms, marks: [Mark], last_entry: Minute) -> Case? {
   Case { terms, tariff: try terms.tariff(), marks, last_entry }
 }
 
-// `bill` is in cents, and is negative for despatch.
-pub data Reckoning { run: Run, bill: Int }
+// The amounts are in cents. `gross` and `bill` are negative for despatch.
+pub data Reckoning { run: Run, gross: Int, commission: Int, bill: Int }
 
 pub fn Case.readings(self, party: Party) -> List<Reading> {
   claim result == entitlement.readings_for(@marks, party)
@@ -47,6 +47,8 @@ pub spec fn Case.bill_on(self, readings: [Reading]) -> Int {
 pub spec fn Case.is_reckoned(self, reckoning: Reckoning, readings: [Reading]) -> Bool {
   run = reckoning.run
   run.used == entitlement.time_used(@terms, readings, @last_entry)
+    and reckoning.gross == entitlement.gross_for(@terms, readings, @last_entry)
+    and reckoning.commission == entitlement.commission_for(@terms, reckoning.gross)
     and reckoning.bill == @bill_on(readings)
     and readings.first_where(reading => reading.label == :laytime) is some(laytime)
     and run.laytime == entitlement.clock_for(
@@ -96,7 +98,8 @@ pub fn Case.reckon(self, readings: [Reading]) -> Reckoning {
 
   spells = @spells(readings)
   run = clock.run(@laytime(readings, spells), spells)
-  Reckoning { run, bill: @tariff.bill(run.used) }
+  gross = @tariff.gross(run.used)
+  Reckoning { run, gross, commission: @tariff.commission_on(gross), bill: @tariff.bill(run.used) }
 }
 
 // The clock that the laytime reading gives, if the work is that in `spells`.

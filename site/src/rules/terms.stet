@@ -20,6 +20,10 @@ pub type Tonnes = Thousandths where 0 <= it <= 1_000_000, "Enter from 0 to 1,000
 pub type TonnesPerDay = Int
   where 100 <= it <= 1_000_000, "Enter from 100 to 1,000,000 tonnes a day."
 
+// The percentage of demurrage that the charterers keep.
+pub type Commission = Hundredths
+  where 0 <= it <= 10, "Enter from 0 to 10%, with up to two decimals."
+
 pub table Currency | code: Str {
   usd              | "USD"
   sgd              | "SGD"
@@ -57,6 +61,7 @@ pub data Terms {
   currency: Currency = :usd,
   demurrage: DayRate? = none,
   despatch: DayRate = 0,
+  commission: Commission = 0,
   exceptions_end: Bool = true,
   clauses: Map<Label, Clause> = Map(),
   calendar: Calendar = Calendar {},
@@ -111,23 +116,50 @@ pub fn Terms.allowance(self) -> Ticks? {
 }
 
 // The terms that price a call, once they have all been entered.
-pub data Tariff { allowance: Ticks, demurrage: DayRate, despatch: DayRate }
+pub data Tariff { allowance: Ticks, demurrage: DayRate, despatch: DayRate, commission: Commission }
 
 pub spec fn is_tariff_of(tariff: Tariff, terms: Terms) -> Bool {
   tariff.allowance == entitlement.minutes_allowed(terms) * 100
     and terms.demurrage == tariff.demurrage
     and terms.despatch == tariff.despatch
+    and terms.commission == tariff.commission
 }
 
 pub fn Terms.tariff(self) -> Tariff? {
   claim (result is not none) == entitlement.is_complete(self)
   claim if result is some(tariff) { is_tariff_of(tariff, self) }
 
-  Tariff { allowance: try @allowance(), demurrage: try @demurrage, despatch: @despatch }
+  Tariff {
+    allowance: try @allowance(),
+    demurrage: try @demurrage,
+    despatch: @despatch,
+    commission: @commission,
+  }
 }
 
 // What the charterers owe, in cents. It's negative when the owners owe despatch for time saved.
 pub fn Tariff.bill(self, used: Ticks) -> Int {
+  spec gross = @gross(used)
+  claim result + @commission_on(gross) == gross
+  claim if gross <= 0 or @commission == 0 { result == gross }
+
+  // Commission never adds to a bill, or takes the whole of one.
+  claim if gross > 0 { 0 < result <= gross }
+
+  amount = @gross(used)
+  amount - @commission_on(amount)
+}
+
+// What's kept out of a gross amount, in cents. Despatch bears none.
+pub fn Tariff.commission_on(self, gross: Int) -> Int {
+  claim result == if gross > 0 { entitlement.nearest(gross * @commission.units, 10_000) } else { 0 }
+
+  if gross <= 0 { return 0 }
+  (gross * @commission.units + 5000) / 10_000
+}
+
+// The bill before commission.
+pub fn Tariff.gross(self, used: Ticks) -> Int {
   // Time is paid for pro rata, to the nearest cent.
   spec day_rate = if used > @allowance { @demurrage } else { @despatch }
   claim (result * 144_000 - (used - @allowance) * day_rate.units).abs() <= 72_000

@@ -1,4 +1,9 @@
-const three_days = Tariff { allowance: 72 * 6000, demurrage: 24_000, despatch: 12_000 }
+const three_days = Tariff {
+  allowance: 72 * 6000,
+  demurrage: 24_000,
+  despatch: 12_000,
+  commission: 0,
+}
 
 test "delay is billed by the minute, and time saved earns despatch" {
   expect three_days.bill(72 * 6000) == 0
@@ -8,8 +13,9 @@ test "delay is billed by the minute, and time saved earns despatch" {
 }
 
 test "the largest bill doesn't overflow" {
-  dearest = Tariff { allowance: 0, demurrage: 1_000_000, despatch: 0 }
+  dearest = Tariff { allowance: 0, demurrage: 1_000_000, despatch: 0, commission: 0 }
   expect dearest.bill(7_000_000_000) == 4_861_111_111_111
+  expect Tariff { ..dearest, commission: 10 }.bill(7_000_000_000) == 4_375_000_000_000
 }
 
 test "the allowance is a number of hours, or the cargo at a daily rate" {
