@@ -36,3 +36,15 @@ pub fn paste_call(tab: BrowserTab, vessel: Str, diary: Str) {
   paste_diary(tab, diary)
   tab.click("Start marking")
 }
+
+// Saves the open call as a file, and opens that in another browser.
+pub fn open_elsewhere(clerk: BrowserTab) -> BrowserTab {
+  clerk.click("Calls")
+  clerk.click("Save this call as a file")
+  broker = open_tab("/", browser: "broker")
+  broker.resize(1440, 900)
+  broker.add_file("call.json", "application/json", clerk.downloads()[0].text())
+  broker.click("Paste a diary")
+  broker.type(css("input[type=file]"), "call.json")
+  broker
+}

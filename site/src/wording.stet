@@ -3,7 +3,7 @@ import time { Date }
 import ./rules/calendar { Holiday, WeeklyPeriod }
 import ./rules/clock { Minute, full_rate }
 import ./rules/notice { NoonRule, OfficeHours }
-import ./rules/terms { Currency, minutes_per_day }
+import ./rules/terms { Commission, Currency, minutes_per_day }
 
 const weekdays: List<Text> = ["Mon", "Tue", "Wed", "Thu", "Fri", "Sat", "Sun"]
 
@@ -81,6 +81,10 @@ pub fn change(cents: Int) -> Text {
 
 pub fn money(cents: Int, currency: Currency) -> Text { "{currency.code} {amount(cents)}" }
 
+pub fn percentage(commission: Commission) -> Text {
+  "{commission.text().without_trailing_zeros()}%"
+}
+
 test "times are written as a clerk would" {
   monday: Minute = 20_822 * 1440
   expect day_and_year(monday) == "Mon 4 Jan 2027"
@@ -96,4 +100,9 @@ test "a length of time keeps its fraction of a minute" {
 test "money has its commas, cents and sign" {
   expect money(123_456_705, :sgd) == "SGD 1,234,567.05"
   expect [-5, 0, 100].map(change) == ["−0.05", "0.00", "+1.00"]
+}
+
+test "a percentage has only the decimals that it needs" {
+  given: List<Commission> = [0.05, 1.25, 2.5, 10]
+  expect given.map(percentage) == ["0.05%", "1.25%", "2.5%", "10%"]
 }

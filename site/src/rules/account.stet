@@ -29,6 +29,11 @@ pub fn Figures.gap(self) -> Int {
   @owners.bill - @charterers.bill
 }
 
+// It does even where the bill is so small that the commission comes to nothing.
+pub fn Figures.bears_commission(self, party: Party) -> Bool {
+  @case.terms.commission > 0 and @of(party).bill > 0
+}
+
 pub fn Figures.issue(self, mark_id: Int) -> read Issue? {
   @issues.first_where(issue => issue.mark.id == mark_id)
 }

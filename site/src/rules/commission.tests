@@ -1,4 +1,5 @@
 // What the charterers keep out of demurrage, and what that does to the gap and the prices.
+import json
 import ../example
 import ./call { Call }
 import ./cases { agreed, allowing, case_of, denied }
@@ -64,4 +65,11 @@ test "a dispute over a cent that the commission takes doesn't change the bill" {
   terms = Terms { hours: 2, demurrage: 14.40, commission }
   case = case_of(terms, [agreed(:laytime, 0, 125), denied(:rain, 10, 11)])
   expect verdicts.judge(case, case.marks[1], pricing.price(case).prices[1]) == verdict
+}
+
+test "a file doesn't open with a commission that the page would refuse" {
+  file = json.encode(example_at(2.5))
+  expect json.try_decode<Call>(file)?.terms.commission == 2.5
+  changed = file.replace(`"commission":2.50`, `"commission":` + each("10.01", "-1", "1.255"))
+  expect json.try_decode<Call>(changed) is none
 }

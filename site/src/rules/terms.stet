@@ -24,6 +24,13 @@ pub type TonnesPerDay = Int
 pub type Commission = Hundredths
   where 0 <= it <= 10, "Enter from 0 to 10%, with up to two decimals."
 
+// Some phones' keypads have only a comma for the decimal mark. "1,000" has too many decimals.
+pub fn parse_commission(typed: Str) -> Commission? {
+  figures = typed.trim().trim_suffix("%").trim().replace(",", ".")
+  if figures.cut('.').1 is some(decimals) and decimals.size > 2 { return none }
+  Commission.of(try Hundredths.read(figures))
+}
+
 pub table Currency | code: Str {
   usd              | "USD"
   sgd              | "SGD"

@@ -41,3 +41,9 @@ test "a clause replaces a label's usual rate, but can't make an exception of no 
   expect terms.clause(:rain).rate == 50 and terms.clause(:shifting).rate == 0
   expect terms.clause(:no_exception).rate == 100
 }
+
+test "a commission is a percentage from 0 to 10, with up to two decimals" {
+  expect ["0", "10.00", "1.25", ".5", " 2.5 % ", "2,5"].filter_map(parse_commission)
+    == [0, 10, 1.25, 0.5, 2.5, 2.5]
+  expect parse_commission(each("10.01", "-0.01", "−1", "1.255", "1,000", "1.2.5", "%", "")) is none
+}

@@ -58,3 +58,16 @@ test "an old call keeps its work that runs past a restart, which is queried" {
   tab.click("Open Cargo work, Sun 10 Jan 08:00")
   expect tab.has_text(css(".readings"), "Tue 12 Jan 18:00")
 }
+
+test "a call that was saved before there was commission opens at 0%" {
+  tab = open_blank_tab()
+  tab.resize(1440, 900)
+  tab.store(
+    :local,
+    "port-calls",
+    `{"next_id": 2, "calls": [{"id": 1, "call": ` + call_without_calendar + "}]}",
+  )
+  tab.visit("/")
+  tab.click("Contract terms")
+  expect bills(tab) == ["30,600.00", "16,200.00", "14,400.00"] and tab.value("Commission") == "0.00"
+}

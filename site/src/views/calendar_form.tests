@@ -1,5 +1,5 @@
-import test_tabs { BrowserTab, css, open_tab, role }
-import ../helpers { bills, enter, open_example, paste_call, standing }
+import test_tabs { BrowserTab, css, role }
+import ../helpers { bills, enter, open_elsewhere, open_example, paste_call, standing }
 import ../rules/weekend
 
 with test_tabs
@@ -29,17 +29,6 @@ test "the weekend outlasts a reload, and goes with the call's file" {
   clerk.reload()
   expect bills(clerk)[0] == "7,800.00" and standing(clerk) == "Final"
   expect bills(open_elsewhere(clerk))[0] == "7,800.00"
-}
-
-fn open_elsewhere(clerk: BrowserTab) -> BrowserTab {
-  clerk.click("Calls")
-  clerk.click("Save this call as a file")
-  broker = open_tab("/", browser: "broker")
-  broker.resize(1440, 900)
-  broker.add_file("call.json", "application/json", clerk.downloads()[0].text())
-  broker.click("Paste a diary")
-  broker.type(css("input[type=file]"), "call.json")
-  broker
 }
 
 test "each of the other terms moves the bill, and goes with the file too" {

@@ -46,6 +46,11 @@ view Bill(party: Party, figures: Figures) {
   <div data-party={party}>
     <dt>"{party.title}' reading"</dt>
     <Amount cents={@reckoning.bill}/>
+    if figures.bears_commission(party) {
+      <dd class="commission">
+        "After {wording.percentage(figures.case.terms.commission)} commission"
+      </dd>
+    }
     <dd>{explain.who_pays(@reckoning.bill)}</dd>
     <dd>{explain.time_balance(@reckoning)}</dd>
   </div>

@@ -1,5 +1,6 @@
 // The contract's terms. Each takes effect as soon as it's entered.
-import ../rules/terms { Clause, Currency, Label, Terms }
+import widgets/toasts
+import ../rules/terms { Clause, Currency, Label, Terms, parse_commission }
 import ../state/desk
 import ../wording
 import ./calendar_form { CalendarTime, ClockStart }
@@ -93,8 +94,34 @@ view Rates() {
         on.change={desk.change_terms(it => it.despatch = value)}
       />
     </label>
+    <CommissionField/>
     <ExceptionsSwitch label="Exceptions end when the allowance runs out"/>
   </fieldset>
+}
+
+// This reads its own text, since a number's field wouldn't say why it had refused an entry.
+view CommissionField() {
+  fn store(typed: Str) {
+    if parse_commission(typed) is some(commission) {
+      desk.change_terms(it => it.commission = commission)
+    } else {
+      toasts.show("Commission has to be from 0 to 10%, with up to two decimals.", kind: :error)
+    }
+  }
+
+  <label>
+    "Commission"
+    <span class="input">
+      <input
+        inputmode="decimal"
+        aria-label="Commission"
+        data-tip="What charterers keep out of the demurrage that they pay."
+        value={@terms.commission.text()}
+        on.change={store(value)}
+      />
+      <span>"%"</span>
+    </span>
+  </label>
 }
 
 pub view ExceptionsSwitch(label: Str) {
