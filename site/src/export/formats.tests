@@ -6,6 +6,7 @@ import ../reading/lists { call_with }
 import ../rules/calendar { january }
 import ../rules/call { Call }
 import ../rules/cases { Drawn }
+import ../rules/commission { example_at, short_call }
 import ../rules/marks { Anchor, Comment }
 import ../rules/notice { noon_terms, office_terms, tendered_at }
 import ../rules/terms { Clause, Terms }
@@ -127,6 +128,13 @@ fn cents_in(text: Str) -> Int? {
   figures.replace("−", "-").replace(",", "").replace(".", "").to_int()
 }
 
+// The amounts that the document gives under a name.
+fn amounts_in(html: Str, name: Str) -> List<Int> {
+  html.split_text("<dt>{name}</dt><dd>")
+    .list()[1..]
+    .filter_map(rest => cents_in(rest.replace("<b>", "").replace("</b>", "").cut('<').0))
+}
+
 test "every file has each dispute's prices and each comment, whatever the call" (
   drawn: Drawn,
   remarks: List<(u8, Party?, Remark)>,
@@ -173,10 +181,7 @@ test "every file has each dispute's prices and each comment, whatever the call" 
     )
     expect text.lines().filter_map(line => cents_in(try line.strip_prefix("- {name}: ")))
       == expected
-    expect html.split_text("<dt>{name}</dt><dd>")
-        .list()[1..]
-        .filter_map(rest => cents_in(rest.replace("<b>", "").replace("</b>", "").cut('<').0))
-      == expected
+    expect amounts_in(html, name) == expected
     expect rows[1..].filter_map(row => row[4 + column].replace(".", "").to_int()) == expected
   }
 
@@ -411,4 +416,82 @@ test "the queries on used time are listed until their marks are confirmed" {
   expect plain_text(written).contains(question) and document(written).into_text().contains(question)
   call.change_mark(id, mark => mark.confirm_work())
   expect not plain_text(statement_of(call)).contains("Queries to answer")
+}
+
+test "each bill of demurrage is given before and after commission" {
+  written = statement_of(example_at(2.5))
+  expect states(example_at(2.5), "Commission", "2.5% of demurrage")
+  expect plain_text(written).contains("""
+    - Owners' reading: USD 31,687.50 (provisional). Demurrage, paid by charterers. 4d 08h 30m used, 1d 08h 30m over.
+    - Charterers' reading: USD 21,450.00 (provisional). Demurrage, paid by charterers. 3d 22h 00m used, 22h 00m over.
+    - Between them: USD 10,237.50 (provisional). 3 of 5 disputes change the bill.
+
+    COMMISSION
+    Charterers keep 2.5% of demurrage. The bills, the gap and the disputes' prices are after that.
+
+    Owners' reading
+    - Gross amount: USD 32,500.00
+    - Less commission: USD 812.50
+    - Net amount: USD 31,687.50 (provisional)
+
+    Charterers' reading
+    - Gross amount: USD 22,000.00
+    - Less commission: USD 550.00
+    - Net amount: USD 21,450.00 (provisional)
+    """)
+  html = document(written).into_text()
+  expect amounts_in(html, "Gross amount") == [32_500_00, 22_000_00]
+  expect amounts_in(html, "Less commission") == [812_50, 550_00]
+  expect amounts_in(html, "Net amount") == [31_687_50, 21_450_00]
+}
+
+test "the disputes' prices are after commission in every file" {
+  (account, figures) = account_of(example_at(2.5))
+  rows = csv.rows(spreadsheet(account, figures), ',')
+  expect rows.all(row => row.size == 10)
+  expect rows[1..].map(row => "{row[2]}: {row[4..7].join(" ")}") == [
+    "Changes the bill: 1462.50 -1462.50 1462.50",
+    "Makes no difference: 0.00 0.00 0.00",
+    "Changes the bill: 2925.00 -2925.00 2925.00",
+    "Changes the bill: 5850.00 -5850.00 3900.00",
+    "Makes no difference: 0.00 0.00 0.00",
+  ]
+  (name, expected) = each<(Text, List<Int>)>(
+    ("Share of gap", [1462_50, 0, 2925_00, 5850_00, 0]),
+    ("If owners concede", [-1462_50, 0, -2925_00, -5850_00, 0]),
+    ("If charterers concede", [1462_50, 0, 2925_00, 3900_00, 0]),
+  )
+  written = statement.write(account, figures)
+  expect amounts_in(document(written).into_text(), name) == expected
+  expect plain_text(written)
+      .lines()
+      .filter_map(line => cents_in(try line.strip_prefix("- {name}: ")))
+    == expected
+}
+
+test "a final statement gives the commission as it was rounded" {
+  expect plain_text(statement_of(short_call(24, 1.25))).count("""
+    - Gross amount: USD 610.00
+    - Less commission: USD 7.63
+    - Net amount: USD 602.37
+
+    """)
+    == 2
+}
+
+test "despatch has nothing taken off, though the commission is among the terms" {
+  text = plain_text(statement_of(short_call(26, 1.25)))
+  expect text.contains("\nFinal\n") and text.count("USD 295.00. Despatch, paid by owners.") == 2
+  expect states(short_call(26, 1.25), "Commission", "1.25% of demurrage")
+  expect text.lower_ascii().count("commission") == 1
+
+  var call = example_at(2.5)
+  (call.terms.basis, call.terms.hours) = (:hours, 100)
+  expect amounts_in(document(statement_of(call)).into_text(), "Gross amount") == [2500_00]
+}
+
+test "at 0%, the statement doesn't mention commission" {
+  written = statement_of(example.call())
+  file = each(plain_text(written), document(written).into_text()).lower_ascii()
+  expect not file.contains("commission") and not file.contains("gross")
 }

@@ -74,6 +74,21 @@ spec fn has_bills(entry: Entry, figures: Figures, is_final: Bool) -> Bool {
     and entry.facts[2].lead == "{wording.money(figures.gap().abs(), currency)}{caveat}. "
 }
 
+// A party's gross amount, commission and net amount, which is called provisional unless it's final.
+spec fn has_deduction(entry: Entry, figures: Figures, party: Party, is_final: Bool) -> Bool {
+  opaque
+
+  (reckoning, currency) = (figures.of(party), figures.case.terms.currency)
+  caveat = if is_final { "" } else { " (provisional)" }
+  entry.title == "{party.title}' reading"
+    and entry.facts.size == 3
+    and entry.facts[0] == Fact { name: "Gross amount", value: wording.money(reckoning.gross, currency) }
+    and entry.facts[1]
+      == Fact { name: "Less commission", value: wording.money(reckoning.commission, currency) }
+    and entry.facts[2]
+      == Fact { name: "Net amount", lead: "{wording.money(reckoning.bill, currency)}{caveat}" }
+}
+
 spec fn has_fact(sections: [Section], title: Str, name: Str, value: Str) -> Bool {
   any section in sections {
     section.title == title and any entry in section.entries {
@@ -86,6 +101,24 @@ pub fn write(account: Account, figures: Figures) -> Statement {
   claim result.is_final == account.is_final
   claim any section in result.sections {
     section.entries is [entry] and has_bills(entry, figures, account.is_final)
+  }
+
+  // Commission is set out for each bill of demurrage, and for no other.
+  claim every party: Party {
+    if figures.case.terms.commission > 0 and figures.of(party).bill > 0 {
+      any section in result.sections {
+        section.title == "Commission" and any entry in section.entries {
+          has_deduction(entry, figures, party, account.is_final)
+        }
+      }
+    }
+  }
+
+  claim every section in result.sections {
+    if section.title == "Commission" {
+      figures.case.terms.commission > 0
+        and section.entries.size == Int(figures.owners.bill > 0) + Int(figures.charterers.bill > 0)
+    }
   }
 
   claim figures.issues.is_empty()
@@ -138,6 +171,13 @@ pub fn write(account: Account, figures: Figures) -> Statement {
     },
     Section { title: "The bill", entries: [bill_entry(figures, account.is_final)] },
     Section {
+      title: "Commission",
+      note: "Charterers keep {wording.percentage(agreed.commission)} of demurrage. The bills, the gap and the disputes' prices are after that.",
+      entries: Party.all
+        .filter(party => figures.bears_commission(party))
+        .map(party => commission_entry(figures, party, account.is_final)),
+    },
+    Section {
       title: "Not counted",
       note: "The diary suggests these {kinds}, but they're neither marked nor turned down.",
       entries: listing(uncounted.map(event => fact(event.label.title, passage(event)))),
@@ -164,17 +204,17 @@ pub fn write(account: Account, figures: Figures) -> Statement {
     Section { title: "Terms", entries: [terms_entry(figures)] },
   ]
 
-  prove has_disputes(sections[4], figures)
+  prove has_disputes(sections[5], figures)
   prove every mark in settled {
-    any entry in sections[5].entries { has_comments(entry, mark) }
-  }
-
-  prove every mark in remarked {
     any entry in sections[6].entries { has_comments(entry, mark) }
   }
 
+  prove every mark in remarked {
+    any entry in sections[7].entries { has_comments(entry, mark) }
+  }
+
   kept = sections.filter(section => not section.entries.is_empty())
-  prove every index in 1..7 {
+  prove every index in 1..8 {
     sections[index].entries.is_empty() or kept.has(sections[index])
   }
 
@@ -228,6 +268,21 @@ fn bill_entry(figures: Figures, is_final: Bool) -> Entry {
   gap = "{wording.money(figures.gap().abs(), currency)}{caveat}. "
   facts.push(Fact { name: "Between them", lead: gap, value: "{explain.disputes(figures)}." })
   Entry { facts }
+}
+
+fn commission_entry(figures: Figures, party: Party, is_final: Bool) -> Entry {
+  claim has_deduction(result, figures, party, is_final)
+
+  (reckoning, currency) = (figures.of(party), figures.case.terms.currency)
+  caveat = if is_final { "" } else { " (provisional)" }
+  Entry {
+    title: "{party.title}' reading",
+    facts: [
+      fact("Gross amount", wording.money(reckoning.gross, currency)),
+      fact("Less commission", wording.money(reckoning.commission, currency)),
+      Fact { name: "Net amount", lead: "{wording.money(reckoning.bill, currency)}{caveat}" },
+    ],
+  }
 }
 
 fn issue_entry(issue: Issue, terms: Terms) -> Entry {
@@ -318,6 +373,12 @@ fn terms_entry(figures: Figures) -> Entry {
   facts.extend([
     fact("Demurrage", "{wording.money(tariff.demurrage.units, agreed.currency)} a day, pro rata"),
     fact("Despatch", "{wording.money(tariff.despatch.units, agreed.currency)} a day, pro rata"),
+  ])
+  if agreed.commission > 0 {
+    facts.push(fact("Commission", "{wording.percentage(agreed.commission)} of demurrage"))
+  }
+
+  facts.extend([
     fact(
       "Exceptions",
       if agreed.exceptions_end {
