@@ -33,9 +33,10 @@ tab deletes its call.
 ## Commission
 
 **Commission** is what the charterers keep out of the demurrage that they pay. It's under "Contract
-terms", as a percentage from 0 to 10 with up to two decimals. Anything else is refused with a
-reason, and leaves the terms as they were. It starts at 0, as it does for a call that was saved
-without it. Like any term, it can be undone, and is kept with the call and in its file.
+terms", as a percentage from 0 to 10 with up to two decimals, such as "2.5", "2,5" or "2.5%".
+Anything else, even a blank, is refused with a reason, and leaves the terms as they were. It starts
+at 0, as it does for a call that was saved without it. Like any term, it can be undone, and is kept
+with the call and in its file.
 
 **A bill of demurrage** is the gross amount, which is the time over the allowance at the daily rate,
 less the commission. That's the percentage of the gross amount, to the nearest cent, with half a
@@ -287,12 +288,16 @@ site/src/rules/entitlement.stet, and a minute at a time in counting.stet, apart 
   party's reading has Cargo work, or exceptions have ended.
 - Without the calendar's terms, the clock starts when the hours of notice are up, and only marks
   slow it. That an older call opens with those terms off is only tested.
-- The bill is the time over or under the allowance, pro rata to the nearest cent. More time never
-  costs less, and nobody pays demurrage within the allowance.
+- The gross amount is the time over or under the allowance, pro rata to the nearest cent. The
+  commission is the contract's percentage of gross demurrage, to the nearest cent, with half a cent
+  going up. More time never costs less, and nobody pays demurrage within the allowance.
+- A bill and its commission add up to the gross amount exactly. Nothing comes off despatch, or off
+  any bill at 0%. Reading the percentage as it's typed, and that an older call opens at 0%, are only
+  tested.
 - The bills and clocks that the page is given to show are those of the call's own terms and marks,
   whatever order they were marked in. There are bills as soon as there are terms and laytime.
 
-*Disputes*
+*Disputes,* whose prices are all after commission
 
 - Each open dispute is priced once. A concession's price is how far that party's bill moves when it
   gives way on that mark alone. Conceding does just that, and leaves the other party's bill alone.
@@ -342,6 +347,8 @@ site/src/rules/entitlement.stet, and a minute at a time in counting.stet, apart 
 
 - It has both bills and the gap, each called provisional unless it's final. It has every open
   dispute, with its verdict and its three prices, and every comment on any mark.
+- While commission is above 0, it has the gross amount, the commission and the net amount for each
+  party whose bill is demurrage, and for no other. At 0 it has no such section.
 - It names every suggestion that's left, if its clause counts less than 100%. It names those of
   Cargo work while the used rate is above Holiday's, or work can start the clock.
 
@@ -379,7 +386,7 @@ so a file with a term that the page would refuse doesn't open.
   shifts may have no end and whose holidays may be noted, have to be provisional or else billed for
   just the calendar time that was worked.
 - That the calendar's weekdays are the real ones. Generated contracts are compared with a count that
-  goes through the dates a minute at a time.
+  goes through the dates a minute at a time, and with the bill after commission that follows.
 - That the statement gives the ends of marks that are on flagged lines, and each mark's own rate.
 
 ## What the brief left open

@@ -158,6 +158,8 @@ pub spec fn gross_for(terms: Terms, readings: [Reading], last_entry: Minute) -> 
 pub spec fn commission_for(terms: Terms, gross: Int) -> Int {
   opaque
 
+  claim if gross > 0 and terms.commission > 0 { 0 <= result < gross } else { result == 0 }
+
   if gross > 0 { nearest(gross * terms.commission.units, 100 * 100) } else { 0 }
 }
 
