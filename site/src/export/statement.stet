@@ -82,7 +82,8 @@ spec fn has_deduction(entry: Entry, figures: Figures, party: Party, is_final: Bo
   caveat = if is_final { "" } else { " (provisional)" }
   entry.title == "{party.title}' reading"
     and entry.facts.size == 3
-    and entry.facts[0] == Fact { name: "Gross amount", value: wording.money(reckoning.gross, currency) }
+    and entry.facts[0]
+      == Fact { name: "Gross amount", value: wording.money(reckoning.gross, currency) }
     and entry.facts[1]
       == Fact { name: "Less commission", value: wording.money(reckoning.commission, currency) }
     and entry.facts[2]
