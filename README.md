@@ -272,8 +272,14 @@ These are in the document and the text, and don't hold up the total.
 
 ## The rules, and how they're checked
 
-**Proved,** for every input. What the terms and marks mean is written out in
-site/src/rules/entitlement.stet, and a minute at a time in counting.stet, apart from the code.
+**Proved,** for every input, are the rules below. What the terms and marks mean is written out apart
+from the code, in site/src/rules/entitlement.stet, and a minute at a time in counting.stet.
+
+*Reading the diary isn't proved.* Finding its days, times, events and restarts, and which lines to
+query, is only tested. So "Final" means that no query is left, and not that the diary was read
+rightly. Check each suggestion, and the day that each line is put on. REVIEWS.md has diaries that
+get a wrong Final bill. Nor do the proofs cover the page's buttons and drawing, or rule out its
+stopping with an error.
 
 *The clock and the bill*
 
@@ -287,15 +293,14 @@ site/src/rules/entitlement.stet, and a minute at a time in counting.stet, apart 
 - Calendar time counts as that section says too. It counts above Holiday's rate only where that
   party's reading has Cargo work, or exceptions have ended.
 - Without the calendar's terms, the clock starts when the hours of notice are up, and only marks
-  slow it. That an older call opens with those terms off is only tested.
+  slow it.
 - The gross amount is the time over or under the allowance, pro rata to the nearest cent. The
   commission is the contract's percentage of gross demurrage, to the nearest cent, with half a cent
   going up. More time never costs less, and nobody pays demurrage within the allowance.
 - A bill and its commission add up to the gross amount exactly. Nothing comes off despatch, or off
-  any bill at 0%. Reading the percentage as it's typed, and that an older call opens at 0%, are only
-  tested.
-- The bills and clocks that the page is given to show are those of the call's own terms and marks,
-  whatever order they were marked in. There are bills as soon as there are terms and laytime.
+  any bill at 0%. Reading the percentage as it's typed is only tested.
+- The bills and clocks come from the call's own terms and marks, whatever order those were marked
+  in. There are bills as soon as there are terms and laytime.
 
 *Disputes,* whose prices are all after commission
 
@@ -303,45 +308,54 @@ site/src/rules/entitlement.stet, and a minute at a time in counting.stet, apart 
   gives way on that mark alone. Conceding does just that, and leaves the other party's bill alone.
 - A share is how far the bill moves as that mark goes the owners' way, in order of time. The shares
   add up to the gap between the two bills exactly, and an agreed mark has none.
-- A dispute is said to change the bill exactly when one of its prices isn't nothing. One that "makes
-  no difference" makes none, whichever party wins each of the others, and that's never said of one
-  that lacks an end. While other queries are open, it holds of the marks as they stand. Which reason
-  is given is only tested.
-- Settling a dispute keeps what both parties said. Moving one party's start or end leaves the
-  other's alone, except that an end which it lacked is given to both.
+- A dispute is said to change the bill exactly when one of its prices isn't zero. One that "makes no
+  difference" makes none, whoever wins each of the others, as long as the marks and terms stay as
+  they are. That's never said of one that lacks an end. Which reason is given is only tested.
+- Settling a dispute keeps both parties' readings. Moving one party's start or end leaves the
+  other's alone, unless the other had no end, when it gets the same one.
 
 *Queries*
 
-- A total is final exactly when the terms are entered, laytime is marked, no timed line lacks a
-  date, no line is left to query, no suggested event lacks an end, and each billed reading has an
-  end no earlier than its start, with both ends in the diary or typed by the clerk, and isn't in
-  doubt, and no mark is left to confirm. So it does become final once those are answered. Which
-  marks have to be confirmed is proved, and that each is asked about once. Which of the three
-  queries it gets, what that quotes, and which lines call for a query, are only tested.
+- A total is final exactly when all of these hold, and every query is about one that doesn't:
+  - The terms are entered, and laytime is marked.
+  - Every timed line has a date, and every queried line has been answered.
+  - Every suggestion that's left has an end. It needn't be marked.
+  - In both bills, every mark has an end that's no earlier than its start. Both ends are in the
+    diary or were typed by the clerk, and the mark isn't in doubt.
+  - No mark is waiting to be confirmed, under "Work isn't assumed". Each is asked about once. Which
+    of the three queries it gets, and what that quotes, are only tested.
 - While the used rate is above Holiday's, no total is final if, for either party, unconfirmed Cargo
-  work runs from calendar time up to a restart, or an unconfirmed Holiday mark covers used time.
-  Finding the restarts is only tested.
-- Confirming a mark changes nothing else in it, and so no bill. Moving an end, withdrawing a dispute
-  or editing the diary makes that lapse exactly when either party's times change.
-- Answering that a line is right answers no other line, and changes nothing else in the call, so no
-  bill. An edit adds no answer, and passes none to a line with other words. That an answer stays on
-  its own line, among others with the same words, is only tested.
-- A mark that has no end, or ends before it starts, gets a query and deducts nothing. Every query is
-  about something that's really missing.
-- An event that has been found stays suggested until a suggestion on its phrase is turned down, or a
-  mark starts there that isn't just another event's. Marks of cargo work hide no event of another
-  kind. Laytime stays until it's marked. Finding the events is only tested.
-- An edit to the diary keeps every mark, with its labels, rates, dispute and comments. An end only
-  leaves a phrase that has gone, for one with the same time or the same words. A mark that has an
-  end never moves onto an event that's newly found to have none, or stretches over one more phrase
-  with its own words. Noticing the same kind of event in other words is only tested, and so is that
-  a real correction is followed.
-- A mark that has an end, and matched a found event in its label, start and end before an edit,
-  still matches one afterwards or else is in doubt. An edit that changes no phrase or event raises
-  no doubt. Doubting a mark that the clerk had paired or labelled differently is only tested.
-- Bringing an older call up to date keeps every mark, with its times, labels, rates, dispute and
-  comments. That each then quotes the right phrase, and that the page shows the same bills, is only
-  tested.
+  work runs from calendar time up to a restart that the page has found, or an unconfirmed Holiday
+  mark covers used time.
+- Confirming a mark changes no bill. When an end is moved, a dispute is withdrawn or the diary is
+  edited, the confirmation lapses exactly if either party's times change.
+- Answering that a line is right answers no other line, and changes no bill. An edit to the diary
+  adds no answer, and passes none to a line with other words. Among lines with the same words, that
+  it stays on its own is only tested.
+- A mark that has no end, or ends before it starts, gets a query and deducts nothing.
+- An event that the page has found stays suggested until the clerk turns down a suggestion on its
+  phrase, or starts a mark there. Taking another suggestion as it stands doesn't hide it, and Cargo
+  work hides no event of another kind. Laytime stays suggested until it's marked.
+
+*Editing the diary*
+
+- An edit keeps every mark, with its labels, rates, dispute and comments. A mark's start or end
+  moves only if its phrase has gone, and only to a phrase with the same time or the same words.
+- A mark that has an end never moves onto an event that has newly been left without one, or
+  stretches over one more phrase with the same words as its start or end. Noticing the same kind of
+  event in other words is only tested.
+- If a mark has an end and matched one of the diary's events, in label, start and end, then after an
+  edit it matches one or is in doubt. An edit that changes no phrase or event raises no doubt.
+  Doubting a mark that the clerk had paired or labelled differently is only tested.
+
+That a mark follows a correction is only tested, and it isn't proved to stay on the same event. It
+can move to another shower with the same words, with its dispute and comments, and with no query.
+
+*A call that was saved by an older version of the page*
+
+- It keeps every mark, with its times, labels, rates, dispute and comments. It's only tested that
+  each mark quotes the right phrase, that the calendar's terms are off and commission is 0, and that
+  the bills are the same.
 
 *The statement*
 
@@ -352,13 +366,14 @@ site/src/rules/entitlement.stet, and a minute at a time in counting.stet, apart 
 - It names every suggestion that's left, if its clause counts less than 100%. It names those of
   Cargo work while the used rate is above Holiday's, or work can start the clock.
 
-That's proved of the statement's contents. Wording them, and laying them out as a document, text or
-CSV, is only tested. So is what it says of the terms, and of each party's clock.
+That's proved of what goes into the statement. Its wording is only tested, including how amounts are
+written and which party is said to pay. So are its layout as a document, text or CSV, and what it
+says of the queries, the terms and each party's clock.
 
-That a call is deleted only after a yes is proved too, on Stet's experimental model of a page.
+*Deleting a call*
 
-The proofs are about calls that return, so they don't rule out a panic. They start from the diary's
-phrases and events as they've been read, and stop at the values that the views are given.
+- The page asks first, and deletes only after a yes. That's proved on Stet's experimental model of a
+  page. That just the right call goes is only tested.
 
 **Checked at run time,** whenever a call is changed or opened: no two marks share an id, only one is
 laytime, and the parties agree on which that is. Terms, rates and times are within their limits,
