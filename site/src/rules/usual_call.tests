@@ -1,0 +1,37 @@
+// A call that's twelve hours over, at 600 dollars an hour, for tests to change a line of.
+import time { Date }
+import ./call { Call }
+import ./line_queries { account_of, mark_all }
+import ./terms { Terms }
+
+pub const usual_diary =
+  "4 Jan 2027\n0600 NOR tendered\n0800 Commenced loading\n5 Jan 2027\n1800 Completed loading"
+
+// Every suggestion is marked.
+pub fn pasted(text: Str) -> Call {
+  mark_all(Call {
+    vessel: "Kallang",
+    port: "",
+    text,
+    pasted_on: Date { year: 2027, month: 1, day: 8 },
+    terms: Terms { hours: 24, demurrage: 14_400, despatch: 7200 },
+  })
+}
+
+// The usual diary, with more lines at the end of its first day and the start of its second.
+pub fn diary_with(lines: Str, next_day: Str = "") -> Text {
+  usual_diary.replace("5 Jan 2027", "{lines}\n5 Jan 2027\n{next_day}")
+}
+
+pub fn adding(lines: Str, next_day: Str = "") -> Call {
+  pasted(diary_with(lines, next_day: next_day))
+}
+
+// Answers that each queried line is right as it stands.
+pub fn approving(take call: Call) -> Call {
+  for query in account_of(call).queries {
+    if query is :unclear_line(line, _) { call.approve(line) }
+  }
+
+  call
+}
