@@ -1,4 +1,5 @@
 // The day that each line is put on, from the pasted text to the bill and its queries.
+import ../rules/call { Call }
 import ../rules/line_queries { outcome }
 import ../rules/usual_call { adding, approving, pasted, usual_diary }
 
@@ -15,4 +16,73 @@ test "it isn't queried as the last line, and a date that begins a line still set
     usual_diary.replace("5 Jan 2027", "5 Jan 0900 Hold 2 opened"),
   )
   expect outcome(pasted(text)) == ["7,200.00"]
+}
+
+// Each of these begins with words, and dates its first time.
+table Remark | text: Str {
+  date_first | "ETD <date> <time>"
+  date_after | "Master's remark: NOR was tendered at <time> on <date>"
+  period     | "Surveyor booked from <time> to 2400 on <date>"
+  list       | "Pilots off duty <date> <time>-2400, 0100-0200"
+  with_year  | "- Certificate expires: <date> 2028 <time>"
+}
+
+// No entry is on any of these days.
+table Cited  | text: Str {
+  day_before | "3 Jan"
+  weeks_on   | "25 Jan"
+  last_year  | "20 Dec"
+}
+
+type Hour = Int where 0 <= it <= 23
+
+// An entry's hour may fall back, and so pass midnight with no new date.
+type Row =
+  | heading
+  | dated_entry(Hour)
+  | entry(Hour)
+  | overnight(Hour)
+  | remark(form: Remark, day: Cited, hour: Hour)
+
+type Rows = List<Row> where it.size <= 8
+
+fn Row.write(self, index: Int) -> Text {
+  match self {
+    :heading => "{5 + index} Jan"
+    :dated_entry(hour) => "{5 + index} Jan {hour.zero_pad(2)}15 Draft checked"
+    :entry(hour) => "{hour.zero_pad(2)}15 Draft checked"
+    :overnight(hour) => "Draft checked from {hour.zero_pad(2)}15 to 0100 on {6 + index} Jan"
+    :remark(form, day, hour) =>
+      form.text.replace("<date>", day.text).replace("<time>", "{hour.zero_pad(2)}{10 + index}")
+  }
+}
+
+fn call_of(lines: [Text]) -> Call {
+  pasted("4 Jan 2027\n0600 NOR tendered\n{lines.join("\n")}\n30 Jan 1800 Completed loading")
+}
+
+fn written(rows: [Row]) -> List<Text> {
+  List.filled_by(rows.size, index => rows[index].write(index))
+}
+
+test "a diary's entries are on the same days with its remarks as without them" (rows: Rows) {
+  lines = written(rows)
+  without: List<Text> = List.filled_by(rows.size, index => {
+    if rows[index] is :remark(..) { "" } else { lines[index] }
+  })
+
+  entries = call_of(without).diary().phrases
+  expect call_of(lines).diary().phrases.filter(phrase => {
+    entries.any(entry => entry.line_number == phrase.line_number)
+  }) == entries
+}
+
+test "a remark is queried exactly when an entry under it has to do without a date" (rows: Rows) {
+  lines = written(rows)
+  queried = outcome(call_of(lines))
+  for index, row in rows {
+    if row is not :remark(..) { continue }
+    next = rows[index..].first_where(other => other is not :remark(..))
+    expect queried.has(lines[index]) == (next is some(:entry(_) | :overnight(_)))
+  }
 }
