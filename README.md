@@ -150,6 +150,11 @@ before it on its line, back to midnight. But if the running day was written befo
 heading is, the period starts on that day. It's then flagged if it lasts over 24 hours. A line that
 begins with a date is always on that day.
 
+**A line that cites another day** begins with words, and dates its first time on a day other than
+the running one, as "ETD 7 Jan 0600" does. Its own times go by that date. But once any line has
+begun with a date, as a heading does, it moves no later line. See "A day that's lost". Until then,
+each dated line sets the day.
+
 **In "4 Jan 2030",** the figures are a time if the diary has already reached about that day. The
 diary's own year, the last and the next are still years, unless "hrs" follows them.
 
@@ -175,7 +180,7 @@ such a line, or mark it by hand.
 **Days.** A period that starts more than twelve hours before the last one did is on the next day, as
 a line would be, and the lines that follow go on from there. One that goes back less far stays on
 the same day, and is flagged if the next would fit too, as in "Rain 1800-0600, strike 0700-0800".
-There are two differences from lines of their own:
+There are three differences from lines of their own:
 
 - A period that has the same words as the one before it, where that one crosses midnight, is on the
   day that one ended, if it starts no earlier than that end. So "Rain 1800-0600, 0700-0800" has its
@@ -183,6 +188,7 @@ There are two differences from lines of their own:
   this moves no line that follows. A period that ends at midnight doesn't cross it.
 - A list that covers most of a day doesn't push the rest of that day into the next. After "Rain
   0830-0900, 2200-2300", a line at 0930 stays on the same day.
+- A period's date reaches the rest of its list, even if the line only cites that day.
 
 **A length** is a figure that comes straight after a period, equals its length in hours and minutes,
 and begins no period of its own, such as the 01:00 in a table's row "1400 1500 01:00 Rain". It makes
@@ -246,8 +252,14 @@ other than the running one, and a timed line follows before the next date that's
 day if it has a date in it, as "Log for 5 Jan" does, or is only a weekday, a day and month in
 figures such as "5/1", or both. The lines under it stay on the running day until it's corrected.
 
+A timed line that cites another day is queried in the same way. Since it sets no day and needs none,
+it's neither the next timed line nor the next date for the lines above it.
+
 *Its limit* is that "Next day", "Day 2" and "Log for Tuesday" aren't queried, and "5.01" is read as
 a time. A page number such as "1/2" is queried, and so is a note that cites another day's letter.
+The page can't tell a remark from an entry, so "Resumed loading 5 Jan 0800" is queried too, until
+5 Jan has a heading. A line that begins with its time, as "0600 on 7 Jan ETD" does, still sets the
+day, and so does a date on a later period in a list.
 
 **A slip in a period.** A period of any kind is queried if its two times are the same moment, or if
 its end has no date and is carried past midnight so that it lasts over twelve hours. It's still

@@ -22,7 +22,7 @@ test "it isn't queried as the last line, and a date that begins a line still set
 table Remark | text: Str {
   date_first | "ETD <date> <time>"
   date_after | "Master's remark: NOR was tendered at <time> on <date>"
-  period     | "Surveyor booked from <time> to 2400 on <date>"
+  period     | "Surveyor booked from <time> on <date> to 2400"
   list       | "Pilots off duty <date> <time>-2400, 0100-0200"
   with_year  | "- Certificate expires: <date> 2028 <time>"
 }
@@ -53,7 +53,7 @@ fn Row.write(self, index: Int) -> Text {
     :entry(hour) => "{hour.zero_pad(2)}15 Draft checked"
     :overnight(hour) => "Draft checked from {hour.zero_pad(2)}15 to 0100 on {6 + index} Jan"
     :remark(form, day, hour) =>
-      form.text.replace("<date>", day.text).replace("<time>", "{hour.zero_pad(2)}{10 + index}")
+      form.text.replace("<date>", day.text).replace("<time>", "{hour.zero_pad(2)}:{10 + index}")
   }
 }
 
@@ -85,4 +85,20 @@ test "a remark is queried exactly when an entry under it has to do without a dat
     next = rows[index..].first_where(other => other is not :remark(..))
     expect queried.has(lines[index]) == (next is some(:entry(_) | :overnight(_)))
   }
+}
+
+test "a remark doesn't stand in for a heading that wasn't read, or for an earlier remark" {
+  first = each("Log for 5 Jan", "Hold 2 opened at 0600 on 5 Jan")
+  call = pasted(usual_diary.replace("5 Jan 2027", "{first}\nETD 7 Jan 0600"))
+  expect outcome(call) == ["−3,600.00", first, "ETD 7 Jan 0600"]
+}
+
+test "a line that dates its time on the running day is no remark, and answers for those above" {
+  call = adding("", next_day: "ETD 7 Jan 0600\nHold 2 opened at 0900 on 5 Jan")
+  expect outcome(call) == ["7,200.00"]
+}
+
+test "in a diary with no headings, each dated line still sets the day" {
+  text = "NOR tendered 4 Jan 2027 0600\nCommenced loading at 0800 on 5 Jan\n1800 Completed loading"
+  expect outcome(pasted(text)) == ["7,200.00"]
 }

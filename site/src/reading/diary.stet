@@ -8,7 +8,7 @@ import ./dates { Near }
 import ./headings
 import ./passages { Passage }
 import ./periods { Edge }
-import ./stamps { Stamp }
+import ./stamps { Stamp, Stamped }
 import ./tokens { Line }
 
 pub table Doubt       | is_guess: Bool | explanation: Str {
@@ -68,10 +68,13 @@ type Reader {
   is_day_assumed: Bool = false,
   // Whether the running day was written before its times, and so heads the lines that follow.
   is_under_heading: Bool = false,
+  // Whether any line so far has begun with a date.
+  has_headings: Bool = false,
   // The first time on the last timed line, and the start of the last period that it lists.
   previous: Minute? = none,
   last_start: Minute = 0,
-  // Where `diary.lines` has those that have named another day since the last date or time.
+  // Where `diary.lines` has those that have named another day since the running one was last
+  // set or used.
   unread_headings: List<Int> = [],
 }
 
@@ -90,30 +93,22 @@ fn Reader.read_line(edit self, line: Line, line_number: Int) {
   var found = stamps.find(line, @near)
   if found.heading is some(heading) {
     @begin_day(heading.date)
-    @is_under_heading = true
+    (@is_under_heading, @has_headings) = (true, true)
   }
 
   if not @is_under_heading { found.spread_dates() }
-  if found.stamps.first() is some(first) and first.date is some(written) {
-    @begin_day(written.date)
-    @is_under_heading = not first.is_date_after
-  }
-
-  if not found.stamps.is_empty() {
-    for index in replace(edit @unread_headings, []) { @diary.lines[index].hides_day = true }
-  } else if found.heading is none and headings.names_another_day(line, @day, @near) {
-    @unread_headings.push(@diary.lines.size)
-  }
-
   var phrases = List<Phrase>()
   if found.stamps.is_empty() {
+    if found.heading is none and headings.names_another_day(line, @day, @near) {
+      @unread_headings.push(@diary.lines.size)
+    }
+
     is_only_a_date = found.heading is some(heading)
       and line.tokens[heading.end..].all(
         token => token.kind == :sign or stamps.is_heading_word(token.text)
       )
     if not is_only_a_date { phrases = @add_note(whole) }
-  } else if @phrases_of(passages.split(found), line_number, found.heading is not none)
-      is some(timed) {
+  } else if @read_times(found, line_number) is some(timed) {
     phrases = timed
     @diary.phrases.extend(phrases)
   } else {
@@ -129,6 +124,25 @@ fn Reader.read_line(edit self, line: Line, line_number: Int) {
     mentions,
     has_slip: has_slip(found.stamps, phrases),
   })
+}
+
+// A line's first date becomes the running day. But in a diary with headings, "ETD 7 Jan 0600" only
+// cites its day, so it's read apart from the lines around it.
+fn Reader.read_times(edit self, found: Stamped, line_number: Int) -> List<Phrase>? {
+  (first, timed) = (found.stamps[0], passages.split(found))
+  if first.date is some(written) {
+    if @has_headings and found.words_lead and written.date != @day {
+      @unread_headings.push(@diary.lines.size)
+      var apart = Reader { near: @near, day: written.date, previous: @previous }
+      return apart.phrases_of(timed, line_number, false)
+    }
+
+    @begin_day(written.date)
+    @is_under_heading = not first.is_date_after
+  }
+
+  for index in replace(edit @unread_headings, []) { @diary.lines[index].hides_day = true }
+  @phrases_of(timed, line_number, found.heading is not none)
 }
 
 // A line that has been placed has a phrase for each of its `times`.

@@ -319,6 +319,11 @@ fn listed(
   line
 }
 
+// A date in a list reaches the periods after it. On a line of its own, that takes a heading.
+fn on_its_own(period: Drawn, words_lead: Bool, open: Open? = none) -> Text {
+  "{period.day.text}\n{listed([period], words_lead, opens: [open])}".trim()
+}
+
 // Whether a period is on the day after a night with its own words, where a line wouldn't be.
 fn runs_on_from_a_night(periods: [Drawn], opens: [Open?] = []) -> Bool {
   for index in 1..periods.size {
@@ -337,7 +342,7 @@ fn runs_on_from_a_night(periods: [Drawn], opens: [Open?] = []) -> Bool {
 
 test "periods on one line read as they do one to a line" (periods: Several, words_lead: Bool) {
   together = listed(periods, words_lead)
-  apart = periods.map(period => listed([period], words_lead)).join("\n")
+  apart = periods.map(period => on_its_own(period, words_lead)).join("\n")
   if not runs_on_from_a_night(periods) {
     expect stoppages(together) == stoppages(apart) and bill(together) == bill(apart)
   }
@@ -396,7 +401,7 @@ test "a period with no end is queried, wherever it is in a list" (
   opens: List<Open?> = List.filled_by(periods.size, index => if index == at { open } else { none })
   together = listed(periods, words_lead, opens: opens)
   apart = List.filled_by(periods.size, index => {
-    listed([periods[index]], words_lead, opens: [opens[index]])
+    on_its_own(periods[index], words_lead, open: opens[index])
   })
 
   expect bill(together) is none

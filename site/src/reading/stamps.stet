@@ -32,7 +32,8 @@ pub data Stamp {
 
 // `heading` is a date that starts the line, and so names the day for the lines that follow. The
 // stamps count their tokens in `line`, from which the periods' lengths have been taken out.
-pub data Stamped { line: Line, heading: dates.Written?, stamps: List<Stamp> }
+// `words_lead` is set if there are words before the first time.
+pub data Stamped { line: Line, heading: dates.Written?, words_lead: Bool, stamps: List<Stamp> }
 
 pub fn find(written: Line, near: Near) -> Stamped {
   var line = copy written, heading: dates.Written? = none, found = List<Stamp>()
@@ -81,7 +82,7 @@ pub fn find(written: Line, near: Near) -> Stamped {
     }
   }
 
-  Stamped { line, heading, stamps: open_periods.recognize(line, found) }
+  Stamped { line, heading, words_lead, stamps: open_periods.recognize(line, found) }
 }
 
 // If only one end of a period says am or pm, the other is within twelve hours of it, unless each
