@@ -102,3 +102,28 @@ test "in a diary with no headings, each dated line still sets the day" {
   text = "NOR tendered 4 Jan 2027 0600\nCommenced loading at 0800 on 5 Jan\n1800 Completed loading"
   expect outcome(pasted(text)) == ["7,200.00"]
 }
+
+fn ending_with(line: Str) -> Call {
+  pasted(usual_diary.replace("5 Jan 2027\n1800 Completed loading", line))
+}
+
+test "a timed line is queried if its day is passed over, until that's given a heading" {
+  line = each(
+    "Completed loading at 1800 on Tuesday 5 Jan 2027",
+    "1800 Completed loading on 5 Jan",
+    "Completed loading 1800 (5 Jan 2027)",
+    "Completed loading: 1800 hrs / 05.01.2027",
+    "1800 | 05/01/2027 | Completed loading",
+    "5/1 1800 Completed loading",
+    "Tue 1800 Completed loading",
+  )
+  var call = ending_with(line)
+  expect outcome(call) == ["−3,600.00", line]
+  expect outcome(approving(call)) == ["−3,600.00"]
+  call.revise(call.text.replace(line, "5 Jan\n{line}"))
+  expect outcome(call) == ["7,200.00"]
+}
+
+test "a date that's read with its time isn't" {
+  expect outcome(ending_with("Completed loading at 1800 on 5 Jan 2027")) == ["7,200.00"]
+}
