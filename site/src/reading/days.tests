@@ -1,4 +1,5 @@
 // The day that each line is put on, from the pasted text to the bill and its queries.
+import ../rules/calendar
 import ../rules/call { Call }
 import ../rules/line_queries { outcome }
 import ../rules/usual_call { adding, approving, pasted, usual_diary }
@@ -126,4 +127,58 @@ test "a timed line is queried if its day is passed over, until that's given a he
 
 test "a date that's read with its time isn't" {
   expect outcome(ending_with("Completed loading at 1800 on 5 Jan 2027")) == ["7,200.00"]
+}
+
+table Spelling | text: Str {
+  in_full      | "<weekday> <day> January 2027"
+  short        | "<day> Jan"
+  month_first  | "Jan <day>th"
+  slashed      | "0<day>/01/2027"
+  dotted       | "<day>.1.27"
+  year_first   | "2027-01-0<day>"
+  no_year      | "0<day>/01"
+  weekday      | "<weekday>"
+  figures      | "<day>/1"
+  both         | "On <weekday> <day>-1"
+}
+
+type Part = day | time | words
+type Order = List<Part> where it.size == 3
+
+table Joint | text: Str {
+  space     | " "
+  comma     | ", "
+  tab       | "\t"
+  bar       | " | "
+  tight_bar | "|"
+  slash     | " / "
+  bracket   | " ("
+  word      | " on "
+}
+
+const orders: List<Order> = [
+  [:day, :time, :words], [:day, :words, :time], [:time, :day, :words],
+  [:time, :words, :day], [:words, :day, :time], [:words, :time, :day],
+]
+
+test "a timed line is queried exactly when it isn't on the day that's written on it" (
+  spelling: Spelling,
+  joints: (Joint, Joint),
+) {
+  (order, day) = (each(orders), each(4, 5))
+  (time, minutes) = each(("18:00", 1080), ("24:00", 1440))
+
+  // README.md only looks for these at the start of a line.
+  if spelling is :weekday | :figures | :both and order[0] != :day { return }
+  [first, second, third] = order.map(part => match part {
+    :day =>
+      spelling.text.replace("<day>", "{day}").replace("<weekday>", ["Mon", "Tuesday"][day - 4])
+    :time => "{time}"
+    :words => "Draft checked"
+  }) else panic("it has three parts")
+
+  call = adding("{first}{joints.0.text}{second}{joints.1.text}{third}")
+  line = call.diary().lines[3]
+  is_on_its_day = line.phrases[0].at == calendar.january(day, 0) + minutes
+  expect (outcome(call).size == 1) == is_on_its_day
 }
