@@ -261,6 +261,17 @@ The page can't tell a remark from an entry, so "Resumed loading 5 Jan 0800" is q
 5 Jan has a heading. A line that begins with its time, as "0600 on 7 Jan ETD" does, still sets the
 day, and so does a date on a later period in a list.
 
+**A day that's passed over.** A timed line is queried if it has a date that none of its times is put
+on, as "1800 Completed loading on 5 Jan" does under 4 Jan. So is one that begins with such a
+weekday, or with such a day and month in figures, as "Tue 1800" and "5/1 1800" do. A line that
+supplies the words for the times above it goes by those. The times stay where they are until the
+line is corrected, or its day is given a heading.
+
+*Its limit* is that a weekday or "5/1" later in the line isn't seen, and nor is "5th" or "next day".
+One time on the day is enough, though the others may be wrong. A date that's only cited, as in "0630
+Notice tendered under C/P dated 12/12/2026", is queried, and so is what only looks like one, as in
+"0800 10/12 trucks waiting".
+
 **A slip in a period.** A period of any kind is queried if its two times are the same moment, or if
 its end has no date and is carried past midnight so that it lasts over twelve hours. It's still
 billed as it's read, so "1500-1400 Rain" takes off 23 hours. An end at "0000" is carried, and one at

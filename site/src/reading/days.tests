@@ -179,6 +179,29 @@ test "a timed line is queried exactly when it isn't on the day that's written on
 
   call = adding("{first}{joints.0.text}{second}{joints.1.text}{third}")
   line = call.diary().lines[3]
-  is_on_its_day = line.phrases[0].at == calendar.january(day, 0) + minutes
+  is_on_its_day = line.phrases.map(phrase => phrase.at) == [calendar.january(day, 0) + minutes]
   expect (outcome(call).size == 1) == is_on_its_day
+}
+
+test "so is one whose day comes with its words on the next line, or doesn't exist" {
+  line = each("1800\nCompleted loading on 5 Jan", "1800 Completed loading on 31/02/2027")
+  expect outcome(ending_with(line)) == ["−3,600.00", line.lines().last() else ""]
+}
+
+test "and one whose date is taken for a time, though that falls on the day" {
+  line = "1800|05.01.2027|Completed loading"
+  expect outcome(ending_with(line))[1..] == [line]
+}
+
+test "one time on the day is enough, and other figures aren't a day" {
+  line = each(
+    "2200-0100 Meal break (5 Jan)",
+    "Tue 2200-0100 Meal break",
+    "Monday 4 Jan 10.30 Draft checked",
+    "0900 Draft 9.75/10.20 m",
+    "1. 4 Jan Draft checked at 0900",
+    "2-3 pm Meal break",
+    "0900 Crew change on Tuesday",
+  )
+  expect outcome(adding(line)) == ["7,200.00"]
 }

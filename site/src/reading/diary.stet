@@ -47,6 +47,8 @@ pub data DiaryLine {
   mentions: List<Mention>,
   // It names another day but isn't read as a heading, and a time follows before the next date.
   hides_day: Bool = false,
+  // It names a day that none of its times is on.
+  passes_over_day: Bool,
   // One of its periods takes no time, or over twelve hours because it's taken to pass midnight.
   has_slip: Bool,
 }
@@ -73,6 +75,8 @@ type Reader {
   // The first time on the last timed line, and the start of the last period that it lists.
   previous: Minute? = none,
   last_start: Minute = 0,
+  // The days of that line's times. "2400" is on the day that it ends.
+  timed_days: List<Date> = [],
   // Where `diary.lines` has those that have named another day since the running one was last
   // set or used.
   unread_headings: List<Int> = [],
@@ -90,7 +94,8 @@ pub fn read(text: Str, pasted_on: Date) -> Diary {
 fn Reader.read_line(edit self, line: Line, line_number: Int) {
   if line.tokens.all(token => token.kind == :sign) { return }
   whole = line.quote(0, line.tokens.size)
-  var found = stamps.find(line, @near)
+  near = copy @near
+  var found = stamps.find(line, near)
   if found.heading is some(heading) {
     @begin_day(heading.date)
     (@is_under_heading, @has_headings) = (true, true)
@@ -111,6 +116,8 @@ fn Reader.read_line(edit self, line: Line, line_number: Int) {
   } else if @read_times(found, line_number) is some(timed) {
     phrases = timed
     @diary.phrases.extend(phrases)
+    @timed_days =
+      List.filled_by(phrases.size, index => day_of(phrases[index].at, found.stamps[index]))
   } else {
     @diary.undated.push(whole)
   }
@@ -122,6 +129,8 @@ fn Reader.read_line(edit self, line: Line, line_number: Int) {
     day: @day,
     phrases,
     mentions,
+    passes_over_day: not phrases.is_empty()
+      and headings.names_day_outside(found, @timed_days, near),
     has_slip: has_slip(found.stamps, phrases),
   })
 }
@@ -281,7 +290,7 @@ fn Reader.place_line(edit self, stamp: Stamp, has_heading: Bool) -> Minute? {
 // it would on a line of its own.
 fn Reader.place_listed(edit self, earlier_start: Minute, stamp: Stamp) -> Minute? {
   at = try place_after(earlier_start, stamp)
-  day = Date.from_day_number((at - stamp.minutes) / minutes_per_day)
+  day = day_of(at, stamp)
   if stamp.date is not none {
     @begin_day(day)
   } else if @day != day {
@@ -309,6 +318,10 @@ fn place_after(earlier: Minute, stamp: Stamp) -> Minute? {
   at = earlier - earlier % minutes_per_day + stamp.minutes
   slack = if stamp.edge == :until { 0 } else { minutes_per_day / 2 }
   Minute.of(if earlier - at > slack { at + minutes_per_day } else { at })
+}
+
+fn day_of(at: Minute, stamp: Stamp) -> Date {
+  Date.from_day_number((at - stamp.minutes) / minutes_per_day)
 }
 
 pub fn minute_of(day: Date, minutes: Int) -> Minute? {

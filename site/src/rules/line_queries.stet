@@ -5,10 +5,11 @@ import ../reading/events
 import ./marks { Mark, Party, Reading }
 import ./terms { Label }
 
-pub table Worry | explanation: Str {
-  passed_by     | "names bad weather, a breakdown or a strike that no stoppage accounts for"
-  hides_day     | "names a day but isn't read as a heading, so the times under it aren't put on that day"
-  slip          | "has a period that takes no time, or runs past midnight for over twelve hours"
+pub table Worry   | explanation: Str {
+  passed_by       | "names bad weather, a breakdown or a strike that no stoppage accounts for"
+  hides_day       | "names a day but isn't read as a heading, so the times under it aren't put on that day"
+  passes_over_day | "names a day that none of its times has been put on"
+  slip            | "has a period that takes no time, or runs past midnight for over twelve hours"
 }
 
 // Every stoppage that has been found in the diary, whatever became of it, or that either party has
@@ -22,6 +23,7 @@ pub fn worries(line: DiaryLine, known: [Reading]) -> List<Worry> {
   Worry.all.filter(worry => match worry {
     :passed_by => is_passed_by(line, known)
     :hides_day => line.hides_day
+    :passes_over_day => line.passes_over_day
     :slip => line.has_slip
   })
 }
