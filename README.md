@@ -208,6 +208,23 @@ does a bare time after a list, as in "Rain 1000-1130, 1400". A later line such a
 stopped" ends it, and otherwise it's queried. "Crane not repaired" and "being repaired" end nothing.
 A dispute that lacks an end, and has no price without it, "can't be priced yet".
 
+**A stoppage only takes its own end.** Words that end bad weather belong to the latest spell alone,
+even if that has ended already. So once another spell has begun, an earlier one that has no end is
+queried, and not even a restart of the work that it stopped will end it. The same goes for strikes,
+shifting and holidays, and for breakdowns of the same gear with the same number. Stoppages that
+start in the same minute are equally late.
+
+**A repair** ends a breakdown only if it names the same gear, or names nothing else, as "Repairs
+completed" does. It's the same gear if the first thing that either names is in the other, and their
+numbers don't differ. Words such as "ship's", "main" and "in service" are passed over, and so is
+what follows the fault's clause, as in "Winch failed, Master informed".
+
+*The limit* of both is that they go by words, and not by what they mean. Only what's suggested as
+Rain is a spell, so after "0200-0300 Fog", "Weather cleared" can still end an earlier shower. "Crane
+driver back on board" ends a crane's breakdown, while "Derrick repaired" and "Repairs completed by
+the crew" don't. "Repairs completed" ends the latest of the ship's breakdowns that has no end. Rain
+that has a heavier spell listed inside it is queried for its end.
+
 **Cargo work answers no suggestion of another kind,** so the rain stays queried if the work is
 marked from "Rain commenced". Any other label answers the event on its phrase, even if just one
 party gives it, since a suggestion that has been relabelled can't be told from a mark that was made

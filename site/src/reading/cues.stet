@@ -1,5 +1,6 @@
 // Guesses what a phrase says: which kinds of event it starts, and which it ends.
 import ../rules/terms { Label }
+import ./dates
 import ./stamps
 import ./tokens { Line }
 
@@ -35,6 +36,12 @@ const intentions = "to be will shall would should can could must ready before un
 const separators = ", ; . - – ( and as due owing because after"
 const denials = "not yet be being"
 const timings = "to till until ongoing continuing tba tbc"
+
+// These whole words name no gear, and a qualifier is only its name if there's no other.
+const unnamed = "a an the of in into on by for with is was were are has have had been it no nos s "
+  + "st nd rd th am pm ship ships vessel vessels shore terminal all both now again fully finally "
+  + "successfully temporary temporarily down up over back service order use normal tested"
+const qualifiers = "main port starboard forward aft deck hydraulic electrical mechanical"
 
 // Idioms, and the plain words that they're read as.
 const idioms: List<(Text, Text)> = [
@@ -264,6 +271,50 @@ pub fn number_in(phrase: Str) -> Int? {
   }
 
   none
+}
+
+// The words that say what has broken down. In "Winch failed, Master informed", that's the winch.
+pub fn broken_gear(phrase: Str) -> List<Text> {
+  clauses = before_hearsay(plain_words(phrase)).split_where(word => is_one_of(word, separators))
+  fault = clauses.find_last_where(clause => has_any(clause, faults)) else return []
+  named = clauses[..fault + 1].filter(clause => not is_mended(clause)).flat_map(names_in)
+  if named.is_empty() { clauses[fault + 1..].flat_map(names_in) } else { named }
+}
+
+// The words that say what has been repaired. "Repairs completed, loading resumed" has none.
+pub fn mended_gear(phrase: Str) -> List<Text> {
+  clauses = before_hearsay(plain_words(phrase)).split_where(word => is_one_of(word, separators))
+  named = clauses
+    .filter(clause => topic_of(clause, []) == :ship_breakdown and says_ended(clause))
+    .flat_map(names_in)
+  if not named.is_empty() { return named }
+  clauses.filter(clause => topic_of(clause, []) is none | some(:ship_breakdown)).flat_map(names_in)
+}
+
+// The first thing that one names has to be in the other, so a crane's motor isn't a gangway's.
+pub fn is_same_gear(one: [Text], other: [Text]) -> Bool {
+  (some(first), some(second)) = (chief_name(one), chief_name(other)) else return one == other
+  other.has(first) or one.has(second)
+}
+
+fn chief_name(names: [Text]) -> Text? {
+  names.first_where(name => not is_one_of(name, qualifiers)) else try names.first()
+}
+
+// A plural is given as its singular.
+fn names_in(clause: [Text]) -> List<Text> {
+  verbs = "{faults} {mended} {closers} {starting} {cargo_work} repair operat"
+  Line(clause.join(" ")).tokens
+    .filter(token => {
+      token.kind == :word
+        and not is_one_of(token.text, unnamed)
+        and not has_any([token.text], verbs)
+        and not stamps.prepositions.has(token.text)
+        and not stamps.suffixes.has(token.text)
+        and not dates.is_weekday(token.text)
+        and dates.month_named(token.text) is none
+    })
+    .map(token => "{token.text.trim_suffix("s")}")
 }
 
 fn topic_of(part: [Text], phrase: [Text]) -> Label? {

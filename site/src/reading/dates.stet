@@ -115,7 +115,7 @@ fn year_at(line: Line, index: Int) -> Int? {
   line.number(index, 4, 4)
 }
 
-fn month_named(word: Str) -> Int? {
+pub fn month_named(word: Str) -> Int? {
   if word.size < 3 { return none }
   (try time.month_names.find_where(name => name.lower_ascii().starts_with(word))) + 1
 }

@@ -10,8 +10,13 @@ const echo_minutes = 120
 pub fn anchor(phrase: Phrase) -> Anchor { Anchor { at: phrase.at, words: phrase.words } }
 
 // `stopped_work` is set if the opening phrase also stopped the cargo work. Such an event is over
-// when the work resumes, even if the diary doesn't say so.
-data Event { reading: Reading, stopped_work: Bool = false }
+// when the work resumes, even if the diary doesn't say so. A stoppage `is_overtaken` once the same
+// thing has happened again, since any end that follows is the later one's.
+data Event { reading: Reading, stopped_work: Bool, gear: List<Text>, is_overtaken: Bool = false }
+
+fn Event.awaits_end(self) -> Bool { @reading.end is none and not @is_overtaken }
+
+fn is_breakdown(label: Label) -> Bool { label is :ship_breakdown | :shore_breakdown }
 
 // The events that a diary seems to record, in order of their starts. Some may have no end.
 pub fn find(phrases: [Phrase]) -> List<Reading> {
@@ -20,7 +25,7 @@ pub fn find(phrases: [Phrase]) -> List<Reading> {
     match phrase.edge {
       :alone | :onward => follow(edit events, phrase, cues_of(phrases, index))
       :from => if cues.period_topic(phrase.words) is some(label) and label != :laytime {
-        events.push(Event { reading: period_from(phrases, phrase, label) })
+        begin(edit events, period_from(phrases, phrase, label))
       }
       :until => {}
     }
@@ -99,7 +104,8 @@ fn follow(edit events: List<Event>, phrase: Phrase, found: [Cue]) {
     if cue == Cue { label: :work, act: :closes } {
       close_work(edit events, phrase)
     } else if cue.act == :closes {
-      if open_event(events, cue.label, phrase) is some(index) {
+      gear = if is_breakdown(cue.label) { cues.mended_gear(phrase.words) } else { [] }
+      if open_event(events, cue.label, phrase, gear) is some(index) {
         events[index].reading.end = anchor(phrase)
       }
     } else if not is_echo(events, cue, phrase) {
@@ -107,16 +113,36 @@ fn follow(edit events: List<Event>, phrase: Phrase, found: [Cue]) {
         close_all(edit events, phrase, event => event.gives_way_at(phrase))
       }
 
-      events.push(Event {
-        reading: Reading { label: cue.label, start: anchor(phrase) },
-        stopped_work,
-      })
+      begin(
+        edit events,
+        Reading { label: cue.label, start: anchor(phrase) },
+        stopped_work: stopped_work,
+      )
     }
   }
 }
 
+fn begin(edit events: List<Event>, reading: Reading, stopped_work: Bool = false) {
+  gear = if is_breakdown(reading.label) { cues.broken_gear(reading.start.words) } else { [] }
+  next = Event { reading, stopped_work, gear }
+  for edit event in events {
+    if event.awaits_end() and next.overtakes(event) { event.is_overtaken = true }
+  }
+
+  events.push(next)
+}
+
+fn Event.overtakes(self, earlier: Event) -> Bool {
+  (label, start, earlier_start) = (@reading.label, @reading.start, earlier.reading.start)
+  if label != earlier.reading.label or start.at == earlier_start.at { return false }
+  if not is_breakdown(label) { return label is not (:work | :waiting) }
+  cues.is_same_gear(@gear, earlier.gear)
+    and cues.number_in(start.words) == cues.number_in(earlier_start.words)
+}
+
 fn is_echo(events: [Event], cue: Cue, phrase: Phrase) -> Bool {
-  began = events[open_event(events, cue.label, phrase) else return false].reading.start
+  gear = if is_breakdown(cue.label) { cues.broken_gear(phrase.words) } else { [] }
+  began = events[open_event(events, cue.label, phrase, gear) else return false].reading.start
   if began == anchor(phrase) { return true }
   cue.act == :mentions and (cue.label is :work | :waiting or phrase.at - began.at <= echo_minutes)
 }
@@ -136,19 +162,19 @@ fn close_work(edit events: List<Event>, phrase: Phrase) {
 
 fn close_all(edit events: List<Event>, phrase: Phrase, is_over: fn(Event) -> Bool) {
   for edit event in events {
-    if event.reading.end is none and is_over(event) { event.reading.end = anchor(phrase) }
+    if event.awaits_end() and is_over(event) { event.reading.end = anchor(phrase) }
   }
 }
 
 // The latest event of this kind that's still going on. Crane 3's repair doesn't end crane 2's
-// fault.
-fn open_event(events: [Event], label: Label, phrase: Phrase) -> Int? {
-  is_breakdown = label is :ship_breakdown | :shore_breakdown
+// fault, and a phrase that names `gear` is about no other.
+fn open_event(events: [Event], label: Label, phrase: Phrase, gear: [Text]) -> Int? {
   number = cues.number_in(phrase.words)
   events.find_last_where(event => {
-    if event.reading.end is not none or event.reading.label != label { return false }
+    if not event.awaits_end() or event.reading.label != label { return false }
+    if not gear.is_empty() and not cues.is_same_gear(gear, event.gear) { return false }
     other = cues.number_in(event.reading.start.words)
-    not is_breakdown or number is none or other is none or number == other
+    not is_breakdown(label) or number is none or other is none or number == other
   })
 }
 

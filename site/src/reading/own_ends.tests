@@ -25,15 +25,15 @@ test "but it is by its own, or by one that names nothing" {
   expect outcome(adding("1000 Crane 2 broke down\n1100 {news}")) == ["6,600.00"]
 }
 
-table Thing | label: Str        | period: Str            | start: Str                           | end: Str                   | end_again: Str {
-  rain      | "rain"            | "Rain"                 | "Rain commenced"                     | "Rain stopped"             | "Weather cleared"
-  strike    | "strike"          | "Strike"               | "Dockers' strike began"              | "Strike ended"             | "Strike over"
-  shifting  | "shifting"        | "Shifting"             | "Commenced shifting"                 | "Completed shifting"       | "All fast"
-  crane     | "ship_breakdown"  | "Crane 2 breakdown"    | "Ship's crane No. 2 broke down"      | "Crane No. 2 repaired"     | "Crane 2 back in service"
-  winch     | "ship_breakdown"  | "Winch failure"        | "Winch failed, Master informed"      | "Ship's winch fixed"       | "Winch repairs completed"
-  pump      | "ship_breakdown"  | "Cargo pump fault"     | "Cargo pump stopped - motor tripped" | "Pump restored by fitters" | "Pump - repaired"
-  conveyor  | "shore_breakdown" | "Conveyor tripped"     | "Shore conveyor failed"              | "Shore conveyor repaired"  | "Conveyor fault cleared"
-  hopper    | "shore_breakdown" | "Shore hopper failure" | "Shore hopper out of order"          | "Shore hopper repaired"    | "Hopper back in use"
+table Thing | label: Str        | period: Str            | start: Str                      | end: Str                   | end_again: Str {
+  rain      | "rain"            | "Rain"                 | "Rain commenced"                | "Rain stopped"             | "Weather cleared"
+  strike    | "strike"          | "Strike"               | "Dockers' strike began"         | "Strike ended"             | "Strike over"
+  shifting  | "shifting"        | "Shifting"             | "Commenced shifting"            | "Completed shifting"       | "All fast"
+  crane     | "ship_breakdown"  | "Crane 2 breakdown"    | "Ship's crane No. 2 broke down" | "Crane No. 2 repaired"     | "Crane 2 back in service"
+  winch     | "ship_breakdown"  | "Winch failure"        | "Winch failed, Master informed" | "Ship's winch fixed"       | "Winch repairs completed"
+  pump      | "ship_breakdown"  | "Cargo pump fault"     | "Cargo pump - motor tripped"    | "Pump restored by fitters" | "Pump - repaired"
+  conveyor  | "shore_breakdown" | "Conveyor tripped"     | "Shore conveyor failed"         | "Shore conveyor repaired"  | "Conveyor fault cleared"
+  hopper    | "shore_breakdown" | "Shore hopper failure" | "Shore hopper out of order"     | "Shore hopper repaired"    | "Hopper back in use"
 }
 
 // None of these has broken down.
@@ -68,4 +68,54 @@ test "each stoppage has its own end or none, whatever else ends after it" (happe
   }
 
   expect stoppages(lines.join("\n")) == truth
+}
+
+test "work that resumes after a later shower doesn't end the first, though that had stopped it" {
+  news = each("Rain stopped, loading resumed", "Loading resumed after rain", "Resumed loading")
+  expect stoppages("1000 Rain commenced, loading stopped\n1400-1500 Rain\n1500 {news}")
+    == ["rain Mon 4 Jan 10:00-?", "rain Mon 4 Jan 14:00-15:00"]
+}
+
+test "a shower that's given again as a period from the same time keeps its end" {
+  expect outcome(adding("1000 Rain commenced\n1200 Rain stopped\n1000-1200 Rain")) == ["6,000.00"]
+}
+
+test "gear is the same, whatever else is said of it" {
+  (fault, repair) = each(
+    ("Cranes broke down", "Crane repaired and tested"),
+    ("Crane 2 stopped loading due to breakdown", "Crane 2 repaired"),
+    ("Breakdown - crane 2", "Crane 2 hose replaced, fault rectified"),
+    ("Hoist of crane 2 failed", "Crane repaired by fitters"),
+    ("Crane 2 hydraulic failure", "Hydraulic fault rectified"),
+    ("Crane 2 broke down", "No. 2 is back in operation"),
+    ("Crane 2 broke down", "Repair work completed, loading hold 2 resumed"),
+    ("Crane 2 broke down", "Loading resumed after repairs"),
+    ("Shore breakdown", "Shore breakdown over"),
+  )
+  expect stoppages("1000 {fault}\n1100 {repair}").map(event => event.ends_with("11:00")) == [true]
+}
+
+test "but not because of a word that the two happen to share" {
+  lines = each(
+    "1000 Main engine failed\n1100 Main hatch repaired",
+    "1000 Crane 2 broke down\n1100 Crane 2 still down, gangway repaired",
+    "1000 Crane 2 broke down\n1100 Gangway No. 2 - repaired",
+    "1000 Crane 2 broke down\n1100 Deck repaired",
+    "1000 Breakdown\n1100 Gangway repaired",
+    "4 Jan Crane broke down at 1000\n4 Jan Gangway repaired at 1100",
+  )
+  expect stoppages(lines) == ["ship_breakdown Mon 4 Jan 10:00-?"]
+}
+
+test "breakdowns that overlap each get their own repair" {
+  expect stoppages(
+    "1000 Crane broke down\n1030 Winch failed\n1100 Crane repaired\n1200 Repairs completed"
+  ) == ["ship_breakdown Mon 4 Jan 10:00-11:00", "ship_breakdown Mon 4 Jan 10:30-12:00"]
+}
+
+test "a breakdown that's soon mentioned again is the same one, unless it's of other gear" {
+  again = "1000 Crane broke down\n1030 Loading stopped due to <gear> breakdown\n1100 Crane repaired"
+  crane = "ship_breakdown Mon 4 Jan 10:00-11:00"
+  expect stoppages(again.replace("<gear>", each("", "crane"))) == [crane]
+  expect stoppages(again.replace("<gear>", "winch")) == [crane, "ship_breakdown Mon 4 Jan 10:30-?"]
 }
