@@ -1,0 +1,53 @@
+// Marks that have a typed time, when the diary's dates are corrected.
+import ./calendar { january }
+import ./call { Call }
+import ./clock { Minute }
+import ./line_queries { account_of, outcome }
+import ./marks { Anchor, Party, Side }
+import ./terms { Terms }
+import ./usual_call { diary_with, pasted, usual_diary }
+
+const laytime = 1
+const rain = 3
+
+fn type_time(edit call: Call, id: Int, party: Party, side: Side, at: Minute) {
+  call.change_mark(id, mark => mark.move(party, side, Anchor {
+    at,
+    words: "Agent",
+    is_typed: true,
+  }))
+}
+
+fn doubted(call: Call) -> List<(Int, Party)> {
+  account_of(call).queries.map(query => {
+    :flawed(mark, party, :in_doubt) = query else panic("nothing else is wrong")
+    (mark.id, party)
+  })
+}
+
+test "rain that has a typed end is queried when its start is moved to another day" {
+  right = diary_with("1000 Rain commenced")
+  var call = pasted(right.replace("5 Jan", "6 Jan").replace("4 Jan", "5 Jan"))
+  type_time(edit call, rain, :owners, :end, january(5, 12))
+  expect outcome(call) == ["6,000.00"]
+  call.revise(right)
+  expect doubted(call) == [(rain, :owners)] and outcome(call)[0] == "−4,200.00"
+  type_time(edit call, rain, :owners, :end, january(4, 12))
+  expect outcome(call) == ["6,000.00"]
+}
+
+// Its headings are a day early.
+fn disputed_laytime() -> Call {
+  var call = pasted(usual_diary.replace("4 Jan", "3 Jan").replace("5 Jan", "4 Jan"))
+  call.change_mark(laytime, mark => mark.dispute(Terms {}))
+  type_time(edit call, laytime, :charterers, :start, january(3, 7))
+  call
+}
+
+test "so is laytime that has one party's typed start" {
+  var call = disputed_laytime()
+  expect outcome(call) == ["7,200.00"] and account_of(call).figures?.charterers.bill == 6600_00
+  call.revise(usual_diary)
+  expect doubted(call) == [(laytime, :charterers)]
+  expect account_of(call).figures?.charterers.bill == 21_000_00
+}
