@@ -41,6 +41,7 @@ const timings = "to till until ongoing continuing tba tbc"
 const unnamed = "a an the of in into on by for with is was were are has have had been it no nos s "
   + "st nd rd th am pm ship ships vessel vessels shore terminal all both now again fully finally "
   + "successfully temporary temporarily down up over back service order use normal tested"
+
 const qualifiers = "main port starboard forward aft deck hydraulic electrical mechanical"
 
 // Idioms, and the plain words that they're read as.

@@ -75,6 +75,7 @@ fn dates_in(found: Stamped, near: Near) -> List<Date?> {
 // 5/1, 5-1 or 5.1, but not the row number in "5. 1 gang".
 fn day_and_month(line: Line, index: Int) -> (Int, Int)? {
   (day, month) = (try line.number(index, 1, 2), try line.number(index + 2, 1, 2))
-  is_parted = line.at(index + 1) == "/" or line.at(index + 1) is "-" | "." and line.is_joined(index + 2)
+  is_parted =
+    line.at(index + 1) == "/" or line.at(index + 1) is "-" | "." and line.is_joined(index + 2)
   if is_parted and 1 <= day <= 31 and 1 <= month <= 12 { (day, month) } else { none }
 }
