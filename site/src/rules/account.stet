@@ -145,6 +145,16 @@ pub fn Account.new(call: Call, diary: Diary, events: [Reading]) -> Account {
     figures.case.last_entry == last.at
   }
 
+  // No final total has a typed time that's in doubt, even in a reading that has been conceded.
+  claim if result.is_final {
+    every mark in call.marks {
+      every party: Party {
+        reading = mark.stated_by(party)
+        not (reading.is_in_doubt and (reading.start.is_typed or reading.end?.is_typed == true))
+      }
+    }
+  }
+
   // While used time counts for more, no final total charges a break or hides work unconfirmed.
   claim if result.is_final and call.terms.used_rate > entitlement.time_off_for(call.terms).rate {
     every mark in call.marks {

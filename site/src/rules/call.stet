@@ -235,12 +235,28 @@ pub fn Call.approve(edit self, line: DiaryLine) {
 
 pub fn Call.withdraw(edit self, approval: Approval) { @approved.retain(other => other != approval) }
 
+// A typed time stays as it was typed, and its reading is no longer or shorter unless it's in doubt.
+spec fn keeps_typed_time(was: Reading, now: Reading) -> Bool {
+  end = was.end else return not was.start.is_typed or now.start == was.start
+  if not was.start.is_typed and not end.is_typed { return true }
+  now.end is some(new_end)
+    and (not was.start.is_typed or now.start == was.start)
+    and (not end.is_typed or new_end == end)
+    and (now.is_in_doubt or new_end.at - now.start.at == end.at - was.start.at)
+}
+
 // Replaces the diary. A mark follows a phrase whose time or wording has been corrected, and an
 // answer follows a line that hasn't changed.
 pub fn Call.revise(edit self, text: Str) {
   claim @text == text and identical(@terms, old @terms) and @marks.size == (old @marks).size
   claim every index, mark in old @marks {
     revision.is_same_mark(mark, @marks[index], Draft.of((old self).diary()), Draft.of(@diary()))
+  }
+
+  claim every index, mark in old @marks {
+    every party: Party {
+      keeps_typed_time(mark.stated_by(party), @marks[index].stated_by(party))
+    }
   }
 
   claim @approved.size <= (old @approved).size
