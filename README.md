@@ -238,6 +238,9 @@ the edit has left without an end, or make it span one more phrase about the same
 event there is now of another kind, or ends somewhere else, or has no end. It's billed as it stands,
 and queried until the clerk confirms it, moves one of its ends or removes it.
 
+**A typed time** stays as it was typed. So if an edit moves the other end of that reading, for
+either party, the mark is in doubt too. That's queried even in a reading that has been conceded.
+
 ## Lines that are queried
 
 A query about a line quotes it, and holds up the total like any other. It goes when the diary or the
@@ -361,7 +364,8 @@ stopping with an error.
   - Every timed line has a date, and every queried line has been answered.
   - Every suggestion that's left has an end. It needn't be marked.
   - In both bills, every mark has an end that's no earlier than its start. Both ends are in the
-    diary or were typed by the clerk, and the mark isn't in doubt.
+    diary or were typed by the clerk, and the mark isn't in doubt. Nor is a conceded reading that
+    has a typed time.
   - No mark is waiting to be confirmed, under "Work isn't assumed". Each is asked about once. Which
     of the three queries it gets, and what that quotes, are only tested.
 - While the used rate is above Holiday's, no total is final if, for either party, unconfirmed Cargo
@@ -381,6 +385,7 @@ stopping with an error.
 
 - An edit keeps every mark, with its labels, rates, dispute and comments. A mark's start or end
   moves only if its phrase has gone, and only to a phrase with the same time or the same words.
+- An edit changes no typed time. A reading that has one keeps its length, or else it's in doubt.
 - A mark that has an end never moves onto an event that has newly been left without one, or
   stretches over one more phrase with the same words as its start or end. Noticing the same kind of
   event in other words is only tested.

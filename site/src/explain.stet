@@ -159,8 +159,14 @@ pub fn question(query: Query) -> Text {
     :unconfirmed(mark, :whole_day(day)) => "{title(mark)} covers the whole of {wording.day(day)}, so that calendar time counts as used. Was cargo worked throughout?"
     :unconfirmed(mark, :worked_holiday(party, first_used)) => "{title(mark)} covers cargo work from {wording.moment(first_used)}{in_reading_of(party, mark)}. For the work to count at the used rate, the day belongs in the contract's calendar, and this mark should go. Is it meant to stay?"
     :flawed(mark, party, flaw) => {
-      reading = mark.reading(party)
-      whose = in_reading_of(party, mark)
+      reading = mark.stated_by(party)
+      is_conceded = reading != mark.reading(party)
+      whose = if is_conceded {
+        " in the reading that the {party.name} conceded"
+      } else {
+        in_reading_of(party, mark)
+      }
+
       match flaw {
         :no_end => "{quoted(reading)} has no end{whose}. When did it finish?"
         :ends_before_start => "{quoted(reading)} ends before it starts{whose}. When did it finish?"

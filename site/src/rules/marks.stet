@@ -37,6 +37,10 @@ pub fn Reading.departs_from(self, terms: Terms) -> Bool {
 // Whether the event has an end, and that's no earlier than its start.
 pub fn Reading.is_whole(self) -> Bool { @end is some(end) and @start.at <= end.at }
 
+pub fn Reading.times(self) -> (Minute, Minute?) { (@start.at, @end?.at) }
+
+pub fn Reading.has_typed_time(self) -> Bool { @start.is_typed or @end?.is_typed == true }
+
 // The parties may differ on when laytime runs, but not on which mark says so.
 pub data Dispute { owners: Reading, charterers: Reading, settled_for: Party? = none }
   where (owners.label == :laytime) == (charterers.label == :laytime)
@@ -111,9 +115,7 @@ pub fn Mark.is_taken_from(self, event: Reading) -> Bool {
     and Party.all.any(party => @stated_by(party).end == event.end)
 }
 
-fn Mark.times(self, party: Party) -> (Minute, Minute?) {
-  (@stated_by(party).start.at, @stated_by(party).end?.at)
-}
+fn Mark.times(self, party: Party) -> (Minute, Minute?) { @stated_by(party).times() }
 
 pub fn Mark.confirm_work(edit self) {
   // Its readings stay as they were, so no bill can change.

@@ -42,6 +42,18 @@ pub spec fn is_sound(reading: Reading, diary: Diary) -> Bool {
     and not reading.is_in_doubt
 }
 
+// An edit may have stretched such a reading, so it's asked about even if it has been conceded.
+spec fn is_typed_and_doubted(reading: Reading) -> Bool {
+  reading.is_in_doubt and reading.has_typed_time()
+}
+
+spec fn is_flawless(mark: Mark, diary: Diary) -> Bool {
+  every party: Party {
+    is_sound(entitlement.billed_reading(mark, party), diary)
+      and not is_typed_and_doubted(mark.stated_by(party))
+  }
+}
+
 // The mark may get used time wrong for either party, and the clerk hasn't said that it's right.
 pub spec fn needs_confirming(mark: Mark, call: Call, diary: Diary) -> Bool {
   opaque
@@ -100,9 +112,7 @@ pub spec fn are_answered(
     and (every event in suggestions { event.end is not none })
     and (every line in diary.lines { is_clear(line, call, found) })
     and (every mark in call.marks { not needs_confirming(mark, call, diary) })
-    and every mark in call.marks {
-      every party: Party { is_sound(entitlement.billed_reading(mark, party), diary) }
-    }
+    and every mark in call.marks { is_flawless(mark, diary) }
 }
 
 // A query is about something that's really missing. If that's in a mark, it names the party whose
@@ -122,7 +132,8 @@ spec fn is_warranted(
     :unclear_line(line, _) => diary.lines.has(line) and not is_clear(line, call, found)
     :unconfirmed(mark, _) => call.marks.has(mark) and needs_confirming(mark, call, diary)
     :flawed(mark, party, flaw) => call.marks.has(mark)
-      and mark.stated_by(party) == entitlement.billed_reading(mark, party)
+      and (mark.stated_by(party) == entitlement.billed_reading(mark, party)
+        or flaw == :in_doubt and is_typed_and_doubted(mark.stated_by(party)))
       and has_flaw(mark.stated_by(party), flaw, diary)
   }
 }
@@ -170,8 +181,7 @@ pub fn raise(call: Call, diary: Diary, found: [Reading], suggestions: [Reading])
   endless: List<Query> =
     suggestions.filter(event => event.end is none).map(event => :unmarked_without_end(event))
   prove every mark in call.marks {
-    (query_about(mark, anchors) is none)
-      == every party: Party { is_sound(entitlement.billed_reading(mark, party), diary) }
+    (query_about(mark, anchors) is none) == is_flawless(mark, diary)
   }
 
   prove every mark in call.marks {
@@ -283,7 +293,17 @@ fn query_about(mark: Mark, anchors: [Anchor]) -> Query? {
     return :flawed(mark, mark.settled_for() else :owners, flaw)
   }
 
-  :flawed(mark, :charterers, try flaw_in(mark.reading(:charterers), anchors))
+  if flaw_in(mark.reading(:charterers), anchors) is some(flaw) {
+    return :flawed(mark, :charterers, flaw)
+  }
+
+  loser = (try mark.settled_for()).other()
+  conceded = mark.stated_by(loser)
+  if conceded.is_in_doubt and conceded.has_typed_time() {
+    :flawed(mark, loser, :in_doubt)
+  } else {
+    none
+  }
 }
 
 fn flaw_in(reading: Reading, anchors: [Anchor]) -> Flaw? {

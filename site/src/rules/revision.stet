@@ -1,6 +1,7 @@
 // Keeps marks on their phrases when the diary is edited. A mark that stays behind has lost its
 // phrase, and is queried, so that's what happens whenever it's unclear where it should go. One that
-// has its phrases is queried too, if the diary now tells of its event differently.
+// has its phrases is queried too, if the diary now tells of its event differently, or if one end
+// has moved and the other was typed.
 import ../reading/cues
 import ../reading/diary { Diary }
 import ../reading/events
@@ -62,8 +63,13 @@ pub spec fn is_same_mark(was: Mark, now: Mark, before: Draft, after: Draft) -> B
 }
 
 // A reading that was just as the diary had it still is, or else it's in doubt. An edit that changes
-// no event raises no doubt, and none is dropped unless the diary bears the reading out.
+// no event raises no doubt, and none is dropped unless the diary bears the reading out. One that
+// has a typed time is in doubt if its other end has moved.
 spec fn is_doubted_rightly(was: Reading, now: Reading, before: Draft, after: Draft) -> Bool {
+  if was.has_typed_time() and (now.start.at != was.start.at or now.end?.at != was.end?.at) {
+    return now.is_in_doubt
+  }
+
   if is_event_of(now, after) { return not now.is_in_doubt }
   if was.is_in_doubt or was.end is not none and is_event_of(was, before) { return now.is_in_doubt }
   before != after or not now.is_in_doubt
@@ -81,12 +87,12 @@ spec fn is_same_event(was: Reading, now: Reading, before: Draft, after: Draft) -
   if Reading { ..now, is_in_doubt: was.is_in_doubt } == was { return true }
   if now.label != was.label
       or now.rate != was.rate
-      or not is_same_phrase(was.start, now.start, after) {
+      or not is_same_phrase(was.start, now.start, before, after) {
     return false
   }
 
   (some(old_end), some(end)) = (was.end, now.end) else return was.end is none and now.end is none
-  is_same_phrase(old_end, end, after)
+  is_same_phrase(old_end, end, before, after)
     and (every event in after.endless {
       event.start != now.start
         or any other in before.endless { other.start == was.start and other.label == event.label }
@@ -99,9 +105,10 @@ spec fn is_same_event(was: Reading, now: Reading, before: Draft, after: Draft) -
 }
 
 // An end only leaves a phrase that has gone, and only for one with its time or its words.
-spec fn is_same_phrase(was: Anchor, now: Anchor, after: Draft) -> Bool {
+spec fn is_same_phrase(was: Anchor, now: Anchor, before: Draft, after: Draft) -> Bool {
   now == was
-    or not after.anchors.has(was)
+    or before.anchors.has(was)
+      and not after.anchors.has(was)
       and after.anchors.has(now)
       and (now.at == was.at or now.words == was.words)
 }
@@ -132,7 +139,9 @@ fn Revision.revise(self, reading: Reading) -> Reading {
   claim is_doubted_rightly(reading, result, @before, @after)
 
   moved = @follow(reading)
-  is_in_doubt = not @after.bears_out(moved) and (reading.is_in_doubt or @retells(reading, moved))
+  is_stretched = reading.has_typed_time() and moved.times() != reading.times()
+  is_in_doubt = is_stretched
+    or not @after.bears_out(moved) and (reading.is_in_doubt or @retells(reading, moved))
   Reading { ..moved, is_in_doubt }
 }
 
@@ -185,7 +194,7 @@ fn Revision.follow(self, reading: Reading) -> Reading {
 
 // A correction is only followed if there's no doubt which phrase became which.
 fn Revision.successor(self, anchor: Anchor) -> Anchor? {
-  claim if result is some(heir) { is_same_phrase(anchor, heir, @after) }
+  claim if result is some(heir) { is_same_phrase(anchor, heir, @before, @after) }
 
   if not @gone.has(anchor) { return none }
   namesakes = @gone.filter(other => other.words == anchor.words)
@@ -213,7 +222,7 @@ fn Revision.hides_endless(self, reading: Reading, moved: Reading) -> Bool {
 
 // A mark that comes to span another shower's start or end has probably found the wrong phrase.
 fn Revision.takes_in_another(self, reading: Reading, moved: Reading) -> Bool {
-  if moved.start.at == reading.start.at and moved.end?.at == reading.end?.at { return false }
+  if moved.times() == reading.times() { return false }
   (some(old_end), some(end)) = (reading.end, moved.end) else return false
   @after.anchors.any(anchor => {
     moved.start.at < anchor.at < end.at

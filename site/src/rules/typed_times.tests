@@ -1,4 +1,5 @@
 // Marks that have a typed time, when the diary's dates are corrected.
+import ../explain
 import ./calendar { january }
 import ./call { Call }
 import ./clock { Minute }
@@ -50,4 +51,22 @@ test "so is laytime that has one party's typed start" {
   call.revise(usual_diary)
   expect doubted(call) == [(laytime, :charterers)]
   expect account_of(call).figures?.charterers.bill == 21_000_00
+}
+
+test "even if that party has conceded, since its reading can be taken up again" {
+  var call = disputed_laytime()
+  call.concede(laytime, :charterers)
+  call.revise(usual_diary)
+  expect account_of(call).queries.map(explain.question) == [
+    "The diary has changed since Laytime, Sun 3 Jan 07:00 to Tue 5 Jan 18:00 was marked in the reading that the charterers conceded. Is that still right?",
+  ]
+  call.change_mark(laytime, mark => mark.confirm(:charterers))
+  expect outcome(call) == ["7,200.00"]
+}
+
+test "an edit that leaves the other end's time alone raises no doubt" {
+  var call = pasted(diary_with("1000 Rain commenced"))
+  type_time(edit call, rain, :owners, :end, january(4, 12))
+  call.revise(diary_with(each("1000 Heavy rain began", "0900 Draft checked\n1000 Rain commenced")))
+  expect outcome(call) == ["6,000.00"]
 }

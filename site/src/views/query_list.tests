@@ -2,6 +2,7 @@ import test_tabs { BrowserTab, css, open_tab }
 import ../helpers {
   bills, diary_field, enter, open_example, paste_call, paste_diary, phrase, standing,
 }
+import ../rules/usual_call
 import ../rules/weekend
 import ./calendar_form { add_holiday, open_weekend_call }
 
@@ -86,6 +87,35 @@ test "a mark that an edit has put in doubt is queried until it's corrected or co
   }
 
   expect standing(tab) == "Final"
+}
+
+test "rain with a typed end is queried after its dates are corrected, until the end is typed again" {
+  set_time_limit(120s)
+  tab = open_example()
+  right = usual_call.diary_with("1000 Rain commenced")
+  paste_call(tab, "MV Merlion", right.replace("5 Jan", "6 Jan").replace("4 Jan", "5 Jan"))
+  tab.click("Mark all 3")
+  enter(tab, "Hours allowed", "24")
+  enter(tab, "Demurrage a day", "14400")
+  enter(tab, "Despatch a day", "7200")
+  tab.click("Give it an end")
+  tab.type("Time", "12:00")
+  tab.click("Use this time")
+  expect standing(tab) == "Final" and bills(tab)[0] == "6,000.00"
+  tab.click("Edit diary")
+  paste_diary(tab, right)
+  tab.click("Save")
+  tab.reload()
+  expect tab.texts(css(".queries p")) == [
+    "The diary has changed since Rain, Mon 4 Jan 10:00 to Tue 5 Jan 12:00 was marked. Is that still right?",
+  ]
+  expect bills(tab)[0] == "4,200.00" and tab.has_text(css(".bills"), "Despatch")
+  tab.click("Open it")
+  tab.click("Change Agreed end")
+  tab.type("Date", "2027-01-04")
+  tab.type("Time", "12:00")
+  tab.click("Use this time")
+  expect standing(tab) == "Final" and bills(tab)[0] == "6,000.00"
 }
 
 fn open_wet_day(lines: Str = "Rain all day") -> BrowserTab {
