@@ -22,3 +22,51 @@ test billed {
   "1000-1200 Rain, more forecast"       => "rain: 6,000.00"
   "1000-1200 Rain recorded by terminal" => "rain: 6,000.00"
 }
+
+table Happened | text: Str                | label: Str {
+  loading      | "Loading"                | "work"
+  discharging  | "Discharging hold 2"     | "work"
+  no_work      | "No loading"             | ""
+  meal         | "Meal break"             | ""
+  rain         | "Heavy rain"             | "rain"
+  weather      | "Stopped by bad weather" | "rain"
+  crane        | "Crane 2 breakdown"      | "ship_breakdown"
+  conveyor     | "Conveyor tripped"       | "shore_breakdown"
+  strike       | "Strike"                 | "strike"
+  shifting     | "Shifting to berth 2"    | "shifting"
+  holiday      | "Holiday"                | "holiday"
+  waiting      | "Awaiting cargo"         | "waiting"
+}
+
+// Each has a stoppage's word in it, and says that none happened.
+const asides: List<Text> = [
+  "day shift", "night shift", "night-shift gang", "day and night shifts",
+  "no breakdowns", "no faults", "no showers", "no strike", "no shifting", "no holiday",
+  "weather fine", "fair weather", "weather: good", "weather was fine", "fine and dry weather",
+  "weather - fair", "good weather conditions",
+  "rain forecast", "forecast: rain", "strike expected", "rain and thunder forecast for tonight",
+  "weather forecast - heavy showers", "shifting expected later",
+]
+
+type Aside = Int where 0 <= it < asides.size
+type Asides = List<Aside> where it.size <= 2
+
+test "a period is suggested as what happened, whatever else it says didn't" (
+  happened: Happened,
+  before: Asides,
+  after: Asides,
+) {
+  clauses =
+    before.map(aside => asides[aside]) + ["{happened.text}"] + after.map(aside => asides[aside])
+  words = clauses.join(each(", ", "; "))
+  expect labels(each("1000-1200 {words}", "{words} 1000-1200")) == happened.label
+}
+
+test "nor does any of those make a stoppage of a period that has no end" (aside: Aside) {
+  line = each(
+    "Loading from 1000, <aside>",
+    "1000 onwards loading, <aside>",
+    "Loading, <aside> from 1000",
+  )
+  expect labels(line.replace("<aside>", asides[aside])) is "work" | ""
+}
