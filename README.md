@@ -108,6 +108,22 @@ they mean. "Too wet to work" and "Loading, stopped all day" are still suggested,
 suggestion if no work is under way. Nor does such a period cut into work that runs across it, or
 remove a mark that's there.
 
+## Words that only seem to name a stoppage
+
+**A day or night shift** isn't Shifting, in a period or at a single time.
+
+**A period isn't a stoppage** because of a word straight after "no", weather that's called fine,
+fair or good, or something that's only forecast or expected. It's suggested by the rest of its
+words, so "Loading, no breakdowns" is Cargo work, "Rain forecast" is nothing, and "Rain, more
+forecast" is Rain. A forecast is about its own clause, and what's "as forecast" or "expected to
+last" has happened.
+
+*Its limit* is that it goes by those words, which are listed in reading/cues.stet, and not by what
+they mean. "Second shift loading", "Loading, no crane breakdowns" and "Loading, weather cloudy" are
+still suggested as stoppages, and "Waiting for good weather" is Waiting. "Crane breakdown and rain
+forecast" is all taken for a forecast, and is neither suggested nor queried. A single time isn't a
+period, so "0900 Weather fine" is still suggested as Rain, and queried for its end.
+
 ## Restarts
 
 **A restart** is a phrase, other than a period, that says that cargo work commenced, started, began,

@@ -28,5 +28,6 @@ pub fn follows_event(line: Line, figures: Stamp, earlier: Stamp?) -> Bool {
   // In "Commenced loading 1200 coils" and "Strike by 1200 dockers", they count what comes next.
   could_count = line.tokens.get(figures.end)?.kind == :word and line.at(figures.end) != "and"
   earlier is not none and not could_count and cues.is_bare_ending(clause)
-    or cues.find(clause).any(cue => not could_count or cue.act != :mentions and cue.label != :work)
+    or cues.find_with_work_shifts(clause)
+      .any(cue => not could_count or cue.act != :mentions and cue.label != :work)
 }

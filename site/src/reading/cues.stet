@@ -25,6 +25,7 @@ const cargo_work = "discharg loading unloading cargo pumping work"
 const halts = "stop suspen interrupt halt ceas paus idle delay postpon cancel abandon"
 const handling = "discharg loading unloading pumping"
 const side_jobs = "survey inspect sampl calculat meeting"
+const foretelling = "forecast expect"
 const starting = "commenc start began begin resum recommenc restart"
 
 // These are whole words.
@@ -32,6 +33,10 @@ const negatives = "not nil none never unable cannot impossible"
 const leading_negatives = "no non without"
 const started = "commenced started began resumed recommenced restarted"
 const intentions = "to be will shall would should can could must ready before until till pending"
+const fine = "fine fair good"
+
+// These can stand between the weather and what it's called.
+const links = ": - – ( is was remained conditions very and dry clear calm sunny"
 
 const separators = ", ; . - – ( and as due owing because after"
 const denials = "not yet be being"
@@ -63,8 +68,13 @@ const idioms: List<(Text, Text)> = [
   ("re - started", "restarted"),
 ]
 
-pub fn find(phrase: Str) -> List<Cue> {
-  words = before_hearsay(words_of(phrase))
+pub fn find(phrase: Str) -> List<Cue> { cues_in(without_work_shifts(words_of(phrase))) }
+
+// The same, but counting a day or night shift. That's no stoppage, but it has times as one does.
+pub fn find_with_work_shifts(phrase: Str) -> List<Cue> { cues_in(words_of(phrase)) }
+
+fn cues_in(said: [Text]) -> List<Cue> {
+  words = before_hearsay(said)
   var cues = List<Cue>()
   if words.has("berthed") {
     cues = [Cue { label: :waiting, act: :closes }, Cue { label: :shifting, act: :closes }]
@@ -84,17 +94,17 @@ fn before_hearsay(words: [Text]) -> [Text] {
   talk = words.find_where(word => has_any([word], hearsay)) else return words
   is_lone =
     talk > 0 and words[talk - 1] != "as" and words[talk + 1..].all(word => word is ")" | ".")
-  if is_lone and has_any([words[talk]], "expect forecast") { return [] }
+  if is_lone and has_any([words[talk]], foretelling) { return [] }
   words[..words[..talk].find_last_where(word => is_one_of(word, separators)) else 0]
 }
 
 // The same, for a period that's given no end. Like any period, it only has to name its event. What
 // comes after its time, as in "Rain from 1400 until completion", doesn't say that it has ended.
 pub fn find_onward(phrase: Str) -> List<Cue> {
-  lead = before_time(phrase)
-  subject = words_of(if topic(lead) is none { phrase } else { lead })
-  found = find(phrase)
-  label = topic_of(subject, words_of(phrase)) else return found
+  (lead, words) = (period_words(before_time(phrase)), period_words(phrase))
+  subject = if topic_of(lead, lead) is none { words } else { lead }
+  found = cues_in(words)
+  label = topic_of(subject, words) else return found
   is_started = found.any(cue => cue.label == label and cue.act != :closes)
   if is_started or has_any(subject, hearsay) or says_ended(subject) { return found }
   found.filter(cue => cue.label != label) + [Cue { label, act: :mentions }]
@@ -115,8 +125,78 @@ pub fn topic(phrase: Str) -> Label? {
 
 // The kind of event that a period with these words records.
 pub fn period_topic(phrase: Str) -> Label? {
-  label = try topic(phrase)
+  words = period_words(phrase)
+  label = try topic_of(words, words)
   if label == :work and denies_work(phrase) { none } else { label }
+}
+
+// A period's words, less those that only seem to name a stoppage.
+fn period_words(phrase: Str) -> List<Text> {
+  words = without_work_shifts(words_of(phrase))
+  var kept = List<Text>()
+  for index, word in words {
+    is_denied = words.get(index - 1) == "no" and names_stoppage(word)
+    if not is_denied and not is_fine_weather(words, index) { kept.push(word) }
+  }
+
+  without_forecasts(kept)
+}
+
+fn names_stoppage(word: Text) -> Bool {
+  topic_of([word], []) is some(label) and label is not (:laytime | :work | :waiting)
+}
+
+// A day or night shift is a gang, and not a move to another berth.
+fn without_work_shifts(words: [Text]) -> List<Text> {
+  List.filled_by(words.size, index => {
+    before = words.get(if words.get(index - 1) == "-" { index - 2 } else { index - 1 })
+    if words[index] is "shift" | "shifts" and before is some("day" | "night") {
+      "gang"
+    } else {
+      words[index]
+    }
+  })
+}
+
+fn is_fine_weather(words: [Text], index: Int) -> Bool {
+  if words[index] != "weather" { return false }
+  before = words[..index].last_where(word => not is_one_of(word, links))
+  after = words[index + 1..].first_where(word => not is_one_of(word, links))
+  is_one_of(before else "", fine) or is_one_of(after else "", fine)
+}
+
+// A forecast is only about its own clause, so in "Rain, more forecast" it did rain.
+fn without_forecasts(words: [Text]) -> List<Text> {
+  var kept = List<Text>(), first = 0
+  for end in 1..=words.size {
+    clause = words[first..end]
+    if end < words.size and forecast_runs_on(clause, words[end..]) { continue }
+    is_talk = is_forecast(clause)
+    kept.extend(clause.filter(word => not (is_talk and names_stoppage(word))))
+    first = end
+  }
+
+  kept
+}
+
+// It runs on in "Rain and thunder forecast", "Rain (forecast)" and "Weather forecast - rain".
+fn forecast_runs_on(clause: [Text], rest: [Text]) -> Bool {
+  if rest[0] == "and" or not is_one_of(rest[0], "{separators} for with but more than") {
+    return true
+  }
+
+  is_tag = has_any(rest[1..].first_items(1), foretelling)
+    and rest.get(2) is none | some(")" | "," | ";" | ".")
+  is_title = has_any(clause.last_items(1), foretelling)
+    and clause.all(word => word == "weather" or not names_stoppage(word))
+  rest[0] is "-" | "–" | "(" | "for" and (is_tag or is_title)
+}
+
+// Rain that's "as forecast", or "expected to last" or to stop, has come.
+fn is_forecast(clause: [Text]) -> Bool {
+  talk = clause.find_where(word => has_any([word], foretelling)) else return false
+  clause.get(talk - 1) is not some("as" | "than")
+    and not has_any(clause[talk..], "last {closers} {mended}")
 }
 
 // Whether a clause of the phrase says that there was no cargo work.
@@ -196,13 +276,15 @@ fn without_joints(words: [Text]) -> List<Text> {
   kept
 }
 
-// "No stoppages" and "No 2 hold" deny no work.
+// "No stoppages", "No breakdowns" and "No 2 hold" deny no work.
 fn without_false_denials(words: [Text]) -> List<Text> {
   var kept = List<Text>()
   for word in words.filter(word => word != "any") {
     if kept.last() is some(last)
         and is_one_of(last, "{negatives} {leading_negatives}")
-        and (has_any([word], halts) or last == "no" and word.to_int() is not none) {
+        and (has_any([word], halts)
+          or last == "no"
+            and (word.to_int() is not none or has_any([word], "{faults} {weather} strike"))) {
       _ = kept.pop()
     } else {
       kept.push(word)
@@ -218,9 +300,7 @@ pub fn troubles_in(phrase: Str) -> List<Trouble> {
   said = before_hearsay(words_of(phrase).filter(word => not word.starts_with("continu")))
   var named = List<Trouble>()
   for index, word in said {
-    if said.get(index - 1) == "no" or word == "weather" and has_any(said, "fine fair good") {
-      continue
-    }
+    if said.get(index - 1) == "no" or word == "weather" and has_any(said, fine) { continue }
 
     is_back_in = word == "back" and said.get(index + 1) == "in"
     if has_any([word], "{weather} {other_weather}") { named.push(:bad_weather) }

@@ -70,3 +70,34 @@ test "nor does any of those make a stoppage of a period that has no end" (aside:
   )
   expect labels(line.replace("<aside>", asides[aside])) is "work" | ""
 }
+
+test labels {
+  "1000-1200 No breakdowns during loading"                 => "work"
+  "1000-1200 Loading with rain forecast"                   => "work"
+  "1000-1200 Loading expected"                             => "work"
+  "1000-1200 No holiday working"                           => ""
+  "1000-1200 Night shift, no work"                         => ""
+  "1000-1200 Rain (forecast)"                              => ""
+  "1000-1200 Forecast for rain"                            => ""
+  "1000-1200 Rain as forecast"                             => "rain"
+  "1000-1200 Rain heavier than expected"                   => "rain"
+  "1000-1200 Rain with more forecast"                      => "rain"
+  "1000-1200 Rain expected to last all day"                => "rain"
+  "1000-1200 Rain - forecast to continue"                  => "rain"
+  "1000-1200 Weather not good"                             => "rain"
+  "1000-1200 Loading fine coal stopped by weather"         => "rain"
+  "1000-1200 Bad weather, cargo in good order"             => "rain"
+  "1000-1200 Fine rain"                                    => "rain"
+  "1000-1200 No. 2 crane breakdown"                        => "ship_breakdown"
+  "1000-1200 Rain forecast - crane breakdown"              => "ship_breakdown"
+  "1000-1200 Night shifting"                               => "shifting"
+  "1000-1200 Shift to berth 2 for expected vessel"         => "shifting"
+  "1000 Day shift commenced loading\n1200 Day shift ended" => "work"
+}
+
+test "a shift's times are still phrases, and its end isn't a stoppage's" {
+  expect phrases("Night shift started 2000").size == 1
+  lines =
+    each("1000 Commenced shifting\n1800 Day shift ended", "Rain started 1000, day shift ended 1800")
+  expect events.find(phrases(lines)).map(event => event.end) == [none]
+}
