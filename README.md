@@ -190,8 +190,8 @@ hatches closed".
 
 **The rule's limit** is that it goes by where words stand, and not by what they mean. In "1000-1130
 Rain, 1400-1500, 1600-1700 Strike", the middle period is read as a strike. In "Stopped 1000-1130 and
-1400-1500 for rain", each period has words of its own, so only the second is read as rain. Correct
-such a line, or mark it by hand.
+1400-1500 for rain", each period has words of its own, so only the second is read as rain, and the line
+is queried. Correct such a line, or mark it by hand.
 
 **Days.** A period that starts more than twelve hours before the last one did is on the next day, as
 a line would be, and the lines that follow go on from there. One that goes back less far stays on
@@ -278,10 +278,20 @@ kind. A stoppage with no end covers no time, and nothing covers an untimed line.
 
 *Its limit* is that it goes by a list of words, in reading/cues.stet, and not by what they mean.
 "Too wet to work" isn't queried, and "Rain gauge checked" is. One stoppage that starts or ends on a
-line answers for all that the line names. It skips a word that comes straight after "no", weather
+line answers for all that the line names, though not for its other periods. It skips a word that comes straight after "no", weather
 that's called fine, fair or good, a remark after a list of periods, and everything from a clause
 that forecasts, protests, remarks, claims or records. "Rain continuing" is none of those: it starts
 no event, but is queried if no rain covers its time.
+
+**A period that's missed.** A line that names bad weather, a breakdown or a strike is also queried
+if it has a period that gives no suggestion and has no mark, as "Loading stopped 1000-1130,
+1400-1500 due to rain" does. So is one with a second period in a table's columns, as in "|
+1000-1130 | 1400-1500 | Rain |", where only the first is suggested. A mark of any label will do, if
+it has the period's start or its end.
+
+*Its limit* is that it goes by the same words, except that a remark after a list counts if the
+list's own words say that something stopped. So "Rain 1000-1130, meal break 1200-1300" is queried. A
+single time that follows a period in a table's columns isn't taken for another.
 
 **A day that's lost.** An untimed line that isn't read as a heading is queried if it names a day
 other than the running one, and a timed line follows before the next date that's read. It names a

@@ -214,6 +214,11 @@ pub fn denies_work(phrase: Str) -> Bool {
   false
 }
 
+// Whether a phrase says that there was no work, or that something stopped.
+pub fn says_halted(phrase: Str) -> Bool {
+  denies_work(phrase) or has_any(plain_words(phrase), halts)
+}
+
 // Whether a clause of the phrase says that cargo work started, for the first time or again.
 pub fn restarts_work(phrase: Str) -> Bool { says_restart(plain_words(phrase)) }
 

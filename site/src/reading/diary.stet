@@ -10,6 +10,7 @@ import ./passages { Passage }
 import ./periods { Edge }
 import ./stamps { Stamp, Stamped }
 import ./tokens { Line }
+import ./troubled_periods { Period }
 
 pub table Doubt       | is_guess: Bool | explanation: Str {
   day_assumed         | true           | "The time passed midnight with no new date, so the next day is assumed."
@@ -45,6 +46,7 @@ pub data DiaryLine {
   day: Date?,
   phrases: List<Phrase>,
   mentions: List<Mention>,
+  troubled_periods: List<Period>,
   // It names another day but isn't read as a heading, and a time follows before the next date.
   hides_day: Bool = false,
   // It names a day that none of its times is on.
@@ -129,6 +131,7 @@ fn Reader.read_line(edit self, line: Line, line_number: Int) {
     day: @day,
     phrases,
     mentions,
+    troubled_periods: troubled_periods.find(phrases, mentions),
     passes_over_day: not phrases.is_empty()
       and headings.names_day_outside(found, @timed_days, near),
     has_slip: has_slip(found.stamps, phrases),

@@ -7,21 +7,22 @@ import ./terms { Label }
 
 pub table Worry   | explanation: Str {
   passed_by       | "names bad weather, a breakdown or a strike that no stoppage accounts for"
+  missed_period   | "names bad weather, a breakdown or a strike, and has a period that's neither suggested nor marked"
   hides_day       | "names a day but isn't read as a heading, so the times under it aren't put on that day"
   passes_over_day | "names a day that none of its times has been put on"
   slip            | "has a period that takes no time, or runs past midnight for over twelve hours"
 }
 
-// Every stoppage that has been found in the diary, whatever became of it, or that either party has
+// Every event that has been found in the diary, whatever became of it, or that either party has
 // marked.
-pub fn stoppages(marks: [Mark], found: [Reading]) -> List<Reading> {
-  stated = marks.flat_map(mark => Party.all.map(party => mark.stated_by(party)))
-  (stated + found).filter(reading => reading.label is not (:laytime | :work | :waiting))
+pub fn known_events(marks: [Mark], found: [Reading]) -> List<Reading> {
+  marks.flat_map(mark => Party.all.map(party => mark.stated_by(party))) + found
 }
 
 pub fn worries(line: DiaryLine, known: [Reading]) -> List<Worry> {
   Worry.all.filter(worry => match worry {
     :passed_by => is_passed_by(line, known)
+    :missed_period => misses_period(line, known) and not is_passed_by(line, known)
     :hides_day => line.hides_day
     :passes_over_day => line.passes_over_day
     :slip => line.has_slip
@@ -31,8 +32,19 @@ pub fn worries(line: DiaryLine, known: [Reading]) -> List<Worry> {
 fn is_passed_by(line: DiaryLine, known: [Reading]) -> Bool {
   line.mentions.any(mention => not known.any(stoppage => covers(stoppage, mention)))
     and not line.phrases.map(events.anchor).any(anchor => {
-      known.any(stoppage => stoppage.start == anchor or stoppage.end == anchor)
+      known.any(event => {
+        event.label is not (:laytime | :work | :waiting)
+          and (event.start == anchor or event.end == anchor)
+      })
     })
+}
+
+fn misses_period(line: DiaryLine, known: [Reading]) -> Bool {
+  line.troubled_periods.any(period => {
+    not known.any(
+      event => event.start == period.start or period.end is some(end) and event.end == end
+    )
+  })
 }
 
 // A stoppage with no end covers no time, and nothing covers a line that has none.

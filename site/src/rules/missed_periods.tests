@@ -1,5 +1,7 @@
 // Lines with a period that gives no suggestion, from the pasted text to the bill and its queries.
+import ../reading/events
 import ./line_queries { account_of, outcome }
+import ./marks { Reading }
 import ./usual_call { adding, approving }
 
 test "a line is queried if only one of its two wet periods is suggested" {
@@ -17,10 +19,11 @@ test "it isn't if the other is suggested as something else" {
   expect outcome(adding("1000-1130 Rain, 1400-1500 Loading")) == ["6,300.00"]
 }
 
-table Cause | words: Str {
-  rain      | "rain"
-  crane     | "crane breakdown"
-  strike    | "strike"
+// What an hour of each takes off the bill, in cents. Half of a strike counts.
+table Cause | words: Str        | saving: Int {
+  rain      | "rain"            | 600_00
+  crane     | "crane breakdown" | 600_00
+  strike    | "strike"          | 300_00
 }
 
 // Where a line has its cause, and what else it says.
@@ -51,5 +54,33 @@ test "a final bill has taken off every period that a line puts down to a stoppag
   line =
     wording.text.replace("<cause>", cause.words).replace("<periods>", periods.join(layout.parting))
   account = account_of(adding(line))
-  if account.is_final { expect account.figures?.owners.bill == (12 - count) * 600_00 }
+  if account.is_final {
+    expect account.figures?.owners.bill == 7200_00 - count * cause.saving
+  }
+}
+
+test "marking the period by hand answers the query, and turning down the other raises none" {
+  (line, missed) =
+    each(("Stopped 1000-1130 and 1400-1500 for rain", 0), ("1000 1130 1400 1500 Rain", 2))
+  var call = adding(line)
+  anchors = call.diary().lines[3].phrases.map(events.anchor)
+  _ = call.add_mark(Reading { label: :rain, start: anchors[missed], end: anchors[missed + 1] })
+  expect outcome(call) == ["5,700.00"]
+  call.remove_mark(3)
+  call.dismiss(copy account_of(call).suggestions[0])
+  expect account_of(call).is_final
+}
+
+test "a period is missed though work ends on it, or it has no end of its own" {
+  line = "Loading stopped from 1000, 1400-1500 due to rain"
+  expect outcome(adding(line)) == ["6,600.00", line]
+}
+
+test "a line isn't queried for a period with no trouble, a third figure, or rain that's going on" {
+  (lines, bill) = each(
+    ("1000-1130 Shifting, 1200-1300 Meal break", "6,300.00"),
+    ("1000\t1130\t1.50\tRain", "6,300.00"),
+    ("1000 Rain commenced\nLoading stopped from 1005 due to rain\n1130 Rain stopped", "6,300.00"),
+  )
+  expect outcome(adding(lines)) == [bill]
 }

@@ -95,7 +95,7 @@ spec fn is_worked_holiday(reading: Reading, call: Call, party: Party) -> Bool {
 
 pub spec fn is_clear(line: DiaryLine, call: Call, found: [Reading]) -> Bool {
   call.approves(line)
-    or line_queries.worries(line, line_queries.stoppages(call.marks, found)).is_empty()
+    or line_queries.worries(line, line_queries.known_events(call.marks, found)).is_empty()
 }
 
 // There's nothing left to ask. `found` has all the diary's events, and `suggestions` those that
@@ -281,7 +281,7 @@ fn about_lines(call: Call, diary: Diary, found: [Reading]) -> List<Query> {
     query is :unclear_line(line, _) and diary.lines.has(line) and not is_clear(line, call, found)
   }
 
-  known = line_queries.stoppages(call.marks, found)
+  known = line_queries.known_events(call.marks, found)
   diary.lines
     .filter(line => not call.approves(line) and not line_queries.worries(line, known).is_empty())
     .map(line => :unclear_line(line, line_queries.worries(line, known)))

@@ -1,0 +1,41 @@
+// Finds the periods on a line that names bad weather, a breakdown or a strike. Any of them may have
+// been lost to that, whichever has the words that say so.
+import ../rules/marks { Anchor }
+import ./cues
+import ./diary { Mention, Phrase }
+import ./events
+
+pub data Period { start: Anchor, end: Anchor? }
+
+// `phrases` and `mentions` are those of one line.
+pub fn find(phrases: [Phrase], mentions: [Mention]) -> List<Period> {
+  if mentions.is_empty() and not phrases.any(is_put_down_to_trouble) { return [] }
+  var found = List<Period>(), index = 0
+  while index < phrases.size {
+    start = phrases[index]
+
+    // In a table's columns, a second period is read as two more ends of the first.
+    if phrases.get(index + 1) is some(end) and end.edge == :until {
+      found.push(Period { start: events.anchor(start), end: events.anchor(end) })
+      index += 2
+    } else {
+      // One with no end that names its event is suggested, or else is part of one that is.
+      if start.edge == :onward and cues.period_topic(start.words) is none {
+        found.push(Period { start: events.anchor(start), end: none })
+      }
+
+      index += 1
+    }
+  }
+
+  found
+}
+
+// Neither "Rain, more forecast" nor the remark in "Stopped 1000-1130, 1400-1500 (rain)" gives its
+// line a mention.
+fn is_put_down_to_trouble(phrase: Phrase) -> Bool {
+  if phrase.edge == :alone { return false }
+  cues.period_topic(phrase.words) is some(:rain | :ship_breakdown | :shore_breakdown | :strike)
+    or phrase.notes.any(note => not cues.troubles_in(note).is_empty())
+      and cues.says_halted(phrase.words)
+}
