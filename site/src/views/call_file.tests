@@ -1,4 +1,6 @@
+import json
 import test_tabs { css, open_tab }
+import ../example
 import ../helpers { bills, open_example }
 
 with test_tabs
@@ -24,4 +26,22 @@ test "any other file is turned down" {
   tab.click("Paste a diary")
   tab.type(css("input[type=file]"), "notes.json")
   expect tab.is_visible("notes.json isn't a call that was saved from this page.")
+}
+
+test "an event can be marked in a call whose file has the largest id that there is" {
+  saved = json.encode(example.call())
+  expect saved.contains(`"id":1,`)
+  tab = open_example()
+  tab.add_file(
+    "call.json",
+    "application/json",
+    saved.replace(`"id":1,`, `"id":9223372036854775807,`),
+  )
+  tab.click("Paste a diary")
+  tab.type(css("input[type=file]"), "call.json")
+  marks = tab.count(css(".rail"))
+  tab.click("Mark Rain, Sat 19 Dec 04:00 to 04:30")
+  tab.reload()
+  expect tab.count(css(".rail")) == marks + 1 and tab.count(css(".suggestion")) == 0
+  expect bills(tab) == ["32,500.00", "22,000.00", "10,500.00"]
 }
