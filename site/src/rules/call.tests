@@ -1,5 +1,7 @@
 import ../reading/events
+import ../reading/tokens { Line }
 import ../wording
+import ./line_queries { account_of }
 
 const showers = "4 Jan\n0100 NOR tendered\n0200 Rain started\n0300 Rain stopped\n0600 Rain started\n0700 Rain stopped"
 
@@ -92,4 +94,33 @@ test "cargo work with another end answers only the work on its phrase, and a sto
   expect pending(call) == [shower]
   _ = call.add_mark(Reading { ..shower, label: :other, end })
   expect pending(call).is_empty()
+}
+
+// A saved call with its nth run of digits replaced, or none if it hasn't so many.
+fn with_number(saved: Str, nth: Int, number: Int) -> Text? {
+  token = try Line(saved).tokens.filter(token => token.kind == :number).get(nth)
+  "{saved[..token.start]}{number}{saved[token.end..]}"
+}
+
+test "whatever any number in a call's file is, it's refused or the work goes on" {
+  var original = marked("{showers}\n0800 Dense fog")
+  original.terms = Terms { hours: 4, demurrage: 2400 }
+  original.approve(original.diary().lines[6])
+  original.dismiss(copy original.marks[2].reading(:owners))
+  saved = json.encode(original)
+  expect with_number(saved, 70, 0) is none
+
+  number = each(Int.min_value(), -1, 0, Int.max_value() - 1, Int.max_value())
+  file = with_number(saved, each(0..70), number) else return
+  var call = (json.try_decode<Call>(file) else return).up_to_date()
+  for _ in 0..2 { _ = call.add_mark(original.marks[1].reading(:owners)) }
+  call.revise("0030 Arrived\n{call.text}")
+  expect call.marks.size == 5 and account_of(call).figures is not none
+}
+
+test "a new mark has an id of its own, whatever ids the others have" (ids: Set<Int>) {
+  rain = marked(showers).marks[1].reading(:owners)
+  var call = call_of(showers)
+  for id in ids { call.marks.push(Mark { id, position: :agreed(rain) }) }
+  for _ in 0..3 { expect call.add_mark(rain) is some(id) and not ids.has(id) }
 }
