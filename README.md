@@ -448,7 +448,7 @@ says of the queries, the terms and each party's clock.
 
 **Checked at run time,** whenever a call is changed or opened: no two marks share an id, only one is
 laytime, and the parties agree on which that is. Terms, rates and times are within their limits,
-so a file with a term that the page would refuse doesn't open.
+so a file with a term that the page would refuse doesn't open. A file's marks may have any ids.
 
 **Only tested:**
 

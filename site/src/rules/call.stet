@@ -65,10 +65,19 @@ pub fn Call.add_mark(edit self, reading: Reading) -> Int? {
   }
 
   if reading.label == :laytime and @has_laytime() { return none }
-  id = (@marks.map(mark => mark.id).max() else 0) + 1
+  id = unused_id(@marks.map(mark => mark.id))
 
   // allow(slow-guard): a call has dozens of marks at most.
   @marks.push(Mark { id, position: :agreed(reading) })
+  id
+}
+
+// The one after the highest, unless a file has brought in the highest that there is.
+fn unused_id(ids: [Int]) -> Int {
+  claim not ids.has(result)
+
+  var id = (ids.max() else 0).checked_add(1) else 1
+  while ids.has(id) { id += 1 }
   id
 }
 
