@@ -123,6 +123,12 @@ pub fn topic(phrase: Str) -> Label? {
   topic_of(words, words)
 }
 
+// The same, but a day or night shift isn't one.
+pub fn event_topic(phrase: Str) -> Label? {
+  words = without_work_shifts(words_of(phrase))
+  topic_of(words, words)
+}
+
 // The kind of event that a period with these words records.
 pub fn period_topic(phrase: Str) -> Label? {
   words = period_words(phrase)

@@ -66,7 +66,7 @@ fn cues_of(phrases: [Phrase], index: Int) -> List<Cue> {
   if cues.is_bare_ending(phrase.words)
       and phrases[..index].last_where(other => other.line_number == phrase.line_number)
         is some(earlier)
-      and cues.topic(earlier.words) is some(label) {
+      and cues.event_topic(earlier.words) is some(label) {
     return [Cue { label, act: :closes }]
   }
 

@@ -97,7 +97,10 @@ test labels {
 
 test "a shift's times are still phrases, and its end isn't a stoppage's" {
   expect phrases("Night shift started 2000").size == 1
-  lines =
-    each("1000 Commenced shifting\n1800 Day shift ended", "Rain started 1000, day shift ended 1800")
+  lines = each(
+    "1000 Commenced shifting\nNight shift started 2000, ended 2100",
+    "1000 Commenced shifting\n1800 Day shift ended",
+    "Rain started 1000, day shift ended 1800",
+  )
   expect events.find(phrases(lines)).map(event => event.end) == [none]
 }
