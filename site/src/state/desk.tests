@@ -59,6 +59,25 @@ test "an old call keeps its work that runs past a restart, which is queried" {
   expect tab.has_text(css(".readings"), "Tue 12 Jan 18:00")
 }
 
+// The page saved this when an ETD moved the lines after it, a day shift was Shifting and any repair
+// ended a breakdown.
+const call_with_moved_day: Str = embed "call_with_moved_day.json"
+
+test "an old call keeps the marks that it was wrongly offered, and is queried about the day" {
+  tab = open_example()
+  tab.add_file("call.json", "application/json", call_with_moved_day)
+  tab.click("Paste a diary")
+  tab.type(css("input[type=file]"), "call.json")
+  expect bills(tab) == ["34,800.00", "34,200.00", "600.00"] and tab.count(css(".rail")) == 5
+  expect tab.texts(css(".queries p")) == [
+    "Laytime, Mon 4 Jan 06:00 has lost its end, which is no longer in the diary. Where is it now?",
+    "Cargo work, Mon 4 Jan 08:00 has lost its end, which is no longer in the diary. Where is it now?",
+    "“ETD 7 Jan 0600” (line 9) names a day but isn't read as a heading, so the times under it aren't put on that day. Is it right?",
+  ]
+  tab.click("Open Ship's breakdown, Mon 4 Jan 10:00")
+  expect tab.has_text(css(".diary-pane"), "Crane 1 did the work.")
+}
+
 test "a call that was saved before there was commission opens at 0%" {
   tab = open_blank_tab()
   tab.resize(1440, 900)

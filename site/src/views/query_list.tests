@@ -118,11 +118,11 @@ test "rain with a typed end is queried after its dates are corrected, until the 
   expect standing(tab) == "Final" and bills(tab)[0] == "6,000.00"
 }
 
-fn open_wet_day(lines: Str = "Rain all day") -> BrowserTab {
+fn open_wet_day(lines: Str = "Rain all day", events: Int = 2) -> BrowserTab {
   tab = open_example()
   diary = "4 Jan 2027\n0600 NOR tendered\n0800 Commenced loading\n{lines}\n5 Jan 2027\n1200 Completed loading"
   paste_call(tab, "MV Merlion", diary)
-  tab.click("Mark all 2")
+  tab.click("Mark all {events}")
   enter(tab, "Hours allowed", "24")
   enter(tab, "Demurrage a day", "14400")
   tab
@@ -164,6 +164,23 @@ test "the answer outlasts a reload, goes with the call's file, and outlasts anot
   broker.click("Save")
   expect broker.count(phrase("07:00 All fast")) == 1
   expect standing(broker) == "Final" and bills(broker)[0] == "3,600.00"
+}
+
+test "a day that's passed over and a period that's missed are answered like any other line" {
+  tab = open_wet_day(
+    lines: "Stopped 1000-1130 and 1400-1500 for rain\nTue 1600 Draft checked",
+    events: 3,
+  )
+  expect tab.texts(css(".queries p")) == [
+    "“Stopped 1000-1130 and 1400-1500 for rain” (line 4) names bad weather, a breakdown or a strike, and has a period that's neither suggested nor marked. Is it right?",
+    "“Tue 1600 Draft checked” (line 5) names a day that none of its times has been put on. Is it right?",
+  ]
+  for _ in 0..2 {
+    tab.click(css(".queries li:last-child button", text: "It's right as it stands"))
+  }
+
+  tab.reload()
+  expect standing(tab) == "Final" and bills(tab)[0] == "3,000.00"
 }
 
 test "a double click answers one line, and not the next as well" {
