@@ -368,7 +368,8 @@ pub fn number_in(phrase: Str) -> Int? {
 // The words that say what has broken down. In "Winch failed, Master informed", that's the winch.
 pub fn broken_gear(phrase: Str) -> List<Text> {
   clauses = before_hearsay(plain_words(phrase)).split_where(word => is_one_of(word, separators))
-  fault = clauses.find_last_where(clause => has_any(clause, faults)) else return []
+  fault = clauses.find_last_where(clause => has_any(clause, faults))
+    else return clauses.flat_map(names_in)
   named = clauses[..fault + 1].filter(clause => not is_mended(clause)).flat_map(names_in)
   if named.is_empty() { clauses[fault + 1..].flat_map(names_in) } else { named }
 }
@@ -393,7 +394,7 @@ fn chief_name(names: [Text]) -> Text? {
   names.first_where(name => not is_one_of(name, qualifiers)) else try names.first()
 }
 
-// A plural is given as its singular.
+// Their endings are cut, so that "winches" and "cranes" match their singulars.
 fn names_in(clause: [Text]) -> List<Text> {
   verbs = "{faults} {mended} {closers} {starting} {cargo_work} repair operat"
   Line(clause.join(" ")).tokens
@@ -406,7 +407,7 @@ fn names_in(clause: [Text]) -> List<Text> {
         and not dates.is_weekday(token.text)
         and dates.month_named(token.text) is none
     })
-    .map(token => "{token.text.trim_suffix("s")}")
+    .map(token => "{token.text.trim_suffix("s").trim_suffix("e")}")
 }
 
 fn topic_of(part: [Text], phrase: [Text]) -> Label? {

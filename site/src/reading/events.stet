@@ -123,13 +123,19 @@ fn follow(edit events: List<Event>, phrase: Phrase, found: [Cue]) {
 }
 
 fn begin(edit events: List<Event>, reading: Reading, stopped_work: Bool = false) {
-  gear = if is_breakdown(reading.label) { cues.broken_gear(reading.start.words) } else { [] }
-  next = Event { reading, stopped_work, gear }
+  next = Event { reading, stopped_work, gear: gear_of(reading, events) }
   for edit event in events {
     if event.awaits_end() and next.overtakes(event) { event.is_overtaken = true }
   }
 
   events.push(next)
+}
+
+// In "Crane breakdown 0900-0930, 1000", the last time is more of the same.
+fn gear_of(reading: Reading, earlier: [Event]) -> List<Text> {
+  if not is_breakdown(reading.label) { return [] }
+  if not cues.is_only_timing(reading.start.words) { return cues.broken_gear(reading.start.words) }
+  earlier.last_where(event => event.reading.label == reading.label)?.gear else []
 }
 
 fn Event.overtakes(self, earlier: Event) -> Bool {

@@ -83,6 +83,7 @@ test "a shower that's given again as a period from the same time keeps its end" 
 test "gear is the same, whatever else is said of it" {
   (fault, repair) = each(
     ("Cranes broke down", "Crane repaired and tested"),
+    ("Winches failed", "Winch repaired"),
     ("Crane 2 stopped loading due to breakdown", "Crane 2 repaired"),
     ("Breakdown - crane 2", "Crane 2 hose replaced, fault rectified"),
     ("Hoist of crane 2 failed", "Crane repaired by fitters"),
@@ -118,4 +119,10 @@ test "a breakdown that's soon mentioned again is the same one, unless it's of ot
   crane = "ship_breakdown Mon 4 Jan 10:00-11:00"
   expect stoppages(again.replace("<gear>", each("", "crane"))) == [crane]
   expect stoppages(again.replace("<gear>", "winch")) == [crane, "ship_breakdown Mon 4 Jan 10:30-?"]
+}
+
+test "a period with no end is ended by its gear's repair, however it names that" {
+  line = each("Crane under repair from 1000", "Crane breakdown 0900-0930, 1000")
+  expect stoppages("{line}\n1100 Crane repaired").last() == "ship_breakdown Mon 4 Jan 10:00-11:00"
+  expect stoppages("{line}\n1100 Gangway repaired").last() == "ship_breakdown Mon 4 Jan 10:00-?"
 }
