@@ -213,7 +213,8 @@ no phrase, and isn't part of the words. After a comma or a semicolon, a figure i
 **A call that was saved when diaries were read differently** keeps its marks, comments and
 bills. Its marks take their phrases' new words, and the periods that it missed are suggested. A
 mark keeps its time even if the diary no longer has a phrase then, and is queried like one whose
-phrase has been deleted.
+phrase has been deleted. One that still has its phrases isn't queried, even if it came from a
+suggestion that wouldn't be made today, such as Shifting for "Day shift loading".
 
 ## Events with no end
 
@@ -347,7 +348,7 @@ from the code, in site/src/rules/entitlement.stet, and a minute at a time in cou
 *Reading the diary isn't proved.* Finding its days, times, events and restarts, and which lines to
 query, is only tested. So "Final" means that no query is left, and not that the diary was read
 rightly. Check each suggestion, and the day that each line is put on. REVIEWS.md has diaries that
-get a wrong Final bill. Nor do the proofs cover the page's buttons and drawing, or rule out its
+still get a wrong Final bill. Nor do the proofs cover the page's buttons and drawing, or rule out its
 stopping with an error.
 
 *The clock and the bill*
@@ -468,6 +469,12 @@ so a file with a term that the page would refuse doesn't open. A file's marks ma
   comments read back from all three kinds of file.
 - Which lines are queried, on generated diaries of stoppages and of headings, and on periods from
   every hour. That an answer follows its line is tested on generated edits.
+- That each line is on its day. Generated diaries have to read the same with their dated remarks as
+  without. A day in any of ten spellings, anywhere on a timed line, has to be used or queried.
+- That a stoppage has its own end or none, on generated stoppages with missing ends, repeated ends
+  and other gear's repairs. That a period is suggested as what happened, with generated asides that
+  say what didn't. That a final bill has taken off every period that a line puts down to a stoppage.
+- That no number in a call's file stops marking, editing or billing, with each set to its extremes.
 - Which periods say that there was no work, and which phrases are restarts. Generated stays, whose
   shifts may have no end and whose holidays may be noted, have to be provisional or else billed for
   just the calendar time that was worked.

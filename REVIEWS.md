@@ -1,5 +1,8 @@
 # Reviews
 
+Bugs 1, 2, 8, 9 and 10 below have been mended, and "One stoppage answers for its whole line" is now
+queried. The rest are open.
+
 ## 9 Jan 2027, at 64fa640
 
 **Tried,** on the page in Chromium: remarks and estimates inside a diary, words that resemble an
