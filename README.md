@@ -190,8 +190,8 @@ hatches closed".
 
 **The rule's limit** is that it goes by where words stand, and not by what they mean. In "1000-1130
 Rain, 1400-1500, 1600-1700 Strike", the middle period is read as a strike. In "Stopped 1000-1130 and
-1400-1500 for rain", each period has words of its own, so only the second is read as rain, and the line
-is queried. Correct such a line, or mark it by hand.
+1400-1500 for rain", each period has words of its own, so only the second is read as rain, and the
+line is queried. Correct such a line, or mark it by hand.
 
 **Days.** A period that starts more than twelve hours before the last one did is on the next day, as
 a line would be, and the lines that follow go on from there. One that goes back less far stays on
@@ -279,10 +279,10 @@ kind. A stoppage with no end covers no time, and nothing covers an untimed line.
 
 *Its limit* is that it goes by a list of words, in reading/cues.stet, and not by what they mean.
 "Too wet to work" isn't queried, and "Rain gauge checked" is. One stoppage that starts or ends on a
-line answers for all that the line names, though not for its other periods. It skips a word that comes straight after "no", weather
-that's called fine, fair or good, a remark after a list of periods, and everything from a clause
-that forecasts, protests, remarks, claims or records. "Rain continuing" is none of those: it starts
-no event, but is queried if no rain covers its time.
+line answers for all that the line names, though not for its other periods. It skips a word that
+comes straight after "no", weather that's called fine, fair or good, a remark after a list of
+periods, and everything from a clause that forecasts, protests, remarks, claims or records. "Rain
+continuing" is none of those: it starts no event, but is queried if no rain covers its time.
 
 **A period that's missed.** A line that names bad weather, a breakdown or a strike is also queried
 if it has a period that gives no suggestion and has no mark, as "Loading stopped 1000-1130,
@@ -348,8 +348,8 @@ from the code, in site/src/rules/entitlement.stet, and a minute at a time in cou
 *Reading the diary isn't proved.* Finding its days, times, events and restarts, and which lines to
 query, is only tested. So "Final" means that no query is left, and not that the diary was read
 rightly. Check each suggestion, and the day that each line is put on. REVIEWS.md has diaries that
-still get a wrong Final bill. Nor do the proofs cover the page's buttons and drawing, or rule out its
-stopping with an error.
+still get a wrong Final bill. Nor do the proofs cover the page's buttons and drawing, or rule out
+its stopping with an error.
 
 *The clock and the bill*
 
@@ -470,7 +470,7 @@ so a file with a term that the page would refuse doesn't open. A file's marks ma
 - Which lines are queried, on generated diaries of stoppages and of headings, and on periods from
   every hour. That an answer follows its line is tested on generated edits.
 - That each line is on its day. Generated diaries have to read the same with their dated remarks as
-  without. A day in any of ten spellings, anywhere on a timed line, has to be used or queried.
+  without. A day that's written on a timed line, in any of ten spellings, has to be used or queried.
 - That a stoppage has its own end or none, on generated stoppages with missing ends, repeated ends
   and other gear's repairs. That a period is suggested as what happened, with generated asides that
   say what didn't. That a final bill has taken off every period that a line puts down to a stoppage.
