@@ -1,12 +1,10 @@
 import ./example
-import ./reading/events
 import ./rules/marks { Anchor }
+import ./testing/calls { figures_for }
 
 // The example's figures, with this many disputes that change the bill and this many that don't.
 fn tally(costly: Int, moot: Int) -> Text {
-  call = example.call()
-  figures = Account(call, call.diary(), events.find(call.diary().phrases)).figures
-    else panic("the example has figures")
+  figures = figures_for(example.call())
   issues = List.filled(costly, figures.issues[0]) + List.filled(moot, figures.issues[1])
   disputes(Figures { ..figures, issues })
 }

@@ -1,7 +1,8 @@
 import ./rules/calendar { Calendar, holiday_on }
 import ./rules/cases { Drawn, agreed, allowing, case_of }
 import ./rules/terms { Terms }
-import ./rules/weekend { call_under, figures_for, long_weekend, weekend_terms, with_sunday }
+import ./rules/weekend { call_under, long_weekend, weekend_terms, with_sunday }
+import ./testing/calls { figures_for }
 import ./wording
 
 fn sheet_of(case: Case) -> List<Line> {

@@ -11,17 +11,9 @@ import ../rules/marks { Anchor, Comment }
 import ../rules/notice { noon_terms, office_terms, tendered_at }
 import ../rules/terms { Clause, Terms }
 import ../rules/weekend { call_under, long_weekend, noted_diary, unended_diary, weekend_terms }
+import ../testing/calls { account_of, figures_for, mark_all }
 
-fn account_of(call: Call) -> (Account, Figures) {
-  account = Account(call, call.diary(), events.find(call.diary().phrases))
-  figures = account.figures else panic("the example has figures")
-  (account, figures)
-}
-
-fn statement_of(call: Call) -> Statement {
-  (account, figures) = account_of(call)
-  statement.write(account, figures)
-}
+fn statement_of(call: Call) -> Statement { statement.write(account_of(call), figures_for(call)) }
 
 fn id_of(call: Call, words: Str) -> Int {
   call.marks.first_where(mark => mark.stated_by(:owners).start.words == words)?.id
@@ -92,7 +84,7 @@ test "the document has both time sheets, and shows a comment as plain text" {
 }
 
 test "the spreadsheet has a row of plain numbers for each dispute" {
-  (account, figures) = account_of(example.call())
+  (account, figures) = (account_of(example.call()), figures_for(example.call()))
   rows = csv.rows(spreadsheet(account, figures), ',')
   expect rows.size == 6
   expect rows[4][..7] == [
@@ -218,7 +210,7 @@ fn states(call: Call, name: Str, value: Str) -> Bool {
 
 test "a final statement lists the rain that wasn't marked, but not the cargo work" {
   var call = night_breakdown()
-  (account, figures) = account_of(call)
+  (account, figures) = (account_of(call), figures_for(call))
   expect account.is_final and figures.owners.bill == 3600_00 and figures.charterers.bill == 3000_00
   text = plain_text(statement_of(call))
   expect text.contains("\nNOT COUNTED\n") and not text.contains("Commenced loading")
@@ -286,9 +278,8 @@ test "the statement gives just those ends of a mark that are on flagged lines, f
 }
 
 test "a line that's out of order is called that" {
-  var call = call_with("1500 Draft checked\n1400-1430 Rain")
-  for event in events.find(call.diary().phrases) { _ = call.add_mark(event) }
-  expect account_of(call).0.is_final
+  call = mark_all(call_with("1500 Draft checked\n1400-1430 Rain"))
+  expect account_of(call).is_final
     and states(
       call,
       "Rain, Mon 4 Jan 14:00",
@@ -306,9 +297,8 @@ test "every rate that differs from its clause's is given beside it, whatever the
   (own, given) = (each<clock.Rate?>(none, 0, 50, 100), each<clock.Rate>(0, 50))
   (reference, source) = each(("Cl. 6", "Cl. 6"), ("", "the contract"))
   standing = each("agreed", "commented on", "disputed", "settled")
-  var call = call_with("1000-1130 Rain")
+  var call = mark_all(call_with("1000-1130 Rain"))
   call.terms.clauses[:rain] = Clause { rate: given, reference }
-  for event in events.find(call.diary().phrases) { _ = call.add_mark(event) }
   call.change_mark(3, mark => {
     if standing == "commented on" { mark.comments.push(Comment { by: none, text: "Light" }) }
     if standing is "disputed" | "settled" { mark.dispute(terms.Terms {}) }
@@ -316,7 +306,7 @@ test "every rate that differs from its clause's is given beside it, whatever the
     if standing == "settled" { mark.settle(:charterers) }
   })
 
-  (account, figures) = account_of(call)
+  (account, figures) = (account_of(call), figures_for(call))
   written = statement_of(call)
   var files: List<Text> = [plain_text(written), document(written).into_text().replace("&#39;", "'")]
   if standing == "disputed" { files.push(spreadsheet(account, figures)) }
@@ -446,7 +436,7 @@ test "each bill of demurrage is given before and after commission" {
 }
 
 test "the disputes' prices are after commission in every file" {
-  (account, figures) = account_of(example_at(2.5))
+  (account, figures) = (account_of(example_at(2.5)), figures_for(example_at(2.5)))
   rows = csv.rows(spreadsheet(account, figures), ',')
   expect rows.all(row => row.size == 10)
   expect rows[1..].map(row => "{row[2]}: {row[4..7].join(" ")}") == [

@@ -1,8 +1,8 @@
 // The day that each line is put on, from the pasted text to the bill and its queries.
 import ../rules/calendar
 import ../rules/call { Call }
-import ../rules/line_queries { outcome }
-import ../rules/usual_call { adding, approving, pasted, usual_diary }
+import ../rules/usual_call { adding, pasted, usual_diary }
+import ../testing/calls { approving, outcome }
 
 test "a remark about another day moves no later line, and is queried" {
   remark = each("ETD 7 Jan 0600", "Master's remark: NOR was tendered at 0600 on 4 Jan")
@@ -58,7 +58,7 @@ fn Row.write(self, index: Int) -> Text {
   }
 }
 
-fn call_of(lines: [Text]) -> Call {
+fn month_with(lines: [Text]) -> Call {
   pasted("4 Jan 2027\n0600 NOR tendered\n{lines.join("\n")}\n30 Jan 1800 Completed loading")
 }
 
@@ -72,15 +72,15 @@ test "a diary's entries are on the same days with its remarks as without them" (
     if rows[index] is :remark(..) { "" } else { lines[index] }
   })
 
-  entries = call_of(without).diary().phrases
-  expect call_of(lines).diary().phrases.filter(phrase => {
+  entries = month_with(without).diary().phrases
+  expect month_with(lines).diary().phrases.filter(phrase => {
     entries.any(entry => entry.line_number == phrase.line_number)
   }) == entries
 }
 
 test "a remark is queried exactly when an entry under it has to do without a date" (rows: Rows) {
   lines = written(rows)
-  queried = outcome(call_of(lines))
+  queried = outcome(month_with(lines))
   for index, row in rows {
     if row is not :remark(..) { continue }
     next = rows[index..].first_where(other => other is not :remark(..))

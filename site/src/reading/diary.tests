@@ -1,7 +1,6 @@
+import ../testing/calls { today }
 import ../wording
 import ./events
-
-const today = Date { year: 2027, month: 1, day: 8 }
 
 fn outline(text: Str) -> List<Text> {
   read(text, today).phrases.map(phrase => {

@@ -1,8 +1,8 @@
-import time { Date }
+import ../testing/calls { today }
 import ../wording
 
 fn suggested(lines: List<Text>) -> List<Text> {
-  phrases = diary.read("4 Jan\n" + lines.join("\n"), Date { year: 2027, month: 1, day: 8 }).phrases
+  phrases = diary.read("4 Jan\n" + lines.join("\n"), today).phrases
   find(phrases).map(event => {
     end = if event.end is some(last) { wording.time_of_day(last.at) } else { "?" }
     "{event.label.name} {wording.time_of_day(event.start.at)}-{end}"

@@ -1,34 +1,23 @@
 // Lines that list several periods, from the pasted text to the bill.
-import time { Date }
-import ../rules/account { Account }
 import ../rules/call { Call }
 import ../rules/terms { Label, Terms }
+import ../testing/calls { approving, bill_if_final, call_of, mark_all }
 import ../wording
 import ./diary { Phrase }
 import ./events
 
 // With no stoppage this call is six hours over, at ten dollars a minute.
 pub fn call_with(lines: Str) -> Call {
-  Call {
-    vessel: "Kallang",
-    port: "",
-    text: "4 Jan 2027\n0600 NOR tendered\n0800 Commenced loading\n{lines}\n5 Jan 2027\n1200 Completed loading",
-    pasted_on: Date { year: 2027, month: 1, day: 8 },
-    terms: Terms { hours: 24, demurrage: 14_400 },
-  }
+  call_of(
+    "4 Jan 2027\n0600 NOR tendered\n0800 Commenced loading\n{lines}\n5 Jan 2027\n1200 Completed loading",
+    Terms { hours: 24, demurrage: 14_400 },
+  )
 }
 
 // The final bill once every suggestion is marked, or none if there's a query. Every line is taken
 // to be right, so that a query about one can't stand in for a query about an event.
 pub fn bill(lines: Str) -> Text? {
-  var call = call_with(lines)
-  read = call.diary()
-  found = events.find(read.phrases)
-  for event in found { _ = call.add_mark(event) }
-  for line in read.lines { call.approve(line) }
-  account = Account(call, read, found)
-  if not account.is_final { return none }
-  wording.amount(try account.figures?.owners.bill)
+  wording.amount(try bill_if_final(approving(mark_all(call_with(lines)))))
 }
 
 pub fn phrases(lines: Str) -> List<Phrase> {

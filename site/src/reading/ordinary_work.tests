@@ -1,6 +1,6 @@
 // Periods that mention a stoppage without being one, from the pasted text to the bill.
-import ../rules/line_queries { outcome }
 import ../rules/usual_call { adding }
+import ../testing/calls { outcome }
 import ./events
 import ./lists { phrases }
 

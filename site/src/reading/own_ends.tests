@@ -1,6 +1,6 @@
 // Which stoppage an end belongs to, from the pasted text to the bill and its queries.
-import ../rules/line_queries { outcome }
-import ../rules/usual_call { adding, approving }
+import ../rules/usual_call { adding }
+import ../testing/calls { approving, outcome }
 import ./lists { stoppages }
 
 test "a shower with no end doesn't take the end of the next night's" {

@@ -1,10 +1,8 @@
 // Which phrases say that cargo work started, or started again.
-import time { Date }
+import ../testing/calls { today }
 import ./diary
 
-fn restarts_in(lines: Str) -> Int {
-  diary.read("4 Jan\n{lines}", Date { year: 2027, month: 1, day: 8 }).restarts.size
-}
+fn restarts_in(lines: Str) -> Int { diary.read("4 Jan\n{lines}", today).restarts.size }
 
 test "each of the six verbs makes a restart, wherever it and the time are written" {
   verb = each(

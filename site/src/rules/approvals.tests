@@ -1,5 +1,6 @@
+import ../testing/calls { account_of, outcome }
 import ./call { Call }
-import ./line_queries { account_of, marked, outcome }
+import ./line_queries { marked }
 
 const rain = "Rain all day"
 

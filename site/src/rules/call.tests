@@ -1,21 +1,9 @@
 import ../reading/events
 import ../reading/tokens { Line }
+import ../testing/calls { account_of, call_of, mark_all, suggestions_for }
 import ../wording
-import ./line_queries { account_of }
 
 const showers = "4 Jan\n0100 NOR tendered\n0200 Rain started\n0300 Rain stopped\n0600 Rain started\n0700 Rain stopped"
-
-fn call_of(text: Str) -> Call {
-  Call { vessel: "Kallang", port: "", text, pasted_on: Date { year: 2027, month: 1, day: 8 } }
-}
-
-fn pending(call: Call) -> List<Reading> { call.suggestions(events.find(call.diary().phrases)) }
-
-fn marked(text: Str) -> Call {
-  var call = call_of(text)
-  for event in pending(call) { _ = call.add_mark(event) }
-  call
-}
 
 fn rain(call: Call) -> List<Text> {
   call.marks[1..].map(mark => {
@@ -26,30 +14,30 @@ fn rain(call: Call) -> List<Text> {
 }
 
 test "a suggestion goes once it's marked or turned down, and comes back if its mark is removed" {
-  var call = marked(showers)
-  expect pending(call).is_empty()
+  var call = mark_all(call_of(showers))
+  expect suggestions_for(call).is_empty()
   call.change_mark(2, mark => mark.relabel(:owners, :other))
-  expect pending(call).is_empty()
+  expect suggestions_for(call).is_empty()
   call.remove_mark(2)
-  expect pending(call).size == 1
-  call.dismiss(pending(call)[0])
-  expect pending(call).is_empty()
+  expect suggestions_for(call).size == 1
+  call.dismiss(suggestions_for(call)[0])
+  expect suggestions_for(call).is_empty()
 }
 
 test "marking or dismissing one of a phrase's two events leaves the other" {
   var call = call_of("4 Jan\n0100 Rain started, crane 2 failed")
-  first = pending(call)[0]
+  first = suggestions_for(call)[0]
   if each(true, false) { _ = call.add_mark(first) } else { call.dismiss(first) }
-  expect pending(call).map(event => event.label.name) == ["ship_breakdown"]
+  expect suggestions_for(call).map(event => event.label.name) == ["ship_breakdown"]
 }
 
 test "there's only one laytime" {
-  var call = marked(showers)
+  var call = mark_all(call_of(showers))
   expect call.add_mark(call.marks[0].reading(:owners)) is none and call.marks.size == 3
 }
 
 test "marks follow a corrected time, date or wording" {
-  var call = marked(showers)
+  var call = mark_all(call_of(showers))
   call.change_mark(2, mark => mark.dispute(Terms {}))
   call.revise(showers.replace("0300", "0330").replace("0700 Rain stopped", "0700 Rain ceased"))
   expect rain(call)
@@ -60,13 +48,13 @@ test "marks follow a corrected time, date or wording" {
 }
 
 test "a mark doesn't jump to another phrase when its own is deleted" {
-  var call = marked(showers)
+  var call = mark_all(call_of(showers))
   call.revise(showers.replace("0300 Rain stopped\n", ""))
-  expect rain(call) == rain(marked(showers))
+  expect rain(call) == rain(mark_all(call_of(showers)))
 }
 
 test "a call reads back as it was saved, unless two marks share an id" {
-  call = marked(showers)
+  call = mark_all(call_of(showers))
   saved = json.encode(call)
   expect json.try_decode<Call>(saved) == call
   expect json.try_decode<Call>(saved.replace(`"id":2`, `"id":1`)) is none
@@ -74,26 +62,26 @@ test "a call reads back as it was saved, unless two marks share an id" {
 
 test "marking one of two periods that start together leaves the other" {
   var call = call_of("4 Jan\nCrane breakdown 1000-1100, {each("1000-1400", "from 1000")}")
-  [first, second] = pending(call) else panic("there are two periods")
+  [first, second] = suggestions_for(call) else panic("there are two periods")
   _ = call.add_mark(first)
-  expect pending(call) == [second]
+  expect suggestions_for(call) == [second]
 }
 
 test "marking one of a phrase's events twice leaves the other" {
   var call = call_of("4 Jan\n1000 Rain started, crane 2 failed\n1100 Rain stopped")
-  [shower, fault] = pending(call) else panic("there are two events")
+  [shower, fault] = suggestions_for(call) else panic("there are two events")
   for _ in 0..2 { _ = call.add_mark(shower) }
-  expect pending(call) == [fault]
+  expect suggestions_for(call) == [fault]
 }
 
 test "cargo work with another end answers only the work on its phrase, and a stoppage the rest" {
   var call = call_of("4 Jan\n1000 Rain started, commenced loading\n1100 Master ashore")
-  [shower, work] = pending(call) else panic("there are two events")
+  [shower, work] = suggestions_for(call) else panic("there are two events")
   end = events.anchor(call.diary().phrases[1])
   for _ in 0..2 { _ = call.add_mark(Reading { ..work, end }) }
-  expect pending(call) == [shower]
+  expect suggestions_for(call) == [shower]
   _ = call.add_mark(Reading { ..shower, label: :other, end })
-  expect pending(call).is_empty()
+  expect suggestions_for(call).is_empty()
 }
 
 // A saved call with its nth run of digits replaced, or none if it hasn't so many.
@@ -103,7 +91,7 @@ fn with_number(saved: Str, nth: Int, number: Int) -> Text? {
 }
 
 test "whatever any number in a call's file is, it's refused or the work goes on" {
-  var original = marked("{showers}\n0800 Dense fog")
+  var original = mark_all(call_of("{showers}\n0800 Dense fog"))
   original.terms = Terms { hours: 4, demurrage: 2400 }
   original.approve(original.diary().lines[6])
   original.dismiss(copy original.marks[2].reading(:owners))
@@ -119,7 +107,7 @@ test "whatever any number in a call's file is, it's refused or the work goes on"
 }
 
 test "a new mark has an id of its own, whatever ids the others have" (ids: Set<Int>) {
-  rain = marked(showers).marks[1].reading(:owners)
+  rain = mark_all(call_of(showers)).marks[1].reading(:owners)
   var call = call_of(showers)
   for id in ids { call.marks.push(Mark { id, position: :agreed(rain) }) }
   for _ in 0..3 { expect call.add_mark(rain) is some(id) and not ids.has(id) }

@@ -1,12 +1,13 @@
 // What the charterers keep out of demurrage, and what that does to the gap and the prices.
 import json
 import ../example
+import ../testing/calls { account_of, figures_for, final_bill }
 import ./call { Call }
 import ./cases { agreed, allowing, case_of, denied }
 import ./pricing { Price }
 import ./terms { Commission, Hours, Terms }
 import ./verdicts
-import ./weekend { account_for, call_under, figures_for, final_bill }
+import ./weekend { call_under }
 
 pub fn example_at(commission: Commission) -> Call {
   var call = example.call()
@@ -29,7 +30,7 @@ test "it comes off both bills and the gap, and leaves the clocks and the queries
     == (31_687_50, 21_450_00, 10_237_50)
   expect (after.owners.gross, after.owners.commission) == (32_500_00, 812_50)
   expect after.owners.run == before.owners.run and after.charterers.run == before.charterers.run
-  expect account_for(example_at(2.5)).queries == account_for(example_at(0)).queries
+  expect account_of(example_at(2.5)).queries == account_of(example_at(0)).queries
 }
 
 test "half a cent of commission goes up, and less than half goes down" {

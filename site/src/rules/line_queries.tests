@@ -1,31 +1,11 @@
 // Lines that hold up the total, from the pasted text to the question.
-import ../explain
 import ../reading/events
 import ../reading/lists { call_with }
+import ../testing/calls { account_of, mark_all, outcome }
 import ../wording
-import ./account { Account }
 import ./call { Call }
 
-pub fn account_of(call: Call) -> Account {
-  Account(call, call.diary(), events.find(call.diary().phrases))
-}
-
-pub fn mark_all(take call: Call) -> Call {
-  for event in account_of(call).suggestions { _ = call.add_mark(event) }
-  call
-}
-
 pub fn marked(lines: Str) -> Call { mark_all(call_with(lines)) }
-
-// The owners' bill, and then what each query quotes.
-pub fn outcome(call: Call) -> List<Text> {
-  account = account_of(call)
-  figures = account.figures else panic("it has terms and laytime")
-  expect account.is_final == account.queries.is_empty()
-  [wording.amount(figures.owners.bill)] + account.queries.map(query => {
-    "{(explain.question(query).cut_text("“").1 else "").cut_text("”").0}"
-  })
-}
 
 test "rain that deducts nothing is queried" {
   line = each("Rain all day", "1400 Heavy rain over the berth", "1100 Rain stopped")

@@ -1,7 +1,8 @@
+import ../testing/calls { figures_for, final_bill }
 import ./calendar { Calendar, holiday_on, january }
 import ./call { Call }
 import ./marks { Anchor }
-import ./weekend { call_under, figures_for, final_bill, long_weekend, weekend_terms }
+import ./weekend { call_under, long_weekend, weekend_terms }
 
 pub const office_terms = Terms {
   ..weekend_terms,

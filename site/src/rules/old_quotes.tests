@@ -1,7 +1,5 @@
-import time { Date }
-import ../reading/events
+import ../testing/calls { account_of, call_of, suggestions_for }
 import ../wording
-import ./account
 import ./call { Call, Dismissal }
 import ./marks { Mark, Reading }
 
@@ -12,10 +10,7 @@ fn quoting(clock: Int, words: Str) -> Anchor {
 
 fn saved(lines: Str, start: Anchor, end: Anchor) -> Call {
   Call {
-    vessel: "Kallang",
-    port: "",
-    text: "4 Jan 2027\n{lines}",
-    pasted_on: Date { year: 2027, month: 1, day: 8 },
+    ..call_of("4 Jan 2027\n{lines}"),
     marks: [Mark { id: 1, position: :agreed(Reading { label: :rain, start, end }) }],
   }
 }
@@ -88,7 +83,7 @@ test "a suggestion that was turned down stays turned down" {
     dismissed: [Dismissal { start, label: :rain }],
   }.up_to_date()
 
-  offered = call.suggestions(events.find(call.diary().phrases))
+  offered = suggestions_for(call)
   expect offered.map(event => wording.time_of_day(event.start.at)) == ["14:00"]
 }
 
@@ -98,7 +93,7 @@ test "a shower that was marked on the wrong day stays there, and is queried" {
     edition: each(1, 4),
   }
 
-  opened = account.Account(call.up_to_date(), call.diary(), events.find(call.diary().phrases))
+  opened = account_of(call.up_to_date())
   expect opened.call.marks == call.marks
   expect opened.queries.any(query => query is :flawed(_, _, :lost_phrase(:start)))
   expect opened.suggestions.map(event => wording.moment(event.start.at))

@@ -1,7 +1,8 @@
+import ../testing/calls { account_of, figures_for, final_bill }
 import ./calendar { Calendar, holiday_on, january }
 import ./marks { Side }
 import ./terms { Clause }
-import ./weekend { account_for, call_under, figures_for, final_bill, unbroken_diary, weekend_terms }
+import ./weekend { call_under, unbroken_diary, weekend_terms }
 
 const work = 2
 
@@ -24,7 +25,7 @@ fn move_work(edit call: Call, party: Party, side: Side, at: Minute) {
 }
 
 fn assumed_days(call: Call) -> List<Minute> {
-  account_for(call).queries.map(query => {
+  account_of(call).queries.map(query => {
     :unconfirmed(_, :whole_day(day)) = query else panic("nothing else is wrong")
     day
   })
@@ -36,7 +37,7 @@ test "work that spans a Sunday is queried only while the used rate is above Holi
   expect assumed_days(call) == [january(10, 0)] and figures_for(call).owners.bill == 34_200_00
   expect final_bill(confirmed_call()) == 34_200_00
   call.terms.clauses[:holiday] = Clause { rate: 100 }
-  expect account_for(call).is_final
+  expect account_of(call).is_final
 }
 
 test "ending the work on Saturday answers the query too" {
@@ -54,7 +55,7 @@ test "the work has to cover the day from midnight to midnight" {
   (late, early) = (each(0, 1), each(0, 1))
   move_work(edit call, :owners, :start, january(10, 0) + late)
   move_work(edit call, :owners, :end, january(11, 0) - early)
-  expect account_for(call).is_final == (late + early > 0)
+  expect account_of(call).is_final == (late + early > 0)
 }
 
 test "one party's reading is enough for a query, until it's given up" {
@@ -76,7 +77,7 @@ test "a confirmation lapses for good if either party's times change" {
   party = each(Party.owners, Party.charterers)
   (side, at) = each((Side.start, january(8, 14)), (Side.end, january(12, 18)))
   move_work(edit call, party, side, at)
-  expect account_for(call).is_final
+  expect account_of(call).is_final
   move_work(edit call, party, side, at + 1)
   move_work(edit call, party, side, at)
   expect assumed_days(call).size == 1
@@ -85,7 +86,7 @@ test "a confirmation lapses for good if either party's times change" {
 test "it outlasts an edit to its phrase's words, but not to its time" {
   var call = confirmed_call()
   call.revise(call.text.replace("Commenced loading", "Commenced loading coal"))
-  expect account_for(call).is_final
+  expect account_of(call).is_final
   call.revise(call.text.replace("1400", "1430"))
   expect assumed_days(call).size == 1
 }

@@ -1,6 +1,5 @@
-import time { Date }
+import ../testing/calls { account_of, bill_if_final, call_of, mark_all }
 import ../wording
-import ./account { Account }
 import ./call { Call }
 import ./terms { Label, Terms }
 
@@ -8,22 +7,8 @@ fn diary_of(lines: Str) -> Text {
   "4 Jan 2027\n0600 NOR tendered\n{lines}\n5 Jan 2027\n1200 Completed loading"
 }
 
-fn account_of(call: Call) -> Account {
-  Account(call, call.diary(), events.find(call.diary().phrases))
-}
-
-fn mark_all(edit call: Call) {
-  for event in account_of(call).suggestions { _ = call.add_mark(event) }
-}
-
 fn unmarked(lines: Str) -> Call {
-  Call {
-    vessel: "",
-    port: "",
-    text: diary_of(lines),
-    pasted_on: Date { year: 2027, month: 1, day: 8 },
-    terms: Terms { hours: 24, demurrage: 14_400 },
-  }
+  call_of(diary_of(lines), Terms { hours: 24, demurrage: 14_400 })
 }
 
 // Pairs the first two phrases after the notice by hand, edits the diary, and marks whatever else is
@@ -33,7 +18,7 @@ fn after_edit(before: Str, after: Str) -> Text {
   anchors = call.diary().phrases.map(events.anchor)
   _ = call.add_mark(Reading { label: :rain, start: anchors[1], end: anchors[2] })
   call.revise(diary_of(after))
-  mark_all(edit call)
+  call = mark_all(call)
   reading = call.marks[0].reading(:owners)
   end = reading.end else panic("an edit takes no end away")
   is_queried = account_of(call).queries.any(query => query is :flawed(mark, _, _) and mark.id == 1)
@@ -44,8 +29,7 @@ fn after_edit(before: Str, after: Str) -> Text {
 const shower = "1000 Rain started\n1100 Rain stopped"
 
 test "rain whose end is deleted doesn't take the end of a shower that's added in the same edit" {
-  var call = unmarked(shower)
-  mark_all(edit call)
+  var call = mark_all(unmarked(shower))
   call.revise(diary_of("1000 Rain started\n5 Jan 2027\n0200 Rain started\n0300 Rain stopped"))
   account = account_of(call)
   expect account.queries is [:flawed(_, _, :lost_phrase(:end))]
@@ -188,20 +172,14 @@ fn Entry.edited(self, fate: Fate) -> Entry? {
   }
 }
 
-// The bill once every suggestion is marked, or none if there's a query.
-fn final_bill(take call: Call) -> Int? {
-  mark_all(edit call)
-  account = account_of(call)
-  if account.is_final { account.figures?.owners.bill } else { none }
-}
-
 test "an edited call that's final has the bill that its diary would have if it were pasted afresh" (
   entries: Edit,
 ) {
   before = entries.filter(((_, fate)) => fate != :added).map(((entry, _)) => entry.text())
   after = entries.filter_map(((entry, fate)) => entry.edited(fate)).map(entry => entry.text())
-  var call = unmarked(before.join("\n"))
-  mark_all(edit call)
+  var call = mark_all(unmarked(before.join("\n")))
   call.revise(diary_of(after.join("\n")))
-  if final_bill(call) is some(bill) { expect final_bill(unmarked(after.join("\n"))) == bill }
+  if bill_if_final(mark_all(call)) is some(bill) {
+    expect bill_if_final(mark_all(unmarked(after.join("\n")))) == bill
+  }
 }

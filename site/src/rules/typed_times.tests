@@ -1,9 +1,9 @@
 // Marks that have a typed time, when the diary's dates are corrected.
 import ../explain
+import ../testing/calls { account_of, outcome }
 import ./calendar { january }
 import ./call { Call }
 import ./clock { Minute }
-import ./line_queries { account_of, outcome }
 import ./marks { Anchor, Party, Side }
 import ./terms { Terms }
 import ./usual_call { diary_with, pasted, usual_diary }

@@ -1,13 +1,14 @@
 // Diaries that could give a wrong final bill where calendar time counts if it's used.
 import ../explain
 import ../reading/events
+import ../testing/calls { account_of, figures_for, final_bill }
 import ./calendar { Calendar, holiday_on, january }
 import ./call { Call }
 import ./marks { Anchor, Dispute, Party }
 import ./terms { Clause, Terms }
 import ./weekend {
-  account_for, call_under, diary, figures_for, final_bill, long_weekend, noted_diary,
-  unbroken_diary, unended_diary, weekend_terms, with_sunday,
+  call_under, diary, long_weekend, noted_diary, unbroken_diary, unended_diary, weekend_terms,
+  with_sunday,
 }
 
 const unless_used = Terms { ..weekend_terms, used_rate: 100 }
@@ -15,7 +16,7 @@ const unless_used = Terms { ..weekend_terms, used_rate: 100 }
 // The second mark of cargo work.
 const sunday_work = 3
 
-fn questions(call: Call) -> List<Text> { account_for(call).queries.map(explain.question) }
+fn questions(call: Call) -> List<Text> { account_of(call).queries.map(explain.question) }
 
 fn end_on(edit call: Call, id: Int, words: Str) {
   phrase =
@@ -35,7 +36,7 @@ test "work with no end isn't charged through the night without a query" {
     "",
   )
   call = call_under(unless_used, unended_diary.replace("1400 Stevedores knocked off", last_line))
-  expect figures_for(call).owners.bill == 22_200_00 and account_for(call).queries.size == 1
+  expect figures_for(call).owners.bill == 22_200_00 and account_of(call).queries.size == 1
   work = call.marks.map(mark => mark.reading(:owners)).filter(reading => reading.label == :work)
   expect work.size == 3 and work[1].start.at == january(10, 8) and work[1].end?.at == january(11, 8)
 }
@@ -45,7 +46,7 @@ test "that query is answered by ending the work, or by confirming it until its t
   call.change_mark(sunday_work, mark => mark.confirm_work())
   expect final_bill(call) == 22_200_00
   call.change_mark(sunday_work, mark => mark.move(:owners, :start, typed(january(10, 9))))
-  expect account_for(call).queries is [:unconfirmed(_, :up_to_restart(_, _))]
+  expect account_of(call).queries is [:unconfirmed(_, :up_to_restart(_, _))]
   call = call_under(unless_used, unended_diary)
   end_on(edit call, sunday_work, "Stevedores knocked off")
   expect final_bill(call) == 11_400_00
@@ -59,7 +60,7 @@ test "it isn't raised unless used calendar time counts for more, and runs up to 
   expect final_bill(call_under(unless_used, stopped)) == 11_400_00
   var same_rate = Terms { ..weekend_terms, used_rate: 50 }
   same_rate.clauses[:holiday] = Clause { rate: 50 }
-  expect account_for(call_under(same_rate, unended_diary)).is_final
+  expect account_of(call_under(same_rate, unended_diary)).is_final
 }
 
 test "a night is queried once it's a holiday's" {
@@ -86,7 +87,7 @@ test "one minute of calendar time is enough, and the work has to reach the resta
     mark.move(:owners, :end, typed(january(11, 8) - early))
   })
 
-  expect account_for(call).is_final == (late > 0 or early > 0)
+  expect account_of(call).is_final == (late > 0 or early > 0)
 }
 
 test "a restart that comes before the calendar time isn't asked about" {
@@ -97,7 +98,7 @@ test "a restart that comes before the calendar time isn't asked about" {
   })
 
   call.remove_mark(sunday_work)
-  expect account_for(call).is_final
+  expect account_of(call).is_final
 }
 
 test "one party's work up to a restart is enough for a query, until it's given up" {
@@ -116,14 +117,14 @@ test "one party's work up to a restart is enough for a query, until it's given u
 test "work that covers a whole day and reaches a restart has one query, and needs one answer" {
   text = unbroken_diary.replace("Tuesday", "0900 Resumed loading\nTuesday")
   var call = call_under(unless_used, text)
-  expect account_for(call).queries is [:unconfirmed(_, :up_to_restart(_, _))]
+  expect account_of(call).queries is [:unconfirmed(_, :up_to_restart(_, _))]
   call.change_mark(2, mark => mark.confirm_work())
   expect final_bill(call) == 34_200_00
 }
 
 test "the diary's note of a holiday doesn't hide that day's work without a query" {
   call = call_under(Terms { ..unless_used, calendar: long_weekend }, noted_diary)
-  expect figures_for(call).owners.bill == 1800_00 and account_for(call).queries.size == 1
+  expect figures_for(call).owners.bill == 1800_00 and account_of(call).queries.size == 1
 }
 
 // The mark of Monday's holiday.
@@ -137,7 +138,7 @@ test "that query is answered by removing the mark, or by confirming it until its
   call.change_mark(note, mark => mark.confirm_work())
   expect final_bill(call) == 1800_00
   call.revise(call.text.replace("0000-2400", "0000-1800"))
-  expect account_for(call).queries
+  expect account_of(call).queries
     == [:unconfirmed(call.marks[note - 1], :worked_holiday(:owners, january(11, 8)))]
 }
 
@@ -145,7 +146,7 @@ test "a worked holiday is queried if used time counts, whether or not the contra
   even_if_used = Terms { ..weekend_terms, calendar: long_weekend }
   expect final_bill(call_under(even_if_used, noted_diary)) == -900_00
   unlisted = call_under(unless_used, noted_diary)
-  expect figures_for(unlisted).owners.bill == 1800_00 and account_for(unlisted).queries.size == 1
+  expect figures_for(unlisted).owners.bill == 1800_00 and account_of(unlisted).queries.size == 1
 }
 
 test "a holiday isn't queried unless it has a minute of work in it" {
@@ -154,7 +155,7 @@ test "a holiday isn't queried unless it has a minute of work in it" {
   (times, is_worked) =
     each(("0000-0800", false), ("0000-0801", true), ("1359-2400", true), ("1400-2400", false))
   call = call_under(unless_used, with_sunday("{times} Holiday"))
-  expect account_for(call).is_final == not is_worked
+  expect account_of(call).is_final == not is_worked
 }
 
 test "the holiday and the work have to be in the same party's reading" {
@@ -169,11 +170,11 @@ test "the holiday and the work have to be in the same party's reading" {
     })
   }
 
-  expect account_for(call).queries.size == Int(claims_holiday == claims_work)
+  expect account_of(call).queries.size == Int(claims_holiday == claims_work)
   call.concede(note + 1, claims_work.other())
   expect questions(call) is [only] and only.contains("in the {claims_holiday.name}' reading")
   call.concede(note, claims_holiday)
-  expect account_for(call).is_final
+  expect account_of(call).is_final
 }
 
 test "a mark that's work to one party and a worked holiday to the other has one query" {
@@ -184,9 +185,9 @@ test "a mark that's work to one party and a worked holiday to the other has one 
     mark.relabel(:charterers, :holiday)
   })
 
-  expect account_for(call).queries.size == 1
+  expect account_of(call).queries.size == 1
   call.change_mark(sunday_work, mark => mark.confirm_work())
-  expect account_for(call).is_final
+  expect account_of(call).is_final
 }
 
 table Start  | words: Str {
@@ -251,10 +252,10 @@ test "however a stay is written up, a final bill has just the calendar time that
   days: Stay,
 ) {
   call = call_for(days)
-  if account_for(call).is_final { expect final_bill(call) == true_bill(days) }
+  if account_of(call).is_final { expect final_bill(call) == true_bill(days) }
   if days.all(
     day => day.shift is none or day.shift?.ending == :stopped and day.kind != :noted_holiday
   ) {
-    expect account_for(call).is_final
+    expect account_of(call).is_final
   }
 }

@@ -1,7 +1,6 @@
 // A call that's twelve hours over, at 600 dollars an hour, for tests to change a line of.
-import time { Date }
+import ../testing/calls { call_of, mark_all }
 import ./call { Call }
-import ./line_queries { account_of, mark_all }
 import ./terms { Terms }
 
 pub const usual_diary =
@@ -9,13 +8,7 @@ pub const usual_diary =
 
 // Every suggestion is marked.
 pub fn pasted(text: Str) -> Call {
-  mark_all(Call {
-    vessel: "Kallang",
-    port: "",
-    text,
-    pasted_on: Date { year: 2027, month: 1, day: 8 },
-    terms: Terms { hours: 24, demurrage: 14_400, despatch: 7200 },
-  })
+  mark_all(call_of(text, Terms { hours: 24, demurrage: 14_400, despatch: 7200 }))
 }
 
 // The usual diary, with more lines at the end of its first day and the start of its second.
@@ -25,13 +18,4 @@ pub fn diary_with(lines: Str, next_day: Str = "") -> Text {
 
 pub fn adding(lines: Str, next_day: Str = "") -> Call {
   pasted(diary_with(lines, next_day: next_day))
-}
-
-// Answers that each queried line is right as it stands.
-pub fn approving(take call: Call) -> Call {
-  for query in account_of(call).queries {
-    if query is :unclear_line(line, _) { call.approve(line) }
-  }
-
-  call
 }

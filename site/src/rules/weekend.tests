@@ -1,7 +1,5 @@
 // A call that lies over a weekend, at ten dollars for each minute's delay and five for one saved.
-import time { Date }
-import ../reading/events
-import ./account { Account, Figures }
+import ../testing/calls { account_of, call_of, figures_for, final_bill, mark_all }
 import ./calendar { Calendar, holiday_on, january, weekend }
 import ./call { Call }
 import ./terms { Clause, Terms }
@@ -45,27 +43,7 @@ pub const long_weekend = Calendar { weekly: weekend, holidays: [holiday_on(11, "
 pub fn with_sunday(lines: Str) -> Text { diary.replace("Monday 11", "{lines}\nMonday 11") }
 
 // Every suggestion is marked.
-pub fn call_under(terms: Terms, text: Str = diary) -> Call {
-  pasted_on = Date { year: 2027, month: 1, day: 13 }
-  var call = Call { vessel: "MV Merlion", port: "", text, pasted_on, terms }
-  for event in events.find(call.diary().phrases) { _ = call.add_mark(event) }
-  call
-}
-
-pub fn account_for(call: Call) -> Account {
-  Account(call, call.diary(), events.find(call.diary().phrases))
-}
-
-pub fn figures_for(call: Call) -> Figures {
-  account_for(call).figures else panic("it has terms and laytime")
-}
-
-// The bill in cents, which has to be final and the same for both parties.
-pub fn final_bill(call: Call) -> Int {
-  figures = figures_for(call)
-  expect account_for(call).is_final and figures.gap() == 0
-  figures.owners.bill
-}
+pub fn call_under(terms: Terms, text: Str = diary) -> Call { mark_all(call_of(text, terms)) }
 
 test "the weekend isn't counted" {
   expect final_bill(call_under(Terms { ..weekend_terms, calendar: Calendar {} })) == 34_200_00
@@ -124,11 +102,11 @@ test "a dispute over Sunday's work changes the bill only if used time counts" {
 test "a Sunday with no work suggests no more of it" {
   var call = call_under(weekend_terms, unbroken_diary)
   call.revise(call.text.replace("Monday 11", "0000-2400 Sunday, no work\nMonday 11"))
-  expect call.diary().phrases.size == 5 and account_for(call).suggestions.is_empty()
+  expect call.diary().phrases.size == 5 and account_of(call).suggestions.is_empty()
 }
 
 test "work is queried if its period is corrected to say that there was none" {
   var call = call_under(weekend_terms)
   call.revise(diary.replace("1400 Loading", "1400 No loading"))
-  expect account_for(call).queries is [:flawed(_, _, :in_doubt)]
+  expect account_of(call).queries is [:flawed(_, _, :in_doubt)]
 }
