@@ -37,6 +37,16 @@ pub fn paste_call(tab: BrowserTab, vessel: Str, diary: Str) {
   tab.click("Start marking")
 }
 
+// Pastes a diary, marks all its suggestions, of which there have to be `events`, and enters the
+// usual call's terms.
+pub fn start_call(tab: BrowserTab, diary: Str, events: Int, vessel: Str = "MV Merlion") {
+  paste_call(tab, vessel, diary)
+  tab.click("Mark all {events}")
+  enter(tab, "Hours allowed", "24")
+  enter(tab, "Demurrage a day", "14400")
+  enter(tab, "Despatch a day", "7200")
+}
+
 // Saves the open call as a file, and opens that in another browser.
 pub fn open_elsewhere(clerk: BrowserTab) -> BrowserTab {
   clerk.click("Calls")

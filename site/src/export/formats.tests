@@ -2,7 +2,6 @@ import time { Date }
 import ../example
 import ../reading/diary { Diary }
 import ../reading/events
-import ../reading/lists { call_with }
 import ../rules/calendar { january }
 import ../rules/call { Call }
 import ../rules/cases { Drawn }
@@ -11,7 +10,8 @@ import ../rules/marks { Anchor, Comment }
 import ../rules/notice { noon_terms, office_terms, tendered_at }
 import ../rules/terms { Clause, Terms }
 import ../rules/weekend { call_under, long_weekend, noted_diary, unended_diary, weekend_terms }
-import ../testing/calls { account_of, figures_for, mark_all }
+import ../testing/calls { account_of, figures_for }
+import ../testing/usual_call { adding, call_with }
 
 fn statement_of(call: Call) -> Statement { statement.write(account_of(call), figures_for(call)) }
 
@@ -211,7 +211,7 @@ fn states(call: Call, name: Str, value: Str) -> Bool {
 test "a final statement lists the rain that wasn't marked, but not the cargo work" {
   var call = night_breakdown()
   (account, figures) = (account_of(call), figures_for(call))
-  expect account.is_final and figures.owners.bill == 3600_00 and figures.charterers.bill == 3000_00
+  expect account.is_final and figures.owners.bill == 7200_00 and figures.charterers.bill == 6600_00
   text = plain_text(statement_of(call))
   expect text.contains("\nNOT COUNTED\n") and not text.contains("Commenced loading")
   expect states(call, "Rain", "Mon 4 Jan 10:00 to 11:30: “Rain”")
@@ -278,7 +278,7 @@ test "the statement gives just those ends of a mark that are on flagged lines, f
 }
 
 test "a line that's out of order is called that" {
-  call = mark_all(call_with("1500 Draft checked\n1400-1430 Rain"))
+  call = adding("1500 Draft checked\n1400-1430 Rain")
   expect account_of(call).is_final
     and states(
       call,
@@ -297,7 +297,7 @@ test "every rate that differs from its clause's is given beside it, whatever the
   (own, given) = (each<clock.Rate?>(none, 0, 50, 100), each<clock.Rate>(0, 50))
   (reference, source) = each(("Cl. 6", "Cl. 6"), ("", "the contract"))
   standing = each("agreed", "commented on", "disputed", "settled")
-  var call = mark_all(call_with("1000-1130 Rain"))
+  var call = adding("1000-1130 Rain")
   call.terms.clauses[:rain] = Clause { rate: given, reference }
   call.change_mark(3, mark => {
     if standing == "commented on" { mark.comments.push(Comment { by: none, text: "Light" }) }

@@ -1,8 +1,8 @@
 // The day that each line is put on, from the pasted text to the bill and its queries.
 import ../rules/calendar
 import ../rules/call { Call }
-import ../rules/usual_call { adding, pasted, usual_diary }
 import ../testing/calls { approving, outcome }
+import ../testing/usual_call { adding, pasted, usual_diary }
 
 test "a remark about another day moves no later line, and is queried" {
   remark = each("ETD 7 Jan 0600", "Master's remark: NOR was tendered at 0600 on 4 Jan")

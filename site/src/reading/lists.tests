@@ -1,46 +1,13 @@
 // Lines that list several periods, from the pasted text to the bill.
-import ../rules/call { Call }
-import ../rules/terms { Label, Terms }
-import ../testing/calls { approving, bill_if_final, call_of, mark_all }
+import ../rules/terms { Label }
+import ../testing/usual_call { bill, phrases, stoppages, words }
 import ../wording
-import ./diary { Phrase }
-import ./events
-
-// With no stoppage this call is six hours over, at ten dollars a minute.
-pub fn call_with(lines: Str) -> Call {
-  call_of(
-    "4 Jan 2027\n0600 NOR tendered\n0800 Commenced loading\n{lines}\n5 Jan 2027\n1200 Completed loading",
-    Terms { hours: 24, demurrage: 14_400 },
-  )
-}
-
-// The final bill once every suggestion is marked, or none if there's a query. Every line is taken
-// to be right, so that a query about one can't stand in for a query about an event.
-pub fn bill(lines: Str) -> Text? {
-  wording.amount(try bill_if_final(approving(mark_all(call_with(lines)))))
-}
-
-pub fn phrases(lines: Str) -> List<Phrase> {
-  call_with(lines)
-    .diary().phrases
-    .filter(phrase => 4 <= phrase.line_number < 4 + lines.lines().size)
-}
-
-pub fn words(lines: Str) -> List<Text> { phrases(lines).map(phrase => phrase.words) }
-
-pub fn stoppages(lines: Str) -> List<Text> {
-  found = events.find(call_with(lines).diary().phrases)
-  found.filter(event => event.label is not (:laytime | :work)).map(event => {
-    end = if event.end is some(last) { wording.since(event.start.at, last.at) } else { "?" }
-    "{event.label.name} {wording.moment(event.start.at)}-{end}"
-  })
-}
 
 const two_showers: List<Text> = ["rain Mon 4 Jan 10:00-11:30", "rain Mon 4 Jan 14:00-15:00"]
 
 test "a day's rain on one line is all counted" {
   line = "Rain: 1015-1100, 1420-1535, 2210-2330"
-  expect bill(line) == "1,600.00"
+  expect bill(line) == "5,200.00"
   expect words(line) == List.filled(6, "Rain")
   expect stoppages(line)
     == ["rain Mon 4 Jan 10:15-11:00", "rain Mon 4 Jan 14:20-15:35", "rain Mon 4 Jan 22:10-23:30"]
@@ -56,7 +23,7 @@ test "periods can be parted in many ways" {
     "Rain 1000-1130 1400-1500",
     "Rain 1000/1130, 1400/1500",
   )
-  expect stoppages(line) == two_showers and bill(line) == "2,100.00"
+  expect stoppages(line) == two_showers and bill(line) == "5,700.00"
   expect words(line) == List.filled(4, "Rain")
   expect phrases(line).map(phrase => phrase.edge.name) == ["from", "until", "from", "until"]
 }
@@ -68,7 +35,7 @@ test "a list runs on past midnight" {
     "rain Mon 4 Jan 23:00-Tue 5 Jan 01:00",
     "rain Tue 5 Jan 03:00-04:00",
   ]
-  expect bill(line) == "900.00"
+  expect bill(line) == "4,500.00"
 }
 
 test "a period takes the words before it if the line begins with words, or else those after it" {
@@ -79,20 +46,20 @@ test "a period takes the words before it if the line begins with words, or else 
   expect stoppages(line)
     == two_showers
       + ["shore_breakdown Mon 4 Jan 16:00-17:00", "shore_breakdown Mon 4 Jan 18:00-19:00"]
-  expect bill(line) == "1,500.00"
+  expect bill(line) == "5,100.00"
 }
 
 test "the next untimed line supplies words only to a line that has none" {
   noted = "Rain: 1000-1130, 1400-1500\nHatches were closed each time."
-  expect words(noted) == List.filled(4, "Rain") and bill(noted) == "2,100.00"
+  expect words(noted) == List.filled(4, "Rain") and bill(noted) == "5,700.00"
   expect phrases(noted).flat_map(phrase => phrase.notes) == ["Hatches were closed each time."]
-  expect bill(each("1000-1130, 1400-1500\nRain", "1000-1130 & 1400-1500\nRain")) == "2,100.00"
+  expect bill(each("1000-1130, 1400-1500\nRain", "1000-1130 & 1400-1500\nRain")) == "5,700.00"
 }
 
 test "a period can begin where the last one ended" {
   line = "05/01/2027 0000-0100 0100-0200 Rain"
   expect stoppages(line) == ["rain Tue 5 Jan 00:00-01:00", "rain Tue 5 Jan 01:00-02:00"]
-  expect bill(line) == "2,400.00"
+  expect bill(line) == "6,000.00"
 }
 
 test "a period with no words after it, on a line that begins with a time, takes those before" {
@@ -411,7 +378,7 @@ test "a column of lengths makes no phrase" {
   row = "1400\t1500\t01:00\tRain"
   expect phrases(row).map(phrase => wording.moment(phrase.at))
     == ["Mon 4 Jan 14:00", "Mon 4 Jan 15:00"]
-  expect words(row) == ["Rain", "Rain"] and bill(row) == "3,000.00"
+  expect words(row) == ["Rain", "Rain"] and bill(row) == "6,600.00"
 }
 
 test "a length can be written in many ways, and isn't part of the words" {

@@ -1,6 +1,6 @@
 // Periods with no end, from the pasted text to the query. `bill` is none if there's a query.
+import ../testing/usual_call { bill, phrases, stoppages, words }
 import ../wording
-import ./lists { bill, phrases, stoppages, words }
 
 test "rain with no end is queried, however that's written" {
   line = each(
@@ -86,13 +86,13 @@ test "nor another period's words" {
 
 test "a later line can give the end" {
   line = each("Rain from 1400", "Rain 1400-", "Rain 1400 onwards")
-  expect bill("{line}\n1500 Rain stopped") == "3,000.00"
-  expect bill("Rain 1000-1130, 1400-\n1500 Rain stopped") == "2,100.00"
-  expect bill("1400 Rain started\nRain stopped from 1500") == "3,000.00"
+  expect bill("{line}\n1500 Rain stopped") == "6,600.00"
+  expect bill("Rain 1000-1130, 1400-\n1500 Rain stopped") == "5,700.00"
+  expect bill("1400 Rain started\nRain stopped from 1500") == "6,600.00"
 }
 
 test "talk of rain from some time isn't rain" {
-  expect bill(each("Rain expected from 1400", "No rain from 1400 onwards")) == "3,600.00"
+  expect bill(each("Rain expected from 1400", "No rain from 1400 onwards")) == "7,200.00"
 }
 
 test "a dash that only leads to words or a number starts no period" {
@@ -127,7 +127,7 @@ test "one that has words of its own isn't" {
     "meal break from 1400",
     "1400 1200 MT loaded",
   )
-  expect bill("Rain 1000-1130, {line}") == "2,700.00"
+  expect bill("Rain 1000-1130, {line}") == "6,300.00"
 }
 
 test "an entry after a period keeps its day, though a dash leads to its words" {

@@ -1,8 +1,7 @@
 // Periods that mention a stoppage without being one, from the pasted text to the bill.
-import ../rules/usual_call { adding }
 import ../testing/calls { outcome }
+import ../testing/usual_call { adding, phrases }
 import ./events
-import ./lists { phrases }
 
 fn labels(line: Str) -> Text {
   events.find(phrases(line)).map(event => event.label.name).join(" ")

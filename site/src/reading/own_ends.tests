@@ -1,7 +1,6 @@
 // Which stoppage an end belongs to, from the pasted text to the bill and its queries.
-import ../rules/usual_call { adding }
 import ../testing/calls { approving, outcome }
-import ./lists { stoppages }
+import ../testing/usual_call { adding, stoppages }
 
 test "a shower with no end doesn't take the end of the next night's" {
   night = "0200-0300 Rain\n0300 Rain stopped"

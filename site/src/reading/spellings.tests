@@ -1,14 +1,14 @@
 // The ways to write one stoppage, from the pasted text to the bill. `bill` is none if there's a
 // query.
 import time { Date }
+import ../testing/usual_call { bill, phrases, stoppages }
 import ./diary
-import ./lists { bill, phrases, stoppages }
 
 test "a time can follow an event's words with nothing to say that it's a time" {
   line = each("Rain started 1400", "Rain 1400", "Rain: 14.00", "Rain started ...... 1400")
   expect stoppages(line) == ["rain Mon 4 Jan 14:00-?"] and bill(line) is none
   lines = each("Rain started 1400, stopped 1500", "Rain started 1400\nRain stopped 1500")
-  expect bill(lines) == "3,000.00"
+  expect bill(lines) == "6,600.00"
 }
 
 test "the number of a berth, or an amount, still isn't one" {
@@ -214,7 +214,7 @@ test "every minute of the evening can be written after a date that has no year" 
 }
 
 test "a period that's pasted from a word processor can have its non-breaking hyphen" {
-  expect bill("Rain 1400\u{2011}1500") == "3,000.00"
+  expect bill("Rain 1400\u{2011}1500") == "6,600.00"
 }
 
 test "whatever looks like a hyphen reads as one, in periods and in dates" {

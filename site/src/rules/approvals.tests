@@ -1,6 +1,6 @@
 import ../testing/calls { account_of, outcome }
+import ../testing/usual_call { adding, diary_with }
 import ./call { Call }
-import ./line_queries { marked }
 
 const rain = "Rain all day"
 
@@ -11,7 +11,7 @@ fn queried(call: Call) -> List<DiaryLine> {
 }
 
 fn approving_first(lines: Str) -> Call {
-  var call = marked(lines)
+  var call = adding(lines)
   call.approve(queried(call)[0])
   call
 }
@@ -27,9 +27,9 @@ fn after_edit(lines: Str, old_text: Str, new_text: Str) -> List<Int> {
 test "answering that a line is right makes the same bill final, until the answer is taken back" {
   line = each(rain, "1400 Heavy rain over the berth", "1100 Rain stopped")
   var call = approving_first(line)
-  expect outcome(call) == ["3,600.00"]
+  expect outcome(call) == ["7,200.00"]
   call.withdraw(copy call.approved[0])
-  expect outcome(call) == ["3,600.00", line]
+  expect outcome(call) == ["7,200.00", line]
 }
 
 test "an answer isn't for the same words on another line" {
@@ -60,12 +60,12 @@ test "it lapses if its line is changed, or moved to another day" {
   var call = approving_first(rain)
   original = copy call.text
   for text in [original.replace(rain, "Dry"), original] { call.revise(text) }
-  expect outcome(call) == ["3,600.00", rain]
+  expect outcome(call) == ["7,200.00", rain]
 }
 
 test "nor does it pass to a line with the same words that's added" {
   expect after_edit(rain, "0800", "{rain}\n0800") == [3]
-  expect after_edit(rain, "1200", "{rain}\n1200") == [6]
+  expect after_edit(rain, "1800", "{rain}\n1800") == [6]
 }
 
 // Each hour has an entry of its own, and may have the same line about rain after it.
@@ -103,11 +103,11 @@ test "after any edit, just the lines that were answered and left alone are still
     }
   }
 
-  var call = marked(before.join("\n"))
+  var call = adding(before.join("\n"))
   for line in queried(call) {
     if answered.has(line.number) { call.approve(line) }
   }
 
-  call.revise(marked(after.join("\n")).text)
+  call.revise(diary_with(after.join("\n")))
   expect queried(call).map(line => line.number) == open
 }

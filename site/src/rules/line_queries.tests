@@ -1,22 +1,20 @@
 // Lines that hold up the total, from the pasted text to the question.
 import ../reading/events
-import ../reading/lists { call_with }
 import ../testing/calls { account_of, mark_all, outcome }
+import ../testing/usual_call { adding, call_with, pasted, usual_diary }
 import ../wording
 import ./call { Call }
 
-pub fn marked(lines: Str) -> Call { mark_all(call_with(lines)) }
-
 test "rain that deducts nothing is queried" {
   line = each("Rain all day", "1400 Heavy rain over the berth", "1100 Rain stopped")
-  expect outcome(marked(line)) == ["3,600.00", line]
+  expect outcome(adding(line)) == ["7,200.00", line]
 }
 
 test "a start whose time can't be read is queried with its end, until it's corrected" {
-  var call = marked("930 Rain started\n1100 Rain stopped")
-  expect outcome(call) == ["3,600.00", "930 Rain started", "1100 Rain stopped"]
+  var call = adding("930 Rain started\n1100 Rain stopped")
+  expect outcome(call) == ["7,200.00", "930 Rain started", "1100 Rain stopped"]
   call.revise(call.text.replace("930", "0930"))
-  expect outcome(mark_all(call)) == ["2,700.00"]
+  expect outcome(mark_all(call)) == ["6,300.00"]
 }
 
 test "rain within a shower, no rain and a forecast aren't queried" {
@@ -26,7 +24,7 @@ test "rain within a shower, no rain and a forecast aren't queried" {
     1300 No rain
     1400 Rain forecast for tonight
     """
-  expect outcome(marked(lines)) == ["2,400.00"]
+  expect outcome(adding(lines)) == ["6,000.00"]
 }
 
 table Cause | period: Str        | aside: Str                        | end: Str {
@@ -93,7 +91,7 @@ test "a line is queried for any trouble that it names" {
     "0900 Anchored, heavy rain over the anchorage",
     "4 Jan 2027 - dockers on strike",
   )
-  expect outcome(marked(line)).has(line)
+  expect outcome(adding(line)).has(line)
 }
 
 test "but not for talk, fine weather or a pilot who's back" {
@@ -107,28 +105,28 @@ test "but not for talk, fine weather or a pilot who's back" {
     "1400 Pilot back on board",
     "Meal break 1000-1030, 1400-1430, light rain",
   )
-  expect outcome(marked(line)) == ["3,600.00"]
+  expect outcome(adding(line)) == ["7,200.00"]
 }
 
 test "lines are queried from the first date on, even before the first time" {
-  var call = marked("")
+  var call = adding("")
   call.revise("Terms: weather working days\n" + call.text.replace("0600", "Rain all day\n0600"))
-  expect outcome(call) == ["3,600.00", "Rain all day"]
+  expect outcome(call) == ["7,200.00", "Rain all day"]
 }
 
 test "words that are on the line after their time have that time" {
-  expect outcome(marked("1000-1200\nRain\n1100\nHeavy rain over the berth")) == ["2,400.00"]
-  expect outcome(marked("1100\nHeavy rain over the berth"))[1..] == ["Heavy rain over the berth"]
+  expect outcome(adding("1000-1200\nRain\n1100\nHeavy rain over the berth")) == ["6,000.00"]
+  expect outcome(adding("1100\nHeavy rain over the berth"))[1..] == ["Heavy rain over the berth"]
 }
 
 test "a shower that has no end covers no later line, though it's turned down" {
   var call = call_with("1000 Rain started\n1500 Heavy rain over the berth")
   call.dismiss(account_of(call).suggestions[2])
-  expect outcome(mark_all(call)) == ["3,600.00", "1500 Heavy rain over the berth"]
+  expect outcome(mark_all(call)) == ["7,200.00", "1500 Heavy rain over the berth"]
 }
 
 test "a stoppage that's marked by hand answers a line, and cargo work doesn't" {
-  var call = marked("1300 Hatches closed\n1400 Heavy rain over the berth\n1500 Hatches opened")
+  var call = adding("1300 Hatches closed\n1400 Heavy rain over the berth\n1500 Hatches opened")
   [_, _, closed, rain, opened, _] = call.diary().phrases.map(events.anchor) else panic("six times")
   (label, start, is_answered) = each(
     (Label.rain, closed, true),
@@ -140,24 +138,21 @@ test "a stoppage that's marked by hand answers a line, and cargo work doesn't" {
   if each(false, true) { call.change_mark(id, mark => mark.dispute(terms.Terms {})) }
   expect account_of(call).is_final == is_answered
   call.remove_mark(id)
-  expect outcome(call) == ["3,600.00", "1400 Heavy rain over the berth"]
+  expect outcome(call) == ["7,200.00", "1400 Heavy rain over the berth"]
 }
 
-fn headed(heading: Str) -> Call {
-  call = call_with("")
-  mark_all(Call { ..call, text: call.text.replace("5 Jan 2027", heading) })
-}
+fn headed(heading: Str) -> Call { pasted(usual_diary.replace("5 Jan 2027", heading)) }
 
 test "a day that isn't read as a heading is queried, until it's written as one" {
   heading = each("Log for 5 Jan", "5/1", "Tuesday")
   var call = headed(heading)
-  expect outcome(call) == ["0.00", heading]
-  call.revise(call_with("").text)
-  expect outcome(call) == ["3,600.00"]
+  expect outcome(call) == ["−3,600.00", heading]
+  call.revise(usual_diary)
+  expect outcome(call) == ["7,200.00"]
 }
 
 test "a weekday beside its date isn't" {
-  expect outcome(headed(each("Tuesday\n5 Jan 2027", "5 Jan 2027\nTuesday"))) == ["3,600.00"]
+  expect outcome(headed(each("Tuesday\n5 Jan 2027", "5 Jan 2027\nTuesday"))) == ["7,200.00"]
 }
 
 type Heading = plain | in_words | figures | dotted | weekday | short_weekday | weekday_and_figures
@@ -187,7 +182,7 @@ test "every entry is on the day that it's written under, or else that heading is
     if has_entry { text.add("\n{10 + index}00 Draft checked") }
   }
 
-  call = mark_all(Call { ..call_with(""), text: "{text}\n10 Jan 1800 Completed loading" })
+  call = pasted("{text}\n10 Jan 1800 Completed loading")
   queried = outcome(call)[1..].list()
   for phrase in call.diary().phrases.filter(phrase => phrase.words == "Draft checked") {
     index = phrase.at / 60 % 24 - 10
@@ -202,25 +197,25 @@ test "every entry is on the day that it's written under, or else that heading is
 
 test "a line that has another date in it is queried, even if there's no such day" {
   line = each("Master's letter of 2 Jan refers", "Log for 31/02/2027", "Log for 4 Jan and 5 Jan")
-  expect outcome(marked("{line}\n0900 Draft checked")) == ["3,600.00", line]
+  expect outcome(adding("{line}\n0900 Draft checked")) == ["7,200.00", line]
 }
 
 test "one isn't if it names the running day, or only speaks of a weekday, or no time follows" {
   line = each("Log for 4 Jan", "4/1", "Monday", "Crew change on Tuesday", "1/3 gangs", "45-60")
-  expect outcome(marked("{line}\n0900 Draft checked")) == ["3,600.00"]
-  expect outcome(marked("Log for 5 Jan\n5 Jan 0100 Draft checked")) == ["3,600.00"]
-  expect outcome(marked("Log for 6 Jan")) == ["3,600.00"]
+  expect outcome(adding("{line}\n0900 Draft checked")) == ["7,200.00"]
+  expect outcome(adding("Log for 5 Jan\n5 Jan 0100 Draft checked")) == ["7,200.00"]
+  expect outcome(adding("Log for 6 Jan")) == ["7,200.00"]
 }
 
 test "a line with two things wrong has one query, which gives both" {
-  [query] = account_of(marked("Rain on 5 Jan\n0900 Draft checked")).queries else panic("it's one")
+  [query] = account_of(adding("Rain on 5 Jan\n0900 Draft checked")).queries else panic("it's one")
   expect query is :unclear_line(_, [:passed_by, :hides_day])
 }
 
 test "a period that looks like a slip is billed as it's read, but queried" {
-  expect outcome(marked("1500-1400 Rain")) == ["0.00", "1500-1400 Rain"]
-  expect outcome(marked("0900-0900 Rain")) == ["3,600.00", "0900-0900 Rain"]
-  expect outcome(marked("1800-0600 Rain")) == ["0.00"]
+  expect outcome(adding("1500-1400 Rain")) == ["−3,300.00", "1500-1400 Rain"]
+  expect outcome(adding("0900-0900 Rain")) == ["7,200.00", "0900-0900 Rain"]
+  expect outcome(adding("1800-0600 Rain")) == ["0.00"]
 }
 
 test "a period is final if it runs forwards, or overnight for up to twelve hours, or has its date" {
@@ -229,6 +224,6 @@ test "a period is final if it runs forwards, or overnight for up to twelve hours
   period = "{from.zero_pad(4)}-{to.zero_pad(4)}"
   is_plain = start < end or 0 < end + 1440 - start <= 720
   line = each("{period} Rain", "Strike 0830-0900, {period}", "4 Jan {period} Meal break")
-  expect outcome(marked(line))[1..] == if is_plain { List<Text>() } else { [line] }
-  expect outcome(marked("Rain {period.replace("-", " to 6 Jan ")}")).size == 1
+  expect outcome(adding(line))[1..] == if is_plain { List<Text>() } else { [line] }
+  expect outcome(adding("Rain {period.replace("-", " to 6 Jan ")}")).size == 1
 }

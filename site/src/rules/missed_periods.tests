@@ -1,8 +1,8 @@
 // Lines with a period that gives no suggestion, from the pasted text to the bill and its queries.
 import ../reading/events
 import ../testing/calls { account_of, approving, outcome }
+import ../testing/usual_call { adding }
 import ./marks { Reading }
-import ./usual_call { adding }
 
 test "a line is queried if only one of its two wet periods is suggested" {
   (line, bill) = each(

@@ -1,9 +1,9 @@
 import test_tabs { BrowserTab, css, open_tab }
 import ../helpers {
-  bills, diary_field, enter, open_example, paste_call, paste_diary, phrase, standing,
+  bills, diary_field, enter, open_example, paste_call, paste_diary, phrase, standing, start_call,
 }
-import ../rules/usual_call
 import ../rules/weekend
+import ../testing/usual_call { diary_with }
 import ./calendar_form { add_holiday, open_weekend_call }
 
 with test_tabs
@@ -92,12 +92,8 @@ test "a mark that an edit has put in doubt is queried until it's corrected or co
 test "rain with a typed end is queried after its dates are corrected, until the end is typed again" {
   set_time_limit(120s)
   tab = open_example()
-  right = usual_call.diary_with("1000 Rain commenced")
-  paste_call(tab, "MV Merlion", right.replace("5 Jan", "6 Jan").replace("4 Jan", "5 Jan"))
-  tab.click("Mark all 3")
-  enter(tab, "Hours allowed", "24")
-  enter(tab, "Demurrage a day", "14400")
-  enter(tab, "Despatch a day", "7200")
+  right = diary_with("1000 Rain commenced")
+  start_call(tab, right.replace("5 Jan", "6 Jan").replace("4 Jan", "5 Jan"), 3)
   tab.click("Give it an end")
   tab.type("Time", "12:00")
   tab.click("Use this time")
@@ -120,11 +116,7 @@ test "rain with a typed end is queried after its dates are corrected, until the 
 
 fn open_wet_day(lines: Str = "Rain all day", events: Int = 2) -> BrowserTab {
   tab = open_example()
-  diary = "4 Jan 2027\n0600 NOR tendered\n0800 Commenced loading\n{lines}\n5 Jan 2027\n1200 Completed loading"
-  paste_call(tab, "MV Merlion", diary)
-  tab.click("Mark all {events}")
-  enter(tab, "Hours allowed", "24")
-  enter(tab, "Demurrage a day", "14400")
+  start_call(tab, diary_with(lines), events)
   tab
 }
 
@@ -134,9 +126,9 @@ test "a line that's passed by is queried until it's answered, and the answer can
     "“Rain all day” (line 4) names bad weather, a breakdown or a strike that no stoppage accounts for. Is it right?",
   ]
   tab.click("It's right as it stands")
-  expect standing(tab) == "Final" and bills(tab)[0] == "3,600.00"
+  expect standing(tab) == "Final" and bills(tab)[0] == "7,200.00"
   tab.click("Undo")
-  expect standing(tab) == "Provisional: 1 query to answer" and bills(tab)[0] == "3,600.00"
+  expect standing(tab) == "Provisional: 1 query to answer" and bills(tab)[0] == "7,200.00"
   tab.click("It's right as it stands")
   tab.reload()
   tab.click(css("summary", text: "Answered as right: 1 line"))
@@ -163,7 +155,7 @@ test "the answer outlasts a reload, goes with the call's file, and outlasts anot
   paste_diary(broker, broker.value(diary_field).replace("0800", "0700 All fast\n0800"))
   broker.click("Save")
   expect broker.count(phrase("07:00 All fast")) == 1
-  expect standing(broker) == "Final" and bills(broker)[0] == "3,600.00"
+  expect standing(broker) == "Final" and bills(broker)[0] == "7,200.00"
 }
 
 test "a day that's passed over and a period that's missed are answered like any other line" {
@@ -180,7 +172,7 @@ test "a day that's passed over and a period that's missed are answered like any 
   }
 
   tab.reload()
-  expect standing(tab) == "Final" and bills(tab)[0] == "3,000.00"
+  expect standing(tab) == "Final" and bills(tab)[0] == "6,600.00"
 }
 
 test "a double click answers one line, and not the next as well" {
