@@ -1,5 +1,5 @@
 import test_tabs { css, open_blank_tab, open_tab }
-import ./helpers { bills, diary_field, open_example, standing }
+import ./testing/pages { bills, diary_field, open_example, standing }
 
 with test_tabs
 

@@ -1,8 +1,9 @@
-import ./rules/calendar { Calendar, holiday_on }
-import ./rules/cases { Drawn, agreed, allowing, case_of }
+import ./rules/calendar { Calendar }
 import ./rules/terms { Terms }
-import ./rules/weekend { call_under, long_weekend, weekend_terms, with_sunday }
 import ./testing/calls { figures_for }
+import ./testing/cases { Drawn, agreed, allowing, case_of }
+import ./testing/dates { holiday_on }
+import ./testing/weekend_call { call_under, long_weekend, weekend_terms, with_sunday }
 import ./wording
 
 fn sheet_of(case: Case) -> List<Line> {
@@ -45,7 +46,10 @@ fn remarks(terms: Terms, diary: Str) -> List<Text> {
 }
 
 test "calendar time is named, and said to be used where it is" {
-  expect remarks(Terms { ..weekend_terms, calendar: long_weekend, used_rate: 100 }, weekend.diary)
+  expect remarks(
+    Terms { ..weekend_terms, calendar: long_weekend, used_rate: 100 },
+    weekend_call.diary,
+  )
     == [
       "Fri 09:00 100% Time counts",
       "Fri 14:00 100% Cargo work",
@@ -63,7 +67,7 @@ test "calendar time overlaps like any stoppage, and can go on after the allowanc
   expect wet[3..5]
     == ["Sun 08:00 50% Weekly period (used)", "Sun 09:00 0% Rain, overlapping weekly period (used)"]
   calendar = Calendar { holidays: [holiday_on(11, "Pongal"), holiday_on(12)] }
-  late = remarks(Terms { ..weekend_terms, calendar, exceptions_end: false }, weekend.diary)
+  late = remarks(Terms { ..weekend_terms, calendar, exceptions_end: false }, weekend_call.diary)
   expect late[late.size - 3..] == [
     "Mon 00:00 0% On demurrage: Pongal",
     "Mon 08:00 0% On demurrage: Pongal (used)",

@@ -2,16 +2,18 @@ import time { Date }
 import ../example
 import ../reading/diary { Diary }
 import ../reading/events
-import ../rules/calendar { january }
 import ../rules/call { Call }
-import ../rules/cases { Drawn }
-import ../rules/commission { example_at, short_call }
 import ../rules/marks { Anchor, Comment }
-import ../rules/notice { noon_terms, office_terms, tendered_at }
 import ../rules/terms { Clause, Terms }
-import ../rules/weekend { call_under, long_weekend, noted_diary, unended_diary, weekend_terms }
 import ../testing/calls { account_of, figures_for }
+import ../testing/cases { Drawn }
+import ../testing/commissioned_calls { example_at, short_call }
+import ../testing/dates { january }
 import ../testing/usual_call { adding, call_with }
+import ../testing/weekend_call {
+  call_under, long_weekend, noon_terms, noted_diary, office_terms, tendered_at, unended_diary,
+  weekend_terms,
+}
 
 fn statement_of(call: Call) -> Statement { statement.write(account_of(call), figures_for(call)) }
 

@@ -1,7 +1,7 @@
 // The day that each line is put on, from the pasted text to the bill and its queries.
-import ../rules/calendar
 import ../rules/call { Call }
 import ../testing/calls { approving, outcome }
+import ../testing/dates { january }
 import ../testing/usual_call { adding, pasted, usual_diary }
 
 test "a remark about another day moves no later line, and is queried" {
@@ -179,7 +179,7 @@ test "a timed line is queried exactly when it isn't on the day that's written on
 
   call = adding("{first}{joints.0.text}{second}{joints.1.text}{third}")
   line = call.diary().lines[3]
-  is_on_its_day = line.phrases.map(phrase => phrase.at) == [calendar.january(day, 0) + minutes]
+  is_on_its_day = line.phrases.map(phrase => phrase.at) == [january(day, 0) + minutes]
   expect (outcome(call).size == 1) == is_on_its_day
 }
 

@@ -1,6 +1,7 @@
 import ../reading/events
 import ../testing/calls { account_of, call_of, mark_all }
-import ./calendar { Calendar, holiday_on }
+import ../testing/dates { holiday_on }
+import ./calendar { Calendar }
 import ./marks { Anchor }
 import ./terms { Terms }
 

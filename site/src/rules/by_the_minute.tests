@@ -1,7 +1,8 @@
 // A clerk who works through the contract's calendar a minute at a time, to check the page against.
 import time { Date }
-import ./calendar { Calendar, WeekTime, Weekday, WeeklyPeriod, holiday_on, january }
-import ./cases { Share, case_of, differing, event }
+import ../testing/cases { Share, case_of, differing, event }
+import ../testing/dates { holiday_on, january }
+import ./calendar { Calendar, WeekTime, Weekday, WeeklyPeriod }
 import ./marks { Party, Position, Reading }
 import ./notice { NoonRule, OfficeHours }
 import ./terms { Clause, Commission, Hours, Label, Terms }

@@ -1,27 +1,12 @@
 // What the charterers keep out of demurrage, and what that does to the gap and the prices.
 import json
-import ../example
 import ../testing/calls { account_of, figures_for, final_bill }
+import ../testing/cases { agreed, allowing, case_of, denied }
+import ../testing/commissioned_calls { example_at, short_call }
 import ./call { Call }
-import ./cases { agreed, allowing, case_of, denied }
 import ./pricing { Price }
-import ./terms { Commission, Hours, Terms }
+import ./terms { Commission, Terms }
 import ./verdicts
-import ./weekend { call_under }
-
-pub fn example_at(commission: Commission) -> Call {
-  var call = example.call()
-  call.terms.commission = commission
-  call
-}
-
-// It uses 25 hours and a minute.
-pub fn short_call(hours: Hours, commission: Commission) -> Call {
-  call_under(
-    Terms { hours, demurrage: 14_400, despatch: 7200, commission },
-    "4 Jan 2027\n0600 NOR tendered\n0800 Commenced loading\n5 Jan 2027\n0701 Completed loading",
-  )
-}
 
 test "it comes off both bills and the gap, and leaves the clocks and the queries alone" {
   (before, after) = (figures_for(example_at(0)), figures_for(example_at(2.5)))

@@ -1,28 +1,7 @@
 import ../testing/calls { figures_for, final_bill }
-import ./calendar { Calendar, holiday_on, january }
-import ./call { Call }
-import ./marks { Anchor }
-import ./weekend { call_under, long_weekend, weekend_terms }
-
-pub const office_terms = Terms {
-  ..weekend_terms,
-  office_hours: OfficeHours { opens: 8 * 60, closes: 17 * 60 },
-  notice: 6,
-}
-
-// Its six hours of notice have to be ignored.
-pub const noon_terms = Terms { ..office_terms, has_noon_rule: true }
-
-pub fn tendered_at(at: Minute, terms: Terms) -> Call {
-  var call = call_under(terms)
-  call.change_mark(1, mark => mark.move(:owners, :start, Anchor {
-    at,
-    words: "Agent",
-    is_typed: true,
-  }))
-
-  call
-}
+import ../testing/dates { holiday_on, january }
+import ../testing/weekend_call { long_weekend, noon_terms, office_terms, tendered_at }
+import ./calendar { Calendar }
 
 fn start_and_bill(at: Minute, terms: Terms) -> (Minute, Int) {
   call = tendered_at(at, terms)

@@ -1,4 +1,4 @@
-import ./cases { Drawn, agreed, allowing, case_of, denied }
+import ../testing/cases { Drawn, agreed, allowing, case_of, denied }
 
 fn dollars(case: Case) -> List<(Int, Int, Int)> {
   price(case).prices[1..].map(price => {

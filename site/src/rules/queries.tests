@@ -1,8 +1,9 @@
 import ../testing/calls { account_of, figures_for, final_bill }
-import ./calendar { Calendar, holiday_on, january }
+import ../testing/dates { holiday_on, january }
+import ../testing/weekend_call { call_under, unbroken_diary, weekend_terms }
+import ./calendar { Calendar }
 import ./marks { Side }
 import ./terms { Clause }
-import ./weekend { call_under, unbroken_diary, weekend_terms }
 
 const work = 2
 

@@ -1,4 +1,4 @@
-import ./cases { agreed, allowing, case_of, differing, event }
+import ../testing/cases { agreed, allowing, case_of, differing, event }
 
 fn bill(case: Case, party: Party) -> Int { case.reckon(case.readings(party)).bill }
 

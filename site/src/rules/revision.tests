@@ -1,7 +1,7 @@
 import ../testing/calls { account_of, bill_if_final, call_of, mark_all }
 import ../wording
 import ./call { Call }
-import ./terms { Label, Terms }
+import ./terms { Terms }
 
 fn diary_of(lines: Str) -> Text {
   "4 Jan 2027\n0600 NOR tendered\n{lines}\n5 Jan 2027\n1200 Completed loading"

@@ -1,8 +1,8 @@
 // Marks that have a typed time, when the diary's dates are corrected.
 import ../explain
 import ../testing/calls { account_of, outcome }
+import ../testing/dates { january }
 import ../testing/usual_call { diary_with, pasted, usual_diary }
-import ./calendar { january }
 import ./call { Call }
 import ./clock { Minute }
 import ./marks { Anchor, Party, Side }

@@ -2,14 +2,15 @@
 import ../explain
 import ../reading/events
 import ../testing/calls { account_of, figures_for, final_bill }
-import ./calendar { Calendar, holiday_on, january }
-import ./call { Call }
-import ./marks { Anchor, Dispute, Party }
-import ./terms { Clause, Terms }
-import ./weekend {
+import ../testing/dates { holiday_on, january }
+import ../testing/weekend_call {
   call_under, diary, long_weekend, noted_diary, unbroken_diary, unended_diary, weekend_terms,
   with_sunday,
 }
+import ./calendar { Calendar }
+import ./call { Call }
+import ./marks { Anchor, Dispute, Party }
+import ./terms { Clause, Terms }
 
 const unless_used = Terms { ..weekend_terms, used_rate: 100 }
 

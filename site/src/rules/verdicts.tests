@@ -1,5 +1,5 @@
+import ../testing/cases { Drawn, agreed, allowing, case_of, denied, differing, event }
 import ./calendar { Calendar, WeekTime, WeeklyPeriod }
-import ./cases { Drawn, agreed, allowing, case_of, denied, differing, event }
 import ./marks { Position }
 import ./pricing
 import ./terms { Terms }

@@ -1,49 +1,12 @@
-// A call that lies over a weekend, at ten dollars for each minute's delay and five for one saved.
-import ../testing/calls { account_of, call_of, figures_for, final_bill, mark_all }
-import ./calendar { Calendar, holiday_on, january, weekend }
+// What the weekend and its used time do to the bill.
+import ../testing/calls { account_of, figures_for, final_bill }
+import ../testing/dates { january, weekend }
+import ../testing/weekend_call {
+  call_under, diary, long_weekend, unbroken_diary, weekend_terms, with_sunday,
+}
+import ./calendar { Calendar }
 import ./call { Call }
 import ./terms { Clause, Terms }
-
-pub const diary = """
-  Friday 8 January 2027
-  0900 NOR tendered
-  1400 Commenced loading
-  Saturday 9 January 2027
-  1200 Stopped loading
-  Sunday 10 January 2027
-  0800-1400 Loading
-  Monday 11 January 2027
-  0800 Resumed loading
-  Tuesday 12 January 2027
-  1800 Completed loading
-  """
-
-// One mark of cargo work runs from Friday to Tuesday.
-pub const unbroken_diary = diary
-  .replace("1200 Stopped loading\n", "")
-  .replace("0800-1400 Loading\n", "")
-  .replace("0800 Resumed loading\n", "")
-
-// Sunday's work ends in words that the page doesn't know.
-pub const unended_diary =
-  diary.replace("0800-1400 Loading", "0800 Resumed loading\n1400 Stevedores knocked off")
-
-// The agent notes a holiday on Monday, though it was worked.
-pub const noted_diary = diary.replace("0800 Resumed", "0000-2400 Public holiday\n0800 Resumed")
-
-pub const weekend_terms = Terms {
-  hours: 48,
-  demurrage: 14_400,
-  despatch: 7200,
-  calendar: Calendar { weekly: weekend },
-}
-
-pub const long_weekend = Calendar { weekly: weekend, holidays: [holiday_on(11, "Port holiday")] }
-
-pub fn with_sunday(lines: Str) -> Text { diary.replace("Monday 11", "{lines}\nMonday 11") }
-
-// Every suggestion is marked.
-pub fn call_under(terms: Terms, text: Str = diary) -> Call { mark_all(call_of(text, terms)) }
 
 test "the weekend isn't counted" {
   expect final_bill(call_under(Terms { ..weekend_terms, calendar: Calendar {} })) == 34_200_00
@@ -80,7 +43,7 @@ test "a holiday counts at its clause's rate, even where the used rate is lower" 
 }
 
 // The owners say that cargo was worked on Sunday, and the charterers that the ship waited.
-pub fn disputed_sunday(terms: Terms) -> Call {
+fn disputed_sunday(terms: Terms) -> Call {
   var call = call_under(terms)
   call.change_mark(3, mark => {
     mark.dispute(terms)

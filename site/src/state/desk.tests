@@ -1,5 +1,5 @@
 import test_tabs { css, open_blank_tab }
-import ../helpers { bills, open_example, standing }
+import ../testing/pages { bills, open_example, standing }
 
 with test_tabs
 

@@ -1,26 +1,7 @@
 import test_tabs { BrowserTab, css, role }
-import ../helpers { bills, enter, open_elsewhere, open_example, paste_call, standing }
-import ../rules/weekend
+import ../testing/pages { add_holiday, bills, enter, open_elsewhere, open_weekend_call, standing }
 
 with test_tabs
-
-pub fn open_weekend_call(diary: Str = weekend.diary) -> BrowserTab {
-  tab = open_example()
-  paste_call(tab, "MV Merlion", diary)
-  tab.click(css("button", showing: "Mark all"))
-  enter(tab, "Hours allowed", "48")
-  enter(tab, "Demurrage a day", "14400")
-  enter(tab, "Despatch a day", "7200")
-  expect bills(tab)[0] == "34,200.00"
-  tab.click("Set the weekly period")
-  tab
-}
-
-pub fn add_holiday(tab: BrowserTab, date: Str, name: Str = "") {
-  tab.type("Holiday date", date)
-  tab.type("Holiday name", name)
-  tab.click("Add the holiday")
-}
 
 fn in_force(tab: BrowserTab) -> List<Text> { tab.texts(css(".in-force")) }
 

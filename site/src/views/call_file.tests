@@ -1,21 +1,14 @@
 import json
-import test_tabs { css, open_tab }
+import test_tabs { css }
 import ../example
-import ../helpers { bills, open_example }
+import ../testing/pages { bills, open_elsewhere, open_example }
 
 with test_tabs
 
 test "a saved call opens in another browser, with its marks" {
   clerk = open_example()
   clerk.click("Owners concede Rain, Thu 17 Dec 09:00")
-  clerk.click("Calls")
-  clerk.click("Save this call as a file")
-
-  broker = open_tab("/", browser: "broker")
-  broker.resize(1440, 900)
-  broker.add_file("call.json", "application/json", clerk.downloads()[0].text())
-  broker.click("Paste a diary")
-  broker.type(css("input[type=file]"), "call.json")
+  broker = open_elsewhere(clerk)
   expect bills(broker) == ["26,500.00", "22,000.00", "4,500.00"]
     and broker.count(css("dialog")) == 0
 }

@@ -1,6 +1,5 @@
 import test_tabs { BrowserTab, css }
-import ../helpers { open_example }
-import ./calendar_form { add_holiday }
+import ../testing/pages { add_holiday, open_example }
 
 with test_tabs
 

@@ -1,5 +1,7 @@
 import test_tabs { css }
-import ../helpers { bills, diary_field, enter, open_example, paste_call, paste_diary, standing }
+import ../testing/pages {
+  bills, diary_field, enter, open_example, paste_call, paste_diary, standing,
+}
 
 with test_tabs
 

@@ -1,5 +1,5 @@
 import test_tabs { css }
-import ../helpers { bills, enter, open_example, paste_call, standing }
+import ../testing/pages { bills, enter, open_example, paste_call, standing }
 
 with test_tabs
 

@@ -1,5 +1,5 @@
 import test_tabs { css }
-import ../helpers { bills, open_example }
+import ../testing/pages { bills, open_example }
 
 with test_tabs
 

@@ -1,5 +1,5 @@
 import test_tabs { css }
-import ../helpers { bills, open_example, phrase, standing }
+import ../testing/pages { bills, open_example, phrase, standing }
 
 with test_tabs
 

@@ -1,5 +1,5 @@
 import test_tabs { css, wait }
-import ../helpers { bills, open_example, phrase }
+import ../testing/pages { bills, open_example, phrase }
 
 with test_tabs
 

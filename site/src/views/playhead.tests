@@ -1,5 +1,5 @@
 import test_tabs { css, wait }
-import ../helpers { open_example }
+import ../testing/pages { open_example }
 
 with test_tabs
 

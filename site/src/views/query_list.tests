@@ -1,10 +1,10 @@
-import test_tabs { BrowserTab, css, open_tab }
-import ../helpers {
-  bills, diary_field, enter, open_example, paste_call, paste_diary, phrase, standing, start_call,
+import test_tabs { BrowserTab, css }
+import ../testing/pages {
+  add_holiday, bills, diary_field, enter, open_elsewhere, open_example, open_weekend_call,
+  paste_call, paste_diary, phrase, standing, start_call,
 }
-import ../rules/weekend
 import ../testing/usual_call { diary_with }
-import ./calendar_form { add_holiday, open_weekend_call }
+import ../testing/weekend_call
 
 with test_tabs
 
@@ -142,14 +142,7 @@ test "the answer outlasts a reload, goes with the call's file, and outlasts anot
   clerk.click("It's right as it stands")
   clerk.reload()
   expect standing(clerk) == "Final"
-  clerk.click("Calls")
-  clerk.click("Save this call as a file")
-
-  broker = open_tab("/", browser: "broker")
-  broker.resize(1440, 900)
-  broker.add_file("call.json", "application/json", clerk.downloads()[0].text())
-  broker.click("Paste a diary")
-  broker.type(css("input[type=file]"), "call.json")
+  broker = open_elsewhere(clerk)
   expect standing(broker) == "Final"
   broker.click("Edit diary")
   paste_diary(broker, broker.value(diary_field).replace("0800", "0700 All fast\n0800"))
@@ -182,7 +175,7 @@ test "a double click answers one line, and not the next as well" {
 }
 
 test "work through a whole Sunday is queried until it's confirmed, and that outlasts a reload" {
-  tab = open_weekend_call(weekend.unbroken_diary)
+  tab = open_weekend_call(weekend_call.unbroken_diary)
   expect standing(tab) == "Final" and bills(tab)[0] == "7,800.00"
   enter(tab, "Used rate", "100")
   expect standing(tab) == "Provisional: 1 query to answer" and bills(tab)[0] == "34,200.00"
@@ -196,7 +189,7 @@ test "work through a whole Sunday is queried until it's confirmed, and that outl
 
 test "work up to a restart is queried until it's confirmed, and that outlasts a reload" {
   set_time_limit(120s)
-  tab = open_weekend_call(weekend.unended_diary)
+  tab = open_weekend_call(weekend_call.unended_diary)
   enter(tab, "Used rate", "100")
   expect standing(tab) == "Provisional: 1 query to answer" and bills(tab)[0] == "22,200.00"
   expect tab.texts(css(".queries p")) == [
@@ -212,7 +205,7 @@ test "work up to a restart is queried until it's confirmed, and that outlasts a 
 }
 
 test "the query opens the work, so that its end can be moved to where the gang stopped" {
-  tab = open_weekend_call(weekend.unended_diary)
+  tab = open_weekend_call(weekend_call.unended_diary)
   enter(tab, "Used rate", "100")
   tab.click("Open it")
   tab.click("Change Agreed end")
@@ -222,7 +215,7 @@ test "the query opens the work, so that its end can be moved to where the gang s
 
 test "a holiday's mark over cargo work is queried until it's confirmed or removed" {
   set_time_limit(120s)
-  tab = open_weekend_call(weekend.noted_diary)
+  tab = open_weekend_call(weekend_call.noted_diary)
   add_holiday(tab, "2027-01-11")
   enter(tab, "Used rate", "100")
   expect standing(tab) == "Provisional: 1 query to answer" and bills(tab)[0] == "1,800.00"

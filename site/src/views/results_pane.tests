@@ -1,5 +1,5 @@
 import test_tabs { css }
-import ../helpers { bills, enter, open_example, standing }
+import ../testing/pages { bills, enter, open_example, standing }
 
 with test_tabs
 

@@ -1,5 +1,5 @@
 import test_tabs { css }
-import ../helpers { open_example, paste_call, phrase }
+import ../testing/pages { open_example, paste_call, phrase }
 
 with test_tabs
 

@@ -1,5 +1,5 @@
 import test_tabs { BrowserTab, css, wait }
-import ../helpers { bills, enter, open_elsewhere, open_example, standing }
+import ../testing/pages { bills, enter, open_elsewhere, open_example, standing }
 
 with test_tabs
 

@@ -1,9 +1,9 @@
 // Small cases for the tests of pricing, in which a minute's delay costs exactly one dollar.
-import ./calendar { WeekTime, WeeklyPeriod }
-import ./clock { Minute, Rate }
-import ./marks { Anchor, Dispute, Mark, Position, Reading }
-import ./reckoning { Case }
-import ./terms { Clause, Commission, Hours, Label, Terms }
+import ../rules/calendar { WeekTime, WeeklyPeriod }
+import ../rules/clock { Minute, Rate }
+import ../rules/marks { Anchor, Dispute, Mark, Position, Reading }
+import ../rules/reckoning { Case }
+import ../rules/terms { Clause, Commission, Hours, Label, Terms }
 
 pub fn event(label: Label, from: Minute, to: Minute?) -> Reading {
   end = to.map(at => Anchor { at, words: "" })

@@ -1,5 +1,6 @@
 // What the page tests share.
 import test_tabs { BrowserTab, css, open_tab }
+import ./weekend_call
 
 // The owners' bill, the charterers' and the gap.
 pub fn bills(tab: BrowserTab) -> List<Text> {
@@ -57,4 +58,22 @@ pub fn open_elsewhere(clerk: BrowserTab) -> BrowserTab {
   broker.click("Paste a diary")
   broker.type(css("input[type=file]"), "call.json")
   broker
+}
+
+pub fn open_weekend_call(diary: Str = weekend_call.diary) -> BrowserTab {
+  tab = open_example()
+  paste_call(tab, "MV Merlion", diary)
+  tab.click(css("button", showing: "Mark all"))
+  enter(tab, "Hours allowed", "48")
+  enter(tab, "Demurrage a day", "14400")
+  enter(tab, "Despatch a day", "7200")
+  expect bills(tab)[0] == "34,200.00"
+  tab.click("Set the weekly period")
+  tab
+}
+
+pub fn add_holiday(tab: BrowserTab, date: Str, name: Str = "") {
+  tab.type("Holiday date", date)
+  tab.type("Holiday name", name)
+  tab.click("Add the holiday")
 }
