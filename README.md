@@ -445,7 +445,7 @@ says of the queries, the terms and each party's clock.
 *Deleting a call*
 
 - The page asks first, and deletes only after a yes. That's proved on Stet's experimental model of a
-  page. That the other calls are kept is neither proved nor tested.
+  page. That the other calls are kept is only tested.
 
 **Checked at run time,** whenever a call is changed or opened: no two marks share an id, only one is
 laytime, and the parties agree on which that is. Terms, rates and times are within their limits,

@@ -20,6 +20,13 @@ test billed {
   "1000-1200 Day shift stopped by rain" => "rain: 6,000.00"
   "1000-1200 Rain, more forecast"       => "rain: 6,000.00"
   "1000-1200 Rain recorded by terminal" => "rain: 6,000.00"
+  "1000-1200 Warping along the berth"   => "shifting: 6,000.00"
+  "1000-1200 Rain, expected to clear"   => "rain: 6,000.00"
+  "1000-1200 Night shift strike"        => "strike: 6,600.00"
+  "1000-1200 Loading, no rain"          => "work: 7,200.00"
+  "1000-1200 Loading paused"            => ": 7,200.00"
+  "1000-1200 Loading didn't start"      => ": 7,200.00"
+  "1000-1200 Typhoon"                   => ": 7,200.00, 1000-1200 Typhoon"
 }
 
 table Happened | text: Str                | label: Str {

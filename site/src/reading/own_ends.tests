@@ -125,3 +125,16 @@ test "a period with no end is ended by its gear's repair, however it names that"
   expect stoppages("{line}\n1100 Crane repaired").last() == "ship_breakdown Mon 4 Jan 10:00-11:00"
   expect stoppages("{line}\n1100 Gangway repaired").last() == "ship_breakdown Mon 4 Jan 10:00-?"
 }
+
+test "rain that has abated has ended" {
+  lines = "1000 Rain commenced\n1100 Rain abated"
+  expect stoppages(lines) == ["rain Mon 4 Jan 10:00-11:00"]
+  expect outcome(adding(lines)) == ["6,600.00"]
+}
+
+test "rain that has only paused, or is yet to stop, hasn't" {
+  line = each("1100 Rain paused", "1100 Rain yet to stop")
+  lines = "1000 Rain commenced\n{line}"
+  expect stoppages(lines) == ["rain Mon 4 Jan 10:00-?"]
+  expect outcome(adding(lines)) == ["7,200.00", "Rain commenced", line]
+}

@@ -1,9 +1,16 @@
-import test_tabs { css }
-import ../testing/pages { bills, open_example, paste_call, phrase }
+import test_tabs { BrowserTab, css }
+import ../testing/pages { bills, open_example, paste_call, phrase, standing, start_call }
+import ../testing/usual_call { diary_with, usual_diary }
 
 with test_tabs
 
 const short_diary = "4 Jan 2027\n0600 NOR tendered\n0900 Completed loading"
+
+fn delete_open_call(tab: BrowserTab) {
+  tab.click("Calls")
+  tab.click("Delete this call")
+  tab.click("Delete")
+}
 
 test "each call keeps its own marks, and half a pairing doesn't follow to another" {
   tab = open_example()
@@ -27,6 +34,35 @@ test "a call is deleted only after a yes, and the example replaces the last one"
     tab.click(answer)
     expect bills(tab)[0] == bill
   }
+}
+
+test "deleting a call keeps the others as they were" {
+  set_time_limit(120s)
+  tab = open_example()
+  start_call(tab, usual_diary, 2)
+  start_call(tab, diary_with("1000-1200 Rain"), 3, vessel: "MV Changi")
+  tab.click("Calls")
+  tab.click(css("[role=menuitemradio]", showing: "MV Merlion"))
+  delete_open_call(tab)
+  tab.reload()
+  expect tab.texts(css("h1")) == ["MV Changi"]
+  expect standing(tab) == "Final" and bills(tab)[0] == "6,000.00"
+  tab.click("Calls")
+  expect tab.texts(css("[role=menuitemradio]")).map(item => "{item.cut_last(' ').0}")
+    == ["MV Kallang Trader", "MV Changi"]
+  tab.click("MV Kallang Trader 2026-12-21")
+  expect bills(tab)[..2] == ["32,500.00", "22,000.00"]
+}
+
+test "the example is added afresh, and leaves the one that has been worked on alone" {
+  tab = open_example()
+  tab.click("Owners concede Rain, Thu 17 Dec 09:00")
+  expect bills(tab)[0] == "26,500.00"
+  tab.click("Calls")
+  tab.click("Add the example")
+  expect bills(tab)[0] == "32,500.00"
+  delete_open_call(tab)
+  expect bills(tab)[0] == "26,500.00"
 }
 
 test "two tabs share a call, and neither undoes the other's work" {

@@ -1,7 +1,8 @@
 import test_tabs { css }
 import ../testing/pages {
-  bills, diary_field, enter, open_example, paste_call, paste_diary, standing,
+  bills, diary_field, enter, open_example, paste_call, paste_diary, standing, start_call,
 }
+import ../testing/usual_call { usual_diary }
 
 with test_tabs
 
@@ -129,4 +130,14 @@ test "Escape asks before it throws away a new name too" {
   tab.press("escape")
   tab.click("Keep editing")
   expect tab.value("Vessel") == "MV Merlion"
+}
+
+test "a call needs no vessel's name, and one that uses just its allowance has nothing to pay" {
+  tab = open_example()
+  start_call(tab, usual_diary, 2, vessel: "")
+  enter(tab, "Hours allowed", "36")
+  expect tab.texts(css("h1")) == ["Unnamed vessel"] and standing(tab) == "Final"
+  party = each("owners", "charterers")
+  expect tab.texts(css(".bills [data-party={party}] dd"))
+    == ["USD 0.00", "Nothing to pay", "0m to spare"]
 }

@@ -37,6 +37,21 @@ test "an end can be typed, and one before the start is queried in its turn" {
   expect tab.has_text(css(".readings"), "Agent by phone")
 }
 
+test "a typed end has to be before 2100, and is the clerk's own if nobody says so" {
+  tab = open_example()
+  start_call(tab, diary_with("1000 Rain commenced"), 3)
+  tab.click("Give it an end")
+  tab.type("Date", "2100-01-04")
+  tab.type("Time", "12:00")
+  tab.click("Use this time")
+  expect tab.is_visible("Enter a date from 1970 to 2099.")
+  expect standing(tab) == "Provisional: 1 query to answer" and bills(tab)[0] == "7,200.00"
+  tab.type("Date", "2027-01-04")
+  tab.click("Use this time")
+  expect standing(tab) == "Final" and bills(tab)[0] == "6,000.00"
+  expect tab.texts(css(".readings q")) == ["Rain commenced", "Entered by the clerk"]
+}
+
 test "removing the mark leaves the question, until the clerk says that it's no event" {
   tab = open_example()
   tab.click("Open Rain, Thu 17 Dec 21:00")

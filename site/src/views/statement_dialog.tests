@@ -1,5 +1,6 @@
 import test_tabs { css }
-import ../testing/pages { open_example, paste_call, phrase }
+import ../testing/pages { bills, enter, open_example, paste_call, phrase, standing, start_call }
+import ../testing/usual_call { diary_with }
 
 with test_tabs
 
@@ -25,4 +26,20 @@ test "there's no statement until there's a bill" {
   tab = open_example()
   paste_call(tab, "MV Merlion", "4 Jan 2027\n0600 NOR tendered")
   expect tab.is_disabled("Statement")
+}
+
+test "the preview has just the sections that have something to say, in order" {
+  tab = open_example()
+  start_call(tab, diary_with("1000-1200 Rain\n1400-1600 Rain"), 4)
+  enter(tab, "Commission", "2.5")
+  tab.click("Open Rain, Mon 4 Jan 10:00")
+  enter(tab, "Agreed percentage that counts", "50")
+  tab.click("Open Rain, Mon 4 Jan 14:00")
+  tab.click("Dispute it")
+  expect standing(tab) == "Final" and bills(tab) == ["6,435.00", "5,265.00", "1,170.00"]
+  tab.click("Statement")
+  expect tab.texts(css(".paper h3")) == [
+    "The bill", "Commission", "Disputed passages", "Other agreed marks with their own rate",
+    "The clock", "Terms",
+  ]
 }
