@@ -3,6 +3,14 @@ import ../rules/terms { Label }
 import ./dates
 import ./stamps
 import ./tokens { Line }
+import ./words/vocabulary {
+  all_negatives, bad_weather, beginnings, blaming_verbs, breakdowns, cargo_work, closers,
+  completing, deferrals, denial_separators, disconnecting, faults, fine, fine_stems,
+  forecast_separators, foretelling, halts, handling, has_any, hearsay, holidays, hoses, intentions,
+  is_one_of, leading_negatives, links, mended, negatives, openers, outcomes, past_restart_verbs,
+  qualifiers, rain, repairs, restart_verbs, resumptions, separators, shifting, shore_gear,
+  side_jobs, strikes, tendering, timings, at_rest, unnamed, waiting, words_of, work_resumptions,
+}
 
 // A phrase that only `mentions` an event starts one unless that's already under way.
 pub type Act = opens | mentions | closes
@@ -11,62 +19,6 @@ pub data Cue { label: Label, act: Act }
 
 // What a line can't name without a stoppage to show for it.
 pub type Trouble = bad_weather | breakdown | strike
-
-// These are the beginnings of words, so "commenc" finds "commenced" and "commencing".
-const hearsay = "protest say claim letter remark forecast expect continue continuing record"
-const closers = "stop ceas end complet finish clear abat suspend interrupt halt"
-const mended = "repaired restor fixed rectif"
-const openers = "commenc start began begin resum recommenc tender"
-const faults = "breakdown broke fail fault tripped malfunction"
-const shore_gear = "shore terminal conveyor hopper quay gantry unloader"
-const weather = "rain shower squall thunder lightning weather drizzl"
-const other_weather = "storm typhoon gale winds swell fog snow downpour"
-const cargo_work = "discharg loading unloading cargo pumping work"
-const halts = "stop suspen interrupt halt ceas paus idle delay postpon cancel abandon"
-const handling = "discharg loading unloading pumping"
-const side_jobs = "survey inspect sampl calculat meeting"
-const foretelling = "forecast expect"
-const starting = "commenc start began begin resum recommenc restart"
-
-// These are whole words.
-const negatives = "not nil none never unable cannot impossible"
-const leading_negatives = "no non without"
-const started = "commenced started began resumed recommenced restarted"
-const intentions = "to be will shall would should can could must ready before until till pending"
-const fine = "fine fair good"
-
-// These can stand between the weather and what it's called.
-const links = ": - – ( is was remained conditions very and dry clear calm sunny"
-
-const separators = ", ; . - – ( and as due owing because after"
-const denials = "not yet be being"
-const timings = "to till until ongoing continuing tba tbc"
-
-// These whole words name no gear, and a qualifier is only its name if there's no other.
-const unnamed = "a an the of in into on by for with is was were are has have had been it no nos s "
-  + "st nd rd th am pm ship ships vessel vessels shore terminal all both now again fully finally "
-  + "successfully temporary temporarily down up over back service order use normal tested"
-
-const qualifiers = "main port starboard forward aft deck hydraulic electrical mechanical"
-
-// Idioms, and the plain words that they're read as.
-const idioms: List<(Text, Text)> = [
-  ("n . o . r .", "nor"),
-  ("n . o . r", "nor"),
-  ("notice of readiness", "nor"),
-  ("all fast", "berthed"),
-  ("anchor up", "anchor ended"),
-  ("anchor aweigh", "anchor ended"),
-  ("dropped anchor", "anchored"),
-  ("out of order", "failed"),
-  ("out of service", "failed"),
-  ("had to be", "was"),
-  ("no rain", "dry"),
-  ("shift change", "handover"),
-  ("cargo documents", "papers"),
-  ("re - commenced", "recommenced"),
-  ("re - started", "restarted"),
-]
 
 pub fn find(phrase: Str) -> List<Cue> { cues_in(without_work_shifts(words_of(phrase))) }
 
@@ -91,10 +43,10 @@ fn cues_in(said: [Text]) -> List<Cue> {
 // Talk about an event isn't one. But in "Rain started, Master protests", it did start. A lone
 // "(expected)" is about all that comes before it.
 fn before_hearsay(words: [Text]) -> [Text] {
-  talk = words.find_where(word => has_any([word], hearsay)) else return words
+  talk = words.find_where(word => is_one_of(word, hearsay)) else return words
   is_lone =
     talk > 0 and words[talk - 1] != "as" and words[talk + 1..].all(word => word is ")" | ".")
-  if is_lone and has_any([words[talk]], foretelling) { return [] }
+  if is_lone and is_one_of(words[talk], foretelling) { return [] }
   words[..words[..talk].find_last_where(word => is_one_of(word, separators)) else 0]
 }
 
@@ -187,9 +139,7 @@ fn without_forecasts(words: [Text]) -> List<Text> {
 
 // It runs on in "Rain and thunder forecast", "Rain (forecast)" and "Weather forecast - rain".
 fn forecast_runs_on(clause: [Text], rest: [Text]) -> Bool {
-  if rest[0] == "and" or not is_one_of(rest[0], "{separators} for with but more than") {
-    return true
-  }
+  if rest[0] == "and" or not is_one_of(rest[0], forecast_separators) { return true }
 
   is_tag = has_any(rest[1..].first_items(1), foretelling)
     and rest.get(2) is none | some(")" | "," | ";" | ".")
@@ -200,19 +150,18 @@ fn forecast_runs_on(clause: [Text], rest: [Text]) -> Bool {
 
 // Rain that's "as forecast", or "expected to last" or to stop, has come.
 fn is_forecast(clause: [Text]) -> Bool {
-  talk = clause.find_where(word => has_any([word], foretelling)) else return false
-  clause.get(talk - 1) is not some("as" | "than")
-    and not has_any(clause[talk..], "last {closers} {mended}")
+  talk = clause.find_where(word => is_one_of(word, foretelling)) else return false
+  clause.get(talk - 1) is not some("as" | "than") and not has_any(clause[talk..], outcomes)
 }
 
 // Whether a clause of the phrase says that there was no cargo work.
 pub fn denies_work(phrase: Str) -> Bool {
   words = plain_words(phrase)
-  for clause in words.split_where(word => is_one_of(word, separators) or word is "until" | "till") {
-    work = clause.find_last_where(word => has_any([word], cargo_work)) else continue
+  for clause in words.split_where(word => is_one_of(word, denial_separators)) {
+    work = clause.find_last_where(word => is_one_of(word, cargo_work)) else continue
     if has_any(clause, halts)
-        or clause.any(word => is_one_of(word, negatives))
-        or clause[..work].any(word => is_one_of(word, leading_negatives)) {
+        or has_any(clause, negatives)
+        or has_any(clause[..work], leading_negatives) {
       return true
     }
   }
@@ -230,9 +179,9 @@ pub fn restarts_work(phrase: Str) -> Bool { says_restart(plain_words(phrase)) }
 
 fn says_restart(words: [Text]) -> Bool {
   for clause in before_hearsay(words).split_where(word => is_one_of(word, separators)) {
-    verb = clause.find_last_where(word => has_any([word], starting)) else continue
+    verb = clause.find_last_where(word => is_one_of(word, restart_verbs)) else continue
     is_denied =
-      clause[..verb].any(word => is_one_of(word, "{negatives} {leading_negatives} {intentions}"))
+      clause[..verb].any(word => is_one_of(word, all_negatives) or is_one_of(word, intentions))
     if not is_denied and (is_all_work(clause) or is_said_of_work(clause, verb)) { return true }
   }
 
@@ -242,25 +191,27 @@ fn says_restart(words: [Text]) -> Bool {
 fn is_all_work(clause: [Text]) -> Bool {
   topic_of(clause, clause) == :work
     and not says_ended(clause)
-    and not has_any(clause, "{halts} {side_jobs}")
-    and not clause.any(word => is_one_of(word, negatives))
+    and not has_any(clause, halts)
+    and not has_any(clause, side_jobs)
+    and not has_any(clause, negatives)
 }
 
 // Where a clause is about something else too, as "Day shift resumed loading" is, its verb has to
 // stand next to the work. In "Rain started loading stopped", each has a verb of its own.
 fn is_said_of_work(clause: [Text], verb: Int) -> Bool {
-  if not is_one_of(clause[verb], started) { return false }
+  if not is_one_of(clause[verb], past_restart_verbs) { return false }
 
   // Both times in "Loading commenced 0800 completed 1400" have those words, and only one starts it.
   has_time = clause.any(word => word == ":" or word.size == 4 and word.to_int() is not none)
   if has_time and says_ended(clause) { return false }
   (before, after) = (clause[..verb], clause[verb + 1..])
-  if after.first() is some(object) and has_any([object], handling) {
-    return not has_any(after[..min(2, after.size)], "{closers} {side_jobs}")
+  if after.first() is some(object) and is_one_of(object, handling) {
+    next = after.first_items(2)
+    return not has_any(next, closers) and not has_any(next, side_jobs)
   }
 
   before.last() is some(subject)
-    and has_any([subject], handling)
+    and is_one_of(subject, handling)
     and (after.is_empty() or not says_ended(before))
 }
 
@@ -277,9 +228,9 @@ fn without_joints(words: [Text]) -> List<Text> {
   for index, word in words {
     is_joint = word is "-" | "–" | "(" | "."
       and words.get(index + 1) is some(next)
-      and (has_any([next], halts)
+      and (is_one_of(next, halts)
         or is_one_of(next, negatives)
-        or is_one_of(next, started) and words[index + 2..].all(last => last == ")")
+        or is_one_of(next, past_restart_verbs) and words[index + 2..].all(last => last == ")")
         or kept.last() is some("no" | "non"))
     if not is_joint { kept.push(word) }
   }
@@ -292,10 +243,13 @@ fn without_false_denials(words: [Text]) -> List<Text> {
   var kept = List<Text>()
   for word in words.filter(word => word != "any") {
     if kept.last() is some(last)
-        and is_one_of(last, "{negatives} {leading_negatives}")
-        and (has_any([word], halts)
+        and is_one_of(last, all_negatives)
+        and (is_one_of(word, halts)
           or last == "no"
-            and (word.to_int() is not none or has_any([word], "{faults} {weather} strike"))) {
+            and (word.to_int() is not none
+              or is_one_of(word, faults)
+              or is_one_of(word, rain)
+              or is_one_of(word, strikes))) {
       _ = kept.pop()
     } else {
       kept.push(word)
@@ -311,12 +265,12 @@ pub fn troubles_in(phrase: Str) -> List<Trouble> {
   said = before_hearsay(words_of(phrase).filter(word => not word.starts_with("continu")))
   var named = List<Trouble>()
   for index, word in said {
-    if said.get(index - 1) == "no" or word == "weather" and has_any(said, fine) { continue }
+    if said.get(index - 1) == "no" or word == "weather" and has_any(said, fine_stems) { continue }
 
     is_back_in = word == "back" and said.get(index + 1) == "in"
-    if has_any([word], "{weather} {other_weather}") { named.push(:bad_weather) }
-    if has_any([word], "{faults} {mended} repair") or is_back_in { named.push(:breakdown) }
-    if has_any([word], "strike") { named.push(:strike) }
+    if is_one_of(word, bad_weather) { named.push(:bad_weather) }
+    if is_one_of(word, breakdowns) or is_back_in { named.push(:breakdown) }
+    if is_one_of(word, strikes) { named.push(:strike) }
   }
 
   named
@@ -325,7 +279,7 @@ pub fn troubles_in(phrase: Str) -> List<Trouble> {
 // Whether a phrase says that the cargo work is complete, and not only that it has stopped.
 pub fn is_completion(phrase: Str) -> Bool {
   find(phrase).has(Cue { label: :work, act: :closes })
-    and has_any(without_denied(before_hearsay(words_of(phrase))), "complet")
+    and has_any(without_denied(before_hearsay(words_of(phrase))), completing)
 }
 
 // Whether a phrase names no event but says that something ended, as in "and stopped at 15:30".
@@ -337,7 +291,7 @@ pub fn is_bare_ending(phrase: Str) -> Bool {
 pub fn is_only_timing(phrase: Str) -> Bool {
   tokens = Line(phrase).tokens
   tokens.all(token => token.kind == :number)
-    or topic(phrase) is none and timings.words().any(word => word == tokens[0].text)
+    or topic(phrase) is none and is_one_of(tokens[0].text, timings)
 }
 
 // Whether two phrases could be about the same kind of event. For a kind that isn't known, such as
@@ -396,12 +350,10 @@ fn chief_name(names: [Text]) -> Text? {
 
 // Their endings are cut, so that "winches" and "cranes" match their singulars.
 fn names_in(clause: [Text]) -> List<Text> {
-  verbs = "{faults} {mended} {closers} {starting} {cargo_work} repair operat"
   Line(clause.join(" ")).tokens
     .filter(token => {
       token.kind == :word
         and not is_one_of(token.text, unnamed)
-        and not has_any([token.text], verbs)
         and not stamps.prepositions.has(token.text)
         and not stamps.suffixes.has(token.text)
         and not dates.is_weekday(token.text)
@@ -411,29 +363,29 @@ fn names_in(clause: [Text]) -> List<Text> {
 }
 
 fn topic_of(part: [Text], phrase: [Text]) -> Label? {
-  if part.has("nor") or has_any(part, "hose") and has_any(part, "disconnect") { return :laytime }
-  if has_any(part, "holiday") { return :holiday }
-  if has_any(part, "strike") { return :strike }
-  if has_any(part, weather) { return :rain }
-  if has_any(part, faults) or is_mended(part) or has_any(part, "repair") {
+  if part.has("nor") or has_any(part, hoses) and has_any(part, disconnecting) { return :laytime }
+  if has_any(part, holidays) { return :holiday }
+  if has_any(part, strikes) { return :strike }
+  if has_any(part, rain) { return :rain }
+  if has_any(part, breakdowns) or part.has("back") {
     return if has_any(phrase, shore_gear) { :shore_breakdown } else { :ship_breakdown }
   }
 
-  if has_any(part, "shift warp") { return :shifting }
-  if has_any(part, "anchor await waiting") { return :waiting }
+  if has_any(part, shifting) { return :shifting }
+  if has_any(part, waiting) { return :waiting }
   if has_any(part, cargo_work) { :work } else { none }
 }
 
 fn act_of(label: Label, part: [Text], phrase: [Text]) -> Act? {
   match label {
-    :laytime if not part.has("nor") => if has_any(without_denied(part), "disconnect") {
+    :laytime if not part.has("nor") => if has_any(without_denied(part), disconnecting) {
       :closes
     } else {
       none
     }
-    :laytime => if has_any(part, "tender") { :opens } else { none }
+    :laytime => if has_any(part, tendering) { :opens } else { none }
     :work | :waiting if says_ended(part) => :closes
-    :work | :waiting => if has_any(part, openers) or has_any(part, "anchored await") {
+    :work | :waiting => if has_any(part, openers) or has_any(part, at_rest) {
       :mentions
     } else {
       none
@@ -443,16 +395,14 @@ fn act_of(label: Label, part: [Text], phrase: [Text]) -> Act? {
 }
 
 fn stoppage_act(part: [Text], phrase: [Text]) -> Act? {
-  has_work_restarted = has_any(phrase, "restart") and says_restart(phrase)
-  if phrase.has("after") and (has_any(phrase, "resum recommenc") or has_work_restarted) {
-    return :closes
-  }
+  has_work_restarted = has_any(phrase, work_resumptions) and says_restart(phrase)
+  if phrase.has("after") and (has_any(phrase, resumptions) or has_work_restarted) { return :closes }
 
   // In "stopped for rain" and "rain stopped work", it isn't the rain that has stopped.
-  is_excuse = has_any(part, "stop suspend interrupt halt")
-    and (part.has("for") or has_any(part, cargo_work) and not has_any(part, "{openers} restart"))
+  is_excuse = has_any(part, blaming_verbs)
+    and (part.has("for") or has_any(part, cargo_work) and not has_any(part, beginnings))
   if says_ended(part) and not is_excuse { return :closes }
-  if has_any(part, "repair") and not has_any(part, faults) { return none }
+  if has_any(part, repairs) and not has_any(part, faults) { return none }
 
   is_cause = speaks_of_end(phrase)
   if not is_cause and (has_any(part, openers) or has_any(part, faults)) { return :opens }
@@ -469,7 +419,7 @@ fn speaks_of_end(words: [Text]) -> Bool {
 fn without_denied(words: [Text]) -> List<Text> {
   var kept = List<Text>(), is_denied = false
   for word in words {
-    is_denied = is_one_of(word, denials) or is_denied and not is_one_of(word, separators)
+    is_denied = is_one_of(word, deferrals) or is_denied and not is_one_of(word, separators)
     if not is_denied { kept.push(word) }
   }
 
@@ -477,15 +427,3 @@ fn without_denied(words: [Text]) -> List<Text> {
 }
 
 fn is_mended(words: [Text]) -> Bool { has_any(words, mended) or words.has("back") }
-
-fn is_one_of(word: Str, choices: Str) -> Bool { choices.words().any(choice => choice == word) }
-
-fn words_of(phrase: Str) -> List<Text> {
-  var spaced = " {Line(phrase).tokens.map(token => token.text).join(" ")} "
-  for (idiom, plain) in idioms { spaced = spaced.replace(" {idiom} ", " {plain} ") }
-  spaced.words().map(word => "{word}")
-}
-
-fn has_any(words: [Text], stems: Str) -> Bool {
-  stems.words().any(stem => words.any(word => word.starts_with(stem)))
-}
