@@ -102,7 +102,7 @@ suspended", isn't suggested as Cargo work, whether or not it has an end. It says
 that names the work also has a word such as "not", "nil", "stopped" or "suspended", or has "no",
 "non" or "without" before the work. "No stoppages" and "No. 2 hold" deny nothing.
 
-*Its limit* is that it goes by those words, which are listed in reading/cues.stet, and not by what
+*Its limit* is that it goes by those words, which are listed in reading/words/vocabulary.stet, and not by what
 they mean. "Too wet to work" and "Loading, stopped all day" are still suggested, and "Loading hold
 1, hold 2 not working" isn't. It's only for periods, so "0800 Loading not resumed" still starts a
 suggestion if no work is under way. Nor does such a period cut into work that runs across it, or
@@ -118,7 +118,7 @@ words, so "Loading, no breakdowns" is Cargo work, "Rain forecast" is nothing, an
 forecast" is Rain. A forecast is about its own clause, and what's "as forecast" or "expected to
 last" has happened.
 
-*Its limit* is that it goes by those words, which are listed in reading/cues.stet, and not by what
+*Its limit* is that it goes by those words, which are listed in reading/words/vocabulary.stet, and not by what
 they mean. "Second shift loading", "Loading, no crane breakdowns" and "Loading, weather cloudy" are
 still suggested as stoppages, and "Waiting for good weather" is Waiting. "Crane breakdown and rain
 forecast" is all taken for a forecast, and is neither suggested nor queried. A single time isn't a
@@ -144,7 +144,7 @@ runs on to the next restart, or to the next phrase that stops or completes the w
 periods or "Completed loading" follow, it's charged through the night, with no query unless it
 covers a whole day of calendar time.
 
-It also goes by words, which are listed in reading/cues.stet, and not by what they mean. One clause
+It also goes by words, which are listed in reading/words/vocabulary.stet, and not by what they mean. One clause
 has to have both the verb and the work, so "Hot work commenced" is a restart, and "Operations
 resumed" isn't. Nor is work that's denied or still to come, as in "Loading not resumed" or "Ready to
 start loading", or that's in a clause which forecasts, protests, remarks, claims or records. If the
@@ -277,7 +277,7 @@ its time, ends included. That may be suggested, turned down, or marked in either
 Laytime, cargo work and waiting aren't stoppages, and the ship's and the shore's breakdowns are one
 kind. A stoppage with no end covers no time, and nothing covers an untimed line.
 
-*Its limit* is that it goes by a list of words, in reading/cues.stet, and not by what they mean.
+*Its limit* is that it goes by a list of words, in reading/words/vocabulary.stet, and not by what they mean.
 "Too wet to work" isn't queried, and "Rain gauge checked" is. One stoppage that starts or ends on a
 line answers for all that the line names, though not for its other periods. It skips a word that
 comes straight after "no", weather that's called fine, fair or good, a remark after a list of

@@ -1,7 +1,7 @@
 // Tells when figures that come after words are the time of an event, as in "Rain started 1400".
-import ./cues
 import ./stamps { Stamp }
 import ./tokens { Line }
+import ./words/cues
 
 const hedges: List<Text> = ["about", "abt", "approx", "around"]
 const clause_ends: List<Text> = [",", ";", ".", "and"]

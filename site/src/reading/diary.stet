@@ -3,7 +3,6 @@
 import time { Date }
 import ../rules/clock { Minute }
 import ../rules/terms { minutes_per_day }
-import ./cues { Trouble }
 import ./dates { Near }
 import ./headings
 import ./passages { Passage }
@@ -11,6 +10,8 @@ import ./periods { Edge }
 import ./stamps { Stamp, Stamped }
 import ./tokens { Line }
 import ./troubled_periods { Period }
+import ./words/restarts
+import ./words/troubles { Trouble }
 
 pub table Doubt       | is_guess: Bool | explanation: Str {
   day_assumed         | true           | "The time passed midnight with no new date, so the next day is assumed."
@@ -33,7 +34,7 @@ pub data Phrase {
 }
 
 // A restart is a phrase, other than a period, that says that cargo work started or started again.
-pub fn Phrase.is_restart(self) -> Bool { @edge == :alone and cues.restarts_work(@words) }
+pub fn Phrase.is_restart(self) -> Bool { @edge == :alone and restarts.restarts_work(@words) }
 
 // A trouble that's named, with the time of its phrase if it has one.
 pub data Mention { trouble: Trouble, at: Minute? }
@@ -173,11 +174,11 @@ fn has_slip(times: [Stamp], phrases: [Phrase]) -> Bool {
 
 fn mentions_in(text: Str, phrases: [Phrase]) -> List<Mention> {
   if phrases.is_empty() {
-    return cues.troubles_in(text).map(trouble => Mention { trouble, at: none })
+    return troubles.named_in(text).map(trouble => Mention { trouble, at: none })
   }
 
   phrases.flat_map(phrase => {
-    cues.troubles_in(phrase.words).map(trouble => Mention { trouble, at: phrase.at })
+    troubles.named_in(phrase.words).map(trouble => Mention { trouble, at: phrase.at })
   })
 }
 

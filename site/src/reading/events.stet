@@ -1,8 +1,11 @@
 // Proposes pairs of phrases. They're only suggestions, and count for nothing until they're marked.
 import ../rules/marks { Anchor, Reading }
 import ../rules/terms { Label }
-import ./cues { Cue }
 import ./diary { Phrase }
+import ./words/cues { Cue }
+import ./words/denials
+import ./words/gear
+import ./words/topics
 
 // A stoppage that's mentioned this soon after it began is taken to be the same one.
 const echo_minutes = 120
@@ -24,7 +27,7 @@ pub fn find(phrases: [Phrase]) -> List<Reading> {
   for index, phrase in phrases {
     match phrase.edge {
       :alone | :onward => follow(edit events, phrase, cues_of(phrases, index))
-      :from => if cues.period_topic(phrase.words) is some(label) and label != :laytime {
+      :from => if topics.of_period(phrase.words) is some(label) and label != :laytime {
         begin(edit events, period_from(phrases, phrase, label))
       }
       :until => {}
@@ -39,7 +42,7 @@ pub fn find(phrases: [Phrase]) -> List<Reading> {
 // The periods that name no kind of event that's known, such as "1000-1100 Fog".
 pub fn other_periods(phrases: [Phrase]) -> List<Reading> {
   phrases
-    .filter(phrase => phrase.edge == :from and cues.period_topic(phrase.words) is none)
+    .filter(phrase => phrase.edge == :from and topics.of_period(phrase.words) is none)
     .map(phrase => period_from(phrases, phrase, :other))
 }
 
@@ -66,14 +69,14 @@ fn cues_of(phrases: [Phrase], index: Int) -> List<Cue> {
   if cues.is_bare_ending(phrase.words)
       and phrases[..index].last_where(other => other.line_number == phrase.line_number)
         is some(earlier)
-      and cues.event_topic(earlier.words) is some(label) {
-    return [Cue { label, act: :closes }]
+      and cues.ending_of(earlier.words) is some(cue) {
+    return [cue]
   }
 
   mention = Cue { label: :work, act: :mentions }
   var found = if phrase.edge == :onward {
     cues.find_onward(phrase.words)
-      .filter(cue => cue != mention or not cues.denies_work(phrase.words))
+      .filter(cue => cue != mention or not denials.denies_work(phrase.words))
   } else {
     cues.find(phrase.words)
   }
@@ -94,7 +97,7 @@ fn listed_topic(phrases: [Phrase], phrase: Phrase) -> Label? {
       and other.edge.begins_period()
   })
 
-  label = try cues.period_topic(period.words)
+  label = try topics.of_period(period.words)
   if label == :laytime { none } else { label }
 }
 
@@ -104,8 +107,8 @@ fn follow(edit events: List<Event>, phrase: Phrase, found: [Cue]) {
     if cue == Cue { label: :work, act: :closes } {
       close_work(edit events, phrase)
     } else if cue.act == :closes {
-      gear = if is_breakdown(cue.label) { cues.mended_gear(phrase.words) } else { [] }
-      if open_event(events, cue.label, phrase, gear) is some(index) {
+      named = if is_breakdown(cue.label) { gear.mended_in(phrase.words) } else { [] }
+      if open_event(events, cue.label, phrase, named) is some(index) {
         events[index].reading.end = anchor(phrase)
       }
     } else if not is_echo(events, cue, phrase) {
@@ -134,7 +137,7 @@ fn begin(edit events: List<Event>, reading: Reading, stopped_work: Bool = false)
 // In "Crane breakdown 0900-0930, 1000", the last time is more of the same.
 fn gear_of(reading: Reading, earlier: [Event]) -> List<Text> {
   if not is_breakdown(reading.label) { return [] }
-  if not cues.is_only_timing(reading.start.words) { return cues.broken_gear(reading.start.words) }
+  if not cues.is_only_timing(reading.start.words) { return gear.broken_in(reading.start.words) }
   earlier.last_where(event => event.reading.label == reading.label)?.gear else []
 }
 
@@ -142,13 +145,13 @@ fn Event.overtakes(self, earlier: Event) -> Bool {
   (label, start, earlier_start) = (@reading.label, @reading.start, earlier.reading.start)
   if label != earlier.reading.label or start.at == earlier_start.at { return false }
   if not is_breakdown(label) { return label is not (:work | :waiting) }
-  cues.is_same_gear(@gear, earlier.gear)
-    and cues.number_in(start.words) == cues.number_in(earlier_start.words)
+  gear.is_same(@gear, earlier.gear)
+    and gear.number_in(start.words) == gear.number_in(earlier_start.words)
 }
 
 fn is_echo(events: [Event], cue: Cue, phrase: Phrase) -> Bool {
-  gear = if is_breakdown(cue.label) { cues.broken_gear(phrase.words) } else { [] }
-  began = events[open_event(events, cue.label, phrase, gear) else return false].reading.start
+  named = if is_breakdown(cue.label) { gear.broken_in(phrase.words) } else { [] }
+  began = events[open_event(events, cue.label, phrase, named) else return false].reading.start
   if began == anchor(phrase) { return true }
   cue.act == :mentions and (cue.label is :work | :waiting or phrase.at - began.at <= echo_minutes)
 }
@@ -173,13 +176,13 @@ fn close_all(edit events: List<Event>, phrase: Phrase, is_over: fn(Event) -> Boo
 }
 
 // The latest event of this kind that's still going on. Crane 3's repair doesn't end crane 2's
-// fault, and a phrase that names `gear` is about no other.
-fn open_event(events: [Event], label: Label, phrase: Phrase, gear: [Text]) -> Int? {
-  number = cues.number_in(phrase.words)
+// fault, and a phrase that has `named` some gear is about no other.
+fn open_event(events: [Event], label: Label, phrase: Phrase, named: [Text]) -> Int? {
+  number = gear.number_in(phrase.words)
   events.find_last_where(event => {
     if not event.awaits_end() or event.reading.label != label { return false }
-    if not gear.is_empty() and not cues.is_same_gear(gear, event.gear) { return false }
-    other = cues.number_in(event.reading.start.words)
+    if not named.is_empty() and not gear.is_same(named, event.gear) { return false }
+    other = gear.number_in(event.reading.start.words)
     not is_breakdown(label) or number is none or other is none or number == other
   })
 }

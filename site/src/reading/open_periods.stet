@@ -1,8 +1,8 @@
 // Tells when a time starts a period that's given no end, as in "Rain 1400-" or "Rain from 1400".
-import ./cues
 import ./periods
 import ./stamps { Stamp }
 import ./tokens { Line }
+import ./words/topics
 
 const openings: List<Text> = ["from", "fm", "since"]
 const onwards: List<Text> = ["onward", "onwards"]
@@ -28,7 +28,7 @@ pub fn recognize(line: Line, times: [Stamp]) -> List<Stamp> {
 fn dashes_to_event(line: Line, stamp: Stamp, end: Int) -> Bool {
   line.is_joined(stamp.end)
     and leads_nowhere(line, stamp.end)
-    and cues.topic(line.quote(stamp.end, end)) is not none
+    and topics.mentioned_in(line.quote(stamp.end, end)) is not none
 }
 
 pub fn follows_from(line: Line, first: Int) -> Bool { line.has_one_of(first - 1, openings) }
@@ -41,7 +41,7 @@ pub fn is_left_open(line: Line, figures: Stamp) -> Bool {
 
   name = if line.at(figures.first - 1) == ":" { figures.first - 2 } else { figures.first - 1 }
   line.has_one_of(figures.end, stamps.range_signs)
-    and cues.topic(line.at(name)) is some(label)
+    and topics.mentioned_in(line.at(name)) is some(label)
     and label is not (:laytime | :work)
 }
 

@@ -1,9 +1,11 @@
 // Finds the periods on a line that names bad weather, a breakdown or a strike. Any of them may have
 // been lost to that, whichever has the words that say so.
 import ../rules/marks { Anchor }
-import ./cues
 import ./diary { Mention, Phrase }
 import ./events
+import ./words/denials
+import ./words/topics
+import ./words/troubles
 
 pub data Period { start: Anchor, end: Anchor? }
 
@@ -20,7 +22,7 @@ pub fn find(phrases: [Phrase], mentions: [Mention]) -> List<Period> {
       index += 2
     } else {
       // One with no end that names its event is suggested, or else is part of one that is.
-      if start.edge == :onward and cues.period_topic(start.words) is none {
+      if start.edge == :onward and topics.of_period(start.words) is none {
         found.push(Period { start: events.anchor(start), end: none })
       }
 
@@ -35,7 +37,7 @@ pub fn find(phrases: [Phrase], mentions: [Mention]) -> List<Period> {
 // line a mention.
 fn is_put_down_to_trouble(phrase: Phrase) -> Bool {
   if phrase.edge == :alone { return false }
-  cues.period_topic(phrase.words) is some(:rain | :ship_breakdown | :shore_breakdown | :strike)
-    or phrase.notes.any(note => not cues.troubles_in(note).is_empty())
-      and cues.says_halted(phrase.words)
+  topics.of_period(phrase.words) is some(:rain | :ship_breakdown | :shore_breakdown | :strike)
+    or phrase.notes.any(note => not troubles.named_in(note).is_empty())
+      and denials.says_halted(phrase.words)
 }

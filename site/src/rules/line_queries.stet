@@ -1,7 +1,7 @@
 // Which lines of the diary may mean something that the bill has missed.
-import ../reading/cues { Trouble }
 import ../reading/diary { DiaryLine, Mention }
 import ../reading/events
+import ../reading/words/troubles { Trouble }
 import ./marks { Mark, Party, Reading }
 import ./terms { Label }
 

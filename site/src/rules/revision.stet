@@ -2,9 +2,9 @@
 // phrase, and is queried, so that's what happens whenever it's unclear where it should go. One that
 // has its phrases is queried too, if the diary now tells of its event differently, or if one end
 // has moved and the other was typed.
-import ../reading/cues
 import ../reading/diary { Diary }
 import ../reading/events
+import ../reading/words/topics
 import ./marks { Anchor, Dispute, Mark, Party, Position, Reading }
 import ./terms { Label }
 
@@ -149,7 +149,8 @@ fn Revision.revise(self, reading: Reading) -> Reading {
 fn Revision.retells(self, reading: Reading, moved: Reading) -> Bool {
   (was, now) = (reading.start.words, moved.start.words)
   reading.end is not none
-    and (was != now and not cues.are_alike(was, now) or @before.tale(reading) != @after.tale(moved))
+    and (was != now and not topics.are_alike(was, now)
+      or @before.tale(reading) != @after.tale(moved))
 }
 
 fn Draft.bears_out(self, reading: Reading) -> Bool {
@@ -235,7 +236,7 @@ fn Revision.takes_in_another(self, reading: Reading, moved: Reading) -> Bool {
 fn is_akin(words: Str, reading: Reading) -> Bool {
   reading.start.words == words
     or reading.end?.words == words
-    or cues.are_alike(reading.start.words, words)
+    or topics.are_alike(reading.start.words, words)
 }
 
 // How many of the phrases between two times have these words.

@@ -1,7 +1,7 @@
 // The panel under the diary, which asks for whatever the clerk has to do next.
 import icons { Icon }
 import ../explain
-import ../reading/cues
+import ../reading/words/topics
 import ../rules/marks { Anchor, Mark, Party, Reading, Side }
 import ../rules/terms { Label }
 import ../state/desk
@@ -64,7 +64,8 @@ view Panel(title: Str, children: view()) {
 
 view Labels(start: Anchor, end: Anchor?) {
   live offered = Label.all.filter(label => label != :laytime or not desk.call.has_laytime())
-  live likeliest = @offered.first_where(label => label == cues.topic(start.words)) else @offered[0]
+  live likeliest =
+    @offered.first_where(label => label == topics.mentioned_in(start.words)) else @offered[0]
 
   <p>{explain.period(Reading { label: :other, start, end })}</p>
   <div class="labels">

@@ -1,6 +1,6 @@
 // Which phrases say that cargo work started, or started again.
-import ../testing/calls { today }
-import ./diary
+import ../../testing/calls { today }
+import ../diary
 
 fn restarts_in(lines: Str) -> Int { diary.read("4 Jan\n{lines}", today).restarts.size }
 
