@@ -1,5 +1,5 @@
 // Tells when figures that come after words are the time of an event, as in "Rain started 1400".
-import ./stamps { Stamp }
+import ./time_figures { Stamp }
 import ./tokens { Line }
 import ./words/cues
 

@@ -35,6 +35,8 @@ pub fn written_at(line: Line, index: Int, near: Near) -> Written? {
 
 pub fn is_weekday(word: Str) -> Bool { weekday_named(word) is not none }
 
+pub fn is_heading_word(word: Str) -> Bool { word is "date" | "day" | "on" or is_weekday(word) }
+
 // Monday is 1.
 pub fn weekday_named(word: Str) -> Int? {
   if word.size < 3 { return none }

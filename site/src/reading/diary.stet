@@ -6,8 +6,8 @@ import ../rules/terms { minutes_per_day }
 import ./dates { Near }
 import ./headings
 import ./passages { Passage }
-import ./periods { Edge }
-import ./stamps { Stamp, Stamped }
+import ./stamps { Stamped }
+import ./time_figures { Edge, Stamp }
 import ./tokens { Line }
 import ./troubled_periods { Period }
 import ./words/restarts
@@ -113,7 +113,7 @@ fn Reader.read_line(edit self, line: Line, line_number: Int) {
 
     is_only_a_date = found.heading is some(heading)
       and line.tokens[heading.end..].all(
-        token => token.kind == :sign or stamps.is_heading_word(token.text)
+        token => token.kind == :sign or dates.is_heading_word(token.text)
       )
     if not is_only_a_date { phrases = @add_note(whole) }
   } else if @read_times(found, line_number) is some(timed) {

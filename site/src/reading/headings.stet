@@ -17,7 +17,7 @@ pub fn names_another_day(line: Line, running: Date?, near: Near) -> Bool {
     dates.weekday_named(word) is some(weekday) and running?.weekday() != weekday
   })
 
-  match said.filter(word => not stamps.is_heading_word(word)).map(word => word.to_int()) {
+  match said.filter(word => not dates.is_heading_word(word)).map(word => word.to_int()) {
     [] => is_another_weekday
     [some(day), some(month)] if 1 <= day <= 31 and 1 <= month <= 12 =>
       is_another_weekday or running?.day != day or running?.month != month
@@ -43,7 +43,7 @@ pub fn names_day_outside(found: Stamped, days: [Date], near: Near) -> Bool {
       return true
     }
 
-    is_lead_in = line.tokens[index].kind == :sign or stamps.is_heading_word(line.at(index))
+    is_lead_in = line.tokens[index].kind == :sign or dates.is_heading_word(line.at(index))
     if not is_lead_in { break }
   }
 

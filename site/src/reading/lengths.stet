@@ -4,7 +4,7 @@ import ../rules/terms { minutes_per_day }
 import ./dates { Near }
 import ./open_periods
 import ./periods
-import ./stamps { Stamp }
+import ./time_figures { Stamp, after_suffixes, is_quantity }
 import ./tokens { Line }
 
 // These can stand between a period and its length. A comma would begin another clause.
@@ -14,11 +14,10 @@ const signs: List<Text> = ["|", "(", "=", ":", "/", "-", "–", "—"]
 pub fn end_after(line: Line, from: Stamp, until: Stamp, near: Near) -> Int? {
   first = if line.has_one_of(until.end, signs) { until.end + 1 } else { until.end }
   figures = try hours_and_minutes(line, first)
-  is_quantity =
-    stamps.is_quantity(line, figures) and not periods.is_before_another(line, figures, near)
+  is_quantity = is_quantity(line, figures) and not periods.is_before_another(line, figures, near)
   if is_quantity or not is_length(figures.minutes, from, until) { return none }
 
-  length = Stamp { ..figures, end: stamps.after_suffixes(line, figures.end) }
+  length = Stamp { ..figures, end: after_suffixes(line, figures.end) }
   if begins_period(line, until, length, near) { return none }
   if line.at(until.end) == "(" and line.at(length.end) == ")" { length.end + 1 } else { length.end }
 }

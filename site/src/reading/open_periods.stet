@@ -1,6 +1,5 @@
 // Tells when a time starts a period that's given no end, as in "Rain 1400-" or "Rain from 1400".
-import ./periods
-import ./stamps { Stamp }
+import ./time_figures { Stamp, dashes, range_signs }
 import ./tokens { Line }
 import ./words/topics
 
@@ -40,7 +39,7 @@ pub fn is_left_open(line: Line, figures: Stamp) -> Bool {
   }
 
   name = if line.at(figures.first - 1) == ":" { figures.first - 2 } else { figures.first - 1 }
-  line.has_one_of(figures.end, stamps.range_signs)
+  line.has_one_of(figures.end, range_signs)
     and topics.mentioned_in(line.at(name)) is some(label)
     and label is not (:laytime | :work)
 }
@@ -48,7 +47,7 @@ pub fn is_left_open(line: Line, figures: Stamp) -> Bool {
 // Where "onwards" ends, or a dash or a "to" that leads to nothing, if one is written here.
 pub fn after_sign(line: Line, sign: Int) -> Int? {
   if line.has_one_of(sign, onwards) { return sign + 1 }
-  if not line.has_one_of(sign, stamps.range_signs) or line.at(sign) == "/" { return none }
+  if not line.has_one_of(sign, range_signs) or line.at(sign) == "/" { return none }
   var end = sign + 1
   while line.at(end) == "?" or line.has_one_of(end, onwards) { end += 1 }
   if end > sign + 1 or line.has_one_of(end, closings) { end } else { none }
@@ -57,7 +56,7 @@ pub fn after_sign(line: Line, sign: Int) -> Int? {
 // The same, or a dash that only has words after it, as in "1400- Rain".
 pub fn leads_nowhere(line: Line, sign: Int) -> Bool {
   after_sign(line, sign) is not none
-    or line.has_one_of(sign, periods.dashes)
+    or line.has_one_of(sign, dashes)
       and line.tokens.get(sign + 1)?.kind == :word
       and not line.is_joined(sign + 1)
 }
@@ -71,5 +70,5 @@ pub fn is_listed(line: Line, figures: Stamp, earlier: Stamp) -> Bool {
 
 // After a table's figures, a dash that stands by itself is more likely an empty cell.
 pub fn is_empty_cell(line: Line, sign: Int) -> Bool {
-  line.has_one_of(sign, periods.dashes) and not line.is_joined(sign) and leads_nowhere(line, sign)
+  line.has_one_of(sign, dashes) and not line.is_joined(sign) and leads_nowhere(line, sign)
 }

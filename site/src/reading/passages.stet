@@ -1,6 +1,8 @@
 // Shares out the words of a line among its times.
+import ./dates
 import ./periods
-import ./stamps { Stamp, Stamped }
+import ./stamps { Stamped }
+import ./time_figures { Stamp, dashes, prepositions, suffixes }
 import ./tokens { Line, Token }
 
 // `shares_words` is set if the time before it has the same words, their own times aside. A `remark`
@@ -100,7 +102,7 @@ fn cut_in_prose(line: Line, earlier: Stamp, later: Stamp) -> (Int, Int)? {
   }
 
   is_inside_sentence =
-    line.has_one_of(later.first - 1, stamps.prepositions) or later.end == line.tokens.size
+    line.has_one_of(later.first - 1, prepositions) or later.end == line.tokens.size
   if is_inside_sentence { none } else { (later.first, later.first) }
 }
 
@@ -125,8 +127,7 @@ fn cut_in_list(line: Line, earlier: Stamp, later: Stamp, words_go_first: Bool) -
     return (end, resume)
   }
 
-  has_dash =
-    line.has_one_of(later.end, periods.dashes) or line.has_one_of(later.end - 1, periods.dashes)
+  has_dash = line.has_one_of(later.end, dashes) or line.has_one_of(later.end - 1, dashes)
   is_inside_sentence =
     opening < later.first and has_words(line, earlier.end, opening) and not has_dash
   if is_inside_sentence { return none }
@@ -197,13 +198,13 @@ fn has_words(line: Line, first: Int, end: Int) -> Bool {
     token.kind == :word
       and not is_lead_in(token)
       and not connectives.has(token.text)
-      and not stamps.suffixes.has(token.text)
+      and not suffixes.has(token.text)
   })
 }
 
 fn before_prepositions(line: Line, first: Int, end: Int) -> Int {
   var index = end
-  while index > first and line.has_one_of(index - 1, stamps.prepositions) { index -= 1 }
+  while index > first and line.has_one_of(index - 1, prepositions) { index -= 1 }
   index
 }
 
@@ -215,5 +216,5 @@ fn trimmed(line: Line, first: Int, end: Int) -> Text {
 }
 
 fn is_lead_in(token: Token) -> Bool {
-  token.kind == :sign or stamps.prepositions.has(token.text) or stamps.is_heading_word(token.text)
+  token.kind == :sign or prepositions.has(token.text) or dates.is_heading_word(token.text)
 }

@@ -1,16 +1,8 @@
 // Tells which times in a line are the two ends of a period.
 import ./dates { Near }
 import ./open_periods
-import ./stamps { Stamp }
+import ./time_figures { Stamp, after_suffixes, dashes, figures_at, has_unit, range_signs }
 import ./tokens { Line }
-
-// A time stands alone, or is one end of a period such as "1415-1530". `onward` starts a period that
-// is given no end, such as "1415-" or "from 1415".
-pub type Edge = alone | from | until | onward
-
-pub fn Edge.begins_period(self) -> Bool { self is :from | :onward }
-
-pub const dashes: List<Text> = ["-", "–", "—"]
 
 // Whether a time ends the period that the time before it belongs to.
 pub fn continues(line: Line, earlier: Stamp, later: Stamp, near: Near) -> Bool {
@@ -27,7 +19,7 @@ fn is_range(line: Line, from: Stamp, until: Stamp) -> Bool {
   if until.first == from.end { return true }  // These are the "from" and "to" columns of a table.
   is_between = line.at(from.end) == "and" and line.at(from.first - 1) == "between"
   until.first == from.end + 1
-    and (line.has_one_of(from.end, stamps.range_signs) or line.at(from.end) == "|" or is_between)
+    and (line.has_one_of(from.end, range_signs) or line.at(from.end) == "|" or is_between)
 }
 
 // A spaced slash parts any two periods, and spaces alone part those that are written with a dash.
@@ -54,7 +46,7 @@ pub fn begins_at(line: Line, index: Int, near: Near) -> Bool {
 pub fn sign_of(line: Line, index: Int, near: Near) -> Int? {
   var first = dates.written_at(line, index, near)?.end else index
   while line.at(first) is ":" | "from" | "fm" { first += 1 }
-  sign = stamps.after_suffixes(line, (try stamps.figures_at(line, first)).end)
+  sign = after_suffixes(line, (try figures_at(line, first)).end)
   if open_periods.leads_nowhere(line, sign) or leads_to_end(line, sign, near) { sign } else { none }
 }
 
@@ -71,10 +63,10 @@ pub fn next_date(line: Line, end: Int, near: Near) -> (Int, dates.Written)? {
 }
 
 fn leads_to_end(line: Line, sign: Int, near: Near) -> Bool {
-  line.has_one_of(sign, stamps.range_signs) and is_end(line, sign + 1, near)
+  line.has_one_of(sign, range_signs) and is_end(line, sign + 1, near)
 }
 
 fn is_end(line: Line, index: Int, near: Near) -> Bool {
-  stamps.figures_at(line, dates.date_at(line, index, near)?.end else index) is some(figures)
-    and not stamps.has_unit(line, figures)
+  figures_at(line, dates.date_at(line, index, near)?.end else index) is some(figures)
+    and not has_unit(line, figures)
 }

@@ -1,6 +1,6 @@
 // Guesses what a phrase says: which kinds of event it starts, and which it ends.
 import ../../rules/terms { Label }
-import ../stamps
+import ../time_figures { figures_at }
 import ../tokens { Line }
 import ./clauses { clauses_in, label_in, label_of, speaks_of_end }
 import ./denials { says_ended, without_deferred }
@@ -52,7 +52,7 @@ pub fn find_onward(phrase: Str) -> List<Cue> {
 fn before_time(phrase: Str) -> Text {
   line = Line(phrase)
   var end = 0
-  while end < line.tokens.size and stamps.figures_at(line, end) is none { end += 1 }
+  while end < line.tokens.size and figures_at(line, end) is none { end += 1 }
   line.quote(0, end)
 }
 

@@ -1,6 +1,6 @@
 // Tells which gear has broken down or been repaired, so that a repair ends only its own breakdown.
 import ../dates
-import ../stamps
+import ../time_figures { figures_at, prepositions, suffixes }
 import ../tokens { Line }
 import ./clauses { clauses_in, is_mended, label_in }
 import ./denials { plain_words, says_ended }
@@ -12,7 +12,7 @@ pub fn number_in(phrase: Str) -> Int? {
   line = Line(phrase)
   var index = 0
   while index < line.tokens.size {
-    if stamps.figures_at(line, index) is some(time) {
+    if figures_at(line, index) is some(time) {
       index = time.end
     } else if line.at(index).to_int() is some(number) {
       return number
@@ -59,8 +59,8 @@ fn names_in(clause: [Text]) -> List<Text> {
     .filter(token => {
       token.kind == :word
         and not is_one_of(token.text, unnamed)
-        and not stamps.prepositions.has(token.text)
-        and not stamps.suffixes.has(token.text)
+        and not prepositions.has(token.text)
+        and not suffixes.has(token.text)
         and not dates.is_weekday(token.text)
         and dates.month_named(token.text) is none
     })
