@@ -10,8 +10,13 @@ import ./tokens { Line }
 // These can stand between a period and its length. A comma would begin another clause.
 const signs: List<Text> = ["|", "(", "=", ":", "/", "-", "–", "—"]
 
+// Takes a period's length out of its line, so that the rest reads as if it had never been there.
+pub fn remove(edit line: Line, from: Stamp, until: Stamp, near: Near) {
+  if end_after(line, from, until, near) is some(end) { line.tokens.remove_range(until.end, end) }
+}
+
 // Where the length that comes straight after a period ends, if there is one.
-pub fn end_after(line: Line, from: Stamp, until: Stamp, near: Near) -> Int? {
+fn end_after(line: Line, from: Stamp, until: Stamp, near: Near) -> Int? {
   first = if line.has_one_of(until.end, signs) { until.end + 1 } else { until.end }
   figures = try hours_and_minutes(line, first)
   is_quantity = is_quantity(line, figures) and not periods.is_before_another(line, figures, near)
