@@ -245,12 +245,12 @@ fn Reader.phrases_of(
       first
     }
 
-    if stamp.edge.begins_period() and phrases.last()?.edge is some(:until | :onward) {
+    if stamp.edge.begins_period and phrases.last()?.edge is some(:until | :onward) {
       running = try @place_listed(try Minute.of(start - ahead), stamp)
       listed = place_after_night(phrases, passage) else try place_after(start, stamp)
       if listed != at and listed < start and doubt is none { doubt = :period_out_of_order }
       (at, ahead) = (listed, listed - running)
-    } else if stamp.date is not none and stamp.edge != :until {
+    } else if stamp.date is not none and not stamp.edge.is_end {
       ahead = 0
     }
 
@@ -262,7 +262,7 @@ fn Reader.phrases_of(
       doubt = :start_assumed
     }
 
-    if stamp.edge.begins_period() { (period_number, start) = (period_number + 1, at) }
+    if stamp.edge.begins_period { (period_number, start) = (period_number + 1, at) }
     phrases.push(Phrase {
       at,
       words: passage.words,
@@ -308,7 +308,7 @@ fn Reader.place_listed(edit self, earlier_start: Minute, stamp: Stamp) -> Minute
 // In "Rain 1800-0600, 0700-0800", the second shower is on the day that the first one ended.
 fn place_after_night(earlier: [Phrase], passage: Passage) -> Minute? {
   if not passage.shares_words or passage.stamp.date is not none { return none }
-  first = try earlier.find_last_where(phrase => phrase.edge.begins_period())
+  first = try earlier.find_last_where(phrase => phrase.edge.begins_period)
   (start, end) = (earlier[first].at, (try earlier.get(first + 1)).at)
   crosses_midnight = start - start % minutes_per_day + minutes_per_day < end
   at = end - end % minutes_per_day + passage.stamp.minutes
@@ -320,7 +320,7 @@ fn place_after(earlier: Minute, stamp: Stamp) -> Minute? {
   if stamp.date is some(written) { return minute_of(try written.date, stamp.minutes) }
 
   at = earlier - earlier % minutes_per_day + stamp.minutes
-  slack = if stamp.edge == :until { 0 } else { minutes_per_day / 2 }
+  slack = if stamp.edge.is_end { 0 } else { minutes_per_day / 2 }
   Minute.of(if earlier - at > slack { at + minutes_per_day } else { at })
 }
 

@@ -30,7 +30,7 @@ pub fn find(phrases: [Phrase]) -> List<Reading> {
       :from => if topics.of_period(phrase.words) is some(label) and label != :laytime {
         begin(edit events, period_from(phrases, phrase, label))
       }
-      :until => {}
+      :until | :column_from => {}
     }
   }
 
@@ -48,7 +48,7 @@ pub fn other_periods(phrases: [Phrase]) -> List<Reading> {
 
 fn period_from(phrases: [Phrase], start: Phrase, label: Label) -> Reading {
   end: read Phrase? = phrases.first_where(
-    other => other.edge == :until
+    other => other.edge.is_end
       and other.line_number == start.line_number
       and other.period_number == start.period_number
   )
@@ -94,7 +94,7 @@ fn listed_topic(phrases: [Phrase], phrase: Phrase) -> Label? {
   period = try phrases.first_where(other => {
     other.line_number == phrase.line_number
       and other.period_number == number
-      and other.edge.begins_period()
+      and other.edge.begins_period
   })
 
   label = try topics.of_period(period.words)

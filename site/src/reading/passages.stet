@@ -30,11 +30,11 @@ pub fn split(found: Stamped) -> List<Passage> {
     own.push(if is_remark { none } else { words_to_lend(line, stretch, after_date) })
   }
 
-  is_list = times.count(stamp => stamp.edge.begins_period()) > 1
+  is_list = times.count(stamp => stamp.edge.begins_period) > 1
   var passages = List<Passage>()
   for index, stretch in stretches {
     var words = words_of(line, stretch), remark: Text? = none
-    if own[index] is none and stretch.times.any(stamp => stamp.edge.begins_period()) {
+    if own[index] is none and stretch.times.any(stamp => stamp.edge.begins_period) {
       if has_words_after(line, stretch) { remark = words }
       words = nearest(own, index, words_lead) else if is_list { "" } else { words }
     }
@@ -72,8 +72,8 @@ fn cut(line: Line, times: [Stamp], words_go_first: Bool) -> List<Stretch> {
   for index, stamp in times {
     (end, resume) = match times.get(index + 1) {
       none => (line.tokens.size, line.tokens.size)
-      some(next) if next.edge == :until => continue
-      some(next) if next.edge.begins_period() and stamp.edge is :until | :onward =>
+      some(next) if next.edge.is_end => continue
+      some(next) if next.edge.begins_period and stamp.edge is :until | :onward =>
         cut_in_list(line, stamp, next, words_go_first) else continue
       some(next) => cut_in_prose(line, stamp, next) else continue
     }
@@ -97,7 +97,7 @@ fn cut_in_prose(line: Line, earlier: Stamp, later: Stamp) -> (Int, Int)? {
 
   // In "1000 Rain & from 1400 to 1500 strike", the period has its own words.
   sign = before_prepositions(line, earlier.end, later.first) - 1
-  if later.edge.begins_period() and sign >= earlier.end and is_parting(line, sign) {
+  if later.edge.begins_period and sign >= earlier.end and is_parting(line, sign) {
     return (sign, sign + 1)
   }
 
@@ -167,7 +167,7 @@ fn words_of(line: Line, stretch: Stretch) -> Text {
 // aren't any.
 fn words_to_lend(line: Line, stretch: Stretch, after_date: Int) -> Text? {
   opening = stretch.times[0]
-  if stretch.times[1..].any(stamp => stamp.edge != :until) { return words_of(line, stretch) }
+  if stretch.times[1..].any(stamp => not stamp.edge.is_end) { return words_of(line, stretch) }
   has_before = has_words(line, max(stretch.first, after_date), opening.first)
   if not has_words_after(line, stretch) {
     return if has_before { words_of(line, stretch) } else { none }

@@ -103,11 +103,14 @@ fn Scan.next_date(self, time: Stamp) -> (Int, dates.Written)? {
 // Adds a time that ends the period which the last one belongs to.
 fn Scan.add_end(edit self, stamp: Stamp) {
   var until = Stamp { ..stamp, edge: :until }
+  is_last_paired = @stamps.get(@stamps.size - 2) is some(before) and before.edge.pairs_with_next
   edit earlier = @stamps[@stamps.size - 1]
   if earlier.edge == :alone {
     earlier.edge = :from
     share_meridiem(edit earlier, edit until)
     lengths.remove(edit @line, earlier, until, @near)
+  } else if not is_last_paired {
+    earlier.edge = :column_from
   }
 
   @stamps.push(until)
@@ -180,7 +183,7 @@ pub fn Stamped.spread_dates(edit self) {
     later = copy @stamps[index]
     edit earlier = @stamps[index - 1]
     is_same_day =
-      earlier.minutes < later.minutes or earlier.minutes == later.minutes and later.edge != :until
+      earlier.minutes < later.minutes or earlier.minutes == later.minutes and not later.edge.is_end
     if later.is_date_after and earlier.date is none and is_same_day {
       (earlier.date, earlier.is_date_after) = (later.date, true)
     }

@@ -1,8 +1,11 @@
 import time { Date }
 
+fn stamps_in(text: Str) -> List<Stamp> {
+  find(Line(text), Near { date: Date { year: 2027, month: 1, day: 2 } }).stamps
+}
+
 fn times(text: Str) -> Text {
-  found = find(Line(text), Near { date: Date { year: 2027, month: 1, day: 2 } })
-  shown = found.stamps.map(stamp => {
+  shown = stamps_in(text).map(stamp => {
     day = if stamp.date?.date is some(date) { "{date.day}th " } else { "" }
     "{day}{(stamp.minutes / 60).zero_pad(2)}:{(stamp.minutes % 60).zero_pad(2)}"
   })
@@ -37,6 +40,11 @@ test "midnight and noon" {
 test "a range has two times" {
   text = each("1415-1530 Rain", "Rain 1415/1530", "Rain from 14.15 to 15.30", "1415h – 1530h Rain")
   expect times(text) == "14:15, 15:30"
+}
+
+test "the times in a table's columns are paired off, and an odd one is left over" {
+  expect stamps_in("| 1000-1130 | 1400-1500 | 1600-1700 | 1800 | Rain |").map(stamp => stamp.edge)
+    == [:from, :until, :column_from, :until, :column_from, :until, :until]
 }
 
 test "weights, drafts and berths aren't times" {

@@ -17,9 +17,17 @@ pub type Half = by_figures | either | by_meridiem
 
 // A time stands alone, or is one end of a period such as "1415-1530". `onward` starts a period that
 // is given no end, such as "1415-" or "from 1415".
-pub type Edge = alone | from | until | onward
-
-pub fn Edge.begins_period(self) -> Bool { self is :from | :onward }
+//
+// `column_from` starts a second period in a table's columns, as 1400 does in "| 1000-1130 |
+// 1400-1500 |". That period is only queried. For all else, both its times are more ends of the
+// first.
+pub table Edge | begins_period: Bool | is_end: Bool | pairs_with_next: Bool {
+  alone        | false               | false        | false
+  from         | true                | false        | true
+  until        | false               | true         | false
+  onward       | true                | false        | false
+  column_from  | false               | true         | true
+}
 
 // A time of day in minutes, written in the tokens from `first` up to `end`.
 pub data Stamp {

@@ -12,21 +12,13 @@ pub data Period { start: Anchor, end: Anchor? }
 // `phrases` and `mentions` are those of one line.
 pub fn find(phrases: [Phrase], mentions: [Mention]) -> List<Period> {
   if mentions.is_empty() and not phrases.any(is_put_down_to_trouble) { return [] }
-  var found = List<Period>(), index = 0
-  while index < phrases.size {
-    start = phrases[index]
-
-    // In a table's columns, a second period is read as two more ends of the first.
-    if phrases.get(index + 1) is some(end) and end.edge == :until {
-      found.push(Period { start: events.anchor(start), end: events.anchor(end) })
-      index += 2
-    } else {
+  var found = List<Period>()
+  for index, start in phrases {
+    if start.edge.pairs_with_next {
+      found.push(Period { start: events.anchor(start), end: events.anchor(phrases[index + 1]) })
+    } else if start.edge == :onward and topics.of_period(start.words) is none {
       // One with no end that names its event is suggested, or else is part of one that is.
-      if start.edge == :onward and topics.of_period(start.words) is none {
-        found.push(Period { start: events.anchor(start), end: none })
-      }
-
-      index += 1
+      found.push(Period { start: events.anchor(start), end: none })
     }
   }
 

@@ -56,7 +56,7 @@ pub fn renew(anchor: Anchor, side: Side, source: Source) -> Anchor {
 
   // One period may end just as another begins.
   heirs = at_its_time.filter(phrase => could_have_read(phrase, anchor.words, source))
-  heir = heirs.min_by(phrase => (phrase.edge == :until) != (side == :end)) else return anchor
+  heir = heirs.min_by(phrase => phrase.edge.is_end != (side == :end)) else return anchor
   Anchor { ..anchor, words: heir.words }
 }
 
@@ -67,7 +67,7 @@ fn could_have_read(phrase: Phrase, words: Str, source: Source) -> Bool {
   is_on_line = line.quote(0, line.tokens.size).contains(words)
   if is_on_line and words.contains(phrase.words) { return true }
   source.edition < 3
-    and neighbours.any(other => other.edge.begins_period())
+    and neighbours.any(other => other.edge.begins_period)
     and (source.edition < 2 or neighbours.any(other => other.edge is :onward | :alone))
     and (is_on_line or neighbours.any(other => other.notes.any(note => note == words)))
 }

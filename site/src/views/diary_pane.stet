@@ -72,7 +72,7 @@ view EntryRow(entry: Entry) {
         {entry.phrase.words}
         match entry.phrase.edge {
           :from | :onward => <small>" (from)"</small>
-          :until => <small>" (until)"</small>
+          :until | :column_from => <small>" (until)"</small>
           :alone => {}
         }
       </span>
