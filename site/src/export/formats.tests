@@ -273,7 +273,8 @@ test "the statement gives just those ends of a mark that are on flagged lines, f
   text = plain_text(statement_of(call))
   name = explain.title(call.marks[1])
   for (side, phrase) in [("start", start), ("end", end), ("end", other_end)] {
-    is_flagged = phrases.any(it => it.line_number == phrase.line_number and it.doubt is not none)
+    is_flagged =
+      phrases.any(it => it.line_number == phrase.line_number and it.shown_flag() is not none)
     said = "- {name}: Its {side}, “{phrase.words}” ({wording.moment(phrase.at)}), is on a line"
     expect text.count(said) == if is_flagged { 1 } else { 0 }
   }

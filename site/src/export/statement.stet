@@ -247,7 +247,7 @@ fn listing(facts: List<Fact>) -> List<Entry> {
 
 fn flagged_fact(end: FlaggedEnd) -> Fact {
   place = "Its {end.side.name}, {cite(end.anchor)} ({wording.moment(end.anchor.at)})"
-  line = if end.doubt.is_guess { "whose day was guessed" } else { "that's out of order" }
+  line = if end.flag.is_guess { "whose day was guessed" } else { "that's out of order" }
   fact(explain.title(end.mark), "{place}, is on a line {line}.")
 }
 

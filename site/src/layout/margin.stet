@@ -1,6 +1,6 @@
 // Lays out the diary as rows, with a rail down the margin from each mark's start to its end.
-import ../reading/diary { Phrase }
 import ../reading/events
+import ../reading/phrase { Phrase }
 import ../rules/marks { Anchor, Mark, Party }
 import ../wording
 

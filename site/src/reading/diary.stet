@@ -6,35 +6,12 @@ import ../rules/terms { minutes_per_day }
 import ./dates { Near }
 import ./headings
 import ./passages { Passage }
+import ./phrase { DayFlag, Phrase }
 import ./stamps { Stamped }
-import ./time_figures { Edge, Stamp }
+import ./time_figures { Stamp }
 import ./tokens { Line }
 import ./troubled_periods { Period }
-import ./words/restarts
 import ./words/troubles { Trouble }
-
-pub table Doubt       | is_guess: Bool | explanation: Str {
-  day_assumed         | true           | "The time passed midnight with no new date, so the next day is assumed."
-  out_of_order        | false          | "This time is earlier than the line before it. Check its date."
-  period_out_of_order | false          | "A period on this line starts earlier than the one before it. Check its date."
-  start_assumed       | true           | "Only a later time on this line has a date. Check the day of the one before it."
-}
-
-// The two ends of a period have the same `line_number` and `period_number`. A `doubt` is about the
-// whole line, and only its first phrase has it. `notes` are the untimed lines and remarks that
-// follow.
-pub data Phrase {
-  at: Minute,
-  words: Text,
-  edge: Edge = :alone,
-  line_number: Int = 0,
-  period_number: Int = 0,
-  doubt: Doubt? = none,
-  notes: List<Text> = [],
-}
-
-// A restart is a phrase, other than a period, that says that cargo work started or started again.
-pub fn Phrase.is_restart(self) -> Bool { @edge == :alone and restarts.restarts_work(@words) }
 
 // A trouble that's named, with the time of its phrase if it has one.
 pub data Mention { trouble: Trouble, at: Minute? }
@@ -225,7 +202,7 @@ fn Reader.phrases_of(
   has_heading: Bool,
 ) -> List<Phrase>? {
   first = try @place_line(found[0].stamp, has_heading)
-  var doubt: Doubt? = if @is_day_assumed {
+  var flag: DayFlag? = if @is_day_assumed {
     :day_assumed
   } else if first < (@previous else 0) {
     :out_of_order
@@ -248,7 +225,7 @@ fn Reader.phrases_of(
     if stamp.edge.begins_period and phrases.last()?.edge is some(:until | :onward) {
       running = try @place_listed(try Minute.of(start - ahead), stamp)
       listed = place_after_night(phrases, passage) else try place_after(start, stamp)
-      if listed != at and listed < start and doubt is none { doubt = :period_out_of_order }
+      if listed != at and listed < start and flag is none { flag = :period_out_of_order }
       (at, ahead) = (listed, listed - running)
     } else if stamp.date is not none and not stamp.edge.is_end {
       ahead = 0
@@ -258,8 +235,8 @@ fn Reader.phrases_of(
         and phrases.last() is some(earlier)
         and found[index - 1].stamp.date is none
         and at - earlier.at > minutes_per_day
-        and doubt is none {
-      doubt = :start_assumed
+        and flag is none {
+      flag = :start_assumed
     }
 
     if stamp.edge.begins_period { (period_number, start) = (period_number + 1, at) }
@@ -269,11 +246,12 @@ fn Reader.phrases_of(
       edge: stamp.edge,
       line_number,
       period_number,
+      is_first_on_line: index == 0,
       notes: if passage.remark is some(remark) { [remark] } else { [] },
     })
   }
 
-  phrases[0].doubt = doubt
+  for edit phrase in phrases { phrase.day_flag = flag }
   phrases
 }
 

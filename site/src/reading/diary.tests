@@ -5,8 +5,8 @@ import ./events
 fn outline(text: Str) -> List<Text> {
   read(text, today).phrases.map(phrase => {
     edge = if phrase.edge == :alone { "" } else { " {phrase.edge.name}" }
-    doubt = if phrase.doubt is some(kind) { " ({kind.name})" } else { "" }
-    "{wording.date_of(phrase.at).day} {wording.time_of_day(phrase.at)}{edge} {phrase.words}{doubt}"
+    flag = if phrase.shown_flag() is some(kind) { " ({kind.name})" } else { "" }
+    "{wording.date_of(phrase.at).day} {wording.time_of_day(phrase.at)}{edge} {phrase.words}{flag}"
   })
 }
 
@@ -101,12 +101,12 @@ test "a date between a period and its length goes to only one time" {
   expect outline("4 Jan\n23:30 23:30 31/12/2099 2400 23:30 -").size == 3
 }
 
-test "whatever a line holds, a doubt about its date is given once, at its first time" (
+test "whatever a line holds, a flag on its day is shown once, at its first time" (
   scraps: List<Scrap>,
 ) {
   rest = scraps.filter(scrap => scrap != :new_line).map(scrap => "{scrap.text}").join(" ")
   before = each("4 Jan\n1500 Dry", "4 Jan\n2330 Dry")
-  doubted =
-    read("{before}\n0600 Rain {rest}", today).phrases.filter(phrase => phrase.doubt is not none)
-  expect doubted.map(phrase => wording.time_of_day(phrase.at)) == ["06:00"]
+  flagged = read("{before}\n0600 Rain {rest}", today).phrases
+    .filter(phrase => phrase.shown_flag() is not none)
+  expect flagged.map(phrase => wording.time_of_day(phrase.at)) == ["06:00"]
 }

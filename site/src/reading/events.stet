@@ -1,7 +1,8 @@
 // Proposes pairs of phrases. They're only suggestions, and count for nothing until they're marked.
 import ../rules/marks { Anchor, Reading }
 import ../rules/terms { Label }
-import ./diary { Phrase }
+import ./diary
+import ./phrase { Phrase }
 import ./words/cues { Cue }
 import ./words/denials
 import ./words/gear

@@ -117,7 +117,7 @@ test "the lines after a list go on from its last period" {
 test "a list of the whole day's rain doesn't push the rest of that day into the next" {
   lines = "Rain 0830-0900, 2200-2300\n0930-1000 Strike"
   expect stoppages(lines)[1] == "strike Mon 4 Jan 09:30-10:00"
-  expect phrases(lines).all(phrase => phrase.doubt is none)
+  expect phrases(lines).all(phrase => phrase.day_flag is none)
 }
 
 test "a shower that's listed after a night of rain is on the morning after, with no warning" {
@@ -130,7 +130,7 @@ test "a shower that's listed after a night of rain is on the morning after, with
     "1800-0600, 0700-0800\nRain",
   )
   expect stoppages(line) == ["rain Mon 4 Jan 18:00-Tue 5 Jan 06:00", "rain Tue 5 Jan 07:00-08:00"]
-  expect phrases(line).all(phrase => phrase.doubt is none)
+  expect phrases(line).all(phrase => phrase.day_flag is none)
   expect stoppages("Rain 1800-0600, from 0700")[1] == "rain Tue 5 Jan 07:00-?"
 }
 
@@ -145,9 +145,9 @@ test "but not one with other words, a date or a line of its own" {
 
 test "a period that could be on either of two days is flagged" {
   unclear = each("Rain 1800-0600, strike 0700-0800", "Rain 1800-2400, 0700-0800")
-  expect phrases(unclear).any(phrase => phrase.doubt == :period_out_of_order)
+  expect phrases(unclear).any(phrase => phrase.shown_flag() == :period_out_of_order)
   line = each("Rain 1400-1500, strike 1000-1100", "Rain 2300-0100, strike 2330-2345")
-  expect phrases(line).all(phrase => phrase.doubt is none)
+  expect phrases(line).all(phrase => phrase.day_flag is none)
 }
 
 test "figures that could be a year are one, in a list as on a line of their own" {
@@ -337,7 +337,7 @@ test "showers that are listed as they fell keep their days, if every midnight wa
 
   read = phrases(listed(periods, words_lead))
   expect read.map(phrase => phrase.at / 30 - 20_822 * 48) == fell
-  expect read.all(phrase => phrase.doubt != :period_out_of_order)
+  expect read.all(phrase => phrase.day_flag != :period_out_of_order)
 }
 
 test "a period with no end is queried, wherever it is in a list" (

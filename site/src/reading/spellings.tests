@@ -111,13 +111,13 @@ test "but not of one before midnight, or one with a date of its own" {
   expect stoppages(in_prose + "Rain 2200-0100 on 5 Jan") == ["rain Mon 4 Jan 22:00-Tue 5 Jan 01:00"]
   line = each("Strike 0900 to 5 Jan 1000", "Strike from 0900 on 4 Jan to 1000 on 5 Jan")
   expect stoppages(in_prose + line) == ["strike Mon 4 Jan 09:00-Tue 5 Jan 10:00"]
-  expect phrases(in_prose + line).all(phrase => phrase.doubt is none)
+  expect phrases(in_prose + line).all(phrase => phrase.day_flag is none)
 }
 
 test "under a heading such a period could start on either day, so it's flagged" {
   line = "Strike from 0900 until 1000 on 5 Jan"
   expect stoppages(line) == ["strike Mon 4 Jan 09:00-Tue 5 Jan 10:00"]
-  expect phrases(line)[0].doubt is not none
+  expect phrases(line)[0].shown_flag() is not none
 }
 
 type Day = Int where 4 <= it <= 9

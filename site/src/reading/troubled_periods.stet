@@ -1,8 +1,9 @@
 // Finds the periods on a line that names bad weather, a breakdown or a strike. Any of them may have
 // been lost to that, whichever has the words that say so.
 import ../rules/marks { Anchor }
-import ./diary { Mention, Phrase }
+import ./diary { Mention }
 import ./events
+import ./phrase { Phrase }
 import ./words/denials
 import ./words/topics
 import ./words/troubles

@@ -1,7 +1,8 @@
 // The diary reader's first edition gave other words to some phrases on lines with periods, and so
 // did its second if a period had no end. Its third kept some times as part of the words. Marks that
 // were saved then still quote those words.
-import ../reading/diary { Diary, Phrase }
+import ../reading/diary { Diary }
+import ../reading/phrase { Phrase }
 import ../reading/tokens { Line }
 import ./marks { Anchor, Dispute, Mark, Party, Position, Reading, Side }
 

@@ -1,6 +1,7 @@
 // The questions that have to be answered before any total is final.
-import ../reading/diary { Diary, DiaryLine, Phrase }
+import ../reading/diary { Diary, DiaryLine }
 import ../reading/events
+import ../reading/phrase { Phrase }
 import ./calendar
 import ./call { Call }
 import ./clock { Minute }

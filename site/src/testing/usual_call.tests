@@ -1,6 +1,6 @@
 // A call that's twelve hours over, at 600 dollars an hour, for tests to add lines to.
-import ../reading/diary { Phrase }
 import ../reading/events
+import ../reading/phrase { Phrase }
 import ../rules/call { Call }
 import ../rules/terms { Terms }
 import ../wording

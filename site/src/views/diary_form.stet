@@ -165,7 +165,7 @@ fn findings(read: Diary) -> Text {
   last = read.phrases[read.phrases.size - 1]
   var found = "{read.phrases.size.with_noun("timed phrase", "timed phrases")}, from {wording.day_and_year(first.at)} to {wording.day_and_year(last.at)}."
   if read.undated.first() is some(line) { found.add(" There's no date for “{line}”.") }
-  if read.phrases.first_where(phrase => phrase.doubt is not none) is some(phrase) {
+  if read.phrases.first_where(phrase => phrase.shown_flag() is not none) is some(phrase) {
     found.add(" Check the date of line {phrase.line_number}.")
   }
 

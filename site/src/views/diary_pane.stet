@@ -81,8 +81,8 @@ view EntryRow(entry: Entry) {
       for rail in @starting key rail.mark.id { <MarkChip mark={rail.mark} is_open={rail.is_open}/> }
       for index, event in @suggested key index { <Suggestion reading={event}/> }
     </div>
-    if entry.phrase.doubt is some(doubt) {
-      <p class="note warning"><Icon name={icons.triangle_alert}/>{doubt.explanation}</p>
+    if entry.phrase.shown_flag() is some(flag) {
+      <p class="note warning"><Icon name={icons.triangle_alert}/>{flag.explanation}</p>
     }
     for index, note in entry.phrase.notes key index { <p class="note">{note}</p> }
   </div>
