@@ -1,7 +1,6 @@
 // Finds the periods on a line that names bad weather, a breakdown or a strike. Any of them may have
 // been lost to that, whichever has the words that say so.
 import ../rules/marks { Anchor }
-import ./diary { Mention }
 import ./events
 import ./phrase { Phrase }
 import ./words/denials
@@ -10,9 +9,9 @@ import ./words/troubles
 
 pub data Period { start: Anchor, end: Anchor? }
 
-// `phrases` and `mentions` are those of one line.
-pub fn find(phrases: [Phrase], mentions: [Mention]) -> List<Period> {
-  if mentions.is_empty() and not phrases.any(is_put_down_to_trouble) { return [] }
+// `phrases` are those of one line.
+pub fn find(phrases: [Phrase], has_mentions: Bool) -> List<Period> {
+  if not has_mentions and not phrases.any(is_put_down_to_trouble) { return [] }
   var found = List<Period>()
   for index, start in phrases {
     if start.edge.pairs_with_next {

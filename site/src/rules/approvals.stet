@@ -1,6 +1,6 @@
 // The clerk's answers that lines are right as they stand, and how those outlast an edit.
 import diff
-import ../reading/diary { DiaryLine }
+import ../reading/diary_lines { DiaryLine }
 
 // It goes by number as well as words, since the same words may be on another line.
 pub data Approval { line_number: Int, text: Text }

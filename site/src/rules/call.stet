@@ -1,7 +1,8 @@
 // One port call: its diary, its terms and its marks. This is all that's saved.
 import json { Json }
 import time { Date }
-import ../reading/diary { Diary, DiaryLine }
+import ../reading/diary { Diary }
+import ../reading/diary_lines { DiaryLine }
 import ./approvals { Approval }
 import ./entitlement
 import ./marks { Anchor, Mark, Party, Reading }

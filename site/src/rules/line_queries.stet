@@ -1,5 +1,5 @@
 // Which lines of the diary may mean something that the bill has missed.
-import ../reading/diary { DiaryLine, Mention }
+import ../reading/diary_lines { DiaryLine, Mention }
 import ../reading/events
 import ../reading/words/troubles { Trouble }
 import ./marks { Mark, Party, Reading }

@@ -1,5 +1,6 @@
 // The questions that have to be answered before any total is final.
-import ../reading/diary { Diary, DiaryLine }
+import ../reading/diary { Diary }
+import ../reading/diary_lines { DiaryLine }
 import ../reading/events
 import ../reading/phrase { Phrase }
 import ./calendar

@@ -1,6 +1,6 @@
 // A time that the diary doesn't give, such as one that the agent confirms by e-mail.
 import time { Date, TimeOfDay }
-import ../reading/diary
+import ../reading/line_times
 import ../rules/clock { Minute }
 import ../rules/marks { Anchor }
 import ../wording
@@ -13,7 +13,7 @@ pub view TypedTime(near: Minute, on.answer: Anchor) {
 
   fn submit() {
     (some(date), some(clock)) = (@day, @hour) else return
-    at = diary.minute_of(date, clock.hour * 60 + clock.minute)
+    at = line_times.minute_of(date, clock.hour * 60 + clock.minute)
     @is_out_of_range = at is none or date.year > 2099
     if @is_out_of_range { return }
     words = if @source.is_blank() { "Entered by the clerk" } else { @source.trim() }
