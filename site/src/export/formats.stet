@@ -88,7 +88,7 @@ pub fn plain_text(written: Statement) -> Text {
 
 // A row for each open dispute.
 pub fn spreadsheet(account: Account, figures: Figures) -> Text {
-  agreed = figures.case.terms
+  terms = figures.case.terms
   var writer = csv.Writer.for_people(',')
   writer.write_row([
     "Passage",
@@ -107,7 +107,7 @@ pub fn spreadsheet(account: Account, figures: Figures) -> Text {
       explain.title(issue.mark),
       explain.standing(account),
       explain.verdict_title(issue.verdict),
-      agreed.currency.code,
+      terms.currency.code,
     ]
     for cents in [
       issue.price.share,
@@ -117,7 +117,7 @@ pub fn spreadsheet(account: Account, figures: Figures) -> Text {
       row.push(Money.units(cents).text())
     }
 
-    for party in Party.all { row.push(statement.reading_text(issue.mark, party, agreed)) }
+    for party in Party.all { row.push(statement.reading_text(issue.mark, party, terms)) }
     row.push(issue.mark.comments.map(comment => "{comment.author()}: {comment.text}").join("\n"))
     writer.write_row(row)
   }

@@ -4,6 +4,7 @@ import ../rules/account { Account, Figures, Issue }
 import ../rules/clock { full_rate }
 import ../rules/flagged_ends { FlaggedEnd }
 import ../rules/marks { Anchor, Mark, Party, Reading }
+import ../rules/reckoning { Case }
 import ../rules/terms { Currency, Terms }
 import ../time_sheet
 import ../wording
@@ -31,6 +32,10 @@ spec fn has_comments(entry: Entry, mark: Mark) -> Bool {
       fact.name == "Comment" and fact.value == "{comment.author()}: {comment.text}"
     }
   }
+}
+
+spec fn lists_comments(section: Section, mark: Mark) -> Bool {
+  any entry in section.entries { has_comments(entry, mark) }
 }
 
 spec fn has_prices(entry: Entry, issue: Issue, currency: Currency) -> Bool {
@@ -150,86 +155,49 @@ pub fn write(account: Account, figures: Figures) -> Statement {
     }
   }
 
-  agreed = figures.case.terms
-  settled = figures.case.marks.filter(mark => mark.settled_for() is not none)
-  remarked =
-    figures.case.marks.filter(mark => mark.position is :agreed(_) and not mark.comments.is_empty())
-  rerated = figures.case.marks.filter(mark => {
-    mark.position is :agreed(reading) and mark.comments.is_empty() and reading.departs_from(agreed)
-  })
+  sections = without_empty([
+    queries_section(account),
+    bill_section(figures, account.is_final),
+    commission_section(figures, account.is_final),
+    uncounted_section(account.suggestions, figures.case.terms),
+    days_section(account.flagged_ends),
+    disputes_section(figures),
+    settled_section(figures.case),
+    comments_section(figures.case),
+    own_rates_section(figures.case),
+    clock_section(figures),
+    terms_section(figures),
+  ])
 
-  work_adds_time = agreed.counts_used_time() or agreed.work_starts_clock
-  uncounted = account.suggestions.filter(event => {
-    agreed.clause(event.label).rate < full_rate or event.label == :work and work_adds_time
-  })
-
-  kinds = if work_adds_time { "events" } else { "stoppages" }
-  sections = [
-    Section {
-      title: "Queries to answer",
-      note: "No total is final until these are answered.",
-      entries: listing(account.queries.map(query => fact("Query", explain.question(query)))),
-    },
-    Section { title: "The bill", entries: [bill_entry(figures, account.is_final)] },
-    Section {
-      title: "Commission",
-      note: "Charterers keep {wording.percentage(agreed.commission)} of demurrage. The bills, the gap and the disputes' prices are after that.",
-      entries: Party.all
-        .filter(party => figures.bears_commission(party))
-        .map(party => commission_entry(figures, party, account.is_final)),
-    },
-    Section {
-      title: "Not counted",
-      note: "The diary suggests these {kinds}, but they're neither marked nor turned down.",
-      entries: listing(uncounted.map(event => fact(event.label.title, passage(event)))),
-    },
-    Section { title: "Days to check", entries: listing(account.flagged_ends.map(flagged_fact)) },
-    Section {
-      title: "Disputed passages",
-      note: explain.pricing_note,
-      entries: figures.issues.map(issue => issue_entry(issue, agreed)),
-    },
-    Section {
-      title: "Settled disputes",
-      entries: settled.map(mark => mark_entry(mark, agreed, [])),
-    },
-    Section {
-      title: "Comments on agreed marks",
-      entries: remarked.map(mark => mark_entry(mark, agreed, [])),
-    },
-    Section {
-      title: "Other agreed marks with their own rate",
-      entries: rerated.map(mark => mark_entry(mark, agreed, [])),
-    },
-    Section { title: "The clock", entries: Party.all.map(party => clock_entry(figures, party)) },
-    Section { title: "Terms", entries: [terms_entry(figures)] },
-  ]
-
-  prove has_disputes(sections[5], figures)
-  prove every mark in settled {
-    any entry in sections[6].entries { has_comments(entry, mark) }
-  }
-
-  prove every mark in remarked {
-    any entry in sections[7].entries { has_comments(entry, mark) }
-  }
-
-  kept = sections.filter(section => not section.entries.is_empty())
-  prove every index in 1..8 {
-    sections[index].entries.is_empty() or kept.has(sections[index])
-  }
+  // These are the sections that the claims above rely on.
+  prove keeps(sections, bill_section(figures, account.is_final))
+  prove keeps(sections, commission_section(figures, account.is_final))
+  prove keeps(sections, uncounted_section(account.suggestions, figures.case.terms))
+  prove keeps(sections, disputes_section(figures))
+  prove keeps(sections, settled_section(figures.case))
+  prove keeps(sections, comments_section(figures.case))
 
   Statement {
     title: "Laytime statement: {account.call.vessel}",
     subtitle: subtitle(account.call.port, figures),
     is_final: account.is_final,
     standing: explain.standing(account),
-    sections: kept,
+    sections,
     sheets: Party.all.map(party => Sheet {
       party,
       lines: time_sheet.lines(figures.case, party, figures.of(party).run),
     }),
   }
+}
+
+spec fn keeps(kept: [Section], section: Section) -> Bool {
+  section.entries.is_empty() or kept.has(section)
+}
+
+fn without_empty(sections: [Section]) -> List<Section> {
+  claim every section in sections { keeps(result, section) }
+
+  sections.filter(section => not section.entries.is_empty())
 }
 
 // Every other date leaves out its year.
@@ -239,10 +207,88 @@ fn subtitle(port: Str, figures: Figures) -> Text {
   if port.is_empty() { dates } else { "{port}. {dates}" }
 }
 
-fn fact(name: Str, value: Str) -> Fact { Fact { name, value } }
+fn queries_section(account: Account) -> Section {
+  Section {
+    title: "Queries to answer",
+    note: "No total is final until these are answered.",
+    entries: listing(account.queries.map(query => fact("Query", explain.question(query)))),
+  }
+}
 
-fn listing(facts: List<Fact>) -> List<Entry> {
-  if facts.is_empty() { [] } else { [Entry { facts }] }
+fn bill_section(figures: Figures, is_final: Bool) -> Section {
+  Section { title: "The bill", entries: [bill_entry(figures, is_final)] }
+}
+
+fn bill_entry(figures: Figures, is_final: Bool) -> Entry {
+  claim has_bills(result, figures, is_final)
+
+  currency = figures.case.terms.currency
+  var facts = Party.all.map(party => {
+    reckoning = figures.of(party)
+    time = "{wording.duration(reckoning.run.used)} used, {explain.time_balance(reckoning)}"
+    Fact {
+      name: "{party.title}' reading",
+      lead: "{total(reckoning.bill.abs(), currency, is_final)}. ",
+      value: "{explain.who_pays(reckoning.bill)}. {time}.",
+    }
+  })
+
+  gap = "{total(figures.gap().abs(), currency, is_final)}. "
+  facts.push(Fact { name: "Between them", lead: gap, value: "{explain.disputes(figures)}." })
+  Entry { facts }
+}
+
+fn commission_section(figures: Figures, is_final: Bool) -> Section {
+  claim every party: Party {
+    if figures.bears_commission(party) {
+      any entry in result.entries { has_deduction(entry, figures, party, is_final) }
+    }
+  }
+
+  Section {
+    title: "Commission",
+    note: "Charterers keep {wording.percentage(figures.case.terms.commission)} of demurrage. The bills, the gap and the disputes' prices are after that.",
+    entries: Party.all
+      .filter(party => figures.bears_commission(party))
+      .map(party => commission_entry(figures, party, is_final)),
+  }
+}
+
+fn commission_entry(figures: Figures, party: Party, is_final: Bool) -> Entry {
+  claim has_deduction(result, figures, party, is_final)
+
+  (reckoning, currency) = (figures.of(party), figures.case.terms.currency)
+  Entry {
+    title: "{party.title}' reading",
+    facts: [
+      fact("Gross amount", wording.money(reckoning.gross, currency)),
+      fact("Less commission", wording.money(reckoning.commission, currency)),
+      Fact { name: "Net amount", lead: total(reckoning.bill, currency, is_final) },
+    ],
+  }
+}
+
+fn total(cents: Int, currency: Currency, is_final: Bool) -> Text {
+  caveat = if is_final { "" } else { " (provisional)" }
+  "{wording.money(cents, currency)}{caveat}"
+}
+
+fn uncounted_section(suggestions: [Reading], terms: Terms) -> Section {
+  work_adds_time = terms.counts_used_time() or terms.work_starts_clock
+  uncounted = suggestions.filter(event => {
+    terms.clause(event.label).rate < full_rate or event.label == :work and work_adds_time
+  })
+
+  kinds = if work_adds_time { "events" } else { "stoppages" }
+  Section {
+    title: "Not counted",
+    note: "The diary suggests these {kinds}, but they're neither marked nor turned down.",
+    entries: listing(uncounted.map(event => fact(event.label.title, passage(event)))),
+  }
+}
+
+fn days_section(ends: [FlaggedEnd]) -> Section {
+  Section { title: "Days to check", entries: listing(ends.map(flagged_fact)) }
 }
 
 fn flagged_fact(end: FlaggedEnd) -> Fact {
@@ -251,38 +297,13 @@ fn flagged_fact(end: FlaggedEnd) -> Fact {
   fact(explain.title(end.mark), "{place}, is on a line {line}.")
 }
 
-fn bill_entry(figures: Figures, is_final: Bool) -> Entry {
-  claim has_bills(result, figures, is_final)
+fn disputes_section(figures: Figures) -> Section {
+  claim has_disputes(result, figures)
 
-  currency = figures.case.terms.currency
-  caveat = if is_final { "" } else { " (provisional)" }
-  var facts = Party.all.map(party => {
-    reckoning = figures.of(party)
-    time = "{wording.duration(reckoning.run.used)} used, {explain.time_balance(reckoning)}"
-    Fact {
-      name: "{party.title}' reading",
-      lead: "{wording.money(reckoning.bill.abs(), currency)}{caveat}. ",
-      value: "{explain.who_pays(reckoning.bill)}. {time}.",
-    }
-  })
-
-  gap = "{wording.money(figures.gap().abs(), currency)}{caveat}. "
-  facts.push(Fact { name: "Between them", lead: gap, value: "{explain.disputes(figures)}." })
-  Entry { facts }
-}
-
-fn commission_entry(figures: Figures, party: Party, is_final: Bool) -> Entry {
-  claim has_deduction(result, figures, party, is_final)
-
-  (reckoning, currency) = (figures.of(party), figures.case.terms.currency)
-  caveat = if is_final { "" } else { " (provisional)" }
-  Entry {
-    title: "{party.title}' reading",
-    facts: [
-      fact("Gross amount", wording.money(reckoning.gross, currency)),
-      fact("Less commission", wording.money(reckoning.commission, currency)),
-      Fact { name: "Net amount", lead: "{wording.money(reckoning.bill, currency)}{caveat}" },
-    ],
+  Section {
+    title: "Disputed passages",
+    note: explain.pricing_note,
+    entries: figures.issues.map(issue => issue_entry(issue, figures.case.terms)),
   }
 }
 
@@ -300,6 +321,40 @@ fn issue_entry(issue: Issue, terms: Terms) -> Entry {
   }
 
   mark_entry(issue.mark, terms, prices)
+}
+
+fn settled_section(case: Case) -> Section {
+  claim every mark in case.marks {
+    if mark.settled_for() is not none { lists_comments(result, mark) }
+  }
+
+  settled = case.marks.filter(mark => mark.settled_for() is not none)
+  marks_section("Settled disputes", settled, case.terms)
+}
+
+fn comments_section(case: Case) -> Section {
+  claim every mark in case.marks {
+    if mark.position is :agreed(_) and not mark.comments.is_empty() { lists_comments(result, mark) }
+  }
+
+  remarked = case.marks.filter(mark => mark.position is :agreed(_) and not mark.comments.is_empty())
+  marks_section("Comments on agreed marks", remarked, case.terms)
+}
+
+fn own_rates_section(case: Case) -> Section {
+  rerated = case.marks.filter(mark => {
+    mark.position is :agreed(reading)
+      and mark.comments.is_empty()
+      and reading.departs_from(case.terms)
+  })
+
+  marks_section("Other agreed marks with their own rate", rerated, case.terms)
+}
+
+fn marks_section(title: Str, marks: [Mark], terms: Terms) -> Section {
+  claim every mark in marks { lists_comments(result, mark) }
+
+  Section { title, entries: marks.map(mark => mark_entry(mark, terms, [])) }
 }
 
 fn mark_entry(mark: Mark, terms: Terms, prices: [Fact]) -> Entry {
@@ -347,6 +402,10 @@ fn cite(anchor: Anchor) -> Text {
   }
 }
 
+fn clock_section(figures: Figures) -> Section {
+  Section { title: "The clock", entries: Party.all.map(party => clock_entry(figures, party)) }
+}
+
 fn clock_entry(figures: Figures, party: Party) -> Entry {
   (run, notice) = (figures.of(party).run, figures.case.notice(party))
   Entry {
@@ -359,30 +418,30 @@ fn clock_entry(figures: Figures, party: Party) -> Entry {
   }
 }
 
-fn terms_entry(figures: Figures) -> Entry {
-  (agreed, tariff) = (figures.case.terms, figures.case.tariff)
-  basis = if agreed.basis == :cargo
-      and agreed.cargo is some(cargo)
-      and agreed.cargo_per_day is some(rate) {
+fn terms_section(figures: Figures) -> Section {
+  (terms, tariff) = (figures.case.terms, figures.case.tariff)
+  basis = if terms.basis == :cargo
+      and terms.cargo is some(cargo)
+      and terms.cargo_per_day is some(rate) {
     ", for {cargo.text().without_trailing_zeros().with_commas()} tonnes at {rate.with_commas()} a day"
   } else {
     ""
   }
 
   var facts: List<Fact> = [fact("Time allowed", "{wording.duration(tariff.allowance)}{basis}")]
-  facts += start_terms(agreed) + calendar_terms(agreed)
+  facts += start_terms(terms) + calendar_terms(terms)
   facts.extend([
-    fact("Demurrage", "{wording.money(tariff.demurrage.units, agreed.currency)} a day, pro rata"),
-    fact("Despatch", "{wording.money(tariff.despatch.units, agreed.currency)} a day, pro rata"),
+    fact("Demurrage", "{wording.money(tariff.demurrage.units, terms.currency)} a day, pro rata"),
+    fact("Despatch", "{wording.money(tariff.despatch.units, terms.currency)} a day, pro rata"),
   ])
-  if agreed.commission > 0 {
-    facts.push(fact("Commission", "{wording.percentage(agreed.commission)} of demurrage"))
+  if terms.commission > 0 {
+    facts.push(fact("Commission", "{wording.percentage(terms.commission)} of demurrage"))
   }
 
   facts.extend([
     fact(
       "Exceptions",
-      if agreed.exceptions_end {
+      if terms.exceptions_end {
         "End when the allowance runs out"
       } else {
         "Go on after the allowance runs out"
@@ -390,46 +449,52 @@ fn terms_entry(figures: Figures) -> Entry {
     ),
     fact("Overlaps", "Each minute is counted once, at the lowest rate that applies to it"),
   ])
-  Entry { facts }
+  Section { title: "Terms", entries: [Entry { facts }] }
 }
 
-fn start_terms(agreed: Terms) -> List<Fact> {
+fn start_terms(terms: Terms) -> List<Fact> {
   var facts = List<Fact>()
-  if agreed.office_hours is some(hours) {
+  if terms.office_hours is some(hours) {
     facts.push(fact("Office hours", wording.office_hours(hours)))
   }
 
-  if agreed.has_noon_rule {
-    facts.push(fact("Noon rule", wording.noon_rule(agreed.noon_rule)))
+  if terms.has_noon_rule {
+    facts.push(fact("Noon rule", wording.noon_rule(terms.noon_rule)))
   } else {
-    facts.push(fact("Notice time", explain.notice_time(agreed)))
+    facts.push(fact("Notice time", explain.notice_time(terms)))
   }
 
-  if agreed.work_starts_clock {
+  if terms.work_starts_clock {
     facts.push(fact("Early work", "The clock starts sooner if cargo work does"))
   }
 
   facts
 }
 
-fn calendar_terms(agreed: Terms) -> List<Fact> {
+fn calendar_terms(terms: Terms) -> List<Fact> {
   var facts = List<Fact>()
-  if agreed.calendar.weekly is some(period) {
+  if terms.calendar.weekly is some(period) {
     facts.push(fact("Weekly period", wording.weekly_period(period)))
   }
 
-  for holiday in agreed.calendar.holidays.sorted_by(listed => listed.date) {
+  for holiday in terms.calendar.holidays.sorted_by(listed => listed.date) {
     facts.push(fact("Holiday", wording.holiday(holiday)))
   }
 
   if facts.is_empty() { return facts }
-  clause = agreed.clause(:holiday)
+  clause = terms.clause(:holiday)
   source = if clause.reference.is_empty() { "" } else { " ({clause.reference})" }
-  if_used = if agreed.counts_used_time() {
-    "unless used, when {agreed.used_rate}% counts"
+  if_used = if terms.counts_used_time() {
+    "unless used, when {terms.used_rate}% counts"
   } else {
     "even if used"
   }
 
   facts + [fact("Calendar time", "{clause.rate}% counts{source}, {if_used}")]
+}
+
+fn fact(name: Str, value: Str) -> Fact { Fact { name, value } }
+
+fn listing(facts: List<Fact>) -> List<Entry> {
+  if facts.is_empty() { [] } else { [Entry { facts }] }
 }
