@@ -20,8 +20,6 @@ data Event { reading: Reading, stopped_work: Bool, gear: List<Text>, is_overtake
 
 fn Event.awaits_end(self) -> Bool { @reading.end is none and not @is_overtaken }
 
-fn is_breakdown(label: Label) -> Bool { label is :ship_breakdown | :shore_breakdown }
-
 // The events that a diary seems to record, in order of their starts. Some may have no end.
 pub fn find(phrases: [Phrase]) -> List<Reading> {
   var events = List<Event>()
@@ -108,7 +106,7 @@ fn follow(edit events: List<Event>, phrase: Phrase, found: [Cue]) {
     if cue == Cue { label: :work, act: :closes } {
       close_work(edit events, phrase)
     } else if cue.act == :closes {
-      named = if is_breakdown(cue.label) { gear.mended_in(phrase.words) } else { [] }
+      named = if cue.label.is_breakdown() { gear.mended_in(phrase.words) } else { [] }
       if open_event(events, cue.label, phrase, named) is some(index) {
         events[index].reading.end = anchor(phrase)
       }
@@ -137,7 +135,7 @@ fn begin(edit events: List<Event>, reading: Reading, stopped_work: Bool = false)
 
 // In "Crane breakdown 0900-0930, 1000", the last time is more of the same.
 fn gear_of(reading: Reading, earlier: [Event]) -> List<Text> {
-  if not is_breakdown(reading.label) { return [] }
+  if not reading.label.is_breakdown() { return [] }
   if not cues.is_only_timing(reading.start.words) { return gear.broken_in(reading.start.words) }
   earlier.last_where(event => event.reading.label == reading.label)?.gear else []
 }
@@ -145,16 +143,16 @@ fn gear_of(reading: Reading, earlier: [Event]) -> List<Text> {
 fn Event.overtakes(self, earlier: Event) -> Bool {
   (label, start, earlier_start) = (@reading.label, @reading.start, earlier.reading.start)
   if label != earlier.reading.label or start.at == earlier_start.at { return false }
-  if not is_breakdown(label) { return label is not (:work | :waiting) }
+  if not label.is_breakdown() { return label.is_stoppage() }
   gear.is_same(@gear, earlier.gear)
     and gear.number_in(start.words) == gear.number_in(earlier_start.words)
 }
 
 fn is_echo(events: [Event], cue: Cue, phrase: Phrase) -> Bool {
-  named = if is_breakdown(cue.label) { gear.broken_in(phrase.words) } else { [] }
+  named = if cue.label.is_breakdown() { gear.broken_in(phrase.words) } else { [] }
   began = events[open_event(events, cue.label, phrase, named) else return false].reading.start
   if began == anchor(phrase) { return true }
-  cue.act == :mentions and (cue.label is :work | :waiting or phrase.at - began.at <= echo_minutes)
+  cue.act == :mentions and (not cue.label.is_stoppage() or phrase.at - began.at <= echo_minutes)
 }
 
 // Work that starts ends whatever had stopped it, and any work from an earlier time.
@@ -184,7 +182,7 @@ fn open_event(events: [Event], label: Label, phrase: Phrase, named: [Text]) -> I
     if not event.awaits_end() or event.reading.label != label { return false }
     if not named.is_empty() and not gear.is_same(named, event.gear) { return false }
     other = gear.number_in(event.reading.start.words)
-    not is_breakdown(label) or number is none or other is none or number == other
+    not label.is_breakdown() or number is none or other is none or number == other
   })
 }
 

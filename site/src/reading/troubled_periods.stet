@@ -29,7 +29,7 @@ pub fn find(phrases: [Phrase], has_mentions: Bool) -> List<Period> {
 // line a mention.
 fn is_put_down_to_trouble(phrase: Phrase) -> Bool {
   if phrase.edge == :alone { return false }
-  topics.of_period(phrase.words) is some(:rain | :ship_breakdown | :shore_breakdown | :strike)
+  topics.of_period(phrase.words) is some(label) and troubles.behind(label) is not none
     or phrase.notes.any(note => not troubles.named_in(note).is_empty())
       and denials.says_halted(phrase.words)
 }

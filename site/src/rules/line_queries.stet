@@ -1,9 +1,8 @@
 // Which lines of the diary may mean something that the bill has missed.
 import ../reading/diary_lines { DiaryLine, Mention }
 import ../reading/events
-import ../reading/words/troubles { Trouble }
+import ../reading/words/troubles
 import ./marks { Mark, Party, Reading }
-import ./terms { Label }
 
 pub table Worry   | explanation: Str {
   passed_by       | "names bad weather, a breakdown or a strike that no stoppage accounts for"
@@ -33,8 +32,7 @@ fn is_passed_by(line: DiaryLine, known: [Reading]) -> Bool {
   line.mentions.any(mention => not known.any(stoppage => covers(stoppage, mention)))
     and not line.phrases.map(events.anchor).any(anchor => {
       known.any(event => {
-        event.label is not (:laytime | :work | :waiting)
-          and (event.start == anchor or event.end == anchor)
+        event.label.is_stoppage() and (event.start == anchor or event.end == anchor)
       })
     })
 }
@@ -49,15 +47,8 @@ fn misses_period(line: DiaryLine, known: [Reading]) -> Bool {
 
 // A stoppage with no end covers no time, and nothing covers a line that has none.
 fn covers(stoppage: Reading, mention: Mention) -> Bool {
-  is_kind_of(stoppage.label, mention.trouble)
+  troubles.behind(stoppage.label) == mention.trouble
     and mention.at is some(at)
     and stoppage.end is some(end)
     and stoppage.start.at <= at <= end.at
-}
-
-table is_kind_of(label: Label, trouble: Trouble) -> Bool {
-  :rain                               | :bad_weather => true
-  :ship_breakdown or :shore_breakdown | :breakdown   => true
-  :strike                             | :strike      => true
-  _                                   | _            => false
 }

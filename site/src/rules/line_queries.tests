@@ -4,6 +4,7 @@ import ../testing/calls { account_of, mark_all, outcome }
 import ../testing/usual_call { adding, call_with, pasted, usual_diary }
 import ../wording
 import ./call { Call }
+import ./terms { Label }
 
 test "rain that deducts nothing is queried" {
   line = each("Rain all day", "1400 Heavy rain over the berth", "1100 Rain stopped")

@@ -145,8 +145,8 @@ pub fn Mark.set_position(edit self, position: Position) {
 // Opens the usual dispute, in which the charterers claim a stoppage and the owners deny it.
 pub fn Mark.dispute(edit self, terms: Terms) {
   :agreed(reading) = @position else return
-  is_stoppage = reading.label != :laytime and reading.rate_under(terms) < clock.full_rate
-  owners = if is_stoppage {
+  takes_time_off = reading.label != :laytime and reading.rate_under(terms) < clock.full_rate
+  owners = if takes_time_off {
     Reading { ..reading, label: :no_exception, rate: none }
   } else {
     reading

@@ -55,6 +55,11 @@ pub table Label   | title: Str         | usual_rate: Rate {
 // Whether a contract can say how much of this label's time counts.
 pub fn Label.has_clause(self) -> Bool { self is not (:laytime | :no_exception) }
 
+// It goes by the kind of event, and not by whether the contract takes any time off for it.
+pub fn Label.is_stoppage(self) -> Bool { self is not (:laytime | :work | :waiting) }
+
+pub fn Label.is_breakdown(self) -> Bool { self is :ship_breakdown | :shore_breakdown }
+
 pub data Clause { rate: Rate, reference: Text = "" }
 pub type Basis = hours | cargo
 

@@ -31,7 +31,7 @@ pub fn label_in(clause: [Text], phrase: [Text]) -> Label? {
 }
 
 pub fn names_stoppage(word: Text) -> Bool {
-  label_of([word]) is some(label) and label is not (:laytime | :work | :waiting)
+  label_of([word]) is some(label) and label.is_stoppage()
 }
 
 pub fn speaks_of_end(words: [Text]) -> Bool {

@@ -2,7 +2,7 @@
 import ../dates
 import ../time_figures { figures_at, prepositions, suffixes }
 import ../tokens { Line }
-import ./clauses { clauses_in, is_mended, label_in }
+import ./clauses { clauses_in, is_mended, label_of }
 import ./denials { plain_words, says_ended }
 import ./talk { before_hearsay }
 import ./vocabulary { faults, has_any, is_one_of, qualifiers, unnamed }
@@ -37,10 +37,12 @@ pub fn broken_in(phrase: Str) -> List<Text> {
 pub fn mended_in(phrase: Str) -> List<Text> {
   clauses = clauses_in(before_hearsay(plain_words(phrase)))
   named = clauses
-    .filter(clause => label_in(clause, []) == :ship_breakdown and says_ended(clause))
+    .filter(
+      clause => label_of(clause) is some(label) and label.is_breakdown() and says_ended(clause)
+    )
     .flat_map(names_in)
   if not named.is_empty() { return named }
-  clauses.filter(clause => label_in(clause, []) is none | some(:ship_breakdown)).flat_map(names_in)
+  clauses.filter(clause => label_of(clause)?.is_breakdown() else true).flat_map(names_in)
 }
 
 // The first thing that one names has to be in the other, so a crane's motor isn't a gangway's.
