@@ -407,7 +407,7 @@ test "the queries on used time are listed until their marks are confirmed" {
   var call = call_under(Terms { ..weekend_terms, calendar: long_weekend, used_rate: 100 }, text)
   written = statement_of(call)
   expect plain_text(written).contains(question) and document(written).into_text().contains(question)
-  call.change_mark(id, mark => mark.confirm_work())
+  call.change_mark(id, mark => mark.confirm_used_time())
   expect not plain_text(statement_of(call)).contains("Queries to answer")
 }
 

@@ -159,7 +159,7 @@ pub fn Account.new(call: Call, diary: Diary, events: [Reading]) -> Account {
   claim if result.is_final and call.terms.used_rate > entitlement.time_off_for(call.terms).rate {
     every mark in call.marks {
       every party: Party {
-        mark.is_work_confirmed
+        mark.is_used_time_confirmed
           or not charges_unseen_break(call, diary, mark, party)
             and not hides_used_time(call, mark, party)
       }
@@ -174,7 +174,7 @@ pub fn Account.new(call: Call, diary: Diary, events: [Reading]) -> Account {
   prove every mark in call.marks {
     every party: Party {
       if call.terms.used_rate > entitlement.time_off_for(call.terms).rate
-          and not mark.is_work_confirmed
+          and not mark.is_used_time_confirmed
           and charges_unseen_break(call, diary, mark, party) {
         queries.needs_confirming(mark, call, diary)
       }

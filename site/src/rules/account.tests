@@ -133,9 +133,10 @@ fn answer(edit call: Call, query: Query, is_event: Bool) {
     :no_laytime => _ = call.add_mark(Reading { label: :laytime, start: first, end: late })
     :flawed(flawed, party, :lost_phrase(:start)) =>
       call.change_mark(flawed.id, mark => mark.move(party, :start, first))
-    :flawed(flawed, party, :in_doubt) => call.change_mark(flawed.id, mark => mark.confirm(party))
+    :flawed(flawed, party, :in_doubt) =>
+      call.change_mark(flawed.id, mark => mark.clear_doubt(party))
     :flawed(flawed, party, _) => call.change_mark(flawed.id, mark => mark.move(party, :end, late))
-    :unconfirmed(queried, _) => call.change_mark(queried.id, mark => mark.confirm_work())
+    :unconfirmed(queried, _) => call.change_mark(queried.id, mark => mark.confirm_used_time())
     :unmarked_without_end(event) => if is_event {
       _ = call.add_mark(event)
     } else {

@@ -117,7 +117,7 @@ pub fn Call.concede(edit self, id: Int, party: Party) {
 pub spec fn Call.has_dealt_with(self, event: Reading, found: [Reading]) -> Bool {
   if event.label == :laytime { return @has_laytime() }
   others = @marks.filter(mark => {
-    starts_stoppage(mark, event.start) and not found.any(other => is_mark_of(mark, other))
+    starts_event(mark, event.start) and not found.any(other => is_mark_of(mark, other))
   })
 
   left = found.filter(other => {
@@ -134,14 +134,15 @@ pub spec fn Call.has_dealt_with(self, event: Reading, found: [Reading]) -> Bool 
       >= left.count(other => other.label == event.label)
 }
 
-spec fn starts_stoppage(mark: Mark, start: Anchor) -> Bool {
+// Either party's reading starts here, whatever its label. Laytime is no event.
+spec fn starts_event(mark: Mark, start: Anchor) -> Bool {
   not mark.is_laytime()
     and (mark.stated_by(:owners).start == start or mark.stated_by(:charterers).start == start)
 }
 
 // The mark is this event just as it was suggested, on one party's reading at least.
 spec fn is_mark_of(mark: Mark, event: Reading) -> Bool {
-  starts_stoppage(mark, event.start)
+  starts_event(mark, event.start)
     and mark.label() == event.label
     and (mark.stated_by(:owners).end == event.end or mark.stated_by(:charterers).end == event.end)
 }
@@ -158,7 +159,7 @@ pub fn Call.suggestions(self, found: [Reading]) -> List<Reading> {
       or @dismissed.any(dismissal => dismissal.start == event.start)
       or any mark in @marks {
         is_mark_of(mark, event)
-          or starts_stoppage(mark, event.start) and not found.any(other => is_mark_of(mark, other))
+          or starts_event(mark, event.start) and not found.any(other => is_mark_of(mark, other))
       }
   }
 
@@ -168,7 +169,7 @@ pub fn Call.suggestions(self, found: [Reading]) -> List<Reading> {
       or event.label is :laytime | :work
       or @dismissed.has(Dismissal { start: event.start, label: event.label })
       or any mark in @marks {
-        starts_stoppage(mark, event.start)
+        starts_event(mark, event.start)
           and (mark.label() != :work
             or mark.stated_by(:owners).label is not (:work | :no_exception))
       }
@@ -201,7 +202,7 @@ fn Call.is_pending(self, event: Reading, found: [Reading]) -> Bool {
     mark => not mark.is_laytime()
       and mark.starts_with(event.start)
       and not found.any(other => mark.is_taken_from(other)),
-    mark => starts_stoppage(mark, event.start) and not found.any(other => is_mark_of(mark, other)),
+    mark => starts_event(mark, event.start) and not found.any(other => is_mark_of(mark, other)),
   )
 
   proof filter_same(
@@ -212,8 +213,8 @@ fn Call.is_pending(self, event: Reading, found: [Reading]) -> Bool {
       and not @marks.any(mark => is_mark_of(mark, other)),
   )
 
-  stoppages = altered.count(mark => not mark.is_only_work())
-  (altered.size < rivals.size or stoppages < rivals.count(other => other.label != :work))
+  besides_work = altered.count(mark => not mark.is_only_work())
+  (altered.size < rivals.size or besides_work < rivals.count(other => other.label != :work))
     and altered.count(mark => mark.label() == event.label)
       < rivals.count(other => other.label == event.label)
 }

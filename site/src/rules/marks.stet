@@ -1,4 +1,5 @@
 // A mark pairs the phrases that start and end an event, and says how each party reads it.
+import json { Json }
 import ./clock { Minute, Rate }
 import ./entitlement
 import ./terms { Label, Terms }
@@ -62,8 +63,11 @@ pub data Mark {
   comments: List<Comment> = [],
   // The clerk has said that this cargo work is meant to cover its calendar time, or that this
   // holiday is meant to cover cargo work.
-  is_work_confirmed: Bool = false,
+  is_used_time_confirmed: Bool = false,
 }
+
+// Calls are saved with the name that this had when only cargo work could be confirmed.
+pub Mark is Json { is_used_time_confirmed as "is_work_confirmed" }
 
 // What a party says of the event, even if it has since given way.
 pub fn Mark.stated_by(self, party: Party) -> Reading {
@@ -107,7 +111,7 @@ pub fn Mark.starts_with(self, anchor: Anchor) -> Bool {
   Party.all.any(party => @stated_by(party).start == anchor)
 }
 
-// Whether the mark has a suggested stoppage's label, start and end.
+// Whether the mark has a suggested event's label, start and end.
 pub fn Mark.is_taken_from(self, event: Reading) -> Bool {
   @starts_with(event.start)
     and not @is_laytime()
@@ -117,11 +121,11 @@ pub fn Mark.is_taken_from(self, event: Reading) -> Bool {
 
 fn Mark.times(self, party: Party) -> (Minute, Minute?) { @stated_by(party).times() }
 
-pub fn Mark.confirm_work(edit self) {
+pub fn Mark.confirm_used_time(edit self) {
   // Its readings stay as they were, so no bill can change.
-  claim identical(self, Mark { ..old self, is_work_confirmed: true })
+  claim identical(self, Mark { ..old self, is_used_time_confirmed: true })
 
-  @is_work_confirmed = true
+  @is_used_time_confirmed = true
 }
 
 // A confirmation lasts for just as long as both parties' times do.
@@ -131,7 +135,7 @@ pub spec fn lapses_rightly(was: Mark, now: Mark) -> Bool {
       and was.stated_by(party).end?.at == now.stated_by(party).end?.at
   }
 
-  now.is_work_confirmed == (was.is_work_confirmed and is_unmoved)
+  now.is_used_time_confirmed == (was.is_used_time_confirmed and is_unmoved)
 }
 
 pub fn Mark.set_position(edit self, position: Position) {
@@ -139,7 +143,7 @@ pub fn Mark.set_position(edit self, position: Position) {
 
   before = (@times(:owners), @times(:charterers))
   @position = position
-  if (@times(:owners), @times(:charterers)) != before { @is_work_confirmed = false }
+  if (@times(:owners), @times(:charterers)) != before { @is_used_time_confirmed = false }
 }
 
 // Opens the usual dispute, in which the charterers claim a stoppage and the owners deny it.
@@ -206,7 +210,7 @@ pub fn Mark.set_rate(edit self, party: Party, rate: Rate?) {
 }
 
 // The clerk has looked at a reading that was in doubt, and it stands.
-pub fn Mark.confirm(edit self, party: Party) {
+pub fn Mark.clear_doubt(edit self, party: Party) {
   claim @stated_by(party) == Reading { ..(old self).stated_by(party), is_in_doubt: false }
 
   @restate(party, Reading { ..@stated_by(party), is_in_doubt: false })
@@ -237,7 +241,7 @@ pub fn Mark.move(edit self, party: Party, side: Side, anchor: Anchor) {
       }
   }
 
-  @confirm(party)
+  @clear_doubt(party)
   if side == :start {
     return @restate(party, Reading { ..@stated_by(party), start: anchor })
   }

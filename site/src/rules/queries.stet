@@ -61,7 +61,7 @@ pub spec fn needs_confirming(mark: Mark, call: Call, diary: Diary) -> Bool {
   opaque
 
   call.terms.used_rate > entitlement.time_off_for(call.terms).rate
-    and not mark.is_work_confirmed
+    and not mark.is_used_time_confirmed
     and any party: Party {
       reading = entitlement.billed_reading(mark, party)
       works_whole_day(reading, call.terms)
@@ -214,7 +214,7 @@ fn about_used_time(call: Call, diary: Diary) -> List<Query> {
 fn concern_about(mark: Mark, call: Call, diary: Diary) -> Concern? {
   claim (result is not none) == needs_confirming(mark, call, diary)
 
-  if mark.is_work_confirmed or not call.terms.counts_used_time() { return none }
+  if mark.is_used_time_confirmed or not call.terms.counts_used_time() { return none }
   for party in Party.all {
     if restart_reached(mark.reading(party), call.terms, diary) is some(restart) {
       return :up_to_restart(party, restart)

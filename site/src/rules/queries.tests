@@ -1,3 +1,4 @@
+import json
 import ../testing/calls { account_of, figures_for, final_bill }
 import ../testing/dates { holiday_on, january }
 import ../testing/weekend_call { call_under, unbroken_diary, weekend_terms }
@@ -13,7 +14,7 @@ fn unbroken_call() -> Call {
 
 fn confirmed_call() -> Call {
   var call = unbroken_call()
-  call.change_mark(work, mark => mark.confirm_work())
+  call.change_mark(work, mark => mark.confirm_used_time())
   call
 }
 
@@ -90,4 +91,10 @@ test "it outlasts an edit to its phrase's words, but not to its time" {
   expect account_of(call).is_final
   call.revise(call.text.replace("1400", "1430"))
   expect assumed_days(call).size == 1
+}
+
+test "a confirmation is saved under the name that older calls have" {
+  saved = json.encode(confirmed_call())
+  expect saved.count(`"is_work_confirmed":true`) == 1
+  expect json.try_decode<Call>(saved) == confirmed_call()
 }

@@ -60,7 +60,7 @@ test "even if that party has conceded, since its reading can be taken up again" 
   expect account_of(call).queries.map(explain.question) == [
     "The diary has changed since Laytime, Sun 3 Jan 07:00 to Tue 5 Jan 18:00 was marked in the reading that the charterers conceded. Is that still right?",
   ]
-  call.change_mark(laytime, mark => mark.confirm(:charterers))
+  call.change_mark(laytime, mark => mark.clear_doubt(:charterers))
   expect outcome(call) == ["7,200.00"]
 }
 

@@ -44,7 +44,7 @@ test "work with no end isn't charged through the night without a query" {
 
 test "that query is answered by ending the work, or by confirming it until its times change" {
   var call = call_under(unless_used, unended_diary)
-  call.change_mark(sunday_work, mark => mark.confirm_work())
+  call.change_mark(sunday_work, mark => mark.confirm_used_time())
   expect final_bill(call) == 22_200_00
   call.change_mark(sunday_work, mark => mark.move(:owners, :start, typed(january(10, 9))))
   expect account_of(call).queries is [:unconfirmed(_, :up_to_restart(_, _))]
@@ -119,7 +119,7 @@ test "work that covers a whole day and reaches a restart has one query, and need
   text = unbroken_diary.replace("Tuesday", "0900 Resumed loading\nTuesday")
   var call = call_under(unless_used, text)
   expect account_of(call).queries is [:unconfirmed(_, :up_to_restart(_, _))]
-  call.change_mark(2, mark => mark.confirm_work())
+  call.change_mark(2, mark => mark.confirm_used_time())
   expect final_bill(call) == 34_200_00
 }
 
@@ -136,7 +136,7 @@ test "that query is answered by removing the mark, or by confirming it until its
   var without = copy call
   without.remove_mark(note)
   expect final_bill(without) == 11_400_00
-  call.change_mark(note, mark => mark.confirm_work())
+  call.change_mark(note, mark => mark.confirm_used_time())
   expect final_bill(call) == 1800_00
   call.revise(call.text.replace("0000-2400", "0000-1800"))
   expect account_of(call).queries
@@ -187,7 +187,7 @@ test "a mark that's work to one party and a worked holiday to the other has one 
   })
 
   expect account_of(call).queries.size == 1
-  call.change_mark(sunday_work, mark => mark.confirm_work())
+  call.change_mark(sunday_work, mark => mark.confirm_used_time())
   expect account_of(call).is_final
 }
 

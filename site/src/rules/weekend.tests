@@ -28,7 +28,7 @@ test "used time counts at the used rate, less any stoppage" {
   stoppages = "0900-1100 Rain\n1200-1500 Shore conveyor breakdown"
   expect final_bill(call_under(unless_used, with_sunday(stoppages))) == 9600_00
   var holiday = call_under(unless_used, with_sunday("0900-1200 Holiday"))
-  holiday.change_mark(4, mark => mark.confirm_work())
+  holiday.change_mark(4, mark => mark.confirm_used_time())
   expect final_bill(holiday) == 9600_00
 }
 

@@ -82,7 +82,7 @@ view Answers(query: Query) {
     </button>
     :flawed(mark, party, :in_doubt) => {
       <button class="small" on.click={marking.inspect(mark.id)}>"Open it"</button>
-      <button class="small" on.click={desk.change_mark(mark.id, it => it.confirm(party))}>
+      <button class="small" on.click={desk.change_mark(mark.id, it => it.clear_doubt(party))}>
         "It's still right"
       </button>
     }
@@ -97,7 +97,7 @@ view Answers(query: Query) {
       <button
         key={mark.id}
         class="small"
-        on.click={desk.change_mark(mark.id, it => it.confirm_work())}
+        on.click={desk.change_mark(mark.id, it => it.confirm_used_time())}
       >
         if concern is :worked_holiday(_, _) { "Confirm the holiday" } else { "Confirm the work" }
       </button>
