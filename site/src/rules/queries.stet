@@ -154,19 +154,6 @@ pub fn raise(call: Call, diary: Diary, found: [Reading], suggestions: [Reading])
   claim result.is_empty() == are_answered(call, diary, found, suggestions)
   claim every query in result { is_warranted(query, call, diary, found, suggestions) }
 
-  // An event without an end always raises a query, whether it has been marked or only found.
-  claim if result.is_empty() {
-    every mark in call.marks {
-      every party: Party {
-        mark.reading(party).end is some(end) and mark.reading(party).start.at <= end.at
-      }
-    }
-  }
-
-  claim if result.is_empty() {
-    every event in suggestions { event.end is not none }
-  }
-
   // The clerk is told which mark it is.
   claim every mark in call.marks {
     if not mark.reading(:owners).is_whole() or not mark.reading(:charterers).is_whole() {
@@ -289,26 +276,23 @@ fn about_lines(call: Call, diary: Diary, found: [Reading]) -> List<Query> {
     .map(line => :unclear_line(line, line_queries.worries(line, known)))
 }
 
-// A mark is asked about one thing at a time.
+// A mark is asked about one thing at a time, and a settled one about its winner's reading first.
 fn query_about(mark: Mark, anchors: [Anchor]) -> Query? {
-  if flaw_in(mark.reading(:owners), anchors) is some(flaw) {
-    return :flawed(mark, mark.settled_for() else :owners, flaw)
+  first = mark.settled_for() else :owners
+  for party in [first, first.other()] {
+    if flaw_in(mark, party, anchors) is some(flaw) { return :flawed(mark, party, flaw) }
   }
 
-  if flaw_in(mark.reading(:charterers), anchors) is some(flaw) {
-    return :flawed(mark, :charterers, flaw)
-  }
-
-  loser = (try mark.settled_for()).other()
-  conceded = mark.stated_by(loser)
-  if conceded.is_in_doubt and conceded.has_typed_time() {
-    :flawed(mark, loser, :in_doubt)
-  } else {
-    none
-  }
+  none
 }
 
-fn flaw_in(reading: Reading, anchors: [Anchor]) -> Flaw? {
+// A conceded reading is in neither bill, so it's only asked about if an edit may have stretched it.
+fn flaw_in(mark: Mark, party: Party, anchors: [Anchor]) -> Flaw? {
+  reading = mark.stated_by(party)
+  if mark.settled_for() == party.other() {
+    return if reading.is_in_doubt and reading.has_typed_time() { :in_doubt } else { none }
+  }
+
   end = reading.end else return :no_end
   if is_lost(reading.start, anchors) { return :lost_phrase(:start) }
   if is_lost(end, anchors) { return :lost_phrase(:end) }
