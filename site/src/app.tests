@@ -1,5 +1,6 @@
 import test_tabs { css, open_blank_tab, open_tab }
-import ./testing/pages { bills, diary_field, open_example, standing }
+import ./testing/pages { bills, diary_field, open_example, standing, start_call }
+import ./testing/usual_call { diary_with }
 
 with test_tabs
 
@@ -71,4 +72,17 @@ test "every tip is on a control that the keyboard can reach" {
     tab.click(detail)
     expect tab.count(css("[data-tip]")) == tab.count(css("button[data-tip], input[data-tip]"))
   }
+}
+
+test "the first call in README.md works as it's shown" {
+  tab = open_example()
+  start_call(tab, diary_with("1000-1200 Rain"), 3)
+  expect tab.texts(css(".chips .tag")) == ["Laytime", "Cargo work", "Rain"]
+  expect standing(tab) == "Final" and bills(tab) == ["6,000.00", "6,000.00", "0.00"]
+  tab.click(css(".chips .tag", text: "Rain"))
+  tab.click("Dispute it")
+  expect standing(tab) == "Final" and bills(tab) == ["7,200.00", "6,000.00", "1,200.00"]
+  tab.click("Statement")
+  tab.click("Download to print")
+  expect tab.downloads().map(file => file.name) == ["MV Merlion final statement.html"]
 }
